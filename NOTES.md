@@ -1,0 +1,58 @@
+# Notes
+
+## Open questions
+The brief leaves these open. Each says what the app does today.
+
+- **Do the dogs share a search?** Yes. One layout is drawn, and each dog runs it in turn. So a
+  helper's own dogs sit that search out, and the class can take turns at helping.
+- **Should a session be sure to have some empty searches?** It isn't. With a fixed number of them,
+  someone who had seen the earlier layouts could work out the last. Each is drawn afresh instead,
+  and the instructor is shown the chance that enough of both kinds have come up.
+- **Does a search that a dog didn't run count against it?** No, since dogs arrive late and need
+  rests. The report shows which ones it didn't run, and the standard has a least number of each kind.
+- **What is an alert on the wrong box of a scented search?** One false alert, and not a miss too.
+  It counts against the dog on the scented searches.
+- **Can a search be struck out if the helper made a mistake?** Not once a dog has a call in it,
+  since that would undo the call. Before then, the instructor finishes it and draws another.
+- **Who is "everyone" when a session closes?** Everyone in that session, and nobody else.
+
+## Rules that always hold
+1. Whoever saw a search's layout never handles a dog in it.
+2. Until a session is closed, a layout is shown only to a helper of that search who asked to see it.
+   That goes for the instructor and for admins too.
+3. The app draws each layout, and nobody can choose it or change it.
+4. A call is final. Nobody can change or remove it, or take its dog out of the session.
+5. Only a dog's own handler makes its call, once in each search, while that search is running.
+6. Until a session is closed, nobody sees another handler's call, or learns whether a call was right.
+7. A dog passes only by meeting the standard on both the scented searches and the empty ones.
+8. The row of boxes, the odds and the standard can't change once a search has been drawn.
+9. Only an instructor plans a session, and only its own instructor runs it and closes it.
+10. A closed session stays closed, and its searches and calls stay as they were.
+11. Only the people in a session can see it.
+
+## Who may do what
+- **Anyone with an account** keeps a list of their dogs, and joins a session with its class code.
+- **A handler** is anyone in a session who has entered a dog. They record that dog's calls.
+- **A helper** is whoever the instructor picks for one search. They look at its layout, set out the
+  boxes, and say when those are ready.
+- **An instructor** plans sessions. In their own, they draw and finish searches, pick helpers, remove
+  people and close the session. They may help or handle too, under the same rules as anyone else.
+- **An admin** is an instructor who also gives out roles, and sees no more of a session than others do.
+
+## Other rules
+- A session has one search at a time, and can't be closed until that's finished.
+- The instructor can pick another helper until the boxes are ready. If the first had looked, their
+  dogs still sit out.
+- A dog favors a box if at least three of its false alerts were there, and luck would pile that many
+  on some box no more than one time in ten. Finds don't count, so following the scent is never taken
+  for a habit. The class as a whole is judged in the same way.
+- A share is never rounded up to meet the standard, so two out of three doesn't meet 67%.
+- A dog that ran too few searches of either kind gets "Too few searches", which isn't a pass.
+- People can join and enter dogs until the session is closed, whatever its date. A session can't be
+  given a date that has passed, allowing a day for time zones.
+- Someone who has made a call, or is helping with the present search, can't leave or be removed.
+  Someone who was removed can join again, unless the instructor changes the class code.
+- A session can be deleted until its first search is drawn, and a dog until it's entered in a session.
+- A dog's new name shows in old reports too. One person's dogs need different names.
+- An instructor who loses the role can still finish the sessions that they planned.
+- A row has 3 to 8 boxes, a session has up to 60 searches, and a person has up to 20 dogs.
