@@ -1,0 +1,90 @@
+// A person's own dogs.
+import calls
+import editing { Draft }
+import icons { Icon }
+import widgets/dialog
+import ../../src/dogs { OwnDog }
+import ./frame { Field, Shell }
+
+view DogsScreen() at "/dogs" in Shell {
+  live my_dogs = await Server.dogs.mine()
+
+  <title>"My dogs"</title>
+  <h1>"My dogs"</h1>
+  <div class="with-aside">
+    <div class="stack">
+      if @my_dogs.is_empty() {
+        <p class="empty">"Add a dog, and you can enter it in any session that you join."</p>
+      }
+      for dog in @my_dogs { <DogCard dog={dog}/> }
+    </div>
+    <form
+      class="card"
+      on.submit={
+        _ = await Server.dogs.add(form)
+        form.reset()
+      }
+    >
+      <h2>"Add a dog"</h2>
+      <NewDogFields/>
+      <button class="primary">"Add dog"</button>
+    </form>
+  </div>
+}
+
+pub view NewDogFields() {
+  <Field label="Dog's name" name="name" required autocomplete="off"/>
+  <Field label="Breed (optional)" name="breed" autocomplete="off"/>
+}
+
+view DogCard(dog: OwnDog) {
+  live name = dog.profile.name
+  live decision = calls.deciding_on(dog)
+  var is_editing = false
+
+  <article class="card stack dog">
+    if @is_editing {
+      <DogEditor dog={dog} on.close={@is_editing = false}/>
+    } else {
+      <header class="row">
+        <hgroup><h2>{@name}</h2><p class="muted">{dog.profile.breed}</p></hgroup>
+        <button class="ghost icon end" aria-label="Edit {@name}" on.click={@is_editing = true}>
+          <Icon name={icons.pencil}/>
+        </button>
+        <button
+          class="ghost icon"
+          aria-label="Remove {@name}"
+          on.click={
+            if await dialog.confirm("Remove {@name}?", accept: "Remove", is_destructive: true) {
+              await Server.dogs.remove(@decision.seen)
+            }
+          }
+        >
+          <Icon name={icons.trash}/>
+        </button>
+      </header>
+    }
+  </article>
+}
+
+view DogEditor(dog: OwnDog, on.close) {
+  var draft = Draft.of(dog.profile)
+
+  <form
+    edits={edit @draft}
+    key={dog.id}
+    on.submit={
+      await Server.dogs.update(dog.id, form)
+      on.close()
+    }
+  >
+    <div class="fields">
+      <Field label="Name" value={edit @draft.name} required autofocus/>
+      <Field label="Breed" value={edit @draft.breed}/>
+    </div>
+    <footer>
+      <button type="button" on.click={on.close()}>"Cancel"</button>
+      <button class="primary">"Save"</button>
+    </footer>
+  </form>
+}
