@@ -1,0 +1,84 @@
+// Judges a dog's runs against the instructor's standard.
+import ./trial { Requirement, Run, Standard }
+
+pub table Outcome | label: Str {
+  find            | "Find"
+  right_clear     | "Right clear"
+  miss            | "Miss"
+  false_alert     | "False alert"
+}
+
+pub fn outcome(run: Run) -> Outcome {
+  match (run.layout, run.call) {
+    (:scent_in(hide), :alert(box)) => if box == hide { :find } else { :false_alert }
+    (:scent_in(_), :clear) => :miss
+    (:all_empty, :alert(_)) => :false_alert
+    (:all_empty, :clear) => :right_clear
+  }
+}
+
+pub fn count_of(runs: [Run], wanted: Outcome) -> Size { runs.count(run => outcome(run) == wanted) }
+
+// How many searches of one kind a dog ran, and how many of those it got right.
+pub data Score { right: Size, searches: Size }
+
+pub fn scented_score(runs: [Run]) -> Score {
+  Score { right: count_of(runs, :find), searches: runs.count(run => run.layout != :all_empty) }
+}
+
+pub fn empty_score(runs: [Run]) -> Score {
+  Score {
+    right: count_of(runs, :right_clear),
+    searches: runs.count(run => run.layout == :all_empty),
+  }
+}
+
+// This rounds down, so a score that falls short never looks as if it met the standard.
+pub fn Score.percent(self) -> Int? {
+  if @searches == 0 { none } else { @right * 100 / @searches }
+}
+
+pub type Standing = met | too_few | fell_short
+
+pub fn Score.standing(self, required: Requirement) -> Standing {
+  if @searches < required.searches { return :too_few }
+  if @right * 100 >= required.percent * @searches { :met } else { :fell_short }
+}
+
+pub table Verdict | label: Str {
+  passed          | "Passed"
+  not_yet         | "Not yet"
+  too_few         | "Too few searches"
+}
+
+pub fn verdict(runs: [Run], standard: Standard) -> Verdict {
+  spec scented = runs.count(run => run.layout is :scent_in(_))
+  spec finds = runs.count(run => run.layout is :scent_in(hide) and run.call == :alert(hide))
+  spec empty = runs.count(run => run.layout is :all_empty)
+  spec right_clears = runs.count(run => run.layout is :all_empty and run.call is :clear)
+
+  // A dog passes just when it meets the standard on both kinds of search.
+  claim (result == :passed)
+    == (scented >= standard.scented.searches
+      and finds * 100 >= standard.scented.percent * scented
+      and empty >= standard.empty.searches
+      and right_clears * 100 >= standard.empty.percent * empty)
+
+  // However lax the standard, a dog can't pass by always alerting, or by never alerting.
+  claim if runs.all(run => run.call is :alert(_)) { result != :passed }
+  claim if runs.all(run => run.call is :clear) { result != :passed }
+
+  // A dog that made no mistake is never told that it fell short.
+  claim if finds == scented and right_clears == empty { result != :not_yet }
+
+  on_scented = scented_score(runs).standing(standard.scented)
+  on_empty = empty_score(runs).standing(standard.empty)
+  overall(on_scented, on_empty)
+}
+
+table overall(on_scented: Standing, on_empty: Standing) -> Verdict {
+  :met        | :met        => :passed
+  :fell_short | _           => :not_yet
+  _           | :fell_short => :not_yet
+  _           | _           => :too_few
+}
