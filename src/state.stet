@@ -1,9 +1,12 @@
 // What the server saves, and the rules that it follows. Rows are held in memory, and each change is
 // synced to a log on disk before the reply is sent.
+import time
 import server/members
 import server/saved_state
 import server/store
+import ../share/trial { Plan }
 import ./roles { Role }
+import ./rules as rule
 
 // A form shows the message that follows each `where`.
 pub type UserName = Text
@@ -22,10 +25,45 @@ pub DogIndexes is store.Indexes<Text, Dog> {
   fn add_keys(edit self, _id: Text, dog: Dog) { @owner.add(dog.owner_id) }
 }
 
+pub type Title = Text
+  where not it.is_blank() and it.char_count() <= 80, "Enter a title of up to 80 characters."
+
+pub type Place = Text where it.char_count() <= 80, "Keep the place to 80 characters."
+
+pub data Details { title: Title, date: time.Date, place: Place }
+
+// One meeting of a class. Its searches are numbered from 1 to `search_count`.
+pub data Session {
+  instructor_id: Text,
+  details: Details,
+  plan: Plan,
+  code: Text,
+  search_count: Size = 0,
+  is_closed: Bool = false,
+}
+
+pub data SessionIndexes { code: store.Index<Text> }
+
+pub SessionIndexes is store.Indexes<Text, Session> {
+  fn add_keys(edit self, _id: Text, session: Session) { @code.add_unique(session.code) }
+}
+
+pub data AttendanceIndexes { person: store.Index<Text> }
+
+pub AttendanceIndexes is store.Indexes<(Text, Text), Moment> {
+  fn add_keys(edit self, key: (Text, Text), _joined_at: Moment) { @person.add(key.1) }
+}
+
 pub type State {
   // By user id. Show these to others, and not email addresses.
   pub names: store.Table<Text, UserName> = store.Table(),
   pub dogs: store.Table<Text, Dog, store.InMemory, DogIndexes> = store.Table(),  // by id
+  // by id
+  pub sessions: store.Table<Text, Session, store.InMemory, SessionIndexes> = store.Table(),
+
+  // When each person joined, by session and person. The instructor has a row too.
+  pub attendance: store.Table<(Text, Text), Moment, store.InMemory, AttendanceIndexes> =
+    store.Table(),
 }
 
 pub State is store.Tables
@@ -51,18 +89,18 @@ pub State is saved_state.Stored {
   // This runs after every change, whichever mutation, job or sign-up made it. If a rule is broken,
   // nothing is saved. `stet prove` shows that no mutation breaks one that has a `proved require`.
   fn rules(before: State, after: State, edit tx: saved_state.Tx) {
-    // A new table won't compile until it's listed here.
-    State { names, dogs } = after
+    // A new table won't compile until it's listed here, as a reminder to give it a rule.
+    State { names: _, dogs: _, sessions: _, attendance: _ } = after
 
-    only_own_name = names.all_changes(before.names, (member_id, _, _) => member_id == tx.user_id)
-    tx.guard_rule(
-      "only an instructor can set someone else's name",
-      only_own_name or tx.role >= Role.instructor.rank(),
-    )
+    own_names = rule.names_are_own(before, after, tx)
+    tx.guard_rule("only an instructor can set someone else's name", own_names)
 
-    only_own_dogs = dogs.all_old_rows(before.dogs, dog => dog.owner_id == tx.user_id)
-      and dogs.all_new_values(before.dogs, dog => dog.owner_id, id => id == tx.user_id)
-    kept_dogs = tx.keeps_rule("only its owner adds, edits or removes a dog", only_own_dogs)
+    own_dogs = rule.dogs_are_own(before, after, tx)
+    kept_dogs = tx.keeps_rule("only its owner adds, edits or removes a dog", own_dogs)
     proved require kept_dogs
+
+    own_sessions = rule.sessions_are_own(before, after, tx)
+    kept_sessions = tx.keeps_rule("only its instructor plans or changes a session", own_sessions)
+    proved require kept_sessions
   }
 }

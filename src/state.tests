@@ -1,12 +1,19 @@
 // These tests break each rule in `State.rules` on purpose. The mutations never do, so nothing else
 // would notice if a rule were weakened or removed.
+import ../share/trial { usual_plan }
+import ./sessions { setup_for }
 
 fn dog_of(owner_id: Str) -> Dog { Dog { owner_id, name: "Rex", breed: "" } }
 
-// Ann has a dog.
+fn session_of(instructor_id: Str) -> Session {
+  Session { instructor_id, details: setup_for("Birch").details, plan: usual_plan, code: "CODE" }
+}
+
+// Ann has a dog, and Ines has planned a session.
 fn sample_state() -> State {
   var sample = State {}
   sample.dogs.insert("rex", dog_of("ann"))
+  sample.sessions.insert("s", session_of("ines"))
   sample
 }
 
@@ -31,4 +38,12 @@ test "only its owner adds, edits or removes a dog" {
   expect broken_rule(before, "bo", db => db.dogs.remove("rex")) == rule
   expect broken_rule(before, "bo", db => db.dogs.put("rex", dog_of("bo"))) == rule
   expect broken_rule(before, "bo", db => db.dogs.put("new", dog_of("ann"))) == rule
+}
+
+test "only its instructor plans or changes a session" {
+  (before, rule) = (sample_state(), "only its instructor plans or changes a session")
+  expect broken_rule(State {}, "ines", db => db.sessions.put("s", session_of("ines"))) is none
+  expect broken_rule(State {}, "ann", db => db.sessions.put("s", session_of("ann"))) == rule
+  expect broken_rule(before, "ines", db => db.sessions.put("s", session_of("ann"))) == rule
+  expect broken_rule(before, "ann", db => db.sessions.remove("s")) == rule
 }

@@ -6,7 +6,9 @@ import ./account_screen
 import ./dogs_screen
 import ./home_screen
 import ./people_screen
+import ./plan_screens
 import ./reset_screens
+import ./session_screen
 import ./welcome { Welcome }
 
 // The page's settings, which an ordinary app leaves as they are.

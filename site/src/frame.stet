@@ -37,6 +37,10 @@ pub view Shell(children: view()) in Frame {
     <header>
       <a class="brand" href="/"><Icon name={icons.paw_print}/>"Scent Trials"</a>
       <nav>
+        <a href="/" aria-current={if @section == "sessions" or @section == "plan" { "page" }}>
+          <Icon name={icons.calendar_days}/>
+          "Sessions"
+        </a>
         <a href="/dogs" aria-current={if @section == "dogs" { "page" }}>
           <Icon name={icons.dog}/>
           "My dogs"

@@ -1,4 +1,58 @@
-// The first screen.
+// The first screen lists the sessions that a person is in.
+import icons { Icon }
+import locale
+import ../../src/account
+import ../../src/sessions { Overview }
 import ./frame { Shell }
+import ./session_parts { SessionStatus }
 
-view Home() at "/" in Shell { <h1>"Scent Trials"</h1> }
+view Home() at "/" in Shell {
+  live my_sessions = await Server.sessions.mine()
+  live is_instructor = await Server.account.is_instructor()
+  live open = @my_sessions.filter(session => not session.is_closed)
+  live closed = @my_sessions.filter(session => session.is_closed).reversed()
+
+  <title>"Sessions"</title>
+  <header>
+    <h1>"Sessions"</h1>
+    if @is_instructor {
+      <a class="button primary" href="/plan"><Icon name={icons.plus}/>"Plan a session"</a>
+    }
+  </header>
+  <div class="with-aside">
+    <div class="stack">
+      if @open.is_empty() {
+        <p class="empty">
+          if @is_instructor {
+            "You have no open sessions. Plan one, and give your class its code."
+          } else {
+            "You have no open sessions. Ask your instructor for the class code."
+          }
+        </p>
+      }
+      for session in @open { <SessionLink session={session}/> }
+      if not @closed.is_empty() { <h2>"Results"</h2> }
+      for session in @closed { <SessionLink session={session}/> }
+    </div>
+  </div>
+}
+
+view SessionLink(session: Overview) {
+  live details = session.setup.details
+
+  <a class="card session" href="/sessions/{session.id}" aria-label={@details.title}>
+    <span class="date">
+      <small>{locale.month_name(@details.date.month, short: true)}</small>
+      <b>{@details.date.day}</b>
+      <small>{@details.date.year}</small>
+    </span>
+    <div>
+      <h3>{@details.title}</h3>
+      <p class="muted">
+        if session.is_mine { "You're teaching" } else { "With {session.instructor}" }
+        if not @details.place.is_blank() { " · {@details.place}" }
+      </p>
+    </div>
+    <SessionStatus session={session}/>
+  </a>
+}

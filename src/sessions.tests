@@ -1,0 +1,68 @@
+import test_tabs { css }
+import server/scenarios { TestClient }
+import ../share/trial { usual_plan }
+import ./account { joined, signed_in }
+import ./main { play }
+
+// A scene starts on Monday 2027-03-01.
+pub fn setup_for(title: Str, date: Str = "2027-03-06", plan: Plan = usual_plan) -> Setup {
+  day = time.Date.parse(date) else panic("that isn't a date")
+  Setup { details: Details { title, date: day, place: "The barn" }, plan }
+}
+
+test "an instructor plans a session, and reads back its standard" with scenarios, test_tabs {
+  play(() => {
+    tab = signed_in("admin").open_tab("/")
+    tab.click("Plan a session")
+    tab.type("Title", "Birch")
+    tab.type("Date", "2027-03-06")
+    tab.type("Boxes in the row", "5 boxes")
+    tab.type("Empty searches", "About 1 in 4")
+    tab.type("Finds needed (%)", "0")
+    tab.type("Fewest empty searches", "3")
+    tab.click("Create session")
+    expect tab.is_visible("Enter a percentage from 1 to 100.")
+
+    tab.type("Finds needed (%)", "90")
+    tab.click("Create session")
+    expect tab.texts(css("hgroup p")) == ["Saturday, March 6, 2027 · with Admin"]
+    expect tab.texts(css(".standard li")) == [
+      "Find 90% of its scented searches, and run at least 4.",
+      "Clear 75% of its empty searches, and run at least 3.",
+    ]
+    expect tab.has_text(css(".standard"), "There are 5 boxes. Each search has a 1 in 4 chance")
+  })
+}
+
+test "open sessions are listed soonest first" with scenarios, test_tabs {
+  play(() => {
+    admin = signed_in("admin")
+    for (title, date) in [
+      ("Anise", "2027-04-03"), ("Birch", "2027-03-06"), ("Clove", "2027-03-13"),
+    ] {
+      _ = admin.send(Server.sessions.create(setup_for(title, date)))
+    }
+
+    expect admin.open_tab("/").texts(css(".session h3")) == ["Birch", "Clove", "Anise"]
+  })
+}
+
+test "a session can't be planned for a date that has passed" with scenarios {
+  play(() => {
+    admin = signed_in("admin")
+    _ = admin.send(Server.sessions.create(setup_for("Birch", "2027-02-28")))
+    expect admin.send(Server.sessions.create(setup_for("Birch", "2027-02-27"))) fails e
+      and e.message == "That date has already passed."
+  })
+}
+
+test "a member can't plan a session, or see one that they aren't in" with scenarios, test_tabs {
+  play(() => {
+    (ann, id) = (joined("ann"), signed_in("admin").send(Server.sessions.create(setup_for("Birch"))))
+    expect ann.send(Server.sessions.create(setup_for("Mine"))) fails e and e.kind is :forbidden
+    expect ann.send(Server.sessions.one(id)) fails e and e.kind is :not_found
+    tab = ann.open_tab("/")
+    expect tab.is_visible("You have no open sessions. Ask your instructor for the class code.")
+    expect not tab.is_visible("Plan a session")
+  })
+}
