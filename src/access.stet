@@ -2,6 +2,7 @@
 // test the user themselves.
 import calls
 import server/backend { User }
+import ./account
 import ./state { Dog, Session, State }
 
 // ## Dogs
@@ -28,9 +29,47 @@ pub fn session(db: State, user: User, id: Str) -> Session {
   fail calls.not_found("You aren't in that session, or it has been deleted.")
 }
 
+pub fn open_session(db: State, user: User, id: Str) -> Session {
+  found = session(db, user, id)
+  check_is_open(found)
+  found
+}
+
+pub fn check_is_open(found: Session) {
+  if found.is_closed { fail calls.invalid("That session has been closed.") }
+}
+
 pub fn is_instructor_of(user: User, found: Session) -> Bool { found.instructor_id == user.id }
 
 // Only the instructor hands out the code, and it's no use once the session is closed.
 pub fn class_code(user: User, found: Session) -> Text? {
   if is_instructor_of(user, found) and not found.is_closed { found.code } else { none }
+}
+
+// ## The class
+
+// In the order that they joined.
+pub fn attendee_ids(db: State, user: User, id: Str) -> List<Text> {
+  _ = session(db, user, id)
+  attendance = db.attendance.all().under(id).to_list()
+  attendance.sorted_by(((_, joined_at)) => joined_at).map(((key, _)) => key.1)
+}
+
+// A dog that's entered in a session, and its handler.
+pub data Team { key dog_id: Text, dog: Text, breed: Text, handler_id: Text, handler: Text }
+
+pub fn teams(db: State, user: User, id: Str) -> List<Team> {
+  _ = session(db, user, id)
+  db.entries.all().under(id).map(row => {
+    (dog_id, handler_id) = (row.key().1, row.value().handler_id)
+    dog = db.dogs.get(dog_id) else panic("a dog that's entered is never removed")
+    handler = account.name_of(db, handler_id)
+    Team { dog_id, dog: dog.name, breed: dog.breed, handler_id, handler }
+  })
+}
+
+pub fn check_handles(db: State, user: User, id: Str, dog_id: Str) {
+  if db.entries.get((id, dog_id))?.handler_id != user.id {
+    fail calls.forbidden("You haven't entered that dog in this session.")
+  }
 }

@@ -12,3 +12,8 @@ pub fn random_code() -> Text {
 
 // A code is shown in two halves, which is easier to read out.
 pub fn for_display(code: Str) -> Text { "{code[..length / 2]}-{code[length / 2..]}" }
+
+// Spaces, hyphens and small letters make no difference.
+pub fn from_typed(typed: Str) -> Text {
+  typed.trim().replace("-", "").replace(" ", "").upper_ascii()
+}

@@ -39,7 +39,12 @@ export mutation update(user: User, edit db: State, id: Text, change: Edit<Profil
 
 export mutation remove(user: User, edit db: State, seen: Seen<OwnDog>) {
   id = seen.value.id
-  seen.check_unchanged(shown(id, access.own_dog(db, user, id)))
+  dog = access.own_dog(db, user, id)
+  seen.check_unchanged(shown(id, dog))
+  if db.entries.count_by(it => it.dog, id) > 0 {
+    fail calls.invalid("{dog.name} is entered in a session, and so can't be removed.")
+  }
+
   db.dogs.remove(id)
 }
 

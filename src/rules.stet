@@ -22,3 +22,12 @@ pub fn sessions_are_own(before: State, after: State, tx: Tx) -> Bool {
       id => id == tx.user_id and tx.role >= Role.instructor.rank(),
     )
 }
+
+pub fn entries_are_own(before: State, after: State, tx: Tx) -> Bool {
+  after.entries.all_changes(before.entries, (key, _, new_entry) => {
+    entry = new_entry else return true
+    entry.handler_id == tx.user_id
+      and after.dogs.get(key.1)?.owner_id == tx.user_id
+      and after.attendance.has((key.0, tx.user_id))
+  })
+}

@@ -54,6 +54,15 @@ pub AttendanceIndexes is store.Indexes<(Text, Text), Moment> {
   fn add_keys(edit self, key: (Text, Text), _joined_at: Moment) { @person.add(key.1) }
 }
 
+// A dog that takes part in a session. Its handler is its owner.
+pub data Entry { handler_id: Text }
+
+pub data EntryIndexes { dog: store.Index<Text> }
+
+pub EntryIndexes is store.Indexes<(Text, Text), Entry> {
+  fn add_keys(edit self, key: (Text, Text), _entry: Entry) { @dog.add(key.1) }
+}
+
 pub type State {
   // By user id. Show these to others, and not email addresses.
   pub names: store.Table<Text, UserName> = store.Table(),
@@ -64,6 +73,9 @@ pub type State {
   // When each person joined, by session and person. The instructor has a row too.
   pub attendance: store.Table<(Text, Text), Moment, store.InMemory, AttendanceIndexes> =
     store.Table(),
+
+  // By session and dog.
+  pub entries: store.Table<(Text, Text), Entry, store.InMemory, EntryIndexes> = store.Table(),
 }
 
 pub State is store.Tables
@@ -90,7 +102,7 @@ pub State is saved_state.Stored {
   // nothing is saved. `stet prove` shows that no mutation breaks one that has a `proved require`.
   fn rules(before: State, after: State, edit tx: saved_state.Tx) {
     // A new table won't compile until it's listed here, as a reminder to give it a rule.
-    State { names: _, dogs: _, sessions: _, attendance: _ } = after
+    State { names: _, dogs: _, sessions: _, attendance: _, entries: _ } = after
 
     own_names = rule.names_are_own(before, after, tx)
     tx.guard_rule("only an instructor can set someone else's name", own_names)
@@ -102,5 +114,10 @@ pub State is saved_state.Stored {
     own_sessions = rule.sessions_are_own(before, after, tx)
     kept_sessions = tx.keeps_rule("only its instructor plans or changes a session", own_sessions)
     proved require kept_sessions
+
+    own_entries = rule.entries_are_own(before, after, tx)
+    kept_entries =
+      tx.keeps_rule("only its owner enters a dog, in a session they're in", own_entries)
+    proved require kept_entries
   }
 }

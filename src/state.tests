@@ -9,11 +9,12 @@ fn session_of(instructor_id: Str) -> Session {
   Session { instructor_id, details: setup_for("Birch").details, plan: usual_plan, code: "CODE" }
 }
 
-// Ann has a dog, and Ines has planned a session.
+// Ann has a dog, and is in a session that Ines has planned.
 fn sample_state() -> State {
   var sample = State {}
   sample.dogs.insert("rex", dog_of("ann"))
   sample.sessions.insert("s", session_of("ines"))
+  sample.attendance.insert(("s", "ann"), Moment.epoch())
   sample
 }
 
@@ -46,4 +47,13 @@ test "only its instructor plans or changes a session" {
   expect broken_rule(State {}, "ann", db => db.sessions.put("s", session_of("ann"))) == rule
   expect broken_rule(before, "ines", db => db.sessions.put("s", session_of("ann"))) == rule
   expect broken_rule(before, "ann", db => db.sessions.remove("s")) == rule
+}
+
+test "only its owner enters a dog, in a session they're in" {
+  (before, rule) = (sample_state(), "only its owner enters a dog, in a session they're in")
+  (anns, bos) = (Entry { handler_id: "ann" }, Entry { handler_id: "bo" })
+  expect broken_rule(before, "ann", db => db.entries.put(("s", "rex"), anns)) is none
+  expect broken_rule(before, "ann", db => db.entries.put(("s", "rex"), bos)) == rule
+  expect broken_rule(before, "ann", db => db.entries.put(("s", "pip"), anns)) == rule
+  expect broken_rule(before, "ann", db => db.entries.put(("other", "rex"), anns)) == rule
 }

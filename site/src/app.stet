@@ -5,6 +5,7 @@ import ./frame { Frame }
 import ./account_screen
 import ./dogs_screen
 import ./home_screen
+import ./joining
 import ./people_screen
 import ./plan_screens
 import ./reset_screens

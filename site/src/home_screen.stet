@@ -4,6 +4,7 @@ import locale
 import ../../src/account
 import ../../src/sessions { Overview }
 import ./frame { Shell }
+import ./joining { JoinCard }
 import ./session_parts { SessionStatus }
 
 view Home() at "/" in Shell {
@@ -34,6 +35,7 @@ view Home() at "/" in Shell {
       if not @closed.is_empty() { <h2>"Results"</h2> }
       for session in @closed { <SessionLink session={session}/> }
     </div>
+    <JoinCard/>
   </div>
 }
 

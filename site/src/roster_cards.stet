@@ -1,0 +1,110 @@
+// Who is in a session, and where a handler enters their dogs.
+import avatar { Avatar }
+import icons { Icon }
+import locale
+import ../../src/dogs { OwnDog, Profile }
+import ../../src/roster { Attendee, EnteredDog }
+import ./dogs_screen { NewDogFields }
+
+pub view ClassCard(attendees: List<Attendee>) {
+  <div class="card stack">
+    <h2>"The class"</h2>
+    <ul class="list attendees">
+      for person in attendees {
+        <li>
+          <Avatar name={person.name}/>
+          <div>
+            <span>
+              {person.name} if person.is_me { " (you)" }
+            </span>
+            <small>{describe(person)}</small>
+          </div>
+        </li>
+      }
+    </ul>
+  </div>
+}
+
+fn describe(person: Attendee) -> Text {
+  dogs = locale.list(person.dogs.map(dog => dog.name))
+  match (person.is_instructor, person.dogs.is_empty()) {
+    (true, true) => "Instructor"
+    (true, false) => "Instructor, with {dogs}"
+    (false, true) => "No dog entered"
+    (false, false) => "With {dogs}"
+  }
+}
+
+pub view MyDogsCard(session_id: Text, my_dogs: List<OwnDog>, entered: List<EnteredDog>) {
+  var is_adding = false
+
+  action add_and_enter(profile: Profile) {
+    skip if running
+
+    dog_id = await Server.dogs.add(profile)
+    await Server.roster.enter_dog(session_id, dog_id)
+    @is_adding = false
+  }
+
+  <div class="card stack">
+    <h2>"Your dogs"</h2>
+    if entered.is_empty() {
+      <p class="muted">"Enter a dog to handle it here. You can help without one."</p>
+    }
+    if not my_dogs.is_empty() {
+      <ul class="list">
+        for dog in my_dogs {
+          <MyDogRow
+            session_id={session_id}
+            dog={dog}
+            entry={entered.first_where(it => it.id == dog.id)}
+          />
+        }
+      </ul>
+    }
+    if @is_adding {
+      <form on.submit={add_and_enter(form)}>
+        <NewDogFields/>
+        <footer>
+          <button type="button" on.click={@is_adding = false}>"Cancel"</button>
+          <button class="primary">"Add and enter"</button>
+        </footer>
+      </form>
+    } else {
+      <div>
+        <button class="small" on.click={@is_adding = true}>
+          <Icon name={icons.plus}/>"Add a dog"
+        </button>
+      </div>
+    }
+  </div>
+}
+
+view MyDogRow(session_id: Text, dog: OwnDog, entry: EnteredDog?) {
+  live name = dog.profile.name
+
+  <li>
+    <div>
+      {@name} <small>
+        if entry is none { "Not entered" } else { "Entered" }
+      </small>
+    </div>
+    if entry is none {
+      <button
+        class="small primary"
+        aria-label="Enter {@name}"
+        on.click={await Server.roster.enter_dog(session_id, dog.id)}
+      >
+        "Enter"
+      </button>
+    } else {
+      <button
+        class="small ghost"
+        aria-label="Withdraw {@name}"
+        on.click={await Server.roster.withdraw_dog(session_id, dog.id)}
+      >
+        "Withdraw"
+      </button>
+    }
+  </li>
+}

@@ -1,0 +1,57 @@
+// Who is in a session, and which dogs they've entered.
+import calls
+import server/backend { Tx, User }
+import ./access
+import ./account
+import ./class_codes
+import ./state { Entry, State }
+
+pub data EnteredDog { key id: Text, name: Text }
+
+pub data Attendee {
+  key id: Text,
+  name: Text,
+  is_me: Bool,
+  is_instructor: Bool,
+  dogs: List<EnteredDog>,
+}
+
+// People are in the order that they joined, so the instructor comes first.
+export query list(user: User, db: State, id: Text) -> List<Attendee> {
+  session = access.session(db, user, id)
+  teams = access.teams(db, user, id)
+  access.attendee_ids(db, user, id).map(person_id => Attendee {
+    id: person_id,
+    name: account.name_of(db, person_id),
+    is_me: person_id == user.id,
+    is_instructor: person_id == session.instructor_id,
+    dogs: teams
+      .filter(team => team.handler_id == person_id)
+      .map(team => EnteredDog { id: team.dog_id, name: team.dog }),
+  })
+}
+
+// Returns the session's id. Someone who is already in it is just led back there.
+export mutation join(user: User, edit db: State, edit tx: Tx, code: Text) -> Text {
+  (id, session) = db.sessions.find(it => it.code, class_codes.from_typed(code))
+    else fail calls.invalid("No session has that code. Check it with your instructor.")
+
+  if db.attendance.has((id, user.id)) { return id }
+  access.check_is_open(session)
+  db.attendance.insert((id, user.id), tx.now)
+  id
+}
+
+export mutation enter_dog(user: User, edit db: State, id: Text, dog_id: Text) {
+  _ = access.open_session(db, user, id)
+  _ = access.own_dog(db, user, dog_id)
+  if not db.entries.has((id, dog_id)) {
+    db.entries.insert((id, dog_id), Entry { handler_id: user.id })
+  }
+}
+
+export mutation withdraw_dog(user: User, edit db: State, id: Text, dog_id: Text) {
+  _ = access.open_session(db, user, id)
+  access.check_handles(db, user, id, dog_id)
+  db.entries.remove((id, dog_id))
+}
