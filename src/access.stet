@@ -2,8 +2,10 @@
 // test the user themselves.
 import calls
 import server/backend { User }
+import server/private_rows
+import ../share/trial { Layout }
 import ./account
-import ./state { Dog, Session, State }
+import ./state { Dog, Search, Session, State }
 
 // ## Dogs
 
@@ -32,6 +34,15 @@ pub fn session(db: State, user: User, id: Str) -> Session {
 pub fn open_session(db: State, user: User, id: Str) -> Session {
   found = session(db, user, id)
   check_is_open(found)
+  found
+}
+
+pub fn session_to_run(db: State, user: User, id: Str) -> Session {
+  found = open_session(db, user, id)
+  if not is_instructor_of(user, found) {
+    fail calls.forbidden("Only this session's instructor can do that.")
+  }
+
   found
 }
 
@@ -72,4 +83,39 @@ pub fn check_handles(db: State, user: User, id: Str, dog_id: Str) {
   if db.entries.get((id, dog_id))?.handler_id != user.id {
     fail calls.forbidden("You haven't entered that dog in this session.")
   }
+}
+
+// ## Searches
+
+pub fn search(db: State, user: User, id: Str, number: Int) -> Search {
+  _ = session(db, user, id)
+  db.searches.get((id, number)) else fail calls.not_found("That search hasn't been drawn.")
+}
+
+pub fn search_to_set(db: State, user: User, id: Str, number: Int) -> Search {
+  _ = open_session(db, user, id)
+  found = search(db, user, id, number)
+  if found.helper_id != user.id {
+    fail calls.forbidden("You aren't the helper for search {number}.")
+  }
+
+  found
+}
+
+// This is the only way to read a layout, as main.stet claims.
+pub fn layout(db: State, user: User, id: Str, number: Int) -> Layout {
+  // The user is in the session, and either it's closed or they're on record as having seen this.
+  claim if succeeds {
+    db.attendance.row((id, user.id)) is not none
+      and (db.sessions.row(id)?.is_closed == true
+        or (db.searches.row((id, number)) is some(drawn) and drawn.seen_by.has(user.id)))
+  }
+
+  has_looked = search(db, user, id, number).seen_by.has(user.id)
+  if not has_looked and not session(db, user, id).is_closed {
+    fail calls.forbidden("Only its helper sees a layout before the session is closed.")
+  }
+
+  stored = db.layouts.get((id, number)) else panic("a search is saved with its layout")
+  stored.read(private_rows.read_as(id)) else panic("a layout belongs to its session")
 }

@@ -1,24 +1,26 @@
 // Helpers for scenes that need a whole class.
 import test_tabs { BrowserTab }
 import server/scenarios { TestClient }
-import ../share/trial { Plan, usual_plan }
+import ../share/draw
+import ../share/trial { Layout, Plan, usual_plan }
 import ./account { joined }
 import ./dogs { add_dog }
 import ./people { invited }
 import ./roster
+import ./searches
 import ./sessions { setup_for }
 
 // Someone who is in a session. `dog` is the id of the dog that they've entered, or "" for none.
 pub data Classmate { client: TestClient, id: Text, dog: Text }
 
-pub data Class { id: Text, code: Text, instructor: Classmate }
+pub data Class { id: Text, code: Text, plan: Plan, instructor: Classmate }
 
 // The instructor is Ines.
 pub fn planned_class(plan: Plan = usual_plan) -> Class {
   (ines, ines_id) = invited("ines", :instructor)
   id = ines.send(Server.sessions.create(setup_for("Birch", plan: plan)))
   code = ines.send(Server.sessions.one(id)).class_code else panic("an instructor gets the code")
-  Class { id, code, instructor: Classmate { client: ines, id: ines_id, dog: "" } }
+  Class { id, code, plan, instructor: Classmate { client: ines, id: ines_id, dog: "" } }
 }
 
 pub fn Class.with_member(self, name: Str) -> Classmate {
@@ -42,4 +44,26 @@ pub fn Class.enter(self, handler: Classmate, dog_name: Str) -> Text {
 
 pub fn Class.tab_for(self, person: Classmate) -> BrowserTab {
   person.client.open_tab("/sessions/{@id}")
+}
+
+// Makes the server's next draw come out as `layout`, so that a test can work out its answers by
+// hand.
+pub fn Class.load_die(self, layout: Layout) {
+  var roll = 0
+  while draw.layout_for(@plan, roll) != layout { roll += 1 }
+  Random.below.answer_next(roll)
+}
+
+pub fn Class.draw(self, number: Int, helper: Classmate, layout: Layout) {
+  @load_die(layout)
+  @instructor.client.send(Server.searches.draw_next(@id, number, helper.id))
+}
+
+pub fn Class.set_boxes(self, number: Int, helper: Classmate) {
+  helper.client.send(Server.searches.look(@id, number))
+  helper.client.send(Server.searches.mark_ready(@id, number))
+}
+
+pub fn Class.finish(self, number: Int) {
+  @instructor.client.send(Server.searches.finish(@id, number))
 }

@@ -2,9 +2,10 @@
 // synced to a log on disk before the reply is sent.
 import time
 import server/members
+import server/private_rows { Private }
 import server/saved_state
 import server/store
-import ../share/trial { Plan }
+import ../share/trial { Layout, Plan }
 import ./roles { Role }
 import ./rules as rule
 
@@ -63,6 +64,12 @@ pub EntryIndexes is store.Indexes<(Text, Text), Entry> {
   fn add_keys(edit self, key: (Text, Text), _entry: Entry) { @dog.add(key.1) }
 }
 
+pub type Stage = being_set | running | finished
+
+// What the whole class may know about a search. `seen_by` has the ids of those who were shown its
+// layout, who are more than one if the helper was changed.
+pub data Search { helper_id: Text, seen_by: List<Text> = [], stage: Stage = :being_set }
+
 pub type State {
   // By user id. Show these to others, and not email addresses.
   pub names: store.Table<Text, UserName> = store.Table(),
@@ -76,6 +83,10 @@ pub type State {
 
   // By session and dog.
   pub entries: store.Table<(Text, Text), Entry, store.InMemory, EntryIndexes> = store.Table(),
+
+  // These two are by session and number. A layout's owner is its session.
+  pub searches: store.Table<(Text, Int), Search> = store.Table(),
+  pub layouts: store.Table<(Text, Int), Private<Layout>> = store.Table(),
 }
 
 pub State is store.Tables
@@ -102,7 +113,8 @@ pub State is saved_state.Stored {
   // nothing is saved. `stet prove` shows that no mutation breaks one that has a `proved require`.
   fn rules(before: State, after: State, edit tx: saved_state.Tx) {
     // A new table won't compile until it's listed here, as a reminder to give it a rule.
-    State { names: _, dogs: _, sessions: _, attendance: _, entries: _ } = after
+    State { names: _, dogs: _, sessions: _, attendance: _, entries: _, searches: _, layouts: _ } =
+      after
 
     own_names = rule.names_are_own(before, after, tx)
     tx.guard_rule("only an instructor can set someone else's name", own_names)
@@ -119,5 +131,14 @@ pub State is saved_state.Stored {
     kept_entries =
       tx.keeps_rule("only its owner enters a dog, in a session they're in", own_entries)
     proved require kept_entries
+
+    fixed_layouts = after.layouts.all_old_rows(before.layouts, _ => false)
+    kept_layouts = tx.keeps_rule("a layout never changes", fixed_layouts)
+    proved require kept_layouts
+
+    in_order = rule.searches_go_in_order(before, after, tx)
+    kept_order =
+      tx.keeps_rule("each step of a search is taken in turn, by the right person", in_order)
+    proved require kept_order
   }
 }

@@ -57,3 +57,55 @@ test "only its owner enters a dog, in a session they're in" {
   expect broken_rule(before, "ann", db => db.entries.put(("s", "pip"), anns)) == rule
   expect broken_rule(before, "ann", db => db.entries.put(("other", "rex"), anns)) == rule
 }
+
+// The sample, with a first search that Hal helps with.
+fn with_search(stage: Stage, seen_by: List<Text>) -> State {
+  var sample = sample_state()
+  sample.sessions.put("s", Session { ..session_of("ines"), search_count: 1 })
+  sample.entries.insert(("s", "rex"), Entry { handler_id: "ann" })
+  sample.searches.insert(("s", 1), Search { helper_id: "hal", seen_by, stage })
+  sample.layouts.insert(("s", 1), Private("s", Layout.all_empty))
+  sample
+}
+
+test "a layout never changes" {
+  (before, rule) = (with_search(:being_set, []), "a layout never changes")
+  expect broken_rule(before, "ines", db => db.layouts.remove(("s", 1))) == rule
+  expect broken_rule(
+    before,
+    "ines",
+    db => db.layouts.put(("s", 1), Private("s", Layout.scent_in(1))),
+  ) == rule
+}
+
+fn may_step(
+  before: State,
+  user_id: Str,
+  helper_id: Str,
+  stage: Stage,
+  seen_by: List<Text>,
+) -> Bool {
+  search = Search { helper_id, seen_by, stage }
+  broken_rule(before, user_id, db => db.searches.put(("s", 1), search)) is none
+}
+
+test "each step of a search is taken in turn, by the right person" {
+  expect may_step(sample_state(), "ines", "hal", :being_set, [])
+  expect not may_step(sample_state(), "hal", "hal", :being_set, [])
+  expect not may_step(sample_state(), "ines", "hal", :being_set, ["ines"])
+
+  drawn = with_search(:being_set, [])
+  expect may_step(drawn, "hal", "hal", :being_set, ["hal"])
+  expect not may_step(drawn, "ann", "hal", :being_set, ["ann"])
+  expect not may_step(drawn, "hal", "hal", :running, [])
+
+  seen = with_search(:being_set, ["hal"])
+  expect may_step(seen, "ines", "bo", :being_set, ["hal"])
+  expect not may_step(seen, each("ines", "hal"), "hal", :being_set, [])
+  expect broken_rule(seen, "ines", db => db.searches.remove(("s", 1))) is not none
+
+  expect not may_step(with_search(:running, ["hal"]), "ines", "ann", :running, ["hal"])
+  expect not may_step(with_search(:finished, ["hal"]), each("ines", "hal"), "hal", :running, [
+    "hal",
+  ])
+}

@@ -7,6 +7,7 @@ import ../../src/roster
 import ./frame { Field, Shell }
 
 pub view JoinCard(code: Str = "") {
+  // allow(unchecked-edit): The code comes from a link, and joining replaces nothing.
   <form
     class="card"
     on.submit={
