@@ -119,3 +119,36 @@ pub fn layout(db: State, user: User, id: Str, number: Int) -> Layout {
   stored = db.layouts.get((id, number)) else panic("a search is saved with its layout")
   stored.read(private_rows.read_as(id)) else panic("a layout belongs to its session")
 }
+
+// ## Calls
+
+pub fn check_may_call(db: State, user: User, id: Str, number: Int, dog_id: Str) {
+  // The rules would all hold if every call were refused, so this claims just when one is allowed.
+  claim succeeds
+    == (db.attendance.row((id, user.id)) is not none
+      and db.sessions.row(id)?.is_closed == false
+      and db.entries.row((id, dog_id))?.handler_id == user.id
+      and db.searches.row((id, number)) is some(drawn)
+      and drawn.stage == :running
+      and not drawn.seen_by.has(user.id)
+      and db.runs.row((id, dog_id, number)) is none)
+
+  _ = open_session(db, user, id)
+  check_handles(db, user, id, dog_id)
+  found = search(db, user, id, number)
+  if found.seen_by.has(user.id) {
+    fail calls.forbidden("You saw the layout of search {number}, so you can't handle a dog in it.")
+  }
+
+  if db.runs.has((id, dog_id, number)) {
+    fail calls.invalid(
+      "This dog's call in search {number} has already been made, and a call is final."
+    )
+  }
+
+  match found.stage {
+    :being_set => fail calls.invalid("The boxes aren't ready yet.")
+    :running => {}
+    :finished => fail calls.invalid("Search {number} is finished, so that call wasn't recorded.")
+  }
+}

@@ -2,11 +2,12 @@
 import test_tabs { BrowserTab }
 import server/scenarios { TestClient }
 import ../share/draw
-import ../share/trial { Layout, Plan, usual_plan }
+import ../share/trial { Call, Layout, Plan, usual_plan }
 import ./account { joined }
 import ./dogs { add_dog }
 import ./people { invited }
 import ./roster
+import ./runs
 import ./searches
 import ./sessions { setup_for }
 
@@ -62,6 +63,16 @@ pub fn Class.draw(self, number: Int, helper: Classmate, layout: Layout) {
 pub fn Class.set_boxes(self, number: Int, helper: Classmate) {
   helper.client.send(Server.searches.look(@id, number))
   helper.client.send(Server.searches.mark_ready(@id, number))
+}
+
+// Draws a search, and has its helper get it ready for the dogs.
+pub fn Class.start(self, number: Int, helper: Classmate, layout: Layout) {
+  @draw(number, helper, layout)
+  @set_boxes(number, helper)
+}
+
+pub fn Class.call(self, number: Int, handler: Classmate, call: Call) {
+  handler.client.send(Server.runs.make_call(@id, number, handler.dog, call))
 }
 
 pub fn Class.finish(self, number: Int) {

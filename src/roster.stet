@@ -4,9 +4,10 @@ import server/backend { Tx, User }
 import ./access
 import ./account
 import ./class_codes
+import ./runs
 import ./state { Entry, State }
 
-pub data EnteredDog { key id: Text, name: Text }
+pub data EnteredDog { key id: Text, name: Text, has_run: Bool }
 
 pub data Attendee {
   key id: Text,
@@ -25,9 +26,11 @@ export query list(user: User, db: State, id: Text) -> List<Attendee> {
     name: account.name_of(db, person_id),
     is_me: person_id == user.id,
     is_instructor: person_id == session.instructor_id,
-    dogs: teams
-      .filter(team => team.handler_id == person_id)
-      .map(team => EnteredDog { id: team.dog_id, name: team.dog }),
+    dogs: teams.filter(team => team.handler_id == person_id).map(team => EnteredDog {
+      id: team.dog_id,
+      name: team.dog,
+      has_run: runs.has_run(db, id, team.dog_id),
+    }),
   })
 }
 
@@ -53,5 +56,9 @@ export mutation enter_dog(user: User, edit db: State, id: Text, dog_id: Text) {
 export mutation withdraw_dog(user: User, edit db: State, id: Text, dog_id: Text) {
   _ = access.open_session(db, user, id)
   access.check_handles(db, user, id, dog_id)
+  if runs.has_run(db, id, dog_id) {
+    fail calls.invalid("That dog has a call in this session, and a call is final.")
+  }
+
   db.entries.remove((id, dog_id))
 }

@@ -7,6 +7,7 @@ import ./dogs
 import ./people
 import ./reset
 import ./roster
+import ./runs
 import ./searches
 import ./sessions
 import ./state { database }
@@ -25,6 +26,7 @@ pub fn add(edit router: backend.Router) {
   people.add_routes(edit router)
   reset.add_routes(edit router)
   roster.add_routes(edit router)
+  runs.add_routes(edit router)
   searches.add_routes(edit router)
   sessions.add_routes(edit router)
   backend.add_sign_out(edit router, database)

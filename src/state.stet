@@ -5,7 +5,7 @@ import server/members
 import server/private_rows { Private }
 import server/saved_state
 import server/store
-import ../share/trial { Layout, Plan }
+import ../share/trial { Call, Layout, Plan }
 import ./roles { Role }
 import ./rules as rule
 
@@ -87,6 +87,9 @@ pub type State {
   // These two are by session and number. A layout's owner is its session.
   pub searches: store.Table<(Text, Int), Search> = store.Table(),
   pub layouts: store.Table<(Text, Int), Private<Layout>> = store.Table(),
+
+  // Each call, by session, dog and the search's number. Its owner is the handler who made it.
+  pub runs: store.Table<(Text, Text, Int), Private<Call>> = store.Table(),
 }
 
 pub State is store.Tables
@@ -113,8 +116,16 @@ pub State is saved_state.Stored {
   // nothing is saved. `stet prove` shows that no mutation breaks one that has a `proved require`.
   fn rules(before: State, after: State, edit tx: saved_state.Tx) {
     // A new table won't compile until it's listed here, as a reminder to give it a rule.
-    State { names: _, dogs: _, sessions: _, attendance: _, entries: _, searches: _, layouts: _ } =
-      after
+    State {
+      names: _,
+      dogs: _,
+      sessions: _,
+      attendance: _,
+      entries: _,
+      searches: _,
+      layouts: _,
+      runs: _,
+    } = after
 
     own_names = rule.names_are_own(before, after, tx)
     tx.guard_rule("only an instructor can set someone else's name", own_names)
@@ -140,5 +151,30 @@ pub State is saved_state.Stored {
     kept_order =
       tx.keeps_rule("each step of a search is taken in turn, by the right person", in_order)
     proved require kept_order
+
+    final_calls = rule.calls_are_final(before, after)
+    kept_final = tx.keeps_rule("a call is final", final_calls)
+    proved require kept_final
+
+    own_calls = rule.calls_are_own(before, after, tx)
+    kept_calls = tx.keeps_rule("only a dog's handler calls, while the search is running", own_calls)
+    proved require kept_calls
+  }
+
+  // These are about all the rows, so a new release also tests them on the data that it starts with.
+  fn invariants(before: State, after: State, edit checks: saved_state.Checks) {
+    blind_calls = rule.calls_are_blind(before, after)
+    kept_blind =
+      checks.keeps_rule("whoever saw a layout handles no dog in that search", blind_calls)
+    proved require kept_blind
+
+    no_late_looks = rule.looks_end_when_search_starts(before, after)
+    kept_looks = checks.keeps_rule("nobody is shown a layout once dogs can run", no_late_looks)
+    proved require kept_looks
+
+    // Those two are enough for the first to be true of every call that has ever been saved.
+    proved require if rule.every_call_is_blind(before) and checks.have_passed() {
+      rule.every_call_is_blind(after)
+    }
   }
 }

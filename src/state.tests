@@ -109,3 +109,37 @@ test "each step of a search is taken in turn, by the right person" {
     "hal",
   ])
 }
+
+fn call_for_rex(edit db: State, handler_id: Str, call: Call = :clear) {
+  db.runs.put(("s", "rex", 1), Private(handler_id, call))
+}
+
+test "a call is final" {
+  var before = with_search(:running, ["hal"])
+  expect broken_rule(before, "ann", db => db.entries.remove(("s", "rex"))) is none
+  call_for_rex(edit before, "ann")
+  rule = "a call is final"
+  expect broken_rule(before, "ann", db => call_for_rex(edit db, "ann", :alert(1))) == rule
+  expect broken_rule(before, "ines", db => db.runs.remove(("s", "rex", 1))) == rule
+  expect broken_rule(before, "ann", db => db.entries.remove(("s", "rex"))) == rule
+}
+
+test "only a dog's handler calls, while the search is running" {
+  (running, finished) = (with_search(:running, ["hal"]), with_search(:finished, ["hal"]))
+  rule = "only a dog's handler calls, while the search is running"
+  expect broken_rule(running, "ann", db => call_for_rex(edit db, "ann")) is none
+  expect broken_rule(running, "bo", db => call_for_rex(edit db, each("ann", "bo"))) == rule
+  expect broken_rule(finished, "ann", db => call_for_rex(edit db, "ann")) == rule
+}
+
+test "whoever saw a layout handles no dog in that search" {
+  expect broken_rule(
+    with_search(:running, ["ann", "hal"]),
+    "ann",
+    db => call_for_rex(edit db, "ann"),
+  ) == "whoever saw a layout handles no dog in that search"
+  expect not rule.looks_end_when_search_starts(
+    with_search(:running, ["hal"]),
+    with_search(:running, ["hal", "ann"]),
+  )
+}

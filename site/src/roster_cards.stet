@@ -97,7 +97,7 @@ view MyDogRow(session_id: Text, dog: OwnDog, entry: EnteredDog?) {
       >
         "Enter"
       </button>
-    } else {
+    } else if entry?.has_run == false {
       <button
         class="small ghost"
         aria-label="Withdraw {@name}"

@@ -1,0 +1,25 @@
+// A handler's call, which is final.
+import calls
+import server/backend { User }
+import server/private_rows { Private }
+import ../share/trial { Call }
+import ./access
+import ./state { State }
+
+// The reply says nothing of whether the call was right. It names its search, so that a call from a
+// screen that's behind can't land in the next one.
+export mutation make_call(
+  user: User,
+  edit db: State,
+  id: Text,
+  number: Int,
+  dog_id: Text,
+  call: Call,
+) {
+  access.check_may_call(db, user, id, number, dog_id)
+  boxes = access.session(db, user, id).plan.boxes
+  if call is :alert(box) and box > boxes { fail calls.invalid("There are only {boxes} boxes.") }
+  db.runs.insert((id, dog_id, number), Private(user.id, call))
+}
+
+pub fn has_run(db: State, id: Str, dog_id: Str) -> Bool { db.runs.count_under((id, dog_id)) > 0 }
