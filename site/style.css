@@ -7,6 +7,23 @@
   --radius: 10px;
   --font-size: 15px;
   --font-heading: "Iowan Old Style", Charter, Georgia, "Liberation Serif", serif;
+
+  /* The scent has a color that nothing else uses. */
+  --scent: #7146b5;
+  --scent-text: #6338a8;
+  --cardboard: #e6cfa8;
+  --lid: #d5b684;
+  --stencil: #54401f;
+}
+
+@media screen and (prefers-color-scheme: dark) {
+  :root {
+    --scent: #7d55c4;
+    --scent-text: #c3a9f2;
+    --cardboard: #6b573a;
+    --lid: #7f6845;
+    --stencil: #f4e7cf;
+  }
 }
 
 h1 { font-size: 2rem }

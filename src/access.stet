@@ -3,7 +3,7 @@
 import calls
 import server/backend { User }
 import server/private_rows
-import ../share/trial { Layout }
+import ../share/trial { Call, Layout }
 import ./account
 import ./state { Dog, Search, Session, State }
 
@@ -121,6 +121,21 @@ pub fn layout(db: State, user: User, id: Str, number: Int) -> Layout {
 }
 
 // ## Calls
+
+// This is the only way to read a call. It's none if there isn't one, or if it's still a secret.
+pub fn call(db: State, user: User, id: Str, dog_id: Str, number: Int) -> Call? {
+  // The user is in the session, and either it's closed or the call is their own.
+  claim if succeeds and result is not none {
+    db.attendance.row((id, user.id)) is not none
+      and (db.sessions.row(id)?.is_closed == true
+        or db.runs.row((id, dog_id, number))?.owner == user.id)
+  }
+
+  is_closed = session(db, user, id).is_closed
+  stored = try db.runs.get((id, dog_id, number))
+  reader = private_rows.read_as(if is_closed { stored.owner } else { user.id })
+  copy try stored.read(reader)
+}
 
 pub fn check_may_call(db: State, user: User, id: Str, number: Int, dog_id: Str) {
   // The rules would all hold if every call were refused, so this claims just when one is allowed.

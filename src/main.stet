@@ -17,8 +17,8 @@ import ./people
 import ./routes
 import ./state { database }
 
-// No other code can look inside a saved layout.
-claim never uses private_rows.read_as except [access.layout]
+// No other code can look inside a saved layout or call.
+claim never uses private_rows.read_as except [access.layout, access.call]
 
 fn main() {
   system.private_file_modes()  // so that this machine's other users can't read what it saves

@@ -5,6 +5,7 @@ import ./account
 import ./account_mail
 import ./dogs
 import ./people
+import ./progress
 import ./reset
 import ./roster
 import ./runs
@@ -24,6 +25,7 @@ pub fn add(edit router: backend.Router) {
   account.add_routes(edit router)
   dogs.add_routes(edit router)
   people.add_routes(edit router)
+  progress.add_routes(edit router)
   reset.add_routes(edit router)
   roster.add_routes(edit router)
   runs.add_routes(edit router)

@@ -1,0 +1,91 @@
+// The buttons with which an instructor moves a session on.
+import icons { Icon }
+import locale
+import widgets/dialog
+import ../../src/progress { Progress }
+import ../../src/roster { Attendee }
+import ../../src/searches
+
+pub view DrawForm(session_id: Text, attendees: List<Attendee>, earlier: List<Progress>) {
+  live number = earlier.size + 1
+
+  <form
+    class="row picker"
+    key={@number}
+    on.submit={await Server.searches.draw_next(session_id, @number, form)}
+  >
+    <HelperSelect label="Helper" choices={in_helping_order(attendees, earlier)}/>
+    <button class="primary"><Icon name={icons.dices}/>"Draw search {@number}"</button>
+  </form>
+}
+
+// Someone with no dog costs the class nothing. Otherwise, people take turns.
+fn in_helping_order(attendees: [Attendee], earlier: [Progress]) -> List<Attendee> {
+  attendees.sorted_by(
+    person => (
+      not person.dogs.is_empty(),
+      earlier.count(search => search.helper_id == person.id),
+      person.is_instructor,
+    )
+  )
+}
+
+view HelperSelect(label: Str, choices: List<Attendee>) {
+  <label>
+    {label}
+    <select name="helper_id">
+      for person in choices {
+        <option value={person.id}>{describe_choice(person)}</option>
+      }
+    </select>
+  </label>
+}
+
+fn describe_choice(person: Attendee) -> Text {
+  if person.dogs.is_empty() { return person.name }
+  "{person.name} ({locale.list(person.dogs.map(dog => dog.name))} would sit out)"
+}
+
+pub view SearchControls(session_id: Text, attendees: List<Attendee>, search: Progress) {
+  live others = attendees.filter(person => person.id != search.helper_id)
+  live waiting = search.turns.filter(turn => turn.status is :waiting).map(turn => turn.team.dog)
+  live is_complete = search.stage is :running and @waiting.is_empty()
+  var is_changing = false
+
+  action finish() {
+    skip if running
+
+    number = search.number
+    if not @waiting.is_empty() {
+      detail = "There's no call yet for {locale.list(@waiting)}, and none can be added afterward."
+      if not await dialog.confirm("Finish search {number}?", detail: detail, accept: "Finish it") {
+        return
+      }
+    }
+
+    await Server.searches.finish(session_id, number)
+  }
+
+  if @is_changing and search.stage is :being_set {
+    <form
+      class="row picker"
+      on.submit={
+        await Server.searches.change_helper(session_id, search.number, form)
+        @is_changing = false
+      }
+    >
+      <HelperSelect label="New helper" choices={@others}/>
+      <button>"Hand it over"</button>
+      <button type="button" class="ghost" on.click={@is_changing = false}>"Cancel"</button>
+    </form>
+  } else {
+    <div class="row">
+      <button class.primary={@is_complete} on.click={finish()}>
+        "Finish search {search.number}"
+      </button>
+      if search.stage is :being_set and not @others.is_empty() {
+        <button class="ghost" on.click={@is_changing = true}>"Change helper"</button>
+      }
+    </div>
+  }
+}

@@ -1,0 +1,57 @@
+// How far a session's searches have got. Nothing here depends on a layout or on someone else's
+// call.
+import server/backend { User }
+import ../share/trial { Call }
+import ./access { Team }
+import ./account
+import ./state { Search, Stage, State }
+
+pub type TurnStatus = waiting | called | sitting_out
+
+// One dog's part in a search. `my_call` is only there for its own handler.
+pub data Turn { team: Team, status: TurnStatus, is_mine: Bool, my_call: Call? }
+
+pub data Progress {
+  key number: Int,
+  stage: Stage,
+  helper_id: Text,
+  helper: Text,
+  am_helper: Bool,
+  has_helper_looked: Bool,
+  turns: List<Turn>,
+}
+
+// The newest search comes first. The whole class's turns are only listed for that one, and the
+// earlier ones have just the user's own.
+export query list(user: User, db: State, id: Text) -> List<Progress> {
+  count = access.session(db, user, id).search_count
+  teams = access.teams(db, user, id)
+  my_teams = teams.filter(team => team.handler_id == user.id)
+  List.filled_by(
+    count,
+    age => progress(db, user, id, count - age, if age == 0 { teams } else { my_teams }),
+  )
+}
+
+fn progress(db: State, user: User, id: Str, number: Int, teams: [Team]) -> Progress {
+  search = access.search(db, user, id, number)
+  Progress {
+    number,
+    stage: search.stage,
+    helper_id: search.helper_id,
+    helper: account.name_of(db, search.helper_id),
+    am_helper: search.helper_id == user.id,
+    has_helper_looked: search.seen_by.has(search.helper_id),
+    turns: teams.map(team => Turn {
+      team,
+      status: status_of(search, team, has_called: db.runs.has((id, team.dog_id, number))),
+      is_mine: team.handler_id == user.id,
+      my_call: access.call(db, user, id, team.dog_id, number),
+    }),
+  }
+}
+
+fn status_of(search: Search, team: Team, has_called: Bool) -> TurnStatus {
+  if has_called { return :called }
+  if search.seen_by.has(team.handler_id) { :sitting_out } else { :waiting }
+}
