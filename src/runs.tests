@@ -1,8 +1,10 @@
 import tasks
-import server/scenarios { kill, start }
+import test_tabs { css }
+import server/scenarios { kill, start, wait }
 import ./account { joined }
 import ./class { planned_class }
 import ./main { play }
+import ./progress { soon_shows }
 import ./roster
 import ./searches
 
@@ -111,5 +113,85 @@ test "a call needs a running search, a box in the row and the dog's own handler"
     birch.start(2, ines, :all_empty)
     expect birch.call(1, ann, :clear) fails e
       and e.message == "Search 1 is finished, so that call wasn't recorded."
+  })
+}
+
+// ## Through the page
+
+test "a handler calls for each of two dogs, and the class sees only that they have"
+    with scenarios, test_tabs {
+  play(() => {
+    birch = planned_class()
+    (ann, bo) = (birch.with_handler("ann", "Juniper"), birch.with_handler("bo", "Moss"))
+    _ = birch.enter(ann, "Pip")
+    birch.start(1, birch.instructor, :scent_in(2))
+    (anns, bos) = (birch.tab_for(ann), birch.tab_for(bo))
+    anns.click("Box 2 for Juniper")
+    anns.click("Box 5 for Juniper")
+    anns.click("Lock in box 5 for Juniper")
+    anns.click("All clear for Pip")
+    anns.click("Lock in all clear for Pip")
+    expect anns.texts(css(".locked b")) == ["Juniper: Box 5", "Pip: All clear"]
+    expect not anns.is_visible("Withdraw Pip")
+
+    expect soon_shows(bos, "2 of 3 calls made")
+    expect bos.texts(css(".turns b")) == ["Juniper", "Moss", "Pip"]
+    expect bos.texts(css(".turns small")) == ["Call made", "Still to run", "Call made"]
+    anns_call = `{"alert":5}`
+    expect anns.received_text().contains(anns_call) and not bos.received_text().contains(anns_call)
+  })
+}
+
+test "a handler sees their own earlier calls, newest first" with scenarios, test_tabs {
+  play(() => {
+    birch = planned_class()
+    (ann, bo) = (birch.with_handler("ann", "Juniper"), birch.with_handler("bo", "Moss"))
+    birch.start(1, bo, :scent_in(2))
+    birch.call(1, ann, :alert(6))
+    birch.finish(1)
+    birch.start(2, ann, :all_empty)
+    birch.finish(2)
+    birch.start(3, birch.instructor, :all_empty)
+    birch.call(3, bo, :clear)
+    birch.finish(3)
+    tab = birch.tab_for(ann)
+    expect tab.texts(css(".earlier small")) == ["ines helped", "ann helped", "bo helped"]
+    expect tab.texts(css(".earlier .badge"))
+      == ["Juniper: Didn't run", "Juniper: Sat out", "Juniper: Box 6"]
+  })
+}
+
+test "a call is recorded with no complaint, whatever the network does" with scenarios, test_tabs {
+  play(() => {
+    birch = planned_class()
+    ann = birch.with_handler("ann", "Juniper")
+    birch.start(1, birch.instructor, :scent_in(2))
+    tab = birch.tab_for(ann)
+    tab.click("Box 3 for Juniper")
+    tab.set_network(each(:lost_request(1), :lost_reply(1), :repeat(5s)))
+    tab.click("Lock in box 3 for Juniper")
+    wait(20s)
+    expect tab.texts(css(".locked b")) == ["Juniper: Box 3"]
+    expect not tab.screen().contains("already been made")
+  })
+}
+
+test "a call that arrives late is refused, and doesn't carry over to the next search"
+    with scenarios, test_tabs {
+  play(() => {
+    birch = planned_class()
+    ann = birch.with_handler("ann", "Juniper")
+    birch.start(1, birch.instructor, :scent_in(2))
+    tab = birch.tab_for(ann)
+    tab.click("Box 3 for Juniper")
+    tab.set_network(:late_request(3s))
+    tab.click("Lock in box 3 for Juniper")
+    birch.finish(1)
+    birch.start(2, birch.instructor, :scent_in(3))
+    tab.set_network(:ok)
+    wait(5s)
+    expect tab.screen().contains("Search 1 is finished, so that call wasn't recorded.")
+    expect soon_shows(tab, "Search 2")
+    expect tab.is_visible("Box 3 for Juniper") and not tab.is_visible("Lock in box 3 for Juniper")
   })
 }

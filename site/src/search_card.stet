@@ -2,6 +2,7 @@
 import ../../src/progress { Progress, Turn, TurnStatus }
 import ../../src/roster { Attendee }
 import ../../src/sessions { Overview }
+import ./handler_panel { HandlerPanel }
 import ./helper_panel { HelperPanel }
 import ./instructor_controls { DrawForm, SearchControls }
 
@@ -28,7 +29,12 @@ pub view SearchCard(session: Overview, attendees: List<Attendee>, search: Progre
         }
       </p>
     }
-    if search.stage is :running { <TurnList turns={search.turns}/> }
+    if search.stage is :running {
+      for turn in search.turns if turn.is_mine key turn.team.dog_id {
+        <HandlerPanel session_id={session.id} boxes={@boxes} number={search.number} turn={turn}/>
+      }
+      <TurnList turns={search.turns}/>
+    }
     if session.is_mine {
       <SearchControls session_id={session.id} attendees={attendees} search={search}/>
     }

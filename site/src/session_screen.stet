@@ -4,6 +4,7 @@ import ../../src/progress
 import ../../src/roster
 import ../../src/sessions
 import ./frame { Shell }
+import ./handler_panel { EarlierSearches }
 import ./joining { ClassCodeCard }
 import ./roster_cards { ClassCard, MyDogsCard }
 import ./search_card { PauseCard, SearchCard }
@@ -14,6 +15,7 @@ view SessionScreen(id: Text) at "/sessions/{id}" in Shell {
   live attendees = await Server.roster.list(id)
   live my_dogs = await Server.dogs.mine()
   live searches = await Server.progress.list(id)
+  live finished = @searches.filter(search => search.stage is :finished)
   live entered = @attendees.first_where(person => person.is_me)?.dogs else []
 
   <header><SessionHeading session={@session}/></header>
@@ -25,6 +27,7 @@ view SessionScreen(id: Text) at "/sessions/{id}" in Shell {
         <PauseCard session={@session} attendees={@attendees} earlier={@searches}/>
       }
       <MyDogsCard session_id={id} my_dogs={@my_dogs} entered={@entered}/>
+      if not @finished.is_empty() { <EarlierSearches searches={@finished}/> }
     </div>
     <aside class="stack">
       if @session.class_code is some(code) { <ClassCodeCard code={code}/> }

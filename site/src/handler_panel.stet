@@ -1,0 +1,88 @@
+// Where a handler records what their dog told them.
+import icons { Icon }
+import ../../share/trial { Call }
+import ../../src/progress { Progress, Turn }
+import ../../src/runs
+import ./boxes { BoxRow, Carton, describe_call }
+
+pub view HandlerPanel(session_id: Text, boxes: Int, number: Int, turn: Turn) {
+  <div class="turn stack" role="group" aria-label="{turn.team.dog}'s call">
+    if turn.my_call is some(call) {
+      <p class="locked" role="status">
+        <Icon name={icons.lock}/>
+        <span>
+          <b>"{turn.team.dog}: {describe_call(call)}"</b>
+          <small>"That's final. Keep it to yourself until the session is closed."</small>
+        </span>
+      </p>
+    } else if turn.status is :sitting_out {
+      <p class="muted">"{turn.team.dog} sits this one out, since you've seen the layout."</p>
+    } else {
+      <CallPicker session_id={session_id} boxes={boxes} number={number} turn={turn}/>
+    }
+  </div>
+}
+
+// A call takes two presses, since it can't be taken back and the other hand is holding a leash.
+view CallPicker(session_id: Text, boxes: Int, number: Int, turn: Turn) {
+  live dog = turn.team.dog
+  var chosen: Call? = none
+
+  <h3>"Where did {@dog} alert?"</h3>
+  <BoxRow>
+    for box in 1..=boxes {
+      call = Call.alert(box)
+      <button
+        class="plain"
+        aria-label="Box {box} for {@dog}"
+        aria-pressed={@chosen == call}
+        on.click={@chosen = call}
+      >
+        <Carton number={box} is_called={@chosen == call}/>
+      </button>
+    }
+  </BoxRow>
+  <button
+    class="all-clear"
+    aria-label="All clear for {@dog}"
+    aria-pressed={@chosen == Call.clear}
+    on.click={@chosen = Call.clear}
+  >
+    "No alert: all clear"
+  </button>
+  if @chosen is some(call) {
+    <button
+      class="primary confirm-call"
+      on.click={await Server.runs.make_call(session_id, number, turn.team.dog_id, call)}
+    >
+      <Icon name={icons.lock}/>
+      "Lock in {describe_call(call).lower_ascii()} for {@dog}"
+    </button>
+    <p class="muted">"A call is final."</p>
+  } else {
+    <p class="muted">"The scent may be in any box, or in none."</p>
+  }
+}
+
+// A handler's own calls are all that they may know of the earlier searches.
+pub view EarlierSearches(searches: List<Progress>) {
+  <div class="card stack">
+    <h2>"So far"</h2>
+    <p class="muted">"The layouts stay hidden until the session is closed."</p>
+    <ul class="list earlier">
+      for search in searches {
+        <li>
+          <div>"Search {search.number}" <small>"{search.helper} helped"</small></div>
+          for turn in search.turns if turn.is_mine key turn.team.dog_id {
+            <span class="badge">"{turn.team.dog}: {describe_past_turn(turn)}"</span>
+          }
+        </li>
+      }
+    </ul>
+  </div>
+}
+
+fn describe_past_turn(turn: Turn) -> Text {
+  if turn.my_call is some(call) { return describe_call(call) }
+  if turn.status is :sitting_out { "Sat out" } else { "Didn't run" }
+}
