@@ -6,6 +6,7 @@ import ../share/trial { Call, Layout, Plan, usual_plan }
 import ./account { joined }
 import ./dogs { add_dog }
 import ./people { invited }
+import ./reports
 import ./roster
 import ./runs
 import ./searches
@@ -78,3 +79,5 @@ pub fn Class.call(self, number: Int, handler: Classmate, call: Call) {
 pub fn Class.finish(self, number: Int) {
   @instructor.client.send(Server.searches.finish(@id, number))
 }
+
+pub fn Class.close(self) { @instructor.client.send(Server.reports.close(@id)) }

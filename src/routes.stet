@@ -6,6 +6,7 @@ import ./account_mail
 import ./dogs
 import ./people
 import ./progress
+import ./reports
 import ./reset
 import ./roster
 import ./runs
@@ -26,6 +27,7 @@ pub fn add(edit router: backend.Router) {
   dogs.add_routes(edit router)
   people.add_routes(edit router)
   progress.add_routes(edit router)
+  reports.add_routes(edit router)
   reset.add_routes(edit router)
   roster.add_routes(edit router)
   runs.add_routes(edit router)

@@ -23,6 +23,30 @@ pub fn sessions_are_own(before: State, after: State, tx: Tx) -> Bool {
     )
 }
 
+pub fn plans_are_fixed_once_drawn(before: State, after: State) -> Bool {
+  is_counted = after.searches.all_changes(before.searches, (key, old_search, _) => {
+    old_search is not none or (after.sessions.get(key.0)?.search_count else 0) > 0
+  })
+
+  is_counted and after.sessions.all_changes(before.sessions, (_, old_session, new_session) => {
+    was = old_session else return true
+    was.search_count == 0
+      or (new_session is some(session)
+        and session.plan == was.plan
+        and session.search_count >= was.search_count)
+  })
+}
+
+pub fn closed_sessions_are_fixed(before: State, after: State) -> Bool {
+  after.sessions.all_old_rows(before.sessions, session => not session.is_closed)
+    and after.attendance.all_changes(before.attendance, (key, _, _) => not is_closed(before, key.0))
+    and after.entries.all_changes(before.entries, (key, _, _) => not is_closed(before, key.0))
+    and after.searches.all_changes(before.searches, (key, _, _) => not is_closed(before, key.0))
+    and after.runs.all_changes(before.runs, (key, _, _) => not is_closed(before, key.0))
+}
+
+fn is_closed(db: State, id: Str) -> Bool { db.sessions.get(id)?.is_closed == true }
+
 pub fn entries_are_own(before: State, after: State, tx: Tx) -> Bool {
   after.entries.all_changes(before.entries, (key, _, new_entry) => {
     entry = new_entry else return true

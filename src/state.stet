@@ -138,6 +138,14 @@ pub State is saved_state.Stored {
     kept_sessions = tx.keeps_rule("only its instructor plans or changes a session", own_sessions)
     proved require kept_sessions
 
+    fixed_plans = rule.plans_are_fixed_once_drawn(before, after)
+    kept_plans = tx.keeps_rule("a plan is fixed once a search is drawn", fixed_plans)
+    proved require kept_plans
+
+    stays_closed = rule.closed_sessions_are_fixed(before, after)
+    kept_closed = tx.keeps_rule("a closed session never changes", stays_closed)
+    proved require kept_closed
+
     own_entries = rule.entries_are_own(before, after, tx)
     kept_entries =
       tx.keeps_rule("only its owner enters a dog, in a session they're in", own_entries)

@@ -90,9 +90,11 @@ fn may_step(
 }
 
 test "each step of a search is taken in turn, by the right person" {
-  expect may_step(sample_state(), "ines", "hal", :being_set, [])
-  expect not may_step(sample_state(), "hal", "hal", :being_set, [])
-  expect not may_step(sample_state(), "ines", "hal", :being_set, ["ines"])
+  var undrawn = with_search(:being_set, [])
+  undrawn.searches.remove(("s", 1))
+  expect may_step(undrawn, "ines", "hal", :being_set, [])
+  expect not may_step(undrawn, "hal", "hal", :being_set, [])
+  expect not may_step(undrawn, "ines", "hal", :being_set, ["ines"])
 
   drawn = with_search(:being_set, [])
   expect may_step(drawn, "hal", "hal", :being_set, ["hal"])
@@ -142,4 +144,30 @@ test "whoever saw a layout handles no dog in that search" {
     with_search(:running, ["hal"]),
     with_search(:running, ["hal", "ann"]),
   )
+}
+
+test "a plan is fixed once a search is drawn" {
+  var easier = session_of("ines")
+  easier.plan.standard.empty.percent = 1
+  expect broken_rule(sample_state(), "ines", db => db.sessions.put("s", easier)) is none
+
+  (before, rule) = (with_search(:running, ["hal"]), "a plan is fixed once a search is drawn")
+  easier.search_count = 1
+  expect broken_rule(before, "ines", db => db.sessions.put("s", easier)) == rule
+  expect broken_rule(before, "ines", db => db.sessions.put("s", session_of("ines"))) == rule
+  expect broken_rule(before, "ines", db => db.sessions.remove("s")) == rule
+  uncounted = Search { helper_id: "hal" }
+  expect broken_rule(sample_state(), "ines", db => db.searches.put(("s", 1), uncounted)) == rule
+}
+
+test "a closed session never changes" {
+  var before = with_search(:running, ["hal"])
+  open = Session { ..session_of("ines"), search_count: 1 }
+  before.sessions.put("s", Session { ..open, is_closed: true })
+  (rule, next) = ("a closed session never changes", Search { helper_id: "hal" })
+  expect broken_rule(before, "ines", db => db.sessions.put("s", open)) == rule
+  expect broken_rule(before, "ines", db => db.searches.put(("s", 2), next)) == rule
+  expect broken_rule(before, "ann", db => call_for_rex(edit db, "ann")) == rule
+  expect broken_rule(before, "ann", db => db.entries.remove(("s", "rex"))) == rule
+  expect broken_rule(before, "bo", db => db.attendance.put(("s", "bo"), Moment.epoch())) == rule
 }

@@ -9,6 +9,7 @@ import ../../src/searches
 pub view DrawForm(session_id: Text, attendees: List<Attendee>, earlier: List<Progress>) {
   live number = earlier.size + 1
 
+  // allow(unchecked-edit): The helper is only a suggestion, and a draw replaces nothing.
   <form
     class="row picker"
     key={@number}
@@ -67,6 +68,7 @@ pub view SearchControls(session_id: Text, attendees: List<Attendee>, search: Pro
   }
 
   if @is_changing and search.stage is :being_set {
+    // allow(unchecked-edit): The field lists the other people, and never shows the saved helper.
     <form
       class="row picker"
       on.submit={

@@ -1,0 +1,60 @@
+// Closing a session, and the report that this reveals.
+import calls
+import server/backend { User }
+import ../share/results { DogResult, Part, Report, RevealedSearch, RevealedTurn }
+import ../share/scoring
+import ./access { Team }
+import ./account
+import ./searches
+import ./state { Session, State }
+
+export mutation close(user: User, edit db: State, id: Text) {
+  session = access.session_to_run(db, user, id)
+  if session.search_count == 0 { fail calls.invalid("No search has been drawn yet.") }
+  searches.check_none_is_under_way(db, id, session)
+  db.sessions.put(id, Session { ..session, is_closed: true })
+}
+
+// This is none until the session is closed.
+export query for_session(user: User, db: State, id: Text) -> Report? {
+  session = access.session(db, user, id)
+  if not session.is_closed { return none }
+  Report {
+    searches: List.filled_by(session.search_count, i => revealed_search(db, user, id, i + 1)),
+    dogs: access.teams(db, user, id).map(team => dog_result(db, user, id, team)),
+  }
+}
+
+fn revealed_search(db: State, user: User, id: Str, number: Int) -> RevealedSearch {
+  RevealedSearch {
+    number,
+    layout: access.layout(db, user, id, number),
+    seen_by: access.search(db, user, id, number).seen_by
+      .map(person_id => account.name_of(db, person_id)),
+  }
+}
+
+fn dog_result(db: State, user: User, id: Str, team: Team) -> DogResult {
+  session = access.session(db, user, id)
+  turns = List.filled_by(session.search_count, i => RevealedTurn {
+    number: i + 1,
+    layout: access.layout(db, user, id, i + 1),
+    part: part_in(db, user, id, team, i + 1),
+  })
+
+  DogResult {
+    dog_id: team.dog_id,
+    dog: team.dog,
+    breed: team.breed,
+    handler: team.handler,
+    is_mine: team.handler_id == user.id,
+    verdict: scoring.verdict(results.runs_in(turns), session.plan.standard),
+    turns,
+  }
+}
+
+fn part_in(db: State, user: User, id: Str, team: Team, number: Int) -> Part {
+  if access.call(db, user, id, team.dog_id, number) is some(call) { return :ran(call) }
+  has_seen = access.search(db, user, id, number).seen_by.has(team.handler_id)
+  if has_seen { :sat_out } else { :did_not_run }
+}

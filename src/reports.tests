@@ -1,0 +1,94 @@
+import tasks
+import server/scenarios { kill, start, wait }
+import ./account { joined }
+import ./class { planned_class }
+import ./dogs { add_dog }
+import ./main { play }
+import ./roster
+import ./sessions
+
+test "closing reveals the layouts and calls to the class, and to nobody else" with scenarios {
+  play(() => {
+    birch = planned_class()
+    (ann, bo) = (birch.with_handler("ann", "Juniper"), birch.with_handler("bo", "Moss"))
+    birch.start(1, bo, :scent_in(2))
+    birch.call(1, ann, :alert(5))
+    birch.finish(1)
+    birch.start(2, birch.instructor, :all_empty)
+    birch.call(2, bo, :clear)
+    birch.finish(2)
+    reading = Server.reports.for_session(birch.id)
+    expect birch.instructor.client.send(reading) is none
+
+    birch.close()
+    kill()
+    start([])
+    report = bo.client.send(reading) else panic("it's closed")
+    expect report.searches.map(search => search.layout) == [:scent_in(2), :all_empty]
+    expect report.searches.map(search => search.seen_by.join(",")) == ["bo", "ines"]
+    expect report.dogs[0].turns.map(turn => turn.part) == [:ran(:alert(5)), :did_not_run]
+    expect report.dogs[1].turns.map(turn => turn.part) == [:sat_out, :ran(:clear)]
+    mal = joined("mal")
+    expect mal.send(reading) fails e and e.kind is :not_found
+    expect mal.send(Server.searches.layout(birch.id, 1)) fails e and e.kind is :not_found
+  })
+}
+
+test "only the instructor closes a session, and only between searches" with scenarios {
+  play(() => {
+    birch = planned_class()
+    ann = birch.with_member("ann")
+    expect birch.close() fails e and e.message == "No search has been drawn yet."
+    birch.start(1, ann, :all_empty)
+    expect birch.close() fails e and e.message == "Finish search 1 first."
+    birch.finish(1)
+    expect ann.client.send(Server.reports.close(birch.id)) fails e and e.kind is :forbidden
+  })
+}
+
+test "nothing more happens in a closed session" with scenarios {
+  play(() => {
+    birch = planned_class()
+    (ann, ines, id) = (birch.with_handler("ann", "Juniper"), birch.instructor, birch.id)
+    birch.start(1, ines, :all_empty)
+    birch.finish(1)
+    birch.close()
+    closed = "That session has been closed."
+    expect birch.call(1, ann, :clear) fails e and e.message == closed
+    expect ann.client.send(Server.roster.withdraw_dog(id, ann.dog)) fails e and e.message == closed
+    expect ann.client.send(Server.roster.enter_dog(id, add_dog(ann.client, "Pip"))) fails e
+      and e.message == closed
+    expect ines.client.send(Server.searches.draw_next(id, 2, ines.id)) fails e
+      and e.message == closed
+    expect joined("bo").send(Server.roster.join(birch.code)) fails e and e.message == closed
+  })
+}
+
+test "of a close and a draw at the same time, just one happens" with scenarios {
+  play(() => {
+    birch = planned_class()
+    ines = birch.instructor
+    birch.start(1, ines, :all_empty)
+    birch.finish(1)
+    simulate(only: [], () => {
+      racing = [Server.reports.close(birch.id), Server.searches.draw_next(birch.id, 2, ines.id)]
+      replies = tasks.map_index(2, i => ines.client.post_call(racing[i]))
+      expect replies.count(reply => reply.status() == 200) == 1
+    })
+
+    session = ines.client.send(Server.sessions.one(birch.id))
+    expect session.search_count == if session.is_closed { 1 } else { 2 }
+  })
+}
+
+test "a session that runs past its date can still be finished" with scenarios {
+  play(() => {
+    birch = planned_class()
+    ann = birch.with_handler("ann", "Juniper")
+    birch.start(1, birch.instructor, :all_empty)
+    wait(168h)
+    birch.call(1, ann, :clear)
+    birch.finish(1)
+    birch.close()
+  })
+}
