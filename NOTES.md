@@ -45,7 +45,10 @@ The brief leaves these open. Each says what the app does today.
   dogs still sit out.
 - A dog favors a box if at least three of its false alerts were there, and luck would pile that many
   on some box no more than one time in ten. Finds don't count, so following the scent is never taken
-  for a habit. The class as a whole is judged in the same way.
+  for a habit. The class as a whole is judged in the same way, if two or more dogs chose that box.
+- A dog that never gave an all clear, in two or more empty searches, is said to alert every time. One
+  that gave nothing else, in three or more scented ones, is said never to alert.
+- A habit is reported beside the verdict, and doesn't change it.
 - A share is never rounded up to meet the standard, so two out of three doesn't meet 67%.
 - A dog that ran too few searches of either kind gets "Too few searches", which isn't a pass.
 - People can join and enter dogs until the session is closed, whatever its date. A session can't be

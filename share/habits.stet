@@ -1,0 +1,59 @@
+// Looks for what a dog does in place of following the scent.
+import ./chance
+import ./scoring
+import ./trial { BoxCount, BoxNumber, Run }
+
+pub type Habit = favors(BoxNumber) | always_alerts | never_alerts
+
+// Fewer false alerts than this on one box don't make it a favorite.
+const smallest_pile = 3
+
+// A pile of false alerts is put down to luck if that would make one more often than this.
+const most_luck = 0.1
+
+pub fn habits_in(runs: [Run], boxes: BoxCount) -> List<Habit> {
+  var habits: List<Habit> = favored_boxes(runs, boxes).map(box => Habit.favors(box))
+  clears = runs.count(run => run.call == :clear)
+  if clears == 0 and scoring.empty_score(runs).searches >= 2 { habits.push(:always_alerts) }
+  if clears == runs.size and scoring.scented_score(runs).searches >= 3 {
+    habits.push(:never_alerts)
+  }
+
+  habits
+}
+
+pub fn favored_boxes(runs: [Run], boxes: BoxCount) -> List<BoxNumber> {
+  // A dog is never said to favor a box for finding the scent there, however often it's drawn.
+  claim every box in result {
+    runs.count(run => run.call == :alert(box) and run.layout != :scent_in(box)) >= 3
+  }
+
+  var favored = List<BoxNumber>()
+  for box in 1..=boxes {
+    if false_alerts_at(runs, box) >= smallest_pile and luck_of_pile(runs, boxes, box) <= most_luck {
+      favored.push(box)
+    }
+  }
+
+  favored
+}
+
+pub fn false_alerts_at(runs: [Run], box: BoxNumber) -> Size {
+  runs.count(run => run.call == :alert(box) and run.layout != :scent_in(box))
+}
+
+pub fn finds_at(runs: [Run], box: BoxNumber) -> Size {
+  runs.count(run => run.call == :alert(box) and run.layout == :scent_in(box))
+}
+
+// The chance that a dog with no favorite would put as many of its false alerts on this box. It's
+// multiplied by the number of boxes, since a pile on any of them would have been noticed.
+fn luck_of_pile(runs: [Run], boxes: BoxCount, box: BoxNumber) -> F64 {
+  false_alerts = runs.filter(run => scoring.outcome(run) == :false_alert)
+  chances = false_alerts.map(run => match run.layout {
+    :all_empty => 1.0 / F64(boxes)
+    :scent_in(hide) => if hide == box { 0.0 } else { 1.0 / F64(boxes - 1) }
+  })
+
+  chance.of_at_least(false_alerts_at(runs, box), chances) * F64(boxes)
+}
