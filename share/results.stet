@@ -28,3 +28,7 @@ pub data DogResult {
 pub data RevealedSearch { key number: Int, layout: Layout, seen_by: List<Text> }
 
 pub data Report { searches: List<RevealedSearch>, dogs: List<DogResult> }
+
+pub fn Report.runs_of_search(self, number: Int) -> List<Run> {
+  @dogs.filter_map(dog => dog.turns[number - 1].run())
+}

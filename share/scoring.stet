@@ -1,11 +1,11 @@
 // Judges a dog's runs against the instructor's standard.
 import ./trial { Requirement, Run, Standard }
 
-pub table Outcome | label: Str {
-  find            | "Find"
-  right_clear     | "Right clear"
-  miss            | "Miss"
-  false_alert     | "False alert"
+pub table Outcome | label: Str    | plural: Str {
+  find            | "Find"        | "Finds"
+  right_clear     | "Right clear" | "Right clears"
+  miss            | "Miss"        | "Misses"
+  false_alert     | "False alert" | "False alerts"
 }
 
 pub fn outcome(run: Run) -> Outcome {

@@ -1,9 +1,12 @@
 import tasks
+import test_tabs { css }
 import server/scenarios { kill, start, wait }
 import ./account { joined }
 import ./class { planned_class }
 import ./dogs { add_dog }
 import ./main { play }
+import ./progress { soon_shows }
+import ./saturday { play_saturday }
 import ./roster
 import ./sessions
 
@@ -90,5 +93,61 @@ test "a session that runs past its date can still be finished" with scenarios {
     birch.call(1, ann, :clear)
     birch.finish(1)
     birch.close()
+  })
+}
+
+// ## Through the page
+// The answers are worked out by hand from the searches in saturday.tests.
+
+test "when the instructor closes the session, an open page turns into the report"
+    with scenarios, test_tabs {
+  play(() => {
+    day = play_saturday()
+    (desk, tab) = (day.birch.tab_for(day.birch.instructor), day.birch.tab_for(day.di))
+    desk.click("Close the session")
+    desk.click("Close it")
+    expect soon_shows(tab, "Dogs passed")
+    expect tab.texts(css(".stats dt"))
+      == ["Dogs passed", "Searches", "Finds", "Right clears", "Misses", "False alerts"]
+    expect tab.texts(css(".stats dd"))
+      == ["1 of 4", "10", "7 scented, 3 empty", "14", "4", "2", "7"]
+    expect tab.texts(css("tbody td")).chunks(8).map(cells => cells.join(" | ")) == [
+      "Juniper | Passed | Ann | 5 | 2 | 1 | 0 | None seen",
+      "Moss | Not yet | Bo | 2 | 1 | 1 | 4 | Favors box 2",
+      "Pip | Not yet | Cy | 5 | 0 | 0 | 3 | Alerts every time",
+      "Wren | Too few searches | Di | 2 | 1 | 0 | 0 | None seen",
+    ]
+
+    tab.visit("/")
+    expect tab.texts(css(".session .badge")) == ["Closed"]
+  })
+}
+
+test "the report shows each layout, who saw it and how the dogs did" with scenarios, test_tabs {
+  play(() => {
+    day = play_saturday()
+    day.birch.close()
+    tab = day.birch.tab_for(day.ann)
+    expect tab.texts(css(".searches .scented")) == ["4", "1", "6", "3", "2", "5", "3"]
+    expect tab.texts(css(".searches small"))[..7] == [
+      "3 of 3 right · seen by ines",
+      "1 of 3 right · seen by ines",
+      "2 of 3 right · seen by ines",
+      "0 of 2 right · seen by Ann",
+      "1 of 2 right · seen by Cy",
+      "No dog ran it · seen by ines",
+      "4 of 4 right · seen by ines",
+    ]
+    expect tab.is_visible("2. All boxes empty") and tab.is_visible("10. Scent in box 3")
+  })
+}
+
+test "a report with no dogs says so" with scenarios, test_tabs {
+  play(() => {
+    birch = planned_class()
+    birch.draw(1, birch.instructor, :all_empty)
+    birch.finish(1)
+    birch.close()
+    expect birch.tab_for(birch.instructor).is_visible("No dog was entered in this session.")
   })
 }

@@ -3,6 +3,7 @@ import icons { Icon }
 import locale
 import widgets/dialog
 import ../../src/progress { Progress }
+import ../../src/reports
 import ../../src/roster { Attendee }
 import ../../src/searches
 
@@ -90,4 +91,18 @@ pub view SearchControls(session_id: Text, attendees: List<Attendee>, search: Pro
       }
     </div>
   }
+}
+
+pub view CloseButton(session_id: Text) {
+  action close() {
+    skip if running
+
+    detail =
+      "Everyone in it will see the layouts, the calls and who passed. It can't be opened again."
+    if await dialog.confirm("Close the session?", detail: detail, accept: "Close it") {
+      await Server.reports.close(session_id)
+    }
+  }
+
+  <button on.click={close()}><Icon name={icons.flag}/>"Close the session"</button>
 }

@@ -4,7 +4,7 @@ import ../../src/roster { Attendee }
 import ../../src/sessions { Overview }
 import ./handler_panel { HandlerPanel }
 import ./helper_panel { HelperPanel }
-import ./instructor_controls { DrawForm, SearchControls }
+import ./instructor_controls { CloseButton, DrawForm, SearchControls }
 
 pub view SearchCard(session: Overview, attendees: List<Attendee>, search: Progress) {
   live boxes = session.setup.plan.boxes
@@ -76,6 +76,9 @@ pub view PauseCard(session: Overview, attendees: List<Attendee>, earlier: List<P
     if session.is_mine {
       <p class="muted">"Pick a helper, and the app draws a layout that only they will see."</p>
       <DrawForm session_id={session.id} attendees={attendees} earlier={earlier}/>
+      if not earlier.is_empty() {
+        <footer class="row"><CloseButton session_id={session.id}/></footer>
+      }
     } else {
       <p role="status" class="notice">
         "Waiting for {session.instructor} to draw search {earlier.size + 1}. This page moves on by itself."

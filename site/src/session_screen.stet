@@ -1,11 +1,13 @@
-// One session, as the people in it see it.
-import ../../src/dogs
-import ../../src/progress
-import ../../src/roster
-import ../../src/sessions
+// One session, as the people in it see it. It turns into the report when the instructor closes it.
+import ../../src/dogs { OwnDog }
+import ../../src/progress { Progress }
+import ../../src/reports
+import ../../src/roster { Attendee }
+import ../../src/sessions { Overview }
 import ./frame { Shell }
 import ./handler_panel { EarlierSearches }
 import ./joining { ClassCodeCard }
+import ./report { ClassReport }
 import ./roster_cards { ClassCard, MyDogsCard }
 import ./search_card { PauseCard, SearchCard }
 import ./session_parts { SessionHeading, StandardCard }
@@ -15,24 +17,39 @@ view SessionScreen(id: Text) at "/sessions/{id}" in Shell {
   live attendees = await Server.roster.list(id)
   live my_dogs = await Server.dogs.mine()
   live searches = await Server.progress.list(id)
-  live finished = @searches.filter(search => search.stage is :finished)
-  live entered = @attendees.first_where(person => person.is_me)?.dogs else []
+  live revealed = await Server.reports.for_session(id)
 
   <header><SessionHeading session={@session}/></header>
+  if @revealed is some(report) {
+    <ClassReport plan={@session.setup.plan} report={report}/>
+  } else {
+    <OpenSession session={@session} attendees={@attendees} my_dogs={@my_dogs} searches={@searches}/>
+  }
+}
+
+view OpenSession(
+  session: Overview,
+  attendees: List<Attendee>,
+  my_dogs: List<OwnDog>,
+  searches: List<Progress>,
+) {
+  live finished = searches.filter(search => search.stage is :finished)
+  live entered = attendees.first_where(person => person.is_me)?.dogs else []
+
   <div class="with-aside">
     <div class="stack">
-      if @searches.first() is some(search) and search.stage != :finished {
-        <SearchCard key={search.number} session={@session} attendees={@attendees} search={search}/>
+      if searches.first() is some(search) and search.stage != :finished {
+        <SearchCard key={search.number} session={session} attendees={attendees} search={search}/>
       } else {
-        <PauseCard session={@session} attendees={@attendees} earlier={@searches}/>
+        <PauseCard session={session} attendees={attendees} earlier={searches}/>
       }
-      <MyDogsCard session_id={id} my_dogs={@my_dogs} entered={@entered}/>
+      <MyDogsCard session_id={session.id} my_dogs={my_dogs} entered={@entered}/>
       if not @finished.is_empty() { <EarlierSearches searches={@finished}/> }
     </div>
     <aside class="stack">
-      if @session.class_code is some(code) { <ClassCodeCard code={code}/> }
-      <StandardCard plan={@session.setup.plan}/>
-      <ClassCard attendees={@attendees}/>
+      if session.class_code is some(code) { <ClassCodeCard code={code}/> }
+      <StandardCard plan={session.setup.plan}/>
+      <ClassCard attendees={attendees}/>
     </aside>
   </div>
 }

@@ -1,0 +1,81 @@
+// A line for each dog in a closed session.
+import fields
+import extra/data_table
+import ../../share/habits { Habit }
+import ../../share/results { DogResult }
+import ../../share/scoring { Verdict }
+import ../../share/trial { BoxCount }
+
+pub data ResultRow {
+  dog_id: Text,
+  dog: Text,
+  handler: Text,
+  verdict: Verdict,
+  finds: Int,
+  right_clears: Int,
+  misses: Int,
+  false_alerts: Int,
+  habit: Text,
+}
+
+pub ResultRow is fields.Fields
+
+fn row_for(result: DogResult, boxes: BoxCount) -> ResultRow {
+  runs = results.runs_in(result.turns)
+  found = habits.habits_in(runs, boxes)
+  ResultRow {
+    dog_id: result.dog_id,
+    dog: result.dog,
+    handler: result.handler,
+    verdict: result.verdict,
+    finds: scoring.count_of(runs, :find),
+    right_clears: scoring.count_of(runs, :right_clear),
+    misses: scoring.count_of(runs, :miss),
+    false_alerts: scoring.count_of(runs, :false_alert),
+    habit: if found.is_empty() { "None seen" } else { found.map(name_of_habit).join("; ") },
+  }
+}
+
+pub fn name_of_habit(habit: Habit) -> Text {
+  match habit {
+    :favors(box) => "Favors box {box}"
+    :always_alerts => "Alerts every time"
+    :never_alerts => "Never alerts"
+  }
+}
+
+pub view ResultsTable(boxes: BoxCount, dogs: List<DogResult>) {
+  live columns = [
+    data_table.column("dog", "Dog"),
+    data_table.column("verdict", "Result", cell_class: "card-top"),
+    data_table.column("handler", "Handler"),
+    data_table.column("finds", "Finds"),
+    data_table.column("right_clears", "Right clears"),
+    data_table.column("misses", "Misses"),
+    data_table.column("false_alerts", "False alerts"),
+    data_table.column("habit", "Habit", cell_class: "wrap"),
+  ]
+  live rows = dogs.map(result => row_for(result, boxes))
+  live table =
+    data_table.table(@rows, row => row.dog_id, @columns, default_sort: "dog", is_paged: false)
+
+  <data_table.Table table={@table} label="Results" empty="No dog was entered in this session.">
+    view cell(row, field) {
+      match field {
+        "dog" => <b>{row.dog}</b>
+        "verdict" => <VerdictBadge verdict={row.verdict}/>
+        else => "{@table.cell_text(row, field)}"
+      }
+    }
+  </data_table.Table>
+}
+
+pub view VerdictBadge(verdict: Verdict) {
+  <span
+    class="badge verdict"
+    class.success={verdict is :passed}
+    class.warning={verdict is :not_yet}
+  >
+    {verdict.label}
+  </span>
+}

@@ -1,0 +1,47 @@
+// A whole class, played out, for the tests that read a report.
+import ../share/trial { BoxNumber, Call, Layout }
+import ./class { Class, Classmate, planned_class }
+
+pub data Saturday { birch: Class, ann: Classmate, bo: Classmate, cy: Classmate, di: Classmate }
+
+// Each line has the box with the scent, and then the calls for Juniper, Moss, Pip and Wren. A 0 is
+// empty or clear, an h is for the handler who helped, and a dash is a dog that didn't run. Ines
+// helps with the rest. Juniper follows the scent, Moss favors box 2, Pip never comes away clear,
+// and Wren arrives late.
+const searches = """
+  4 4 4 4 -
+  0 0 2 5 -
+  1 1 2 1 -
+  0 h 2 2 -
+  6 6 0 h -
+  3 - - - -
+  2 2 2 2 2
+  0 0 0 6 0
+  5 0 2 5 h
+  3 3 h 3 3
+  """
+
+// Runs every search, and leaves the session open.
+pub fn play_saturday() -> Saturday {
+  birch = planned_class()
+  (ann, bo) = (birch.with_handler("Ann", "Juniper"), birch.with_handler("Bo", "Moss"))
+  (cy, di) = (birch.with_handler("Cy", "Pip"), birch.with_handler("Di", "Wren"))
+  for i, line in searches.lines() {
+    play_search(birch, i + 1, [copy ann, copy bo, copy cy, copy di], line.replace(" ", ""))
+  }
+
+  Saturday { birch, ann, bo, cy, di }
+}
+
+fn play_search(birch: Class, number: Int, handlers: [Classmate], marks: Str) {
+  helper = if marks.find('h') is some(at) { handlers[at - 1] } else { birch.instructor }
+  birch.start(number, helper, box_for(marks[0]).map(box => Layout.scent_in(box)) else :all_empty)
+  for i, handler in handlers {
+    if not marks[i + 1].is_digit() { continue }
+    birch.call(number, handler, box_for(marks[i + 1]).map(box => Call.alert(box)) else :clear)
+  }
+
+  birch.finish(number)
+}
+
+fn box_for(digit: u8) -> BoxNumber? { BoxNumber.of(Int(digit - '0')) }
