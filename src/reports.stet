@@ -25,6 +25,16 @@ export query for_session(user: User, db: State, id: Text) -> Report? {
   }
 }
 
+export query for_dog(user: User, db: State, id: Text, dog_id: Text) -> DogResult {
+  if not access.session(db, user, id).is_closed {
+    fail calls.forbidden("The results stay hidden until the instructor closes the session.")
+  }
+
+  team = access.teams(db, user, id).first_where(it => it.dog_id == dog_id)
+    else fail calls.not_found("That dog wasn't in this session.")
+  dog_result(db, user, id, team)
+}
+
 fn revealed_search(db: State, user: User, id: Str, number: Int) -> RevealedSearch {
   RevealedSearch {
     number,

@@ -22,6 +22,8 @@ test "closing reveals the layouts and calls to the class, and to nobody else" wi
     birch.finish(2)
     reading = Server.reports.for_session(birch.id)
     expect birch.instructor.client.send(reading) is none
+    expect ann.client.send(Server.reports.for_dog(birch.id, ann.dog)) fails e
+      and e.message == "The results stay hidden until the instructor closes the session."
 
     birch.close()
     kill()
@@ -139,6 +141,73 @@ test "the report shows each layout, who saw it and how the dogs did" with scenar
       "4 of 4 right · seen by ines",
     ]
     expect tab.is_visible("2. All boxes empty") and tab.is_visible("10. Scent in box 3")
+  })
+}
+
+test "each dog gets a reading, and so does the class, with a handler's own dog first"
+    with scenarios, test_tabs {
+  play(() => {
+    day = play_saturday()
+    day.birch.close()
+    tab = day.birch.tab_for(day.cy)
+    expect tab.texts(css(".dog-card h3")) == ["Pip", "Juniper", "Moss", "Wren"]
+    expect tab.texts(css(".reading")) == [
+      "Alerted in every search, even the empty ones.",
+      "Followed the scent, with no sign of a habit.",
+      "Favors box 2: 4 of 4 false alerts were there.",
+      "No habit stands out, but there weren't enough searches to judge.",
+    ]
+    expect tab.texts(css(".meter b")).chunks(2).map(pair => pair.join(", ")) == [
+      "5 of 5 (100%), 0 of 3 (0%)",
+      "5 of 6 (83%), 2 of 2 (100%)",
+      "2 of 5 (40%), 1 of 3 (33%)",
+      "2 of 2 (100%), 1 of 1 (100%)",
+    ]
+    expect tab.texts(css(".meter small"))[..2]
+      == ["Meets the 80% standard", "Under the 75% standard"]
+    expect tab.texts(css(".meter small"))[6..]
+      == ["Needs at least 4 searches", "Needs at least 2 searches"]
+
+    expect tab.texts(css(".whole-class p"))
+      == ["Box 2 drew 5 false alerts, from 2 dogs. Check it for lingering odor."]
+    expect tab.texts(css(".whole-class .bars .finds")) == ["2", "4", "3", "3", "1", "1"]
+    expect tab.texts(css(".whole-class .bars .false-alerts")) == ["0", "5", "0", "0", "1", "1"]
+  })
+}
+
+test "one dog's favorite isn't put down to the class" with scenarios, test_tabs {
+  play(() => {
+    birch = planned_class()
+    ann = birch.with_handler("ann", "Juniper")
+    for number in 1..=3 {
+      birch.start(number, birch.instructor, :all_empty)
+      birch.call(number, ann, :alert(6))
+      birch.finish(number)
+    }
+
+    birch.close()
+    tab = birch.tab_for(ann)
+    expect tab.is_visible("Favors box 6; Alerts every time")
+    expect tab.texts(css(".whole-class p")) == ["No box stands out across the class."]
+  })
+}
+
+test "a dog's own page has each search, with its call and what came of it"
+    with scenarios, test_tabs {
+  play(() => {
+    day = play_saturday()
+    day.birch.close()
+    tab = day.birch.tab_for(day.ann)
+    tab.click("See Moss's searches")
+    expect tab.texts(css(".revealed .badge")).join(", ")
+      == "Find, False alert, False alert, False alert, Miss, Didn't run, Find, Right clear, False alert, Sat out"
+    expect tab.texts(css(".revealed small"))[3..6]
+      == ["Called box 2", "Called all clear", "No call was made"]
+    expect tab.texts(css(".revealed .called")) == ["4", "2", "2", "2", "2", "2"]
+    expect tab.texts(css(".bars .finds")) == ["0", "1", "0", "1", "0", "0"]
+    expect tab.attribute(css(".favored"), "aria-label") == "Box 2: 1 find, 4 false alerts"
+    expect (tab.attribute(css(".favored .finds"), "style") else "").contains("25%")
+    expect (tab.attribute(css(".reading + .meter .fill"), "style") else "").contains("40%")
   })
 }
 

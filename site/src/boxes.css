@@ -21,7 +21,8 @@
 .called { outline: 3px solid var(--foreground); outline-offset: 2px }
 .scent { width: .9em; height: .9em; margin-bottom: .1em }
 
-.compact { gap: .35rem }
-.compact .carton { flex: 0 1 1.9rem; width: 1.9rem; min-height: 1.9rem; padding-top: .3rem; font-size: .9rem }
-.compact .called { outline-width: 2px; outline-offset: 1px }
-.compact .scent { display: none }
+.box-row.compact { gap: .35rem }
+.carton.tiny { flex: none; width: 1.8rem; min-height: 1.8rem; padding-top: .3rem; font-size: .9rem }
+.tiny.called { outline-width: 2px; outline-offset: 1px }
+
+@media print { .carton { print-color-adjust: exact } }

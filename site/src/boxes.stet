@@ -4,9 +4,14 @@ import ../../share/trial { Call, Layout }
 
 pub view BoxRow(children: view(), ...div) {<div class="box-row" ...>children()</div>}
 
-pub view Carton(number: Int, has_scent: Bool = false, is_called: Bool = false) {
-  <span class="carton" class.scented={has_scent} class.called={is_called}>
-    if has_scent { <Icon name={icons.flower_2} class="scent"/> }
+pub view Carton(
+  number: Int,
+  has_scent: Bool = false,
+  is_called: Bool = false,
+  is_small: Bool = false,
+) {
+  <span class="carton" class.scented={has_scent} class.called={is_called} class.tiny={is_small}>
+    if has_scent and not is_small { <Icon name={icons.flower_2} class="scent"/> }
     {number}
   </span>
 }
@@ -19,6 +24,7 @@ pub view LayoutPicture(boxes: Int, layout: Layout, call: Call = :clear, is_small
         number={number}
         has_scent={layout is :scent_in(hide) and hide == number}
         is_called={call is :alert(box) and box == number}
+        is_small={is_small}
       />
     }
   </BoxRow>

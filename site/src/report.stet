@@ -1,17 +1,32 @@
 // A closed session's results, for the whole class.
 import locale
-import ../../share/results { Report, RevealedSearch }
+import ../../share/habits
+import ../../share/results { DogResult, Report, RevealedSearch }
 import ../../share/scoring { Outcome }
-import ../../share/trial { Plan, Run }
+import ../../share/trial { BoxCount, BoxNumber, Plan, Run }
 import ./boxes { LayoutPicture, describe_layout }
-import ./results_table { ResultsTable }
+import ./charts { AlertChart }
+import ./dog_report_screen { describe_team }
+import ./dog_summary { DogSummary }
+import ./results_table { ResultsTable, VerdictBadge }
 import ./session_parts { StandardCard }
 
-pub view ClassReport(plan: Plan, report: Report) {
+pub view ClassReport(session_id: Text, plan: Plan, report: Report) {
   live runs = report.dogs.flat_map(dog => results.runs_in(dog.turns))
 
   <Totals report={report} runs={@runs}/>
-  <ResultsTable boxes={plan.boxes} dogs={report.dogs}/>
+  <ResultsTable session_id={session_id} boxes={plan.boxes} dogs={report.dogs}/>
+  if not report.dogs.is_empty() {
+    <section>
+      <h2>"Scent or habit?"</h2>
+      <div class="dog-cards">
+        // A handler looks for their own dogs first.
+        for result in report.dogs.sorted_by(dog => (not dog.is_mine, dog.dog[..])) {
+          <DogCard session_id={session_id} plan={plan} result={result}/>
+        }
+      </div>
+    </section>
+  }
   <section>
     <h2>"Search by search"</h2>
     <div class="with-aside">
@@ -24,7 +39,10 @@ pub view ClassReport(plan: Plan, report: Report) {
           />
         }
       </ul>
-      <aside class="stack"><StandardCard plan={plan}/></aside>
+      <aside class="stack">
+        <WholeClassCard boxes={plan.boxes} report={report} runs={@runs}/>
+        <StandardCard plan={plan}/>
+      </aside>
     </div>
   </section>
 }
@@ -44,6 +62,37 @@ view Totals(report: Report, runs: List<Run>) {
       <div><dt>{outcome.plural}</dt><dd>{scoring.count_of(runs, outcome)}</dd></div>
     }
   </dl>
+}
+
+view DogCard(session_id: Text, plan: Plan, result: DogResult) {
+  <article class="card stack dog-card">
+    <header class="row">
+      <hgroup><h3>{result.dog}</h3><p class="muted">{describe_team(result)}</p></hgroup>
+      <VerdictBadge verdict={result.verdict}/>
+    </header>
+    <DogSummary plan={plan} result={result}/>
+    <a href="/sessions/{session_id}/dogs/{result.dog_id}">"See {result.dog}'s searches"</a>
+  </article>
+}
+
+view WholeClassCard(boxes: BoxCount, report: Report, runs: List<Run>) {
+  // One dog's habit isn't the class's, however strong it is.
+  live favored = habits.favored_boxes(runs, boxes).filter(box => dogs_drawn_to(report, box) >= 2)
+
+  <div class="card stack whole-class">
+    <h2>"The whole class"</h2>
+    for box in @favored {
+      <p>
+        "Box {box} drew {habits.false_alerts_at(runs, box)} false alerts, from {dogs_drawn_to(report, box)} dogs. Check it for lingering odor."
+      </p>
+    }
+    if @favored.is_empty() { <p>"No box stands out across the class."</p> }
+    <AlertChart boxes={boxes} runs={runs} favored={@favored}/>
+  </div>
+}
+
+fn dogs_drawn_to(report: Report, box: BoxNumber) -> Size {
+  report.dogs.count(dog => habits.false_alerts_at(results.runs_in(dog.turns), box) > 0)
 }
 
 view SearchRow(boxes: Int, search: RevealedSearch, runs: List<Run>) {

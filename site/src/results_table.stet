@@ -36,7 +36,7 @@ fn row_for(result: DogResult, boxes: BoxCount) -> ResultRow {
   }
 }
 
-pub fn name_of_habit(habit: Habit) -> Text {
+fn name_of_habit(habit: Habit) -> Text {
   match habit {
     :favors(box) => "Favors box {box}"
     :always_alerts => "Alerts every time"
@@ -44,7 +44,7 @@ pub fn name_of_habit(habit: Habit) -> Text {
   }
 }
 
-pub view ResultsTable(boxes: BoxCount, dogs: List<DogResult>) {
+pub view ResultsTable(session_id: Text, boxes: BoxCount, dogs: List<DogResult>) {
   live columns = [
     data_table.column("dog", "Dog"),
     data_table.column("verdict", "Result", cell_class: "card-top"),
@@ -62,7 +62,7 @@ pub view ResultsTable(boxes: BoxCount, dogs: List<DogResult>) {
   <data_table.Table table={@table} label="Results" empty="No dog was entered in this session.">
     view cell(row, field) {
       match field {
-        "dog" => <b>{row.dog}</b>
+        "dog" => <a class="row-link" href="/sessions/{session_id}/dogs/{row.dog_id}">{row.dog}</a>
         "verdict" => <VerdictBadge verdict={row.verdict}/>
         else => "{@table.cell_text(row, field)}"
       }

@@ -21,7 +21,7 @@ view SessionScreen(id: Text) at "/sessions/{id}" in Shell {
 
   <header><SessionHeading session={@session}/></header>
   if @revealed is some(report) {
-    <ClassReport plan={@session.setup.plan} report={report}/>
+    <ClassReport session_id={id} plan={@session.setup.plan} report={report}/>
   } else {
     <OpenSession session={@session} attendees={@attendees} my_dogs={@my_dogs} searches={@searches}/>
   }

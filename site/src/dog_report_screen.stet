@@ -1,0 +1,78 @@
+// One dog's searches in a closed session, each with its layout and the call.
+import icons { Icon }
+import ../../share/results { DogResult, RevealedTurn }
+import ../../share/scoring
+import ../../share/trial { Plan }
+import ../../src/reports
+import ../../src/sessions
+import ./boxes { LayoutPicture, describe_call, describe_layout }
+import ./dog_summary { DogSummary }
+import ./frame { Shell }
+import ./results_table { VerdictBadge }
+
+view DogReportScreen(id: Text, dog_id: Text) at "/sessions/{id}/dogs/{dog_id}" in Shell {
+  live session = await Server.sessions.one(id)
+  live result = await Server.reports.for_dog(id, dog_id)
+  live plan = @session.setup.plan
+
+  <title>"{@result.dog} in {@session.setup.details.title}"</title>
+  <a class="back" href="/sessions/{id}">
+    <Icon name={icons.arrow_left}/>{@session.setup.details.title}
+  </a>
+  <header>
+    <hgroup><h1>{@result.dog}</h1><p>{describe_team(@result)}</p></hgroup>
+    <VerdictBadge verdict={@result.verdict}/>
+  </header>
+  <div class="with-aside summary-first">
+    <ol class="list revealed">
+      for turn in @result.turns { <TurnRow plan={@plan} turn={turn}/> }
+    </ol>
+    <aside class="card stack"><DogSummary plan={@plan} result={@result}/></aside>
+  </div>
+}
+
+pub fn describe_team(result: DogResult) -> Text {
+  if result.breed.is_blank() {
+    "With {result.handler}"
+  } else {
+    "{result.breed}, with {result.handler}"
+  }
+}
+
+view TurnRow(plan: Plan, turn: RevealedTurn) {
+  live run = turn.run()
+
+  <li class.skipped={@run is none}>
+    <div>
+      <span>"{turn.number}. {describe_layout(turn.layout)}"</span>
+      <small>
+        match turn.part {
+          :ran(call) => "Called {describe_call(call).lower_ascii()}"
+          :sat_out => "The handler saw the layout"
+          :did_not_run => "No call was made"
+        }
+      </small>
+    </div>
+    <LayoutPicture
+      boxes={plan.boxes}
+      layout={turn.layout}
+      call={@run?.call else :clear}
+      is_small={true}
+    />
+    if @run is some(made) {
+      outcome = scoring.outcome(made)
+      <span
+        class="badge"
+        class.success={outcome is :find | :right_clear}
+        class.warning={outcome is :miss}
+        class.danger={outcome is :false_alert}
+      >
+        {outcome.label}
+      </span>
+    } else {
+      <span class="badge">
+        if turn.part is :sat_out { "Sat out" } else { "Didn't run" }
+      </span>
+    }
+  </li>
+}

@@ -1,0 +1,41 @@
+// How one dog did: its scores against the standard, and whether it followed the scent or a habit.
+import ../../share/habits { Habit }
+import ../../share/results { DogResult }
+import ../../share/scoring { Verdict }
+import ../../share/trial { BoxCount, Plan, Run }
+import ./charts { AlertChart, Meter }
+
+pub view DogSummary(plan: Plan, result: DogResult) {
+  live runs = results.runs_in(result.turns)
+
+  <p class="reading">{reading(@runs, plan.boxes, result.verdict)}</p>
+  <Meter
+    label="Scented searches"
+    score={scoring.scented_score(@runs)}
+    required={plan.standard.scented}
+  />
+  <Meter label="Empty searches" score={scoring.empty_score(@runs)} required={plan.standard.empty}/>
+  <AlertChart boxes={plan.boxes} runs={@runs} favored={habits.favored_boxes(@runs, plan.boxes)}/>
+}
+
+fn reading(runs: [Run], boxes: BoxCount, verdict: Verdict) -> Text {
+  if runs.is_empty() { return "Didn't run any searches." }
+  found = habits.habits_in(runs, boxes)
+  if not found.is_empty() { return found.map(habit => explain(habit, runs)).join(" ") }
+  match verdict {
+    :passed => "Followed the scent, with no sign of a habit."
+    :not_yet => "Fell short of the standard, but no habit stands out."
+    :too_few => "No habit stands out, but there weren't enough searches to judge."
+  }
+}
+
+fn explain(habit: Habit, runs: [Run]) -> Text {
+  match habit {
+    :favors(box) => {
+      (here, total) = (habits.false_alerts_at(runs, box), scoring.count_of(runs, :false_alert))
+      "Favors box {box}: {here} of {total} false alerts were there."
+    }
+    :always_alerts => "Alerted in every search, even the empty ones."
+    :never_alerts => "Never alerted, even when the scent was there."
+  }
+}
