@@ -1,6 +1,7 @@
 // How a layout is drawn. Each draw is independent of the others, so someone who has seen the
 // earlier layouts knows nothing about the next.
-import ./trial { Layout, Plan }
+import ./chance
+import ./trial { Layout, Plan, max_searches }
 
 // Every number of boxes times every `empty_one_in` divides this, so no box gets an extra roll.
 pub const sides = 50_400
@@ -13,4 +14,22 @@ pub fn layout_for(plan: Plan, roll: Roll) -> Layout {
 
   if roll % plan.empty_one_in == 0 { return :all_empty }
   :scent_in(roll / plan.empty_one_in % plan.boxes + 1)
+}
+
+// The chance that this many searches include as many of each kind as the standard asks for.
+pub fn chance_of_enough(plan: Plan, searches: Size) -> F64 {
+  (fewest_empty, most_empty) =
+    (plan.standard.empty.searches, searches - plan.standard.scented.searches)
+  if most_empty < fewest_empty { return 0.0 }
+  by_empty_count = chance.of_each_count(List.filled(searches, 1.0 / F64(plan.empty_one_in)))
+  by_empty_count[fewest_empty..most_empty + 1].sum()
+}
+
+// The fewest searches that are enough nine times in ten, or none if a session can't have so many.
+pub fn advised_searches(plan: Plan) -> Int? {
+  for searches in 1..=max_searches {
+    if chance_of_enough(plan, searches) >= 0.9 { return searches }
+  }
+
+  none
 }

@@ -2,6 +2,7 @@ import test_tabs { BrowserTab, css }
 import server/scenarios { becomes_true }
 import ./class { planned_class }
 import ./main { play }
+import ./saturday { play_saturday }
 
 // Waits for a page to follow what someone else has done.
 pub fn soon_shows(tab: BrowserTab, text: Str) -> Bool {
@@ -68,5 +69,19 @@ test "those with no dog are offered first as helper, and take turns" with scenar
     birch.finish(1)
     expect soon_shows(desk, "Search 1 is finished")
     expect desk.value("Helper") == birch.instructor.id
+  })
+}
+
+test "before closing, the instructor sees each dog's chance of having had enough searches"
+    with scenarios, test_tabs {
+  play(() => {
+    birch = play_saturday().birch
+    desk = birch.tab_for(birch.instructor)
+    expect desk.texts(css(".readiness span")) == [
+      "Juniper ran 8", "72% likely", "Moss ran 8", "72% likely",
+      "Pip ran 8", "72% likely", "Wren ran 3", "0% likely",
+    ]
+    desk.click("Close the session")
+    expect desk.screen().contains("There have probably been too few searches to judge Wren.")
   })
 }

@@ -7,7 +7,7 @@ import ./class_codes
 import ./runs
 import ./state { Entry, State }
 
-pub data EnteredDog { key id: Text, name: Text, has_run: Bool }
+pub data EnteredDog { key id: Text, name: Text, run_count: Size }
 
 pub data Attendee {
   key id: Text,
@@ -29,7 +29,7 @@ export query list(user: User, db: State, id: Text) -> List<Attendee> {
     dogs: teams.filter(team => team.handler_id == person_id).map(team => EnteredDog {
       id: team.dog_id,
       name: team.dog,
-      has_run: runs.has_run(db, id, team.dog_id),
+      run_count: runs.count_for(db, id, team.dog_id),
     }),
   })
 }
@@ -56,7 +56,7 @@ export mutation enter_dog(user: User, edit db: State, id: Text, dog_id: Text) {
 export mutation withdraw_dog(user: User, edit db: State, id: Text, dog_id: Text) {
   _ = access.open_session(db, user, id)
   access.check_handles(db, user, id, dog_id)
-  if runs.has_run(db, id, dog_id) {
+  if runs.count_for(db, id, dog_id) > 0 {
     fail calls.invalid("That dog has a call in this session, and a call is final.")
   }
 

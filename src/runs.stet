@@ -22,4 +22,4 @@ export mutation make_call(
   db.runs.insert((id, dog_id, number), Private(user.id, call))
 }
 
-pub fn has_run(db: State, id: Str, dog_id: Str) -> Bool { db.runs.count_under((id, dog_id)) > 0 }
+pub fn count_for(db: State, id: Str, dog_id: Str) -> Size { db.runs.count_under((id, dog_id)) }

@@ -66,3 +66,12 @@ test "a member can't plan a session, or see one that they aren't in" with scenar
     expect not tab.is_visible("Plan a session")
   })
 }
+
+test "the form says how many searches a standard will take" with scenarios, test_tabs {
+  play(() => {
+    tab = signed_in("admin").open_tab("/plan")
+    expect tab.has_text(css(".advice"), "Allow about 11 searches for each dog.")
+    tab.type("Fewest empty searches", "30")
+    expect tab.has_text(css(".advice"), "Even 60 searches may not give a dog enough")
+  })
+}

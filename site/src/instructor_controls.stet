@@ -93,12 +93,17 @@ pub view SearchControls(session_id: Text, attendees: List<Attendee>, search: Pro
   }
 }
 
-pub view CloseButton(session_id: Text) {
+// `likely_short` has the names of the dogs that probably can't be judged yet.
+pub view CloseButton(session_id: Text, likely_short: List<Text>) {
   action close() {
     skip if running
 
-    detail =
-      "Everyone in it will see the layouts, the calls and who passed. It can't be opened again."
+    var detail =
+      "Everyone in it will see the layouts, the calls and who passed. It can't be reopened."
+    if not likely_short.is_empty() {
+      detail.add(" There have probably been too few searches to judge {locale.list(likely_short)}.")
+    }
+
     if await dialog.confirm("Close the session?", detail: detail, accept: "Close it") {
       await Server.reports.close(session_id)
     }

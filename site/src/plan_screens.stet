@@ -5,6 +5,7 @@ import ../../share/trial { Plan, Requirement, usual_plan }
 import ../../src/account
 import ../../src/sessions { Setup }
 import ./frame { Field, Shell }
+import ./readiness { LengthAdvice }
 
 view NewSessionScreen() at "/plan" in Shell {
   live is_instructor = await Server.account.is_instructor()
@@ -75,6 +76,7 @@ view PlanFields(edit plan: Draft<Plan>) {
     </p>
     <RequirementFields kind="scented" share="Finds" required={edit @plan.standard.scented}/>
     <RequirementFields kind="empty" share="Right clears" required={edit @plan.standard.empty}/>
+    if @plan.value() is some(typed) { <LengthAdvice plan={typed}/> }
   </div>
 }
 

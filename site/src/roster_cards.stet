@@ -97,7 +97,7 @@ view MyDogRow(session_id: Text, dog: OwnDog, entry: EnteredDog?) {
       >
         "Enter"
       </button>
-    } else if entry?.has_run == false {
+    } else if entry?.run_count == 0 {
       <button
         class="small ghost"
         aria-label="Withdraw {@name}"

@@ -9,4 +9,4 @@
 .turns .called small { color: var(--primary-text) }
 .turns .sitting_out { border-style: dashed; color: var(--muted-foreground) }
 
-footer { padding-top: 1.1rem; border-top: 1px solid var(--border) }
+.closing { padding-top: 1.1rem; border-top: 1px solid var(--border) }

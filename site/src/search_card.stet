@@ -5,6 +5,7 @@ import ../../src/sessions { Overview }
 import ./handler_panel { HandlerPanel }
 import ./helper_panel { HelperPanel }
 import ./instructor_controls { CloseButton, DrawForm, SearchControls }
+import ./readiness { LengthAdvice, Readiness, likely_short }
 
 pub view SearchCard(session: Overview, attendees: List<Attendee>, search: Progress) {
   live boxes = session.setup.plan.boxes
@@ -65,6 +66,9 @@ table describe_status(status: TurnStatus) -> Str {
 }
 
 pub view PauseCard(session: Overview, attendees: List<Attendee>, earlier: List<Progress>) {
+  live plan = session.setup.plan
+  live dogs = attendees.flat_map(person => person.dogs)
+
   <div class="card stack search">
     <h2>
       if earlier.is_empty() {
@@ -76,8 +80,15 @@ pub view PauseCard(session: Overview, attendees: List<Attendee>, earlier: List<P
     if session.is_mine {
       <p class="muted">"Pick a helper, and the app draws a layout that only they will see."</p>
       <DrawForm session_id={session.id} attendees={attendees} earlier={earlier}/>
-      if not earlier.is_empty() {
-        <footer class="row"><CloseButton session_id={session.id}/></footer>
+      if earlier.is_empty() {
+        <LengthAdvice plan={@plan}/>
+      } else {
+        <div class="stack closing">
+          if not @dogs.is_empty() { <Readiness plan={@plan} dogs={@dogs}/> }
+          <div>
+            <CloseButton session_id={session.id} likely_short={likely_short(@plan, @dogs)}/>
+          </div>
+        </div>
       }
     } else {
       <p role="status" class="notice">
