@@ -56,9 +56,26 @@ export mutation enter_dog(user: User, edit db: State, id: Text, dog_id: Text) {
 export mutation withdraw_dog(user: User, edit db: State, id: Text, dog_id: Text) {
   _ = access.open_session(db, user, id)
   access.check_handles(db, user, id, dog_id)
-  if runs.count_for(db, id, dog_id) > 0 {
-    fail calls.invalid("That dog has a call in this session, and a call is final.")
-  }
+  withdraw(edit db, id, [copy dog_id])
+}
 
-  db.entries.remove((id, dog_id))
+pub fn withdraw(edit db: State, id: Str, dog_ids: [Text]) {
+  spec entries_before = db.entries
+  for dog_id in dog_ids {
+    // The only entries to have changed are those that have gone, which had no calls.
+    invariant every session_id: Text {
+      every dog: Text {
+        db.entries.row((session_id, dog)) == entries_before.row((session_id, dog))
+          or (session_id == id
+            and db.entries.row((session_id, dog)) is none
+            and runs.count_for(db, id, dog) == 0)
+      }
+    }
+
+    if runs.count_for(db, id, dog_id) > 0 {
+      fail calls.invalid("That dog has a call in this session, and a call is final.")
+    }
+
+    db.entries.remove((id, dog_id))
+  }
 }

@@ -1,11 +1,12 @@
 // Planning a session, and what everyone in it may know about it.
-import calls
+import calls { Edit, Seen }
 import time
-import server/backend { After, Staff, Tx, User }
+import server/backend { After, Now, Staff, Tx, User }
 import ../share/trial { Plan }
 import ./access
 import ./account
 import ./class_codes
+import ./roster
 import ./state { Details, Session, State }
 
 // What an instructor fills in.
@@ -63,6 +64,36 @@ NewSession is backend.Change {
     db.attendance.put((id, instructor.id), tx.now)
     id
   }
+}
+
+export mutation update(
+  user: User,
+  edit db: State,
+  now: Now,
+  id: Text,
+  change: Edit<Setup>,
+) -> Setup {
+  session = access.session_to_run(db, user, id)
+  setup = change.over(Setup { details: session.details, plan: session.plan })
+  if setup.plan != session.plan and session.search_count > 0 {
+    fail calls.invalid("The boxes, the odds and the standard are fixed once a search is drawn.")
+  }
+
+  if setup.details.date != session.details.date { check_is_not_past(setup.details.date, now) }
+  db.sessions.put(id, Session { ..session, details: setup.details, plan: setup.plan })
+  setup
+}
+
+export mutation delete(user: User, edit db: State, seen: Seen<Overview>) {
+  id = seen.value.id
+  if access.session_to_run(db, user, id).search_count > 0 {
+    fail calls.invalid("A session can't be deleted once a search is drawn.")
+  }
+
+  seen.check_unchanged(overview(db, user, id))
+  roster.withdraw(edit db, id, access.teams(db, user, id).map(team => team.dog_id))
+  _ = db.attendance.remove_range(:under(id))
+  db.sessions.remove(id)
 }
 
 // The server doesn't know the class's time zone, where it may still be the day before.

@@ -1,8 +1,10 @@
 import test_tabs { css }
-import server/scenarios { TestClient }
+import server/scenarios { TestClient, wait }
 import ../share/trial { usual_plan }
 import ./account { joined, signed_in }
+import ./class { planned_class }
 import ./main { play }
+import ./dogs
 
 // A scene starts on Monday 2027-03-01.
 pub fn setup_for(title: Str, date: Str = "2027-03-06", plan: Plan = usual_plan) -> Setup {
@@ -73,5 +75,69 @@ test "the form says how many searches a standard will take" with scenarios, test
     expect tab.has_text(css(".advice"), "Allow about 11 searches for each dog.")
     tab.type("Fewest empty searches", "30")
     expect tab.has_text(css(".advice"), "Even 60 searches may not give a dog enough")
+  })
+}
+
+test "the standard can be changed until a search is drawn, and the title after that"
+    with scenarios, test_tabs {
+  play(() => {
+    birch = planned_class()
+    desk = birch.tab_for(birch.instructor)
+    desk.click("Edit")
+    desk.type("Finds needed (%)", "60")
+    desk.click("Save")
+    expect desk.has_text(css(".standard"), "Find 60%")
+
+    // The search is drawn on another device, while the form is open.
+    desk.click("Edit")
+    desk.type("Finds needed (%)", "10")
+    desk.type("Title", "Clove")
+    birch.draw(1, birch.instructor, :all_empty)
+    wait(3s)
+    expect not desk.is_visible("Finds needed (%)") and not desk.is_visible("Delete session")
+    desk.click("Save")
+    expect desk.texts(css("h1")) == ["Clove"] and desk.has_text(css(".standard"), "Find 60%")
+  })
+}
+
+test "the server refuses the edits and deletes that the page doesn't offer" with scenarios {
+  play(() => {
+    birch = planned_class()
+    (ines, ann) = (birch.instructor.client, birch.with_member("ann").client)
+    var easier = setup_for("Birch")
+    easier.plan.standard.scented.percent = 10
+    easing = Server.sessions.update(birch.id, Edit.of(setup_for("Birch"), easier))
+    deleting = Server.sessions.delete(Seen.of(ines.send(Server.sessions.one(birch.id))))
+    expect ann.send(easing) fails e and e.kind is :forbidden
+    expect ann.send(deleting) fails e and e.kind is :forbidden
+
+    birch.draw(1, birch.instructor, :all_empty)
+    expect ines.send(easing) fails e and e.message.ends_with("are fixed once a search is drawn.")
+    expect ines.send(deleting) fails e and e.message.ends_with("deleted once a search is drawn.")
+  })
+}
+
+test "a session whose date has passed can be edited, but not moved into the past" with scenarios {
+  play(() => {
+    birch = planned_class()
+    wait(240h)
+    (ines, saved) = (birch.instructor.client, setup_for("Birch"))
+    backdating = Edit.of(saved, setup_for("Birch", "2027-03-07"))
+    expect ines.send(Server.sessions.update(birch.id, backdating)) fails e
+      and e.message == "That date has already passed."
+    _ = ines.send(Server.sessions.update(birch.id, Edit.of(saved, setup_for("Clove"))))
+  })
+}
+
+test "deleting a session frees its people and their dogs" with scenarios, test_tabs {
+  play(() => {
+    birch = planned_class()
+    ann = birch.with_handler("ann", "Juniper").client
+    desk = birch.instructor.client.open_tab("/sessions/{birch.id}/edit")
+    desk.click("Delete session")
+    desk.click("Delete")
+    expect desk.texts(css("h1")) == ["Sessions"]
+    expect ann.send(Server.sessions.mine()).is_empty()
+    ann.send(Server.dogs.remove(Seen.of(ann.send(Server.dogs.mine())[0])))
   })
 }

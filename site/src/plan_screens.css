@@ -1,1 +1,2 @@
 .setup { max-width: 46rem }
+.delete { margin-inline-end: auto }

@@ -1,11 +1,14 @@
-// Where an instructor plans a session.
+// Where an instructor plans a session, or changes one.
+import calls
 import editing { Draft }
 import router
+import widgets/dialog
 import ../../share/trial { Plan, Requirement, usual_plan }
 import ../../src/account
-import ../../src/sessions { Setup }
+import ../../src/sessions { Overview, Setup }
 import ./frame { Field, Shell }
 import ./readiness { LengthAdvice }
+import ./session_parts { StandardCard }
 
 view NewSessionScreen() at "/plan" in Shell {
   live is_instructor = await Server.account.is_instructor()
@@ -36,6 +39,68 @@ view NewSessionForm() {
     <footer>
       <button type="button" on.click={router.push("/")}>"Cancel"</button>
       <button class="primary">"Create session"</button>
+    </footer>
+  </form>
+}
+
+view EditSessionScreen(id: Text) at "/sessions/{id}/edit" in Shell {
+  live session = await Server.sessions.one(id)
+
+  <title>"Edit {@session.setup.details.title}"</title>
+  <h1>"Edit the session"</h1>
+  if @session.is_mine and not @session.is_closed {
+    <SessionEditor session={@session}/>
+  } else {
+    <p class="empty">"Only its instructor can edit a session, and only while it's open."</p>
+  }
+}
+
+view SessionEditor(session: Overview) {
+  live decision = calls.deciding_on(session)
+  live is_started = session.search_count > 0
+  var draft = Draft.of(session.setup)
+
+  // The plan's fields go once a search is drawn, so whatever was typed in them has to go too.
+  task drop_plan_edits {
+    restart on @is_started
+
+    if @is_started { @draft.plan.set(session.setup.plan) }
+  }
+
+  action delete() {
+    skip if running
+
+    question = "Delete {session.setup.details.title}?"
+    detail = "It goes from the list of everyone who has joined."
+    if await dialog.confirm(question, detail: detail, accept: "Delete", is_destructive: true) {
+      await Server.sessions.delete(@decision.seen)
+      router.replace("/")
+    }
+  }
+
+  <form
+    class="setup"
+    edits={edit @draft}
+    key={session.id}
+    on.submit={
+      await Server.sessions.update(session.id, form)
+      router.push("/sessions/{session.id}")
+    }
+  >
+    <DetailFields setup={edit @draft}/>
+    if @is_started {
+      <StandardCard plan={session.setup.plan}/>
+    } else {
+      <PlanFields plan={edit @draft.plan}/>
+    }
+    <footer>
+      if not @is_started {
+        <button type="button" class="ghost danger delete" on.click={delete()}>
+          "Delete session"
+        </button>
+      }
+      <button type="button" on.click={router.push("/sessions/{session.id}")}>"Cancel"</button>
+      <button class="primary">"Save"</button>
     </footer>
   </form>
 }

@@ -1,4 +1,5 @@
 // One session, as the people in it see it. It turns into the report when the instructor closes it.
+import icons { Icon }
 import ../../src/dogs { OwnDog }
 import ../../src/progress { Progress }
 import ../../src/reports
@@ -19,7 +20,12 @@ view SessionScreen(id: Text) at "/sessions/{id}" in Shell {
   live searches = await Server.progress.list(id)
   live revealed = await Server.reports.for_session(id)
 
-  <header><SessionHeading session={@session}/></header>
+  <header>
+    <SessionHeading session={@session}/>
+    if @session.is_mine and not @session.is_closed {
+      <a class="button ghost" href="/sessions/{id}/edit"><Icon name={icons.pencil}/>"Edit"</a>
+    }
+  </header>
   if @revealed is some(report) {
     <ClassReport session_id={id} plan={@session.setup.plan} report={report}/>
   } else {
