@@ -79,6 +79,33 @@ pub fn teams(db: State, user: User, id: Str) -> List<Team> {
   })
 }
 
+pub fn dog_ids_of(db: State, id: Str, handler_id: Str) -> List<Text> {
+  entries = db.entries.all().under(id).to_list()
+  entries.filter(((_, entry)) => entry.handler_id == handler_id).map(((key, _)) => key.1)
+}
+
+// Returns why the user can't take someone out of a session, or none if they can. The class list
+// asks this too, so the page offers only what the server would allow.
+pub fn removal_refusal(db: State, user: User, id: Str, person_id: Str) -> Str? {
+  found = session(db, user, id)
+  if person_id != user.id and not is_instructor_of(user, found) {
+    return "Only this session's instructor can remove someone else."
+  }
+
+  if person_id == found.instructor_id { return "An instructor can't leave their own session." }
+  if dog_ids_of(db, id, person_id).any(dog_id => db.runs.count_under((id, dog_id)) > 0) {
+    return "A handler who has made a call stays in the session, since a call is final."
+  }
+
+  if db.searches.get((id, found.search_count)) is some(latest)
+      and latest.helper_id == person_id
+      and latest.stage != :finished {
+    return "A helper stays in the session until their search is finished."
+  }
+
+  none
+}
+
 pub fn check_handles(db: State, user: User, id: Str, dog_id: Str) {
   if db.entries.get((id, dog_id))?.handler_id != user.id {
     fail calls.forbidden("You haven't entered that dog in this session.")

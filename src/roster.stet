@@ -1,11 +1,11 @@
 // Who is in a session, and which dogs they've entered.
 import calls
-import server/backend { Tx, User }
+import server/backend { After, Tx, User }
 import ./access
 import ./account
 import ./class_codes
 import ./runs
-import ./state { Entry, State }
+import ./state { Entry, Session, State }
 
 pub data EnteredDog { key id: Text, name: Text, run_count: Size }
 
@@ -14,6 +14,7 @@ pub data Attendee {
   name: Text,
   is_me: Bool,
   is_instructor: Bool,
+  may_remove: Bool,
   dogs: List<EnteredDog>,
 }
 
@@ -26,6 +27,7 @@ export query list(user: User, db: State, id: Text) -> List<Attendee> {
     name: account.name_of(db, person_id),
     is_me: person_id == user.id,
     is_instructor: person_id == session.instructor_id,
+    may_remove: access.removal_refusal(db, user, id, person_id) is none,
     dogs: teams.filter(team => team.handler_id == person_id).map(team => EnteredDog {
       id: team.dog_id,
       name: team.dog,
@@ -43,6 +45,31 @@ export mutation join(user: User, edit db: State, edit tx: Tx, code: Text) -> Tex
   access.check_is_open(session)
   db.attendance.insert((id, user.id), tx.now)
   id
+}
+
+// Someone leaves, or their instructor removes them. Any layout that they saw stays on record, in
+// case they come back.
+export mutation remove(user: User, edit db: State, id: Text, person_id: Text) {
+  _ = access.open_session(db, user, id)
+  if access.removal_refusal(db, user, id, person_id) is some(reason) {
+    fail calls.forbidden(reason)
+  }
+
+  withdraw(edit db, id, access.dog_ids_of(db, id, person_id))
+  db.attendance.remove((id, person_id))
+}
+
+// For when the code has reached someone who shouldn't have it.
+export mutation change_code(_: User, id: Text) -> After<NewCode, ()> {
+  After(NewCode { id, code: class_codes.random_code() })
+}
+
+data NewCode { id: Text, code: Text }
+
+NewCode is backend.Change {
+  fn save(self, user: User, edit db: State, edit _tx: Tx) {
+    db.sessions.put(@id, Session { ..access.session_to_run(db, user, @id), code: @code })
+  }
 }
 
 export mutation enter_dog(user: User, edit db: State, id: Text, dog_id: Text) {

@@ -4,6 +4,7 @@ import ./account { joined }
 import ./class { planned_class }
 import ./dogs { add_dog }
 import ./main { play }
+import ./searches
 
 test "a handler joins by the code and enters a dog, as the instructor watches"
     with scenarios, test_tabs {
@@ -60,5 +61,69 @@ test "a dog that's entered in a session stays on its owner's list" with scenario
     seen = calls.Seen.of(ann.client.send(Server.dogs.mine())[0])
     expect ann.client.send(Server.dogs.remove(seen)) fails e
       and e.message == "Juniper is entered in a session, and so can't be removed."
+  })
+}
+
+test "someone who is removed stays out once the code is changed" with scenarios, test_tabs {
+  play(() => {
+    birch = planned_class()
+    mal = birch.with_handler("mal", "Rex")
+    (desk, mals) = (birch.tab_for(birch.instructor), birch.tab_for(mal))
+    desk.click("Remove mal")
+    desk.click("Remove")
+    desk.click("Change code")
+    desk.click("Change it")
+    expect desk.texts(css(".attendees div span")) == ["ines (you)"]
+    expect becomes_true(5s, () => mals.screen().contains("You aren't in that session"))
+    expect mal.client.send(Server.roster.join(birch.code)) fails e and e.kind is :invalid
+
+    _ = mal.client.send(Server.roster.join(desk.texts(css(".code"))[0]))
+    expect mal.client.send(Server.roster.list(birch.id))[1].dogs.is_empty()
+  })
+}
+
+test "someone leaves a session" with scenarios, test_tabs {
+  play(() => {
+    birch = planned_class()
+    tab = birch.tab_for(birch.with_handler("ann", "Juniper"))
+    tab.click("Leave")
+    tab.click("Leave it")
+    expect tab.is_visible("You have no open sessions. Ask your instructor for the class code.")
+  })
+}
+
+test "leaving and coming back doesn't undo having seen a layout" with scenarios {
+  play(() => {
+    birch = planned_class()
+    (ann, ines) = (birch.with_handler("ann", "Juniper"), birch.instructor)
+    birch.draw(1, ann, :scent_in(3))
+    ann.client.send(Server.searches.look(birch.id, 1))
+    ines.client.send(Server.searches.change_helper(birch.id, 1, ines.id))
+    ann.client.send(Server.roster.remove(birch.id, ann.id))
+    birch.set_boxes(1, ines)
+    _ = ann.client.send(Server.roster.join(birch.code))
+    ann.client.send(Server.roster.enter_dog(birch.id, ann.dog))
+    expect birch.call(1, ann, :alert(3)) fails e and e.message.starts_with("You saw the layout")
+  })
+}
+
+test "the server refuses each removal that the class list doesn't offer" with scenarios {
+  play(() => {
+    birch = planned_class()
+    (ann, hal, cy) =
+      (birch.with_handler("ann", "Juniper"), birch.with_member("hal"), birch.with_member("cy"))
+    birch.start(1, hal, :all_empty)
+    birch.call(1, ann, :alert(1))
+    for asker in [copy birch.instructor, copy ann, copy hal, copy cy] {
+      attendees = asker.client.send(Server.roster.list(birch.id))
+      may_remove_cy = asker.id == cy.id or asker.id == birch.instructor.id
+      expect attendees.map(person => person.may_remove) == [false, false, false, may_remove_cy]
+      for person in attendees.filter(it => not it.may_remove) {
+        expect asker.client.send(Server.roster.remove(birch.id, person.id)) fails e
+          and e.kind is :forbidden
+      }
+    }
+
+    expect ann.client.send(Server.roster.change_code(birch.id)) fails e and e.kind is :forbidden
   })
 }

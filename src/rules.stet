@@ -47,6 +47,13 @@ pub fn closed_sessions_are_fixed(before: State, after: State) -> Bool {
 
 fn is_closed(db: State, id: Str) -> Bool { db.sessions.get(id)?.is_closed == true }
 
+pub fn attendance_is_own(before: State, after: State, tx: Tx) -> Bool {
+  after.attendance.all_changes(before.attendance, (key, _, joined_at) => {
+    key.1 == tx.user_id
+      or (joined_at is none and before.sessions.get(key.0)?.instructor_id == tx.user_id)
+  })
+}
+
 pub fn entries_are_own(before: State, after: State, tx: Tx) -> Bool {
   after.entries.all_changes(before.entries, (key, _, new_entry) => {
     entry = new_entry else return true

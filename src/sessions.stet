@@ -51,7 +51,7 @@ export mutation create(_: Staff, setup: Setup) -> After<NewSession, Text> {
 data NewSession { setup: Setup, code: Text }
 
 NewSession is backend.Change {
-  fn save(self, instructor: Staff, edit db: State, edit tx: Tx) -> Text {
+  fn save(self, _: Staff, edit db: State, edit tx: Tx) -> Text {
     check_is_not_past(@setup.details.date, tx.now)
     id = tx.new_id()
     db.sessions.insert(id, Session {
@@ -61,7 +61,7 @@ NewSession is backend.Change {
       code: @code,
     })
 
-    db.attendance.put((id, instructor.id), tx.now)
+    db.attendance.put((id, tx.user_id), tx.now)
     id
   }
 }

@@ -146,6 +146,11 @@ pub State is saved_state.Stored {
     kept_closed = tx.keeps_rule("a closed session never changes", stays_closed)
     proved require kept_closed
 
+    own_places = rule.attendance_is_own(before, after, tx)
+    kept_places =
+      tx.keeps_rule("people join by themselves, and only the instructor removes them", own_places)
+    proved require kept_places
+
     own_entries = rule.entries_are_own(before, after, tx)
     kept_entries =
       tx.keeps_rule("only its owner enters a dog, in a session they're in", own_entries)

@@ -49,6 +49,15 @@ test "only its instructor plans or changes a session" {
   expect broken_rule(before, "ann", db => db.sessions.remove("s")) == rule
 }
 
+test "people join by themselves, and only the instructor removes them" {
+  (before, now) = (sample_state(), Moment.epoch())
+  rule = "people join by themselves, and only the instructor removes them"
+  expect broken_rule(before, "bo", db => db.attendance.put(("s", "bo"), now)) is none
+  expect broken_rule(before, "ines", db => db.attendance.put(("s", "bo"), now)) == rule
+  expect broken_rule(before, each("ann", "ines"), db => db.attendance.remove(("s", "ann"))) is none
+  expect broken_rule(before, "bo", db => db.attendance.remove(("s", "ann"))) == rule
+}
+
 test "only its owner enters a dog, in a session they're in" {
   (before, rule) = (sample_state(), "only its owner enters a dog, in a session they're in")
   (anns, bos) = (Entry { handler_id: "ann" }, Entry { handler_id: "bo" })

@@ -2,27 +2,61 @@
 import avatar { Avatar }
 import icons { Icon }
 import locale
+import router
+import widgets/dialog
 import ../../src/dogs { OwnDog, Profile }
 import ../../src/roster { Attendee, EnteredDog }
 import ./dogs_screen { NewDogFields }
 
-pub view ClassCard(attendees: List<Attendee>) {
+pub view ClassCard(session_id: Text, attendees: List<Attendee>) {
   <div class="card stack">
     <h2>"The class"</h2>
     <ul class="list attendees">
-      for person in attendees {
-        <li>
-          <Avatar name={person.name}/>
-          <div>
-            <span>
-              {person.name} if person.is_me { " (you)" }
-            </span>
-            <small>{describe(person)}</small>
-          </div>
-        </li>
-      }
+      for person in attendees { <AttendeeRow session_id={session_id} person={person}/> }
     </ul>
   </div>
+}
+
+view AttendeeRow(session_id: Text, person: Attendee) {
+  action leave() {
+    skip if running
+
+    if await dialog.confirm("Leave this session?", accept: "Leave it", is_destructive: true) {
+      await Server.roster.remove(session_id, person.id)
+      router.replace("/")
+    }
+  }
+
+  action remove() {
+    skip if running
+
+    detail = "They can join again, unless you change the class code."
+    if await dialog.confirm(
+      "Remove {person.name}?",
+      detail: detail,
+      accept: "Remove",
+      is_destructive: true,
+    ) {
+      await Server.roster.remove(session_id, person.id)
+    }
+  }
+
+  <li>
+    <Avatar name={person.name}/>
+    <div>
+      <span>
+        {person.name} if person.is_me { " (you)" }
+      </span>
+      <small>{describe(person)}</small>
+    </div>
+    if person.may_remove and person.is_me {
+      <button class="ghost small" on.click={leave()}>"Leave"</button>
+    } else if person.may_remove {
+      <button class="ghost icon" aria-label="Remove {person.name}" on.click={remove()}>
+        <Icon name={icons.x}/>
+      </button>
+    }
+  </li>
 }
 
 fn describe(person: Attendee) -> Text {

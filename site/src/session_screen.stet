@@ -53,9 +53,9 @@ view OpenSession(
       if not @finished.is_empty() { <EarlierSearches searches={@finished}/> }
     </div>
     <aside class="stack">
-      if session.class_code is some(code) { <ClassCodeCard code={code}/> }
+      if session.class_code is some(code) { <ClassCodeCard session_id={session.id} code={code}/> }
       <StandardCard plan={session.setup.plan}/>
-      <ClassCard attendees={attendees}/>
+      <ClassCard session_id={session.id} attendees={attendees}/>
     </aside>
   </div>
 }
