@@ -19,6 +19,11 @@ pub fn own_dogs(db: State, user: User) -> List<(Text, Dog)> {
   db.dogs.all_with_key(it => it.owner, user.id).to_list()
 }
 
+pub fn sessions_entered(db: State, user: User, dog_id: Str) -> List<Text> {
+  _ = own_dog(db, user, dog_id)
+  db.entries.all_with_key(it => it.dog, dog_id).keys().map(key => key.0)
+}
+
 // ## Sessions
 
 pub fn own_session_ids(db: State, user: User) -> List<Text> {

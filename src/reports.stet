@@ -26,6 +26,10 @@ export query for_session(user: User, db: State, id: Text) -> Report? {
 }
 
 export query for_dog(user: User, db: State, id: Text, dog_id: Text) -> DogResult {
+  result_of(db, user, id, dog_id)
+}
+
+pub fn result_of(db: State, user: User, id: Str, dog_id: Str) -> DogResult {
   if not access.session(db, user, id).is_closed {
     fail calls.forbidden("The results stay hidden until the instructor closes the session.")
   }

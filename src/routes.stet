@@ -4,6 +4,7 @@ import server/http
 import ./account
 import ./account_mail
 import ./dogs
+import ./history
 import ./people
 import ./progress
 import ./reports
@@ -25,6 +26,7 @@ pub fn config() -> http.Config {
 pub fn add(edit router: backend.Router) {
   account.add_routes(edit router)
   dogs.add_routes(edit router)
+  history.add_routes(edit router)
   people.add_routes(edit router)
   progress.add_routes(edit router)
   reports.add_routes(edit router)

@@ -1,10 +1,13 @@
-// A person's own dogs.
+// A person's own dogs, and how each has done.
 import calls
 import editing { Draft }
 import icons { Icon }
+import locale
 import widgets/dialog
 import ../../src/dogs { OwnDog }
+import ../../src/history { PastResult }
 import ./frame { Field, Shell }
+import ./results_table { VerdictBadge, name_of_habit }
 
 view DogsScreen() at "/dogs" in Shell {
   live my_dogs = await Server.dogs.mine()
@@ -40,6 +43,7 @@ pub view NewDogFields() {
 view DogCard(dog: OwnDog) {
   live name = dog.profile.name
   live decision = calls.deciding_on(dog)
+  live past = Server.history.of_dog(dog.id)
   var is_editing = false
 
   <article class="card stack dog">
@@ -64,7 +68,33 @@ view DogCard(dog: OwnDog) {
         </button>
       </header>
     }
+    if @past is some(past) { <History dog_id={dog.id} past={past}/> }
   </article>
+}
+
+view History(dog_id: Text, past: List<PastResult>) {
+  if past.is_empty() {
+    <p class="muted">"No results yet. They show here when a session is closed."</p>
+    return
+  }
+  <ul class="list history">
+    for result in past {
+      (scented, empty) = (result.scented, result.empty)
+      <li>
+        <div>
+          <a href="/sessions/{result.session_id}/dogs/{dog_id}">{result.title}</a>
+          <small>
+            "{locale.date(result.date)} · found {scented.right} of {scented.searches}"
+            " · cleared {empty.right} of {empty.searches}"
+          </small>
+        </div>
+        for i, habit in result.habits key i {
+          <span class="badge danger">{name_of_habit(habit)}</span>
+        }
+        <VerdictBadge verdict={result.verdict}/>
+      </li>
+    }
+  </ul>
 }
 
 view DogEditor(dog: OwnDog, on.close) {

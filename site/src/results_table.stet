@@ -36,7 +36,7 @@ fn row_for(result: DogResult, boxes: BoxCount) -> ResultRow {
   }
 }
 
-fn name_of_habit(habit: Habit) -> Text {
+pub fn name_of_habit(habit: Habit) -> Text {
   match habit {
     :favors(box) => "Favors box {box}"
     :always_alerts => "Alerts every time"

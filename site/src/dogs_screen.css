@@ -1,0 +1,2 @@
+.history li { flex-wrap: wrap }
+.history li > div { flex: 1 1 16rem }
