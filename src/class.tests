@@ -20,9 +20,13 @@ pub data Class { id: Text, code: Text, plan: Plan, instructor: Classmate }
 // The instructor is Ines.
 pub fn planned_class(plan: Plan = usual_plan) -> Class {
   (ines, ines_id) = invited("ines", :instructor)
-  id = ines.send(Server.sessions.create(setup_for("Birch", plan: plan)))
-  code = ines.send(Server.sessions.one(id)).class_code else panic("an instructor gets the code")
-  Class { id, code, plan, instructor: Classmate { client: ines, id: ines_id, dog: "" } }
+  class_of(Classmate { client: ines, id: ines_id, dog: "" }, "Birch", plan)
+}
+
+pub fn class_of(instructor: Classmate, title: Str, plan: Plan = usual_plan) -> Class {
+  id = instructor.client.send(Server.sessions.create(setup_for(title, plan: plan)))
+  code = instructor.client.send(Server.sessions.one(id)).class_code else panic("it's open")
+  Class { id, code, plan, instructor }
 }
 
 pub fn Class.with_member(self, name: Str) -> Classmate {
