@@ -26,9 +26,12 @@
   }
 }
 
-h1 { font-size: 2rem }
-h2 { font-size: 1.3rem }
-h1, h2, h3 { overflow-wrap: anywhere }
+h1 { font-size: clamp(1.6rem, 5vw, 2rem) }
+h2 { font-size: 1.4rem }
+h3 { font-size: 1.15rem }
+h1, h2, h3 { font-family: var(--font-heading); overflow-wrap: anywhere }
+.card.stack { --gap: .75rem }
+.card > header { margin: 0 }
 
 /* A main column, and a narrow one that drops below it on a phone. */
 .with-aside { display: grid; grid-template-columns: minmax(0, 1fr); gap: 1.5rem; align-items: start }

@@ -18,7 +18,7 @@
 }
 
 .scented { --cardboard: var(--scent); --lid: color-mix(in oklab, var(--scent), black 18%); --stencil: #fff }
-.called { outline: 3px solid var(--foreground); outline-offset: 2px }
+.called { outline: 3px solid var(--foreground); outline-offset: 0; z-index: 1 }
 .scent { width: .9em; height: .9em; margin-bottom: .1em }
 
 .box-row.compact { gap: .35rem }

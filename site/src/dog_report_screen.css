@@ -1,5 +1,7 @@
 .back { display: inline-flex; align-items: center; gap: .4rem }
-.revealed li { display: grid; grid-template-columns: minmax(0, 1fr) auto 6.5rem; gap: .5rem 1rem }
+.revealed li { display: grid; grid-template-columns: minmax(0, 1fr) auto 6.5rem; align-items: center; gap: .5rem 1rem }
+.revealed li > * { align-self: center }
+aside header { justify-content: space-between }
 .revealed .badge { justify-self: end }
 .skipped > :global(.box-row) { opacity: .45 }
 

@@ -21,13 +21,15 @@ view DogReportScreen(id: Text, dog_id: Text) at "/sessions/{id}/dogs/{dog_id}" i
   </a>
   <header>
     <hgroup><h1>{@result.dog}</h1><p>{describe_team(@result)}</p></hgroup>
-    <VerdictBadge verdict={@result.verdict}/>
   </header>
   <div class="with-aside summary-first">
     <ol class="list revealed">
       for turn in @result.turns { <TurnRow plan={@plan} turn={turn}/> }
     </ol>
-    <aside class="card stack"><DogSummary plan={@plan} result={@result}/></aside>
+    <aside class="card stack">
+      <header class="row"><h2>"Result"</h2><VerdictBadge verdict={@result.verdict}/></header>
+      <DogSummary plan={@plan} result={@result}/>
+    </aside>
   </div>
 }
 

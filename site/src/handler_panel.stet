@@ -28,7 +28,7 @@ view CallPicker(session_id: Text, boxes: Int, number: Int, turn: Turn) {
   live dog = turn.team.dog
   var chosen: Call? = none
 
-  <h3>"Where did {@dog} alert?"</h3>
+  <h3>"What did {@dog} tell you?"</h3>
   <BoxRow>
     for box in 1..=boxes {
       call = Call.alert(box)
@@ -69,10 +69,11 @@ pub view EarlierSearches(searches: List<Progress>) {
   <div class="card stack">
     <h2>"So far"</h2>
     <p class="muted">"The layouts stay hidden until the session is closed."</p>
-    <ul class="list earlier">
+    <ul class="earlier">
       for search in searches {
         <li>
-          <div>"Search {search.number}" <small>"{search.helper} helped"</small></div>
+          <b>"Search {search.number}"</b>
+          <small>"{search.helper} helped"</small>
           for turn in search.turns if turn.is_mine key turn.team.dog_id {
             <span class="badge">"{turn.team.dog}: {describe_past_turn(turn)}"</span>
           }

@@ -1,20 +1,21 @@
 .session {
   display: flex;
-  flex-wrap: wrap;
   align-items: center;
-  gap: .5rem 1rem;
+  gap: 1rem;
   padding: 1rem;
   color: inherit;
   text-decoration: none;
 }
 
 .session:hover { border-color: var(--primary) }
-.session > div { flex: 1 1 9rem; min-width: 0 }
+.session > div { display: grid; justify-items: start; gap: .25rem; min-width: 0 }
+.session > div > * { margin: 0 }
 .session h3 { font-size: 1.2rem }
 
 .date {
   display: grid;
   justify-items: center;
+  flex: none;
   width: 3.6rem;
   padding-block: .35rem;
   border-radius: var(--radius);
@@ -24,3 +25,5 @@
 
 .date b { font-size: 1.4rem; color: var(--primary-text) }
 .date small { font-size: .7rem; text-transform: uppercase }
+
+.results { display: grid; grid-template-columns: repeat(auto-fill, minmax(min(100%, 20rem), 1fr)); gap: 1rem }

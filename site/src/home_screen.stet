@@ -32,11 +32,17 @@ view Home() at "/" in Shell {
         </p>
       }
       for session in @open { <SessionLink session={session}/> }
-      if not @closed.is_empty() { <h2>"Results"</h2> }
-      for session in @closed { <SessionLink session={session}/> }
     </div>
     <JoinCard/>
   </div>
+  if not @closed.is_empty() {
+    <section>
+      <h2>"Results"</h2>
+      <div class="results">
+        for session in @closed { <SessionLink session={session}/> }
+      </div>
+    </section>
+  }
 }
 
 view SessionLink(session: Overview) {
@@ -51,10 +57,10 @@ view SessionLink(session: Overview) {
     <div>
       <h3>{@details.title}</h3>
       <p class="muted">
-        if session.is_mine { "You're teaching" } else { "With {session.instructor}" }
+        if session.is_mine { "Your class" } else { "With {session.instructor}" }
         if not @details.place.is_blank() { " · {@details.place}" }
       </p>
+      <SessionStatus session={session}/>
     </div>
-    <SessionStatus session={session}/>
   </a>
 }

@@ -56,8 +56,7 @@ pub view ResultsTable(session_id: Text, boxes: BoxCount, dogs: List<DogResult>) 
     data_table.column("habit", "Habit", cell_class: "wrap"),
   ]
   live rows = dogs.map(result => row_for(result, boxes))
-  live table =
-    data_table.table(@rows, row => row.dog_id, @columns, default_sort: "dog", is_paged: false)
+  live table = data_table.table(@rows, row => row.dog_id, @columns, default_sort: "dog")
 
   <data_table.Table table={@table} label="Results" empty="No dog was entered in this session.">
     view cell(row, field) {
@@ -68,6 +67,7 @@ pub view ResultsTable(session_id: Text, boxes: BoxCount, dogs: List<DogResult>) 
       }
     }
   </data_table.Table>
+  if @table.page_count > 1 { <data_table.Footer table={@table}/> }
 }
 
 pub view VerdictBadge(verdict: Verdict) {

@@ -1,5 +1,5 @@
-.search { --gap: 1.1rem; border-top: 4px solid var(--primary) }
-.search h2 { font-size: 1.6rem }
+.card.search { --gap: 1.1rem; border-top: 4px solid var(--primary) }
+.search h2 { font-size: 1.75rem }
 .notice { padding: 1.1rem; border-radius: var(--radius); background: var(--secondary); font-size: 1.05rem }
 
 .turns { --gap: .5rem }

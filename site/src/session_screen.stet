@@ -23,7 +23,10 @@ view SessionScreen(id: Text) at "/sessions/{id}" in Shell {
   <header>
     <SessionHeading session={@session}/>
     if @session.is_mine and not @session.is_closed {
-      <a class="button ghost" href="/sessions/{id}/edit"><Icon name={icons.pencil}/>"Edit"</a>
+      <a class="button ghost" href="/sessions/{id}/edit" aria-label="Edit">
+        <Icon name={icons.pencil}/>
+        <span class="wide-only">"Edit"</span>
+      </a>
     }
   </header>
   if @revealed is some(report) {

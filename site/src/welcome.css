@@ -11,5 +11,6 @@
 }
 
 .pitch { display: grid; gap: 1.25rem }
+.pitch > * { margin: 0 }
 h1 { font-size: clamp(2.2rem, 5vw, 3.4rem); line-height: 1.08 }
 h1 + p { font-size: 1.1rem; color: var(--muted-foreground) }

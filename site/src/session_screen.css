@@ -1,0 +1,2 @@
+header { flex-wrap: nowrap; align-items: start }
+header > a { flex: none }
