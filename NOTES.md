@@ -57,5 +57,6 @@ The brief leaves these open. Each says what the app does today.
   Someone who was removed can join again, unless the instructor changes the class code.
 - A session can be deleted until its first search is drawn, and a dog until it's entered in a session.
 - A dog's new name shows in old reports too. One person's dogs need different names.
-- An instructor who loses the role can still finish the sessions that they planned.
+- An instructor who loses the role can still finish the sessions that they planned. Nobody can take
+  a session over, so one whose instructor is disabled stays open until they're enabled again.
 - A row has 3 to 8 boxes, a session has up to 60 searches, and a person has up to 20 dogs.

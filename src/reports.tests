@@ -1,7 +1,7 @@
 import tasks
 import test_tabs { css }
 import server/scenarios { kill, start, wait }
-import ./account { joined }
+import ./account { joined, signed_in }
 import ./class { planned_class }
 import ./dogs { add_dog }
 import ./main { play }
@@ -9,6 +9,7 @@ import ./progress { soon_shows }
 import ./saturday { play_saturday }
 import ./roster
 import ./sessions
+import ./people
 
 test "closing reveals the layouts and calls to the class, and to nobody else" with scenarios {
   play(() => {
@@ -95,6 +96,36 @@ test "a session that runs past its date can still be finished" with scenarios {
     birch.call(1, ann, :clear)
     birch.finish(1)
     birch.close()
+  })
+}
+
+test "an instructor who loses the role can still finish their session" with scenarios {
+  play(() => {
+    birch = planned_class()
+    signed_in("admin").send(Server.people.set_role(birch.instructor.id, :member))
+    birch.start(1, birch.instructor, :all_empty)
+    birch.finish(1)
+    birch.close()
+  })
+}
+
+test "a session stops at 60 searches, and its report has them all" with scenarios {
+  set_time_limit(2m)
+  play(() => {
+    birch = planned_class()
+    (ann, ines) = (birch.with_handler("ann", "Juniper"), birch.instructor)
+    for number in 1..=60 {
+      box = number % 6
+      birch.start(number, ines, if box == 0 { :all_empty } else { :scent_in(box) })
+      birch.call(number, ann, if box == 0 { :clear } else { :alert(box) })
+      birch.finish(number)
+    }
+
+    expect ines.client.send(Server.searches.draw_next(birch.id, 61, ines.id)) fails e
+      and e.message == "A session has up to 60 searches."
+    birch.close()
+    juniper = ann.client.send(Server.reports.for_dog(birch.id, ann.dog))
+    expect juniper.turns.size == 60 and juniper.verdict is :passed
   })
 }
 

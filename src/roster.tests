@@ -1,6 +1,6 @@
-import test_tabs { css }
+import test_tabs { css, open_tab }
 import server/scenarios { becomes_true }
-import ./account { joined }
+import ./account { join_by_form, joined }
 import ./class { planned_class }
 import ./dogs { add_dog }
 import ./main { play }
@@ -29,13 +29,15 @@ test "a handler joins by the code and enters a dog, as the instructor watches"
   })
 }
 
-test "a copied link has the code filled in" with scenarios, test_tabs {
+test "a copied link has the code filled in, even for someone who has no account yet"
+    with scenarios, test_tabs {
   play(() => {
     birch = planned_class()
     desk = birch.tab_for(birch.instructor)
     desk.click("Copy a link")
     expect (desk.copied() else "").ends_with("/join#{birch.code}")
-    tab = joined("ann").open_tab("/join#{birch.code}")
+    tab = open_tab("/join#{birch.code}", browser: "phone")
+    join_by_form(tab, "ann")
     tab.click("Join session")
     expect tab.texts(css("h1")) == ["Birch"]
   })

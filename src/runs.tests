@@ -95,6 +95,19 @@ test "of several calls for one dog at once, exactly one is taken" with scenarios
   })
 }
 
+test "a call is saved once, even if the server crashes or its disk fails" with scenarios {
+  play(() => {
+    birch = planned_class()
+    ann = birch.with_handler("ann", "Juniper")
+    birch.start(1, birch.instructor, :scent_in(2))
+    same_call = ann.client.with_header("idempotency-key", "k1")
+    calling = Server.runs.make_call(birch.id, 1, ann.dog, :alert(5))
+    _ = simulate(() => same_call.post_call(calling))
+    same_call.send(calling)
+    expect ann.client.send(Server.progress.list(birch.id))[0].turns[0].my_call == Call.alert(5)
+  })
+}
+
 test "a call needs a running search, a box in the row and the dog's own handler" with scenarios {
   play(() => {
     birch = planned_class()

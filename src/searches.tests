@@ -1,4 +1,5 @@
 import server/scenarios { kill, start }
+import ../share/trial { Plan, usual_plan }
 import ./account { signed_in }
 import ./class { planned_class }
 import ./main { play }
@@ -63,6 +64,23 @@ test "a search's steps can't be skipped, repeated or taken out of turn" with sce
     birch.finish(1)
     expect hal.client.send(Server.searches.mark_ready(id, 1)) fails e
       and e.message == "Search 1 is already finished."
+  })
+}
+
+test "the app's own draws fill every box and leave some searches empty" with scenarios {
+  set_time_limit(2m)
+  play(() => {
+    birch = planned_class(Plan { ..usual_plan, boxes: 3 })
+    ines = birch.instructor
+    var drawn = Set<Layout>()
+    for number in 1..=60 {
+      ines.client.send(Server.searches.draw_next(birch.id, number, ines.id))
+      birch.set_boxes(number, ines)
+      drawn.add(ines.client.send(Server.searches.layout(birch.id, number)))
+      birch.finish(number)
+    }
+
+    expect drawn.size == 4 and drawn.has(:all_empty)
   })
 }
 
