@@ -1,6 +1,7 @@
 import tasks
 import test_tabs { css }
 import server/scenarios { kill, start, wait }
+import ../share/trial { Plan, Requirement, Standard }
 import ./account { joined, signed_in }
 import ./class { planned_class }
 import ./dogs { add_dog }
@@ -182,6 +183,8 @@ test "each dog gets a reading, and so does the class, with a handler's own dog f
     day.birch.close()
     tab = day.birch.tab_for(day.cy)
     expect tab.texts(css(".dog-card h3")) == ["Pip", "Juniper", "Moss", "Wren"]
+    expect tab.texts(css(".dog-card .verdict"))
+      == ["Not yet", "Passed", "Not yet", "Too few searches"]
     expect tab.texts(css(".reading")) == [
       "Alerted in every search, even the empty ones.",
       "Followed the scent, with no sign of a habit.",
@@ -230,6 +233,8 @@ test "a dog's own page has each search, with its call and what came of it"
     day.birch.close()
     tab = day.birch.tab_for(day.ann)
     tab.click("See Moss's searches")
+    expect tab.texts(css(".verdict")) == ["Not yet"]
+    expect (tab.attribute(css(".reading + .meter .mark"), "style") else "").contains("80%")
     expect tab.texts(css(".revealed .badge")).join(", ")
       == "Find, False alert, False alert, False alert, Miss, Didn't run, Find, Right clear, False alert, Sat out"
     expect tab.texts(css(".revealed small"))[3..6]
@@ -239,6 +244,29 @@ test "a dog's own page has each search, with its call and what came of it"
     expect tab.attribute(css(".favored"), "aria-label") == "Box 2: 1 find, 4 false alerts"
     expect (tab.attribute(css(".favored .finds"), "style") else "").contains("25%")
     expect (tab.attribute(css(".reading + .meter .fill"), "style") else "").contains("40%")
+  })
+}
+
+test "a session has its own row of boxes, and is judged by its own standard"
+    with scenarios, test_tabs {
+  play(() => {
+    one_of_one = Requirement { searches: 1, percent: 100 }
+    standard = Standard { scented: one_of_one, empty: one_of_one }
+    birch = planned_class(Plan { boxes: 8, empty_one_in: 2, standard })
+    ann = birch.with_handler("ann", "Juniper")
+    birch.start(1, birch.instructor, :scent_in(8))
+    tab = birch.tab_for(ann)
+    tab.click("Box 8 for Juniper")
+    tab.click("Lock in box 8 for Juniper")
+    birch.finish(1)
+    birch.start(2, birch.instructor, :all_empty)
+    birch.call(2, ann, :clear)
+    birch.finish(2)
+    birch.close()
+    expect soon_shows(tab, "Dogs passed")
+    expect tab.texts(css(".dog-card .verdict")) == ["Passed"]
+    expect tab.texts(css(".dog-card .bars .finds")).join("") == "00000001"
+    expect tab.count(css(".searches .carton")) == 16
   })
 }
 
