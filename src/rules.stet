@@ -4,6 +4,8 @@ import server/saved_state { Tx }
 import ./roles { Role }
 import ./state { Search, State }
 
+// ## People, dogs and sessions
+
 pub fn names_are_own(before: State, after: State, tx: Tx) -> Bool {
   tx.role >= Role.instructor.rank()
     or after.names.all_changes(before.names, (person_id, _, _) => person_id == tx.user_id)
@@ -23,6 +25,7 @@ pub fn sessions_are_own(before: State, after: State, tx: Tx) -> Bool {
     )
 }
 
+// The lock is the session's count of searches, so a draw has to raise that, and nothing lowers it.
 pub fn plans_are_fixed_once_drawn(before: State, after: State) -> Bool {
   is_counted = after.searches.all_changes(before.searches, (key, old_search, _) => {
     old_search is not none or (after.sessions.get(key.0)?.search_count else 0) > 0
@@ -62,6 +65,8 @@ pub fn entries_are_own(before: State, after: State, tx: Tx) -> Bool {
       and after.attendance.has((key.0, tx.user_id))
   })
 }
+
+// ## Searches and calls
 
 pub fn searches_go_in_order(before: State, after: State, tx: Tx) -> Bool {
   after.searches.all_changes(before.searches, (key, old_search, new_search) => {

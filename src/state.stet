@@ -73,8 +73,9 @@ pub data Search { helper_id: Text, seen_by: List<Text> = [], stage: Stage = :bei
 pub type State {
   // By user id. Show these to others, and not email addresses.
   pub names: store.Table<Text, UserName> = store.Table(),
-  pub dogs: store.Table<Text, Dog, store.InMemory, DogIndexes> = store.Table(),  // by id
-  // by id
+
+  // These two are by id.
+  pub dogs: store.Table<Text, Dog, store.InMemory, DogIndexes> = store.Table(),
   pub sessions: store.Table<Text, Session, store.InMemory, SessionIndexes> = store.Table(),
 
   // When each person joined, by session and person. The instructor has a row too.
@@ -96,13 +97,12 @@ pub State is store.Tables
 
 pub const database = saved_state.Database<State>.new()
 
-// Users sign in with an email address that they've shown is theirs. Their session is in a cookie.
+// Users sign in with an email address that they've shown is theirs. A cookie keeps them signed in.
 pub const store_options: saved_state.Options = saved_state.Options {
   members: members.Options {
     token_transport: :cookie,
     names: :confirmed_emails,
-    // So that an admin who leaves can be removed by another. Any admin can then demote or disable
-    // the rest, so say that in your README.
+    // Any admin can demote or disable the rest, so that one who leaves can be removed.
     top_role: Role.admin.rank(),
   },
 }
