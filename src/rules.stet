@@ -68,6 +68,23 @@ pub fn entries_are_own(before: State, after: State, tx: Tx) -> Bool {
 
 // ## Searches and calls
 
+// Neither a search nor a layout is added without the other. A layout that came later could be chosen
+// to suit the calls.
+pub fn layouts_come_with_searches(before: State, after: State, tx: Tx) -> Bool {
+  has_layouts = after.searches.all_changes(before.searches, (key, old_search, _) => {
+    old_search is not none or after.layouts.has(key)
+  })
+
+  has_layouts and after.layouts.all_changes(before.layouts, (key, _, layout) => {
+    session = before.sessions.get(key.0) else return false
+    session.instructor_id == tx.user_id
+      and not session.is_closed
+      and not before.searches.has(key)
+      and after.searches.has(key)
+      and layout?.owner == key.0
+  })
+}
+
 pub fn searches_go_in_order(before: State, after: State, tx: Tx) -> Bool {
   after.searches.all_changes(before.searches, (key, old_search, new_search) => {
     search = new_search else return false

@@ -160,6 +160,11 @@ pub State is saved_state.Stored {
     kept_layouts = tx.keeps_rule("a layout never changes", fixed_layouts)
     proved require kept_layouts
 
+    drawn_together = rule.layouts_come_with_searches(before, after, tx)
+    kept_draws =
+      tx.keeps_rule("an open session's instructor adds a layout with its search", drawn_together)
+    proved require kept_draws
+
     in_order = rule.searches_go_in_order(before, after, tx)
     kept_order =
       tx.keeps_rule("each step of a search is taken in turn, by the right person", in_order)

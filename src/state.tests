@@ -87,6 +87,44 @@ test "a layout never changes" {
   ) == rule
 }
 
+// Makes the edits that a draw does.
+fn draw_search(edit db: State, number: Int, search: Search = Search { helper_id: "hal" }) {
+  _ = db.sessions.update("s", session => { session.search_count = number })
+  db.searches.put(("s", number), search)
+  db.layouts.put(("s", number), Private("s", Layout.all_empty))
+}
+
+test "an open session's instructor adds a layout with its search" {
+  (before, rule) = (sample_state(), "an open session's instructor adds a layout with its search")
+  layout = Private("s", Layout.all_empty)
+  expect broken_rule(before, "ines", db => draw_search(edit db, 1)) is none
+  expect broken_rule(before, "ines", db => db.layouts.put(("s", 1), layout)) == rule
+  expect broken_rule(before, "ines", db => {
+    draw_search(edit db, 1)
+    db.layouts.remove(("s", 1))
+  }) == rule
+
+  expect broken_rule(before, "ines", db => {
+    draw_search(edit db, 1)
+    db.layouts.put(("s", 1), Private("another session", Layout.all_empty))
+  }) == rule
+
+  var waiting = with_search(:running, ["hal"])
+  waiting.layouts.remove(("s", 1))
+  expect broken_rule(waiting, "ines", db => db.layouts.put(("s", 1), layout)) == rule
+}
+
+// Other rules refuse these draws first, so this asks the rule itself.
+test "nobody else adds a layout, and nor does the instructor once the session is closed" {
+  (user_id, is_closed) = (each("ines", "ann"), each(false, true))
+  var before = sample_state()
+  before.sessions.put("s", Session { ..session_of("ines"), is_closed })
+  var after = copy before
+  draw_search(edit after, 1)
+  tx = saved_state.fake_tx(user_id, Moment.epoch(), Role.instructor.rank())
+  expect rule.layouts_come_with_searches(before, after, tx) == (user_id == "ines" and not is_closed)
+}
+
 fn may_step(
   before: State,
   user_id: Str,
