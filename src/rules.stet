@@ -68,8 +68,8 @@ pub fn entries_are_own(before: State, after: State, tx: Tx) -> Bool {
 
 // ## Searches and calls
 
-// Neither a search nor a layout is added without the other. A layout that came later could be chosen
-// to suit the calls.
+// Neither a search nor a layout is added without the other. A layout that came later could be
+// chosen to suit the calls.
 pub fn layouts_come_with_searches(before: State, after: State, tx: Tx) -> Bool {
   has_layouts = after.searches.all_changes(before.searches, (key, old_search, _) => {
     old_search is not none or after.layouts.has(key)
@@ -126,40 +126,5 @@ pub fn calls_are_own(before: State, after: State, tx: Tx) -> Bool {
     run?.owner == tx.user_id
       and after.entries.get((id, dog_id))?.handler_id == tx.user_id
       and after.searches.get((id, number))?.stage == :running
-  })
-}
-
-// ## Whoever saw a search's layout never handles a dog in it
-
-pub spec fn every_call_is_blind(db: State) -> Bool {
-  every id: Text {
-    every dog_id: Text {
-      every number: Int {
-        if db.runs.row((id, dog_id, number)) is some(run) {
-          db.searches.row((id, number)) is some(search)
-            and search.stage != :being_set
-            and not search.seen_by.has(run.owner)
-        }
-      }
-    }
-  }
-}
-
-pub fn calls_are_blind(before: State, after: State) -> Bool {
-  after.runs.all_changes(before.runs, (key, _, new_run) => {
-    run = new_run else return true
-    after.searches.get((key.0, key.2)) is some(search)
-      and search.stage != :being_set
-      and not search.seen_by.has(run.owner)
-  })
-}
-
-pub fn looks_end_when_search_starts(before: State, after: State) -> Bool {
-  after.searches.all_changes(before.searches, (_, old_search, new_search) => {
-    was = old_search else return true
-    was.stage == :being_set
-      or (new_search is some(search)
-        and search.stage != :being_set
-        and search.seen_by == was.seen_by)
   })
 }

@@ -6,6 +6,7 @@ import server/private_rows { Private }
 import server/saved_state
 import server/store
 import ../share/trial { Call, Layout, Plan }
+import ./invariants
 import ./roles { Role }
 import ./rules as rule
 
@@ -181,18 +182,32 @@ pub State is saved_state.Stored {
 
   // These are about all the rows, so a new release also tests them on the data that it starts with.
   fn invariants(before: State, after: State, edit checks: saved_state.Checks) {
-    blind_calls = rule.calls_are_blind(before, after)
+    counted = invariants.searches_match_count(before, after)
+    kept_count = checks.keeps_rule("a session has just the searches that it counts", counted)
+    proved require kept_count
+    proved require if invariants.every_search_is_counted(before) and checks.have_passed() {
+      invariants.every_search_is_counted(after)
+    }
+
+    in_turn = invariants.searches_take_turns(before, after)
+    kept_turns = checks.keeps_rule("a search is finished before the next, or the close", in_turn)
+    proved require kept_turns
+    proved require if invariants.only_latest_search_is_under_way(before) and checks.have_passed() {
+      invariants.only_latest_search_is_under_way(after)
+    }
+
+    blind_calls = invariants.calls_are_blind(before, after)
     kept_blind =
       checks.keeps_rule("whoever saw a layout handles no dog in that search", blind_calls)
     proved require kept_blind
 
-    no_late_looks = rule.looks_end_when_search_starts(before, after)
+    no_late_looks = invariants.looks_end_when_search_starts(before, after)
     kept_looks = checks.keeps_rule("nobody is shown a layout once dogs can run", no_late_looks)
     proved require kept_looks
 
     // Those two are enough for the first to be true of every call that has ever been saved.
-    proved require if rule.every_call_is_blind(before) and checks.have_passed() {
-      rule.every_call_is_blind(after)
+    proved require if invariants.every_call_is_blind(before) and checks.have_passed() {
+      invariants.every_call_is_blind(after)
     }
   }
 }

@@ -87,10 +87,18 @@ test "a layout never changes" {
   ) == rule
 }
 
+fn set_count(edit db: State, count: Size) {
+  _ = db.sessions.update("s", session => { session.search_count = count })
+}
+
+fn close_session(edit db: State) {
+  _ = db.sessions.update("s", session => { session.is_closed = true })
+}
+
 // Makes the edits that a draw does.
-fn draw_search(edit db: State, number: Int, search: Search = Search { helper_id: "hal" }) {
-  _ = db.sessions.update("s", session => { session.search_count = number })
-  db.searches.put(("s", number), search)
+fn draw_search(edit db: State, number: Size) {
+  set_count(edit db, number)
+  db.searches.put(("s", number), Search { helper_id: "hal" })
   db.layouts.put(("s", number), Private("s", Layout.all_empty))
 }
 
@@ -187,7 +195,7 @@ test "whoever saw a layout handles no dog in that search" {
     "ann",
     db => call_for_rex(edit db, "ann"),
   ) == "whoever saw a layout handles no dog in that search"
-  expect not rule.looks_end_when_search_starts(
+  expect not invariants.looks_end_when_search_starts(
     with_search(:running, ["hal"]),
     with_search(:running, ["hal", "ann"]),
   )
@@ -217,4 +225,36 @@ test "a closed session never changes" {
   expect broken_rule(before, "ann", db => call_for_rex(edit db, "ann")) == rule
   expect broken_rule(before, "ann", db => db.entries.remove(("s", "rex"))) == rule
   expect broken_rule(before, "bo", db => db.attendance.put(("s", "bo"), Moment.epoch())) == rule
+}
+
+test "a session has just the searches that it counts" {
+  (before, rule) = (with_search(:finished, []), "a session has just the searches that it counts")
+  expect broken_rule(before, "ines", db => draw_search(edit db, 2)) is none
+  expect broken_rule(before, "ines", db => draw_search(edit db, 3)) == rule
+  expect broken_rule(before, "ines", db => set_count(edit db, 2)) == rule
+  expect broken_rule(before, "ines", db => {
+    draw_search(edit db, each(0, 2))
+    set_count(edit db, 1)
+  }) == rule
+}
+
+test "a search is finished before the next, or the close" {
+  stage = each(Stage.being_set, Stage.running, Stage.finished)
+  before = with_search(stage, ["hal"])
+  rule: Text? = if stage is :finished {
+    none
+  } else {
+    "a search is finished before the next, or the close"
+  }
+
+  expect broken_rule(before, "ines", db => draw_search(edit db, 2)) == rule
+  expect broken_rule(before, "ines", db => close_session(edit db)) == rule
+}
+
+test "one change can't draw two searches, or draw one and close" {
+  (before, rule) = (sample_state(), "a search is finished before the next, or the close")
+  expect broken_rule(before, "ines", db => {
+    draw_search(edit db, 1)
+    if each(true, false) { draw_search(edit db, 2) } else { close_session(edit db) }
+  }) == rule
 }

@@ -1,0 +1,110 @@
+// What's true of all the saved rows. Each spec function states one fact, for proofs. The functions
+// below it test the rows that a change touched, and `State.invariants` in state.stet proves that
+// those tests are enough. At a start, `before` is empty, so they test every row.
+import ./state { Search, Session, State }
+
+// ## A session has searches 1 to `search_count`, each with its layout, and no others
+
+pub spec fn every_search_is_counted(db: State) -> Bool {
+  every id: Text {
+    every number: Int {
+      is_counted = db.sessions.row(id) is some(session) and 1 <= number <= session.search_count
+      (db.searches.row((id, number)) is not none) == is_counted
+        and (not is_counted or db.layouts.row((id, number))?.owner == id)
+    }
+  }
+}
+
+pub fn searches_match_count(before: State, after: State) -> Bool {
+  are_counted = after.searches.all_changes(before.searches, (key, old_search, new_search) => {
+    if old_search is not none { return new_search is not none }
+    1 <= key.1 <= count_of(after.sessions.get(key.0)) and after.layouts.get(key)?.owner == key.0
+  })
+
+  are_counted and after.sessions.all_changes(before.sessions, (id, old_session, new_session) => {
+    (old_count, count) = (count_of(old_session), count_of(new_session))
+    count >= old_count and has_searches(after, id, old_count, count)
+  })
+}
+
+fn has_searches(db: State, id: Str, above: Size, through: Size) -> Bool {
+  claim result == every number in above + 1..=through { db.searches.row((id, number)) is not none }
+
+  for number in above + 1..=through {
+    if not db.searches.has((id, number)) { return false }
+  }
+
+  true
+}
+
+fn count_of(session: Session?) -> Size { session?.search_count else 0 }
+
+// ## One search at a time, and no closing until it's finished
+
+pub spec fn only_latest_search_is_under_way(db: State) -> Bool {
+  every id: Text {
+    every number: Int {
+      if db.searches.row((id, number)) is some(search) and search.stage != :finished {
+        db.sessions.row(id) is some(session)
+          and 1 <= number == session.search_count
+          and not session.is_closed
+      }
+    }
+  }
+}
+
+pub fn searches_take_turns(before: State, after: State) -> Bool {
+  begin_in_turn = after.searches.all_changes(before.searches, (key, old_search, new_search) => {
+    is_under_way(old_search)
+      or not is_under_way(new_search)
+      or has_turn(after.sessions.get(key.0), key.1)
+  })
+
+  begin_in_turn and after.sessions.all_changes(before.sessions, (id, old_session, new_session) => {
+    latest = count_of(old_session)
+    not has_turn(old_session, latest)
+      or has_turn(new_session, latest)
+      or not is_under_way(after.searches.get((id, latest)))
+  })
+}
+
+fn is_under_way(search: Search?) -> Bool { search is some(found) and found.stage != :finished }
+
+fn has_turn(session: Session?, number: Int) -> Bool {
+  session is some(found) and 1 <= number == found.search_count and not found.is_closed
+}
+
+// ## Whoever saw a search's layout never handles a dog in it
+
+pub spec fn every_call_is_blind(db: State) -> Bool {
+  every id: Text {
+    every dog_id: Text {
+      every number: Int {
+        if db.runs.row((id, dog_id, number)) is some(run) {
+          db.searches.row((id, number)) is some(search)
+            and search.stage != :being_set
+            and not search.seen_by.has(run.owner)
+        }
+      }
+    }
+  }
+}
+
+pub fn calls_are_blind(before: State, after: State) -> Bool {
+  after.runs.all_changes(before.runs, (key, _, new_run) => {
+    run = new_run else return true
+    after.searches.get((key.0, key.2)) is some(search)
+      and search.stage != :being_set
+      and not search.seen_by.has(run.owner)
+  })
+}
+
+pub fn looks_end_when_search_starts(before: State, after: State) -> Bool {
+  after.searches.all_changes(before.searches, (_, old_search, new_search) => {
+    was = old_search else return true
+    was.stage == :being_set
+      or (new_search is some(search)
+        and search.stage != :being_set
+        and search.seen_by == was.seen_by)
+  })
+}
