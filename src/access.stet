@@ -169,16 +169,19 @@ pub fn call(db: State, user: User, id: Str, dog_id: Str, number: Int) -> Call? {
   copy try stored.read(reader)
 }
 
+pub spec fn may_call(db: State, user_id: Str, id: Str, number: Int, dog_id: Str) -> Bool {
+  db.attendance.row((id, user_id)) is not none
+    and db.sessions.row(id)?.is_closed == false
+    and db.entries.row((id, dog_id))?.handler_id == user_id
+    and db.searches.row((id, number)) is some(drawn)
+    and drawn.stage == :running
+    and not drawn.seen_by.has(user_id)
+    and db.runs.row((id, dog_id, number)) is none
+}
+
 pub fn check_may_call(db: State, user: User, id: Str, number: Int, dog_id: Str) {
   // The rules would all hold if every call were refused, so this claims just when one is allowed.
-  claim succeeds
-    == (db.attendance.row((id, user.id)) is not none
-      and db.sessions.row(id)?.is_closed == false
-      and db.entries.row((id, dog_id))?.handler_id == user.id
-      and db.searches.row((id, number)) is some(drawn)
-      and drawn.stage == :running
-      and not drawn.seen_by.has(user.id)
-      and db.runs.row((id, dog_id, number)) is none)
+  claim succeeds == may_call(db, user.id, id, number, dog_id)
 
   _ = open_session(db, user, id)
   check_handles(db, user, id, dog_id)

@@ -1,6 +1,8 @@
 // The rules that every change has to follow. Each function says whether one change keeps a rule,
 // and `State.rules` in state.stet names them. They look only at the rows that changed.
+import server/private_rows { Private }
 import server/saved_state { Tx }
+import ../share/trial { BoxNumber, Call, Layout }
 import ./roles { Role }
 import ./state { Search, State }
 
@@ -127,4 +129,28 @@ pub fn calls_are_own(before: State, after: State, tx: Tx) -> Bool {
       and after.entries.get((id, dog_id))?.handler_id == tx.user_id
       and after.searches.get((id, number))?.stage == :running
   })
+}
+
+// A rule may not open a private row, so this compares each with the values that it may have.
+pub fn boxes_are_in_row(before: State, after: State) -> Bool {
+  layouts_fit = after.layouts.all_changes(before.layouts, (key, _, new_layout) => {
+    stored = new_layout else return true
+    stored == Private(stored.owner, Layout.all_empty)
+      or any_box(after, key.0, box => stored == Private(stored.owner, Layout.scent_in(box)))
+  })
+
+  layouts_fit and after.runs.all_changes(before.runs, (key, _, new_run) => {
+    stored = new_run else return true
+    stored == Private(stored.owner, Call.clear)
+      or any_box(after, key.0, box => stored == Private(stored.owner, Call.alert(box)))
+  })
+}
+
+fn any_box(db: State, id: Str, is_wanted: fn(BoxNumber) -> Bool) -> Bool {
+  session = db.sessions.get(id) else return false
+  for box in 1..=session.plan.boxes {
+    if is_wanted(box) { return true }
+  }
+
+  false
 }

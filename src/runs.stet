@@ -16,6 +16,15 @@ export mutation make_call(
   dog_id: Text,
   call: Call,
 ) {
+  // A call is taken just when its handler may make it, and it's all clear or a box in the row.
+  spec row_length = (old db).sessions.row(id)?.plan.boxes else 0
+  spec is_in_row = if call is :alert(box) { box <= row_length } else { true }
+  claim succeeds == (access.may_call(old db, user.id, id, number, dog_id) and is_in_row)
+
+  // It's saved as they gave it, for that dog and that search, and no other call is touched.
+  claim if succeeds { db.runs.row((id, dog_id, number)) == Private(user.id, call) }
+  claim db.runs.differs_only_at((old db).runs, (id, dog_id, number))
+
   access.check_may_call(db, user, id, number, dog_id)
   boxes = access.session(db, user, id).plan.boxes
   if call is :alert(box) and box > boxes { fail calls.invalid("There are only {boxes} boxes.") }

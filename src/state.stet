@@ -178,6 +178,10 @@ pub State is saved_state.Stored {
     own_calls = rule.calls_are_own(before, after, tx)
     kept_calls = tx.keeps_rule("only a dog's handler calls, while the search is running", own_calls)
     proved require kept_calls
+
+    in_row = rule.boxes_are_in_row(before, after)
+    kept_row = tx.keeps_rule("a layout or a call names only a box in the row", in_row)
+    proved require kept_row
   }
 
   // These are about all the rows, so a new release also tests them on the data that it starts with.

@@ -1,6 +1,6 @@
 // These tests break each rule in `State.rules` on purpose. The mutations never do, so nothing else
 // would notice if a rule were weakened or removed.
-import ../share/trial { usual_plan }
+import ../share/trial { BoxNumber, usual_plan }
 import ./sessions { setup_for }
 
 fn dog_of(owner_id: Str) -> Dog { Dog { owner_id, name: "Rex", breed: "" } }
@@ -187,6 +187,17 @@ test "only a dog's handler calls, while the search is running" {
   expect broken_rule(running, "ann", db => call_for_rex(edit db, "ann")) is none
   expect broken_rule(running, "bo", db => call_for_rex(edit db, each("ann", "bo"))) == rule
   expect broken_rule(finished, "ann", db => call_for_rex(edit db, "ann")) == rule
+}
+
+test "a layout or a call names only a box in the row" {
+  box: BoxNumber = each(1, 6, 7, 8)
+  rule: Text? = if box <= 6 { none } else { "a layout or a call names only a box in the row" }
+  running = with_search(:running, ["hal"])
+  expect broken_rule(running, "ann", db => call_for_rex(edit db, "ann", :alert(box))) == rule
+  expect broken_rule(sample_state(), "ines", db => {
+    draw_search(edit db, 1)
+    db.layouts.put(("s", 1), Private("s", Layout.scent_in(box)))
+  }) == rule
 }
 
 test "whoever saw a layout handles no dog in that search" {
