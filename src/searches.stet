@@ -11,6 +11,12 @@ import ./state { Search, Session, State }
 // `number` is the search that the instructor means to draw, so a screen that's behind can't draw an
 // extra one. A transaction can't roll the die, so that comes first.
 export mutation draw_next(_: User, id: Text, number: Int, helper_id: Text) -> After<NewSearch, ()> {
+  // The roll is one throw of the whole die, and nothing that the instructor sends has a say in it.
+  claim Random.below.calls.size == 1
+  claim if succeeds {
+    any Random.below(sides) returned roll { sides == draw.sides and result.value.roll == roll }
+  }
+
   After(NewSearch { id, number, helper_id, roll: Random.below(draw.sides) })
 }
 
@@ -18,6 +24,12 @@ data NewSearch { id: Text, number: Int, helper_id: Text, roll: draw.Roll }
 
 NewSearch is backend.Change {
   fn save(self, user: User, edit db: State, edit _tx: Tx) {
+    // What's saved is the layout for that roll, by the session's own plan.
+    claim if succeeds {
+      db.sessions.row(@id) is some(drawn_for)
+        and db.layouts.row((@id, @number)) == Private(@id, draw.layout_for(drawn_for.plan, @roll))
+    }
+
     session = access.session_to_run(db, user, @id)
     if @number != session.search_count + 1 {
       fail calls.invalid("The session has moved on since you looked. Check it, and try again.")
