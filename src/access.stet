@@ -5,6 +5,7 @@ import server/backend { User }
 import server/private_rows
 import ../share/trial { Call, Layout }
 import ./account
+import ./saved
 import ./state { Dog, Search, Session, State }
 
 // ## Dogs
@@ -137,11 +138,12 @@ pub fn search_to_set(db: State, user: User, id: Str, number: Int) -> Search {
 // This is the only way to read a layout, as main.stet claims.
 pub fn layout(db: State, user: User, id: Str, number: Int) -> Layout {
   // The user is in the session, and either it's closed or they're on record as having seen this.
-  claim if succeeds {
-    db.attendance.row((id, user.id)) is not none
-      and (db.sessions.row(id)?.is_closed == true
-        or (db.searches.row((id, number)) is some(drawn) and drawn.seen_by.has(user.id)))
-  }
+  claim succeeds
+    == (saved.is_in_session(db, user.id, id)
+      and db.searches.row((id, number)) is some(drawn)
+      and (saved.is_closed(db, id) or drawn.seen_by.has(user.id)))
+
+  claim if succeeds { saved.layout(db, id, number) == result }
 
   has_looked = search(db, user, id, number).seen_by.has(user.id)
   if not has_looked and not session(db, user, id).is_closed {
@@ -156,11 +158,13 @@ pub fn layout(db: State, user: User, id: Str, number: Int) -> Layout {
 
 // This is the only way to read a call. It's none if there isn't one, or if it's still a secret.
 pub fn call(db: State, user: User, id: Str, dog_id: Str, number: Int) -> Call? {
-  // The user is in the session, and either it's closed or the call is their own.
-  claim if succeeds and result is not none {
-    db.attendance.row((id, user.id)) is not none
-      and (db.sessions.row(id)?.is_closed == true
-        or db.runs.row((id, dog_id, number))?.owner == user.id)
+  claim succeeds == saved.is_in_session(db, user.id, id)
+
+  // An open session gives up only the user's own calls, and a closed one gives up every call.
+  spec is_open_to_user =
+    saved.is_closed(db, id) or db.runs.row((id, dog_id, number))?.owner == user.id
+  claim if succeeds {
+    if is_open_to_user { result == saved.call(db, id, dog_id, number) } else { result is none }
   }
 
   is_closed = session(db, user, id).is_closed

@@ -108,3 +108,33 @@ pub fn looks_end_when_search_starts(before: State, after: State) -> Bool {
         and search.seen_by == was.seen_by)
   })
 }
+
+// ## Every call has a dog to be reported under
+
+pub spec fn every_call_has_its_dog(db: State) -> Bool {
+  every id: Text {
+    every dog_id: Text {
+      (db.entries.row((id, dog_id)) is none or db.dogs.row(dog_id) is not none)
+        and every number: Int {
+          if db.runs.row((id, dog_id, number)) is some(run) {
+            db.entries.row((id, dog_id))?.handler_id == run.owner
+          }
+        }
+    }
+  }
+}
+
+pub fn calls_keep_their_dogs(before: State, after: State) -> Bool {
+  are_entered = after.runs.all_changes(before.runs, (key, _, new_run) => {
+    run = new_run else return true
+    after.entries.get((key.0, key.1))?.handler_id == run.owner
+  })
+
+  are_entered
+    and after.entries.all_changes(before.entries, (key, _, entry) => {
+      entry is none or after.dogs.has(key.1)
+    })
+    and after.dogs.all_changes(before.dogs, (dog_id, _, dog) => {
+      dog is not none or after.entries.count_by(it => it.dog, dog_id) == 0
+    })
+}

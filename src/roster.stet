@@ -95,7 +95,8 @@ pub fn withdraw(edit db: State, id: Str, dog_ids: [Text]) {
         db.entries.row((session_id, dog)) == entries_before.row((session_id, dog))
           or (session_id == id
             and db.entries.row((session_id, dog)) is none
-            and runs.count_for(db, id, dog) == 0)
+            and runs.count_for(db, id, dog) == 0
+            and every number: Int { db.runs.row((id, dog, number)) is none })
       }
     }
 

@@ -4,6 +4,7 @@ import server/backend { User }
 import server/private_rows { Private }
 import ../share/trial { Call }
 import ./access
+import ./saved
 import ./state { State }
 
 // The reply says nothing of whether the call was right. It names its search, so that a call from a
@@ -22,7 +23,7 @@ export mutation make_call(
   claim succeeds == (access.may_call(old db, user.id, id, number, dog_id) and is_in_row)
 
   // It's saved as they gave it, for that dog and that search, and no other call is touched.
-  claim if succeeds { db.runs.row((id, dog_id, number)) == Private(user.id, call) }
+  claim if succeeds { saved.call(db, id, dog_id, number) == call }
   claim db.runs.differs_only_at((old db).runs, (id, dog_id, number))
 
   access.check_may_call(db, user, id, number, dog_id)

@@ -213,5 +213,12 @@ pub State is saved_state.Stored {
     proved require if invariants.every_call_is_blind(before) and checks.have_passed() {
       invariants.every_call_is_blind(after)
     }
+
+    have_dogs = invariants.calls_keep_their_dogs(before, after)
+    kept_dogs = checks.keeps_rule("a call's dog is entered, and an entered dog exists", have_dogs)
+    proved require kept_dogs
+    proved require if invariants.every_call_has_its_dog(before) and checks.have_passed() {
+      invariants.every_call_has_its_dog(after)
+    }
   }
 }

@@ -269,3 +269,20 @@ test "one change can't draw two searches, or draw one and close" {
     if each(true, false) { draw_search(edit db, 2) } else { close_session(edit db) }
   }) == rule
 }
+
+test "a call's dog is entered, and an entered dog exists" {
+  var before = with_search(:running, ["hal"])
+  expect broken_rule(before, "ann", db => db.dogs.remove("rex"))
+    == "a call's dog is entered, and an entered dog exists"
+
+  // A start tests every row in this way.
+  call_for_rex(edit before, "ann")
+  expect invariants.calls_keep_their_dogs(State {}, before)
+  match each(0, 1, 2) {
+    0 => before.entries.remove(("s", "rex"))
+    1 => before.entries.put(("s", "rex"), Entry { handler_id: "bo" })
+    else => before.dogs.remove("rex")
+  }
+
+  expect not invariants.calls_keep_their_dogs(State {}, before)
+}
