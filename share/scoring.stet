@@ -51,25 +51,32 @@ pub table Verdict | label: Str {
   too_few         | "Too few searches"
 }
 
-pub fn verdict(runs: [Run], standard: Standard) -> Verdict {
-  spec scented = runs.count(run => run.layout is :scent_in(_))
-  spec finds = runs.count(run => run.layout is :scent_in(hide) and run.call == :alert(hide))
-  spec empty = runs.count(run => run.layout is :all_empty)
-  spec right_clears = runs.count(run => run.layout is :all_empty and run.call is :clear)
+pub spec fn meets_standard(runs: [Run], standard: Standard) -> Bool {
+  scented = runs.count(run => run.layout is :scent_in(_))
+  finds = runs.count(run => run.layout is :scent_in(hide) and run.call == :alert(hide))
+  empty = runs.count(run => run.layout is :all_empty)
+  right_clears = runs.count(run => run.layout is :all_empty and run.call is :clear)
+  scented >= standard.scented.searches
+    and finds * 100 >= standard.scented.percent * scented
+    and empty >= standard.empty.searches
+    and right_clears * 100 >= standard.empty.percent * empty
+}
 
+pub fn verdict(runs: [Run], standard: Standard) -> Verdict {
   // A dog passes just when it meets the standard on both kinds of search.
-  claim (result == :passed)
-    == (scented >= standard.scented.searches
-      and finds * 100 >= standard.scented.percent * scented
-      and empty >= standard.empty.searches
-      and right_clears * 100 >= standard.empty.percent * empty)
+  claim (result == :passed) == meets_standard(runs, standard)
 
   // However lax the standard, a dog can't pass by always alerting, or by never alerting.
   claim if runs.all(run => run.call is :alert(_)) { result != :passed }
   claim if runs.all(run => run.call is :clear) { result != :passed }
 
   // A dog that made no mistake is never told that it fell short.
-  claim if finds == scented and right_clears == empty { result != :not_yet }
+  spec is_faultless = runs.all(run => match run.layout {
+    :scent_in(hide) => run.call == :alert(hide)
+    :all_empty => run.call is :clear
+  })
+
+  claim if is_faultless { result != :not_yet }
 
   on_scented = scented_score(runs).standing(standard.scented)
   on_empty = empty_score(runs).standing(standard.empty)

@@ -75,10 +75,37 @@ pub fn attendee_ids(db: State, user: User, id: Str) -> List<Text> {
 // A dog that's entered in a session, and its handler.
 pub data Team { key dog_id: Text, dog: Text, breed: Text, handler_id: Text, handler: Text }
 
+pub spec fn is_entered(db: State, id: Str, team: Team) -> Bool {
+  db.entries.row((id, team.dog_id))?.handler_id == team.handler_id
+    and db.dogs.row(team.dog_id)?.name == team.dog
+}
+
 pub fn teams(db: State, user: User, id: Str) -> List<Team> {
+  claim succeeds == saved.is_in_session(db, user.id, id)
+
+  // These are all of the dogs that are entered, once each, and no others.
+  claim if succeeds {
+    every team in result { is_entered(db, id, team) }
+  }
+
+  claim if succeeds {
+    every i in 0..result.size {
+      every j in 0..i { result[i].dog_id != result[j].dog_id }
+    }
+  }
+
+  claim if succeeds {
+    every dog_id: Text {
+      if db.entries.row((id, dog_id)) is not none {
+        any team in result { team.dog_id == dog_id }
+      }
+    }
+  }
+
   _ = session(db, user, id)
-  db.entries.all().under(id).map(row => {
-    (dog_id, handler_id) = (row.key().1, row.value().handler_id)
+  entries = db.entries.all().under(id).to_list()
+  entries.map(((key, entry)) => {
+    (dog_id, handler_id) = (key.1, entry.handler_id)
     dog = db.dogs.get(dog_id) else panic("a dog that's entered is never removed")
     handler = account.name_of(db, handler_id)
     Team { dog_id, dog: dog.name, breed: dog.breed, handler_id, handler }

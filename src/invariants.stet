@@ -3,6 +3,15 @@
 // those tests are enough. At a start, `before` is empty, so they test every row.
 import ./state { Search, Session, State }
 
+pub spec fn all_hold(db: State) -> Bool {
+  every_search_is_counted(db)
+    and only_latest_search_is_under_way(db)
+    and every_call_is_blind(db)
+    and every_call_has_its_dog(db)
+}
+
+pub proof fn all_hold_for_a_new_server() { claim all_hold(State {}) }
+
 // ## A session has searches 1 to `search_count`, each with its layout, and no others
 
 pub spec fn every_search_is_counted(db: State) -> Bool {

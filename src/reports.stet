@@ -5,6 +5,8 @@ import ../share/results { DogResult, Part, Report, RevealedSearch, RevealedTurn 
 import ../share/scoring
 import ./access { Team }
 import ./account
+import ./invariants
+import ./saved
 import ./searches
 import ./state { Session, State }
 
@@ -17,6 +19,24 @@ export mutation close(user: User, edit db: State, id: Text) {
 
 // This is none until the session is closed.
 export query for_session(user: User, db: State, id: Text) -> Report? {
+  // Everyone in the session gets its report, once it's closed.
+  claim if invariants.all_hold(db) { succeeds == saved.is_in_session(db, user.id, id) }
+  claim if succeeds { (result is not none) == saved.is_closed(db, id) }
+  claim if succeeds and result is some(report) { saved.is_true_report(db, id, report) }
+
+  // A wrong call that was left out could pass a dog, so none is, whatever its dog or its number.
+  claim if succeeds and result is some(report) and invariants.all_hold(db) {
+    every dog_id: Text {
+      every number: Int {
+        if saved.call(db, id, dog_id, number) is some(call) {
+          any dog in report.dogs {
+            dog.dog_id == dog_id and dog.turns.get(number - 1)?.part == Part.ran(call)
+          }
+        }
+      }
+    }
+  }
+
   session = access.session(db, user, id)
   if not session.is_closed { return none }
   Report {
@@ -26,6 +46,17 @@ export query for_session(user: User, db: State, id: Text) -> Report? {
 }
 
 export query for_dog(user: User, db: State, id: Text, dog_id: Text) -> DogResult {
+  claim if invariants.all_hold(db) {
+    succeeds
+      == (saved.is_in_session(db, user.id, id)
+        and saved.is_closed(db, id)
+        and db.entries.row((id, dog_id)) is not none)
+  }
+
+  claim if succeeds {
+    result.dog_id == dog_id and saved.is_true_result(db, id, result)
+  }
+
   result_of(db, user, id, dog_id)
 }
 
@@ -49,6 +80,12 @@ fn revealed_search(db: State, user: User, id: Str, number: Int) -> RevealedSearc
 }
 
 fn dog_result(db: State, user: User, id: Str, team: Team) -> DogResult {
+  proved require saved.is_closed(db, id) and access.is_entered(db, id, team)
+  claim if invariants.all_hold(db) { succeeds == saved.is_in_session(db, user.id, id) }
+  claim if succeeds {
+    result.dog_id == team.dog_id and saved.is_true_result(db, id, result)
+  }
+
   session = access.session(db, user, id)
   turns = List.filled_by(session.search_count, i => RevealedTurn {
     number: i + 1,
@@ -56,6 +93,7 @@ fn dog_result(db: State, user: User, id: Str, team: Team) -> DogResult {
     part: part_in(db, user, id, team, i + 1),
   })
 
+  proof saved.true_turns_have_saved_runs(db, id, team.dog_id, team.handler_id, turns)
   DogResult {
     dog_id: team.dog_id,
     dog: team.dog,

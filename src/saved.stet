@@ -1,7 +1,9 @@
 // The saved layouts and calls, as claims read them. These are never built, so they can look inside
 // any row. They share no code with access.stet or reports.stet, which they judge.
 import server/private_rows
-import ../share/trial { Call, Layout }
+import ../share/results { DogResult, Report, RevealedTurn }
+import ../share/scoring
+import ../share/trial { Call, Layout, Run }
 import ./state { State }
 
 pub spec fn layout(db: State, id: Str, number: Int) -> Layout? {
@@ -19,3 +21,82 @@ pub spec fn is_in_session(db: State, user_id: Str, id: Str) -> Bool {
 }
 
 pub spec fn is_closed(db: State, id: Str) -> Bool { db.sessions.row(id)?.is_closed == true }
+
+// ## What a report has to say
+
+// It has every search's layout, and one true result for each dog that's entered.
+pub spec fn is_true_report(db: State, id: Str, report: Report) -> Bool {
+  db.sessions.row(id)?.search_count == report.searches.size
+    and (every i, search in report.searches {
+      search.number == i + 1 and layout(db, id, i + 1) == search.layout
+    })
+    and (every shown in report.dogs { is_true_result(db, id, shown) })
+    and (every i in 0..report.dogs.size {
+      every j in 0..i { report.dogs[i].dog_id != report.dogs[j].dog_id }
+    })
+    and every dog_id: Text {
+      if db.entries.row((id, dog_id)) is not none {
+        any shown in report.dogs { shown.dog_id == dog_id }
+      }
+    }
+}
+
+// It's that dog's, and has each search in order, with its own layout and the dog's call or none.
+pub spec fn is_true_result(db: State, id: Str, shown: DogResult) -> Bool {
+  db.sessions.row(id) is some(session)
+    and db.entries.row((id, shown.dog_id)) is some(entry)
+    and db.dogs.row(shown.dog_id)?.name == shown.dog
+    and shown.turns.size == session.search_count
+    and (every i, turn in shown.turns {
+      turn.number == i + 1 and is_true_turn(db, id, shown.dog_id, entry.handler_id, turn)
+    })
+    and (shown.verdict == :passed) == scoring.meets_standard(
+      runs(db, id, shown.dog_id, session.search_count),
+      session.plan.standard,
+    )
+}
+
+pub spec fn is_true_turn(
+  db: State,
+  id: Str,
+  dog_id: Str,
+  handler_id: Str,
+  turn: RevealedTurn,
+) -> Bool {
+  has_seen = db.searches.row((id, turn.number)) is some(search) and search.seen_by.has(handler_id)
+  made = call(db, id, dog_id, turn.number)
+  layout(db, id, turn.number) == turn.layout and match turn.part {
+    :ran(shown) => made == shown
+    :sat_out => made is none and has_seen
+    :did_not_run => made is none and not has_seen
+  }
+}
+
+// The dog's saved calls in the first `count` searches, each beside its own search's layout.
+pub spec fn runs(db: State, id: Str, dog_id: Str, count: Size) -> List<Run> {
+  if count == 0 { return [] }
+  earlier = runs(db, id, dog_id, count - 1)
+  if layout(db, id, count) is some(drawn) and call(db, id, dog_id, count) is some(made) {
+    earlier + [Run { layout: drawn, call: made }]
+  } else {
+    earlier
+  }
+}
+
+pub proof fn true_turns_have_saved_runs(
+  db: State,
+  id: Str,
+  dog_id: Str,
+  handler_id: Str,
+  turns: [RevealedTurn],
+) {
+  require every i, turn in turns {
+    turn.number == i + 1 and is_true_turn(db, id, dog_id, handler_id, turn)
+  }
+
+  claim turns.filter_map(turn => turn.run()) == runs(db, id, dog_id, turns.size)
+
+  if turns.size > 0 {
+    true_turns_have_saved_runs(db, id, dog_id, handler_id, turns[..turns.size - 1])
+  }
+}
