@@ -21,6 +21,13 @@ pub fn own_dogs(db: State, user: User) -> List<(Text, Dog)> {
 }
 
 pub fn sessions_entered(db: State, user: User, dog_id: Str) -> List<Text> {
+  claim if succeeds { db.dogs.row(dog_id)?.owner_id == user.id }
+  claim if succeeds {
+    every id: Text {
+      if db.entries.row((id, dog_id)) is not none { result.has(id) }
+    }
+  }
+
   _ = own_dog(db, user, dog_id)
   db.entries.all_with_key(it => it.dog, dog_id).keys().map(key => key.0)
 }

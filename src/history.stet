@@ -6,6 +6,7 @@ import ../share/results
 import ../share/scoring { Score, Verdict }
 import ./access
 import ./reports
+import ./saved
 import ./state { State }
 
 pub data PastResult {
@@ -20,12 +21,39 @@ pub data PastResult {
 
 // The latest session comes first, and those that are still open are left out.
 export query of_dog(user: User, db: State, dog_id: Text) -> List<PastResult> {
+  claim if succeeds { db.dogs.row(dog_id)?.owner_id == user.id }
+  claim if succeeds {
+    every past in result { is_true_to_record(db, dog_id, past) }
+  }
+
+  // No bad day is left off the record.
+  claim if succeeds {
+    every id: Text {
+      if db.entries.row((id, dog_id)) is not none and saved.is_closed(db, id) {
+        any past in result { past.session_id == id }
+      }
+    }
+  }
+
   session_ids = access.sessions_entered(db, user, dog_id)
   closed = session_ids.filter(id => access.session(db, user, id).is_closed)
-  closed.map(id => past_result(db, user, id, dog_id)).sorted_by(past => past.date).reversed()
+  prove every id: Text {
+    if db.entries.row((id, dog_id)) is not none and saved.is_closed(db, id) { closed.has(id) }
+  }
+
+  record = closed.map(id => past_result(db, user, id, dog_id))
+  prove every id in closed {
+    any past in record { past.session_id == id }
+  }
+
+  record.sorted_by(past => past.date).reversed()
 }
 
 fn past_result(db: State, user: User, id: Str, dog_id: Str) -> PastResult {
+  claim if succeeds {
+    result.session_id == id and is_true_to_record(db, dog_id, result)
+  }
+
   session = access.session(db, user, id)
   judged = reports.result_of(db, user, id, dog_id)
   runs = results.runs_in(judged.turns)
@@ -38,4 +66,17 @@ fn past_result(db: State, user: User, id: Str, dog_id: Str) -> PastResult {
     empty: scoring.empty_score(runs),
     habits: habits.habits_in(runs, session.plan.boxes),
   }
+}
+
+// The session is closed, and the pass and the scores are those of the dog's saved calls.
+spec fn is_true_to_record(db: State, dog_id: Str, past: PastResult) -> Bool {
+  session = db.sessions.row(past.session_id) else return false
+  runs = saved.runs(db, past.session_id, dog_id, session.search_count)
+  session.is_closed
+    and (past.verdict == :passed) == scoring.meets_standard(runs, session.plan.standard)
+    and past.scented.searches == runs.count(run => run.layout is :scent_in(_))
+    and past.scented.right
+      == runs.count(run => run.layout is :scent_in(hide) and run.call == :alert(hide))
+    and past.empty.searches == runs.count(run => run.layout is :all_empty)
+    and past.empty.right == runs.count(run => run.layout is :all_empty and run.call is :clear)
 }

@@ -50,6 +50,8 @@ pub spec fn is_true_result(db: State, id: Str, shown: DogResult) -> Bool {
     and (every i, turn in shown.turns {
       turn.number == i + 1 and is_true_turn(db, id, shown.dog_id, entry.handler_id, turn)
     })
+    and shown.turns.filter_map(turn => turn.run())
+      == runs(db, id, shown.dog_id, session.search_count)
     and (shown.verdict == :passed) == scoring.meets_standard(
       runs(db, id, shown.dog_id, session.search_count),
       session.plan.standard,
