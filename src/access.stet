@@ -23,9 +23,7 @@ pub fn own_dogs(db: State, user: User) -> List<(Text, Dog)> {
 pub fn sessions_entered(db: State, user: User, dog_id: Str) -> List<Text> {
   claim if succeeds { db.dogs.row(dog_id)?.owner_id == user.id }
   claim if succeeds {
-    every id: Text {
-      if db.entries.row((id, dog_id)) is not none { result.has(id) }
-    }
+    every id: Text { result.has(id) == (db.entries.row((id, dog_id)) is not none) }
   }
 
   _ = own_dog(db, user, dog_id)
@@ -74,6 +72,8 @@ pub fn class_code(user: User, found: Session) -> Text? {
 
 // In the order that they joined.
 pub fn attendee_ids(db: State, user: User, id: Str) -> List<Text> {
+  claim succeeds == saved.is_in_session(db, user.id, id)
+
   _ = session(db, user, id)
   attendance = db.attendance.all().under(id).to_list()
   attendance.sorted_by(((_, joined_at)) => joined_at).map(((key, _)) => key.1)

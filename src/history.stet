@@ -5,6 +5,7 @@ import ../share/habits { Habit }
 import ../share/results
 import ../share/scoring { Score, Verdict }
 import ./access
+import ./invariants
 import ./reports
 import ./saved
 import ./state { State }
@@ -21,6 +22,7 @@ pub data PastResult {
 
 // The latest session comes first, and those that are still open are left out.
 export query of_dog(user: User, db: State, dog_id: Text) -> List<PastResult> {
+  claim if invariants.all_hold(db) and closed_sessions(db, user, dog_id) returns _ { succeeds }
   claim if succeeds { db.dogs.row(dog_id)?.owner_id == user.id }
   claim if succeeds {
     every past in result { is_true_to_record(db, dog_id, past) }
@@ -35,12 +37,7 @@ export query of_dog(user: User, db: State, dog_id: Text) -> List<PastResult> {
     }
   }
 
-  session_ids = access.sessions_entered(db, user, dog_id)
-  closed = session_ids.filter(id => access.session(db, user, id).is_closed)
-  prove every id: Text {
-    if db.entries.row((id, dog_id)) is not none and saved.is_closed(db, id) { closed.has(id) }
-  }
-
+  closed = closed_sessions(db, user, dog_id)
   record = closed.map(id => past_result(db, user, id, dog_id))
   prove every id in closed {
     any past in record { past.session_id == id }
@@ -49,7 +46,29 @@ export query of_dog(user: User, db: State, dog_id: Text) -> List<PastResult> {
   record.sorted_by(past => past.date).reversed()
 }
 
-fn past_result(db: State, user: User, id: Str, dog_id: Str) -> PastResult {
+pub fn closed_sessions(db: State, user: User, dog_id: Str) -> List<Text> {
+  claim if succeeds { db.dogs.row(dog_id)?.owner_id == user.id }
+  claim if succeeds {
+    every id: Text {
+      result.has(id) == (db.entries.row((id, dog_id)) is not none and saved.is_closed(db, id))
+    }
+  }
+
+  claim if succeeds {
+    every id in result { saved.is_in_session(db, user.id, id) }
+  }
+
+  session_ids = access.sessions_entered(db, user, dog_id)
+  session_ids.filter(id => access.session(db, user, id).is_closed)
+}
+
+pub fn past_result(db: State, user: User, id: Str, dog_id: Str) -> PastResult {
+  claim if invariants.all_hold(db)
+      and saved.is_closed(db, id)
+      and db.entries.row((id, dog_id)) is not none {
+    succeeds == saved.is_in_session(db, user.id, id)
+  }
+
   claim if succeeds {
     result.session_id == id and is_true_to_record(db, dog_id, result)
   }

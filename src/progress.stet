@@ -27,13 +27,13 @@ export query list(user: User, db: State, id: Text) -> List<Progress> {
   count = access.session(db, user, id).search_count
   teams = access.teams(db, user, id)
   my_teams = teams.filter(team => team.handler_id == user.id)
-  List.filled_by(
-    count,
-    age => progress(db, user, id, count - age, if age == 0 { teams } else { my_teams }),
+  numbers = List.filled_by(count, age => count - age)
+  numbers.map(
+    number => progress(db, user, id, number, if number == count { teams } else { my_teams })
   )
 }
 
-fn progress(db: State, user: User, id: Str, number: Int, teams: [Team]) -> Progress {
+pub fn progress(db: State, user: User, id: Str, number: Int, teams: [Team]) -> Progress {
   search = access.search(db, user, id, number)
   Progress {
     number,

@@ -79,10 +79,10 @@ fn revealed_search(db: State, user: User, id: Str, number: Int) -> RevealedSearc
   }
 }
 
-fn dog_result(db: State, user: User, id: Str, team: Team) -> DogResult {
-  proved require saved.is_closed(db, id) and access.is_entered(db, id, team)
-  claim if invariants.all_hold(db) { succeeds == saved.is_in_session(db, user.id, id) }
-  claim if succeeds {
+pub fn dog_result(db: State, user: User, id: Str, team: Team) -> DogResult {
+  spec is_due = saved.is_closed(db, id) and access.is_entered(db, id, team)
+  claim if is_due and invariants.all_hold(db) { succeeds == saved.is_in_session(db, user.id, id) }
+  claim if is_due and succeeds {
     result.dog_id == team.dog_id and saved.is_true_result(db, id, result)
   }
 
@@ -93,7 +93,10 @@ fn dog_result(db: State, user: User, id: Str, team: Team) -> DogResult {
     part: part_in(db, user, id, team, i + 1),
   })
 
-  proof saved.true_turns_have_saved_runs(db, id, team.dog_id, team.handler_id, turns)
+  proof if is_due {
+    saved.true_turns_have_saved_runs(db, id, team.dog_id, team.handler_id, turns)
+  }
+
   DogResult {
     dog_id: team.dog_id,
     dog: team.dog,

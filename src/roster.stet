@@ -1,10 +1,11 @@
 // Who is in a session, and which dogs they've entered.
 import calls
 import server/backend { After, Tx, User }
-import ./access
+import ./access { Team }
 import ./account
 import ./class_codes
 import ./runs
+import ./saved
 import ./state { Entry, Session, State }
 
 pub data EnteredDog { key id: Text, name: Text, run_count: Size }
@@ -20,20 +21,25 @@ pub data Attendee {
 
 // People are in the order that they joined, so the instructor comes first.
 export query list(user: User, db: State, id: Text) -> List<Attendee> {
-  session = access.session(db, user, id)
   teams = access.teams(db, user, id)
-  access.attendee_ids(db, user, id).map(person_id => Attendee {
+  access.attendee_ids(db, user, id).map(person_id => attendee(db, user, id, person_id, teams))
+}
+
+pub fn attendee(db: State, user: User, id: Str, person_id: Str, teams: [Team]) -> Attendee {
+  claim succeeds == saved.is_in_session(db, user.id, id)
+
+  Attendee {
     id: person_id,
     name: account.name_of(db, person_id),
     is_me: person_id == user.id,
-    is_instructor: person_id == session.instructor_id,
+    is_instructor: person_id == access.session(db, user, id).instructor_id,
     may_remove: access.removal_refusal(db, user, id, person_id) is none,
     dogs: teams.filter(team => team.handler_id == person_id).map(team => EnteredDog {
       id: team.dog_id,
       name: team.dog,
       run_count: runs.count_for(db, id, team.dog_id),
     }),
-  })
+  }
 }
 
 // Returns the session's id. Someone who is already in it is just led back there.

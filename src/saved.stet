@@ -1,7 +1,7 @@
 // The saved layouts and calls, as claims read them. These are never built, so they can look inside
 // any row. They share no code with access.stet or reports.stet, which they judge.
 import server/private_rows
-import ../share/results { DogResult, Report, RevealedTurn }
+import ../share/results { DogResult, Report, RevealedSearch, RevealedTurn }
 import ../share/scoring
 import ../share/trial { Call, Layout, Run }
 import ./state { State }
@@ -28,7 +28,7 @@ pub spec fn is_closed(db: State, id: Str) -> Bool { db.sessions.row(id)?.is_clos
 pub spec fn is_true_report(db: State, id: Str, report: Report) -> Bool {
   db.sessions.row(id)?.search_count == report.searches.size
     and (every i, search in report.searches {
-      search.number == i + 1 and layout(db, id, i + 1) == search.layout
+      search.number == i + 1 and is_true_search(db, id, search)
     })
     and (every shown in report.dogs { is_true_result(db, id, shown) })
     and (every i in 0..report.dogs.size {
@@ -38,6 +38,15 @@ pub spec fn is_true_report(db: State, id: Str, report: Report) -> Bool {
       if db.entries.row((id, dog_id)) is not none {
         any shown in report.dogs { shown.dog_id == dog_id }
       }
+    }
+}
+
+pub spec fn is_true_search(db: State, id: Str, shown: RevealedSearch) -> Bool {
+  layout(db, id, shown.number) == shown.layout
+    and db.searches.row((id, shown.number)) is some(search)
+    and shown.seen_by.size == search.seen_by.size
+    and every i, person_id in search.seen_by {
+      shown.seen_by[i] == (db.names.row(person_id) else "")
     }
 }
 

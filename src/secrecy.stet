@@ -1,0 +1,157 @@
+// Proves that no query gives away a layout or a call. Nothing calls this code.
+part secrecy_lemmas
+
+import server/backend { User }
+import server/private_rows { Private }
+import ../share/trial { Call, Layout }
+import ./access { Team }
+import ./account
+import ./dogs
+import ./history
+import ./invariants
+import ./progress
+import ./reports
+import ./roster
+import ./saved
+import ./searches
+import ./sessions
+import ./state { State }
+
+// ## What someone may know
+// These don't call access.stet, or a mistake there would change the rule along with the code.
+
+spec fn may_know_layout(db: State, user: User, id: Str, number: Int) -> Bool {
+  has_looked = db.searches.row((id, number)) is some(search) and search.seen_by.has(user.id)
+  saved.is_in_session(db, user.id, id) and (saved.is_closed(db, id) or has_looked)
+}
+
+spec fn may_know_call(db: State, user: User, id: Str, dog_id: Str, number: Int) -> Bool {
+  is_own = db.runs.row((id, dog_id, number))?.owner == user.id
+  saved.is_in_session(db, user.id, id) and (saved.is_closed(db, id) or is_own)
+}
+
+// The two states have the same rows, and differ only inside layouts and calls that the user may not
+// know. That a call has been made, and by whom, is no secret.
+pub spec fn look_alike(a: State, b: State, user: User) -> Bool {
+  identical(b, State { ..a, layouts: b.layouts, runs: b.runs })
+    and layouts_look_alike(a, b, user)
+    and calls_look_alike(a, b, user)
+}
+
+spec fn layouts_look_alike(a: State, b: State, user: User) -> Bool {
+  every id: Text {
+    every number: Int {
+      a.layouts.row((id, number))?.owner == b.layouts.row((id, number))?.owner
+        and (not may_know_layout(a, user, id, number)
+          or saved.layout(a, id, number) == saved.layout(b, id, number))
+    }
+  }
+}
+
+spec fn calls_look_alike(a: State, b: State, user: User) -> Bool {
+  every id: Text {
+    every dog_id: Text {
+      a.runs.count_in(:under((id, dog_id))) == b.runs.count_in(:under((id, dog_id)))
+        and every number: Int {
+          a.runs.row((id, dog_id, number))?.owner == b.runs.row((id, dog_id, number))?.owner
+            and (not may_know_call(a, user, id, dog_id, number)
+              or saved.call(a, id, dog_id, number) == saved.call(b, id, dog_id, number))
+        }
+    }
+  }
+}
+
+// If `look_alike` were too strict, the proof below would say little. So these two show that it lets
+// a hidden layout or call be anything at all.
+
+pub fn any_layout_looks_alike(
+  edit db: State,
+  user: User,
+  id: Text,
+  number: Int,
+  layout: Layout,
+) -> ProofOnly<Bool> {
+  proved require not may_know_layout(db, user, id, number)
+  claim result
+
+  stored = db.layouts.get((id, number)) else return proof_only(true)
+  db.layouts.put((id, number), Private(stored.owner, layout))
+  proof_only(look_alike(old db, db, user))
+}
+
+pub fn any_call_looks_alike(
+  edit db: State,
+  user: User,
+  id: Text,
+  dog_id: Text,
+  number: Int,
+  call: Call,
+) -> ProofOnly<Bool> {
+  proved require not may_know_call(db, user, id, dog_id, number)
+  claim result
+
+  stored = db.runs.get((id, dog_id, number)) else return proof_only(true)
+  db.runs.put((id, dog_id, number), Private(stored.owner, call))
+  proof_only(look_alike(old db, db, user))
+}
+
+// ## Queries
+
+// Every query that takes the State, with its arguments. Add a case for each new one.
+pub type Query =
+  | my_name
+  | my_dogs
+  | my_sessions
+  | session(id: Text)
+  | class_list(id: Text)
+  | progress_list(id: Text)
+  | layout(id: Text, number: Int)
+  | report(id: Text)
+  | dog_report(id: Text, dog_id: Text)
+  | dog_record(dog_id: Text)
+
+// In two states that look alike to the user, each query gives the same reply, or the same refusal.
+pub fn no_query_tells(a: State, b: State, user: User, query: Query) -> ProofOnly<Bool>
+    fails nothing {
+  proved require look_alike(a, b, user) and invariants.all_hold(a) and invariants.all_hold(b)
+  claim result
+
+  match query {
+    :my_name => agree(a, b, db => account.my_name(user, db))
+    :my_dogs => agree(a, b, db => dogs.mine(user, db))
+    :my_sessions => agree(a, b, db => sessions.mine(user, db))
+    :session(id) => agree(a, b, db => sessions.one(user, db, id))
+    :layout(id, number) => agree(a, b, db => searches.layout(user, db, id, number))
+    :class_list(id) => {
+      proof same_class_list(a, b, user, id)
+      agree(a, b, db => roster.list(user, db, id))
+    }
+    :progress_list(id) => {
+      proof same_progress_list(a, b, user, id)
+      agree(a, b, db => progress.list(user, db, id))
+    }
+    :report(id) => {
+      proof same_report(a, b, user, id)
+      agree(a, b, db => reports.for_session(user, db, id))
+    }
+    :dog_report(id, dog_id) => {
+      proof same_dog_report(a, b, user, id, dog_id)
+      agree(a, b, db => reports.for_dog(user, db, id, dog_id))
+    }
+    :dog_record(dog_id) => {
+      proof same_record(a, b, user, dog_id)
+      agree(a, b, db => history.of_dog(user, db, dog_id))
+    }
+  }
+}
+
+type Outcome<T, E> = replied(T) | refused(E)
+
+fn outcome<T, E>(reply: fn() -> T fails E) -> Outcome<T, E> {
+  :replied(reply() catch refusal { return :refused(refusal) })
+}
+
+fn agree<T, E>(a: State, b: State, reply: fn(State) -> T fails E) -> ProofOnly<Bool> {
+  (in_a, in_b) = (outcome(() => reply(a)), outcome(() => reply(b)))
+  proof_only(identical(in_a, in_b))
+}

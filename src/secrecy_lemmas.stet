@@ -1,0 +1,144 @@
+// Lemmas for secrecy.stet. Each says that a function returns the same in two states that look
+// alike. A list is shown to agree item by item.
+part of secrecy
+
+proof fn same_teams(a: State, b: State, user: User, id: Text) {
+  require look_alike(a, b, user)
+  claim if access.teams(a, user, id) returns x and access.teams(b, user, id) returns y {
+    identical(x, y)
+  }
+}
+
+proof fn same_attendee(a: State, b: State, user: User, id: Text, person_id: Text, teams: [Team]) {
+  require look_alike(a, b, user)
+  claim if roster.attendee(a, user, id, person_id, teams) returns x
+      and roster.attendee(b, user, id, person_id, teams) returns y {
+    identical(x, y)
+  }
+}
+
+proof fn same_class_list(a: State, b: State, user: User, id: Text) {
+  require look_alike(a, b, user)
+  claim if roster.list(user, a, id) returns x and roster.list(user, b, id) returns y {
+    identical(x, y)
+  }
+
+  same_teams(a, b, user, id)
+  if roster.list(user, a, id) returns x and roster.list(user, b, id) returns y {
+    teams = access.teams(a, user, id)
+    ids = access.attendee_ids(a, user, id)
+    prove identical(ids, access.attendee_ids(b, user, id))
+    prove every i in 0..ids.size { identical(x[i], y[i]) } by {
+      same_attendee(a, b, user, id, ids[i], teams)
+    }
+  }
+}
+
+proof fn same_progress(a: State, b: State, user: User, id: Text, number: Int, teams: [Team]) {
+  require look_alike(a, b, user)
+  claim if progress.progress(a, user, id, number, teams) returns x
+      and progress.progress(b, user, id, number, teams) returns y {
+    identical(x, y)
+  }
+}
+
+proof fn same_progress_list(a: State, b: State, user: User, id: Text) {
+  require look_alike(a, b, user)
+  claim if progress.list(user, a, id) returns x and progress.list(user, b, id) returns y {
+    identical(x, y)
+  }
+
+  same_teams(a, b, user, id)
+  if progress.list(user, a, id) returns x and progress.list(user, b, id) returns y {
+    teams = access.teams(a, user, id)
+    mine = teams.filter(team => team.handler_id == user.id)
+    prove x.size == y.size
+    prove every i in 0..x.size { identical(x[i], y[i]) } by {
+      same_progress(a, b, user, id, x.size - i, if i == 0 { teams } else { mine })
+    }
+  }
+}
+
+proof fn same_dog_result(a: State, b: State, user: User, id: Text, team: Team) {
+  require look_alike(a, b, user) and saved.is_closed(a, id) and access.is_entered(a, id, team)
+  claim if reports.dog_result(a, user, id, team) returns x
+      and reports.dog_result(b, user, id, team) returns y {
+    identical(x, y)
+  }
+
+  if reports.dog_result(a, user, id, team) returns x
+      and reports.dog_result(b, user, id, team) returns y {
+    prove saved.is_in_session(a, user.id, id)
+    prove identical(x.turns, y.turns)
+  }
+}
+
+proof fn same_report(a: State, b: State, user: User, id: Text) {
+  require look_alike(a, b, user)
+  claim if reports.for_session(user, a, id) returns x
+      and reports.for_session(user, b, id) returns y {
+    identical(x, y)
+  }
+
+  same_teams(a, b, user, id)
+  if reports.for_session(user, a, id) returns some(x)
+      and reports.for_session(user, b, id) returns some(y) {
+    prove saved.is_closed(a, id) and saved.is_in_session(a, user.id, id)
+    prove x.searches.size == y.searches.size
+    prove every i in 0..x.searches.size { identical(x.searches[i].seen_by, y.searches[i].seen_by) }
+    prove every i in 0..x.searches.size { identical(x.searches[i], y.searches[i]) }
+    prove identical(x.searches, y.searches)
+    teams = access.teams(a, user, id)
+    prove x.dogs.size == y.dogs.size
+    prove every i in 0..teams.size { identical(x.dogs[i], y.dogs[i]) } by {
+      same_dog_result(a, b, user, id, teams[i])
+    }
+  }
+}
+
+proof fn same_dog_report(a: State, b: State, user: User, id: Text, dog_id: Text) {
+  require look_alike(a, b, user)
+  claim if reports.result_of(a, user, id, dog_id) returns x
+      and reports.result_of(b, user, id, dog_id) returns y {
+    identical(x, y)
+  }
+
+  same_teams(a, b, user, id)
+  if reports.result_of(a, user, id, dog_id) returns x
+      and reports.result_of(b, user, id, dog_id) returns y {
+    prove saved.is_closed(a, id) and saved.is_in_session(a, user.id, id)
+    prove identical(x.turns, y.turns)
+  }
+}
+
+proof fn same_past_result(a: State, b: State, user: User, id: Text, dog_id: Text) {
+  require look_alike(a, b, user)
+  claim if history.past_result(a, user, id, dog_id) returns x
+      and history.past_result(b, user, id, dog_id) returns y {
+    identical(x, y)
+  }
+
+  same_dog_report(a, b, user, id, dog_id)
+}
+
+proof fn same_record(a: State, b: State, user: User, dog_id: Text) {
+  require look_alike(a, b, user)
+  claim if history.of_dog(user, a, dog_id) returns x and history.of_dog(user, b, dog_id) returns y {
+    identical(x, y)
+  }
+
+  if history.of_dog(user, a, dog_id) returns _ and history.of_dog(user, b, dog_id) returns _ {
+    ids = history.closed_sessions(a, user, dog_id)
+    prove identical(ids, history.closed_sessions(b, user, dog_id))
+    prove every id in ids {
+      identical(history.past_result(a, user, id, dog_id), history.past_result(b, user, id, dog_id))
+    } by {
+      same_past_result(a, b, user, id, dog_id)
+    }
+
+    prove identical(
+      ids.map(id => history.past_result(a, user, id, dog_id)),
+      ids.map(id => history.past_result(b, user, id, dog_id)),
+    )
+  }
+}
