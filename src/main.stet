@@ -13,13 +13,42 @@ import server/http
 import server/private_rows
 import server/saved_state
 import ./access
+import ./history
 import ./people
+import ./progress
+import ./reports
 import ./routes
+import ./runs
+import ./searches
 import ./secrecy
 import ./state { database }
 
 // No other code can look inside a saved layout or call.
 claim never uses private_rows.read_as except [access.layout, access.call]
+
+// Only these queries open one, and secrecy.stet proves that they give nothing away. A mutation
+// shouldn't call them, since it could save what it read where others would see it.
+claim never uses access.layout except [
+  searches.layout,
+  reports.for_session,
+  reports.for_dog,
+  history.of_dog,
+]
+
+claim never uses access.call except [
+  progress.list,
+  reports.for_session,
+  reports.for_dog,
+  history.of_dog,
+]
+
+// Only the draw makes a layout, and only `make_call` a call. Other code can't make one up, either
+// to save it or to test a guess with `==`.
+claim never uses private_rows.Private.new except [
+  searches.NewSearch.save,
+  runs.make_call,
+  state.State.rules,
+]
 
 fn main() {
   system.private_file_modes()  // so that this machine's other users can't read what it saves

@@ -1,4 +1,5 @@
-// Proves that no query gives away a layout or a call. Nothing calls this code.
+// Proves that no query, and no step of a search, gives away a layout or a call. Nothing calls this
+// code.
 part secrecy_lemmas
 
 import server/backend { User }
@@ -12,6 +13,7 @@ import ./invariants
 import ./progress
 import ./reports
 import ./roster
+import ./runs
 import ./saved
 import ./searches
 import ./sessions
@@ -33,9 +35,11 @@ spec fn may_know_call(db: State, user: User, id: Str, dog_id: Str, number: Int) 
 // The two states have the same rows, and differ only inside layouts and calls that the user may not
 // know. That a call has been made, and by whom, is no secret.
 pub spec fn look_alike(a: State, b: State, user: User) -> Bool {
+  share_public_tables(a, b) and layouts_look_alike(a, b, user) and calls_look_alike(a, b, user)
+}
+
+spec fn share_public_tables(a: State, b: State) -> Bool {
   identical(b, State { ..a, layouts: b.layouts, runs: b.runs })
-    and layouts_look_alike(a, b, user)
-    and calls_look_alike(a, b, user)
 }
 
 spec fn layouts_look_alike(a: State, b: State, user: User) -> Bool {
@@ -145,13 +149,59 @@ pub fn no_query_tells(a: State, b: State, user: User, query: Query) -> ProofOnly
   }
 }
 
+fn agree<T, E>(a: State, b: State, reply: fn(State) -> T fails E) -> ProofOnly<Bool> {
+  (in_a, in_b) = (outcome(() => reply(a)), outcome(() => reply(b)))
+  proof_only(identical(in_a, in_b))
+}
+
+// ## The steps of a search
+
+pub type Step =
+  | change_helper(number: Int, helper_id: Text)
+  | look(number: Int)
+  | mark_ready(number: Int)
+  | make_call(number: Int, dog_id: Text, call: Call)
+  | finish(number: Int)
+  | close
+
+// In two states that look alike to the user, a step is taken in both or refused in the same words,
+// and the tables that aren't secret stay the same. So making a call doesn't tell if it was right.
+pub fn no_step_tells(
+  edit a: State,
+  edit b: State,
+  user: User,
+  id: Text,
+  step: Step,
+) -> ProofOnly<Bool> fails nothing {
+  proved require look_alike(a, b, user)
+  claim result
+
+  match step {
+    :change_helper(number, helper_id) =>
+      act_alike(edit a, edit b, db => searches.change_helper(user, edit db, id, number, helper_id))
+    :look(number) => act_alike(edit a, edit b, db => searches.look(user, edit db, id, number))
+    :mark_ready(number) =>
+      act_alike(edit a, edit b, db => searches.mark_ready(user, edit db, id, number))
+    :make_call(number, dog_id, call) =>
+      act_alike(edit a, edit b, db => runs.make_call(user, edit db, id, number, dog_id, call))
+    :finish(number) => act_alike(edit a, edit b, db => searches.finish(user, edit db, id, number))
+    :close => act_alike(edit a, edit b, db => reports.close(user, edit db, id))
+  }
+}
+
+fn act_alike<T, E>(
+  edit a: State,
+  edit b: State,
+  change: fn(edit State) -> T fails E,
+) -> ProofOnly<Bool> {
+  (in_a, in_b) = (outcome(() => change(edit a)), outcome(() => change(edit b)))
+  proof_only(identical(in_a, in_b) and share_public_tables(a, b))
+}
+
+// ## A refusal is compared too
+
 type Outcome<T, E> = replied(T) | refused(E)
 
 fn outcome<T, E>(reply: fn() -> T fails E) -> Outcome<T, E> {
   :replied(reply() catch refusal { return :refused(refusal) })
-}
-
-fn agree<T, E>(a: State, b: State, reply: fn(State) -> T fails E) -> ProofOnly<Bool> {
-  (in_a, in_b) = (outcome(() => reply(a)), outcome(() => reply(b)))
-  proof_only(identical(in_a, in_b))
 }
