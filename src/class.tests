@@ -48,6 +48,12 @@ pub fn Class.enter(self, handler: Classmate, dog_name: Str) -> Text {
   dog_id
 }
 
+// Someone from another session, or who has left this one, joins with the dog that they had.
+pub fn Class.bring(self, handler: Classmate) {
+  _ = handler.client.send(Server.roster.join(@code))
+  handler.client.send(Server.roster.enter_dog(@id, handler.dog))
+}
+
 pub fn Class.tab_for(self, person: Classmate) -> BrowserTab {
   person.client.open_tab("/sessions/{@id}")
 }

@@ -1,15 +1,19 @@
 // Each test plays a scene twice, changing only a secret. It then has the outsiders try every query
 // and mutation, and fails if they're sent anything different.
+import calls { Edit, Seen }
 import server/scenarios { anonymous }
 import server/two_worlds
 import ../share/trial { Layout }
 import ./account { signed_in }
-import ./class { planned_class }
+import ./class { Class, Classmate, class_of, planned_class }
+import ./history
 import ./main { play }
+import ./progress
 import ./reports
 import ./roster
 import ./runs
 import ./searches
+import ./sessions
 
 test "no handler, instructor or admin can tell a layout, even after making a call" with scenarios {
   set_time_limit(10m)
@@ -63,5 +67,136 @@ test "nobody else can tell what a handler called, even the helper" with scenario
     for outsider in outsiders {
       _ = outsider.post_call(Server.roster.withdraw_dog(birch.id, ann.dog))
     }
+  })
+}
+
+// ## Later in a session
+
+// Birch's first search is finished. Ann's dog has a closed session in its record, Hal helped with
+// that search, and Lee looked at its layout and then left. Rae and Sam haven't done anything yet.
+data Morning {
+  birch: Class,
+  ann: Classmate,
+  hal: Classmate,
+  lee: Classmate,
+  rae: Classmate,
+  sam: Classmate,
+}
+
+fn play_morning() -> Morning {
+  anise = planned_class()
+  (ann, ines) = (anise.with_handler("ann", "Juniper"), anise.instructor)
+  anise.start(1, ines, :scent_in(2))
+  anise.call(1, ann, :alert(2))
+  anise.finish(1)
+  anise.close()
+
+  birch = class_of(ines, "Birch again")
+  birch.bring(ann)
+  (hal, lee) = (birch.with_handler("hal", "Moss"), birch.with_handler("lee", "Pip"))
+  (rae, sam) = (birch.with_handler("rae", "Wren"), birch.with_member("sam"))
+  birch.draw(1, lee, :scent_in(2))
+  lee.client.send(Server.searches.look(birch.id, 1))
+  ines.client.send(Server.searches.change_helper(birch.id, 1, hal.id))
+  lee.client.send(Server.roster.remove(birch.id, lee.id))
+  birch.set_boxes(1, hal)
+  birch.call(1, ann, :clear)
+  birch.finish(1)
+
+  // two_worlds learns from these how to make such calls.
+  ann.client.send(Server.roster.withdraw_dog(birch.id, birch.enter(ann, "Spare")))
+  spare = ines.client.send(Server.sessions.one(class_of(ines, "Spare").id))
+  ines.client.send(Server.sessions.delete(Seen.of(spare)))
+  Morning { birch, ann, hal, lee, rae, sam }
+}
+
+// two_worlds only tries every route when the scene is over, so this asks along the way.
+fn Class.ask_about_search_2(self, people: [Classmate]) {
+  for person in people {
+    _ = person.client.post_call(Server.searches.layout(@id, 2))
+    _ = person.client.post_call(Server.progress.list(@id))
+    _ = person.client.post_call(Server.reports.for_session(@id))
+    _ = person.client.post_call(Server.reports.for_dog(@id, person.dog))
+    _ = person.client.post_call(Server.history.of_dog(person.dog))
+  }
+}
+
+// two_worlds can't make up these calls' arguments by itself.
+fn Class.try_edits(self, people: [Classmate]) {
+  for person in people {
+    (overview, name) =
+      (person.client.send(Server.sessions.one(@id)), person.client.send(Server.account.my_name()))
+    _ = person.client.post_call(Server.roster.withdraw_dog(@id, person.dog))
+    _ = person.client.post_call(
+      Server.sessions.update(@id, Edit.of(overview.setup, overview.setup))
+    )
+    _ = person.client.post_call(Server.sessions.delete(Seen.of(overview)))
+    _ = person.client.post_call(Server.account.rename(Edit.of(name, name)))
+  }
+}
+
+test "a finished search's layout is kept from other helpers, past and present, and from handlers"
+    with scenarios {
+  set_time_limit(10m)
+  two_worlds.run(play, worlds => {
+    Morning { birch, ann, hal, lee, rae, sam } = play_morning()
+    ines = birch.instructor
+    outsiders = [ann, hal, lee, rae, ines]
+
+    // Rae is picked to help, and is replaced before looking.
+    drawing = Server.searches.draw_next(birch.id, 2, rae.id)
+    _ = worlds.secretly_either(
+      owner: sam.client,
+      outsiders: outsiders.map(person => copy person.client),
+      () => {
+        birch.load_die(:scent_in(2))
+        ines.client.post_call(drawing)
+      },
+      () => {
+        birch.load_die(:all_empty)
+        ines.client.post_call(drawing)
+      },
+    )
+
+    birch.ask_about_search_2(outsiders)
+    ines.client.send(Server.searches.change_helper(birch.id, 2, sam.id))
+    expect rae.client.send(Server.searches.look(birch.id, 2)) fails e and e.kind is :forbidden
+    birch.set_boxes(2, sam)
+    birch.bring(lee)
+    for handler in [ann, hal, lee, rae] { birch.call(2, handler, :alert(2)) }
+    birch.ask_about_search_2(outsiders)
+
+    birch.finish(2)
+    birch.ask_about_search_2(outsiders)
+    birch.start(3, rae, :scent_in(4))
+    birch.ask_about_search_2(outsiders + [copy sam])
+    birch.try_edits(outsiders)
+  })
+}
+
+test "a call in a finished search is kept from helpers, past and present, and from handlers"
+    with scenarios {
+  set_time_limit(10m)
+  two_worlds.run(play, worlds => {
+    Morning { birch, ann, hal, lee, rae, sam } = play_morning()
+    ines = birch.instructor
+    outsiders = [hal, lee, rae, sam, ines]
+    birch.draw(2, rae, :scent_in(2))
+    ines.client.send(Server.searches.change_helper(birch.id, 2, sam.id))
+    birch.set_boxes(2, sam)
+    _ = worlds.secretly_either(
+      owner: ann.client,
+      outsiders: outsiders.map(person => copy person.client),
+      () => ann.client.post_call(Server.runs.make_call(birch.id, 2, ann.dog, :alert(2))),
+      () => ann.client.post_call(Server.runs.make_call(birch.id, 2, ann.dog, :alert(5))),
+    )
+
+    birch.bring(lee)
+    for handler in [hal, lee, rae] { birch.call(2, handler, :alert(2)) }
+    birch.finish(2)
+    birch.ask_about_search_2(outsiders)
+    birch.start(3, rae, :scent_in(4))
+    birch.ask_about_search_2(outsiders)
+    birch.try_edits(outsiders)
   })
 }
