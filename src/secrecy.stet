@@ -149,6 +149,19 @@ pub fn no_query_tells(a: State, b: State, user: User, query: Query) -> ProofOnly
   }
 }
 
+// Someone who isn't in a session is refused every query about it, whatever their role.
+pub fn strangers_are_refused(db: State, user: User, id: Text, number: Int, dog_id: Text) -> Bool fails nothing {
+  proved require db.attendance.row((id, user.id)) is none
+  claim result
+
+  outcome(() => sessions.one(user, db, id)) is :refused(_)
+    and outcome(() => roster.list(user, db, id)) is :refused(_)
+    and outcome(() => progress.list(user, db, id)) is :refused(_)
+    and outcome(() => searches.layout(user, db, id, number)) is :refused(_)
+    and outcome(() => reports.for_session(user, db, id)) is :refused(_)
+    and outcome(() => reports.for_dog(user, db, id, dog_id)) is :refused(_)
+}
+
 fn agree<T, E>(a: State, b: State, reply: fn(State) -> T fails E) -> ProofOnly<Bool> {
   (in_a, in_b) = (outcome(() => reply(a)), outcome(() => reply(b)))
   proof_only(identical(in_a, in_b))
