@@ -88,6 +88,34 @@ test "of a close and a draw at the same time, just one happens" with scenarios {
   })
 }
 
+test "a call that races the finish and the close is in the report just if it was taken"
+    with scenarios {
+  play(() => {
+    birch = planned_class()
+    (ann, bo) = (birch.with_handler("ann", "Juniper"), birch.with_handler("bo", "Moss"))
+    birch.start(1, birch.instructor, :scent_in(2))
+    handlers = [ann, bo]
+    were_taken = simulate(only: [], () => {
+      tasks.map_index(3, i => {
+        if handlers.get(i) is some(handler) {
+          return birch.call(1, handler, :alert(i + 1)) succeeds
+        }
+
+        birch.finish(1)
+        birch.close()
+        true
+      })
+    })
+
+    report =
+      birch.instructor.client.send(Server.reports.for_session(birch.id)) else panic("it's closed")
+    for i in 0..2 {
+      expect report.dogs[i].turns[0].part
+        == if were_taken[i] { Part.ran(:alert(i + 1)) } else { :did_not_run }
+    }
+  })
+}
+
 test "a session that runs past its date can still be finished" with scenarios {
   play(() => {
     birch = planned_class()
