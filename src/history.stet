@@ -38,12 +38,7 @@ export query of_dog(user: User, db: State, dog_id: Text) -> List<PastResult> {
   }
 
   closed = closed_sessions(db, user, dog_id)
-  record = closed.map(id => past_result(db, user, id, dog_id))
-  prove every id in closed {
-    any past in record { past.session_id == id }
-  }
-
-  record.sorted_by(past => past.date).reversed()
+  closed.map(id => past_result(db, user, id, dog_id)).sorted_by(past => past.date).reversed()
 }
 
 pub fn closed_sessions(db: State, user: User, dog_id: Str) -> List<Text> {
@@ -76,6 +71,9 @@ pub fn past_result(db: State, user: User, id: Str, dog_id: Str) -> PastResult {
   session = access.session(db, user, id)
   judged = reports.result_of(db, user, id, dog_id)
   runs = results.runs_in(judged.turns)
+
+  // These are the runs that the verdict was given for.
+  prove runs == saved.runs(db, id, dog_id, session.search_count)
   PastResult {
     session_id: id,
     title: session.details.title,

@@ -1,6 +1,7 @@
 // What's true of all the saved rows. Each spec function states one fact, for proofs. The functions
-// below it test the rows that a change touched, and `State.invariants` in state.stet proves that
-// those tests are enough. At a start, `before` is empty, so they test every row.
+// below it test the rows that a change touched, or at a start, when `before` is empty, every row.
+// `State.invariants` in state.stet proves that each fact holds after a start and after every
+// change.
 import ./state { Search, Session, State }
 
 pub spec fn all_hold(db: State) -> Bool {
@@ -133,6 +134,7 @@ pub spec fn every_call_has_its_dog(db: State) -> Bool {
   }
 }
 
+// It's `rules.calls_are_final` that stops an entry from going once it has a call.
 pub fn calls_keep_their_dogs(before: State, after: State) -> Bool {
   are_entered = after.runs.all_changes(before.runs, (key, _, new_run) => {
     run = new_run else return true

@@ -39,6 +39,12 @@ export query for_session(user: User, db: State, id: Text) -> Report? {
 
   session = access.session(db, user, id)
   if not session.is_closed { return none }
+
+  // So nothing below is refused.
+  prove if invariants.all_hold(db) {
+    every i in 0..session.search_count { db.searches.row((id, i + 1)) is not none }
+  }
+
   Report {
     searches: List.filled_by(session.search_count, i => revealed_search(db, user, id, i + 1)),
     dogs: access.teams(db, user, id).map(team => dog_result(db, user, id, team)),

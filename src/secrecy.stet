@@ -117,7 +117,7 @@ pub type Query =
 // In two states that look alike to the user, each query gives the same reply, or the same refusal.
 pub fn no_query_tells(a: State, b: State, user: User, query: Query) -> ProofOnly<Bool>
     fails nothing {
-  proved require look_alike(a, b, user) and invariants.all_hold(a) and invariants.all_hold(b)
+  proved require are_possible_pair(a, b, user)
   claim result
 
   match query {
@@ -126,31 +126,63 @@ pub fn no_query_tells(a: State, b: State, user: User, query: Query) -> ProofOnly
     :my_sessions => agree(a, b, db => sessions.mine(user, db))
     :session(id) => agree(a, b, db => sessions.one(user, db, id))
     :layout(id, number) => agree(a, b, db => searches.layout(user, db, id, number))
-    :class_list(id) => {
-      proof same_class_list(a, b, user, id)
-      agree(a, b, db => roster.list(user, db, id))
-    }
-    :progress_list(id) => {
-      proof same_progress_list(a, b, user, id)
-      agree(a, b, db => progress.list(user, db, id))
-    }
-    :report(id) => {
-      proof same_report(a, b, user, id)
-      agree(a, b, db => reports.for_session(user, db, id))
-    }
-    :dog_report(id, dog_id) => {
-      proof same_dog_report(a, b, user, id, dog_id)
-      agree(a, b, db => reports.for_dog(user, db, id, dog_id))
-    }
-    :dog_record(dog_id) => {
-      proof same_record(a, b, user, dog_id)
-      agree(a, b, db => history.of_dog(user, db, dog_id))
-    }
+    :class_list(id) => class_lists_agree(a, b, user, id)
+    :progress_list(id) => progress_lists_agree(a, b, user, id)
+    :report(id) => reports_agree(a, b, user, id)
+    :dog_report(id, dog_id) => dog_reports_agree(a, b, user, id, dog_id)
+    :dog_record(dog_id) => records_agree(a, b, user, dog_id)
   }
 }
 
+spec fn are_possible_pair(a: State, b: State, user: User) -> Bool {
+  look_alike(a, b, user) and invariants.all_hold(a) and invariants.all_hold(b)
+}
+
+// These five need a lemma, and are proved more quickly one at a time.
+
+fn class_lists_agree(a: State, b: State, user: User, id: Text) -> ProofOnly<Bool> {
+  proved require are_possible_pair(a, b, user)
+  claim result
+
+  proof same_class_list(a, b, user, id)
+  agree(a, b, db => roster.list(user, db, id))
+}
+
+fn progress_lists_agree(a: State, b: State, user: User, id: Text) -> ProofOnly<Bool> {
+  proved require are_possible_pair(a, b, user)
+  claim result
+
+  proof same_progress_list(a, b, user, id)
+  agree(a, b, db => progress.list(user, db, id))
+}
+
+fn reports_agree(a: State, b: State, user: User, id: Text) -> ProofOnly<Bool> {
+  proved require are_possible_pair(a, b, user)
+  claim result
+
+  proof same_report(a, b, user, id)
+  agree(a, b, db => reports.for_session(user, db, id))
+}
+
+fn dog_reports_agree(a: State, b: State, user: User, id: Text, dog_id: Text) -> ProofOnly<Bool> {
+  proved require are_possible_pair(a, b, user)
+  claim result
+
+  proof same_dog_report(a, b, user, id, dog_id)
+  agree(a, b, db => reports.for_dog(user, db, id, dog_id))
+}
+
+fn records_agree(a: State, b: State, user: User, dog_id: Text) -> ProofOnly<Bool> {
+  proved require are_possible_pair(a, b, user)
+  claim result
+
+  proof same_record(a, b, user, dog_id)
+  agree(a, b, db => history.of_dog(user, db, dog_id))
+}
+
 // Someone who isn't in a session is refused every query about it, whatever their role.
-pub fn strangers_are_refused(db: State, user: User, id: Text, number: Int, dog_id: Text) -> Bool fails nothing {
+pub fn strangers_are_refused(db: State, user: User, id: Text, number: Int, dog_id: Text) -> Bool
+    fails nothing {
   proved require db.attendance.row((id, user.id)) is none
   claim result
 

@@ -23,11 +23,9 @@ proof fn same_class_list(a: State, b: State, user: User, id: Text) {
     identical(x, y)
   }
 
-  same_teams(a, b, user, id)
   if roster.list(user, a, id) returns x and roster.list(user, b, id) returns y {
     teams = access.teams(a, user, id)
     ids = access.attendee_ids(a, user, id)
-    prove identical(ids, access.attendee_ids(b, user, id))
     prove every i in 0..ids.size { identical(x[i], y[i]) } by {
       same_attendee(a, b, user, id, ids[i], teams)
     }
@@ -48,11 +46,9 @@ proof fn same_progress_list(a: State, b: State, user: User, id: Text) {
     identical(x, y)
   }
 
-  same_teams(a, b, user, id)
   if progress.list(user, a, id) returns x and progress.list(user, b, id) returns y {
     teams = access.teams(a, user, id)
     mine = teams.filter(team => team.handler_id == user.id)
-    prove x.size == y.size
     prove every i in 0..x.size { identical(x[i], y[i]) } by {
       same_progress(a, b, user, id, x.size - i, if i == 0 { teams } else { mine })
     }
@@ -80,13 +76,11 @@ proof fn same_report(a: State, b: State, user: User, id: Text) {
     identical(x, y)
   }
 
-  same_teams(a, b, user, id)
   if reports.for_session(user, a, id) returns some(x)
       and reports.for_session(user, b, id) returns some(y) {
     prove saved.is_closed(a, id) and saved.is_in_session(a, user.id, id)
     prove x.searches.size == y.searches.size
     prove every i in 0..x.searches.size { identical(x.searches[i].seen_by, y.searches[i].seen_by) }
-    prove every i in 0..x.searches.size { identical(x.searches[i], y.searches[i]) }
     prove identical(x.searches, y.searches)
     teams = access.teams(a, user, id)
     prove x.dogs.size == y.dogs.size

@@ -39,7 +39,9 @@ export query one(user: User, db: State, id: Text) -> Overview { overview(db, use
 
 // The earliest comes first.
 export query mine(user: User, db: State) -> List<Overview> {
-  claim if succeeds { every shown in result { db.attendance.row((shown.id, user.id)) is not none } }
+  claim if succeeds {
+    every shown in result { db.attendance.row((shown.id, user.id)) is not none }
+  }
 
   sessions = access.own_session_ids(db, user).map(id => overview(db, user, id))
   sessions.sorted_by(session => session.setup.details.date)
