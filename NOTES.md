@@ -29,6 +29,9 @@ The brief leaves these open. Each says what the app does today.
 9. Only an instructor plans a session, and only its own instructor runs it and closes it.
 10. A closed session stays closed, and its searches and calls stay as they were.
 11. Only the people in a session can see it.
+12. A session has one search at a time, and can't be closed until that's finished.
+13. A call is saved as its handler gave it, and is an all clear or a box in the row.
+14. A closed session's report has every call, each beside its own search's layout.
 
 ## Who may do what
 - **Anyone with an account** keeps a list of their dogs, and joins a session with its class code.
@@ -40,7 +43,6 @@ The brief leaves these open. Each says what the app does today.
 - **An admin** is an instructor who also gives out roles, and sees no more of a session than others do.
 
 ## Other rules
-- A session has one search at a time, and can't be closed until that's finished.
 - The instructor can pick another helper until the boxes are ready. If the first had looked, their
   dogs still sit out.
 - A dog favors a box if at least three of its false alerts were there, and luck would pile that many
@@ -50,7 +52,8 @@ The brief leaves these open. Each says what the app does today.
   that gave nothing else, in three or more scented ones, is said never to alert.
 - A habit is reported beside the verdict, and doesn't change it.
 - A share is never rounded up to meet the standard, so two out of three doesn't meet 67%.
-- A dog that ran too few searches of either kind gets "Too few searches", which isn't a pass.
+- A dog that ran too few searches of either kind gets "Too few searches", which isn't a pass. If it
+  ran enough of the other kind and fell short on those, it gets "Not yet".
 - People can join and enter dogs until the session is closed, whatever its date. A session can't be
   given a date that has passed, allowing a day for time zones.
 - Someone who has made a call, or is helping with the present search, can't leave or be removed.

@@ -19,33 +19,49 @@ Open http://127.0.0.1:8081 and sign in as that admin, who can plan sessions and 
     stet accept    # after a change to the saved types
 
 ## What's proved
-For every mutation, including any that's added later:
+**The saved data.** These hold for every mutation, including any that's added later. Each change is also checked against them before it's saved.
 - Nobody who is on record as having seen a search's layout has a call in it, and that record is never erased.
-- A call is made by the dog's handler while the search is running. It's never changed or removed, and nor is the dog's entry.
-- A layout never changes. Nor do the boxes, the odds or the standard, once a search is drawn.
+- A call is made by the dog's handler while the search is running. It's never changed or removed, and nor is the dog or its entry.
+- A layout is added just when its search is, by the instructor, while the session is open. It never changes. Nor do the boxes, the odds or the standard, once a search is drawn.
+- A layout or a call never names a box that isn't in the row.
+- A session's searches are numbered from 1 with no gaps. Only the latest can be under way, and none is once the session is closed.
 - Only its instructor plans, draws for or closes a session. Once it's closed, its searches and calls stay as they are.
 
-For the functions that decide:
-- Only two functions can open a saved layout or call, and both refuse anyone outside the session. Until it's closed, a layout goes only to someone on record as having seen it, and a call only to its handler.
-- A handler who may make a call gets past the access check. That the call is then saved as they gave it is only tested.
-- Given a dog's runs, it passes just when they meet the standard on both kinds of search. One that always alerts, or never does, can't pass. Gathering those runs is only tested.
-- The scent is drawn in a box of the row.
+**Drawing and calling.**
+- A draw takes one random number, and saves the layout that this gives under the session's plan. That those layouts have the promised odds is only tested, though over every roll for every plan.
+- A call is taken just when the dog's handler is in the open session, the search is running, they haven't seen its layout, the dog has no call in it yet, and any box is in the row. It's saved as they gave it.
+
+**Secrets.** Someone in a session may know a layout if they're on record as having seen it, and a call if it's their own. Once it's closed, they may know them all.
+- They can open just those, and get what was saved.
+- No reply or refusal from a query about dogs, sessions, searches or reports depends on any other layout or call. Nor does one from changing the helper, looking, saying that the boxes are ready, calling, finishing or closing.
+- Someone who isn't in a session is refused every query about it, and it isn't in their list.
+- The compiler checks that only two functions open a saved layout or call, and that they're only reached through five of those queries. It also checks that only the draw, the call and the rules make one, since `==` would confirm a guess.
+
+The proofs of secrecy cover the exports that src/secrecy.stet lists, and not one that's added later. They don't cover how long a reply takes, or the roll on its way from the die to the store.
+
+**Results.**
+- Everyone in a closed session gets its report. That has each search's saved layout, and each entered dog once, with every one of its saved calls beside that search's layout.
+- In the report, on a dog's own page and in its record, a dog passes just when those calls meet the session's standard on both kinds of search. One that always alerts, or never does, can't pass, and one that made no mistake is never told "Not yet". The choice between "Not yet" and "Too few searches" is otherwise only tested.
+- A dog's record goes only to its owner. It has every closed session that the dog was entered in and no open one, and its scores are counted from the saved calls.
 - A box is only called a favorite if it had at least three false alerts. Spotting a favorite is only tested.
 
-The proofs take Stet's store on trust.
+The proofs stop at what the server's functions return, and say nothing of a call that panics. They take Stet's store, its sign-in and its random numbers on trust. Data that another release saved is tested at the start for what's in src/invariants.stet, which the proofs of secrecy and results rest on, and not for the other rules.
+
+## What's only checked as it runs
+- That only an instructor can set someone else's name. A change that breaks this isn't saved.
 
 ## What's only tested
-- That nothing else gives a layout or a call away. src/secrecy.tests plays a scene twice, changing only the secret, and compares what the handlers, the instructor and others are sent.
-- That one class can't see or change another's sessions.
-- That the draw has the promised odds, which is counted over every roll for every plan.
-- The habits, the advice on how many searches to run, and everything on the page. The report's figures are compared with a class that was worked out by hand.
-- Calls that race, arrive late, lose their reply or meet a crash.
+- That the other mutations, the account queries and the server around them give no layout or call away. src/secrecy.tests plays each of four scenes twice, changing only the secret, and compares what every route sends to those who may not know it. Two stop during the first search. Two go on past a finished one, with earlier helpers, a helper who was replaced before looking, someone who left and came back, and a dog that has a closed session in its record.
+- That one class can't change another's sessions in any way that the rules above leave open, or see its dogs.
+- That the mutations other than a call accept a valid request.
+- The habits, the advice on how many searches to run, and everything on the page. That includes the page's totals of finds, misses and false alerts, which are compared with a class that was worked out by hand.
+- Calls that race each other or the close, arrive late, lose their reply or meet a crash.
 
 The app can't tell if someone peeks at the boxes, shares a screen or uses a second account, or if the helper sets the wrong box. Whoever runs the server can read its data.
 
 ## The code
 - share/ has the rules of the sport as plain functions: the draw, the scoring and the habits.
-- src/ is the server. Start with state.stet for the data, rules.stet for what every change has to keep, and access.stet for who may see and do what.
+- src/ is the server. Start with state.stet for the data, rules.stet and invariants.stet for what every change has to keep, and access.stet for who may see and do what. saved.stet and secrecy.stet are only for proofs.
 - site/ is the page, which starts in site/src/app.stet.
 - Instructors can see everyone's email address, and invite or disable members. Admins give roles, and can demote or disable each other.
 
