@@ -41,7 +41,7 @@ The proofs of secrecy cover the exports that src/secrecy.stet lists, and not one
 
 **Results.**
 - Everyone in a closed session gets its report. That has each search's saved layout, and each entered dog once, with every one of its saved calls beside that search's layout.
-- In the report, on a dog's own page and in its record, a dog passes just when those calls meet the session's standard on both kinds of search. One that always alerts, or never does, can't pass, and one that made no mistake is never told "Not yet". The choice between "Not yet" and "Too few searches" is otherwise only tested.
+- In the report, on a dog's own page and in its record, a dog passes just when those calls meet the session's standard on both kinds of search. One that always alerts, or never does, can't pass. Whether a dog that doesn't pass is told "Not yet" or "Too few searches" is only tested.
 - A dog's record goes only to its owner. It has every closed session that the dog was entered in and no open one, and its scores are counted from the saved calls.
 - A box is only called a favorite if it had at least three false alerts. Spotting a favorite is only tested.
 
