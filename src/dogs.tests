@@ -1,10 +1,18 @@
 import test_tabs { css }
 import server/scenarios { TestClient }
 import ./account { joined }
+import ./class { planned_class }
 import ./main { play }
+import ./reports
+import ./saturday { play_saturday }
 
 pub fn add_dog(owner: TestClient, name: Str) -> Text {
   owner.send(Server.dogs.add(Profile { name, breed: "" }))
+}
+
+fn rename_dog(owner: TestClient, id: Str, name: Str) {
+  dog = owner.send(Server.dogs.mine()).first_where(it => it.id == id) else panic("it's theirs")
+  _ = owner.send(Server.dogs.update(id, Edit.of(dog.profile, Profile { ..dog.profile, name })))
 }
 
 test "someone adds, renames and removes a dog" with scenarios, test_tabs {
@@ -33,5 +41,32 @@ test "one person's dogs need different names, and there's a limit to them" with 
     expect add_dog(ann, "rex") fails e and e.message == "You already have a dog called Rex."
     for number in 2..=20 { _ = add_dog(ann, "Rex {number}") }
     expect add_dog(ann, "Pip") fails e and e.message == "You can list up to 20 dogs."
+  })
+}
+
+test "one dog's pass can't be given to another by swapping their names" with scenarios {
+  play(() => {
+    day = play_saturday()
+    (birch, ann) = (day.birch, day.ann)
+    spare = birch.enter(ann, "Rex")
+    birch.close()
+    for (id, name) in [(copy ann.dog, "Other"), (copy spare, "Juniper"), (copy ann.dog, "Rex")] {
+      _ = rename_dog(ann.client, id, name) succeeds
+    }
+
+    report = day.bo.client.send(Server.reports.for_session(birch.id)) else panic("it's closed")
+    expect report.dogs.filter(dog => dog.verdict is :passed).map(dog => dog.dog) == ["Juniper"]
+  })
+}
+
+test "a call can't be made again by giving its dog's name to another" with scenarios {
+  play(() => {
+    birch = planned_class()
+    ann = birch.with_handler("ann", "Juniper")
+    birch.start(1, birch.instructor, :scent_in(2))
+    birch.call(1, ann, :alert(5))
+    _ = rename_dog(ann.client, ann.dog, "Other") succeeds
+    expect birch.enter(ann, "Juniper") fails e
+      and e.message == "You already have a dog called Juniper."
   })
 }
