@@ -122,6 +122,15 @@ pub fn calls_are_final(before: State, after: State) -> Bool {
     })
 }
 
+// People know a dog by its name, so a new name would hand its calls, and its pass, to another dog.
+pub fn names_stay_with_calls(before: State, after: State) -> Bool {
+  after.dogs.all_changes(before.dogs, (dog_id, old_dog, new_dog) => {
+    was = old_dog else return true
+    entries = after.entries.all_with_key(it => it.dog, dog_id).keys()
+    new_dog?.name == was.name or entries.all(key => after.runs.count_under(key) == 0)
+  })
+}
+
 pub fn calls_are_own(before: State, after: State, tx: Tx) -> Bool {
   after.runs.all_changes(before.runs, (key, _, run) => {
     (id, dog_id, number) = key

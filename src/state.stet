@@ -175,6 +175,10 @@ pub State is saved_state.Stored {
     kept_final = tx.keeps_rule("a call is final", final_calls)
     proved require kept_final
 
+    fixed_names = rule.names_stay_with_calls(before, after)
+    kept_names = tx.keeps_rule("a dog that has a call keeps its name", fixed_names)
+    proved require kept_names
+
     own_calls = rule.calls_are_own(before, after, tx)
     kept_calls = tx.keeps_rule("only a dog's handler calls, while the search is running", own_calls)
     proved require kept_calls

@@ -181,6 +181,17 @@ test "a call is final" {
   expect broken_rule(before, "ann", db => db.entries.remove(("s", "rex"))) == rule
 }
 
+test "a dog that has a call keeps its name" {
+  var before = with_search(:running, ["hal"])
+  (renamed, with_breed) =
+    (Dog { ..dog_of("ann"), name: "Pip" }, Dog { ..dog_of("ann"), breed: "Beagle" })
+  expect broken_rule(before, "ann", db => db.dogs.put("rex", renamed)) is none
+  call_for_rex(edit before, "ann")
+  expect broken_rule(before, "ann", db => db.dogs.put("rex", with_breed)) is none
+  expect broken_rule(before, "ann", db => db.dogs.put("rex", renamed))
+    == "a dog that has a call keeps its name"
+}
+
 test "only a dog's handler calls, while the search is running" {
   (running, finished) = (with_search(:running, ["hal"]), with_search(:finished, ["hal"]))
   rule = "only a dog's handler calls, while the search is running"
