@@ -21,7 +21,7 @@ The brief leaves these open. Each says what the app does today.
 2. Until a session is closed, a layout is shown only to a helper of that search who asked to see it.
    That goes for the instructor and for admins too.
 3. The app draws each layout, and nobody can choose it or change it.
-4. A call is final. Nobody can change or remove it, or take its dog out of the session.
+4. A call is final. Nobody can change or remove it, take its dog out of the session, or rename its dog.
 5. Only a dog's own handler makes its call, once in each search, while that search is running.
 6. Until a session is closed, nobody sees another handler's call, or learns whether a call was right.
 7. A dog passes only by meeting the standard on both the scented searches and the empty ones.
@@ -59,7 +59,8 @@ The brief leaves these open. Each says what the app does today.
 - Someone who has made a call, or is helping with the present search, can't leave or be removed.
   Someone who was removed can join again, unless the instructor changes the class code.
 - A session can be deleted until its first search is drawn, and a dog until it's entered in a session.
-- A dog's new name shows in old reports too. One person's dogs need different names.
+- A dog can be renamed until its first call, and its breed can be changed at any time. One person's
+  dogs need different names.
 - An instructor who loses the role can still finish the sessions that they planned. Nobody can take
   a session over, so one whose instructor is disabled stays open until they're enabled again.
 - A row has 3 to 8 boxes, a session has up to 60 searches, and a person has up to 20 dogs.

@@ -21,7 +21,7 @@ Open http://127.0.0.1:8081 and sign in as that admin, who can plan sessions and 
 ## What's proved
 **The saved data.** These hold for every mutation, including any that's added later. Each change is also checked against them before it's saved.
 - Nobody who is on record as having seen a search's layout has a call in it, and that record is never erased.
-- A call is made by the dog's handler while the search is running. It's never changed or removed, and nor is the dog or its entry.
+- A call is made by the dog's handler while the search is running. It's never changed or removed, and its dog stays in the session and keeps its name.
 - A layout is added just when its search is, by the instructor, while the session is open. It never changes. Nor do the boxes, the odds or the standard, once a search is drawn.
 - A layout or a call never names a box that isn't in the row.
 - A session's searches are numbered from 1 with no gaps. Only the latest can be under way, and none is once the session is closed.
@@ -33,7 +33,7 @@ Open http://127.0.0.1:8081 and sign in as that admin, who can plan sessions and 
 
 **Secrets.** Someone in a session may know a layout if they're on record as having seen it, and a call if it's their own. Once it's closed, they may know them all.
 - They can open just those, and get what was saved.
-- No reply or refusal from a query about dogs, sessions, searches or reports depends on any other layout or call. Nor does one from changing the helper, looking, saying that the boxes are ready, calling, finishing or closing.
+- No reply or refusal from a query about dogs, sessions, searches or reports depends on any other layout or call. Nor does one from changing the helper, looking, saying that the boxes are ready, calling, finishing, closing or editing a dog.
 - Someone who isn't in a session is refused every query about it, and it isn't in their list.
 - The compiler checks that only two functions open a saved layout or call, and that they're only reached through five of those queries. It also checks that only the draw, the call and the rules make one, since `==` would confirm a guess.
 

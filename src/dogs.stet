@@ -3,6 +3,7 @@ import calls { Edit, Seen }
 import unicode
 import server/backend { Tx, User }
 import ./access
+import ./runs
 import ./state { Breed, Dog, DogName, State }
 
 const max_dogs = 20
@@ -32,6 +33,10 @@ export mutation add(user: User, edit db: State, edit tx: Tx, profile: Profile) -
 export mutation update(user: User, edit db: State, id: Text, change: Edit<Profile>) -> Profile {
   dog = access.own_dog(db, user, id)
   profile = change.over(shown(id, dog).profile)
+  if profile.name != dog.name and has_call(db, id) {
+    fail calls.invalid("{dog.name} has a call on record under that name, so it can't be changed.")
+  }
+
   check_name_is_free(db, user, id, profile.name)
   db.dogs.put(id, Dog { ..dog, name: profile.name, breed: profile.breed })
   profile
@@ -46,6 +51,11 @@ export mutation remove(user: User, edit db: State, seen: Seen<OwnDog>) {
   }
 
   db.dogs.remove(id)
+}
+
+fn has_call(db: State, dog_id: Str) -> Bool {
+  entries = db.entries.all_with_key(it => it.dog, dog_id).keys()
+  entries.any(key => runs.count_for(db, key.0, dog_id) > 0)
 }
 
 // A call is final, so a handler has to be able to tell which of their dogs it's for.

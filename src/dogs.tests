@@ -70,3 +70,25 @@ test "a call can't be made again by giving its dog's name to another" with scena
       and e.message == "You already have a dog called Juniper."
   })
 }
+
+test "a dog's name can be changed until its first call, and its breed after that"
+    with scenarios, test_tabs {
+  play(() => {
+    birch = planned_class()
+    (ann, bo) = (birch.with_handler("ann", "Junipre"), birch.with_handler("bo", "Moss"))
+    birch.start(1, birch.instructor, :scent_in(2))
+    birch.call(1, bo, :clear)
+    rename_dog(ann.client, ann.dog, "Juniper")
+    birch.call(1, ann, :alert(5))
+
+    tab = ann.client.open_tab("/dogs")
+    tab.click("Edit Juniper")
+    tab.type("Name", "June")
+    tab.type("Breed", "Beagle")
+    tab.click("Save")
+    expect tab.is_visible("Juniper has a call on record under that name, so it can't be changed.")
+    tab.type("Name", "Juniper")
+    tab.click("Save")
+    expect tab.texts(css(".dog hgroup > *")) == ["Juniper", "Beagle"]
+  })
+}

@@ -2,6 +2,7 @@
 // code.
 part secrecy_lemmas
 
+import calls { Edit }
 import server/backend { User }
 import server/private_rows { Private }
 import ../share/trial { Call, Layout }
@@ -199,7 +200,7 @@ fn agree<T, E>(a: State, b: State, reply: fn(State) -> T fails E) -> ProofOnly<B
   proof_only(identical(in_a, in_b))
 }
 
-// ## The steps of a search
+// ## The steps of a search, and editing a dog, which asks whether it has a call
 
 pub type Step =
   | change_helper(number: Int, helper_id: Text)
@@ -208,6 +209,7 @@ pub type Step =
   | make_call(number: Int, dog_id: Text, call: Call)
   | finish(number: Int)
   | close
+  | edit_dog(dog_id: Text, change: Edit<dogs.Profile>)
 
 // In two states that look alike to the user, a step is taken in both or refused in the same words,
 // and the tables that aren't secret stay the same. So making a call doesn't tell if it was right.
@@ -231,6 +233,8 @@ pub fn no_step_tells(
       act_alike(edit a, edit b, db => runs.make_call(user, edit db, id, number, dog_id, call))
     :finish(number) => act_alike(edit a, edit b, db => searches.finish(user, edit db, id, number))
     :close => act_alike(edit a, edit b, db => reports.close(user, edit db, id))
+    :edit_dog(dog_id, change) =>
+      act_alike(edit a, edit b, db => dogs.update(user, edit db, dog_id, change))
   }
 }
 
