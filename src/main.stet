@@ -26,6 +26,9 @@ import ./state { database }
 // No other code can look inside a saved layout or call.
 claim never uses private_rows.read_as except [access.layout, access.call]
 
+// Nor can an index, which any query could then search.
+claim never uses private_rows.Private.read_for_index
+
 // Only these queries open one, and secrecy.stet proves that they give nothing away. A mutation
 // shouldn't call them, since it could save what it read where others would see it.
 claim never uses access.layout except [
