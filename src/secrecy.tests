@@ -71,6 +71,8 @@ test "nobody else can tell what a handler called, even the helper" with scenario
 }
 
 // ## Later in a session
+// Any code can compare two saved layouts, or two of a handler's calls, with `==`. So that a reply
+// that did would be caught, the secret is box 2 in one world, and so are all the others.
 
 // Birch's first search is finished. Ann's dog has a closed session in its record, Hal helped with
 // that search, and Lee looked at its layout and then left. Rae and Sam haven't done anything yet.
@@ -100,7 +102,7 @@ fn play_morning() -> Morning {
   ines.client.send(Server.searches.change_helper(birch.id, 1, hal.id))
   lee.client.send(Server.roster.remove(birch.id, lee.id))
   birch.set_boxes(1, hal)
-  birch.call(1, ann, :clear)
+  birch.call(1, ann, :alert(2))
   birch.finish(1)
 
   // two_worlds learns from these how to make such calls.
@@ -168,7 +170,7 @@ test "a finished search's layout is kept from other helpers, past and present, a
 
     birch.finish(2)
     birch.ask_about_search_2(outsiders)
-    birch.start(3, rae, :scent_in(4))
+    birch.start(3, rae, :scent_in(2))
     birch.ask_about_search_2(outsiders + [copy sam])
     birch.try_edits(outsiders)
   })
@@ -195,7 +197,7 @@ test "a call in a finished search is kept from helpers, past and present, and fr
     for handler in [hal, lee, rae] { birch.call(2, handler, :alert(2)) }
     birch.finish(2)
     birch.ask_about_search_2(outsiders)
-    birch.start(3, rae, :scent_in(4))
+    birch.start(3, rae, :scent_in(2))
     birch.ask_about_search_2(outsiders)
     birch.try_edits(outsiders)
   })
