@@ -141,3 +141,16 @@ test "deleting a session frees its people and their dogs" with scenarios, test_t
     ann.send(Server.dogs.remove(Seen.of(ann.send(Server.dogs.mine())[0])))
   })
 }
+
+test "a link to a map, given as the place, doesn't make the page wider than a phone"
+    with scenarios, test_tabs {
+  play(() => {
+    var setup = setup_for("Birch")
+    setup.details.place = "https://maps.example.com/place/Old_Barn_Training_Centre/@51.5074,0.1278"
+    admin = signed_in("admin")
+    id = admin.send(Server.sessions.create(setup))
+    tab = admin.open_tab("/sessions/{id}")
+    tab.resize(360, 740)
+    expect not tab.overflows_horizontally(css("html"))
+  })
+}
