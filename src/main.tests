@@ -1,6 +1,13 @@
 // Scenes run the real main on a simulated network, disk and clock.
+import calls { Edit }
+import test_tabs { BrowserTab, css }
 import server/scenarios
 import ./account { joined }  // so that stet eval has it
+import ./class { planned_class }
+import ./dogs { Profile }
+import ./progress { soon_shows }
+import ./roster
+import ./sessions { setup_for }
 
 // Starts the server and runs a scene. Put any settings that the server needs here, as in "LIMIT=5".
 pub fn play(scene: fn()) {
@@ -13,4 +20,47 @@ pub fn play(scene: fn()) {
   ]
 
   scenarios.run(main, settings: settings, scene)
+}
+
+// Returns the addresses whose screens would have to be scrolled sideways.
+fn too_wide(tab: BrowserTab, addresses: [Text]) -> List<Text> {
+  addresses.filter(address => {
+    tab.visit(address)
+    tab.overflows_horizontally(css("html"))
+  })
+}
+
+test "every screen fits a phone, with each text that people type as one word of the greatest length"
+    with scenarios, test_tabs {
+  set_time_limit(2m)
+  play(() => {
+    birch = planned_class()
+    (ines, hal, session) = (birch.instructor, birch.with_member("hal"), "/sessions/{birch.id}")
+    var setup = setup_for("W".repeat(80))
+    setup.details.place = "W".repeat(80)
+    _ = ines.client.send(Server.sessions.update(birch.id, Edit.of(setup_for("Birch"), setup)))
+    _ = ines.client.send(Server.account.rename(Edit.of("ines", "W".repeat(100))))
+    _ = hal.client.send(Server.account.rename(Edit.of("hal", "M".repeat(100))))
+    profile = Profile { name: "W".repeat(30), breed: "W".repeat(40) }
+    dog = ines.client.send(Server.dogs.add(profile))
+    ines.client.send(Server.roster.enter_dog(birch.id, dog))
+    (desk, hals) = (birch.tab_for(ines), birch.tab_for(hal))
+    desk.resize(360, 740)
+    hals.resize(360, 740)
+    expect too_wide(desk, ["/", "/people", "/account", "{session}/edit", copy session]) == []
+    expect too_wide(hals, ["/", copy session]) == []
+
+    birch.draw(1, hal, :scent_in(2))
+    expect too_wide(desk, [copy session]) == []
+    birch.set_boxes(1, hal)
+    expect soon_shows(desk, "Dogs are running")
+    desk.click("All clear for {profile.name}")
+    expect not desk.overflows_horizontally(css("html"))
+    desk.click("Lock in all clear for {profile.name}")
+    expect too_wide(desk, [copy session]) == []
+    birch.finish(1)
+    expect too_wide(desk, [copy session]) == []
+    birch.close()
+    expect too_wide(desk, ["/", "/dogs", "{session}/dogs/{dog}", copy session]) == []
+  })
 }
