@@ -33,6 +33,10 @@ h1, h2, h3 { font-family: var(--font-heading); overflow-wrap: anywhere }
 .card.stack { --gap: .75rem }
 .card > header { margin: 0 }
 
+/* What people type may be one long word, such as a link. A wide table scrolls instead. */
+main { overflow-wrap: anywhere }
+table { overflow-wrap: normal }
+
 /* A main column, and a narrow one that drops below it on a phone. */
 .with-aside { display: grid; grid-template-columns: minmax(0, 1fr); gap: 1.5rem; align-items: start }
 @media (min-width: 56rem) { .with-aside { grid-template-columns: minmax(0, 1fr) 21rem } }

@@ -21,7 +21,7 @@ figcaption { justify-content: center; --gap: 1rem; color: var(--muted-foreground
 .chart .favored { background: var(--destructive-soft) }
 .bars { display: flex; align-items: end; gap: 3px; height: 4.5rem }
 .bars > span { position: relative; width: .85rem; min-height: 2px; border-radius: 3px 3px 0 0; background: var(--paint) }
-.bars b { position: absolute; bottom: 100%; left: 50%; translate: -50%; color: var(--tone); font-size: .8rem }
+.bars b { position: absolute; bottom: 100%; left: 50%; translate: -50%; color: var(--tone); font-size: .8rem; white-space: nowrap }
 .bars .none { background: var(--accent) }
 .bars .none b { opacity: 0 }
 

@@ -12,4 +12,4 @@ h3 { font-size: 1.3rem }
 
 .earlier { display: grid; grid-template-columns: repeat(auto-fill, minmax(9rem, 1fr)); gap: .5rem; margin: 0; padding: 0 }
 .earlier li { display: grid; align-content: start; justify-items: start; gap: .2rem; margin: 0; padding: .6rem .75rem; border: 1px solid var(--border); border-radius: var(--radius) }
-.earlier .badge { height: auto; white-space: normal; overflow-wrap: anywhere }
+.earlier .badge { height: auto; white-space: normal }

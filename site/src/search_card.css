@@ -4,7 +4,7 @@
 
 .turns { --gap: .5rem }
 .turns ul { display: grid; grid-template-columns: repeat(auto-fill, minmax(8rem, 1fr)); gap: .5rem; margin: 0; padding: 0 }
-.turns li { display: grid; margin: 0; padding: .5rem .75rem; border: 1px solid var(--border); border-radius: var(--radius); overflow-wrap: anywhere }
+.turns li { display: grid; margin: 0; padding: .5rem .75rem; border: 1px solid var(--border); border-radius: var(--radius) }
 .turns .called { border-color: transparent; background: var(--selected) }
 .turns .called small { color: var(--primary-text) }
 .turns .sitting_out { border-style: dashed; color: var(--muted-foreground) }
