@@ -10,11 +10,27 @@ The brief leaves these open. Each says what the app does today.
   and the instructor is shown the chance that enough of both kinds have come up.
 - **Does a search that a dog didn't run count against it?** No, since dogs arrive late and need
   rests. The report shows which ones it didn't run, and the standard has a least number of each kind.
+  But a handler can keep quiet whenever their dog is unsure, so one that ran 6 of 16 can pass with
+  100%. The instructor could instead have to excuse each search that a dog misses.
 - **What is an alert on the wrong box of a scented search?** One false alert, and not a miss too.
   It counts against the dog on the scented searches.
 - **Can a search be struck out if the helper made a mistake?** Not once a dog has a call in it,
   since that would undo the call. Before then, the instructor finishes it and draws another.
 - **Who is "everyone" when a session closes?** Everyone in that session, and nobody else.
+- **May an instructor who has seen a layout drop its search?** Yes. So one who helps can keep drawing
+  until they like the layout, or end a search before a dog has run it. The report shows each such
+  search and who saw it. Instructors could instead be barred from helping.
+- **Should a dog that goes to one box every time always be said to favor it?** It isn't, since only
+  false alerts count. With three boxes and six searches, it's missed a quarter of the time or more.
+  With the usual plan it's hardly ever missed. Every alert could count instead.
+- **May a dog be renamed once it has a call?** No, even to mend a slip, since swapping two names
+  would move a pass. Each report could instead keep the name that the dog ran under.
+- **May a person take any name, at any time?** Yes, and old reports show it. So a helper who takes a
+  handler's name makes it look as if that handler saw the layout. Reports could keep the old name.
+- **Should the instructor approve who takes part?** They don't. Anyone with the code can enter dogs,
+  or one dog under two names to get two calls. Once they've made a call, they can't be removed.
+- **Should one instructor be able to disable another's handlers?** They can, even during a session.
+  It could be left to admins.
 
 ## Rules that always hold
 1. Whoever saw a search's layout never handles a dog in it.
@@ -45,9 +61,10 @@ The brief leaves these open. Each says what the app does today.
 ## Other rules
 - The instructor can pick another helper until the boxes are ready. If the first had looked, their
   dogs still sit out.
-- A dog favors a box if at least three of its false alerts were there, and luck would pile that many
-  on some box no more than one time in ten. Finds don't count, so following the scent is never taken
-  for a habit. The class as a whole is judged in the same way, if two or more dogs chose that box.
+- A dog favors a box if at least three of its false alerts were there, and the chance that luck would
+  put that many on that box, times the number of boxes, is at most one in ten. Finds don't count, so
+  following the scent is never taken for a habit. The class as a whole is judged in the same way, if
+  two or more dogs each had a false alert there.
 - A dog that never gave an all clear, in two or more empty searches, is said to alert every time. One
   that gave nothing else, in three or more scented ones, is said never to alert.
 - A habit is reported beside the verdict, and doesn't change it.

@@ -12,7 +12,7 @@ Each person uses their own phone, and the pages follow the class as it goes. NOT
 ## Starting it
     ADMIN_EMAIL=you@example.com ADMIN_PASSWORD=a-long-password stet run --watch
 
-Open http://127.0.0.1:8081 and sign in as that admin, who can plan sessions and make others instructors under People. The server also starts with no settings, but then has no instructor. Anyone can create an account, with a code that's mailed to them, which `stet run` prints. That and the tests need Node 22.15 or later.
+Open http://127.0.0.1:8081 and sign in as that admin, who can plan sessions and make others instructors under People. The server also starts with no settings, but then has no instructor. Anyone can create an account, with a code that's mailed to them, which `stet run` prints. That and the tests need Node 22.15 or later, and the tests of layout need Chromium.
 
     stet prove --thorough
     stet test --thorough --scripts
@@ -35,7 +35,7 @@ Open http://127.0.0.1:8081 and sign in as that admin, who can plan sessions and 
 - They can open just those, and get what was saved.
 - No reply or refusal from a query about dogs, sessions, searches or reports depends on any other layout or call. Nor does one from changing the helper, looking, saying that the boxes are ready, calling, finishing, closing or editing a dog.
 - Someone who isn't in a session is refused every query about it, and it isn't in their list.
-- The compiler checks that only two functions open a saved layout or call, and that they're only reached through five of those queries. It also checks that only the draw, the call and the rules make one, since `==` would confirm a guess.
+- The compiler checks that only two functions open a saved layout or call, that they're only reached through five of those queries, and that no index holds one. It also checks that only the draw, the call and the rules make one, since `==` would confirm a guess. It can't stop code from comparing two saved ones with each other.
 
 The proofs of secrecy cover the exports that src/secrecy.stet lists, and not one that's added later. They don't cover how long a reply takes, or the roll on its way from the die to the store.
 
@@ -55,6 +55,7 @@ The proofs stop at what the server's functions return, and say nothing of a call
 - That one class can't change another's sessions in any way that the rules above leave open, or see its dogs.
 - That the mutations other than a call accept a valid request.
 - The habits, the advice on how many searches to run, and everything on the page. That includes the page's totals of finds, misses and false alerts, which are compared with a class that was worked out by hand.
+- That the screens of a session fit a phone, however long the names are.
 - Calls that race each other or the close, arrive late, lose their reply or meet a crash.
 
 The app can't tell if someone peeks at the boxes, shares a screen or uses a second account, or if the helper sets the wrong box. Whoever runs the server can read its data.
