@@ -26,11 +26,13 @@ pub fn play_saturday() -> Saturday {
   birch = planned_class()
   (ann, bo) = (birch.with_handler("Ann", "Juniper"), birch.with_handler("Bo", "Moss"))
   (cy, di) = (birch.with_handler("Cy", "Pip"), birch.with_handler("Di", "Wren"))
-  for i, line in searches.lines() {
-    play_search(birch, i + 1, [copy ann, copy bo, copy cy, copy di], line.replace(" ", ""))
-  }
-
+  play_searches(birch, [copy ann, copy bo, copy cy, copy di], searches.lines())
   Saturday { birch, ann, bo, cy, di }
+}
+
+// Each line is written like those above, with a column for each handler.
+pub fn play_searches(birch: Class, handlers: [Classmate], lines: [Str]) {
+  for i, line in lines { play_search(birch, i + 1, handlers, line.replace(" ", "")) }
 }
 
 fn play_search(birch: Class, number: Int, handlers: [Classmate], marks: Str) {
