@@ -11,6 +11,12 @@ pub type Layout = scent_in(BoxNumber) | all_empty
 // What a handler says that their dog told them.
 pub type Call = alert(BoxNumber) | clear
 
+// What the instructor records for a dog that was due in a search and has no call in it.
+pub table Mark | label: Str {
+  excused      | "Excused"
+  no_call      | "No call"
+}
+
 // One dog's turn in one search.
 pub data Run { layout: Layout, call: Call }
 

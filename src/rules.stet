@@ -163,3 +163,28 @@ fn any_box(db: State, id: Str, is_wanted: fn(BoxNumber) -> Bool) -> Bool {
 
   false
 }
+
+// ## Dogs that are due
+// A handler who could drop a search, by keeping quiet or by going, could pick the ones that count.
+
+pub fn due_dogs_are_accounted_for(before: State, after: State) -> Bool {
+  after.searches.all_changes(before.searches, (key, old_search, new_search) => {
+    (id, number) = key
+    was = old_search else return true
+    new_search?.stage != :finished or after.entries.all().under(id).to_list().all(((team, entry)) => {
+      turn = (id, team.1, number)
+      not was.is_due_for(entry.handler_id) or after.runs.has(turn) != after.marks.has(turn)
+    })
+  })
+}
+
+// The instructor may remove someone else's, since they could as well excuse it.
+pub fn due_dogs_stay(before: State, after: State, tx: Tx) -> Bool {
+  after.entries.all_changes(before.entries, (key, old_entry, _) => {
+    entry = old_entry else return true
+    session = before.sessions.get(key.0) else return true
+    latest = before.searches.get((key.0, session.search_count)) else return true
+    not latest.is_due_for(entry.handler_id)
+      or (session.instructor_id == tx.user_id and entry.handler_id != tx.user_id)
+  })
+}

@@ -5,7 +5,7 @@ import server/members
 import server/private_rows { Private }
 import server/saved_state
 import server/store
-import ../share/trial { Call, Layout, Plan }
+import ../share/trial { Call, Layout, Mark, Plan }
 import ./invariants
 import ./roles { Role }
 import ./rules as rule
@@ -71,6 +71,11 @@ pub type Stage = being_set | running | finished
 // layout, who are more than one if the helper was changed.
 pub data Search { helper_id: Text, seen_by: List<Text> = [], stage: Stage = :being_set }
 
+// Whether a dog that this person has entered is due in the search.
+pub fn Search.is_due_for(self, handler_id: Str) -> Bool {
+  @stage == :running and not @seen_by.has(handler_id)
+}
+
 pub type State {
   // By user id. Show these to others, and not email addresses.
   pub names: store.Table<Text, UserName> = store.Table(),
@@ -92,6 +97,9 @@ pub type State {
 
   // Each call, by session, dog and the search's number. Its owner is the handler who made it.
   pub runs: store.Table<(Text, Text, Int), Private<Call>> = store.Table(),
+
+  // These have the same keys as the calls. An excuse stays even if its dog is withdrawn.
+  pub marks: store.Table<(Text, Text, Int), Mark> = store.Table(),
 }
 
 pub State is store.Tables
@@ -126,6 +134,7 @@ pub State is saved_state.Stored {
       searches: _,
       layouts: _,
       runs: _,
+      marks: _,
     } = after
 
     own_names = rule.names_are_own(before, after, tx)
@@ -186,6 +195,15 @@ pub State is saved_state.Stored {
     in_row = rule.boxes_are_in_row(before, after)
     kept_row = tx.keeps_rule("a layout or a call names only a box in the row", in_row)
     proved require kept_row
+
+    accounted = rule.due_dogs_are_accounted_for(before, after)
+    kept_accounts =
+      tx.keeps_rule("a finish leaves each due dog with either a call or a mark", accounted)
+    proved require kept_accounts
+
+    stay_entered = rule.due_dogs_stay(before, after, tx)
+    kept_due = tx.keeps_rule("a handler can't take out a dog that's due", stay_entered)
+    proved require kept_due
   }
 
   // These are about all the rows, so a new release also tests them on the data that it starts with.

@@ -173,12 +173,12 @@ fn call_for_rex(edit db: State, handler_id: Str, call: Call = :clear) {
 
 test "a call is final" {
   var before = with_search(:running, ["hal"])
-  expect broken_rule(before, "ann", db => db.entries.remove(("s", "rex"))) is none
+  expect broken_rule(before, "ines", db => db.entries.remove(("s", "rex"))) is none
   call_for_rex(edit before, "ann")
   rule = "a call is final"
   expect broken_rule(before, "ann", db => call_for_rex(edit db, "ann", :alert(1))) == rule
   expect broken_rule(before, "ines", db => db.runs.remove(("s", "rex", 1))) == rule
-  expect broken_rule(before, "ann", db => db.entries.remove(("s", "rex"))) == rule
+  expect broken_rule(before, each("ann", "ines"), db => db.entries.remove(("s", "rex"))) == rule
 }
 
 test "a dog that has a call keeps its name" {
@@ -296,4 +296,36 @@ test "a call's dog is entered, and an entered dog exists" {
   }
 
   expect not invariants.calls_keep_their_dogs(State {}, before)
+}
+
+// Makes the edits that finishing the first search does, with this mark for Rex.
+fn finish_search(edit db: State, mark: Mark?) {
+  _ = db.searches.update(("s", 1), search => { search.stage = :finished })
+  if mark is some(given) { db.marks.put(("s", "rex", 1), given) }
+}
+
+test "a finish leaves each due dog with either a call or a mark" {
+  var running = with_search(:running, ["hal"])
+  (mark, rule) =
+    (each(Mark.excused, Mark.no_call), "a finish leaves each due dog with either a call or a mark")
+  expect broken_rule(running, "ines", db => finish_search(edit db, mark)) is none
+  expect broken_rule(running, "ines", db => finish_search(edit db, none)) == rule
+  call_for_rex(edit running, "ann")
+  expect broken_rule(running, "ines", db => finish_search(edit db, none)) is none
+  expect broken_rule(running, "ines", db => finish_search(edit db, mark)) == rule
+
+  not_due = each(with_search(:running, ["ann", "hal"]), with_search(:being_set, ["hal"]))
+  expect broken_rule(not_due, "ines", db => finish_search(edit db, none)) is none
+}
+
+test "a handler can't take out a dog that's due" {
+  var running = with_search(:running, ["hal"])
+  rule = "a handler can't take out a dog that's due"
+  expect broken_rule(running, each("ann", "bo"), db => db.entries.remove(("s", "rex"))) == rule
+  expect broken_rule(running, "ines", db => db.entries.remove(("s", "rex"))) is none
+  running.entries.put(("s", "rex"), Entry { handler_id: "ines" })
+  expect broken_rule(running, "ines", db => db.entries.remove(("s", "rex"))) == rule
+
+  not_due = each(with_search(:running, ["ann", "hal"]), with_search(:being_set, ["hal"]))
+  expect broken_rule(not_due, "ann", db => db.entries.remove(("s", "rex"))) is none
 }
