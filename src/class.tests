@@ -2,7 +2,7 @@
 import test_tabs { BrowserTab }
 import server/scenarios { TestClient }
 import ../share/draw
-import ../share/trial { Call, Layout, Plan, usual_plan }
+import ../share/trial { Call, Layout, Mark, Plan, usual_plan }
 import ./account { joined }
 import ./dogs { add_dog }
 import ./people { invited }
@@ -86,8 +86,11 @@ pub fn Class.call(self, number: Int, handler: Classmate, call: Call) {
   handler.client.send(Server.runs.make_call(@id, number, handler.dog, call))
 }
 
-pub fn Class.finish(self, number: Int) {
-  @instructor.client.send(Server.searches.finish(@id, number))
+pub fn Class.finish(self, number: Int, excused: [Classmate] = [], no_call: [Classmate] = []) {
+  var marks = Map<Text, Mark>()
+  for handler in excused { marks[handler.dog] = :excused }
+  for handler in no_call { marks[handler.dog] = :no_call }
+  @instructor.client.send(Server.searches.finish(@id, number, marks))
 }
 
 pub fn Class.close(self) { @instructor.client.send(Server.reports.close(@id)) }

@@ -54,6 +54,10 @@ test "every screen fits a phone, with each text that people type as one word of 
     expect too_wide(desk, [copy session]) == []
     birch.set_boxes(1, hal)
     expect soon_shows(desk, "Dogs are running")
+    desk.click("Finish search 1")
+    desk.click("No call: {profile.name}")
+    expect not desk.overflows_horizontally(css("dialog"))
+    desk.click("Cancel")
     desk.click("All clear for {profile.name}")
     expect not desk.overflows_horizontally(css("html"))
     desk.click("Lock in all clear for {profile.name}")

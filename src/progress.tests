@@ -35,7 +35,8 @@ test "the instructor draws a search, and the helper sets its boxes" with scenari
     expect not anns.received_text().contains("scent_in")
 
     desk.click("Finish search 1")
-    expect desk.is_visible("There's no call yet for Juniper, and none can be added afterward.")
+    expect desk.texts(css(".marking b")) == ["Juniper"]
+    desk.click("Excused: Juniper")
     desk.click("Finish it")
     expect soon_shows(anns, "Waiting for ines to draw search 2.")
   })
@@ -62,11 +63,11 @@ test "a helper who backs out hasn't seen the layout, and someone else takes over
 test "those with no dog are offered first as helper, and take turns" with scenarios, test_tabs {
   play(() => {
     birch = planned_class()
-    (_, hal) = (birch.with_handler("ann", "Juniper"), birch.with_member("hal"))
+    (ann, hal) = (birch.with_handler("ann", "Juniper"), birch.with_member("hal"))
     desk = birch.tab_for(birch.instructor)
     expect desk.value("Helper") == hal.id
     birch.start(1, hal, :all_empty)
-    birch.finish(1)
+    birch.finish(1, excused: [ann])
     expect soon_shows(desk, "Search 1 is finished")
     expect desk.value("Helper") == birch.instructor.id
   })

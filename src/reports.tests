@@ -21,7 +21,7 @@ test "closing reveals the layouts and calls to the class, and to nobody else" wi
     birch.finish(1)
     birch.start(2, birch.instructor, :all_empty)
     birch.call(2, bo, :clear)
-    birch.finish(2)
+    birch.finish(2, excused: [ann])
     reading = Server.reports.for_session(birch.id)
     expect birch.instructor.client.send(reading) is none
     expect ann.client.send(Server.reports.for_dog(birch.id, ann.dog)) fails e
@@ -58,7 +58,7 @@ test "nothing more happens in a closed session" with scenarios {
     birch = planned_class()
     (ann, ines, id) = (birch.with_handler("ann", "Juniper"), birch.instructor, birch.id)
     birch.start(1, ines, :all_empty)
-    birch.finish(1)
+    birch.finish(1, excused: [ann])
     birch.close()
     closed = "That session has been closed."
     expect birch.call(1, ann, :clear) fails e and e.message == closed
@@ -101,7 +101,7 @@ test "a call that races the finish and the close is in the report just if it was
           return birch.call(1, handler, :alert(i + 1)) succeeds
         }
 
-        birch.finish(1)
+        birch.finish(1, no_call: handlers)
         birch.close()
         true
       })

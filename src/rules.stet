@@ -171,10 +171,11 @@ pub fn due_dogs_are_accounted_for(before: State, after: State) -> Bool {
   after.searches.all_changes(before.searches, (key, old_search, new_search) => {
     (id, number) = key
     was = old_search else return true
-    new_search?.stage != :finished or after.entries.all().under(id).to_list().all(((team, entry)) => {
-      turn = (id, team.1, number)
-      not was.is_due_for(entry.handler_id) or after.runs.has(turn) != after.marks.has(turn)
-    })
+    new_search?.stage != :finished
+      or after.entries.all().under(id).to_list().all(((team, entry)) => {
+        turn = (id, team.1, number)
+        not was.is_due_for(entry.handler_id) or after.runs.has(turn) != after.marks.has(turn)
+      })
   })
 }
 

@@ -122,7 +122,7 @@ test "a call needs a running search, a box in the row and the dog's own handler"
     expect birch.with_member("bo").client.send(for_ann) fails e and e.kind is :forbidden
     expect joined("mal").send(for_ann) fails e and e.kind is :not_found
 
-    birch.finish(1)
+    birch.finish(1, excused: [ann])
     birch.start(2, ines, :all_empty)
     expect birch.call(1, ann, :clear) fails e
       and e.message == "Search 1 is finished, so that call wasn't recorded."
@@ -163,10 +163,10 @@ test "a handler sees their own earlier calls, newest first" with scenarios, test
     birch.call(1, ann, :alert(6))
     birch.finish(1)
     birch.start(2, ann, :all_empty)
-    birch.finish(2)
+    birch.finish(2, no_call: [bo])
     birch.start(3, birch.instructor, :all_empty)
     birch.call(3, bo, :clear)
-    birch.finish(3)
+    birch.finish(3, excused: [ann])
     tab = birch.tab_for(ann)
     expect tab.texts(css(".earlier small")) == ["ines helped", "ann helped", "bo helped"]
     expect tab.texts(css(".earlier .badge"))
@@ -199,7 +199,7 @@ test "a call that arrives late is refused, and doesn't carry over to the next se
     tab.click("Box 3 for Juniper")
     tab.set_network(:late_request(3s))
     tab.click("Lock in box 3 for Juniper")
-    birch.finish(1)
+    birch.finish(1, no_call: [ann])
     birch.start(2, birch.instructor, :scent_in(3))
     tab.set_network(:ok)
     wait(5s)

@@ -4,7 +4,7 @@ import calls
 import server/backend { After, Tx, User }
 import server/private_rows { Private }
 import ../share/draw
-import ../share/trial { Layout, max_searches }
+import ../share/trial { Layout, Mark, max_searches }
 import ./access
 import ./state { Search, Session, State }
 
@@ -77,9 +77,25 @@ export mutation mark_ready(user: User, edit db: State, id: Text, number: Int) {
   db.searches.put((id, number), Search { ..search, stage: :running })
 }
 
-export mutation finish(user: User, edit db: State, id: Text, number: Int) {
+// `marks` is by dog. Each dog that's due and has no call needs one, and the rest are ignored, since
+// a call may have been saved while the instructor was choosing.
+export mutation finish(user: User, edit db: State, id: Text, number: Int, marks: Map<Text, Mark>) {
   _ = access.session_to_run(db, user, id)
   search = access.search(db, user, id, number)
+  if search.stage is :finished { return }
+  waiting = access.teams(db, user, id).filter(team => {
+    search.is_due_for(team.handler_id) and not db.runs.has((id, team.dog_id, number))
+  })
+
+  unmarked = waiting.filter(team => not marks.has(team.dog_id)).map(team => team.dog)
+  if not unmarked.is_empty() {
+    fail calls.invalid("Choose Excused or No call for {unmarked.join(", ")}.")
+  }
+
+  for team in waiting {
+    db.marks.insert((id, team.dog_id, number), marks[team.dog_id])
+  }
+
   db.searches.put((id, number), Search { ..search, stage: :finished })
 }
 

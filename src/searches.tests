@@ -35,7 +35,7 @@ test "only the session's own instructor draws, picks the helper and finishes" wi
       for call in [
         Server.searches.draw_next(birch.id, 2, hal.id),
         Server.searches.change_helper(birch.id, 1, hal.id),
-        Server.searches.finish(birch.id, 1),
+        Server.searches.finish(birch.id, 1, Map()),
       ] {
         expect other.send(call) fails e
           and e.message == "Only this session's instructor can do that."

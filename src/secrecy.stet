@@ -5,7 +5,7 @@ part secrecy_lemmas
 import calls { Edit }
 import server/backend { User }
 import server/private_rows { Private }
-import ../share/trial { Call, Layout }
+import ../share/trial { Call, Layout, Mark }
 import ./access { Team }
 import ./account
 import ./dogs
@@ -207,7 +207,7 @@ pub type Step =
   | look(number: Int)
   | mark_ready(number: Int)
   | make_call(number: Int, dog_id: Text, call: Call)
-  | finish(number: Int)
+  | finish(number: Int, marks: Map<Text, Mark>)
   | close
   | edit_dog(dog_id: Text, change: Edit<dogs.Profile>)
 
@@ -231,7 +231,8 @@ pub fn no_step_tells(
       act_alike(edit a, edit b, db => searches.mark_ready(user, edit db, id, number))
     :make_call(number, dog_id, call) =>
       act_alike(edit a, edit b, db => runs.make_call(user, edit db, id, number, dog_id, call))
-    :finish(number) => act_alike(edit a, edit b, db => searches.finish(user, edit db, id, number))
+    :finish(number, marks) =>
+      act_alike(edit a, edit b, db => searches.finish(user, edit db, id, number, marks))
     :close => act_alike(edit a, edit b, db => reports.close(user, edit db, id))
     :edit_dog(dog_id, change) =>
       act_alike(edit a, edit b, db => dogs.update(user, edit db, dog_id, change))

@@ -75,7 +75,8 @@ test "nobody else can tell what a handler called, even the helper" with scenario
 // that did would be caught, the secret is box 2 in one world, and so are all the others.
 
 // Birch's first search is finished. Ann's dog has a closed session in its record, Hal helped with
-// that search, and Lee looked at its layout and then left. Rae and Sam haven't done anything yet.
+// that search, and Lee looked at its layout and then left. Rae's dog had a no call, and Sam hasn't
+// done anything yet.
 data Morning {
   birch: Class,
   ann: Classmate,
@@ -103,7 +104,7 @@ fn play_morning() -> Morning {
   lee.client.send(Server.roster.remove(birch.id, lee.id))
   birch.set_boxes(1, hal)
   birch.call(1, ann, :alert(2))
-  birch.finish(1)
+  birch.finish(1, no_call: [rae])
 
   // two_worlds learns from these how to make such calls.
   ann.client.send(Server.roster.withdraw_dog(birch.id, birch.enter(ann, "Spare")))

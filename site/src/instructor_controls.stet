@@ -6,6 +6,7 @@ import ../../src/progress { Progress }
 import ../../src/reports
 import ../../src/roster { Attendee }
 import ../../src/searches
+import ./marking { MarkingDialog }
 
 pub view DrawForm(session_id: Text, attendees: List<Attendee>, earlier: List<Progress>) {
   live number = earlier.size + 1
@@ -50,22 +51,28 @@ fn describe_choice(person: Attendee) -> Text {
 
 pub view SearchControls(session_id: Text, attendees: List<Attendee>, search: Progress) {
   live others = attendees.filter(person => person.id != search.helper_id)
-  live waiting = search.turns.filter(turn => turn.status is :waiting).map(turn => turn.team.dog)
+  live waiting = search.turns.filter(turn => turn.status is :waiting).map(turn => turn.team)
   live is_complete = search.stage is :running and @waiting.is_empty()
   var is_changing = false
+  var is_marking = false
 
   action finish() {
     skip if running
 
     number = search.number
     if not @waiting.is_empty() {
-      detail = "There's no call yet for {locale.list(@waiting)}, and none can be added afterward."
+      if search.stage is :running {
+        @is_marking = true
+        return
+      }
+
+      detail = "The boxes aren't ready, so no dog will run it, and it counts against nobody."
       if not await dialog.confirm("Finish search {number}?", detail: detail, accept: "Finish it") {
         return
       }
     }
 
-    await Server.searches.finish(session_id, number)
+    await Server.searches.finish(session_id, number, Map())
   }
 
   if @is_changing and search.stage is :being_set {
@@ -90,6 +97,14 @@ pub view SearchControls(session_id: Text, attendees: List<Attendee>, search: Pro
         <button class="ghost" on.click={@is_changing = true}>"Change helper"</button>
       }
     </div>
+  }
+  if @is_marking {
+    <MarkingDialog
+      session_id={session_id}
+      number={search.number}
+      waiting={@waiting}
+      on.close={@is_marking = false}
+    />
   }
 }
 
