@@ -1,4 +1,4 @@
-// Looks for what a dog does in place of following the scent.
+// Looks for what a dog does in place of following the scent. This goes by its calls alone.
 import ./chance
 import ./scoring
 import ./trial { BoxCount, BoxNumber, Run }
@@ -14,8 +14,8 @@ const most_luck = 0.1
 pub fn habits_in(runs: [Run], boxes: BoxCount) -> List<Habit> {
   var habits: List<Habit> = favored_boxes(runs, boxes).map(box => Habit.favors(box))
   clears = runs.count(run => run.call == :clear)
-  if clears == 0 and scoring.empty_score(runs).searches >= 2 { habits.push(:always_alerts) }
-  if clears == runs.size and scoring.scented_score(runs).searches >= 3 {
+  if clears == 0 and scoring.empty_score(runs, []).searches >= 2 { habits.push(:always_alerts) }
+  if clears == runs.size and scoring.scented_score(runs, []).searches >= 3 {
     habits.push(:never_alerts)
   }
 

@@ -1,9 +1,9 @@
 // What everyone in a session sees once it's closed.
 import ./scoring { Verdict }
-import ./trial { Call, Layout, Run }
+import ./trial { Call, Layout, Mark, Run }
 
 // A dog sits out if its handler saw the layout.
-pub type Part = ran(Call) | sat_out | did_not_run
+pub type Part = ran(Call) | marked(Mark) | sat_out | did_not_run
 
 pub data RevealedTurn { key number: Int, layout: Layout, part: Part }
 
@@ -12,6 +12,15 @@ pub fn RevealedTurn.run(self) -> Run? {
 }
 
 pub fn runs_in(turns: [RevealedTurn]) -> List<Run> { turns.filter_map(turn => turn.run()) }
+
+// The layout, if the dog was marked No call.
+pub fn RevealedTurn.no_call(self) -> Layout? {
+  if @part is :marked(:no_call) { @layout } else { none }
+}
+
+pub fn no_calls_in(turns: [RevealedTurn]) -> List<Layout> {
+  turns.filter_map(turn => turn.no_call())
+}
 
 // `turns` has one for each of the session's searches, in order.
 pub data DogResult {

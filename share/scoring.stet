@@ -1,5 +1,6 @@
-// Judges a dog's runs against the instructor's standard.
-import ./trial { Requirement, Run, Standard }
+// Judges a dog against the instructor's standard. Its `runs` are the searches that it has a call
+// in, and `no_calls` has the layout of each one in which it was marked No call.
+import ./trial { Layout, Requirement, Run, Standard }
 
 pub table Outcome | label: Str    | plural: Str {
   find            | "Find"        | "Finds"
@@ -19,17 +20,22 @@ pub fn outcome(run: Run) -> Outcome {
 
 pub fn count_of(runs: [Run], wanted: Outcome) -> Size { runs.count(run => outcome(run) == wanted) }
 
-// How many searches of one kind a dog ran, and how many of those it got right.
+// How many searches of one kind count for a dog, and how many of those it got right.
 pub data Score { right: Size, searches: Size }
 
-pub fn scented_score(runs: [Run]) -> Score {
-  Score { right: count_of(runs, :find), searches: runs.count(run => run.layout != :all_empty) }
+pub fn scented_score(runs: [Run], no_calls: [Layout]) -> Score {
+  Score {
+    right: count_of(runs, :find),
+    searches: runs.count(run => run.layout != :all_empty)
+      + no_calls.count(layout => layout != :all_empty),
+  }
 }
 
-pub fn empty_score(runs: [Run]) -> Score {
+pub fn empty_score(runs: [Run], no_calls: [Layout]) -> Score {
   Score {
     right: count_of(runs, :right_clear),
-    searches: runs.count(run => run.layout == :all_empty),
+    searches: runs.count(run => run.layout == :all_empty)
+      + no_calls.count(layout => layout == :all_empty),
   }
 }
 
@@ -51,10 +57,12 @@ pub table Verdict | label: Str {
   too_few         | "Too few searches"
 }
 
-pub spec fn meets_standard(runs: [Run], standard: Standard) -> Bool {
-  scented = runs.count(run => run.layout is :scent_in(_))
+pub spec fn meets_standard(runs: [Run], no_calls: [Layout], standard: Standard) -> Bool {
+  scented =
+    runs.count(run => run.layout is :scent_in(_)) + no_calls.count(layout => layout is :scent_in(_))
   finds = runs.count(run => run.layout is :scent_in(hide) and run.call == :alert(hide))
-  empty = runs.count(run => run.layout is :all_empty)
+  empty =
+    runs.count(run => run.layout is :all_empty) + no_calls.count(layout => layout is :all_empty)
   right_clears = runs.count(run => run.layout is :all_empty and run.call is :clear)
   scented >= standard.scented.searches
     and finds * 100 >= standard.scented.percent * scented
@@ -62,9 +70,9 @@ pub spec fn meets_standard(runs: [Run], standard: Standard) -> Bool {
     and right_clears * 100 >= standard.empty.percent * empty
 }
 
-pub fn verdict(runs: [Run], standard: Standard) -> Verdict {
+pub fn verdict(runs: [Run], no_calls: [Layout], standard: Standard) -> Verdict {
   // A dog passes just when it meets the standard on both kinds of search.
-  claim (result == :passed) == meets_standard(runs, standard)
+  claim (result == :passed) == meets_standard(runs, no_calls, standard)
 
   // However lax the standard, a dog can't pass by always alerting, or by never alerting.
   claim if runs.all(run => run.call is :alert(_)) { result != :passed }
@@ -76,11 +84,24 @@ pub fn verdict(runs: [Run], standard: Standard) -> Verdict {
     :all_empty => run.call is :clear
   })
 
-  claim if is_faultless { result != :not_yet }
+  claim if is_faultless and no_calls.is_empty() { result != :not_yet }
 
-  on_scented = scented_score(runs).standing(standard.scented)
-  on_empty = empty_score(runs).standing(standard.empty)
+  on_scented = scented_score(runs, no_calls).standing(standard.scented)
+  on_empty = empty_score(runs, no_calls).standing(standard.empty)
   overall(on_scented, on_empty)
+}
+
+// A handler gains nothing by keeping quiet. If a dog passes with a no call, it would have passed
+// with any call in its place.
+pub proof fn keeping_quiet_never_pays(
+  runs: [Run],
+  no_calls: [Layout],
+  run: Run,
+  standard: Standard,
+) {
+  claim if meets_standard(runs, no_calls + [run.layout], standard) {
+    meets_standard(runs + [run], no_calls, standard)
+  }
 }
 
 table overall(on_scented: Standing, on_empty: Standing) -> Verdict {

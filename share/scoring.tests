@@ -21,21 +21,32 @@ test "each run has one outcome, and the wrong box is a false alert" {
 }
 
 test "a dog passes on exactly the standard, and not just under it" {
-  expect verdict(runs_of("1>1 2>2 3>3 4>0 0>0 0>0"), standard) == :passed
-  expect verdict(runs_of("1>1 2>2 4>0 0>0 0>0"), standard) == :not_yet
-  expect verdict(runs_of("1>1 2>2 3>3 0>0 0>0 0>1"), standard) == :not_yet
-  expect empty_score(runs_of("0>0 0>0 0>1")).percent() == 66
+  expect verdict(runs_of("1>1 2>2 3>3 4>0 0>0 0>0"), [], standard) == :passed
+  expect verdict(runs_of("1>1 2>2 4>0 0>0 0>0"), [], standard) == :not_yet
+  expect verdict(runs_of("1>1 2>2 3>3 0>0 0>0 0>1"), [], standard) == :not_yet
+  expect empty_score(runs_of("0>0 0>0 0>1"), []).percent() == 66
 }
 
 test "a perfect score on one kind doesn't make up for the other" {
-  expect verdict(runs_of("1>1 2>2 3>3 4>4 5>5 6>6 1>1 2>2 0>1 0>0"), standard) == :not_yet
-  expect verdict(runs_of("0>0 0>0 0>0 0>0 0>0 0>0 1>1 2>3 3>0"), standard) == :not_yet
+  expect verdict(runs_of("1>1 2>2 3>3 4>4 5>5 6>6 1>1 2>2 0>1 0>0"), [], standard) == :not_yet
+  expect verdict(runs_of("0>0 0>0 0>0 0>0 0>0 0>0 1>1 2>3 3>0"), [], standard) == :not_yet
 }
 
 test "too few searches of a kind is no pass, and doesn't hide falling short on the other" {
-  expect verdict([], standard) == :too_few
-  expect verdict(runs_of("1>1 2>2 3>3 0>0"), standard) == :too_few
-  expect verdict(runs_of("1>1 2>2 0>0 0>0"), standard) == :too_few
-  expect verdict(runs_of("1>0 2>0 3>3"), standard) == :not_yet
-  expect scented_score([]).percent() is none
+  expect verdict([], [], standard) == :too_few
+  expect verdict(runs_of("1>1 2>2 3>3 0>0"), [], standard) == :too_few
+  expect verdict(runs_of("1>1 2>2 0>0 0>0"), [], standard) == :too_few
+  expect verdict(runs_of("1>0 2>0 3>3"), [], standard) == :not_yet
+  expect scented_score([], []).percent() is none
+}
+
+test "a no call is a search of its layout's kind that the dog got wrong" {
+  runs = runs_of("1>1 2>2 3>3 0>0 0>0")
+  expect scented_score(runs, [:scent_in(1), :all_empty, :scent_in(4)])
+    == Score { right: 3, searches: 5 }
+  expect empty_score(runs, [:scent_in(1), :all_empty, :scent_in(4)])
+    == Score { right: 2, searches: 3 }
+  expect verdict(runs, [:scent_in(1)], standard) == :passed
+  expect verdict(runs, [:all_empty], standard) == :not_yet
+  expect verdict([], [:all_empty, :all_empty], standard) == :not_yet
 }

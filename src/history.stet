@@ -70,30 +70,36 @@ pub fn past_result(db: State, user: User, id: Str, dog_id: Str) -> PastResult {
 
   session = access.session(db, user, id)
   judged = reports.result_of(db, user, id, dog_id)
-  runs = results.runs_in(judged.turns)
+  (runs, no_calls) = (results.runs_in(judged.turns), results.no_calls_in(judged.turns))
 
-  // These are the runs that the verdict was given for.
+  // These are what the verdict was given for.
   prove runs == saved.runs(db, id, dog_id, session.search_count)
+  prove no_calls == saved.no_calls(db, id, dog_id, session.search_count)
   PastResult {
     session_id: id,
     title: session.details.title,
     date: session.details.date,
     verdict: judged.verdict,
-    scented: scoring.scented_score(runs),
-    empty: scoring.empty_score(runs),
+    scented: scoring.scented_score(runs, no_calls),
+    empty: scoring.empty_score(runs, no_calls),
     habits: habits.habits_in(runs, session.plan.boxes),
   }
 }
 
-// The session is closed, and the pass and the scores are those of the dog's saved calls.
+// The session is closed, and the pass and the scores are those of the dog's saved calls and marks.
 spec fn is_true_to_record(db: State, dog_id: Str, past: PastResult) -> Bool {
   session = db.sessions.row(past.session_id) else return false
   runs = saved.runs(db, past.session_id, dog_id, session.search_count)
+  no_calls = saved.no_calls(db, past.session_id, dog_id, session.search_count)
   session.is_closed
-    and (past.verdict == :passed) == scoring.meets_standard(runs, session.plan.standard)
-    and past.scented.searches == runs.count(run => run.layout is :scent_in(_))
+    and (past.verdict == :passed) == scoring.meets_standard(runs, no_calls, session.plan.standard)
+    and past.scented.searches
+      == runs.count(run => run.layout is :scent_in(_))
+        + no_calls.count(layout => layout is :scent_in(_))
     and past.scented.right
       == runs.count(run => run.layout is :scent_in(hide) and run.call == :alert(hide))
-    and past.empty.searches == runs.count(run => run.layout is :all_empty)
+    and past.empty.searches
+      == runs.count(run => run.layout is :all_empty)
+        + no_calls.count(layout => layout is :all_empty)
     and past.empty.right == runs.count(run => run.layout is :all_empty and run.call is :clear)
 }

@@ -1,10 +1,13 @@
 // What becomes of a dog that's due in a search and has no call.
 import test_tabs { css }
 import server/scenarios { becomes_true }
-import ./class { planned_class }
+import ../share/results { Part }
+import ./class { Class, Classmate, planned_class }
+import ./history
 import ./main { play }
 import ./progress { soon_shows }
 import ./reports
+import ./roster
 import ./saturday { play_searches }
 
 // Pip has four finds and two right clears, out of eleven scented searches and five empty ones.
@@ -17,6 +20,65 @@ test "a dog doesn't pass on just the searches that its handler picked" with scen
     play_searches(birch, [copy cy], picked_searches.split(' ').list())
     birch.close()
     expect cy.client.send(Server.reports.for_dog(birch.id, cy.dog)).verdict == :not_yet
+  })
+}
+
+// Closes the session, and returns each dog's part in each search.
+fn Class.revealed_parts(self) -> List<List<Part>> {
+  @close()
+  report = @instructor.client.send(Server.reports.for_session(@id)) else panic("it's closed")
+  report.dogs.map(dog => dog.turns.map(turn => turn.part))
+}
+
+test "a finish marks only the dogs that are due and have no call" with scenarios {
+  play(() => {
+    birch = planned_class()
+    (ann, bo) = (birch.with_handler("Ann", "Juniper"), birch.with_handler("Bo", "Moss"))
+    (cy, di) = (birch.with_handler("Cy", "Pip"), birch.with_handler("Di", "Wren"))
+    di.client.send(Server.roster.withdraw_dog(birch.id, di.dog))
+    birch.start(1, bo, :scent_in(2))
+    birch.call(1, cy, :alert(2))
+    expect birch.finish(1) fails e and e.message == "Choose Excused or No call for Juniper."
+    expect ann.client.send(Server.progress.list(birch.id))[0].stage is :running
+    everyone = [ann, bo, cy, di]
+    birch.finish(1, no_call: everyone)
+    birch.bring(di)
+
+    // These two are finished before their boxes are ready.
+    birch.draw(2, birch.instructor, :scent_in(3))
+    birch.finish(2)
+    birch.draw(3, birch.instructor, :all_empty)
+    birch.finish(3, no_call: everyone)
+    expect birch.revealed_parts() == [
+      [:marked(:no_call), :did_not_run, :did_not_run],
+      [:sat_out, :did_not_run, :did_not_run],
+      [:ran(:alert(2)), :did_not_run, :did_not_run],
+      [:did_not_run, :did_not_run, :did_not_run],
+    ]
+    expect everyone.map(handler => scores_on_record(handler))
+      == ["0 of 1, 0 of 0", "0 of 0, 0 of 0", "1 of 1, 0 of 0", "0 of 0, 0 of 0"]
+  })
+}
+
+fn scores_on_record(handler: Classmate) -> Text {
+  past = handler.client.send(Server.history.of_dog(handler.dog))[0]
+  "{past.scented.right} of {past.scented.searches}, {past.empty.right} of {past.empty.searches}"
+}
+
+test "of a call and a no call, the one that's saved first stands" with scenarios {
+  play(() => {
+    birch = planned_class()
+    ann = birch.with_handler("Ann", "Juniper")
+    birch.start(1, birch.instructor, :scent_in(3))
+    birch.call(1, ann, :alert(3))
+    birch.finish(1, no_call: [ann])
+
+    birch.start(2, birch.instructor, :scent_in(3))
+    birch.finish(2, no_call: [ann])
+    expect birch.call(2, ann, :alert(3)) fails e
+      and e.message == "Search 2 is finished, so that call wasn't recorded."
+    birch.finish(2, excused: [ann])
+    expect birch.revealed_parts() == [[:ran(:alert(3)), :marked(:no_call)]]
   })
 }
 

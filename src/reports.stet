@@ -86,9 +86,12 @@ fn revealed_search(db: State, user: User, id: Str, number: Int) -> RevealedSearc
 }
 
 pub fn dog_result(db: State, user: User, id: Str, team: Team) -> DogResult {
-  spec is_due = saved.is_closed(db, id) and access.is_entered(db, id, team)
-  claim if is_due and invariants.all_hold(db) { succeeds == saved.is_in_session(db, user.id, id) }
-  claim if is_due and succeeds {
+  spec is_judged = saved.is_closed(db, id) and access.is_entered(db, id, team)
+  claim if is_judged and invariants.all_hold(db) {
+    succeeds == saved.is_in_session(db, user.id, id)
+  }
+
+  claim if is_judged and succeeds {
     result.dog_id == team.dog_id and saved.is_true_result(db, id, result)
   }
 
@@ -99,7 +102,7 @@ pub fn dog_result(db: State, user: User, id: Str, team: Team) -> DogResult {
     part: part_in(db, user, id, team, i + 1),
   })
 
-  proof if is_due {
+  proof if is_judged {
     saved.true_turns_have_saved_runs(db, id, team.dog_id, team.handler_id, turns)
   }
 
@@ -109,13 +112,18 @@ pub fn dog_result(db: State, user: User, id: Str, team: Team) -> DogResult {
     breed: team.breed,
     handler: team.handler,
     is_mine: team.handler_id == user.id,
-    verdict: scoring.verdict(results.runs_in(turns), session.plan.standard),
+    verdict: scoring.verdict(
+      results.runs_in(turns),
+      results.no_calls_in(turns),
+      session.plan.standard,
+    ),
     turns,
   }
 }
 
 fn part_in(db: State, user: User, id: Str, team: Team, number: Int) -> Part {
   if access.call(db, user, id, team.dog_id, number) is some(call) { return :ran(call) }
+  if db.marks.get((id, team.dog_id, number)) is some(mark) { return :marked(mark) }
   has_seen = access.search(db, user, id, number).seen_by.has(team.handler_id)
   if has_seen { :sat_out } else { :did_not_run }
 }

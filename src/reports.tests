@@ -33,7 +33,7 @@ test "closing reveals the layouts and calls to the class, and to nobody else" wi
     report = bo.client.send(reading) else panic("it's closed")
     expect report.searches.map(search => search.layout) == [:scent_in(2), :all_empty]
     expect report.searches.map(search => search.seen_by.join(",")) == ["bo", "ines"]
-    expect report.dogs[0].turns.map(turn => turn.part) == [:ran(:alert(5)), :did_not_run]
+    expect report.dogs[0].turns.map(turn => turn.part) == [:ran(:alert(5)), :marked(:excused)]
     expect report.dogs[1].turns.map(turn => turn.part) == [:sat_out, :ran(:clear)]
     mal = joined("mal")
     expect mal.send(reading) fails e and e.kind is :not_found
@@ -111,7 +111,7 @@ test "a call that races the finish and the close is in the report just if it was
       birch.instructor.client.send(Server.reports.for_session(birch.id)) else panic("it's closed")
     for i in 0..2 {
       expect report.dogs[i].turns[0].part
-        == if were_taken[i] { Part.ran(:alert(i + 1)) } else { :did_not_run }
+        == if were_taken[i] { Part.ran(:alert(i + 1)) } else { :marked(:no_call) }
     }
   })
 }
@@ -264,9 +264,9 @@ test "a dog's own page has each search, with its call and what came of it"
     expect tab.texts(css(".verdict")) == ["Not yet"]
     expect (tab.attribute(css(".reading + .meter .mark"), "style") else "").contains("80%")
     expect tab.texts(css(".revealed .badge")).join(", ")
-      == "Find, False alert, False alert, False alert, Miss, Didn't run, Find, Right clear, False alert, Sat out"
+      == "Find, False alert, False alert, False alert, Miss, Excused, Find, Right clear, False alert, Sat out"
     expect tab.texts(css(".revealed small"))[3..6]
-      == ["Called box 2", "Called all clear", "No call was made"]
+      == ["Called box 2", "Called all clear", "Doesn't count"]
     expect tab.texts(css(".revealed .called")) == ["4", "2", "2", "2", "2", "2"]
     expect tab.texts(css(".bars .finds")) == ["0", "1", "0", "1", "0", "0"]
     expect tab.attribute(css(".favored"), "aria-label") == "Box 2: 1 find, 4 false alerts"

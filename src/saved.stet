@@ -3,7 +3,7 @@
 import server/private_rows
 import ../share/results { DogResult, Report, RevealedSearch, RevealedTurn }
 import ../share/scoring
-import ../share/trial { Call, Layout, Run }
+import ../share/trial { Call, Layout, Mark, Run }
 import ./state { State }
 
 pub spec fn layout(db: State, id: Str, number: Int) -> Layout? {
@@ -50,7 +50,7 @@ pub spec fn is_true_search(db: State, id: Str, shown: RevealedSearch) -> Bool {
     }
 }
 
-// It's that dog's, and has each search in order, with its own layout and the dog's call or none.
+// It's that dog's, and has each search in order, with its own layout and the dog's call or mark.
 pub spec fn is_true_result(db: State, id: Str, shown: DogResult) -> Bool {
   db.sessions.row(id) is some(session)
     and db.entries.row((id, shown.dog_id)) is some(entry)
@@ -61,8 +61,11 @@ pub spec fn is_true_result(db: State, id: Str, shown: DogResult) -> Bool {
     })
     and shown.turns.filter_map(turn => turn.run())
       == runs(db, id, shown.dog_id, session.search_count)
+    and shown.turns.filter_map(turn => turn.no_call())
+      == no_calls(db, id, shown.dog_id, session.search_count)
     and (shown.verdict == :passed) == scoring.meets_standard(
       runs(db, id, shown.dog_id, session.search_count),
+      no_calls(db, id, shown.dog_id, session.search_count),
       session.plan.standard,
     )
 }
@@ -75,11 +78,12 @@ pub spec fn is_true_turn(
   turn: RevealedTurn,
 ) -> Bool {
   has_seen = db.searches.row((id, turn.number)) is some(search) and search.seen_by.has(handler_id)
-  made = call(db, id, dog_id, turn.number)
+  (made, mark) = (call(db, id, dog_id, turn.number), db.marks.row((id, dog_id, turn.number)))
   layout(db, id, turn.number) == turn.layout and match turn.part {
     :ran(shown) => made == shown
-    :sat_out => made is none and has_seen
-    :did_not_run => made is none and not has_seen
+    :marked(shown) => made is none and mark == shown
+    :sat_out => made is none and mark is none and has_seen
+    :did_not_run => made is none and mark is none and not has_seen
   }
 }
 
@@ -89,6 +93,19 @@ pub spec fn runs(db: State, id: Str, dog_id: Str, count: Size) -> List<Run> {
   earlier = runs(db, id, dog_id, count - 1)
   if layout(db, id, count) is some(drawn) and call(db, id, dog_id, count) is some(made) {
     earlier + [Run { layout: drawn, call: made }]
+  } else {
+    earlier
+  }
+}
+
+// The layouts of the first `count` searches in which the dog has no call, and is marked so.
+pub spec fn no_calls(db: State, id: Str, dog_id: Str, count: Size) -> List<Layout> {
+  if count == 0 { return [] }
+  earlier = no_calls(db, id, dog_id, count - 1)
+  if layout(db, id, count) is some(drawn)
+      and call(db, id, dog_id, count) is none
+      and db.marks.row((id, dog_id, count)) == Mark.no_call {
+    earlier + [drawn]
   } else {
     earlier
   }
@@ -106,6 +123,7 @@ pub proof fn true_turns_have_saved_runs(
   }
 
   claim turns.filter_map(turn => turn.run()) == runs(db, id, dog_id, turns.size)
+  claim turns.filter_map(turn => turn.no_call()) == no_calls(db, id, dog_id, turns.size)
 
   if turns.size > 0 {
     true_turns_have_saved_runs(db, id, dog_id, handler_id, turns[..turns.size - 1])

@@ -50,6 +50,8 @@ view TurnRow(plan: Plan, turn: RevealedTurn) {
       <small>
         match turn.part {
           :ran(call) => "Called {describe_call(call).lower_ascii()}"
+          :marked(:no_call) => "Counts as wrong"
+          :marked(:excused) => "Doesn't count"
           :sat_out => "The handler saw the layout"
           :did_not_run => "No call was made"
         }
@@ -71,6 +73,8 @@ view TurnRow(plan: Plan, turn: RevealedTurn) {
       >
         {outcome.label}
       </span>
+    } else if turn.part is :marked(mark) {
+      <span class="badge" class.warning={mark is :no_call}>{mark.label}</span>
     } else {
       <span class="badge">
         if turn.part is :sat_out { "Sat out" } else { "Didn't run" }

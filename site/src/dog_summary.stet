@@ -7,14 +7,19 @@ import ./charts { AlertChart, Meter }
 
 pub view DogSummary(plan: Plan, result: DogResult) {
   live runs = results.runs_in(result.turns)
+  live no_calls = results.no_calls_in(result.turns)
 
   <p class="reading">{reading(@runs, plan.boxes, result.verdict)}</p>
   <Meter
     label="Scented searches"
-    score={scoring.scented_score(@runs)}
+    score={scoring.scented_score(@runs, @no_calls)}
     required={plan.standard.scented}
   />
-  <Meter label="Empty searches" score={scoring.empty_score(@runs)} required={plan.standard.empty}/>
+  <Meter
+    label="Empty searches"
+    score={scoring.empty_score(@runs, @no_calls)}
+    required={plan.standard.empty}
+  />
   <AlertChart boxes={plan.boxes} runs={@runs} favored={habits.favored_boxes(@runs, plan.boxes)}/>
 }
 
