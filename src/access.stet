@@ -5,6 +5,7 @@ import server/backend { User }
 import server/private_rows
 import ../share/trial { Call, Layout }
 import ./account
+import ./runs
 import ./saved
 import ./state { Dog, Search, Session, State }
 
@@ -133,8 +134,13 @@ pub fn removal_refusal(db: State, user: User, id: Str, person_id: Str) -> Str? {
   }
 
   if person_id == found.instructor_id { return "An instructor can't leave their own session." }
-  if dog_ids_of(db, id, person_id).any(dog_id => db.runs.count_under((id, dog_id)) > 0) {
-    return "A handler who has made a call stays in the session, since a call is final."
+  dog_ids = dog_ids_of(db, id, person_id)
+  if dog_ids.any(dog_id => runs.is_bound(db, id, dog_id)) {
+    return "A handler whose dog has a call or a no call stays in the session, since those are final."
+  }
+
+  if person_id == user.id and not dog_ids.is_empty() and has_dogs_due(db, user, id) {
+    return "A handler whose dog is due in a search stays until that's finished."
   }
 
   if db.searches.get((id, found.search_count)) is some(latest)
@@ -144,6 +150,29 @@ pub fn removal_refusal(db: State, user: User, id: Str, person_id: Str) -> Str? {
   }
 
   none
+}
+
+// Returns why the user can't withdraw a dog that they've entered, or none if they can.
+pub fn withdrawal_refusal(db: State, user: User, id: Str, dog_id: Str) -> Str? {
+  if runs.count_for(db, id, dog_id) > 0 {
+    return "That dog has a call in this session, and a call is final."
+  }
+
+  if runs.no_call_count(db, id, dog_id) > 0 {
+    return "That dog has a no call in this session, which is as final as a call."
+  }
+
+  if has_dogs_due(db, user, id) {
+    return "That dog is due in a search, and stays until that's finished."
+  }
+
+  none
+}
+
+// Whether any dogs that the user has entered are due in a search.
+fn has_dogs_due(db: State, user: User, id: Str) -> Bool {
+  db.searches.get((id, session(db, user, id).search_count)) is some(latest)
+    and latest.is_due_for(user.id)
 }
 
 pub fn check_handles(db: State, user: User, id: Str, dog_id: Str) {

@@ -33,8 +33,10 @@ export mutation add(user: User, edit db: State, edit tx: Tx, profile: Profile) -
 export mutation update(user: User, edit db: State, id: Text, change: Edit<Profile>) -> Profile {
   dog = access.own_dog(db, user, id)
   profile = change.over(shown(id, dog).profile)
-  if profile.name != dog.name and has_call(db, id) {
-    fail calls.invalid("{dog.name} has a call on record under that name, so it can't be changed.")
+  if profile.name != dog.name and is_bound(db, id) {
+    fail calls.invalid(
+      "{dog.name} has a call or a no call on record under that name, so it can't be changed."
+    )
   }
 
   check_name_is_free(db, user, id, profile.name)
@@ -53,9 +55,9 @@ export mutation remove(user: User, edit db: State, seen: Seen<OwnDog>) {
   db.dogs.remove(id)
 }
 
-fn has_call(db: State, dog_id: Str) -> Bool {
+fn is_bound(db: State, dog_id: Str) -> Bool {
   entries = db.entries.all_with_key(it => it.dog, dog_id).keys()
-  entries.any(key => runs.count_for(db, key.0, dog_id) > 0)
+  entries.any(key => runs.is_bound(db, key.0, dog_id))
 }
 
 // A call is final, so a handler has to be able to tell which of their dogs it's for.

@@ -10,7 +10,7 @@ pub fn add_dog(owner: TestClient, name: Str) -> Text {
   owner.send(Server.dogs.add(Profile { name, breed: "" }))
 }
 
-fn rename_dog(owner: TestClient, id: Str, name: Str) {
+pub fn rename_dog(owner: TestClient, id: Str, name: Str) {
   dog = owner.send(Server.dogs.mine()).first_where(it => it.id == id) else panic("it's theirs")
   _ = owner.send(Server.dogs.update(id, Edit.of(dog.profile, Profile { ..dog.profile, name })))
 }
@@ -86,7 +86,9 @@ test "a dog's name can be changed until its first call, and its breed after that
     tab.type("Name", "June")
     tab.type("Breed", "Beagle")
     tab.click("Save")
-    expect tab.is_visible("Juniper has a call on record under that name, so it can't be changed.")
+    expect tab.is_visible(
+      "Juniper has a call or a no call on record under that name, so it can't be changed."
+    )
     tab.type("Name", "Juniper")
     tab.click("Save")
     expect tab.texts(css(".dog hgroup > *")) == ["Juniper", "Beagle"]

@@ -3,6 +3,7 @@ import test_tabs { css }
 import server/scenarios { becomes_true }
 import ../share/results { Part }
 import ./class { Class, Classmate, planned_class }
+import ./dogs { rename_dog }
 import ./history
 import ./main { play }
 import ./progress { soon_shows }
@@ -35,7 +36,7 @@ test "a finish marks only the dogs that are due and have no call" with scenarios
     birch = planned_class()
     (ann, bo) = (birch.with_handler("Ann", "Juniper"), birch.with_handler("Bo", "Moss"))
     (cy, di) = (birch.with_handler("Cy", "Pip"), birch.with_handler("Di", "Wren"))
-    di.client.send(Server.roster.withdraw_dog(birch.id, di.dog))
+    birch.withdraw(di)
     birch.start(1, bo, :scent_in(2))
     birch.call(1, cy, :alert(2))
     expect birch.finish(1) fails e and e.message == "Choose Excused or No call for Juniper."
@@ -98,7 +99,87 @@ test "a finish is refused while a due dog has neither a call nor a mark, and nam
   })
 }
 
+fn Class.withdraw(self, handler: Classmate) {
+  handler.client.send(Server.roster.withdraw_dog(@id, handler.dog))
+}
+
+fn Class.leave(self, person: Classmate) { person.client.send(Server.roster.remove(@id, person.id)) }
+
+fn Class.remove(self, person: Classmate) {
+  @instructor.client.send(Server.roster.remove(@id, person.id))
+}
+
+test "a dog stays while it's due, and can go once it's excused, which stays on record"
+    with scenarios {
+  play(() => {
+    birch = planned_class()
+    ann = birch.with_handler("Ann", "Juniper")
+    birch.start(1, birch.instructor, :all_empty)
+    expect birch.withdraw(ann) fails e
+      and e.message == "That dog is due in a search, and stays until that's finished."
+    expect birch.leave(ann) fails e
+      and e.message == "A handler whose dog is due in a search stays until that's finished."
+
+    birch.finish(1, excused: [ann])
+    rename_dog(ann.client, ann.dog, "June")
+    if each(true, false) { birch.withdraw(ann) } else { birch.leave(ann) }
+    birch.bring(ann)
+    expect birch.revealed_parts() == [[:marked(:excused)]]
+  })
+}
+
+test "a no call keeps its dog in the session, under its name" with scenarios {
+  play(() => {
+    birch = planned_class()
+    ann = birch.with_handler("Ann", "Juniper")
+    birch.start(1, birch.instructor, :all_empty)
+    birch.finish(1, no_call: [ann])
+    expect birch.withdraw(ann) fails e
+      and e.message == "That dog has a no call in this session, which is as final as a call."
+    expect rename_dog(ann.client, ann.dog, "June") fails e
+      and e.message.starts_with("Juniper has a call or a no call on record")
+    stays =
+      "A handler whose dog has a call or a no call stays in the session, since those are final."
+    expect birch.leave(ann) fails e and e.message == stays
+    expect birch.remove(ann) fails e and e.message == stays
+  })
+}
+
+test "a dog that isn't due can go, and the instructor can remove a handler whose dog is"
+    with scenarios {
+  play(() => {
+    birch = planned_class()
+    (ann, bo) = (birch.with_handler("Ann", "Juniper"), birch.with_handler("Bo", "Moss"))
+    cy = birch.with_handler("Cy", "Pip")
+    birch.draw(1, bo, :all_empty)
+    birch.leave(cy)
+    birch.set_boxes(1, bo)
+    birch.withdraw(bo)
+    birch.remove(ann)
+    birch.finish(1)
+  })
+}
+
 // ## Through the page
+
+test "a handler is only offered Withdraw and Leave when they'd be allowed"
+    with scenarios, test_tabs {
+  play(() => {
+    birch = planned_class()
+    ann = birch.with_handler("Ann", "Juniper")
+    tab = birch.tab_for(ann)
+    birch.start(1, birch.instructor, :all_empty)
+    expect soon_shows(tab, "Dogs are running")
+    expect not tab.is_visible("Withdraw Juniper") and not tab.is_visible("Leave")
+    birch.finish(1, excused: [ann])
+    expect soon_shows(tab, "Search 1 is finished")
+    expect tab.is_visible("Withdraw Juniper") and tab.is_visible("Leave")
+    birch.start(2, birch.instructor, :all_empty)
+    birch.finish(2, no_call: [ann])
+    expect soon_shows(tab, "Search 2 is finished")
+    expect not tab.is_visible("Withdraw Juniper") and not tab.is_visible("Leave")
+  })
+}
 
 test "the instructor is asked about each due dog until it has a call" with scenarios, test_tabs {
   play(() => {

@@ -8,7 +8,7 @@ import ./runs
 import ./saved
 import ./state { Entry, Session, State }
 
-pub data EnteredDog { key id: Text, name: Text, run_count: Size }
+pub data EnteredDog { key id: Text, name: Text, run_count: Size, may_withdraw: Bool }
 
 pub data Attendee {
   key id: Text,
@@ -38,6 +38,8 @@ pub fn attendee(db: State, user: User, id: Str, person_id: Str, teams: [Team]) -
       id: team.dog_id,
       name: team.dog,
       run_count: runs.count_for(db, id, team.dog_id),
+      may_withdraw: person_id == user.id
+        and access.withdrawal_refusal(db, user, id, team.dog_id) is none,
     }),
   }
 }
@@ -89,25 +91,26 @@ export mutation enter_dog(user: User, edit db: State, id: Text, dog_id: Text) {
 export mutation withdraw_dog(user: User, edit db: State, id: Text, dog_id: Text) {
   _ = access.open_session(db, user, id)
   access.check_handles(db, user, id, dog_id)
-  withdraw(edit db, id, [copy dog_id])
+  if access.withdrawal_refusal(db, user, id, dog_id) is some(reason) { fail calls.invalid(reason) }
+  db.entries.remove((id, dog_id))
 }
 
 pub fn withdraw(edit db: State, id: Str, dog_ids: [Text]) {
   spec entries_before = db.entries
   for dog_id in dog_ids {
-    // The only entries to have changed are those that have gone, which had no calls.
+    // The only entries to have changed are those that have gone, which weren't bound.
     invariant every session_id: Text {
       every dog: Text {
         db.entries.row((session_id, dog)) == entries_before.row((session_id, dog))
           or (session_id == id
             and db.entries.row((session_id, dog)) is none
-            and runs.count_for(db, id, dog) == 0
+            and not runs.is_bound(db, id, dog)
             and every number: Int { db.runs.row((id, dog, number)) is none })
       }
     }
 
-    if runs.count_for(db, id, dog_id) > 0 {
-      fail calls.invalid("That dog has a call in this session, and a call is final.")
+    if runs.is_bound(db, id, dog_id) {
+      fail calls.invalid("That dog has a call or a no call in this session, and those are final.")
     }
 
     db.entries.remove((id, dog_id))

@@ -48,6 +48,7 @@ pub fn closed_sessions_are_fixed(before: State, after: State) -> Bool {
     and after.entries.all_changes(before.entries, (key, _, _) => not is_closed(before, key.0))
     and after.searches.all_changes(before.searches, (key, _, _) => not is_closed(before, key.0))
     and after.runs.all_changes(before.runs, (key, _, _) => not is_closed(before, key.0))
+    and after.marks.all_changes(before.marks, (key, _, _) => not is_closed(before, key.0))
 }
 
 fn is_closed(db: State, id: Str) -> Bool { db.sessions.get(id)?.is_closed == true }
@@ -114,11 +115,13 @@ fn is_helpers_step(was: Search, search: Search) -> Bool {
   search == looked
 }
 
-// Taking a dog out of the session would take its calls out of the report, so that counts too.
+// Taking a dog out of the session would take its calls and no calls out of the report, so that
+// counts too.
 pub fn calls_are_final(before: State, after: State) -> Bool {
   after.runs.all_old_rows(before.runs, _ => false)
+    and after.marks.all_old_rows(before.marks, _ => false)
     and after.entries.all_changes(before.entries, (key, old_entry, _) => {
-      old_entry is none or after.runs.count_under(key) == 0
+      old_entry is none or has_no_score(after, key)
     })
 }
 
@@ -127,8 +130,12 @@ pub fn names_stay_with_calls(before: State, after: State) -> Bool {
   after.dogs.all_changes(before.dogs, (dog_id, old_dog, new_dog) => {
     was = old_dog else return true
     entries = after.entries.all_with_key(it => it.dog, dog_id).keys()
-    new_dog?.name == was.name or entries.all(key => after.runs.count_under(key) == 0)
+    new_dog?.name == was.name or entries.all(key => has_no_score(after, key))
   })
+}
+
+fn has_no_score(db: State, entry: (Text, Text)) -> Bool {
+  db.runs.count_under(entry) == 0 and not db.marks.all().under(entry).values().has(:no_call)
 }
 
 pub fn calls_are_own(before: State, after: State, tx: Tx) -> Bool {
@@ -176,6 +183,17 @@ pub fn due_dogs_are_accounted_for(before: State, after: State) -> Bool {
         turn = (id, team.1, number)
         not was.is_due_for(entry.handler_id) or after.runs.has(turn) != after.marks.has(turn)
       })
+  })
+}
+
+pub fn marks_come_with_finish(before: State, after: State, tx: Tx) -> Bool {
+  after.marks.all_changes(before.marks, (key, _, _) => {
+    (id, dog_id, number) = key
+    before.sessions.get(id)?.instructor_id == tx.user_id
+      and before.searches.get((id, number)) is some(was)
+      and after.entries.get((id, dog_id)) is some(entry)
+      and was.is_due_for(entry.handler_id)
+      and after.searches.get((id, number))?.stage == :finished
   })
 }
 

@@ -1,4 +1,4 @@
-// A handler's call, which is final.
+// A handler's call, which is final, as a no call is.
 import calls
 import server/backend { User }
 import server/private_rows { Private }
@@ -33,3 +33,12 @@ export mutation make_call(
 }
 
 pub fn count_for(db: State, id: Str, dog_id: Str) -> Size { db.runs.count_under((id, dog_id)) }
+
+pub fn no_call_count(db: State, id: Str, dog_id: Str) -> Size {
+  db.marks.all().under((id, dog_id)).values().count(mark => mark is :no_call)
+}
+
+// A call or a no call keeps a dog in its session, under its name.
+pub fn is_bound(db: State, id: Str, dog_id: Str) -> Bool {
+  count_for(db, id, dog_id) > 0 or no_call_count(db, id, dog_id) > 0
+}

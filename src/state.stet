@@ -181,11 +181,11 @@ pub State is saved_state.Stored {
     proved require kept_order
 
     final_calls = rule.calls_are_final(before, after)
-    kept_final = tx.keeps_rule("a call is final", final_calls)
+    kept_final = tx.keeps_rule("a call or a mark is final", final_calls)
     proved require kept_final
 
     fixed_names = rule.names_stay_with_calls(before, after)
-    kept_names = tx.keeps_rule("a dog that has a call keeps its name", fixed_names)
+    kept_names = tx.keeps_rule("a dog that has a call or a no call keeps its name", fixed_names)
     proved require kept_names
 
     own_calls = rule.calls_are_own(before, after, tx)
@@ -200,6 +200,13 @@ pub State is saved_state.Stored {
     kept_accounts =
       tx.keeps_rule("a finish leaves each due dog with either a call or a mark", accounted)
     proved require kept_accounts
+
+    own_marks = rule.marks_come_with_finish(before, after, tx)
+    kept_marks = tx.keeps_rule(
+      "only the instructor marks a dog, as they finish a search that it's due in",
+      own_marks,
+    )
+    proved require kept_marks
 
     stay_entered = rule.due_dogs_stay(before, after, tx)
     kept_due = tx.keeps_rule("a handler can't take out a dog that's due", stay_entered)

@@ -175,7 +175,7 @@ test "a call is final" {
   var before = with_search(:running, ["hal"])
   expect broken_rule(before, "ines", db => db.entries.remove(("s", "rex"))) is none
   call_for_rex(edit before, "ann")
-  rule = "a call is final"
+  rule = "a call or a mark is final"
   expect broken_rule(before, "ann", db => call_for_rex(edit db, "ann", :alert(1))) == rule
   expect broken_rule(before, "ines", db => db.runs.remove(("s", "rex", 1))) == rule
   expect broken_rule(before, each("ann", "ines"), db => db.entries.remove(("s", "rex"))) == rule
@@ -189,7 +189,7 @@ test "a dog that has a call keeps its name" {
   call_for_rex(edit before, "ann")
   expect broken_rule(before, "ann", db => db.dogs.put("rex", with_breed)) is none
   expect broken_rule(before, "ann", db => db.dogs.put("rex", renamed))
-    == "a dog that has a call keeps its name"
+    == "a dog that has a call or a no call keeps its name"
 }
 
 test "only a dog's handler calls, while the search is running" {
@@ -245,6 +245,7 @@ test "a closed session never changes" {
   expect broken_rule(before, "ines", db => db.sessions.put("s", open)) == rule
   expect broken_rule(before, "ines", db => db.searches.put(("s", 2), next)) == rule
   expect broken_rule(before, "ann", db => call_for_rex(edit db, "ann")) == rule
+  expect broken_rule(before, "ines", db => db.marks.put(("s", "rex", 1), :no_call)) == rule
   expect broken_rule(before, "ann", db => db.entries.remove(("s", "rex"))) == rule
   expect broken_rule(before, "bo", db => db.attendance.put(("s", "bo"), Moment.epoch())) == rule
 }
@@ -328,4 +329,46 @@ test "a handler can't take out a dog that's due" {
 
   not_due = each(with_search(:running, ["ann", "hal"]), with_search(:being_set, ["hal"]))
   expect broken_rule(not_due, "ann", db => db.entries.remove(("s", "rex"))) is none
+}
+
+test "only the instructor marks a dog, as they finish a search that it's due in" {
+  (running, mark) = (with_search(:running, ["hal"]), each(Mark.excused, Mark.no_call))
+  broken = "only the instructor marks a dog, as they finish a search that it's due in"
+  expect broken_rule(running, "ines", db => db.marks.put(("s", "rex", 1), mark)) == broken
+  expect broken_rule(running, "ines", db => {
+    finish_search(edit db, mark)
+    db.marks.put(("s", "not entered", 1), mark)
+  }) == broken
+
+  not_due = each(
+    with_search(:running, ["ann", "hal"]),
+    with_search(:being_set, ["hal"]),
+    with_search(:finished, ["hal"]),
+  )
+  expect broken_rule(not_due, "ines", db => finish_search(edit db, mark)) == broken
+
+  // Another rule refuses this finish first, so this asks the rule itself.
+  var after = copy running
+  finish_search(edit after, mark)
+  tx = saved_state.fake_tx("ann", Moment.epoch(), Role.admin.rank())
+  expect not rule.marks_come_with_finish(running, after, tx)
+}
+
+test "a mark is final, and a no call binds its dog as a call does" {
+  (mark, other) = each((Mark.excused, Mark.no_call), (Mark.no_call, Mark.excused))
+  var before = with_search(:running, ["hal"])
+  finish_search(edit before, mark)
+  is_final = "a call or a mark is final"
+  expect broken_rule(before, "ines", db => db.marks.put(("s", "rex", 1), other)) == is_final
+  expect broken_rule(before, "ines", db => db.marks.remove(("s", "rex", 1))) == is_final
+
+  withdrawing = broken_rule(before, each("ann", "ines"), db => db.entries.remove(("s", "rex")))
+  renaming =
+    broken_rule(before, "ann", db => db.dogs.put("rex", Dog { ..dog_of("ann"), name: "Pip" }))
+  if mark is :no_call {
+    expect withdrawing == is_final
+    expect renaming == "a dog that has a call or a no call keeps its name"
+  } else {
+    expect withdrawing is none and renaming is none
+  }
 }

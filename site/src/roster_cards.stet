@@ -131,7 +131,7 @@ view MyDogRow(session_id: Text, dog: OwnDog, entry: EnteredDog?) {
       >
         "Enter"
       </button>
-    } else if entry?.run_count == 0 {
+    } else if entry?.may_withdraw == true {
       <button
         class="small ghost"
         aria-label="Withdraw {@name}"
