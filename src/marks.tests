@@ -218,3 +218,33 @@ test "a search whose boxes aren't ready is finished with no marks" with scenario
     expect soon_shows(desk, "Search 1 is finished")
   })
 }
+
+test "a handler sees their own dog's mark at once" with scenarios, test_tabs {
+  play(() => {
+    birch = planned_class()
+    (ann, bo) = (birch.with_handler("Ann", "Juniper"), birch.with_handler("Bo", "Moss"))
+    birch.draw(1, birch.instructor, :all_empty)
+    birch.finish(1)
+    birch.start(2, birch.instructor, :all_empty)
+    (desk, anns, bos) = (birch.tab_for(birch.instructor), birch.tab_for(ann), birch.tab_for(bo))
+    for step in ["Finish search 2", "No call: Juniper", "Excused: Moss", "Finish it"] {
+      desk.click(step)
+    }
+
+    expect soon_shows(anns, "Juniper: No call") and soon_shows(bos, "Moss: Excused")
+    expect anns.texts(css(".earlier .badge")) == ["Juniper: No call", "Juniper: Didn't run"]
+    expect bo.client.send(Server.progress.list(birch.id))[0].turns.map(turn => turn.my_mark)
+      == [none, some(:excused)]
+  })
+}
+
+test "a no call counts toward having had enough searches, and an excuse doesn't"
+    with scenarios, test_tabs {
+  play(() => {
+    birch = planned_class()
+    handlers = [birch.with_handler("Ann", "Juniper"), birch.with_handler("Bo", "Moss")]
+    play_searches(birch, handlers, "111 222 333 444 000 000 1n- 0n-".split(' ').list())
+    expect birch.tab_for(birch.instructor).texts(css(".readiness span"))
+      == ["Juniper ran 6, and had 2 no calls", "72% likely", "Moss ran 6", "33% likely"]
+  })
+}

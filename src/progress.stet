@@ -1,15 +1,15 @@
 // How far a session's searches have got. Nothing here depends on a layout or on someone else's
 // call.
 import server/backend { User }
-import ../share/trial { Call }
+import ../share/trial { Call, Mark }
 import ./access { Team }
 import ./account
 import ./state { Search, Stage, State }
 
 pub type TurnStatus = waiting | called | sitting_out
 
-// One dog's part in a search. `my_call` is only there for its own handler.
-pub data Turn { team: Team, status: TurnStatus, is_mine: Bool, my_call: Call? }
+// One dog's part in a search. `my_call` and `my_mark` are only there for its own handler.
+pub data Turn { team: Team, status: TurnStatus, is_mine: Bool, my_call: Call?, my_mark: Mark? }
 
 pub data Progress {
   key number: Int,
@@ -47,6 +47,11 @@ pub fn progress(db: State, user: User, id: Str, number: Int, teams: [Team]) -> P
       status: status_of(search, team, has_called: db.runs.has((id, team.dog_id, number))),
       is_mine: team.handler_id == user.id,
       my_call: access.call(db, user, id, team.dog_id, number),
+      my_mark: if team.handler_id == user.id {
+        db.marks.get((id, team.dog_id, number))
+      } else {
+        none
+      },
     }),
   }
 }

@@ -8,7 +8,13 @@ import ./runs
 import ./saved
 import ./state { Entry, Session, State }
 
-pub data EnteredDog { key id: Text, name: Text, run_count: Size, may_withdraw: Bool }
+pub data EnteredDog {
+  key id: Text,
+  name: Text,
+  run_count: Size,
+  no_call_count: Size,
+  may_withdraw: Bool,
+}
 
 pub data Attendee {
   key id: Text,
@@ -38,6 +44,7 @@ pub fn attendee(db: State, user: User, id: Str, person_id: Str, teams: [Team]) -
       id: team.dog_id,
       name: team.dog,
       run_count: runs.count_for(db, id, team.dog_id),
+      no_call_count: runs.no_call_count(db, id, team.dog_id),
       may_withdraw: person_id == user.id
         and access.withdrawal_refusal(db, user, id, team.dog_id) is none,
     }),

@@ -170,7 +170,7 @@ test "a handler sees their own earlier calls, newest first" with scenarios, test
     tab = birch.tab_for(ann)
     expect tab.texts(css(".earlier small")) == ["ines helped", "ann helped", "bo helped"]
     expect tab.texts(css(".earlier .badge"))
-      == ["Juniper: Didn't run", "Juniper: Sat out", "Juniper: Box 6"]
+      == ["Juniper: Excused", "Juniper: Sat out", "Juniper: Box 6"]
   })
 }
 

@@ -64,7 +64,7 @@ view CallPicker(session_id: Text, boxes: Int, number: Int, turn: Turn) {
   }
 }
 
-// A handler's own calls are all that they may know of the earlier searches.
+// A handler's own calls and marks are all that they may know of the earlier searches.
 pub view EarlierSearches(searches: List<Progress>) {
   <div class="card stack">
     <h2>"So far"</h2>
@@ -75,7 +75,9 @@ pub view EarlierSearches(searches: List<Progress>) {
           <b>"Search {search.number}"</b>
           <small>"{search.helper} helped"</small>
           for turn in search.turns if turn.is_mine key turn.team.dog_id {
-            <span class="badge">"{turn.team.dog}: {describe_past_turn(turn)}"</span>
+            <span class="badge" class.warning={turn.my_mark is some(:no_call)}>
+              "{turn.team.dog}: {describe_past_turn(turn)}"
+            </span>
           }
         </li>
       }
@@ -85,5 +87,6 @@ pub view EarlierSearches(searches: List<Progress>) {
 
 fn describe_past_turn(turn: Turn) -> Text {
   if turn.my_call is some(call) { return describe_call(call) }
+  if turn.my_mark is some(mark) { return mark.label }
   if turn.status is :sitting_out { "Sat out" } else { "Didn't run" }
 }

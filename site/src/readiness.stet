@@ -23,7 +23,13 @@ pub view Readiness(plan: Plan, dogs: List<EnteredDog>) {
       for dog in dogs {
         percent = percent_ready(plan, dog)
         <li>
-          <span><b>{dog.name}</b> " ran {dog.run_count}"</span>
+          <span>
+            <b>{dog.name}</b>
+            " ran {dog.run_count}"
+            if dog.no_call_count > 0 {
+              ", and had {dog.no_call_count.with_noun("no call", "no calls")}"
+            }
+          </span>
           <progress max="100" value={percent} aria-hidden="true"></progress>
           <span class="number">"{percent}% likely"</span>
         </li>
@@ -32,11 +38,15 @@ pub view Readiness(plan: Plan, dogs: List<EnteredDog>) {
   </div>
 }
 
+fn chance_ready(plan: Plan, dog: EnteredDog) -> F64 {
+  draw.chance_of_enough(plan, dog.run_count + dog.no_call_count)
+}
+
 // It's never certain, so this stops short of 100.
 fn percent_ready(plan: Plan, dog: EnteredDog) -> Int {
-  (draw.chance_of_enough(plan, dog.run_count) * 100.0).round().to_int_clamped(0, 99)
+  (chance_ready(plan, dog) * 100.0).round().to_int_clamped(0, 99)
 }
 
 pub fn likely_short(plan: Plan, dogs: [EnteredDog]) -> List<Text> {
-  dogs.filter(dog => draw.chance_of_enough(plan, dog.run_count) < 0.5).map(dog => dog.name)
+  dogs.filter(dog => chance_ready(plan, dog) < 0.5).map(dog => dog.name)
 }
