@@ -2,8 +2,9 @@
 import ./scoring { Verdict }
 import ./trial { Call, Layout, Mark, Run }
 
-// A dog sits out if its handler saw the layout.
-pub type Part = ran(Call) | marked(Mark) | sat_out | did_not_run
+// A dog sits out if its handler saw the layout. `did_not_run` is for a search in which no dog was
+// marked, since it was finished before its boxes were ready, or before the app had marks.
+pub type Part = ran(Call) | marked(Mark) | sat_out | not_entered | did_not_run
 
 pub data RevealedTurn { key number: Int, layout: Layout, part: Part }
 
@@ -33,6 +34,10 @@ pub data DogResult {
   verdict: Verdict,
 }
 
+pub fn DogResult.count_marked(self, mark: Mark) -> Size {
+  @turns.count(turn => turn.part == :marked(mark))
+}
+
 // `seen_by` has the names of those who were shown the layout.
 pub data RevealedSearch { key number: Int, layout: Layout, seen_by: List<Text> }
 
@@ -40,4 +45,9 @@ pub data Report { searches: List<RevealedSearch>, dogs: List<DogResult> }
 
 pub fn Report.runs_of_search(self, number: Int) -> List<Run> {
   @dogs.filter_map(dog => dog.turns[number - 1].run())
+}
+
+// The names of the dogs that had this part in a search.
+pub fn Report.dogs_with(self, number: Int, part: Part) -> List<Text> {
+  @dogs.filter(dog => dog.turns[number - 1].part == part).map(dog => dog.dog)
 }

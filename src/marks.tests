@@ -1,5 +1,5 @@
 // What becomes of a dog that's due in a search and has no call.
-import test_tabs { css }
+import test_tabs { BrowserTab, css }
 import server/scenarios { becomes_true }
 import ../share/results { Part }
 import ./class { Class, Classmate, planned_class }
@@ -54,7 +54,7 @@ test "a finish marks only the dogs that are due and have no call" with scenarios
       [:marked(:no_call), :did_not_run, :did_not_run],
       [:sat_out, :did_not_run, :did_not_run],
       [:ran(:alert(2)), :did_not_run, :did_not_run],
-      [:did_not_run, :did_not_run, :did_not_run],
+      [:not_entered, :did_not_run, :did_not_run],
     ]
     expect everyone.map(handler => scores_on_record(handler))
       == ["0 of 1, 0 of 0", "0 of 0, 0 of 0", "1 of 1, 0 of 0", "0 of 0, 0 of 0"]
@@ -246,5 +246,94 @@ test "a no call counts toward having had enough searches, and an excuse doesn't"
     play_searches(birch, handlers, "111 222 333 444 000 000 1n- 0n-".split(' ').list())
     expect birch.tab_for(birch.instructor).texts(css(".readiness span"))
       == ["Juniper ran 6, and had 2 no calls", "72% likely", "Moss ran 6", "33% likely"]
+  })
+}
+
+// Plays these searches with one dog, and reads how it did in the report's table. That has to agree
+// with its card there, its own page and its record, whose figures are returned after the table's.
+fn results_for(dog: Str, searches: Str) -> List<Text> {
+  birch = planned_class()
+  ann = birch.with_handler("Ann", dog)
+  play_searches(birch, [copy ann], searches.split(' ').list())
+  birch.close()
+  tab = birch.tab_for(ann)
+  (row, card) = (tab.texts(css("tbody td")).join(" | "), summary_in(tab))
+  tab.click("See {dog}'s searches")
+  expect summary_in(tab) == card
+  tab.visit("/dogs")
+  [row, card, tab.texts(css(".history small, .history .badge")).join(" | ")]
+}
+
+fn summary_in(tab: BrowserTab) -> Text {
+  tab.texts(css(".card .verdict, .mark-counts, .meter b")).join(" | ")
+}
+
+test "ten no calls count against a dog, and ten excuses don't" with scenarios, test_tabs {
+  play(() => {
+    if each(true, false) {
+      expect results_for("Pip", picked_searches) == [
+        "Pip | Not yet | 10 | 0 | Ann | 4 | 2 | 0 | 0 | None seen",
+        "Not yet | 10 no calls · 0 excused | 4 of 11 (36%) | 2 of 5 (40%)",
+        "Mar 6, 2027 · found 4 of 11 · cleared 2 of 5 | Not yet",
+      ]
+    } else {
+      expect results_for("Pip", picked_searches.replace("n", "-")) == [
+        "Pip | Passed | 0 | 10 | Ann | 4 | 2 | 0 | 0 | None seen",
+        "Passed | 0 no calls · 10 excused | 4 of 4 (100%) | 2 of 2 (100%)",
+        "Mar 6, 2027 · found 4 of 4 · cleared 2 of 2 | Passed",
+      ]
+    }
+  })
+}
+
+test "a no call counts on its own layout's kind of search" with scenarios, test_tabs {
+  play(() => {
+    if each(true, false) {
+      expect results_for("Juniper", "11 22 33 44 00 00 5n") == [
+        "Juniper | Passed | 1 | 0 | Ann | 4 | 2 | 0 | 0 | None seen",
+        "Passed | 1 no call · 0 excused | 4 of 5 (80%) | 2 of 2 (100%)",
+        "Mar 6, 2027 · found 4 of 5 · cleared 2 of 2 | Passed",
+      ]
+    } else {
+      expect results_for("Juniper", "11 22 33 44 00 00 0n") == [
+        "Juniper | Not yet | 1 | 0 | Ann | 4 | 2 | 0 | 0 | None seen",
+        "Not yet | 1 no call · 0 excused | 4 of 4 (100%) | 2 of 3 (66%)",
+        "Mar 6, 2027 · found 4 of 4 · cleared 2 of 3 | Not yet",
+      ]
+    }
+  })
+}
+
+test "the report and a dog's page tell each mark from sitting out and from not being entered"
+    with scenarios, test_tabs {
+  play(() => {
+    birch = planned_class()
+    (ann, bo) = (birch.with_handler("Ann", "Juniper"), birch.with_handler("Bo", "Moss"))
+    birch.start(1, birch.instructor, :scent_in(2))
+    birch.call(1, ann, :alert(2))
+    birch.finish(1, no_call: [bo])
+    cy = birch.with_handler("Cy", "Pip")
+    birch.start(2, cy, :all_empty)
+    birch.finish(2, excused: [ann, bo])
+    birch.start(3, birch.instructor, :all_empty)
+    birch.finish(3, excused: [ann], no_call: [bo, cy])
+    birch.draw(4, birch.instructor, :all_empty)
+    birch.finish(4)
+    birch.start(5, birch.instructor, :scent_in(1))
+    birch.finish(5, excused: [ann, bo, cy])
+    birch.close()
+
+    tab = birch.tab_for(ann)
+    expect tab.texts(css(".searches small, .searches p")) == [
+      "1 of 2 right · seen by ines", "No call: Moss", "Not entered: Pip",
+      "No dog ran it · seen by Cy", "Excused: Juniper and Moss", "Sat out: Pip",
+      "0 of 2 right · seen by ines", "No call: Moss and Pip", "Excused: Juniper",
+      "No dog ran it",
+      "No dog ran it · seen by ines", "Excused: Juniper, Moss, and Pip",
+    ]
+    tab.click("See Pip's searches")
+    expect tab.texts(css(".revealed .badge"))
+      == ["Not entered", "Sat out", "No call", "Didn't run", "Excused"]
+    expect tab.texts(css(".revealed small"))[2] == "Counts as wrong"
   })
 }

@@ -124,6 +124,7 @@ pub fn dog_result(db: State, user: User, id: Str, team: Team) -> DogResult {
 fn part_in(db: State, user: User, id: Str, team: Team, number: Int) -> Part {
   if access.call(db, user, id, team.dog_id, number) is some(call) { return :ran(call) }
   if db.marks.get((id, team.dog_id, number)) is some(mark) { return :marked(mark) }
-  has_seen = access.search(db, user, id, number).seen_by.has(team.handler_id)
-  if has_seen { :sat_out } else { :did_not_run }
+  search = access.search(db, user, id, number)
+  if search.seen_by.has(team.handler_id) { return :sat_out }
+  if search.is_marked { :not_entered } else { :did_not_run }
 }

@@ -93,7 +93,10 @@ pub fn searches_go_in_order(before: State, after: State, tx: Tx) -> Bool {
     search = new_search else return false
     is_instructor = before.sessions.get(key.0)?.instructor_id == tx.user_id
     was = old_search
-      else return is_instructor and search.stage == :being_set and search.seen_by.is_empty()
+      else return is_instructor
+        and search.stage == :being_set
+        and search.seen_by.is_empty()
+        and not search.is_marked
 
     (is_instructor and is_instructors_step(was, search))
       or (was.helper_id == tx.user_id and is_helpers_step(was, search))
@@ -102,7 +105,8 @@ pub fn searches_go_in_order(before: State, after: State, tx: Tx) -> Bool {
 
 // An instructor finishes a search, or changes its helper. Neither alters who has seen it.
 fn is_instructors_step(was: Search, search: Search) -> Bool {
-  search == Search { ..was, stage: :finished }
+  finished = Search { ..was, stage: :finished, is_marked: was.stage == :running }
+  (was.stage != :finished and search == finished)
     or (was.stage == :being_set and search == Search { ..was, helper_id: search.helper_id })
 }
 

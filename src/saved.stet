@@ -78,12 +78,14 @@ pub spec fn is_true_turn(
   turn: RevealedTurn,
 ) -> Bool {
   has_seen = db.searches.row((id, turn.number)) is some(search) and search.seen_by.has(handler_id)
+  is_marked = db.searches.row((id, turn.number))?.is_marked == true
   (made, mark) = (call(db, id, dog_id, turn.number), db.marks.row((id, dog_id, turn.number)))
   layout(db, id, turn.number) == turn.layout and match turn.part {
     :ran(shown) => made == shown
     :marked(shown) => made is none and mark == shown
     :sat_out => made is none and mark is none and has_seen
-    :did_not_run => made is none and mark is none and not has_seen
+    :not_entered => made is none and mark is none and not has_seen and is_marked
+    :did_not_run => made is none and mark is none and not has_seen and not is_marked
   }
 }
 

@@ -96,7 +96,8 @@ export mutation finish(user: User, edit db: State, id: Text, number: Int, marks:
     db.marks.insert((id, team.dog_id, number), marks[team.dog_id])
   }
 
-  db.searches.put((id, number), Search { ..search, stage: :finished })
+  is_marked = search.stage is :running
+  db.searches.put((id, number), Search { ..search, stage: :finished, is_marked })
 }
 
 // There's only one row of boxes.

@@ -68,8 +68,15 @@ pub EntryIndexes is store.Indexes<(Text, Text), Entry> {
 pub type Stage = being_set | running | finished
 
 // What the whole class may know about a search. `seen_by` has the ids of those who were shown its
-// layout, who are more than one if the helper was changed.
-pub data Search { helper_id: Text, seen_by: List<Text> = [], stage: Stage = :being_set }
+// layout, who are more than one if the helper was changed. `is_marked` says that it was finished
+// with a call or a mark for every due dog. It's false for one that never ran, or is from before
+// marks.
+pub data Search {
+  helper_id: Text,
+  seen_by: List<Text> = [],
+  stage: Stage = :being_set,
+  is_marked: Bool = false,
+}
 
 // Whether a dog that this person has entered is due in the search.
 pub fn Search.is_due_for(self, handler_id: Str) -> Bool {

@@ -161,6 +161,10 @@ test "each step of a search is taken in turn, by the right person" {
   expect not may_step(seen, each("ines", "hal"), "hal", :being_set, [])
   expect broken_rule(seen, "ines", db => db.searches.remove(("s", 1))) is not none
 
+  // A running search isn't finished without being marked.
+  expect may_step(seen, "ines", "hal", :finished, ["hal"])
+  expect not may_step(with_search(:running, ["ann"]), "ines", "hal", :finished, ["ann"])
+
   expect not may_step(with_search(:running, ["hal"]), "ines", "ann", :running, ["hal"])
   expect not may_step(with_search(:finished, ["hal"]), each("ines", "hal"), "hal", :running, [
     "hal",
@@ -301,7 +305,11 @@ test "a call's dog is entered, and an entered dog exists" {
 
 // Makes the edits that finishing the first search does, with this mark for Rex.
 fn finish_search(edit db: State, mark: Mark?) {
-  _ = db.searches.update(("s", 1), search => { search.stage = :finished })
+  _ = db.searches.update(("s", 1), search => {
+    search.is_marked = search.stage is :running
+    search.stage = :finished
+  })
+
   if mark is some(given) { db.marks.put(("s", "rex", 1), given) }
 }
 
@@ -340,11 +348,9 @@ test "only the instructor marks a dog, as they finish a search that it's due in"
     db.marks.put(("s", "not entered", 1), mark)
   }) == broken
 
-  not_due = each(
-    with_search(:running, ["ann", "hal"]),
-    with_search(:being_set, ["hal"]),
-    with_search(:finished, ["hal"]),
-  )
+  finished = with_search(:finished, ["hal"])
+  expect broken_rule(finished, "ines", db => db.marks.put(("s", "rex", 1), mark)) == broken
+  not_due = each(with_search(:running, ["ann", "hal"]), with_search(:being_set, ["hal"]))
   expect broken_rule(not_due, "ines", db => finish_search(edit db, mark)) == broken
 
   // Another rule refuses this finish first, so this asks the rule itself.

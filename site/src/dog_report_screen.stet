@@ -1,6 +1,6 @@
 // One dog's searches in a closed session, each with its layout and the call.
 import icons { Icon }
-import ../../share/results { DogResult, RevealedTurn }
+import ../../share/results { DogResult, Part, RevealedTurn }
 import ../../share/scoring
 import ../../share/trial { Plan }
 import ../../src/reports
@@ -41,6 +41,16 @@ pub fn describe_team(result: DogResult) -> Text {
   }
 }
 
+pub fn name_of_part(part: Part) -> Text {
+  match part {
+    :ran(call) => describe_call(call)
+    :marked(mark) => mark.label
+    :sat_out => "Sat out"
+    :not_entered => "Not entered"
+    :did_not_run => "Didn't run"
+  }
+}
+
 view TurnRow(plan: Plan, turn: RevealedTurn) {
   live run = turn.run()
 
@@ -51,9 +61,8 @@ view TurnRow(plan: Plan, turn: RevealedTurn) {
         match turn.part {
           :ran(call) => "Called {describe_call(call).lower_ascii()}"
           :marked(:no_call) => "Counts as wrong"
-          :marked(:excused) => "Doesn't count"
           :sat_out => "The handler saw the layout"
-          :did_not_run => "No call was made"
+          :marked(:excused) | :not_entered | :did_not_run => "Doesn't count"
         }
       </small>
     </div>
@@ -73,11 +82,9 @@ view TurnRow(plan: Plan, turn: RevealedTurn) {
       >
         {outcome.label}
       </span>
-    } else if turn.part is :marked(mark) {
-      <span class="badge" class.warning={mark is :no_call}>{mark.label}</span>
     } else {
-      <span class="badge">
-        if turn.part is :sat_out { "Sat out" } else { "Didn't run" }
+      <span class="badge" class.warning={turn.part is :marked(:no_call)}>
+        {name_of_part(turn.part)}
       </span>
     }
   </li>

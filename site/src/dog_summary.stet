@@ -9,6 +9,9 @@ pub view DogSummary(plan: Plan, result: DogResult) {
   live runs = results.runs_in(result.turns)
   live no_calls = results.no_calls_in(result.turns)
 
+  <p class="muted mark-counts">
+    "{result.count_marked(:no_call).with_noun("no call", "no calls")} · {result.count_marked(:excused)} excused"
+  </p>
   <p class="reading">{reading(@runs, plan.boxes, result.verdict)}</p>
   <Meter
     label="Scented searches"

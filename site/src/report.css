@@ -1,6 +1,7 @@
 .searches li { flex-wrap: wrap }
 .searches li > div { flex: 1 1 12rem }
 .searches li > :global(.box-row) { flex: none; align-self: center }
+.absent { margin: 0; font-size: .875em }
 
 .dog-cards { display: grid; grid-template-columns: repeat(auto-fill, minmax(min(100%, 19rem), 1fr)); gap: 1rem }
 .dog-card header { flex-wrap: nowrap; align-items: start; justify-content: space-between }

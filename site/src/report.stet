@@ -1,12 +1,12 @@
 // A closed session's results, for the whole class.
 import locale
 import ../../share/habits
-import ../../share/results { DogResult, Report, RevealedSearch }
+import ../../share/results { DogResult, Part, Report, RevealedSearch }
 import ../../share/scoring { Outcome }
 import ../../share/trial { BoxCount, BoxNumber, Plan, Run }
 import ./boxes { LayoutPicture, describe_layout }
 import ./charts { AlertChart }
-import ./dog_report_screen { describe_team }
+import ./dog_report_screen { describe_team, name_of_part }
 import ./dog_summary { DogSummary }
 import ./results_table { ResultsTable, VerdictBadge }
 import ./session_parts { StandardCard }
@@ -32,11 +32,7 @@ pub view ClassReport(session_id: Text, plan: Plan, report: Report) {
     <div class="with-aside">
       <ul class="list searches">
         for search in report.searches {
-          <SearchRow
-            boxes={plan.boxes}
-            search={search}
-            runs={report.runs_of_search(search.number)}
-          />
+          <SearchRow boxes={plan.boxes} report={report} search={search}/>
         }
       </ul>
       <aside class="stack">
@@ -95,16 +91,27 @@ fn dogs_drawn_to(report: Report, box: BoxNumber) -> Size {
   report.dogs.count(dog => habits.false_alerts_at(results.runs_in(dog.turns), box) > 0)
 }
 
-view SearchRow(boxes: Int, search: RevealedSearch, runs: List<Run>) {
-  live right = runs.count(run => scoring.outcome(run) is :find | :right_clear)
+// The reasons why a dog can lack a call in a search that others ran.
+const absences: List<Part> = [:marked(:no_call), :marked(:excused), :sat_out, :not_entered]
+
+view SearchRow(boxes: Int, report: Report, search: RevealedSearch) {
+  live runs = report.runs_of_search(search.number)
+  live right = @runs.count(run => scoring.outcome(run) is :find | :right_clear)
+  live counted = @runs.size + report.dogs_with(search.number, :marked(:no_call)).size
 
   <li>
     <div>
       <span>"{search.number}. {describe_layout(search.layout)}"</span>
       <small>
-        if runs.is_empty() { "No dog ran it" } else { "{@right} of {runs.size} right" }
+        if @counted == 0 { "No dog ran it" } else { "{@right} of {@counted} right" }
         if not search.seen_by.is_empty() { " · seen by {locale.list(search.seen_by)}" }
       </small>
+      for i, part in absences key i {
+        dogs = report.dogs_with(search.number, part)
+        if not dogs.is_empty() {
+          <p class="muted absent">"{name_of_part(part)}: {locale.list(dogs)}"</p>
+        }
+      }
     </div>
     <LayoutPicture boxes={boxes} layout={search.layout} is_small={true}/>
   </li>

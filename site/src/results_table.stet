@@ -11,6 +11,8 @@ pub data ResultRow {
   dog: Text,
   handler: Text,
   verdict: Verdict,
+  no_calls: Int,
+  excused: Int,
   finds: Int,
   right_clears: Int,
   misses: Int,
@@ -28,6 +30,8 @@ fn row_for(result: DogResult, boxes: BoxCount) -> ResultRow {
     dog: result.dog,
     handler: result.handler,
     verdict: result.verdict,
+    no_calls: result.count_marked(:no_call),
+    excused: result.count_marked(:excused),
     finds: scoring.count_of(runs, :find),
     right_clears: scoring.count_of(runs, :right_clear),
     misses: scoring.count_of(runs, :miss),
@@ -48,6 +52,8 @@ pub view ResultsTable(session_id: Text, boxes: BoxCount, dogs: List<DogResult>) 
   live columns = [
     data_table.column("dog", "Dog"),
     data_table.column("verdict", "Result", cell_class: "card-top"),
+    data_table.column("no_calls", "No calls"),
+    data_table.column("excused", "Excused"),
     data_table.column("handler", "Handler"),
     data_table.column("finds", "Finds"),
     data_table.column("right_clears", "Right clears"),
