@@ -3,7 +3,7 @@ import calls { Edit }
 import test_tabs { BrowserTab, css }
 import server/scenarios
 import ./account { joined }  // so that stet eval has it
-import ./class { planned_class }
+import ./class { Classmate, planned_class }
 import ./dogs { Profile }
 import ./progress { soon_shows }
 import ./roster
@@ -63,6 +63,9 @@ test "every screen fits a phone, with each text that people type as one word of 
     desk.click("Lock in all clear for {profile.name}")
     expect too_wide(desk, [copy session]) == []
     birch.finish(1)
+    expect too_wide(desk, [copy session]) == []
+    birch.start(2, hal, :all_empty)
+    birch.finish(2, no_call: [Classmate { ..ines, dog }])
     expect too_wide(desk, [copy session]) == []
     birch.close()
     expect too_wide(desk, ["/", "/dogs", "{session}/dogs/{dog}", copy session]) == []

@@ -64,6 +64,18 @@ view CallPicker(session_id: Text, boxes: Int, number: Int, turn: Turn) {
   }
 }
 
+pub view MyMarks(turns: List<Turn>) {
+  for turn in turns key turn.team.dog_id {
+    mark = turn.my_mark else continue
+    <p class="alert my-mark" class.warning={mark is :no_call} role="status">
+      match mark {
+        :excused => "{turn.team.dog} was excused, so this search doesn't count."
+        :no_call => "{turn.team.dog} was marked No call, which counts as wrong."
+      }
+    </p>
+  }
+}
+
 // A handler's own calls and marks are all that they may know of the earlier searches.
 pub view EarlierSearches(searches: List<Progress>) {
   <div class="card stack">

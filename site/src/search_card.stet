@@ -2,7 +2,7 @@
 import ../../src/progress { Progress, Turn, TurnStatus }
 import ../../src/roster { Attendee }
 import ../../src/sessions { Overview }
-import ./handler_panel { HandlerPanel }
+import ./handler_panel { HandlerPanel, MyMarks }
 import ./helper_panel { HelperPanel }
 import ./instructor_controls { CloseButton, DrawForm, SearchControls }
 import ./readiness { LengthAdvice, Readiness, likely_short }
@@ -77,6 +77,7 @@ pub view PauseCard(session: Overview, attendees: List<Attendee>, earlier: List<P
         "Search {earlier.size} is finished"
       }
     </h2>
+    if earlier.first() is some(latest) { <MyMarks turns={latest.turns}/> }
     if session.is_mine {
       <p class="muted">"Pick a helper, and the app draws a layout that only they will see."</p>
       <DrawForm session_id={session.id} attendees={attendees} earlier={earlier}/>
