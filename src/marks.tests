@@ -1,4 +1,5 @@
 // What becomes of a dog that's due in a search and has no call.
+import tasks
 import test_tabs { BrowserTab, css }
 import server/scenarios { becomes_true }
 import ../share/results { Part }
@@ -157,6 +158,28 @@ test "a dog that isn't due can go, and the instructor can remove a handler whose
     birch.withdraw(bo)
     birch.remove(ann)
     birch.finish(1)
+  })
+}
+
+test "no dog slips out of a search by being withdrawn or entered just as it's finished"
+    with scenarios {
+  play(() => {
+    birch = planned_class()
+    (ann, bo) = (birch.with_handler("Ann", "Juniper"), birch.with_handler("Bo", "Moss"))
+    birch.withdraw(bo)
+    birch.start(1, birch.instructor, :all_empty)
+    were_taken = simulate(only: [], () => {
+      tasks.map_index(3, i => match i {
+        0 => birch.finish(1, no_call: [ann]) succeeds
+        1 => birch.withdraw(ann) succeeds
+        else => bo.client.send(Server.roster.enter_dog(birch.id, bo.dog)) succeeds
+      })
+    })
+
+    expect were_taken[1..] == [false, true]
+    birch.finish(1, no_call: [ann, bo])
+    moss_part = if were_taken[0] { Part.not_entered } else { :marked(:no_call) }
+    expect birch.revealed_parts() == [[:marked(:no_call)], [moss_part]]
   })
 }
 

@@ -124,6 +124,14 @@ fn Class.ask_about_search_2(self, people: [Classmate]) {
   }
 }
 
+// A finish is refused, and then gives one mark of each kind, to two more of the handler's dogs.
+fn Class.finish_2_with_marks(self, handler: Classmate) {
+  resting = Classmate { ..handler, dog: @enter(handler, "Resting") }
+  quiet = Classmate { ..handler, dog: @enter(handler, "Quiet") }
+  expect @finish(2) fails e and e.kind is :invalid
+  @finish(2, excused: [resting], no_call: [quiet])
+}
+
 // two_worlds can't make up these calls' arguments by itself.
 fn Class.try_edits(self, people: [Classmate]) {
   for person in people {
@@ -169,7 +177,7 @@ test "a finished search's layout is kept from other helpers, past and present, a
     for handler in [ann, hal, lee, rae] { birch.call(2, handler, :alert(2)) }
     birch.ask_about_search_2(outsiders)
 
-    birch.finish(2)
+    birch.finish_2_with_marks(rae)
     birch.ask_about_search_2(outsiders)
     birch.start(3, rae, :scent_in(2))
     birch.ask_about_search_2(outsiders + [copy sam])
@@ -196,7 +204,7 @@ test "a call in a finished search is kept from helpers, past and present, and fr
 
     birch.bring(lee)
     for handler in [hal, lee, rae] { birch.call(2, handler, :alert(2)) }
-    birch.finish(2)
+    birch.finish_2_with_marks(rae)
     birch.ask_about_search_2(outsiders)
     birch.start(3, rae, :scent_in(2))
     birch.ask_about_search_2(outsiders)
