@@ -121,6 +121,8 @@ pub fn teams(db: State, user: User, id: Str) -> List<Team> {
 }
 
 pub fn dog_ids_of(db: State, id: Str, handler_id: Str) -> List<Text> {
+  claim every dog_id in result { db.entries.row((id, dog_id))?.handler_id == handler_id }
+
   entries = db.entries.all().under(id).to_list()
   entries.filter(((_, entry)) => entry.handler_id == handler_id).map(((key, _)) => key.1)
 }
@@ -171,7 +173,8 @@ pub fn withdrawal_refusal(db: State, user: User, id: Str, dog_id: Str) -> Str? {
 
 // Whether any dogs that the user has entered are due in a search.
 fn has_dogs_due(db: State, user: User, id: Str) -> Bool {
-  db.searches.get((id, session(db, user, id).search_count)) is some(latest)
+  db.sessions.get(id) is some(found)
+    and db.searches.get((id, found.search_count)) is some(latest)
     and latest.is_due_for(user.id)
 }
 

@@ -9,6 +9,7 @@ pub spec fn all_hold(db: State) -> Bool {
     and only_latest_search_is_under_way(db)
     and every_call_is_blind(db)
     and every_call_has_its_dog(db)
+    and every_mark_stands_alone(db)
 }
 
 pub proof fn all_hold_for_a_new_server() { claim all_hold(State {}) }
@@ -148,4 +149,30 @@ pub fn calls_keep_their_dogs(before: State, after: State) -> Bool {
     and after.dogs.all_changes(before.dogs, (dog_id, _, dog) => {
       dog is not none or after.entries.count_by(it => it.dog, dog_id) == 0
     })
+}
+
+// ## A mark is in a finished search, in place of a call, and a no call's dog is entered
+
+pub spec fn every_mark_stands_alone(db: State) -> Bool {
+  every id: Text {
+    every dog_id: Text {
+      every number: Int {
+        if db.marks.row((id, dog_id, number)) is some(mark) {
+          db.searches.row((id, number))?.stage == :finished
+            and db.runs.row((id, dog_id, number)) is none
+            and (mark == :excused or db.entries.row((id, dog_id)) is not none)
+        }
+      }
+    }
+  }
+}
+
+// Afterward, rules.stet stops the search from running again, and a no call's dog from going.
+pub fn marks_stand_alone(before: State, after: State) -> Bool {
+  after.marks.all_changes(before.marks, (key, _, new_mark) => {
+    mark = new_mark else return true
+    after.searches.get((key.0, key.2))?.stage == :finished
+      and not after.runs.has(key)
+      and (mark == :excused or after.entries.has((key.0, key.1)))
+  })
 }

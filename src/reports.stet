@@ -37,6 +37,19 @@ export query for_session(user: User, db: State, id: Text) -> Report? {
     }
   }
 
+  // Nor is a no call.
+  claim if succeeds and result is some(report) and invariants.all_hold(db) {
+    every dog_id: Text {
+      every number: Int {
+        if db.marks.row((id, dog_id, number)) is some(:no_call) {
+          any dog in report.dogs {
+            dog.dog_id == dog_id and dog.turns.get(number - 1)?.part == Part.marked(:no_call)
+          }
+        }
+      }
+    }
+  }
+
   session = access.session(db, user, id)
   if not session.is_closed { return none }
 

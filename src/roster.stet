@@ -111,8 +111,8 @@ pub fn withdraw(edit db: State, id: Str, dog_ids: [Text]) {
         db.entries.row((session_id, dog)) == entries_before.row((session_id, dog))
           or (session_id == id
             and db.entries.row((session_id, dog)) is none
-            and not runs.is_bound(db, id, dog)
-            and every number: Int { db.runs.row((id, dog, number)) is none })
+            and (any listed in dog_ids { listed == dog })
+            and not runs.is_bound(db, id, dog))
       }
     }
 

@@ -139,7 +139,7 @@ pub fn names_stay_with_calls(before: State, after: State) -> Bool {
 }
 
 fn has_no_score(db: State, entry: (Text, Text)) -> Bool {
-  db.runs.count_under(entry) == 0 and not db.marks.all().under(entry).values().has(:no_call)
+  db.runs.count_under(entry) == 0 and db.marks.count_by(it => it.no_calls, entry) == 0
 }
 
 pub fn calls_are_own(before: State, after: State, tx: Tx) -> Bool {
@@ -178,6 +178,7 @@ fn any_box(db: State, id: Str, is_wanted: fn(BoxNumber) -> Bool) -> Bool {
 // ## Dogs that are due
 // A handler who could drop a search, by keeping quiet or by going, could pick the ones that count.
 
+// It's `invariants.marks_stand_alone` that stops a dog from having both.
 pub fn due_dogs_are_accounted_for(before: State, after: State) -> Bool {
   after.searches.all_changes(before.searches, (key, old_search, new_search) => {
     (id, number) = key
@@ -185,7 +186,7 @@ pub fn due_dogs_are_accounted_for(before: State, after: State) -> Bool {
     new_search?.stage != :finished
       or after.entries.all().under(id).to_list().all(((team, entry)) => {
         turn = (id, team.1, number)
-        not was.is_due_for(entry.handler_id) or after.runs.has(turn) != after.marks.has(turn)
+        not was.is_due_for(entry.handler_id) or after.runs.has(turn) or after.marks.has(turn)
       })
   })
 }
@@ -207,7 +208,8 @@ pub fn due_dogs_stay(before: State, after: State, tx: Tx) -> Bool {
     entry = old_entry else return true
     session = before.sessions.get(key.0) else return true
     latest = before.searches.get((key.0, session.search_count)) else return true
-    not latest.is_due_for(entry.handler_id)
+    session.search_count == 0
+      or not latest.is_due_for(entry.handler_id)
       or (session.instructor_id == tx.user_id and entry.handler_id != tx.user_id)
   })
 }

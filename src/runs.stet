@@ -35,10 +35,15 @@ export mutation make_call(
 pub fn count_for(db: State, id: Str, dog_id: Str) -> Size { db.runs.count_under((id, dog_id)) }
 
 pub fn no_call_count(db: State, id: Str, dog_id: Str) -> Size {
-  db.marks.all().under((id, dog_id)).values().count(mark => mark is :no_call)
+  db.marks.count_by(it => it.no_calls, (id, dog_id))
 }
 
 // A call or a no call keeps a dog in its session, under its name.
 pub fn is_bound(db: State, id: Str, dog_id: Str) -> Bool {
+  claim result or every number: Int {
+    db.runs.row((id, dog_id, number)) is none
+      and db.marks.row((id, dog_id, number)) is not some(:no_call)
+  }
+
   count_for(db, id, dog_id) > 0 or no_call_count(db, id, dog_id) > 0
 }

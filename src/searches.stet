@@ -5,8 +5,9 @@ import server/backend { After, Tx, User }
 import server/private_rows { Private }
 import ../share/draw
 import ../share/trial { Layout, Mark, max_searches }
-import ./access
-import ./state { Search, Session, State }
+import ./access { Team }
+import ./saved
+import ./state { MarkTable, Search, Session, State }
 
 // `number` is the search that the instructor means to draw, so a screen that's behind can't draw an
 // extra one. A transaction can't roll the die, so that comes first.
@@ -80,24 +81,95 @@ export mutation mark_ready(user: User, edit db: State, id: Text, number: Int) {
 // `marks` is by dog. Each dog that's due and has no call needs one, and the rest are ignored, since
 // a call may have been saved while the instructor was choosing.
 export mutation finish(user: User, edit db: State, id: Text, number: Int, marks: Map<Text, Mark>) {
+  // The rules would all hold if every finish were refused, so this claims just when one is taken.
+  spec has_every_mark = every dog_id: Text {
+    not needs_mark(old db, id, number, dog_id) or marks.has(dog_id)
+  }
+
+  claim succeeds
+    == (saved.is_in_session(old db, user.id, id)
+      and (old db).sessions.row(id) is some(session)
+      and session.instructor_id == user.id
+      and not session.is_closed
+      and (old db).searches.row((id, number)) is not none
+      and has_every_mark)
+
+  // Each mark that's needed is saved as the instructor gave it.
+  claim if succeeds { db.searches.row((id, number))?.stage == :finished }
+  claim if succeeds {
+    every dog_id: Text {
+      if needs_mark(old db, id, number, dog_id) {
+        db.marks.row((id, dog_id, number)) == marks.get(dog_id)
+      }
+    }
+  }
+
   _ = access.session_to_run(db, user, id)
   search = access.search(db, user, id, number)
   if search.stage is :finished { return }
-  waiting = access.teams(db, user, id).filter(team => {
-    search.is_due_for(team.handler_id) and not db.runs.has((id, team.dog_id, number))
-  })
+  mark_each(edit db.marks, id, number, teams_to_mark(db, user, id, number), marks)
+  is_marked = search.stage is :running
+  db.searches.put((id, number), Search { ..search, stage: :finished, is_marked })
+}
 
-  unmarked = waiting.filter(team => not marks.has(team.dog_id)).map(team => team.dog)
+pub fn teams_to_mark(db: State, user: User, id: Str, number: Int) -> List<Team> {
+  claim succeeds
+    == (saved.is_in_session(db, user.id, id) and db.searches.row((id, number)) is not none)
+  claim if succeeds {
+    every dog_id: Text {
+      needs_mark(db, id, number, dog_id) == any team in result { team.dog_id == dog_id }
+    }
+  }
+
+  search = access.search(db, user, id, number)
+  due = access.teams(db, user, id).filter(team => search.is_due_for(team.handler_id))
+
+  // The proof of secrecy can follow a read of the calls in a `map`, but not in a `filter`.
+  turns = due.map(team => (team, db.runs.has((id, team.dog_id, number))))
+  turns.filter(((_, has_call)) => not has_call).map(((team, _)) => team)
+}
+
+// This is given just the marks, so what it saves can't depend on a layout or a call.
+fn mark_each(edit table: MarkTable, id: Str, number: Int, teams: [Team], marks: Map<Text, Mark>) {
+  claim succeeds == every team in teams { marks.has(team.dog_id) }
+  claim if succeeds { has_marked(table, old table, id, number, teams, marks) }
+
+  unmarked = teams.filter(team => not marks.has(team.dog_id)).map(team => team.dog)
   if not unmarked.is_empty() {
     fail calls.invalid("Choose Excused or No call for {unmarked.join(", ")}.")
   }
 
-  for team in waiting {
-    db.marks.insert((id, team.dog_id, number), marks[team.dog_id])
-  }
+  for done, team in teams {
+    invariant has_marked(table, old table, id, number, teams[..done], marks)
 
-  is_marked = search.stage is :running
-  db.searches.put((id, number), Search { ..search, stage: :finished, is_marked })
+    table.insert((id, team.dog_id, number), marks[team.dog_id])
+  }
+}
+
+// The table has gained these teams' marks, and nothing else has changed.
+spec fn has_marked(
+  table: MarkTable,
+  was: MarkTable,
+  id: Str,
+  number: Int,
+  teams: [Team],
+  marks: Map<Text, Mark>,
+) -> Bool {
+  table.has_same_origin(was) and every key: (Text, Text, Int) {
+    if key.0 == id and key.2 == number and any team in teams { team.dog_id == key.1 } {
+      was.row(key) is none and table.row(key) == marks.get(key.1)
+    } else {
+      table.row(key) == was.row(key)
+    }
+  }
+}
+
+spec fn needs_mark(db: State, id: Str, number: Int, dog_id: Str) -> Bool {
+  db.searches.row((id, number)) is some(search)
+    and search.stage == :running
+    and db.entries.row((id, dog_id)) is some(entry)
+    and not search.seen_by.has(entry.handler_id)
+    and db.runs.row((id, dog_id, number)) is none
 }
 
 // There's only one row of boxes.

@@ -231,8 +231,10 @@ pub fn no_step_tells(
       act_alike(edit a, edit b, db => searches.mark_ready(user, edit db, id, number))
     :make_call(number, dog_id, call) =>
       act_alike(edit a, edit b, db => runs.make_call(user, edit db, id, number, dog_id, call))
-    :finish(number, marks) =>
+    :finish(number, marks) => {
+      proof same_teams_to_mark(a, b, user, id, number)
       act_alike(edit a, edit b, db => searches.finish(user, edit db, id, number, marks))
+    }
     :close => act_alike(edit a, edit b, db => reports.close(user, edit db, id))
     :edit_dog(dog_id, change) =>
       act_alike(edit a, edit b, db => dogs.update(user, edit db, dog_id, change))

@@ -9,6 +9,16 @@ proof fn same_teams(a: State, b: State, user: User, id: Text) {
   }
 }
 
+proof fn same_teams_to_mark(a: State, b: State, user: User, id: Text, number: Int) {
+  require look_alike(a, b, user)
+  claim if searches.teams_to_mark(a, user, id, number) returns x
+      and searches.teams_to_mark(b, user, id, number) returns y {
+    identical(x, y)
+  }
+
+  same_teams(a, b, user, id)
+}
+
 proof fn same_attendee(a: State, b: State, user: User, id: Text, person_id: Text, teams: [Team]) {
   require look_alike(a, b, user)
   claim if roster.attendee(a, user, id, person_id, teams) returns x
@@ -98,10 +108,11 @@ proof fn same_dog_report(a: State, b: State, user: User, id: Text, dog_id: Text)
   }
 
   same_teams(a, b, user, id)
-  if reports.result_of(a, user, id, dog_id) returns x
-      and reports.result_of(b, user, id, dog_id) returns y {
+  if reports.result_of(a, user, id, dog_id) returns _
+      and reports.result_of(b, user, id, dog_id) returns _ {
     prove saved.is_closed(a, id) and saved.is_in_session(a, user.id, id)
-    prove identical(x.turns, y.turns)
+    team = access.teams(a, user, id).first_where(it => it.dog_id == dog_id) else return
+    same_dog_result(a, b, user, id, team)
   }
 }
 

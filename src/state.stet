@@ -83,6 +83,17 @@ pub fn Search.is_due_for(self, handler_id: Str) -> Bool {
   @stage == :running and not @seen_by.has(handler_id)
 }
 
+// The no calls, by session and dog.
+pub data MarkIndexes { no_calls: store.Index<(Text, Text)> }
+
+pub MarkIndexes is store.Indexes<(Text, Text, Int), Mark> {
+  fn add_keys(edit self, key: (Text, Text, Int), mark: Mark) {
+    if mark is :no_call { @no_calls.add((key.0, key.1)) }
+  }
+}
+
+pub type MarkTable = store.Table<(Text, Text, Int), Mark, store.InMemory, MarkIndexes>
+
 pub type State {
   // By user id. Show these to others, and not email addresses.
   pub names: store.Table<Text, UserName> = store.Table(),
@@ -106,7 +117,7 @@ pub type State {
   pub runs: store.Table<(Text, Text, Int), Private<Call>> = store.Table(),
 
   // These have the same keys as the calls. An excuse stays even if its dog is withdrawn.
-  pub marks: store.Table<(Text, Text, Int), Mark> = store.Table(),
+  pub marks: MarkTable = store.Table(),
 }
 
 pub State is store.Tables
@@ -255,6 +266,14 @@ pub State is saved_state.Stored {
     proved require kept_dogs
     proved require if invariants.every_call_has_its_dog(before) and checks.have_passed() {
       invariants.every_call_has_its_dog(after)
+    }
+
+    stand_alone = invariants.marks_stand_alone(before, after)
+    kept_alone =
+      checks.keeps_rule("a mark is in a finished search, in place of a call", stand_alone)
+    proved require kept_alone
+    proved require if invariants.every_mark_stands_alone(before) and checks.have_passed() {
+      invariants.every_mark_stands_alone(after)
     }
   }
 }

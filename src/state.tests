@@ -321,7 +321,8 @@ test "a finish leaves each due dog with either a call or a mark" {
   expect broken_rule(running, "ines", db => finish_search(edit db, none)) == rule
   call_for_rex(edit running, "ann")
   expect broken_rule(running, "ines", db => finish_search(edit db, none)) is none
-  expect broken_rule(running, "ines", db => finish_search(edit db, mark)) == rule
+  expect broken_rule(running, "ines", db => finish_search(edit db, mark))
+    == "a mark is in a finished search, in place of a call"
 
   not_due = each(with_search(:running, ["ann", "hal"]), with_search(:being_set, ["hal"]))
   expect broken_rule(not_due, "ines", db => finish_search(edit db, none)) is none
@@ -377,4 +378,18 @@ test "a mark is final, and a no call binds its dog as a call does" {
   } else {
     expect withdrawing is none and renaming is none
   }
+}
+
+// Other rules refuse these first, so this tests every row as a start does.
+test "a mark is in a finished search, in place of a call" {
+  var saved = with_search(:running, ["hal"])
+  finish_search(edit saved, Mark.no_call)
+  expect invariants.marks_stand_alone(State {}, saved)
+  match each(0, 1, 2) {
+    0 => saved.entries.remove(("s", "rex"))
+    1 => saved.searches.put(("s", 1), Search { helper_id: "hal", stage: :running })
+    else => call_for_rex(edit saved, "ann")
+  }
+
+  expect not invariants.marks_stand_alone(State {}, saved)
 }
