@@ -54,3 +54,10 @@ test "no more than one in ten dogs that guess is said to favor a box" {
 
   expect accused <= 100
 }
+
+test "a dog that alerts on one box every time favors it, after five calls with two false" {
+  expect habits_in(runs_of("1>1 2>1 1>1 0>1 3>1 1>1"), 3) == [:favors(1)]
+  expect habits_in(runs_of("1>1 1>1 2>1 1>1 0>1"), 3) == [:favors(1)]
+  expect habits_in(runs_of("1>1 1>1 1>1 1>1 2>1"), 3) == []
+  expect habits_in(runs_of("1>1 2>1 1>1 0>1"), 3) == []
+}
