@@ -28,6 +28,16 @@ pub fn favored_boxes(runs: [Run], boxes: BoxCount) -> List<BoxNumber> {
     runs.count(run => run.call == :alert(box) and run.layout != :scent_in(box)) >= 3
   }
 
+  // A dog that only ever goes to one box is said to, once it has been wrong there twice in five.
+  claim every box: BoxNumber {
+    if box <= boxes
+        and runs.size >= 5
+        and runs.all(run => run.call == :alert(box))
+        and runs.count(run => run.layout != :scent_in(box)) >= 2 {
+      result.has(box)
+    }
+  }
+
   var favored = List<BoxNumber>()
   for box in 1..=boxes {
     if false_alerts_at(runs, box) >= smallest_pile and luck_of_pile(runs, boxes, box) <= most_luck {
