@@ -5,7 +5,7 @@ import ./trial { BoxCount, BoxNumber, Run }
 
 pub type Habit = favors(BoxNumber) | always_alerts | never_alerts
 
-// Fewer false alerts than this on one box don't make it a favorite.
+// Fewer false alerts than this on one box aren't a pile.
 const smallest_pile = 3
 
 // A pile of false alerts is put down to luck if that would make one more often than this.
@@ -22,13 +22,15 @@ pub fn habits_in(runs: [Run], boxes: BoxCount) -> List<Habit> {
   habits
 }
 
+// One dog's favorites.
 pub fn favored_boxes(runs: [Run], boxes: BoxCount) -> List<BoxNumber> {
   // A dog is never said to favor a box for finding the scent there, however often it's drawn.
   claim every box in result {
-    runs.count(run => run.call == :alert(box) and run.layout != :scent_in(box)) >= 3
+    runs.count(run => run.call == :alert(box) and run.layout != :scent_in(box))
+      >= if runs.size >= 5 and runs.all(run => run.call == :alert(box)) { 2 } else { 3 }
   }
 
-  // A dog that only ever goes to one box is said to, once it has been wrong there twice in five.
+  // It's always said to if it made five calls or more, all alerts there, and two were false.
   claim every box: BoxNumber {
     if box <= boxes
         and runs.size >= 5
@@ -38,14 +40,30 @@ pub fn favored_boxes(runs: [Run], boxes: BoxCount) -> List<BoxNumber> {
     }
   }
 
-  var favored = List<BoxNumber>()
+  if runs.size >= 5
+      and runs[0].call is :alert(box)
+      and runs.all(run => run.call == :alert(box))
+      and false_alerts_at(runs, box) >= 2 {
+    return [box]
+  }
+
+  boxes_with_piles(runs, boxes)
+}
+
+// The boxes that drew more false alerts than luck would explain, from one dog or a whole class.
+pub fn boxes_with_piles(runs: [Run], boxes: BoxCount) -> List<BoxNumber> {
+  claim every box in result {
+    runs.count(run => run.call == :alert(box) and run.layout != :scent_in(box)) >= 3
+  }
+
+  var piled = List<BoxNumber>()
   for box in 1..=boxes {
     if false_alerts_at(runs, box) >= smallest_pile and luck_of_pile(runs, boxes, box) <= most_luck {
-      favored.push(box)
+      piled.push(box)
     }
   }
 
-  favored
+  piled
 }
 
 pub fn false_alerts_at(runs: [Run], box: BoxNumber) -> Size {

@@ -60,4 +60,6 @@ test "a dog that alerts on one box every time favors it, after five calls with t
   expect habits_in(runs_of("1>1 1>1 2>1 1>1 0>1"), 3) == [:favors(1)]
   expect habits_in(runs_of("1>1 1>1 1>1 1>1 2>1"), 3) == []
   expect habits_in(runs_of("1>1 2>1 1>1 0>1"), 3) == []
+  expect habits_in(runs_of("1>1 2>1 1>1 0>1 1>1 0>0"), 3) == []
+  expect habits_in(runs_of("1>1 2>1 1>1 0>1 1>1 2>2"), 3) == []
 }

@@ -1,13 +1,13 @@
 import tasks
 import test_tabs { css }
 import server/scenarios { kill, start, wait }
-import ../share/trial { Plan, Requirement, Standard }
+import ../share/trial { Plan, Requirement, Standard, usual_plan }
 import ./account { joined, signed_in }
 import ./class { planned_class }
 import ./dogs { add_dog }
 import ./main { play }
 import ./progress { soon_shows }
-import ./saturday { play_saturday }
+import ./saturday { play_saturday, play_searches }
 import ./roster
 import ./sessions
 import ./people
@@ -251,6 +251,26 @@ test "one dog's favorite isn't put down to the class" with scenarios, test_tabs 
     tab = birch.tab_for(ann)
     expect tab.is_visible("Favors box 6; Alerts every time")
     expect tab.texts(css(".whole-class p")) == ["No box stands out across the class."]
+  })
+}
+
+test "going to one box every time is judged on a dog's own calls, and never on the class's"
+    with scenarios, test_tabs {
+  play(() => {
+    birch = planned_class(Plan { ..usual_plan, boxes: 3 })
+    handlers = [birch.with_handler("Ann", "Juniper"), birch.with_handler("Bo", "Moss")]
+    play_searches(birch, handlers, "111 111 211 111 01n 3nn".split(' ').list())
+    birch.close()
+    tab = birch.tab_for(handlers[0])
+    expect tab.texts(css(".reading")) == [
+      "Favors box 1: 2 of 2 false alerts were there.",
+      "Fell short of the standard, but no habit stands out.",
+    ]
+    expect tab.texts(css("tbody td")).chunks(10).map(cells => copy cells[9])
+      == ["Favors box 1", "None seen"]
+    expect tab.texts(css(".whole-class p")) == ["No box stands out across the class."]
+    tab.visit("/dogs")
+    expect tab.texts(css(".history .badge")) == ["Favors box 1", "Not yet"]
   })
 }
 

@@ -73,7 +73,7 @@ view DogCard(session_id: Text, plan: Plan, result: DogResult) {
 
 view WholeClassCard(boxes: BoxCount, report: Report, runs: List<Run>) {
   // One dog's habit isn't the class's, however strong it is.
-  live favored = habits.favored_boxes(runs, boxes).filter(box => dogs_drawn_to(report, box) >= 2)
+  live favored = habits.boxes_with_piles(runs, boxes).filter(box => dogs_drawn_to(report, box) >= 2)
 
   <div class="card stack whole-class">
     <h2>"The whole class"</h2>
