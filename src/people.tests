@@ -1,6 +1,7 @@
 import test_tabs { open_tab }
 import server/scenarios { TestClient, anonymous, checkpoint }
 import ./account { mailed_code, signed_in }
+import ./class { planned_class }
 import ./main { play }
 import ./people
 import ./reset
@@ -56,5 +57,38 @@ test "an admin can disable another, even the first, but not themselves" with sce
     ann.send(Server.people.set_disabled(id_of(ann, "admin"), true))
     expect first.send(Server.people.list()) fails e and e.kind is :signed_out
     expect ann.send(Server.people.set_disabled(ann_id, true)) fails e and e.kind is :forbidden
+  })
+}
+
+test "an instructor can't lock out a handler in another's session, or let one back in"
+    with scenarios {
+  play(() => {
+    birch = planned_class()
+    (ann, (rival, _)) = (birch.with_handler("ann", "Juniper"), invited("rival", :instructor))
+    birch.start(1, birch.instructor, :all_empty)
+    (disabling, enabling) =
+      (Server.people.set_disabled(ann.id, true), Server.people.set_disabled(ann.id, false))
+    expect rival.send(disabling) fails e and e.kind is :forbidden
+    birch.call(1, ann, :clear)
+
+    admin = signed_in("admin")
+    admin.send(disabling)
+    expect rival.send(enabling) fails e and e.kind is :forbidden
+    expect rival.send(Server.people.list()).filter(it => it.is_disabled).map(it => it.name)
+      == ["ann"]
+    admin.send(enabling)
+    expect signed_in("ann").send(Server.account.my_name()) == "ann"
+  })
+}
+
+test "only an admin is offered Disable and Enable" with scenarios, test_tabs {
+  play(() => {
+    ((ines, _), _, (_, bo_id)) = (invited("ines", :instructor), invited("ann"), invited("bo"))
+    admin = signed_in("admin")
+    admin.send(Server.people.set_disabled(bo_id, true))
+    (ines_tab, office) = (ines.open_tab("/people"), admin.open_tab("/people"))
+    for button in ["Disable ann@example.com", "Enable bo@example.com"] {
+      expect office.is_visible(button) and not ines_tab.is_visible(button)
+    }
   })
 }
