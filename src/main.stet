@@ -10,6 +10,7 @@ import server/compression
 import server/config
 import server/earlier_pages
 import server/http
+import server/members
 import server/private_rows
 import server/saved_state
 import ./access
@@ -52,6 +53,10 @@ claim never uses private_rows.Private.new except [
   runs.make_call,
   state.State.rules,
 ]
+
+// No other code can lock someone out or let them back in, and this only does so for an admin.
+claim never uses members.disable except [people.set_disabled]
+claim never uses members.enable except [people.set_disabled]
 
 fn main() {
   system.private_file_modes()  // so that this machine's other users can't read what it saves
