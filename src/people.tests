@@ -92,3 +92,25 @@ test "only an admin is offered Disable and Enable" with scenarios, test_tabs {
     }
   })
 }
+
+test "an instructor can't let a disabled invitee back in by deleting them and inviting them again"
+    with scenarios, test_tabs {
+  play(() => {
+    ((ines, _), admin) = (invited("ines", :instructor), signed_in("admin"))
+    for name in ["ann", "bo"] {
+      ines.send(Server.people.invite(name, "{name}@example.com", :member))
+    }
+
+    bo_id = id_of(admin, "bo")
+    admin.send(Server.people.set_disabled(bo_id, true))
+    expect ines.send(Server.people.withdraw(bo_id)) fails e and e.kind is :forbidden
+    expect ines.send(Server.people.invite("bo", "bo@example.com", :member)) fails e
+      and e.kind is :invalid
+
+    tab = ines.open_tab("/people")
+    expect not tab.is_visible("Delete bo@example.com")
+    tab.click("Delete ann@example.com")
+    admin.send(Server.people.withdraw(bo_id))
+    expect admin.send(Server.people.list()).size == 2
+  })
+}
