@@ -74,7 +74,7 @@ view PersonRow(person: Person, is_admin: Bool) {
           {verb}
         </button>
       }
-      if person.is_invited {
+      if person.is_invited and (is_admin or not person.is_disabled) {
         <button
           class="small"
           aria-label="Delete {person.email}"
