@@ -139,11 +139,7 @@ fn mark_each(edit table: MarkTable, id: Str, number: Int, teams: [Team], marks: 
     fail calls.invalid("Choose Excused or No call for {unmarked.join(", ")}.")
   }
 
-  for done, team in teams {
-    invariant has_marked(table, old table, id, number, teams[..done], marks)
-
-    table.insert((id, team.dog_id, number), marks[team.dog_id])
-  }
+  for team in teams { table.insert((id, team.dog_id, number), marks[team.dog_id]) }
 }
 
 // The table has gained these teams' marks, and nothing else has changed.

@@ -231,14 +231,41 @@ pub fn no_step_tells(
       act_alike(edit a, edit b, db => searches.mark_ready(user, edit db, id, number))
     :make_call(number, dog_id, call) =>
       act_alike(edit a, edit b, db => runs.make_call(user, edit db, id, number, dog_id, call))
-    :finish(number, marks) => {
-      proof same_teams_to_mark(a, b, user, id, number)
-      act_alike(edit a, edit b, db => searches.finish(user, edit db, id, number, marks))
-    }
+    :finish(number, marks) => finishes_alike(edit a, edit b, user, id, number, marks)
     :close => act_alike(edit a, edit b, db => reports.close(user, edit db, id))
-    :edit_dog(dog_id, change) =>
-      act_alike(edit a, edit b, db => dogs.update(user, edit db, dog_id, change))
+    :edit_dog(dog_id, change) => dog_edits_alike(edit a, edit b, user, dog_id, change)
   }
+}
+
+// These two need a lemma, and are proved more quickly one at a time.
+
+fn finishes_alike(
+  edit a: State,
+  edit b: State,
+  user: User,
+  id: Text,
+  number: Int,
+  marks: Map<Text, Mark>,
+) -> ProofOnly<Bool> {
+  proved require look_alike(a, b, user)
+  claim result
+
+  proof same_teams_to_mark(a, b, user, id, number)
+  act_alike(edit a, edit b, db => searches.finish(user, edit db, id, number, marks))
+}
+
+fn dog_edits_alike(
+  edit a: State,
+  edit b: State,
+  user: User,
+  dog_id: Text,
+  change: Edit<dogs.Profile>,
+) -> ProofOnly<Bool> {
+  proved require look_alike(a, b, user)
+  claim result
+
+  proof same_dogs_are_bound(a, b, user, dog_id)
+  act_alike(edit a, edit b, db => dogs.update(user, edit db, dog_id, change))
 }
 
 fn act_alike<T, E>(

@@ -19,6 +19,11 @@ proof fn same_teams_to_mark(a: State, b: State, user: User, id: Text, number: In
   same_teams(a, b, user, id)
 }
 
+proof fn same_dogs_are_bound(a: State, b: State, user: User, dog_id: Text) {
+  require look_alike(a, b, user)
+  claim every id: Text { runs.is_bound(a, id, dog_id) == runs.is_bound(b, id, dog_id) }
+}
+
 proof fn same_attendee(a: State, b: State, user: User, id: Text, person_id: Text, teams: [Team]) {
   require look_alike(a, b, user)
   claim if roster.attendee(a, user, id, person_id, teams) returns x
@@ -89,9 +94,7 @@ proof fn same_report(a: State, b: State, user: User, id: Text) {
   if reports.for_session(user, a, id) returns some(x)
       and reports.for_session(user, b, id) returns some(y) {
     prove saved.is_closed(a, id) and saved.is_in_session(a, user.id, id)
-    prove x.searches.size == y.searches.size
     prove every i in 0..x.searches.size { identical(x.searches[i].seen_by, y.searches[i].seen_by) }
-    prove identical(x.searches, y.searches)
     teams = access.teams(a, user, id)
     prove x.dogs.size == y.dogs.size
     prove every i in 0..teams.size { identical(x.dogs[i], y.dogs[i]) } by {
