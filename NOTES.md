@@ -3,13 +3,8 @@
 ## Open questions
 Each says what the app does today.
 
-- **May the instructor remove a handler whose dog is due?** Yes, unless one of their dogs has a call
-  or a no call. The dog is then no longer entered, so it gets no mark, and if it's entered again
-  later, the report says "Not entered" for that search. Removal could instead wait for the finish.
-- **May a handler choose which search their dog starts with?** Yes. A dog isn't due until it's
-  entered, and can be entered while a search is running. So a handler can wait for a search that
-  their dog is sure of, though it's due in every one after that. Entries could instead close while
-  a search is running.
+- **Should a course's title be editable?** It isn't, since the ticket gives no way to. A slip can only
+  be mended by deleting the second session before its first draw, and planning it again.
 
 ## Rules that always hold
 1. Whoever saw a search's layout never handles a dog in it.
@@ -35,6 +30,15 @@ Each says what the app does today.
 16. Only a session's instructor gives a mark, and only to a due dog, as they finish that search.
 17. While a dog is due, its handler can't withdraw it or leave.
 18. Only an admin disables or enables an account.
+19. No dog is entered while a search is running.
+20. A dog passes a course just when all its calls and no calls in the course's closed sessions, each
+    counted once, meet the standard on both kinds of search.
+21. A course tells nobody anything about the layouts, calls or marks of a session that they aren't
+    in, and gives away no layout or call of an open one.
+22. All of a course's sessions have the same instructor, boxes, odds and standard, and only the latest
+    can be open.
+23. A course has 2 to 12 sessions, and a session is in one course at most. A session only leaves by
+    being deleted, or by being the last one left, which ends the course.
 
 ## Who may do what
 - **Anyone with an account** keeps a list of their dogs, and joins a session with its class code.
@@ -42,8 +46,9 @@ Each says what the app does today.
 - **A helper** is whoever the instructor picks for one search. They look at its layout, set out the
   boxes, and say when those are ready.
 - **An instructor** invites people and plans sessions. In their own, they draw and finish searches,
-  mark dogs, pick helpers, remove people and close the session. They may help or handle too, under
-  the same rules as anyone else. They may mark dogs after seeing the layout, and may mark their own.
+  mark dogs, pick helpers, remove people, close the session and plan the next. They may help or
+  handle too, under the same rules as anyone else. They may mark dogs after seeing the layout, and
+  may mark their own.
 - **An admin** is an instructor who also gives out roles, disables and enables accounts, and can
   delete an invitation that has been disabled. They see no more of a session than others do.
 
@@ -59,6 +64,27 @@ Each says what the app does today.
   then, the instructor sees how many no calls each dog has. That number is no secret from the class.
 - A dog that has only been excused can be withdrawn, which takes it out of the report. Its excuses
   come back if it's entered again.
+- The instructor may remove a handler whose dog is due. The dog is then no longer entered, so it gets
+  no mark, and if it's entered again later, the report says "Not entered" for that search.
+- A dog's card leaves out a count of marks that's zero.
+
+## Courses
+- Only a closed session can be followed, by its own instructor, who must still have the role. In a
+  course, it has to be the latest. The first time, they give the course a title.
+- The next session has its own title, date, place and class code. Its date needn't be after the last
+  one's. It takes the boxes, the odds and the standard, which can't be edited even before a draw.
+- Everyone who was in the last session is in the next, in the same order, with no dog entered.
+- Anyone in one of a course's sessions can open its report, which lists just the sessions that
+  they're in, in the order planned.
+- The report judges each dog as if the course's closed sessions were one, by the same verdicts and
+  habit rules, so a later session can undo a pass. An open session adds nothing, and nor do the
+  excuses of a dog that was withdrawn. The warning about lingering odor stays with each session.
+- A person sees a dog only if they're in every closed session of the course that it was entered in,
+  and the totals cover only those dogs. So a dog can go from their report when a session closes.
+- A dog's record has each course in which it was entered in a closed session, above the sessions.
+- The advice on closing also gives each dog's chance of having had enough of both kinds over the
+  course. Closed sessions count as they really were, and the open one by the odds alone. It says 100%
+  only if the closed ones were enough. The warning at the close is about that session alone.
 
 ## Other rules
 - The dogs share a search: one layout is drawn, and each runs it in turn.
@@ -84,8 +110,9 @@ Each says what the app does today.
 - A share is never rounded up to meet the standard, so two out of three doesn't meet 67%.
 - A dog that had too few searches of either kind gets "Too few searches", which isn't a pass. If it
   had enough of the other kind and fell short on those, it gets "Not yet".
-- People can join and enter dogs until the session is closed, whatever its date. A session can't be
-  given a date that has passed, allowing a day for time zones.
+- People can join until the session is closed, whatever its date. They can enter dogs between searches
+  and while the boxes are being set. While a search is running, the page tells them to wait.
+- A session can't be given a date that has passed, allowing a day for time zones.
 - Anyone with the code can join and enter dogs, with no approval from the instructor.
 - Someone whose dog has a call or a no call, or who is helping with the present search, can't leave
   or be removed. Someone who was removed can join again, unless the instructor changes the class code.
