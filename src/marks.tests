@@ -297,14 +297,14 @@ test "ten no calls count against a dog, and ten excuses don't" with scenarios, t
   play(() => {
     if each(true, false) {
       expect results_for("Pip", picked_searches) == [
-        "Pip | Not yet | 10 | 0 | Ann | 4 | 2 | 0 | 0 | None seen",
-        "Not yet | 10 no calls · 0 excused | 4 of 11 (36%) | 2 of 5 (40%)",
+        "Pip | Ann | Not yet | 10 | 0 | 4 | 2 | 0 | 0 | None seen",
+        "Not yet | 10 no calls | 4 of 11 (36%) | 2 of 5 (40%)",
         "Mar 6, 2027 · found 4 of 11 · cleared 2 of 5 | Not yet",
       ]
     } else {
       expect results_for("Pip", picked_searches.replace("n", "-")) == [
-        "Pip | Passed | 0 | 10 | Ann | 4 | 2 | 0 | 0 | None seen",
-        "Passed | 0 no calls · 10 excused | 4 of 4 (100%) | 2 of 2 (100%)",
+        "Pip | Ann | Passed | 0 | 10 | 4 | 2 | 0 | 0 | None seen",
+        "Passed | 10 excused | 4 of 4 (100%) | 2 of 2 (100%)",
         "Mar 6, 2027 · found 4 of 4 · cleared 2 of 2 | Passed",
       ]
     }
@@ -315,17 +315,29 @@ test "a no call counts on its own layout's kind of search" with scenarios, test_
   play(() => {
     if each(true, false) {
       expect results_for("Juniper", "11 22 33 44 00 00 5n") == [
-        "Juniper | Passed | 1 | 0 | Ann | 4 | 2 | 0 | 0 | None seen",
-        "Passed | 1 no call · 0 excused | 4 of 5 (80%) | 2 of 2 (100%)",
+        "Juniper | Ann | Passed | 1 | 0 | 4 | 2 | 0 | 0 | None seen",
+        "Passed | 1 no call | 4 of 5 (80%) | 2 of 2 (100%)",
         "Mar 6, 2027 · found 4 of 5 · cleared 2 of 2 | Passed",
       ]
     } else {
       expect results_for("Juniper", "11 22 33 44 00 00 0n") == [
-        "Juniper | Not yet | 1 | 0 | Ann | 4 | 2 | 0 | 0 | None seen",
-        "Not yet | 1 no call · 0 excused | 4 of 4 (100%) | 2 of 3 (66%)",
+        "Juniper | Ann | Not yet | 1 | 0 | 4 | 2 | 0 | 0 | None seen",
+        "Not yet | 1 no call | 4 of 4 (100%) | 2 of 3 (66%)",
         "Mar 6, 2027 · found 4 of 4 · cleared 2 of 3 | Not yet",
       ]
     }
+  })
+}
+
+test "a dog's card counts just the kinds of mark that it has" with scenarios, test_tabs {
+  play(() => {
+    birch = planned_class()
+    handlers = [birch.with_handler("Ann", "Juniper"), birch.with_handler("Bo", "Moss")]
+    play_searches(birch, handlers, ["11n", "22-", "00-"])
+    birch.close()
+    tab = birch.tab_for(handlers[0])
+    expect tab.texts(css(".mark-counts")) == ["1 no call · 2 excused"]
+    expect tab.texts(css("thead th"))[..4] == ["Dog", "Handler", "Result", "No calls"]
   })
 }
 

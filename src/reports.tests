@@ -174,10 +174,10 @@ test "when the instructor closes the session, an open page turns into the report
     expect tab.texts(css(".stats dd"))
       == ["1 of 4", "10", "7 scented, 3 empty", "14", "4", "2", "7"]
     expect tab.texts(css("tbody td")).chunks(10).map(cells => cells.join(" | ")) == [
-      "Juniper | Passed | 0 | 1 | Ann | 5 | 2 | 1 | 0 | None seen",
-      "Moss | Not yet | 0 | 1 | Bo | 2 | 1 | 1 | 4 | Favors box 2",
-      "Pip | Not yet | 0 | 1 | Cy | 5 | 0 | 0 | 3 | Alerts every time",
-      "Wren | Too few searches | 0 | 6 | Di | 2 | 1 | 0 | 0 | None seen",
+      "Juniper | Ann | Passed | 0 | 1 | 5 | 2 | 1 | 0 | None seen",
+      "Moss | Bo | Not yet | 0 | 1 | 2 | 1 | 1 | 4 | Favors box 2",
+      "Pip | Cy | Not yet | 0 | 1 | 5 | 0 | 0 | 3 | Alerts every time",
+      "Wren | Di | Too few searches | 0 | 6 | 2 | 1 | 0 | 0 | None seen",
     ]
 
     tab.visit("/")

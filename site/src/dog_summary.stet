@@ -8,10 +8,9 @@ import ./charts { AlertChart, Meter }
 pub view DogSummary(plan: Plan, result: DogResult) {
   live runs = results.runs_in(result.turns)
   live no_calls = results.no_calls_in(result.turns)
+  live marks = mark_counts(result)
 
-  <p class="muted mark-counts">
-    "{result.count_marked(:no_call).with_noun("no call", "no calls")} · {result.count_marked(:excused)} excused"
-  </p>
+  if not @marks.is_empty() { <p class="muted mark-counts">{@marks.join(" · ")}</p> }
   <p class="reading">{reading(@runs, plan.boxes, result.verdict)}</p>
   <Meter
     label="Scented searches"
@@ -24,6 +23,14 @@ pub view DogSummary(plan: Plan, result: DogResult) {
     required={plan.standard.empty}
   />
   <AlertChart boxes={plan.boxes} runs={@runs} favored={habits.favored_boxes(@runs, plan.boxes)}/>
+}
+
+fn mark_counts(result: DogResult) -> List<Text> {
+  (no_calls, excused) = (result.count_marked(:no_call), result.count_marked(:excused))
+  var counts = List<Text>()
+  if no_calls > 0 { counts.push(no_calls.with_noun("no call", "no calls")) }
+  if excused > 0 { counts.push("{excused} excused") }
+  counts
 }
 
 fn reading(runs: [Run], boxes: BoxCount, verdict: Verdict) -> Text {

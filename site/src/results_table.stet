@@ -51,10 +51,10 @@ pub fn name_of_habit(habit: Habit) -> Text {
 pub view ResultsTable(session_id: Text, boxes: BoxCount, dogs: List<DogResult>) {
   live columns = [
     data_table.column("dog", "Dog"),
+    data_table.column("handler", "Handler"),
     data_table.column("verdict", "Result", cell_class: "card-top"),
     data_table.column("no_calls", "No calls"),
     data_table.column("excused", "Excused"),
-    data_table.column("handler", "Handler"),
     data_table.column("finds", "Finds"),
     data_table.column("right_clears", "Right clears"),
     data_table.column("misses", "Misses"),
