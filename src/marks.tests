@@ -11,6 +11,7 @@ import ./progress { soon_shows }
 import ./reports
 import ./roster
 import ./saturday { play_searches }
+import ./searches
 
 // Pip has four finds and two right clears, out of eleven scented searches and five empty ones.
 const picked_searches = "11 2n 00 3n 44 0n 5n 66 1n 0n 2n 00 33 4n 0n 5n"
@@ -89,8 +90,8 @@ test "a finish is refused while a due dog has neither a call nor a mark, and nam
   play(() => {
     birch = planned_class()
     (ann, bo) = (birch.with_handler("Ann", "Juniper"), birch.with_handler("Bo", "Moss"))
-    birch.start(1, birch.instructor, :scent_in(2))
     cy = birch.with_handler("Cy", "Pip")
+    birch.start(1, birch.instructor, :scent_in(2))
     expect birch.finish(1, excused: [bo]) fails e
       and e.message == "Choose Excused or No call for Juniper, Pip."
 
@@ -176,10 +177,28 @@ test "no dog slips out of a search by being withdrawn or entered just as it's fi
       })
     })
 
-    expect were_taken[1..] == [false, true]
-    birch.finish(1, no_call: [ann, bo])
-    moss_part = if were_taken[0] { Part.not_entered } else { :marked(:no_call) }
-    expect birch.revealed_parts() == [[:marked(:no_call)], [moss_part]]
+    // Moss only gets in after the finish.
+    expect were_taken[..2] == [true, false]
+    expect birch.revealed_parts()
+      == if were_taken[2] { [[:marked(:no_call)], [:not_entered]] } else { [[:marked(:no_call)]] }
+  })
+}
+
+test "a dog that's entered just as the boxes are ready is either due or refused" with scenarios {
+  play(() => {
+    birch = planned_class()
+    ann = birch.with_handler("Ann", "Juniper")
+    birch.withdraw(ann)
+    birch.draw(1, birch.instructor, :all_empty)
+    birch.instructor.client.send(Server.searches.look(birch.id, 1))
+    were_taken = simulate(only: [], () => {
+      tasks.map_index(2, i => match i {
+        0 => birch.instructor.client.send(Server.searches.mark_ready(birch.id, 1)) succeeds
+        else => ann.client.send(Server.roster.enter_dog(birch.id, ann.dog)) succeeds
+      })
+    })
+
+    expect were_taken[0] and (birch.finish(1) succeeds) != were_taken[1]
   })
 }
 

@@ -88,11 +88,26 @@ NewCode is backend.Change {
 }
 
 export mutation enter_dog(user: User, edit db: State, id: Text, dog_id: Text) {
-  _ = access.open_session(db, user, id)
+  // A dog is entered just when its owner asks, in an open session where no search is running.
+  spec is_running = (old db).sessions.row(id) is some(found)
+    and (old db).searches.row((id, found.search_count))?.stage == :running
+  claim succeeds
+    == (saved.is_in_session(old db, user.id, id)
+      and not saved.is_closed(old db, id)
+      and (old db).dogs.row(dog_id)?.owner_id == user.id
+      and (not is_running or (old db).entries.row((id, dog_id)) is not none))
+  claim if succeeds { db.entries.row((id, dog_id)) is not none }
+
+  latest = access.open_session(db, user, id).search_count
   _ = access.own_dog(db, user, dog_id)
-  if not db.entries.has((id, dog_id)) {
-    db.entries.insert((id, dog_id), Entry { handler_id: user.id })
+  if db.entries.has((id, dog_id)) { return }
+  if db.searches.get((id, latest))?.stage == :running {
+    fail calls.invalid(
+      "Search {latest} is running. Wait for it to finish, and then enter your dog."
+    )
   }
+
+  db.entries.insert((id, dog_id), Entry { handler_id: user.id })
 }
 
 export mutation withdraw_dog(user: User, edit db: State, id: Text, dog_id: Text) {

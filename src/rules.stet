@@ -213,3 +213,11 @@ pub fn due_dogs_stay(before: State, after: State, tx: Tx) -> Bool {
       or (session.instructor_id == tx.user_id and entry.handler_id != tx.user_id)
   })
 }
+
+// Nor can a handler wait for a search that suits their dog, and start with that.
+pub fn entries_wait_for_finish(before: State, after: State) -> Bool {
+  after.entries.all_changes(before.entries, (key, _, new_entry) => {
+    session = after.sessions.get(key.0) else return true
+    new_entry is none or after.searches.get((key.0, session.search_count))?.stage != :running
+  })
+}

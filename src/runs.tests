@@ -16,8 +16,11 @@ test "a helper's dogs sit out that search, even one entered later, and run the n
   play(() => {
     birch = planned_class()
     (ann, bo) = (birch.with_handler("ann", "Juniper"), birch.with_handler("bo", "Moss"))
-    birch.start(1, ann, :scent_in(2))
-    for dog in [copy ann.dog, birch.enter(ann, "Pip")] {
+    birch.draw(1, ann, :scent_in(2))
+    ann.client.send(Server.searches.look(birch.id, 1))
+    pip = birch.enter(ann, "Pip")
+    ann.client.send(Server.searches.mark_ready(birch.id, 1))
+    for dog in [copy ann.dog, pip] {
       expect ann.client.send(Server.runs.make_call(birch.id, 1, dog, :alert(2))) fails e
         and e.message == saw_it
     }

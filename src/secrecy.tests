@@ -124,12 +124,14 @@ fn Class.ask_about_search_2(self, people: [Classmate]) {
   }
 }
 
-// A finish is refused, and then gives one mark of each kind, to two more of the handler's dogs.
-fn Class.finish_2_with_marks(self, handler: Classmate) {
-  resting = Classmate { ..handler, dog: @enter(handler, "Resting") }
-  quiet = Classmate { ..handler, dog: @enter(handler, "Quiet") }
+fn Class.enter_two_more(self, handler: Classmate) -> List<Classmate> {
+  ["Resting", "Quiet"].map(name => Classmate { ..handler, dog: @enter(handler, name) })
+}
+
+// A finish is refused, and then gives one mark of each kind, to those two dogs.
+fn Class.finish_2_with_marks(self, extras: [Classmate]) {
   expect @finish(2) fails e and e.kind is :invalid
-  @finish(2, excused: [resting], no_call: [quiet])
+  @finish(2, excused: extras[..1], no_call: extras[1..])
 }
 
 // two_worlds can't make up these calls' arguments by itself.
@@ -172,12 +174,13 @@ test "a finished search's layout is kept from other helpers, past and present, a
     birch.ask_about_search_2(outsiders)
     ines.client.send(Server.searches.change_helper(birch.id, 2, sam.id))
     expect rae.client.send(Server.searches.look(birch.id, 2)) fails e and e.kind is :forbidden
-    birch.set_boxes(2, sam)
     birch.bring(lee)
+    extras = birch.enter_two_more(rae)
+    birch.set_boxes(2, sam)
     for handler in [ann, hal, lee, rae] { birch.call(2, handler, :alert(2)) }
     birch.ask_about_search_2(outsiders)
 
-    birch.finish_2_with_marks(rae)
+    birch.finish_2_with_marks(extras)
     birch.ask_about_search_2(outsiders)
     birch.start(3, rae, :scent_in(2))
     birch.ask_about_search_2(outsiders + [copy sam])
@@ -194,6 +197,8 @@ test "a call in a finished search is kept from helpers, past and present, and fr
     outsiders = [hal, lee, rae, sam, ines]
     birch.draw(2, rae, :scent_in(2))
     ines.client.send(Server.searches.change_helper(birch.id, 2, sam.id))
+    birch.bring(lee)
+    extras = birch.enter_two_more(rae)
     birch.set_boxes(2, sam)
     _ = worlds.secretly_either(
       owner: ann.client,
@@ -202,9 +207,8 @@ test "a call in a finished search is kept from helpers, past and present, and fr
       () => ann.client.post_call(Server.runs.make_call(birch.id, 2, ann.dog, :alert(5))),
     )
 
-    birch.bring(lee)
     for handler in [hal, lee, rae] { birch.call(2, handler, :alert(2)) }
-    birch.finish_2_with_marks(rae)
+    birch.finish_2_with_marks(extras)
     birch.ask_about_search_2(outsiders)
     birch.start(3, rae, :scent_in(2))
     birch.ask_about_search_2(outsiders)

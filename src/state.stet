@@ -229,6 +229,10 @@ pub State is saved_state.Stored {
     stay_entered = rule.due_dogs_stay(before, after, tx)
     kept_due = tx.keeps_rule("a handler can't take out a dog that's due", stay_entered)
     proved require kept_due
+
+    have_waited = rule.entries_wait_for_finish(before, after)
+    kept_waiting = tx.keeps_rule("no dog is entered while a search is running", have_waited)
+    proved require kept_waiting
   }
 
   // These are about all the rows, so a new release also tests them on the data that it starts with.

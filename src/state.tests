@@ -340,6 +340,15 @@ test "a handler can't take out a dog that's due" {
   expect broken_rule(not_due, "ann", db => db.entries.remove(("s", "rex"))) is none
 }
 
+test "no dog is entered while a search is running" {
+  stage = each(Stage.being_set, Stage.running, Stage.finished)
+  var before = with_search(stage, ["hal"])
+  before.entries.remove(("s", "rex"))
+  rule: Text? = if stage is :running { "no dog is entered while a search is running" } else { none }
+  entry = Entry { handler_id: "ann" }
+  expect broken_rule(before, "ann", db => db.entries.put(("s", "rex"), entry)) == rule
+}
+
 test "only the instructor marks a dog, as they finish a search that it's due in" {
   (running, mark) = (with_search(:running, ["hal"]), each(Mark.excused, Mark.no_call))
   broken = "only the instructor marks a dog, as they finish a search that it's due in"

@@ -69,20 +69,32 @@ fn describe(person: Attendee) -> Text {
   }
 }
 
-pub view MyDogsCard(session_id: Text, my_dogs: List<OwnDog>, entered: List<EnteredDog>) {
+pub view MyDogsCard(
+  session_id: Text,
+  my_dogs: List<OwnDog>,
+  entered: List<EnteredDog>,
+  is_running: Bool,
+) {
   var is_adding = false
+  live has_dog_to_enter = @is_adding or entered.is_empty() or entered.size < my_dogs.size
 
   action add_and_enter(profile: Profile) {
     skip if running
 
     dog_id = await Server.dogs.add(profile)
-    await Server.roster.enter_dog(session_id, dog_id)
+
+    // The dog is on the list now, even if a search has just started and its entry is refused.
     @is_adding = false
+    await Server.roster.enter_dog(session_id, dog_id)
   }
 
   <div class="card stack">
     <h2>"Your dogs"</h2>
-    if entered.is_empty() {
+    if is_running and @has_dog_to_enter {
+      <p class="muted">
+        "A search is running. Wait for it to finish, and then you can enter a dog."
+      </p>
+    } else if entered.is_empty() {
       <p class="muted">"Enter a dog to handle it here. You can help without one."</p>
     }
     if not my_dogs.is_empty() {
@@ -92,6 +104,7 @@ pub view MyDogsCard(session_id: Text, my_dogs: List<OwnDog>, entered: List<Enter
             session_id={session_id}
             dog={dog}
             entry={entered.first_where(it => it.id == dog.id)}
+            is_running={is_running}
           />
         }
       </ul>
@@ -101,7 +114,7 @@ pub view MyDogsCard(session_id: Text, my_dogs: List<OwnDog>, entered: List<Enter
         <NewDogFields/>
         <footer>
           <button type="button" on.click={@is_adding = false}>"Cancel"</button>
-          <button class="primary">"Add and enter"</button>
+          <button class="primary" disabled={is_running}>"Add and enter"</button>
         </footer>
       </form>
     } else {
@@ -114,7 +127,7 @@ pub view MyDogsCard(session_id: Text, my_dogs: List<OwnDog>, entered: List<Enter
   </div>
 }
 
-view MyDogRow(session_id: Text, dog: OwnDog, entry: EnteredDog?) {
+view MyDogRow(session_id: Text, dog: OwnDog, entry: EnteredDog?, is_running: Bool) {
   live name = dog.profile.name
 
   <li>
@@ -127,6 +140,7 @@ view MyDogRow(session_id: Text, dog: OwnDog, entry: EnteredDog?) {
       <button
         class="small primary"
         aria-label="Enter {@name}"
+        disabled={is_running}
         on.click={await Server.roster.enter_dog(session_id, dog.id)}
       >
         "Enter"

@@ -44,6 +44,7 @@ view OpenSession(
 ) {
   live finished = searches.filter(search => search.stage is :finished)
   live entered = attendees.first_where(person => person.is_me)?.dogs else []
+  live is_running = searches.first()?.stage == :running
 
   <div class="with-aside">
     <div class="stack">
@@ -52,7 +53,12 @@ view OpenSession(
       } else {
         <PauseCard session={session} attendees={attendees} earlier={searches}/>
       }
-      <MyDogsCard session_id={session.id} my_dogs={my_dogs} entered={@entered}/>
+      <MyDogsCard
+        session_id={session.id}
+        my_dogs={my_dogs}
+        entered={@entered}
+        is_running={@is_running}
+      />
       if not @finished.is_empty() { <EarlierSearches searches={@finished}/> }
     </div>
     <aside class="stack">
