@@ -1,6 +1,7 @@
 // The words of a scent trial, which the server and the page both use.
 
 pub const max_searches = 60
+pub const max_sessions_in_course = 12
 
 pub type BoxCount = Int where 3 <= it <= 8, "Use 3 to 8 boxes."
 pub type BoxNumber = Int where 1 <= it <= 8

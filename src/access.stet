@@ -3,8 +3,9 @@
 import calls
 import server/backend { User }
 import server/private_rows
-import ../share/trial { Call, Layout }
+import ../share/trial { Call, Layout, max_sessions_in_course }
 import ./account
+import ./roles { Role }
 import ./runs
 import ./saved
 import ./state { Dog, Search, Session, State }
@@ -67,6 +68,25 @@ pub fn is_instructor_of(user: User, found: Session) -> Bool { found.instructor_i
 // Only the instructor hands out the code, and it's no use once the session is closed.
 pub fn class_code(user: User, found: Session) -> Text? {
   if is_instructor_of(user, found) and not found.is_closed { found.code } else { none }
+}
+
+// ## Courses
+
+// Returns why the user can't plan the session that follows this one, or none if they can.
+pub fn following_refusal(db: State, user: User, id: Str) -> Text? {
+  found = session(db, user, id)
+  if not is_instructor_of(user, found) or user.role < Role.instructor.rank() {
+    return "Only this session's instructor can plan the next."
+  }
+
+  if not found.is_closed { return "Close this session before you plan the next." }
+  (_, course) = try db.course_of(id)
+  if course.latest_id() != id { return "The next session has already been planned." }
+  if course.session_ids.size == max_sessions_in_course {
+    return "A course has up to {max_sessions_in_course} sessions."
+  }
+
+  none
 }
 
 // ## The class

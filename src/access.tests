@@ -69,13 +69,13 @@ fn set_up_class(name: Str) -> Customer {
     refused: [
       (signed_out, "/_calls/account/my_name"),
       (copy instructor.client, only_for_admins),
-      (copy handler.client, "/_calls/people/* /_calls/sessions/create"),
+      (copy handler.client, "/_calls/people/* /_calls/sessions/create /_calls/sessions/plan_next"),
     ],
     leavers: [(leaver, admin.new_call(Server.people.set_disabled(leaver_id, true)))],
   }
 }
 
-// Takes a session through every step, leaves another open, and returns the handler who was in both.
+// Takes a session through every step, leaves two others open, and returns their handler.
 fn play_a_session(instructor: Classmate, name: Str) -> Classmate {
   closed = class_of(instructor, "{name}'s first")
   handler = closed.with_handler("handler-{name}", "{name}'s dog")
@@ -90,5 +90,6 @@ fn play_a_session(instructor: Classmate, name: Str) -> Classmate {
   open = class_of(instructor, "{name}'s second")
   _ = handler.client.send(Server.roster.join(open.code))
   handler.client.send(Server.roster.enter_dog(open.id, handler.dog))
+  _ = closed.plan_next("{name}'s next")
   handler
 }

@@ -10,7 +10,8 @@ import ./reports
 import ./roster
 import ./runs
 import ./searches
-import ./sessions { setup_for }
+import ./sessions { NextSetup, setup_for }
+import ./state { Title }
 
 // Someone who is in a session. `dog` is the id of the dog that they've entered, or "" for none.
 pub data Classmate { client: TestClient, id: Text, dog: Text }
@@ -27,6 +28,21 @@ pub fn class_of(instructor: Classmate, title: Str, plan: Plan = usual_plan) -> C
   id = instructor.client.send(Server.sessions.create(setup_for(title, plan: plan)))
   code = instructor.client.send(Server.sessions.one(id)).class_code else panic("it's open")
   Class { id, code, plan, instructor }
+}
+
+pub fn next_setup(title: Str, course_title: Title? = "Spring") -> NextSetup {
+  NextSetup { details: setup_for(title, "2027-03-07").details, course_title }
+}
+
+// Plans the session that follows this one, in the course called Spring.
+pub fn Class.plan_next(self, title: Str) -> Class {
+  id = @instructor.client.send(Server.sessions.plan_next(@id, next_setup(title)))
+  code = @instructor.client.send(Server.sessions.one(id)).class_code else panic("it's open")
+  Class { ..self, id, code }
+}
+
+pub fn Class.course_id(self) -> Text? {
+  @instructor.client.send(Server.sessions.one(@id)).course?.id
 }
 
 pub fn Class.with_member(self, name: Str) -> Classmate {
@@ -94,3 +110,10 @@ pub fn Class.finish(self, number: Int, excused: [Classmate] = [], no_call: [Clas
 }
 
 pub fn Class.close(self) { @instructor.client.send(Server.reports.close(@id)) }
+
+// Closes a session in which no dog has run.
+pub fn Class.close_unused(self) {
+  @draw(1, @instructor, :all_empty)
+  @finish(1)
+  @close()
+}

@@ -2,7 +2,7 @@
 // below it test the rows that a change touched, or at a start, when `before` is empty, every row.
 // `State.invariants` in state.stet proves that each fact holds after a start and after every
 // change.
-import ./state { Search, Session, State }
+import ./state { Course, Search, Session, State }
 
 pub spec fn all_hold(db: State) -> Bool {
   every_search_is_counted(db)
@@ -10,6 +10,7 @@ pub spec fn all_hold(db: State) -> Bool {
     and every_call_is_blind(db)
     and every_call_has_its_dog(db)
     and every_mark_stands_alone(db)
+    and every_course_is_uniform(db)
 }
 
 pub proof fn all_hold_for_a_new_server() { claim all_hold(State {}) }
@@ -175,4 +176,53 @@ pub fn marks_stand_alone(before: State, after: State) -> Bool {
       and not after.runs.has(key)
       and (mark == :excused or after.entries.has((key.0, key.1)))
   })
+}
+
+// ## A course lists each session once. They share an instructor and a plan, and only the latest is open
+
+pub spec fn every_course_is_uniform(db: State) -> Bool {
+  every course_id: Text {
+    if db.courses.row(course_id) is some(course) { is_uniform(db, course) }
+  }
+}
+
+pub spec fn is_uniform(db: State, course: Course) -> Bool {
+  first = db.sessions.row(course.session_ids[0]) else return false
+  every i, id in course.session_ids {
+    db.sessions.row(id) is some(session)
+      and session.instructor_id == first.instructor_id
+      and session.plan == first.plan
+      and (session.is_closed or i == course.session_ids.size - 1)
+      and every j in 0..i { course.session_ids[j] != id }
+  }
+}
+
+pub fn courses_stay_uniform(before: State, after: State) -> Bool {
+  after.courses.all_changes(before.courses, (id, _, _) => stays_uniform(before, after, id))
+    and after.sessions.all_changes(before.sessions, (session_id, _, _) => {
+      (id, _) = after.course_of(session_id) else return true
+      stays_uniform(before, after, id)
+    })
+}
+
+// A proof starts from any rows at all, so this lets off a course that was already wrong. At a
+// start, there's no such course.
+fn stays_uniform(before: State, after: State, id: Str) -> Bool {
+  course = after.courses.get(id) else return true
+  has_uniform_sessions(after, course)
+    or (before.courses.get(id) is some(was) and not has_uniform_sessions(before, was))
+}
+
+fn has_uniform_sessions(db: State, course: Course) -> Bool {
+  claim result == is_uniform(db, course)
+
+  first = db.sessions.get(course.session_ids[0]) else return false
+  for i, id in course.session_ids {
+    session = db.sessions.get(id) else return false
+    if session.instructor_id != first.instructor_id or session.plan != first.plan { return false }
+    if not session.is_closed and i < course.session_ids.size - 1 { return false }
+    if course.session_ids[..i].has(id) { return false }
+  }
+
+  true
 }

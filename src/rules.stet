@@ -4,7 +4,7 @@ import server/private_rows { Private }
 import server/saved_state { Tx }
 import ../share/trial { BoxNumber, Call, Layout }
 import ./roles { Role }
-import ./state { Search, State }
+import ./state { Course, Search, State }
 
 // ## People, dogs and sessions
 
@@ -57,7 +57,15 @@ pub fn attendance_is_own(before: State, after: State, tx: Tx) -> Bool {
   after.attendance.all_changes(before.attendance, (key, _, joined_at) => {
     key.1 == tx.user_id
       or (joined_at is none and before.sessions.get(key.0)?.instructor_id == tx.user_id)
+      or is_carried_over(before, after, key.0, key.1)
   })
+}
+
+// The session is just being planned, and the person was in the one that it follows.
+fn is_carried_over(before: State, after: State, id: Str, person_id: Str) -> Bool {
+  (_, course) = after.course_of(id) else return false
+  followed_id = course.session_ids[course.session_ids.size - 2]
+  not before.sessions.has(id) and before.attendance.has((followed_id, person_id))
 }
 
 pub fn entries_are_own(before: State, after: State, tx: Tx) -> Bool {
@@ -220,4 +228,30 @@ pub fn entries_wait_for_finish(before: State, after: State) -> Bool {
     session = after.sessions.get(key.0) else return true
     new_entry is none or after.searches.get((key.0, session.search_count))?.stage != :running
   })
+}
+
+// ## Courses
+
+// Otherwise a bad day could be dropped from a course, or a good one brought in. Only its instructor
+// can plan or delete that session, by `sessions_are_own`.
+pub fn courses_change_at_the_end(before: State, after: State) -> Bool {
+  after.courses.all_changes(before.courses, (_, old_course, new_course) => {
+    gains_session(before, old_course, after, new_course)
+      or gains_session(after, new_course, before, old_course)
+  })
+}
+
+// Whether `longer` is `shorter` and then a session that only its own State has. None stands for a
+// session that's on its own.
+fn gains_session(without: State, shorter: Course?, within: State, longer: Course?) -> Bool {
+  course = longer else return false
+  earlier_ids = course.session_ids[..course.session_ids.size - 1]
+  has_same_start = match shorter {
+    some(start) => start.title == course.title and start.session_ids == earlier_ids
+    none => earlier_ids.size == 1
+  }
+
+  has_same_start
+    and within.sessions.has(course.latest_id())
+    and not without.sessions.has(course.latest_id())
 }

@@ -7,10 +7,12 @@ import ./access
 import ./account
 import ./class_codes
 import ./roster
-import ./state { Details, Session, State }
+import ./state { Course, Details, Session, State, Title }
 
 // What an instructor fills in.
 pub data Setup { details: Details, plan: Plan }
+
+pub data CourseName { key id: Text, title: Text }
 
 pub data Overview {
   key id: Text,
@@ -20,6 +22,8 @@ pub data Overview {
   class_code: Text?,
   search_count: Int,
   is_closed: Bool,
+  course: CourseName?,
+  may_plan_next: Bool,
 }
 
 fn overview(db: State, user: User, id: Str) -> Overview {
@@ -32,6 +36,9 @@ fn overview(db: State, user: User, id: Str) -> Overview {
     class_code: access.class_code(user, session).map(code => class_codes.for_display(code)),
     search_count: session.search_count,
     is_closed: session.is_closed,
+    course: db.course_of(id)
+      .map(((course_id, course)) => CourseName { id: course_id, title: course.title }),
+    may_plan_next: access.following_refusal(db, user, id) is none,
   }
 }
 
@@ -70,6 +77,47 @@ NewSession is backend.Change {
   }
 }
 
+// `course_title` is only read if the two sessions make a new course.
+pub data NextSetup { details: Details, course_title: Title? }
+
+// Plans the session that follows this one, and returns its id.
+export mutation plan_next(_: Staff, id: Text, setup: NextSetup) -> After<NextSession, Text> {
+  After(NextSession { last_id: id, setup, code: class_codes.random_code() })
+}
+
+data NextSession { last_id: Text, setup: NextSetup, code: Text }
+
+NextSession is backend.Change {
+  fn save(self, staff: Staff, edit db: State, edit tx: Tx) -> Text {
+    user = User.of_staff(staff)
+    if access.following_refusal(db, user, @last_id) is some(reason) { fail calls.forbidden(reason) }
+
+    check_is_not_past(@setup.details.date, tx.now)
+    plan = access.session(db, user, @last_id).plan
+    id = tx.new_id()
+    db.sessions.insert(id, Session {
+      instructor_id: tx.user_id,
+      details: @setup.details,
+      plan,
+      code: @code,
+    })
+
+    if db.course_of(@last_id) is some((course_id, course)) {
+      db.courses.put(course_id, Course { ..course, session_ids: course.session_ids + [id] })
+    } else {
+      title = @setup.course_title else fail calls.invalid("Give the course a title.")
+      db.courses.insert(tx.new_id(), Course { title, session_ids: [@last_id, id] })
+    }
+
+    // Each keeps the time that they first joined, so the class list stays in the same order.
+    for (key, joined_at) in db.attendance.all().under(@last_id).to_list() {
+      db.attendance.put((id, key.1), joined_at)
+    }
+
+    id
+  }
+}
+
 export mutation update(
   user: User,
   edit db: State,
@@ -81,6 +129,10 @@ export mutation update(
   setup = change.over(Setup { details: session.details, plan: session.plan })
   if setup.plan != session.plan and session.search_count > 0 {
     fail calls.invalid("The boxes, the odds and the standard are fixed once a search is drawn.")
+  }
+
+  if setup.plan != session.plan and db.course_of(id) is not none {
+    fail calls.invalid("The boxes, the odds and the standard are the same for a whole course.")
   }
 
   if setup.details.date != session.details.date { check_is_not_past(setup.details.date, now) }
@@ -97,7 +149,19 @@ export mutation delete(user: User, edit db: State, seen: Seen<Overview>) {
   seen.check_unchanged(overview(db, user, id))
   roster.withdraw(edit db, id, access.teams(db, user, id).map(team => team.dog_id))
   _ = db.attendance.remove_range(:under(id))
+  take_out_of_course(edit db, id)
   db.sessions.remove(id)
+}
+
+fn take_out_of_course(edit db: State, id: Str) {
+  (course_id, course) = db.course_of(id) else return
+  if course.latest_id() != id { panic("only a course's latest session is open") }
+  earlier_ids = course.session_ids[..course.session_ids.size - 1]
+  if earlier_ids.size == 1 {
+    db.courses.remove(course_id)
+  } else {
+    db.courses.put(course_id, Course { ..course, session_ids: earlier_ids })
+  }
 }
 
 // The server doesn't know the class's time zone, where it may still be the day before.

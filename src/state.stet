@@ -5,7 +5,7 @@ import server/members
 import server/private_rows { Private }
 import server/saved_state
 import server/store
-import ../share/trial { Call, Layout, Mark, Plan }
+import ../share/trial { Call, Layout, Mark, Plan, max_sessions_in_course }
 import ./invariants
 import ./roles { Role }
 import ./rules as rule
@@ -48,6 +48,26 @@ pub data SessionIndexes { code: store.Index<Text> }
 
 pub SessionIndexes is store.Indexes<Text, Session> {
   fn add_keys(edit self, _id: Text, session: Session) { @code.add_unique(session.code) }
+}
+
+pub type CourseSessionIds = List<Text> where 2 <= it.size <= max_sessions_in_course
+
+// Sessions that are judged together, in the order that they were planned.
+pub data Course { title: Title, session_ids: CourseSessionIds }
+
+pub fn Course.latest_id(self) -> Text { @session_ids[@session_ids.size - 1] }
+
+pub data CourseIndexes { session: store.Index<Text> }
+
+// The key is unique, so a session is in one course at most.
+pub CourseIndexes is store.Indexes<Text, Course> {
+  fn add_keys(edit self, _id: Text, course: Course) {
+    claim every id: Text {
+      @session.has(id) == ((old @session).has(id) or course.session_ids.has(id))
+    }
+
+    for session_id in course.session_ids { @session.add_unique(session_id) }
+  }
 }
 
 pub data AttendanceIndexes { person: store.Index<Text> }
@@ -118,9 +138,17 @@ pub type State {
 
   // These have the same keys as the calls. An excuse stays even if its dog is withdrawn.
   pub marks: MarkTable = store.Table(),
+
+  // By id.
+  pub courses: store.Table<Text, Course, store.InMemory, CourseIndexes> = store.Table(),
 }
 
 pub State is store.Tables
+
+// The course that a session is in, and its id.
+pub fn State.course_of(self, session_id: Str) -> (Text, Course)? {
+  @courses.find(it => it.session, session_id)
+}
 
 pub const database = saved_state.Database<State>.new()
 
@@ -153,6 +181,7 @@ pub State is saved_state.Stored {
       layouts: _,
       runs: _,
       marks: _,
+      courses: _,
     } = after
 
     own_names = rule.names_are_own(before, after, tx)
@@ -175,8 +204,10 @@ pub State is saved_state.Stored {
     proved require kept_closed
 
     own_places = rule.attendance_is_own(before, after, tx)
-    kept_places =
-      tx.keeps_rule("people join by themselves, and only the instructor removes them", own_places)
+    kept_places = tx.keeps_rule(
+      "people join by themselves or with their course, and only the instructor removes them",
+      own_places,
+    )
     proved require kept_places
 
     own_entries = rule.entries_are_own(before, after, tx)
@@ -233,6 +264,11 @@ pub State is saved_state.Stored {
     have_waited = rule.entries_wait_for_finish(before, after)
     kept_waiting = tx.keeps_rule("no dog is entered while a search is running", have_waited)
     proved require kept_waiting
+
+    at_end = rule.courses_change_at_the_end(before, after)
+    kept_courses =
+      tx.keeps_rule("a session joins a course as it's planned, and leaves as it's deleted", at_end)
+    proved require kept_courses
   }
 
   // These are about all the rows, so a new release also tests them on the data that it starts with.
@@ -278,6 +314,16 @@ pub State is saved_state.Stored {
     proved require kept_alone
     proved require if invariants.every_mark_stands_alone(before) and checks.have_passed() {
       invariants.every_mark_stands_alone(after)
+    }
+
+    in_step = invariants.courses_stay_uniform(before, after)
+    kept_uniform = checks.keeps_rule(
+      "a course has one instructor and plan, and only its latest is open",
+      in_step,
+    )
+    proved require kept_uniform
+    proved require if invariants.every_course_is_uniform(before) and checks.have_passed() {
+      invariants.every_course_is_uniform(after)
     }
   }
 }

@@ -49,9 +49,9 @@ test "only its instructor plans or changes a session" {
   expect broken_rule(before, "ann", db => db.sessions.remove("s")) == rule
 }
 
-test "people join by themselves, and only the instructor removes them" {
+test "people join by themselves or with their course, and only the instructor removes them" {
   (before, now) = (sample_state(), Moment.epoch())
-  rule = "people join by themselves, and only the instructor removes them"
+  rule = "people join by themselves or with their course, and only the instructor removes them"
   expect broken_rule(before, "bo", db => db.attendance.put(("s", "bo"), now)) is none
   expect broken_rule(before, "ines", db => db.attendance.put(("s", "bo"), now)) == rule
   expect broken_rule(before, each("ann", "ines"), db => db.attendance.remove(("s", "ann"))) is none
@@ -401,4 +401,78 @@ test "a mark is in a finished search, in place of a call" {
   }
 
   expect not invariants.marks_stand_alone(State {}, saved)
+}
+
+// The sample's session is closed, and so is another.
+fn with_closed_sessions() -> State {
+  var sample = sample_state()
+  close_session(edit sample)
+  sample.sessions.insert("other", Session { ..session_of("ines"), code: "OTHER", is_closed: true })
+  sample
+}
+
+fn set_course(edit db: State, session_ids: CourseSessionIds) {
+  db.courses.put("c", Course { title: "Spring", session_ids })
+}
+
+// Makes the edits that planning the next session does, apart from its people.
+fn follow(edit db: State, session_ids: CourseSessionIds) {
+  id = session_ids[session_ids.size - 1]
+  db.sessions.put(id, Session { ..session_of("ines"), code: id })
+  set_course(edit db, session_ids)
+}
+
+test "only those who were in a session are carried into the next, as it's planned" {
+  var before = with_closed_sessions()
+  rule = "people join by themselves or with their course, and only the instructor removes them"
+  person_id = each("ann", "bo")
+  expect broken_rule(before, "ines", db => {
+    follow(edit db, ["s", "t"])
+    db.attendance.put(("t", person_id), Moment.epoch())
+  }) == if person_id == "ann" { none } else { some(Text(rule)) }
+
+  follow(edit before, ["s", "t"])
+  expect broken_rule(before, "ines", db => db.attendance.put(("t", "ann"), Moment.epoch())) == rule
+}
+
+test "a session joins a course as it's planned, and leaves as it's deleted" {
+  var before = with_closed_sessions()
+  rule = "a session joins a course as it's planned, and leaves as it's deleted"
+  expect broken_rule(before, "ines", db => follow(edit db, ["s", "t"])) is none
+  expect broken_rule(before, "ines", db => set_course(edit db, ["s", "other"])) == rule
+  expect broken_rule(before, "ines", db => follow(edit db, ["s", "other", "t"])) == rule
+
+  set_course(edit before, ["s", "other"])
+  expect broken_rule(before, "ines", db => db.courses.remove("c")) == rule
+  expect broken_rule(before, "ines", db => follow(edit db, ["other", "s", "t"])) == rule
+  expect broken_rule(before, "ines", db => follow(edit db, ["s", "t"])) == rule
+
+  follow(edit before, ["s", "other", "t"])
+  expect broken_rule(before, "ines", db => set_course(edit db, ["s", "other"])) == rule
+  is_kept = each(true, false)
+  expect broken_rule(before, "ines", db => {
+    db.sessions.remove("t")
+    if is_kept { set_course(edit db, ["s", "other"]) } else { db.courses.remove("c") }
+  }) == if is_kept { none } else { some(Text(rule)) }
+}
+
+test "a course has one instructor and plan, and only its latest is open" {
+  rule = "a course has one instructor and plan, and only its latest is open"
+  expect broken_rule(sample_state(), "ines", db => follow(edit db, ["s", "t"])) == rule
+  var before = with_closed_sessions()
+  follow(edit before, ["s", "t"])
+  expect broken_rule(before, "ines", db => db.sessions.remove("t")) == rule
+  expect broken_rule(before, "ines", db => {
+    _ = db.sessions.update("t", session => { session.plan.boxes = 3 })
+  }) == rule
+
+  // A start tests every row in this way.
+  expect invariants.courses_stay_uniform(State {}, before)
+  if each(true, false) {
+    _ = before.sessions.update("t", session => { session.instructor_id = "ivo" })
+  } else {
+    set_course(edit before, ["s", "s", "t"])
+  }
+
+  expect not invariants.courses_stay_uniform(State {}, before)
 }
