@@ -1,12 +1,14 @@
 // Planning the session that follows another, which makes a course of them.
 import calls { Edit, Seen }
 import tasks
+import test_tabs { css }
 import server/scenarios { wait }
 import ../share/trial { Plan, usual_plan }
 import ./account { signed_in }
 import ./class { Class, Classmate, next_setup, planned_class }
 import ./main { play }
 import ./people { invited }
+import ./progress { soon_shows }
 import ./roster
 import ./sessions { Overview }
 
@@ -162,5 +164,65 @@ test "deleting the latest session lets the one before be followed, and may end t
     monday = sunday.plan_next("Monday")
     monday.draw(1, monday.instructor, :all_empty)
     expect monday.delete() fails e and e.message.ends_with("deleted once a search is drawn.")
+  })
+}
+
+// ## Through the page
+
+test "an instructor plans the next session, and a handler finds it with no code"
+    with scenarios, test_tabs {
+  play(() => {
+    saturday = planned_class()
+    ann = saturday.with_handler("Ann", "Juniper")
+    desk = saturday.tab_for(saturday.instructor)
+    expect not desk.is_visible("Plan the next session")
+    saturday.close_unused()
+    anns = saturday.tab_for(ann)
+    expect not anns.is_visible("Plan the next session")
+    anns.visit("/")
+
+    expect soon_shows(desk, "Dogs passed")
+    desk.click("Plan the next session")
+    desk.type("Title", "Sunday")
+    desk.type("Date", "2027-03-07")
+    desk.click("Create session")
+    expect saturday.course_id() is none
+    desk.type("Course title", "Spring")
+    desk.click("Create session")
+    expect desk.texts(css("h1")) == ["Sunday"]
+    expect saturday.overview().course?.title == "Spring"
+
+    expect soon_shows(anns, "Sunday")
+    anns.click("Sunday")
+    anns.click("Enter Juniper")
+    expect soon_shows(desk, "With Juniper")
+    desk.visit("/sessions/{saturday.id}/next")
+    expect not desk.is_visible("Create session")
+  })
+}
+
+test "a later session asks for no course title, and its editor has no fields for the plan"
+    with scenarios, test_tabs {
+  play(() => {
+    saturday = planned_class()
+    saturday.close_unused()
+    sunday = saturday.plan_next("Sunday")
+    sunday.close_unused()
+    desk = sunday.tab_for(sunday.instructor)
+    desk.click("Plan the next session")
+    expect desk.is_visible("Spring") and not desk.is_visible("Course title")
+    desk.type("Title", "Monday")
+    desk.type("Date", "2027-03-08")
+    desk.click("Create session")
+
+    desk.click("Edit")
+    expect not desk.is_visible("Boxes in the row") and not desk.is_visible("Finds needed (%)")
+    desk.type("Place (optional)", "The field")
+    desk.click("Save")
+    expect desk.texts(css("hgroup p")) == ["Monday, March 8, 2027 · The field · with ines"]
+    desk.click("Edit")
+    desk.click("Delete session")
+    desk.click("Delete")
+    expect sunday.overview().may_plan_next
   })
 }

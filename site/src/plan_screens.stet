@@ -5,7 +5,8 @@ import router
 import widgets/dialog
 import ../../share/trial { Plan, Requirement, usual_plan }
 import ../../src/account
-import ../../src/sessions { Overview, Setup }
+import ../../src/sessions { NextSetup, Overview, Setup }
+import ../../src/state { Details }
 import ./frame { Field, Shell }
 import ./readiness { LengthAdvice }
 import ./session_parts { StandardCard }
@@ -34,10 +35,54 @@ view NewSessionForm() {
       router.push("/sessions/{id}")
     }
   >
-    <DetailFields setup={edit @draft}/>
+    <DetailFields details={edit @draft.details}/>
     <PlanFields plan={edit @draft.plan}/>
     <footer>
       <button type="button" on.click={router.push("/")}>"Cancel"</button>
+      <button class="primary">"Create session"</button>
+    </footer>
+  </form>
+}
+
+view NextSessionScreen(id: Text) at "/sessions/{id}/next" in Shell {
+  live last = await Server.sessions.one(id)
+
+  <title>"Plan the next session"</title>
+  <h1>"Plan the next session"</h1>
+  if @last.may_plan_next {
+    <NextSessionForm last={@last}/>
+  } else {
+    <p class="empty">
+      "Only its instructor can follow a session, once it's closed, and only once. A course has up to {trial.max_sessions_in_course} sessions."
+    </p>
+  }
+}
+
+view NextSessionForm(last: Overview) {
+  var draft = Draft<NextSetup>.blank()
+
+  <form
+    class="setup"
+    edits={edit @draft}
+    key={last.id}
+    on.submit={
+      id = await Server.sessions.plan_next(last.id, form)
+      router.push("/sessions/{id}")
+    }
+  >
+    <div class="card stack">
+      <h2>{last.course?.title else "The course"}</h2>
+      <p class="muted">
+        "Everyone who was in {last.setup.details.title} will be in this session too, and can enter their dogs. It has the same boxes, odds and standard, so that each dog can be judged over the whole course."
+      </p>
+      if last.course is none {
+        <Field label="Course title" value={edit @draft.course_title} required/>
+      }
+    </div>
+    <DetailFields details={edit @draft.details}/>
+    <StandardCard plan={last.setup.plan}/>
+    <footer>
+      <button type="button" on.click={router.push("/sessions/{last.id}")}>"Cancel"</button>
       <button class="primary">"Create session"</button>
     </footer>
   </form>
@@ -87,8 +132,8 @@ view SessionEditor(session: Overview) {
       router.push("/sessions/{session.id}")
     }
   >
-    <DetailFields setup={edit @draft}/>
-    if @is_started {
+    <DetailFields details={edit @draft.details}/>
+    if @is_started or session.course is not none {
       <StandardCard plan={session.setup.plan}/>
     } else {
       <PlanFields plan={edit @draft.plan}/>
@@ -105,13 +150,13 @@ view SessionEditor(session: Overview) {
   </form>
 }
 
-view DetailFields(edit setup: Draft<Setup>) {
+view DetailFields(edit details: Draft<Details>) {
   <div class="card stack">
     <h2>"The class"</h2>
-    <Field label="Title" value={edit @setup.details.title} required/>
+    <Field label="Title" value={edit @details.title} required/>
     <div class="fields">
-      <Field label="Date" type="date" value={edit @setup.details.date} required/>
-      <Field label="Place (optional)" value={edit @setup.details.place}/>
+      <Field label="Date" type="date" value={edit @details.date} required/>
+      <Field label="Place (optional)" value={edit @details.place}/>
     </div>
   </div>
 }

@@ -29,6 +29,11 @@ view SessionScreen(id: Text) at "/sessions/{id}" in Shell {
       </a>
     }
   </header>
+  if @session.may_plan_next {
+    <div class="row">
+      <a class="button" href="/sessions/{id}/next"><Icon name={icons.plus}/>"Plan the next session"</a>
+    </div>
+  }
   if @revealed is some(report) {
     <ClassReport session_id={id} plan={@session.setup.plan} report={report}/>
   } else {
