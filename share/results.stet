@@ -51,3 +51,18 @@ pub fn Report.runs_of_search(self, number: Int) -> List<Run> {
 pub fn Report.dogs_with(self, number: Int, part: Part) -> List<Text> {
   @dogs.filter(dog => dog.turns[number - 1].part == part).map(dog => dog.dog)
 }
+
+// ## A course
+
+pub data SessionResult { key session_id: Text, result: DogResult }
+
+// `sessions` has each closed one that the dog was entered in, in the order planned.
+pub data CourseResult { key dog_id: Text, sessions: List<SessionResult>, verdict: Verdict }
+
+pub fn runs_over(sessions: [SessionResult]) -> List<Run> {
+  sessions.flat_map(session => runs_in(session.result.turns))
+}
+
+pub fn no_calls_over(sessions: [SessionResult]) -> List<Layout> {
+  sessions.flat_map(session => no_calls_in(session.result.turns))
+}

@@ -8,7 +8,7 @@ import ./account
 import ./roles { Role }
 import ./runs
 import ./saved
-import ./state { Dog, Search, Session, State }
+import ./state { Course, Dog, Entry, Search, Session, State }
 
 // ## Dogs
 
@@ -72,6 +72,38 @@ pub fn class_code(user: User, found: Session) -> Text? {
 
 // ## Courses
 
+// A stranger gets the same answer whether or not the course exists.
+pub fn course(db: State, user: User, course_id: Str) -> Course {
+  if db.courses.get(course_id) is some(found)
+      and not own_session_ids_in(db, user, found).is_empty() {
+    return found
+  }
+
+  fail calls.not_found("You aren't in that course, or it's no longer a course.")
+}
+
+// In the order planned.
+pub fn own_session_ids_in(db: State, user: User, found: Course) -> List<Text> {
+  found.session_ids.filter(id => db.attendance.has((id, user.id)))
+}
+
+// The sessions that count for a dog, which are the closed ones that it was entered in.
+pub fn counted_session_ids(db: State, found: Course, dog_id: Str) -> List<Text> {
+  found.session_ids.filter(
+    id => db.sessions.get(id)?.is_closed == true and db.entries.has((id, dog_id))
+  )
+}
+
+// A dog's course result would tell of every session that counts for it, so it's only shown to
+// someone who was in them all.
+pub fn dog_ids_shown(db: State, user: User, found: Course) -> List<Text> {
+  entered = found.session_ids.flat_map(id => db.entries.all().under(id).keys().map(key => key.1))
+  Set.of(entered).into_list().filter(dog_id => {
+    counted = counted_session_ids(db, found, dog_id)
+    not counted.is_empty() and counted.all(id => db.attendance.has((id, user.id)))
+  })
+}
+
 // Returns why the user can't plan the session that follows this one, or none if they can.
 pub fn following_refusal(db: State, user: User, id: Str) -> Text? {
   found = session(db, user, id)
@@ -132,12 +164,19 @@ pub fn teams(db: State, user: User, id: Str) -> List<Team> {
 
   _ = session(db, user, id)
   entries = db.entries.all().under(id).to_list()
-  entries.map(((key, entry)) => {
-    (dog_id, handler_id) = (key.1, entry.handler_id)
-    dog = db.dogs.get(dog_id) else panic("a dog that's entered is never removed")
-    handler = account.name_of(db, handler_id)
-    Team { dog_id, dog: dog.name, breed: dog.breed, handler_id, handler }
-  })
+  entries.map(((key, entry)) => team_for(db, key.1, entry))
+}
+
+pub fn team(db: State, user: User, id: Str, dog_id: Str) -> Team {
+  _ = session(db, user, id)
+  entry = db.entries.get((id, dog_id)) else fail calls.not_found("That dog wasn't in this session.")
+  team_for(db, dog_id, entry)
+}
+
+fn team_for(db: State, dog_id: Str, entry: Entry) -> Team {
+  dog = db.dogs.get(dog_id) else panic("a dog that's entered is never removed")
+  handler = account.name_of(db, entry.handler_id)
+  Team { dog_id, dog: dog.name, breed: dog.breed, handler_id: entry.handler_id, handler }
 }
 
 pub fn dog_ids_of(db: State, id: Str, handler_id: Str) -> List<Text> {

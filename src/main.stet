@@ -14,6 +14,7 @@ import server/members
 import server/private_rows
 import server/saved_state
 import ./access
+import ./courses
 import ./history
 import ./people
 import ./progress
@@ -37,6 +38,7 @@ claim never uses access.layout except [
   reports.for_session,
   reports.for_dog,
   history.of_dog,
+  courses.report,
 ]
 
 claim never uses access.call except [
@@ -44,6 +46,7 @@ claim never uses access.call except [
   reports.for_session,
   reports.for_dog,
   history.of_dog,
+  courses.report,
 ]
 
 // Only the draw makes a layout, and only `make_call` a call. Other code can't make one up, either

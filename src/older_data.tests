@@ -5,11 +5,13 @@ import server/backend { fake_user }
 import server/private_rows { Private }
 import ../share/scoring { Score, runs_of }
 import ../share/trial { Call, Layout, Mark, usual_plan }
+import ./courses
 import ./history
 import ./reports
 import ./searches
 import ./sessions { setup_for }
-import ./state { Dog, Entry, Search, Session, Stage, State }
+import ./state { Course, Dog, Entry, Search, Session, Stage, State }
+import ../share/results
 
 // Ines's session has a search for each stage. Cy has entered Pip, who has no calls yet.
 fn older_state(stages: [Stage], is_closed: Bool) -> State {
@@ -44,6 +46,21 @@ test "a dog that passed on 6 searches of 16 before there were marks still passes
   pip = reports.for_dog(fake_user("cy"), db, "s", "pip")
   expect pip.verdict is :passed and pip.turns[6..].all(turn => turn.part is :did_not_run)
   expect history.of_dog(fake_user("cy"), db, "pip")[0].verdict is :passed
+}
+
+test "an older session's calls count in a course, and the searches that a dog didn't run don't" {
+  var db = older_state(List.filled(16, Stage.finished), is_closed: true)
+  for i, run in runs_of("1>1 2>2 3>3 4>4 0>0 0>0") {
+    db.layouts.put(("s", i + 1), Private("s", run.layout))
+    db.runs.insert(("s", "pip", i + 1), Private("cy", run.call))
+  }
+
+  details = setup_for("Sunday").details
+  db.sessions.insert("t", Session { instructor_id: "ines", details, plan: usual_plan, code: "T" })
+  db.courses.insert("c", Course { title: "Spring", session_ids: ["s", "t"] })
+  [pip] = courses.report(fake_user("cy"), db, "c").dogs else panic("there's one")
+  expect pip.verdict is :passed
+  expect results.runs_over(pip.sessions).size == 6 and results.no_calls_over(pip.sessions) == []
 }
 
 test "an older search counts against nobody, and one that's still running needs its marks" {

@@ -84,9 +84,7 @@ pub fn result_of(db: State, user: User, id: Str, dog_id: Str) -> DogResult {
     fail calls.forbidden("The results stay hidden until the instructor closes the session.")
   }
 
-  team = access.teams(db, user, id).first_where(it => it.dog_id == dog_id)
-    else fail calls.not_found("That dog wasn't in this session.")
-  dog_result(db, user, id, team)
+  dog_result(db, user, id, access.team(db, user, id, dog_id))
 }
 
 fn revealed_search(db: State, user: User, id: Str, number: Int) -> RevealedSearch {

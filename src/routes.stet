@@ -3,6 +3,7 @@ import server/backend
 import server/http
 import ./account
 import ./account_mail
+import ./courses
 import ./dogs
 import ./history
 import ./people
@@ -25,6 +26,7 @@ pub fn config() -> http.Config {
 // A file's add_routes serves its queries and mutations.
 pub fn add(edit router: backend.Router) {
   account.add_routes(edit router)
+  courses.add_routes(edit router)
   dogs.add_routes(edit router)
   history.add_routes(edit router)
   people.add_routes(edit router)

@@ -110,12 +110,10 @@ proof fn same_dog_report(a: State, b: State, user: User, id: Text, dog_id: Text)
     identical(x, y)
   }
 
-  same_teams(a, b, user, id)
   if reports.result_of(a, user, id, dog_id) returns _
       and reports.result_of(b, user, id, dog_id) returns _ {
     prove saved.is_closed(a, id) and saved.is_in_session(a, user.id, id)
-    team = access.teams(a, user, id).first_where(it => it.dog_id == dog_id) else return
-    same_dog_result(a, b, user, id, team)
+    same_dog_result(a, b, user, id, access.team(a, user, id, dog_id))
   }
 }
 

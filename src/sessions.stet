@@ -26,7 +26,7 @@ pub data Overview {
   may_plan_next: Bool,
 }
 
-fn overview(db: State, user: User, id: Str) -> Overview {
+pub fn overview(db: State, user: User, id: Str) -> Overview {
   session = access.session(db, user, id)
   Overview {
     id,

@@ -1,0 +1,113 @@
+import server/scenarios { kill, start }
+import ./account { signed_in }
+import ./class { Classmate }
+import ./main { play }
+import ./roster
+import ./weekend { Weekend, mixed_weekend, play_day, weekend_after, whole_weekend }
+
+fn Weekend.report_for(self, person: Classmate) -> CourseReport {
+  person.client.send(Server.courses.report(@course_id))
+}
+
+// A line for each dog, with its scores on the scented searches and the empty ones.
+fn CourseReport.lines(self) -> List<Text> {
+  @dogs.map(dog => {
+    (runs, no_calls) = (results.runs_over(dog.sessions), results.no_calls_over(dog.sessions))
+    (scented, empty) = (scoring.scented_score(runs, no_calls), scoring.empty_score(runs, no_calls))
+    scores = "{scented.right} of {scented.searches}, {empty.right} of {empty.searches}"
+    "{dog.sessions[0].result.dog}: {scores}, {dog.verdict.label}"
+  })
+}
+
+fn CourseReport.titles(self) -> List<Text> { @sessions.map(session => session.setup.details.title) }
+
+test "an open session adds nothing, and once it's closed two short days make a pass"
+    with scenarios {
+  play(() => {
+    weekend = weekend_after([("Ann", "Juniper")], "11 22 00 33")
+    (sunday, ann) = (weekend.sunday, weekend.handlers[0])
+    sunday.bring(ann)
+    hal = sunday.with_member("Hal")
+    play_day(sunday, [ann], "44 00 55")
+    expect weekend.report_for(hal).lines() == []
+    for asker in [copy ann, copy sunday.instructor] {
+      expect weekend.report_for(asker).lines() == ["Juniper: 3 of 3, 1 of 1, Too few searches"]
+    }
+
+    sunday.close()
+    report = weekend.report_for(ann)
+    expect report.lines() == ["Juniper: 5 of 5, 2 of 2, Passed"]
+    for day in [weekend.saturday, sunday] {
+      expect ann.client.send(Server.reports.for_dog(day.id, ann.dog)).verdict is :too_few
+    }
+
+    kill()
+    start([])
+    expect weekend.report_for(ann) == report
+  })
+}
+
+test "the helper of an open session is told no more than the closed ones hold" with scenarios {
+  play(() => {
+    weekend = weekend_after([("Ann", "Juniper"), ("Hal", "Moss")], "11h 22h 00h 33h")
+    play_day(weekend.sunday, weekend.handlers, "44h 00h 55h")
+    expect weekend.report_for(weekend.handlers[1]).lines()
+      == ["Juniper: 3 of 3, 1 of 1, Too few searches", "Moss: 0 of 0, 0 of 0, Too few searches"]
+  })
+}
+
+test "a later session can undo a pass" with scenarios {
+  play(() => {
+    weekend = weekend_after([("Cy", "Pip")], "11 22 33 44 00 00")
+    cy = weekend.handlers[0]
+    play_day(weekend.sunday, [cy], "55 60 1n 0-")
+    expect weekend.report_for(cy).lines() == ["Pip: 4 of 4, 2 of 2, Passed"]
+    weekend.sunday.close()
+    expect weekend.report_for(cy).lines() == ["Pip: 5 of 7, 2 of 2, Not yet"]
+    expect cy.client.send(Server.reports.for_dog(weekend.saturday.id, cy.dog)).verdict is :passed
+  })
+}
+
+test "the searches are pooled, and not the sessions' percentages" with scenarios {
+  play(() => {
+    weekend = whole_weekend([("Di", "Wren")], "11 20 00", "11 22 33 44 55 66 11 20 00")
+    expect weekend.report_for(weekend.handlers[0]).lines() == ["Wren: 8 of 10, 2 of 2, Passed"]
+  })
+}
+
+test "a person sees their own sessions, and the dogs that ran in no others" with scenarios {
+  play(() => {
+    weekend = mixed_weekend()
+    [ann, cy, di] = weekend.handlers else panic("there are three")
+    juniper = "Juniper: 4 of 4, 2 of 2, Passed"
+    (pip, wren) =
+      ("Pip: 1 of 2, 0 of 1, Too few searches", "Wren: 1 of 2, 1 of 1, Too few searches")
+    for asker in [copy ann, copy weekend.sunday.instructor] {
+      report = weekend.report_for(asker)
+      expect report.titles() == ["Birch", "Sunday"] and report.lines() == [juniper, pip, wren]
+    }
+
+    (cys, dis) = (weekend.report_for(cy), weekend.report_for(di))
+    expect cys.titles() == ["Birch"] and cys.lines() == [pip]
+    expect dis.titles() == ["Sunday"] and dis.lines() == [wren]
+    expect di.client.send(Server.reports.for_session(weekend.saturday.id)) fails e
+      and e.kind is :not_found
+    expect signed_in("admin").send(Server.courses.report(weekend.course_id)) fails e
+      and e.kind is :not_found
+  })
+}
+
+test "the excuses of a dog that was withdrawn from a session stay out of the course"
+    with scenarios {
+  play(() => {
+    weekend = weekend_after([("Cy", "Pip")], "11")
+    (sunday, cy) = (weekend.sunday, weekend.handlers[0])
+    play_day(sunday, [cy], "2-")
+    cy.client.send(Server.roster.remove(sunday.id, cy.id))
+    sunday.close()
+    for asker in [copy cy, copy sunday.instructor] {
+      [pip] = weekend.report_for(asker).dogs else panic("there's one")
+      expect pip.sessions.map(session => session.session_id) == [weekend.saturday.id]
+    }
+  })
+}
