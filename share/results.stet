@@ -66,3 +66,9 @@ pub fn runs_over(sessions: [SessionResult]) -> List<Run> {
 pub fn no_calls_over(sessions: [SessionResult]) -> List<Layout> {
   sessions.flat_map(session => no_calls_in(session.result.turns))
 }
+
+// The dog's result as if its sessions were one, in which the searches' numbers start over.
+pub fn CourseResult.pooled(self) -> DogResult {
+  turns = @sessions.flat_map(session => session.result.turns)
+  DogResult { ..@sessions[0].result, turns, verdict: @verdict }
+}

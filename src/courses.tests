@@ -1,7 +1,9 @@
+import test_tabs { BrowserTab, css }
 import server/scenarios { kill, start }
 import ./account { signed_in }
 import ./class { Classmate }
 import ./main { play }
+import ./progress { soon_shows }
 import ./roster
 import ./weekend { Weekend, mixed_weekend, play_day, weekend_after, whole_weekend }
 
@@ -109,5 +111,97 @@ test "the excuses of a dog that was withdrawn from a session stay out of the cou
       [pip] = weekend.report_for(asker).dogs else panic("there's one")
       expect pip.sessions.map(session => session.session_id) == [weekend.saturday.id]
     }
+  })
+}
+
+// ## Through the page
+
+fn Weekend.tab_for(self, person: Classmate) -> BrowserTab {
+  person.client.open_tab("/courses/{@course_id}")
+}
+
+fn summary_in(tab: BrowserTab) -> Text {
+  tab.texts(css(".course-dog header .verdict, .mark-counts, .meter b")).join(" | ")
+}
+
+test "the report opens from a session or the home screen, and follows the close"
+    with scenarios, test_tabs {
+  play(() => {
+    weekend = weekend_after([("Ann", "Juniper")], "11 22 00 33")
+    (sunday, ann) = (weekend.sunday, weekend.handlers[0])
+    play_day(sunday, [ann], "44 00 55")
+    tab = ann.client.open_tab(each("/", "/sessions/{weekend.saturday.id}", "/sessions/{sunday.id}"))
+    tab.click("Spring")
+    expect tab.texts(css(".session h3, .session .badge"))
+      == ["Birch", "Closed", "Sunday", "Under way"]
+    expect summary_in(tab) == "Too few searches | 3 of 3 (100%) | 1 of 1 (100%)"
+
+    sunday.close()
+    expect soon_shows(tab, "Passed")
+    expect summary_in(tab) == "Passed | 5 of 5 (100%) | 2 of 2 (100%)"
+    expect tab.texts(css(".by-session a, .by-session small, .by-session .verdict")) == [
+      "Birch", "found 3 of 3 · cleared 1 of 1", "Too few searches",
+      "Sunday", "found 2 of 2 · cleared 1 of 1", "Too few searches",
+    ]
+    tab.click("Juniper's searches in Sunday")
+    expect tab.texts(css(".revealed small")) == ["Called box 4", "Called all clear", "Called box 5"]
+  })
+}
+
+test "a dog's card pools its outcomes and its marks" with scenarios, test_tabs {
+  play(() => {
+    weekend = whole_weekend([("Cy", "Pip")], "11 22 33 44 00 00", "55 60 1n 0-")
+    tab = weekend.tab_for(weekend.handlers[0])
+    expect summary_in(tab) == "Not yet | 1 no call · 1 excused | 5 of 7 (71%) | 2 of 2 (100%)"
+    expect tab.texts(css(".outcomes dt, .outcomes dd"))
+      == ["Finds", "5", "Right clears", "2", "Misses", "1", "False alerts", "0"]
+    expect tab.texts(css(".by-session small, .by-session .verdict")) == [
+      "found 4 of 4 · cleared 2 of 2",
+      "Passed",
+      "found 1 of 3 · cleared 0 of 0",
+      "Too few searches",
+    ]
+  })
+}
+
+test "a course finds the habits that neither day could" with scenarios, test_tabs {
+  play(() => {
+    weekend = whole_weekend([("Bo", "Moss")], "44 02 12 33", "44 02 12 33")
+    bo = weekend.handlers[0]
+    for day in [weekend.saturday, weekend.sunday] { expect day.tab_for(bo).is_visible("None seen") }
+    tab = weekend.tab_for(bo)
+    expect tab.texts(css(".reading")) == [
+      "Favors box 2: 4 of 4 false alerts were there. Alerted in every search, even the empty ones.",
+    ]
+    expect summary_in(tab) == "Not yet | 4 of 6 (66%) | 0 of 2 (0%)"
+    expect tab.texts(css(".bars .finds")) == ["0", "0", "2", "2", "0", "0"]
+    expect tab.attribute(css(".favored"), "aria-label") == "Box 2: 0 finds, 4 false alerts"
+  })
+}
+
+test "the totals cover just the dogs that are shown, with a handler's own first"
+    with scenarios, test_tabs {
+  play(() => {
+    weekend = mixed_weekend()
+    [_, cy, di] = weekend.handlers else panic("there are three")
+    shown = [weekend.sunday.instructor, cy, di].map(person => {
+      weekend.tab_for(person).texts(css(".session h3, .stats dd, .course-dog h3")).join(", ")
+    })
+
+    expect shown == [
+      "Birch, Sunday, 1 of 3, 6, 3, 1, 1, Juniper, Pip, Wren",
+      "Birch, 0 of 1, 1, 0, 1, 1, Pip",
+      "Sunday, 0 of 1, 1, 1, 0, 0, Wren",
+    ]
+  })
+}
+
+test "a handler's own dog comes first, and a newcomer sees no dogs yet" with scenarios, test_tabs {
+  play(() => {
+    weekend = weekend_after([("Cy", "Pip"), ("Di", "Wren"), ("Ann", "Juniper")], "1111")
+    expect weekend.tab_for(weekend.handlers[1]).texts(css(".course-dog h3"))
+      == ["Wren", "Juniper", "Pip"]
+    tab = weekend.tab_for(weekend.sunday.with_member("Hal"))
+    expect tab.is_visible("No results yet. They show here when a session is closed.")
   })
 }

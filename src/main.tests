@@ -3,7 +3,7 @@ import calls { Edit }
 import test_tabs { BrowserTab, css }
 import server/scenarios
 import ./account { joined }  // so that stet eval has it
-import ./class { Classmate, planned_class }
+import ./class { Classmate, next_setup, planned_class }
 import ./dogs { Profile }
 import ./progress { soon_shows }
 import ./roster
@@ -69,5 +69,11 @@ test "every screen fits a phone, with each text that people type as one word of 
     expect too_wide(desk, [copy session]) == []
     birch.close()
     expect too_wide(desk, ["/", "/dogs", "{session}/dogs/{dog}", copy session]) == []
+
+    next = next_setup("W".repeat(80), course_title: "W".repeat(80))
+    expect too_wide(desk, ["{session}/next"]) == []
+    next_id = ines.client.send(Server.sessions.plan_next(birch.id, next))
+    course = "/courses/{birch.course_id() else panic("it has one")}"
+    expect too_wide(desk, ["/", "/dogs", course, "/sessions/{next_id}", copy session]) == []
   })
 }

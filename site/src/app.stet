@@ -3,6 +3,7 @@ import calls { CallError }
 import site
 import ./frame { Frame }
 import ./account_screen
+import ./course_screen
 import ./dog_report_screen
 import ./dogs_screen
 import ./home_screen

@@ -1,7 +1,7 @@
 // How one dog did: its scores against the standard, and whether it followed the scent or a habit.
 import ../../share/habits { Habit }
 import ../../share/results { DogResult }
-import ../../share/scoring { Verdict }
+import ../../share/scoring { Score, Verdict }
 import ../../share/trial { BoxCount, Plan, Run }
 import ./charts { AlertChart, Meter }
 
@@ -23,6 +23,10 @@ pub view DogSummary(plan: Plan, result: DogResult) {
     required={plan.standard.empty}
   />
   <AlertChart boxes={plan.boxes} runs={@runs} favored={habits.favored_boxes(@runs, plan.boxes)}/>
+}
+
+pub fn describe_scores(scented: Score, empty: Score) -> Text {
+  "found {scented.right} of {scented.searches} · cleared {empty.right} of {empty.searches}"
 }
 
 fn mark_counts(result: DogResult) -> List<Text> {

@@ -6,6 +6,7 @@ import locale
 import widgets/dialog
 import ../../src/dogs { OwnDog }
 import ../../src/history { PastResult }
+import ./dog_summary { describe_scores }
 import ./frame { Field, Shell }
 import ./results_table { VerdictBadge, name_of_habit }
 
@@ -79,14 +80,10 @@ view History(dog_id: Text, past: List<PastResult>) {
   }
   <ul class="list history">
     for result in past {
-      (scented, empty) = (result.scented, result.empty)
       <li>
         <div>
           <a href="/sessions/{result.session_id}/dogs/{dog_id}">{result.title}</a>
-          <small>
-            "{locale.date(result.date)} · found {scented.right} of {scented.searches}"
-            " · cleared {empty.right} of {empty.searches}"
-          </small>
+          <small>"{locale.date(result.date)} · {describe_scores(result.scented, result.empty)}"</small>
         </div>
         for i, habit in result.habits key i {
           <span class="badge danger">{name_of_habit(habit)}</span>

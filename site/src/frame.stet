@@ -37,7 +37,7 @@ pub view Shell(children: view()) in Frame {
     <header>
       <a class="brand" href="/"><Icon name={icons.paw_print}/>"Scent Trials"</a>
       <nav>
-        <a href="/" aria-current={if @section == "sessions" or @section == "plan" { "page" }}>
+        <a href="/" aria-current={if @section is "sessions" | "plan" | "courses" { "page" }}>
           <Icon name={icons.calendar_days}/>
           "Sessions"
         </a>

@@ -1,4 +1,4 @@
-.session {
+.session, .course {
   display: flex;
   align-items: center;
   gap: 1rem;
@@ -7,10 +7,12 @@
   text-decoration: none;
 }
 
-.session:hover { border-color: var(--primary) }
+.session:hover, .course:hover { border-color: var(--primary) }
 .session > div { display: grid; justify-items: start; gap: .25rem; min-width: 0 }
 .session > div > * { margin: 0 }
-.session h3 { font-size: 1.2rem }
+.session h3, .course h3 { font-size: 1.2rem }
+.course h3 { margin: 0 }
+.course > :global(svg) { flex: none; color: var(--primary-text) }
 
 .date {
   display: grid;

@@ -2,7 +2,7 @@
 import icons { Icon }
 import locale
 import ../../src/account
-import ../../src/sessions { Overview }
+import ../../src/sessions { CourseName, Overview }
 import ./frame { Shell }
 import ./joining { JoinCard }
 import ./session_parts { SessionStatus }
@@ -12,6 +12,7 @@ view Home() at "/" in Shell {
   live is_instructor = await Server.account.is_instructor()
   live open = @my_sessions.filter(session => not session.is_closed)
   live closed = @my_sessions.filter(session => session.is_closed).reversed()
+  live courses = courses_of(@my_sessions)
 
   <title>"Sessions"</title>
   <header>
@@ -35,6 +36,18 @@ view Home() at "/" in Shell {
     </div>
     <JoinCard/>
   </div>
+  if not @courses.is_empty() {
+    <section>
+      <h2>"Courses"</h2>
+      <div class="results">
+        for course in @courses {
+          <a class="card course" href="/courses/{course.id}">
+            <Icon name={icons.graduation_cap}/><h3>{course.title}</h3>
+          </a>
+        }
+      </div>
+    </section>
+  }
   if not @closed.is_empty() {
     <section>
       <h2>"Results"</h2>
@@ -45,7 +58,12 @@ view Home() at "/" in Shell {
   }
 }
 
-view SessionLink(session: Overview) {
+// The one with the latest session comes first.
+fn courses_of(sessions: [Overview]) -> List<CourseName> {
+  Set.of(sessions.reversed().filter_map(session => session.course)).into_list()
+}
+
+pub view SessionLink(session: Overview) {
   live details = session.setup.details
 
   <a class="card session" href="/sessions/{session.id}" aria-label={@details.title}>

@@ -29,16 +29,25 @@ view SessionScreen(id: Text) at "/sessions/{id}" in Shell {
       </a>
     }
   </header>
-  if @session.may_plan_next {
-    <div class="row">
-      <a class="button" href="/sessions/{id}/next"><Icon name={icons.plus}/>"Plan the next session"</a>
-    </div>
-  }
+  if @session.course is not none or @session.may_plan_next { <CourseLinks session={@session}/> }
   if @revealed is some(report) {
     <ClassReport session_id={id} plan={@session.setup.plan} report={report}/>
   } else {
     <OpenSession session={@session} attendees={@attendees} my_dogs={@my_dogs} searches={@searches}/>
   }
+}
+
+view CourseLinks(session: Overview) {
+  <div class="row">
+    if session.course is some(course) {
+      <p class="in-course">"Part of the course " <a href="/courses/{course.id}">{course.title}</a></p>
+    }
+    if session.may_plan_next {
+      <a class="button" href="/sessions/{session.id}/next">
+        <Icon name={icons.plus}/>"Plan the next session"
+      </a>
+    }
+  </div>
 }
 
 view OpenSession(

@@ -1,0 +1,104 @@
+// A course's report: the sessions that a person is in, and each dog that they may see.
+import ../../share/results { CourseResult, DogResult }
+import ../../share/scoring { Outcome }
+import ../../share/trial { Plan }
+import ../../src/courses
+import ../../src/sessions { Overview }
+import ./dog_report_screen { describe_team }
+import ./dog_summary { DogSummary, describe_scores }
+import ./frame { Shell }
+import ./home_screen { SessionLink }
+import ./results_table { VerdictBadge }
+import ./session_parts { StandardCard }
+
+view CourseScreen(id: Text) at "/courses/{id}" in Shell {
+  live report = await Server.courses.report(id)
+
+  <title>{@report.title}</title>
+  <header>
+    <hgroup>
+      <h1>{@report.title}</h1>
+      <p>"Each dog is judged on all its searches in this course's closed sessions."</p>
+    </hgroup>
+  </header>
+  <div class="with-aside">
+    <div class="stack">
+      for session in @report.sessions { <SessionLink session={session}/> }
+    </div>
+    <StandardCard plan={@report.plan}/>
+  </div>
+  <section>
+    <h2>"The dogs"</h2>
+    <p class="muted">"You see a dog if you're in every closed session that it was entered in."</p>
+    if @report.dogs.is_empty() {
+      <p class="empty">"No results yet. They show here when a session is closed."</p>
+    } else {
+      <Totals dogs={@report.dogs}/>
+      <div class="course-dogs">
+        for dog in in_reading_order(@report.dogs) {
+          <DogCard plan={@report.plan} sessions={@report.sessions} dog={dog}/>
+        }
+      </div>
+    }
+  </section>
+}
+
+// A handler looks for their own dogs first.
+fn in_reading_order(dogs: [CourseResult]) -> List<CourseResult> {
+  dogs.sorted_by(dog => (not dog.sessions[0].result.is_mine, dog.sessions[0].result.dog[..]))
+}
+
+view Totals(dogs: List<CourseResult>) {
+  live runs = dogs.flat_map(dog => results.runs_over(dog.sessions))
+
+  <dl class="stats">
+    <div>
+      <dt>"Dogs passed"</dt>
+      <dd>"{dogs.count(dog => dog.verdict is :passed)} of {dogs.size}"</dd>
+    </div>
+    for outcome in Outcome.all {
+      <div><dt>{outcome.plural}</dt><dd>{scoring.count_of(@runs, outcome)}</dd></div>
+    }
+  </dl>
+}
+
+view DogCard(plan: Plan, sessions: List<Overview>, dog: CourseResult) {
+  live pooled = dog.pooled()
+  live runs = results.runs_over(dog.sessions)
+
+  <article class="card stack course-dog">
+    <header class="row">
+      <hgroup><h3>{@pooled.dog}</h3><p class="muted">{describe_team(@pooled)}</p></hgroup>
+      <VerdictBadge verdict={dog.verdict}/>
+    </header>
+    <dl class="outcomes">
+      for outcome in Outcome.all {
+        <div><dt>{outcome.plural}</dt><dd>{scoring.count_of(@runs, outcome)}</dd></div>
+      }
+    </dl>
+    <DogSummary plan={plan} result={@pooled}/>
+    <ul class="list by-session">
+      for part in dog.sessions {
+        session = sessions.first_where(it => it.id == part.session_id)
+          else panic("a dog is only shown to someone who is in all its sessions")
+        <SessionRow session={session} result={part.result}/>
+      }
+    </ul>
+  </article>
+}
+
+view SessionRow(session: Overview, result: DogResult) {
+  live title = session.setup.details.title
+  live runs = results.runs_in(result.turns)
+  live no_calls = results.no_calls_in(result.turns)
+
+  <li>
+    <div>
+      <a href="/sessions/{session.id}/dogs/{result.dog_id}" aria-label="{result.dog}'s searches in {@title}">{@title}</a>
+      <small>
+        {describe_scores(scoring.scented_score(@runs, @no_calls), scoring.empty_score(@runs, @no_calls))}
+      </small>
+    </div>
+    <VerdictBadge verdict={result.verdict}/>
+  </li>
+}
