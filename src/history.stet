@@ -1,10 +1,11 @@
-// A dog's results over all its sessions, for its owner.
+// A dog's results over all its sessions and courses, for its owner.
 import time
 import server/backend { User }
 import ../share/habits { Habit }
 import ../share/results
 import ../share/scoring { Score, Verdict }
 import ./access
+import ./courses
 import ./invariants
 import ./reports
 import ./saved
@@ -102,4 +103,40 @@ spec fn is_true_to_record(db: State, dog_id: Str, past: PastResult) -> Bool {
       == runs.count(run => run.layout is :all_empty)
         + no_calls.count(layout => layout is :all_empty)
     and past.empty.right == runs.count(run => run.layout is :all_empty and run.call is :clear)
+}
+
+// ## Courses
+
+pub data CourseSoFar {
+  key course_id: Text,
+  title: Text,
+  verdict: Verdict,
+  scented: Score,
+  empty: Score,
+  habits: List<Habit>,
+}
+
+// Each course in which the dog was entered in a closed session, with the latest first.
+export query courses_of_dog(user: User, db: State, dog_id: Text) -> List<CourseSoFar> {
+  course_ids(db, user, dog_id).map(course_id => course_so_far(db, user, course_id, dog_id))
+}
+
+// Sessions' ids are in the order that they were planned.
+pub fn course_ids(db: State, user: User, dog_id: Str) -> List<Text> {
+  ids = closed_sessions(db, user, dog_id).reversed().filter_map(id => db.course_of(id)?.0)
+  Set.of(ids).into_list()
+}
+
+pub fn course_so_far(db: State, user: User, course_id: Str, dog_id: Str) -> CourseSoFar {
+  course = access.course(db, user, course_id)
+  judged = courses.result_of(db, user, course, dog_id)
+  (runs, no_calls) = (results.runs_over(judged.sessions), results.no_calls_over(judged.sessions))
+  CourseSoFar {
+    course_id,
+    title: course.title,
+    verdict: judged.verdict,
+    scented: scoring.scented_score(runs, no_calls),
+    empty: scoring.empty_score(runs, no_calls),
+    habits: habits.habits_in(runs, courses.plan_of(db, course).boxes),
+  }
 }

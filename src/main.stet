@@ -38,6 +38,7 @@ claim never uses access.layout except [
   reports.for_session,
   reports.for_dog,
   history.of_dog,
+  history.courses_of_dog,
   courses.report,
 ]
 
@@ -46,6 +47,7 @@ claim never uses access.call except [
   reports.for_session,
   reports.for_dog,
   history.of_dog,
+  history.courses_of_dog,
   courses.report,
 ]
 

@@ -4,8 +4,10 @@ import editing { Draft }
 import icons { Icon }
 import locale
 import widgets/dialog
+import ../../share/habits { Habit }
+import ../../share/scoring { Verdict }
 import ../../src/dogs { OwnDog }
-import ../../src/history { PastResult }
+import ../../src/history { CourseSoFar, PastResult }
 import ./dog_summary { describe_scores }
 import ./frame { Field, Shell }
 import ./results_table { VerdictBadge, name_of_habit }
@@ -45,6 +47,7 @@ view DogCard(dog: OwnDog) {
   live name = dog.profile.name
   live decision = calls.deciding_on(dog)
   live past = Server.history.of_dog(dog.id)
+  live courses = Server.history.courses_of_dog(dog.id)
   var is_editing = false
 
   <article class="card stack dog">
@@ -69,29 +72,42 @@ view DogCard(dog: OwnDog) {
         </button>
       </header>
     }
-    if @past is some(past) { <History dog_id={dog.id} past={past}/> }
+    if @past is some(past) and @courses is some(courses) {
+      <History dog_id={dog.id} past={past} courses={courses}/>
+    }
   </article>
 }
 
-view History(dog_id: Text, past: List<PastResult>) {
+view History(dog_id: Text, past: List<PastResult>, courses: List<CourseSoFar>) {
   if past.is_empty() {
     <p class="muted">"No results yet. They show here when a session is closed."</p>
     return
   }
   <ul class="list history">
+    for course in courses {
+      <li>
+        <div>
+          <a href="/courses/{course.course_id}">{course.title}</a>
+          <small>"Whole course · {describe_scores(course.scented, course.empty)}"</small>
+        </div>
+        <Badges habits={course.habits} verdict={course.verdict}/>
+      </li>
+    }
     for result in past {
       <li>
         <div>
           <a href="/sessions/{result.session_id}/dogs/{dog_id}">{result.title}</a>
           <small>"{locale.date(result.date)} · {describe_scores(result.scented, result.empty)}"</small>
         </div>
-        for i, habit in result.habits key i {
-          <span class="badge danger">{name_of_habit(habit)}</span>
-        }
-        <VerdictBadge verdict={result.verdict}/>
+        <Badges habits={result.habits} verdict={result.verdict}/>
       </li>
     }
   </ul>
+}
+
+view Badges(habits: List<Habit>, verdict: Verdict) {
+  for i, habit in habits key i { <span class="badge danger">{name_of_habit(habit)}</span> }
+  <VerdictBadge verdict={verdict}/>
 }
 
 view DogEditor(dog: OwnDog, on.close) {
