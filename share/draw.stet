@@ -1,7 +1,7 @@
 // How a layout is drawn. Each draw is independent of the others, so someone who has seen the
 // earlier layouts knows nothing about the next.
 import ./chance
-import ./trial { Layout, Plan, max_searches }
+import ./trial { Layout, Plan, Standard, max_searches }
 
 // Every number of boxes times every `empty_one_in` divides this, so no box gets an extra roll.
 pub const sides = 50_400
@@ -18,8 +18,20 @@ pub fn layout_for(plan: Plan, roll: Roll) -> Layout {
 
 // The chance that this many searches include as many of each kind as the standard asks for.
 pub fn chance_of_enough(plan: Plan, searches: Size) -> F64 {
-  (fewest_empty, most_empty) =
-    (plan.standard.empty.searches, searches - plan.standard.scented.searches)
+  chance_of_enough_after(plan, Tally { scented: 0, empty: 0 }, searches)
+}
+
+// How many searches of each kind a dog is known to have had.
+pub data Tally { scented: Size, empty: Size }
+
+pub fn Tally.is_enough(self, standard: Standard) -> Bool {
+  @scented >= standard.scented.searches and @empty >= standard.empty.searches
+}
+
+// The same, if these searches come on top of some whose layouts are known.
+pub fn chance_of_enough_after(plan: Plan, known: Tally, searches: Size) -> F64 {
+  fewest_empty = max(0, plan.standard.empty.searches - known.empty)
+  most_empty = searches - max(0, plan.standard.scented.searches - known.scented)
   if most_empty < fewest_empty { return 0.0 }
   by_empty_count = chance.of_each_count(List.filled(searches, 1.0 / F64(plan.empty_one_in)))
   by_empty_count[fewest_empty..most_empty + 1].sum()

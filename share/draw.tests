@@ -23,3 +23,24 @@ test "the usual plan needs four scented and two empty, which takes about eleven 
   // Ten are enough 87.6% of the time, and eleven 91.6%.
   expect advised_searches(usual_plan) == 11
 }
+
+test "known searches count as they were, and the rest by the odds, as going through every draw shows" {
+  (known, searches) =
+    (Tally { scented: each(0, 3, 4, 9), empty: each(0, 1, 2, 5) }, each(0, 1, 2, 7))
+
+  // Each digit in base 3 is one search, and a 0 is empty.
+  ways = Int(3).pow(searches)
+  var enough = 0
+  for way in 0..ways {
+    var empty = 0
+    for place in 0..searches {
+      if way / Int(3).pow(place) % 3 == 0 { empty += 1 }
+    }
+
+    if known.empty + empty >= 2 and known.scented + searches - empty >= 4 { enough += 1 }
+  }
+
+  expect (chance_of_enough_after(usual_plan, known, searches) - F64(enough) / F64(ways)).abs()
+    < 1e-9
+  expect known.is_enough(usual_plan.standard) == (known.scented >= 4 and known.empty >= 2)
+}

@@ -3,6 +3,7 @@ import server/scenarios { becomes_true }
 import ./class { planned_class }
 import ./main { play }
 import ./saturday { play_saturday }
+import ./weekend { play_day, weekend_after }
 
 // Waits for a page to follow what someone else has done.
 pub fn soon_shows(tab: BrowserTab, text: Str) -> Bool {
@@ -84,5 +85,30 @@ test "before closing, the instructor sees each dog's chance of having had enough
     ]
     desk.click("Close the session")
     expect desk.screen().contains("There have probably been too few searches to judge Wren.")
+  })
+}
+
+test "in a course, the advice counts closed sessions as they were, and the open one by the odds"
+    with scenarios, test_tabs {
+  play(() => {
+    teams = [("Ann", "Juniper"), ("Bo", "Moss"), ("Cy", "Pip")]
+    weekend = weekend_after(teams, "1111 2222 3333 444- 0000 0-nn")
+    (sunday, ann) = (weekend.sunday, weekend.handlers[0])
+    handlers = weekend.handlers + [sunday.with_handler("Di", "Wren")]
+    play_day(sunday, handlers, each("111n1 222-2", "000n0 000-0"))
+    desk = sunday.tab_for(sunday.instructor)
+    expect desk.texts(css(".readiness:not(.over-course) .number"))
+      == List.filled(4, Text("0% likely"))
+    expect desk.texts(css(".over-course span")) == [
+      "Juniper had 4 scented and 1 empty before",
+      "56% likely",
+      "Moss had 4 scented and 2 empty before",
+      "100% likely",
+      "Pip had 3 scented and 2 empty before",
+      "67% likely",
+      "Wren had 0 scented and 0 empty before",
+      "0% likely",
+    ]
+    expect sunday.tab_for(ann).count(css(".readiness")) == 0
   })
 }

@@ -1,7 +1,10 @@
 // Helps an instructor decide how many searches to run. Counting the empty ones would give away the
-// layouts, so this goes by the odds alone.
-import ../../share/draw
+// layouts, so an open session goes by the odds alone.
+import ../../share/draw { Tally }
+import ../../share/results { CourseResult }
+import ../../share/scoring
 import ../../share/trial { Plan }
+import ../../src/courses
 import ../../src/roster { EnteredDog }
 
 pub view LengthAdvice(plan: Plan) {
@@ -21,7 +24,6 @@ pub view Readiness(plan: Plan, dogs: List<EnteredDog>) {
     <h3>"Has each dog had enough of both kinds?"</h3>
     <ul>
       for dog in dogs {
-        percent = percent_ready(plan, dog)
         <li>
           <span>
             <b>{dog.name}</b>
@@ -30,22 +32,57 @@ pub view Readiness(plan: Plan, dogs: List<EnteredDog>) {
               ", and had {dog.no_call_count.with_noun("no call", "no calls")}"
             }
           </span>
-          <progress max="100" value={percent} aria-hidden="true"></progress>
-          <span class="number">"{percent}% likely"</span>
+          <Likelihood percent={as_percent(chance_ready(plan, dog))}/>
         </li>
       }
     </ul>
   </div>
 }
 
+pub view CourseReadiness(course_id: Text, plan: Plan, dogs: List<EnteredDog>) {
+  live report = Server.courses.report(course_id)
+
+  judged = @report?.dogs else return
+  <div class="stack readiness over-course">
+    <h3>"And over the whole course?"</h3>
+    <ul>
+      for dog in dogs {
+        known = known_searches(judged, dog.id)
+        <li>
+          <span><b>{dog.name}</b>" had {known.scented} scented and {known.empty} empty before"</span>
+          <Likelihood percent={percent_over_course(plan, known, dog)}/>
+        </li>
+      }
+    </ul>
+  </div>
+}
+
+view Likelihood(percent: Int) {
+  <progress max="100" value={percent} aria-hidden="true"></progress>
+  <span class="number">"{percent}% likely"</span>
+}
+
+// The searches that count for a dog in the course's closed sessions.
+fn known_searches(judged: [CourseResult], dog_id: Str) -> Tally {
+  sessions = judged.first_where(it => it.dog_id == dog_id)?.sessions else []
+  (runs, no_calls) = (results.runs_over(sessions), results.no_calls_over(sessions))
+  Tally {
+    scented: scoring.scented_score(runs, no_calls).searches,
+    empty: scoring.empty_score(runs, no_calls).searches,
+  }
+}
+
+fn percent_over_course(plan: Plan, known: Tally, dog: EnteredDog) -> Int {
+  if known.is_enough(plan.standard) { return 100 }
+  as_percent(draw.chance_of_enough_after(plan, known, dog.run_count + dog.no_call_count))
+}
+
 fn chance_ready(plan: Plan, dog: EnteredDog) -> F64 {
   draw.chance_of_enough(plan, dog.run_count + dog.no_call_count)
 }
 
-// It's never certain, so this stops short of 100.
-fn percent_ready(plan: Plan, dog: EnteredDog) -> Int {
-  (chance_ready(plan, dog) * 100.0).round().to_int_clamped(0, 99)
-}
+// What's left to the odds is never certain, so this stops short of 100.
+fn as_percent(chance: F64) -> Int { (chance * 100.0).round().to_int_clamped(0, 99) }
 
 pub fn likely_short(plan: Plan, dogs: [EnteredDog]) -> List<Text> {
   dogs.filter(dog => chance_ready(plan, dog) < 0.5).map(dog => dog.name)

@@ -5,7 +5,7 @@ import ../../src/sessions { Overview }
 import ./handler_panel { HandlerPanel, MyMarks }
 import ./helper_panel { HelperPanel }
 import ./instructor_controls { CloseButton, DrawForm, SearchControls }
-import ./readiness { LengthAdvice, Readiness, likely_short }
+import ./readiness { CourseReadiness, LengthAdvice, Readiness, likely_short }
 
 pub view SearchCard(session: Overview, attendees: List<Attendee>, search: Progress) {
   live boxes = session.setup.plan.boxes
@@ -85,7 +85,12 @@ pub view PauseCard(session: Overview, attendees: List<Attendee>, earlier: List<P
         <LengthAdvice plan={@plan}/>
       } else {
         <div class="stack closing">
-          if not @dogs.is_empty() { <Readiness plan={@plan} dogs={@dogs}/> }
+          if not @dogs.is_empty() {
+            <Readiness plan={@plan} dogs={@dogs}/>
+            if session.course is some(course) {
+              <CourseReadiness course_id={course.id} plan={@plan} dogs={@dogs}/>
+            }
+          }
           <div>
             <CloseButton session_id={session.id} likely_short={likely_short(@plan, @dogs)}/>
           </div>
