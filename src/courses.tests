@@ -185,13 +185,13 @@ test "the totals cover just the dogs that are shown, with a handler's own first"
     weekend = mixed_weekend()
     [_, cy, di] = weekend.handlers else panic("there are three")
     shown = [weekend.sunday.instructor, cy, di].map(person => {
-      weekend.tab_for(person).texts(css(".session h3, .stats dd, .course-dog h3")).join(", ")
+      weekend.tab_for(person).texts(css(".stats dd, .course-dog h3, .session h3")).join(", ")
     })
 
     expect shown == [
-      "Birch, Sunday, 1 of 3, 6, 3, 1, 1, Juniper, Pip, Wren",
-      "Birch, 0 of 1, 1, 0, 1, 1, Pip",
-      "Sunday, 0 of 1, 1, 1, 0, 0, Wren",
+      "1 of 3, 6, 3, 1, 1, Juniper, Pip, Wren, Birch, Sunday",
+      "0 of 1, 1, 0, 1, 1, Pip, Birch",
+      "0 of 1, 1, 1, 0, 0, Wren, Sunday",
     ]
   })
 }
@@ -202,6 +202,6 @@ test "a handler's own dog comes first, and a newcomer sees no dogs yet" with sce
     expect weekend.tab_for(weekend.handlers[1]).texts(css(".course-dog h3"))
       == ["Wren", "Juniper", "Pip"]
     tab = weekend.tab_for(weekend.sunday.with_member("Hal"))
-    expect tab.is_visible("No results yet. They show here when a session is closed.")
+    expect tab.is_visible("There are no dogs to show you.")
   })
 }

@@ -18,28 +18,29 @@ view CourseScreen(id: Text) at "/courses/{id}" in Shell {
   <header>
     <hgroup>
       <h1>{@report.title}</h1>
-      <p>"Each dog is judged on all its searches in this course's closed sessions."</p>
+      <p>
+        "Each dog is judged over this course's closed sessions. You see a dog if you're in all of those that it was entered in."
+      </p>
     </hgroup>
   </header>
-  <div class="with-aside">
-    <div class="stack">
-      for session in @report.sessions { <SessionLink session={session}/> }
+  if @report.dogs.is_empty() {
+    <p class="empty">"There are no dogs to show you."</p>
+  } else {
+    <Totals dogs={@report.dogs}/>
+    <div class="course-dogs">
+      for dog in in_reading_order(@report.dogs) {
+        <DogCard plan={@report.plan} sessions={@report.sessions} dog={dog}/>
+      }
     </div>
-    <StandardCard plan={@report.plan}/>
-  </div>
+  }
   <section>
-    <h2>"The dogs"</h2>
-    <p class="muted">"You see a dog if you're in every closed session that it was entered in."</p>
-    if @report.dogs.is_empty() {
-      <p class="empty">"No results yet. They show here when a session is closed."</p>
-    } else {
-      <Totals dogs={@report.dogs}/>
-      <div class="course-dogs">
-        for dog in in_reading_order(@report.dogs) {
-          <DogCard plan={@report.plan} sessions={@report.sessions} dog={dog}/>
-        }
+    <h2>"Your sessions"</h2>
+    <div class="with-aside">
+      <div class="stack">
+        for session in @report.sessions { <SessionLink session={session}/> }
       </div>
-    }
+      <StandardCard plan={@report.plan}/>
+    </div>
   </section>
 }
 
