@@ -3,9 +3,10 @@
 import calls { Edit, Seen }
 import server/scenarios { anonymous }
 import server/two_worlds
-import ../share/trial { Layout }
+import ../share/trial { Layout, Mark }
 import ./account { signed_in }
-import ./class { Class, Classmate, class_of, planned_class }
+import ./class { Class, Classmate, class_of, next_setup, planned_class }
+import ./courses
 import ./history
 import ./main { play }
 import ./progress
@@ -14,6 +15,7 @@ import ./roster
 import ./runs
 import ./searches
 import ./sessions
+import ./weekend { play_day }
 
 test "no handler, instructor or admin can tell a layout, even after making a call" with scenarios {
   set_time_limit(10m)
@@ -74,9 +76,9 @@ test "nobody else can tell what a handler called, even the helper" with scenario
 // Any code can compare two saved layouts, or two of a handler's calls, with `==`. So that a reply
 // that did would be caught, the secret is box 2 in one world, and so are all the others.
 
-// Birch's first search is finished. Ann's dog has a closed session in its record, Hal helped with
-// that search, and Lee looked at its layout and then left. Rae's dog had a no call, and Sam hasn't
-// done anything yet.
+// Birch's first search is finished. Ann's dog has the course's closed session in its record, Hal
+// helped with that search, and Lee looked at its layout and then left. Rae's dog had a no call, and
+// Sam hasn't done anything yet.
 data Morning {
   birch: Class,
   ann: Classmate,
@@ -94,7 +96,7 @@ fn play_morning() -> Morning {
   anise.finish(1)
   anise.close()
 
-  birch = class_of(ines, "Birch again")
+  birch = anise.plan_next("Birch again")
   birch.bring(ann)
   (hal, lee) = (birch.with_handler("hal", "Moss"), birch.with_handler("lee", "Pip"))
   (rae, sam) = (birch.with_handler("rae", "Wren"), birch.with_member("sam"))
@@ -105,22 +107,28 @@ fn play_morning() -> Morning {
   birch.set_boxes(1, hal)
   birch.call(1, ann, :alert(2))
   birch.finish(1, no_call: [rae])
-
-  // two_worlds learns from these how to make such calls.
-  ann.client.send(Server.roster.withdraw_dog(birch.id, birch.enter(ann, "Spare")))
-  spare = ines.client.send(Server.sessions.one(class_of(ines, "Spare").id))
-  ines.client.send(Server.sessions.delete(Seen.of(spare)))
+  birch.withdraw_and_delete_spares(ann)
   Morning { birch, ann, hal, lee, rae, sam }
+}
+
+// two_worlds learns from these how to make such calls.
+fn Class.withdraw_and_delete_spares(self, handler: Classmate) {
+  handler.client.send(Server.roster.withdraw_dog(@id, @enter(handler, "Spare")))
+  spare = @instructor.client.send(Server.sessions.one(class_of(@instructor, "Spare").id))
+  @instructor.client.send(Server.sessions.delete(Seen.of(spare)))
 }
 
 // two_worlds only tries every route when the scene is over, so this asks along the way.
 fn Class.ask_about_search_2(self, people: [Classmate]) {
+  course_id = @course_id() else panic("it has one")
   for person in people {
     _ = person.client.post_call(Server.searches.layout(@id, 2))
     _ = person.client.post_call(Server.progress.list(@id))
     _ = person.client.post_call(Server.reports.for_session(@id))
     _ = person.client.post_call(Server.reports.for_dog(@id, person.dog))
     _ = person.client.post_call(Server.history.of_dog(person.dog))
+    _ = person.client.post_call(Server.history.courses_of_dog(person.dog))
+    _ = person.client.post_call(Server.courses.report(course_id))
   }
 }
 
@@ -144,6 +152,7 @@ fn Class.try_edits(self, people: [Classmate]) {
       Server.sessions.update(@id, Edit.of(overview.setup, overview.setup))
     )
     _ = person.client.post_call(Server.sessions.delete(Seen.of(overview)))
+    _ = person.client.post_call(Server.sessions.plan_next(@id, next_setup("Clove")))
     _ = person.client.post_call(Server.account.rename(Edit.of(name, name)))
   }
 }
@@ -213,5 +222,53 @@ test "a call in a finished search is kept from helpers, past and present, and fr
     birch.start(3, rae, :scent_in(2))
     birch.ask_about_search_2(outsiders)
     birch.try_edits(outsiders)
+  })
+}
+
+// ## A course
+
+test "a course tells nothing of a closed session to those who are only in its others"
+    with scenarios {
+  set_time_limit(10m)
+  two_worlds.run(play, worlds => {
+    saturday = planned_class()
+    (ann, cy) = (saturday.with_handler("ann", "Juniper"), saturday.with_handler("cy", "Pip"))
+    saturday.withdraw_and_delete_spares(cy)
+    play_day(saturday, [ann, cy], "222")
+    saturday.close()
+    sunday = saturday.plan_next("Sunday")
+    cy.client.send(Server.roster.remove(sunday.id, cy.id))
+
+    // Di only comes on Monday, from another class.
+    di = class_of(saturday.instructor, "Another").with_handler("di", "Wren")
+
+    // Sunday's second layout differs, and Juniper has either a call or a mark in it.
+    play_day(sunday, [ann], "00")
+    ines = sunday.instructor
+    _ = worlds.secretly_either(
+      owner: ann.client,
+      outsiders: [copy cy.client, copy di.client],
+      () => {
+        sunday.start(2, ines, :scent_in(2))
+        sunday.call(2, ann, :alert(2))
+        ines.client.post_call(Server.searches.finish(sunday.id, 2, Map()))
+      },
+      () => {
+        sunday.start(2, ines, :all_empty)
+        marks = Map.of([ann], handler => (copy handler.dog, Mark.no_call))
+        ines.client.post_call(Server.searches.finish(sunday.id, 2, marks))
+      },
+    )
+
+    sunday.close()
+    monday = sunday.plan_next("Monday")
+    play_day(monday, [ann, di], "222")
+    monday.draw(2, di, :all_empty)
+    ines.client.send(Server.searches.change_helper(monday.id, 2, ines.id))
+    monday.finish(2)
+    monday.close()
+    monday.ask_about_search_2([cy, di])
+    saturday.try_edits([cy])
+    monday.try_edits([di])
   })
 }
