@@ -30,8 +30,8 @@ pub fn whole_weekend(teams: [(Str, Str)], saturdays: Str, sundays: Str) -> Weeke
   weekend
 }
 
-// Ann runs Juniper on both days. Cy runs Pip on Saturday and leaves Sunday, and Di joins only Sunday
-// and runs Wren. They're returned in that order.
+// Ann runs Juniper on both days. Cy runs Pip on Saturday and leaves Sunday, and Di joins only
+// Sunday and runs Wren. They're returned in that order.
 pub fn mixed_weekend() -> Weekend {
   var weekend = weekend_after([("Ann", "Juniper"), ("Cy", "Pip")], "111 220 003")
   (sunday, ann, cy) = (weekend.sunday, weekend.handlers[0], weekend.handlers[1])

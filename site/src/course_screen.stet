@@ -95,9 +95,17 @@ view SessionRow(session: Overview, result: DogResult) {
 
   <li>
     <div>
-      <a href="/sessions/{session.id}/dogs/{result.dog_id}" aria-label="{result.dog}'s searches in {@title}">{@title}</a>
+      <a
+        href="/sessions/{session.id}/dogs/{result.dog_id}"
+        aria-label="{result.dog}'s searches in {@title}"
+      >
+        {@title}
+      </a>
       <small>
-        {describe_scores(scoring.scented_score(@runs, @no_calls), scoring.empty_score(@runs, @no_calls))}
+        {describe_scores(
+          scoring.scented_score(@runs, @no_calls),
+          scoring.empty_score(@runs, @no_calls),
+        )}
       </small>
     </div>
     <VerdictBadge verdict={result.verdict}/>

@@ -97,7 +97,9 @@ view History(dog_id: Text, past: List<PastResult>, courses: List<CourseSoFar>) {
       <li>
         <div>
           <a href="/sessions/{result.session_id}/dogs/{dog_id}">{result.title}</a>
-          <small>"{locale.date(result.date)} · {describe_scores(result.scented, result.empty)}"</small>
+          <small>
+            "{locale.date(result.date)} · {describe_scores(result.scented, result.empty)}"
+          </small>
         </div>
         <Badges habits={result.habits} verdict={result.verdict}/>
       </li>

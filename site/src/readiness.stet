@@ -43,13 +43,16 @@ pub view CourseReadiness(course_id: Text, plan: Plan, dogs: List<EnteredDog>) {
   live report = Server.courses.report(course_id)
 
   judged = @report?.dogs else return
+
   <div class="stack readiness over-course">
     <h3>"And over the whole course?"</h3>
     <ul>
       for dog in dogs {
         known = known_searches(judged, dog.id)
         <li>
-          <span><b>{dog.name}</b>" had {known.scented} scented and {known.empty} empty before"</span>
+          <span>
+            <b>{dog.name}</b>" had {known.scented} scented and {known.empty} empty before"
+          </span>
           <Likelihood percent={percent_over_course(plan, known, dog)}/>
         </li>
       }

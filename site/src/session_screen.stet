@@ -40,7 +40,9 @@ view SessionScreen(id: Text) at "/sessions/{id}" in Shell {
 view CourseLinks(session: Overview) {
   <div class="row">
     if session.course is some(course) {
-      <p class="in-course">"Part of the course " <a href="/courses/{course.id}">{course.title}</a></p>
+      <p class="in-course">
+        "Part of the course " <a href="/courses/{course.id}">{course.title}</a>
+      </p>
     }
     if session.may_plan_next {
       <a class="button" href="/sessions/{session.id}/next">
