@@ -74,6 +74,11 @@ pub fn class_code(user: User, found: Session) -> Text? {
 
 // A stranger gets the same answer whether or not the course exists.
 pub fn course(db: State, user: User, course_id: Str) -> Course {
+  claim succeeds == saved.is_in_course(db, user.id, course_id)
+  claim if succeeds {
+    db.courses.row(course_id) is some(found) and identical(found, result)
+  }
+
   if db.courses.get(course_id) is some(found)
       and not own_session_ids_in(db, user, found).is_empty() {
     return found
@@ -89,6 +94,8 @@ pub fn own_session_ids_in(db: State, user: User, found: Course) -> List<Text> {
 
 // The sessions that count for a dog, which are the closed ones that it was entered in.
 pub fn counted_session_ids(db: State, found: Course, dog_id: Str) -> List<Text> {
+  claim result == found.session_ids.filter(id => saved.counts_for(db, id, dog_id))
+
   found.session_ids.filter(
     id => db.sessions.get(id)?.is_closed == true and db.entries.has((id, dog_id))
   )
@@ -97,11 +104,31 @@ pub fn counted_session_ids(db: State, found: Course, dog_id: Str) -> List<Text> 
 // A dog's course result would tell of every session that counts for it, so it's only shown to
 // someone who was in them all.
 pub fn dog_ids_shown(db: State, user: User, found: Course) -> List<Text> {
-  entered = found.session_ids.flat_map(id => db.entries.all().under(id).keys().map(key => key.1))
-  Set.of(entered).into_list().filter(dog_id => {
-    counted = counted_session_ids(db, found, dog_id)
-    not counted.is_empty() and counted.all(id => db.attendance.has((id, user.id)))
-  })
+  claim every dog_id: Text {
+    result.has(dog_id) == saved.is_shown(db, user.id, found, dog_id)
+  }
+
+  claim every i in 0..result.size {
+    every j in 0..i { result[i] != result[j] }
+  }
+
+  entered = found.session_ids.flat_map(id => entered_dog_ids(db, id))
+  Set.of(entered).into_list().filter(dog_id => is_shown(db, user, found, dog_id))
+}
+
+fn is_shown(db: State, user: User, found: Course, dog_id: Str) -> Bool {
+  claim result == saved.is_shown(db, user.id, found, dog_id)
+
+  counted = counted_session_ids(db, found, dog_id)
+  not counted.is_empty() and counted.all(id => db.attendance.has((id, user.id)))
+}
+
+fn entered_dog_ids(db: State, id: Str) -> List<Text> {
+  claim every dog_id: Text {
+    result.has(dog_id) == (db.entries.row((id, dog_id)) is not none)
+  }
+
+  db.entries.all().under(id).keys().map(key => key.1)
 }
 
 // Returns why the user can't plan the session that follows this one, or none if they can.

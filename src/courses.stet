@@ -4,7 +4,9 @@ import ../share/results { CourseResult, SessionResult }
 import ../share/scoring
 import ../share/trial { Plan }
 import ./access
+import ./invariants
 import ./reports
+import ./saved
 import ./sessions { Overview }
 import ./state { Course, State }
 
@@ -17,6 +19,31 @@ pub data CourseReport {
 }
 
 export query report(user: User, db: State, id: Text) -> CourseReport {
+  // Everyone in one of its sessions gets it, with just the sessions that they're in.
+  claim if invariants.all_hold(db) { succeeds == saved.is_in_course(db, user.id, id) }
+  claim if succeeds and db.courses.row(id) is some(course) {
+    result.sessions.map(session => session.id) == course.session_ids.filter(
+      session_id => db.attendance.row((session_id, user.id)) is not none
+    )
+  }
+
+  // It has each dog that they may see, once, with its true result.
+  claim if succeeds and db.courses.row(id) is some(course) {
+    every dog_id: Text {
+      saved.is_shown(db, user.id, course, dog_id) == any dog in result.dogs { dog.dog_id == dog_id }
+    }
+  }
+
+  claim if succeeds {
+    every i in 0..result.dogs.size {
+      every j in 0..i { result.dogs[i].dog_id != result.dogs[j].dog_id }
+    }
+  }
+
+  claim if succeeds and invariants.all_hold(db) and db.courses.row(id) is some(course) {
+    every dog in result.dogs { saved.is_true_course_result(db, course, dog) }
+  }
+
   course = access.course(db, user, id)
   CourseReport {
     title: course.title,
@@ -29,10 +56,26 @@ export query report(user: User, db: State, id: Text) -> CourseReport {
 
 // This is made of the sessions' own results, so it's refused unless the user may see each of those.
 pub fn result_of(db: State, user: User, course: Course, dog_id: Str) -> CourseResult {
+  spec is_in_them_all = every id in course.session_ids {
+    if saved.counts_for(db, id, dog_id) { saved.is_in_session(db, user.id, id) }
+  }
+
+  claim if invariants.all_hold(db) { succeeds == is_in_them_all }
+  claim if succeeds { result.dog_id == dog_id }
+  claim if succeeds and invariants.all_hold(db) and invariants.is_uniform(db, course) {
+    saved.is_true_course_result(db, course, result)
+  }
+
   counted = access.counted_session_ids(db, course, dog_id)
     .map(id => SessionResult { session_id: id, result: reports.result_of(db, user, id, dog_id) })
 
   (runs, no_calls) = (results.runs_over(counted), results.no_calls_over(counted))
+
+  // The sessions that were left out have nothing to add.
+  proof if invariants.all_hold(db) {
+    saved.true_parts_have_saved_runs(db, course, dog_id, counted)
+  }
+
   verdict = scoring.verdict(runs, no_calls, plan_of(db, course).standard)
   CourseResult { dog_id, sessions: counted, verdict }
 }

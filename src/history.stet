@@ -4,6 +4,7 @@ import server/backend { User }
 import ../share/habits { Habit }
 import ../share/results
 import ../share/scoring { Score, Verdict }
+import ../share/trial { Layout, Run }
 import ./access
 import ./courses
 import ./invariants
@@ -94,15 +95,19 @@ spec fn is_true_to_record(db: State, dog_id: Str, past: PastResult) -> Bool {
   no_calls = saved.no_calls(db, past.session_id, dog_id, session.search_count)
   session.is_closed
     and (past.verdict == :passed) == scoring.meets_standard(runs, no_calls, session.plan.standard)
-    and past.scented.searches
+    and are_true_scores(past.scented, past.empty, runs, no_calls)
+}
+
+spec fn are_true_scores(scented: Score, empty: Score, runs: [Run], no_calls: [Layout]) -> Bool {
+  scented.searches
       == runs.count(run => run.layout is :scent_in(_))
         + no_calls.count(layout => layout is :scent_in(_))
-    and past.scented.right
+    and scented.right
       == runs.count(run => run.layout is :scent_in(hide) and run.call == :alert(hide))
-    and past.empty.searches
+    and empty.searches
       == runs.count(run => run.layout is :all_empty)
         + no_calls.count(layout => layout is :all_empty)
-    and past.empty.right == runs.count(run => run.layout is :all_empty and run.call is :clear)
+    and empty.right == runs.count(run => run.layout is :all_empty and run.call is :clear)
 }
 
 // ## Courses
@@ -118,16 +123,65 @@ pub data CourseSoFar {
 
 // Each course in which the dog was entered in a closed session, with the latest first.
 export query courses_of_dog(user: User, db: State, dog_id: Text) -> List<CourseSoFar> {
+  claim if invariants.all_hold(db) and closed_sessions(db, user, dog_id) returns _ { succeeds }
+  claim if succeeds { db.dogs.row(dog_id)?.owner_id == user.id }
+  claim if succeeds and invariants.all_hold(db) {
+    every so_far in result { is_true_to_course(db, dog_id, so_far) }
+  }
+
+  // No bad course is left off the record.
+  claim if succeeds {
+    every id: Text {
+      if saved.counts_for(db, id, dog_id) and db.course_of(id) is some((course_id, _)) {
+        any so_far in result { so_far.course_id == course_id }
+      }
+    }
+  }
+
   course_ids(db, user, dog_id).map(course_id => course_so_far(db, user, course_id, dog_id))
 }
 
 // Sessions' ids are in the order that they were planned.
 pub fn course_ids(db: State, user: User, dog_id: Str) -> List<Text> {
-  ids = closed_sessions(db, user, dog_id).reversed().filter_map(id => db.course_of(id)?.0)
+  claim if succeeds {
+    every course_id in result { saved.is_in_course(db, user.id, course_id) }
+  }
+
+  claim if succeeds {
+    every id: Text {
+      if saved.counts_for(db, id, dog_id) {
+        saved.is_in_session(db, user.id, id)
+          and if db.course_of(id) is some((course_id, _)) { result.has(course_id) }
+      }
+    }
+  }
+
+  closed = closed_sessions(db, user, dog_id).reversed()
+  prove every id in closed {
+    if db.course_of(id) is some((course_id, _)) { saved.is_in_course(db, user.id, course_id) }
+  }
+
+  ids = closed.filter_map(id => db.course_of(id)?.0)
+  prove every course_id in ids { saved.is_in_course(db, user.id, course_id) }
+  prove every id in closed {
+    if db.course_of(id) is some((course_id, _)) { ids.has(course_id) }
+  }
+
   Set.of(ids).into_list()
 }
 
 pub fn course_so_far(db: State, user: User, course_id: Str, dog_id: Str) -> CourseSoFar {
+  spec is_in_them_all = every id: Text {
+    if saved.counts_for(db, id, dog_id) { saved.is_in_session(db, user.id, id) }
+  }
+
+  claim if invariants.all_hold(db) and is_in_them_all {
+    succeeds == saved.is_in_course(db, user.id, course_id)
+  }
+
+  claim if succeeds { result.course_id == course_id }
+  claim if succeeds and invariants.all_hold(db) { is_true_to_course(db, dog_id, result) }
+
   course = access.course(db, user, course_id)
   judged = courses.result_of(db, user, course, dog_id)
   (runs, no_calls) = (results.runs_over(judged.sessions), results.no_calls_over(judged.sessions))
@@ -139,4 +193,12 @@ pub fn course_so_far(db: State, user: User, course_id: Str, dog_id: Str) -> Cour
     empty: scoring.empty_score(runs, no_calls),
     habits: habits.habits_in(runs, courses.plan_of(db, course).boxes),
   }
+}
+
+spec fn is_true_to_course(db: State, dog_id: Str, so_far: CourseSoFar) -> Bool {
+  course = db.courses.row(so_far.course_id) else return false
+  runs = saved.course_runs(db, course, dog_id)
+  no_calls = saved.course_no_calls(db, course, dog_id)
+  saved.is_true_course_verdict(db, course, dog_id, so_far.verdict)
+    and are_true_scores(so_far.scented, so_far.empty, runs, no_calls)
 }

@@ -80,6 +80,14 @@ export query for_dog(user: User, db: State, id: Text, dog_id: Text) -> DogResult
 }
 
 pub fn result_of(db: State, user: User, id: Str, dog_id: Str) -> DogResult {
+  claim if invariants.all_hold(db) {
+    succeeds == (saved.is_in_session(db, user.id, id) and saved.counts_for(db, id, dog_id))
+  }
+
+  claim if succeeds {
+    result.dog_id == dog_id and saved.is_true_result(db, id, result)
+  }
+
   if not access.session(db, user, id).is_closed {
     fail calls.forbidden("The results stay hidden until the instructor closes the session.")
   }

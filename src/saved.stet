@@ -1,10 +1,13 @@
 // The saved layouts and calls, as claims read them. These are never built, so they can look inside
 // any row. They share no code with access.stet or reports.stet, which they judge.
 import server/private_rows
-import ../share/results { DogResult, Report, RevealedSearch, RevealedTurn }
-import ../share/scoring
+import ../share/results {
+  CourseResult, DogResult, Report, RevealedSearch, RevealedTurn, SessionResult,
+}
+import ../share/scoring { Verdict }
 import ../share/trial { Call, Layout, Mark, Run }
-import ./state { State }
+import ./invariants
+import ./state { Course, State }
 
 pub spec fn layout(db: State, id: Str, number: Int) -> Layout? {
   stored = try db.layouts.row((id, number))
@@ -130,4 +133,122 @@ pub proof fn true_turns_have_saved_runs(
   if turns.size > 0 {
     true_turns_have_saved_runs(db, id, dog_id, handler_id, turns[..turns.size - 1])
   }
+}
+
+// ## What a course's report has to say
+
+pub spec fn is_in_course(db: State, user_id: Str, course_id: Str) -> Bool {
+  db.courses.row(course_id) is some(course)
+    and any id in course.session_ids { db.attendance.row((id, user_id)) is not none }
+}
+
+pub spec fn counts_for(db: State, id: Str, dog_id: Str) -> Bool {
+  is_closed(db, id) and db.entries.row((id, dog_id)) is not none
+}
+
+// The dog was entered in a closed session of the course, and the user is in each such session.
+pub spec fn is_shown(db: State, user_id: Str, course: Course, dog_id: Str) -> Bool {
+  (any id in course.session_ids { counts_for(db, id, dog_id) }) and every id in course.session_ids {
+    if counts_for(db, id, dog_id) { db.attendance.row((id, user_id)) is not none }
+  }
+}
+
+// These two don't ask where the dog was entered, so a session can't be skipped by mistake.
+pub spec fn course_runs(db: State, course: Course, dog_id: Str) -> List<Run> {
+  course.session_ids.flat_map(id => runs(db, id, dog_id, revealed_count(db, id)))
+}
+
+pub spec fn course_no_calls(db: State, course: Course, dog_id: Str) -> List<Layout> {
+  course.session_ids.flat_map(id => no_calls(db, id, dog_id, revealed_count(db, id)))
+}
+
+// An open session has no searches to count yet.
+pub spec fn revealed_count(db: State, id: Str) -> Size {
+  if db.sessions.row(id) is some(session) and session.is_closed { session.search_count } else { 0 }
+}
+
+// It's a pass just if the dog meets the standard, whichever of the sessions that's read from.
+pub spec fn is_true_course_verdict(
+  db: State,
+  course: Course,
+  dog_id: Str,
+  verdict: Verdict,
+) -> Bool {
+  every id in course.session_ids {
+    db.sessions.row(id) is some(session)
+      and (verdict == :passed) == scoring.meets_standard(
+        course_runs(db, course, dog_id),
+        course_no_calls(db, course, dog_id),
+        session.plan.standard,
+      )
+  }
+}
+
+// It has the dog's true result in each session that counts, and those hold all that it's judged on.
+pub spec fn is_true_course_result(db: State, course: Course, shown: CourseResult) -> Bool {
+  shown.sessions.map(part => part.session_id)
+      == course.session_ids.filter(id => counts_for(db, id, shown.dog_id))
+    and (every part in shown.sessions {
+      part.result.dog_id == shown.dog_id and is_true_result(db, part.session_id, part.result)
+    })
+    and results.runs_over(shown.sessions) == course_runs(db, course, shown.dog_id)
+    and results.no_calls_over(shown.sessions) == course_no_calls(db, course, shown.dog_id)
+    and is_true_course_verdict(db, course, shown.dog_id, shown.verdict)
+}
+
+pub proof fn absent_dogs_have_no_score(db: State, id: Str, dog_id: Str, count: Size) {
+  require invariants.all_hold(db)
+  claim if db.entries.row((id, dog_id)) is none {
+    runs(db, id, dog_id, count).is_empty() and no_calls(db, id, dog_id, count).is_empty()
+  }
+
+  if count > 0 { absent_dogs_have_no_score(db, id, dog_id, count - 1) }
+}
+
+pub proof fn true_parts_have_saved_runs(
+  db: State,
+  course: Course,
+  dog_id: Str,
+  parts: [SessionResult],
+) {
+  spec ids = course.session_ids.filter(id => counts_for(db, id, dog_id))
+
+  require invariants.all_hold(db) and parts.size == ids.size
+  require every i, part in parts {
+    part.result.dog_id == dog_id and is_true_result(db, ids[i], part.result)
+  }
+
+  claim results.runs_over(parts) == course_runs(db, course, dog_id)
+  claim results.no_calls_over(parts) == course_no_calls(db, course, dog_id)
+
+  prove every id in course.session_ids {
+    counts_for(db, id, dog_id)
+      or (runs(db, id, dog_id, revealed_count(db, id)).is_empty()
+        and no_calls(db, id, dog_id, revealed_count(db, id)).is_empty())
+  } by {
+    absent_dogs_have_no_score(db, id, dog_id, revealed_count(db, id))
+  }
+
+  filter_flat_map(
+    course.session_ids,
+    id => counts_for(db, id, dog_id),
+    id => runs(db, id, dog_id, revealed_count(db, id)),
+  )
+  filter_flat_map(
+    course.session_ids,
+    id => counts_for(db, id, dog_id),
+    id => no_calls(db, id, dog_id, revealed_count(db, id)),
+  )
+  flat_map_same(
+    parts,
+    part => results.runs_in(part.result.turns),
+    ids,
+    id => runs(db, id, dog_id, revealed_count(db, id)),
+  )
+  flat_map_same(
+    parts,
+    part => results.no_calls_in(part.result.turns),
+    ids,
+    id => no_calls(db, id, dog_id, revealed_count(db, id)),
+  )
 }

@@ -8,6 +8,7 @@ import server/private_rows { Private }
 import ../share/trial { Call, Layout, Mark }
 import ./access { Team }
 import ./account
+import ./courses
 import ./dogs
 import ./history
 import ./invariants
@@ -18,7 +19,7 @@ import ./runs
 import ./saved
 import ./searches
 import ./sessions
-import ./state { State }
+import ./state { Course, State }
 
 // ## What someone may know
 // These don't call access.stet, or a mistake there would change the rule along with the code.
@@ -114,6 +115,8 @@ pub type Query =
   | report(id: Text)
   | dog_report(id: Text, dog_id: Text)
   | dog_record(dog_id: Text)
+  | course_report(id: Text)
+  | course_record(dog_id: Text)
 
 // In two states that look alike to the user, each query gives the same reply, or the same refusal.
 pub fn no_query_tells(a: State, b: State, user: User, query: Query) -> ProofOnly<Bool>
@@ -132,6 +135,8 @@ pub fn no_query_tells(a: State, b: State, user: User, query: Query) -> ProofOnly
     :report(id) => reports_agree(a, b, user, id)
     :dog_report(id, dog_id) => dog_reports_agree(a, b, user, id, dog_id)
     :dog_record(dog_id) => records_agree(a, b, user, dog_id)
+    :course_report(id) => course_reports_agree(a, b, user, id)
+    :course_record(dog_id) => course_records_agree(a, b, user, dog_id)
   }
 }
 
@@ -198,6 +203,47 @@ pub fn strangers_are_refused(db: State, user: User, id: Text, number: Int, dog_i
 fn agree<T, E>(a: State, b: State, reply: fn(State) -> T fails E) -> ProofOnly<Bool> {
   (in_a, in_b) = (outcome(() => reply(a)), outcome(() => reply(b)))
   proof_only(identical(in_a, in_b))
+}
+
+// ## A course
+
+// The user's closed sessions are the same in both states. Any other session's layouts, calls and
+// marks may be anything, down to which calls there are.
+spec fn share_closed_sessions(a: State, b: State, user: User) -> Bool {
+  identical(b, State { ..a, layouts: b.layouts, runs: b.runs, marks: b.marks }) and every id: Text {
+    if saved.is_in_session(a, user.id, id) and saved.is_closed(a, id) {
+      every number: Int {
+        saved.layout(a, id, number) == saved.layout(b, id, number) and every dog_id: Text {
+          saved.call(a, id, dog_id, number) == saved.call(b, id, dog_id, number)
+            and a.marks.row((id, dog_id, number)) == b.marks.row((id, dog_id, number))
+        }
+      }
+    }
+  }
+}
+
+// So these two say more than `no_query_tells` does, since it takes every mark to be public.
+
+pub fn course_reports_agree(a: State, b: State, user: User, id: Text) -> ProofOnly<Bool>
+    fails nothing {
+  proved require share_closed_sessions(a, b, user)
+    and invariants.all_hold(a)
+    and invariants.all_hold(b)
+  claim result
+
+  proof same_course_report(a, b, user, id)
+  agree(a, b, db => courses.report(user, db, id))
+}
+
+pub fn course_records_agree(a: State, b: State, user: User, dog_id: Text) -> ProofOnly<Bool>
+    fails nothing {
+  proved require share_closed_sessions(a, b, user)
+    and invariants.all_hold(a)
+    and invariants.all_hold(b)
+  claim result
+
+  proof same_course_record(a, b, user, dog_id)
+  agree(a, b, db => history.courses_of_dog(user, db, dog_id))
 }
 
 // ## The steps of a search, and editing a dog, which asks whether it has a call

@@ -71,7 +71,9 @@ proof fn same_progress_list(a: State, b: State, user: User, id: Text) {
 }
 
 proof fn same_dog_result(a: State, b: State, user: User, id: Text, team: Team) {
-  require look_alike(a, b, user) and saved.is_closed(a, id) and access.is_entered(a, id, team)
+  require share_closed_sessions(a, b, user)
+    and saved.is_closed(a, id)
+    and access.is_entered(a, id, team)
   claim if reports.dog_result(a, user, id, team) returns x
       and reports.dog_result(b, user, id, team) returns y {
     identical(x, y)
@@ -104,7 +106,7 @@ proof fn same_report(a: State, b: State, user: User, id: Text) {
 }
 
 proof fn same_dog_report(a: State, b: State, user: User, id: Text, dog_id: Text) {
-  require look_alike(a, b, user)
+  require share_closed_sessions(a, b, user)
   claim if reports.result_of(a, user, id, dog_id) returns x
       and reports.result_of(b, user, id, dog_id) returns y {
     identical(x, y)
@@ -146,5 +148,69 @@ proof fn same_record(a: State, b: State, user: User, dog_id: Text) {
       ids.map(id => history.past_result(a, user, id, dog_id)),
       ids.map(id => history.past_result(b, user, id, dog_id)),
     )
+  }
+}
+
+proof fn same_course_result(a: State, b: State, user: User, course: Course, dog_id: Text) {
+  require share_closed_sessions(a, b, user)
+  claim if courses.result_of(a, user, course, dog_id) returns x
+      and courses.result_of(b, user, course, dog_id) returns y {
+    identical(x, y)
+  }
+
+  if courses.result_of(a, user, course, dog_id) returns x
+      and courses.result_of(b, user, course, dog_id) returns y {
+    ids = access.counted_session_ids(a, course, dog_id)
+    prove identical(ids, access.counted_session_ids(b, course, dog_id))
+    prove every i in 0..ids.size { identical(x.sessions[i], y.sessions[i]) } by {
+      same_dog_report(a, b, user, ids[i], dog_id)
+    }
+
+    prove identical(x.sessions, y.sessions)
+  }
+}
+
+proof fn same_course_report(a: State, b: State, user: User, id: Text) {
+  require share_closed_sessions(a, b, user)
+  claim if courses.report(user, a, id) returns x and courses.report(user, b, id) returns y {
+    identical(x, y)
+  }
+
+  if courses.report(user, a, id) returns x and courses.report(user, b, id) returns y {
+    course = access.course(a, user, id)
+    dog_ids = access.dog_ids_shown(a, user, course)
+    prove identical(dog_ids, access.dog_ids_shown(b, user, course))
+    prove every i in 0..dog_ids.size { identical(x.dogs[i], y.dogs[i]) } by {
+      same_course_result(a, b, user, course, dog_ids[i])
+    }
+
+    prove identical(x.sessions, y.sessions)
+  }
+}
+
+proof fn same_course_so_far(a: State, b: State, user: User, course_id: Text, dog_id: Text) {
+  require share_closed_sessions(a, b, user)
+  claim if history.course_so_far(a, user, course_id, dog_id) returns x
+      and history.course_so_far(b, user, course_id, dog_id) returns y {
+    identical(x, y)
+  }
+
+  if a.courses.row(course_id) is some(course) { same_course_result(a, b, user, course, dog_id) }
+}
+
+proof fn same_course_record(a: State, b: State, user: User, dog_id: Text) {
+  require share_closed_sessions(a, b, user)
+  claim if history.courses_of_dog(user, a, dog_id) returns x
+      and history.courses_of_dog(user, b, dog_id) returns y {
+    identical(x, y)
+  }
+
+  if history.courses_of_dog(user, a, dog_id) returns x
+      and history.courses_of_dog(user, b, dog_id) returns y {
+    ids = history.course_ids(a, user, dog_id)
+    prove identical(ids, history.course_ids(b, user, dog_id))
+    prove every i in 0..ids.size { identical(x[i], y[i]) } by {
+      same_course_so_far(a, b, user, ids[i], dog_id)
+    }
   }
 }

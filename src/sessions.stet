@@ -7,7 +7,7 @@ import ./access
 import ./account
 import ./class_codes
 import ./roster
-import ./state { Course, Details, Session, State, Title }
+import ./state { AttendanceTable, Course, Details, Session, State, Title }
 
 // What an instructor fills in.
 pub data Setup { details: Details, plan: Plan }
@@ -81,24 +81,32 @@ NewSession is backend.Change {
 pub data NextSetup { details: Details, course_title: Title? }
 
 // Plans the session that follows this one, and returns its id.
-export mutation plan_next(_: Staff, id: Text, setup: NextSetup) -> After<NextSession, Text> {
+export mutation plan_next(_: User, id: Text, setup: NextSetup) -> After<NextSession, Text> {
   After(NextSession { last_id: id, setup, code: class_codes.random_code() })
 }
 
 data NextSession { last_id: Text, setup: NextSetup, code: Text }
 
 NextSession is backend.Change {
-  fn save(self, staff: Staff, edit db: State, edit tx: Tx) -> Text {
-    user = User.of_staff(staff)
+  fn save(self, user: User, edit db: State, edit tx: Tx) -> Text {
+    // Nobody who was in the last session is left out. The rules let in no others.
+    claim if succeeds {
+      every person_id: Text {
+        if (old db).attendance.row((@last_id, person_id)) is not none {
+          db.attendance.row((result, person_id)) is not none
+        }
+      }
+    }
+
     if access.following_refusal(db, user, @last_id) is some(reason) { fail calls.forbidden(reason) }
 
     check_is_not_past(@setup.details.date, tx.now)
-    plan = access.session(db, user, @last_id).plan
+    last = access.session(db, user, @last_id)
     id = tx.new_id()
     db.sessions.insert(id, Session {
-      instructor_id: tx.user_id,
+      instructor_id: last.instructor_id,
       details: @setup.details,
-      plan,
+      plan: last.plan,
       code: @code,
     })
 
@@ -109,12 +117,37 @@ NextSession is backend.Change {
       db.courses.insert(tx.new_id(), Course { title, session_ids: [@last_id, id] })
     }
 
-    // Each keeps the time that they first joined, so the class list stays in the same order.
-    for (key, joined_at) in db.attendance.all().under(@last_id).to_list() {
-      db.attendance.put((id, key.1), joined_at)
-    }
-
+    carry_over(edit db.attendance, @last_id, id)
     id
+  }
+}
+
+// Each person keeps the time that they first joined, so the class list stays in the same order.
+fn carry_over(edit attendance: AttendanceTable, last_id: Str, id: Str) {
+  spec was = old attendance
+  claim every person_id: Text {
+    was.row((last_id, person_id)) is none or attendance.row((id, person_id)) is not none
+  }
+
+  claim has_only_carried(attendance, was, last_id, id)
+
+  rows = attendance.all().under(last_id).to_list()
+  for done, (key, joined_at) in rows {
+    invariant has_only_carried(attendance, was, last_id, id)
+    invariant every i in 0..done { attendance.row((id, rows[i].0.1)) is not none }
+
+    attendance.put((id, key.1), joined_at)
+  }
+}
+
+spec fn has_only_carried(
+  table: AttendanceTable,
+  was: AttendanceTable,
+  last_id: Str,
+  id: Str,
+) -> Bool {
+  table.has_same_origin(was) and every key: (Text, Text) {
+    table.row(key) == was.row(key) or (key.0 == id and was.row((last_id, key.1)) is not none)
   }
 }
 

@@ -76,6 +76,8 @@ pub AttendanceIndexes is store.Indexes<(Text, Text), Moment> {
   fn add_keys(edit self, key: (Text, Text), _joined_at: Moment) { @person.add(key.1) }
 }
 
+pub type AttendanceTable = store.Table<(Text, Text), Moment, store.InMemory, AttendanceIndexes>
+
 // A dog that takes part in a session. Its handler is its owner.
 pub data Entry { handler_id: Text }
 
@@ -123,8 +125,7 @@ pub type State {
   pub sessions: store.Table<Text, Session, store.InMemory, SessionIndexes> = store.Table(),
 
   // When each person joined, by session and person. The instructor has a row too.
-  pub attendance: store.Table<(Text, Text), Moment, store.InMemory, AttendanceIndexes> =
-    store.Table(),
+  pub attendance: AttendanceTable = store.Table(),
 
   // By session and dog.
   pub entries: store.Table<(Text, Text), Entry, store.InMemory, EntryIndexes> = store.Table(),
@@ -147,6 +148,16 @@ pub State is store.Tables
 
 // The course that a session is in, and its id.
 pub fn State.course_of(self, session_id: Str) -> (Text, Course)? {
+  claim if result is some((id, course)) {
+    @courses.row(id) is some(found)
+      and identical(found, course)
+      and course.session_ids.has(session_id)
+  }
+
+  claim every id: Text {
+    if @courses.row(id) is some(course) and course.session_ids.has(session_id) { result?.0 == id }
+  }
+
   @courses.find(it => it.session, session_id)
 }
 
