@@ -7,6 +7,7 @@ Double blind box searches for a dog class. A handler who knows where the scent i
 3. Each **handler** runs their dog, and locks in a box or an all clear. The helper's own dogs sit out.
 4. The instructor finishes the search, and marks each dog that was due in it and has no call. **Excused** doesn't count, and **No call** counts as wrong.
 5. The instructor closes the session. Everyone in it then sees the finds, misses, false alerts and marks, who passed, and whether a dog favors a box.
+6. One meeting is seldom enough to judge a dog, so the instructor can plan the next, with the same people and standard. Up to 12 make a **course**, whose report judges each dog as if the closed ones were one session.
 
 Each person uses their own phone, and the pages follow the class as it goes. NOTES.md has the rules, and what was decided where SPEC.md is silent.
 
@@ -24,13 +25,19 @@ Open http://127.0.0.1:8081 and sign in as that admin, who can plan sessions and 
 - Nobody who is on record as having seen a search's layout has a call in it, and that record is never erased.
 - A call is made by the dog's handler while the search is running. It's never changed or removed, and its dog stays in the session and keeps its name.
 - When a running search is finished, each dog that's due in it has either a call or a mark, and never both. A handler can't take a due dog out beforehand, though the instructor can remove someone else's.
+- No dog is entered while a search is running.
 - Only the session's instructor gives a mark, to a due dog, as they finish the search. It's never changed or removed, and a dog with a no call stays in the session and keeps its name.
 - A layout is added just when its search is, by the instructor, while the session is open. It never changes. Nor do the boxes, the odds or the standard, once a search is drawn.
 - A layout or a call never names a box that isn't in the row.
 - A session's searches are numbered from 1 with no gaps. Only the latest can be under way, and none is once the session is closed.
 - Only its instructor plans, draws for or closes a session. Once it's closed, its searches, calls and marks stay as they are.
+- A course's sessions have the same instructor, boxes, odds and standard, and only the latest can be open. It lists 2 to 12, once each, and the store's index keeps a session out of a second course.
+- A course only gains a session at its end, as that's planned, and only loses its latest, as that's deleted. It ends if just one is left.
+- Nobody is put in a session by someone else, unless it's just being planned and they were in the one that it follows.
 
-**Drawing, calling and marking.**
+**Planning, entering, drawing, calling and marking.**
+- Everyone who was in a session is in the next when that's planned.
+- A dog that isn't yet entered can be just when its owner asks, they're in the open session, and no search is running.
 - A draw takes one random number, and saves the layout that this gives under the session's plan. That those layouts have the promised odds is only tested, though over every roll for every plan.
 - A call is taken just when the dog's handler is in the open session, the search is running, they haven't seen its layout, the dog has no call in it yet, and any box is in the row. It's saved as they gave it.
 - A finish is taken just when the open session's instructor asks, the search has been drawn, and they give a mark for each due dog that has no call. Those marks are saved as they gave them.
@@ -39,9 +46,10 @@ Open http://127.0.0.1:8081 and sign in as that admin, who can plan sessions and 
 
 **Secrets.** Someone in a session may know a layout if they're on record as having seen it, and a call if it's their own. Once it's closed, they may know them all.
 - They can open just those, and get what was saved.
-- No reply or refusal from a query about dogs, sessions, searches or reports depends on any other layout or call. Nor does one from changing the helper, looking, saying that the boxes are ready, calling, finishing with any marks, closing or editing a dog.
+- No reply or refusal from a query about dogs, sessions, searches, courses or reports depends on any other layout or call. Nor does one from changing the helper, looking, saying that the boxes are ready, calling, finishing with any marks, closing or editing a dog.
 - Someone who isn't in a session is refused every query about it, and it isn't in their list.
-- The compiler checks that only two functions open a saved layout or call, that they're only reached through five of those queries, and that no index holds one. It also checks that only the draw, the call and the rules make one, since `==` would confirm a guess. It can't stop code from comparing two saved ones with each other.
+- A course's report and a dog's record of its courses don't depend on any layout, call or mark outside the closed sessions that the person is in, or on which calls were made there.
+- The compiler checks that only two functions open a saved layout or call, that they're only reached through seven of those queries, and that no index holds one. It also checks that only the draw, the call and the rules make one, since `==` would confirm a guess. It can't stop code from comparing two saved ones with each other.
 
 The proofs of secrecy cover the exports that src/secrecy.stet lists, and not one that's added later. They don't cover how long a reply takes, or the roll on its way from the die to the store.
 
@@ -49,6 +57,8 @@ The proofs of secrecy cover the exports that src/secrecy.stet lists, and not one
 - Everyone in a closed session gets its report. That has each search's saved layout, and each entered dog once, with every one of its saved calls and marks beside that search's layout.
 - In the report, on a dog's own page and in its record, a dog passes just when those calls meet the session's standard on both kinds of search, with every no call counted as wrong. A dog that passes with a no call would have passed with any call in its place. One that always alerts, or never does, can't pass. Whether a dog that doesn't pass is told "Not yet" or "Too few searches" is only tested.
 - A dog's record goes only to its owner. It has every closed session that the dog was entered in and no open one, and its scores are counted from the saved calls and no calls.
+- A course's report goes to just the people in its sessions, and lists just the sessions that they're in, in order. It has a dog, once, just when that was entered in a closed session and the person is in every closed one that it was entered in.
+- In that report and in its record, a dog passes a course just when all its saved calls and no calls in the course's closed sessions, each counted once, meet the standard on both kinds of search. The report has those calls session by session. The record goes only to the owner, has every course in which the dog was entered in a closed session, and counts its scores from the same calls.
 - The test for a favorite always names a box if a dog made five calls or more, all were alerts there, and two were false. It names no other box with fewer than three false alerts. Spotting any other favorite, and showing one, is only tested.
 
 The proofs stop at what the server's functions return, and say nothing of a call that panics. They take Stet's store, its sign-in and its random numbers on trust. Data that another release saved is tested at the start for what's in src/invariants.stet, which the proofs of secrecy and results rest on, and not for the other rules.
@@ -57,14 +67,15 @@ The proofs stop at what the server's functions return, and say nothing of a call
 - That only an instructor can set someone else's name. A change that breaks this isn't saved.
 
 ## What's only tested
-- That the other mutations, the account queries and the server around them give no layout or call away. src/secrecy.tests plays each of four scenes twice, changing only the secret, and compares what every route sends to those who may not know it. Two stop during the first search. Two go on past a finished one, with earlier helpers, a helper who was replaced before looking, someone who left and came back, and a dog that has a closed session in its record.
+- That the other mutations, the account queries and the server around them give no layout or call away. src/secrecy.tests plays each of five scenes twice, changing only the secret, and compares what every route sends to those who may not know it. Two stop during the first search. Two go on past a finished one, with earlier helpers, a helper who was replaced before looking, someone who left and came back, and a dog that has a closed session of the same course in its record. The fifth hides a course's closed session from someone who came before it, and someone who came after.
 - That one class can't change another's sessions in any way that the rules above leave open, or see its dogs.
-- That the mutations other than a call and a finish accept a valid request.
+- That the mutations other than an entry, a call and a finish accept a valid request.
 - That a handler who can't take their dog out can't leave either, and that an instructor can't delete a disabled invitation.
-- That data from before there were marks keeps its results, and that a search which was running then needs them.
-- The habits, the advice on how many searches to run, and everything on the page. That includes the page's totals of finds, misses, false alerts and marks, which are compared with a class that was worked out by hand.
-- That the screens of a session fit a phone, however long the names are.
-- Calls that race each other, the finish or the close, arrive late, lose their reply or meet a crash.
+- That data from before there were marks keeps its results and counts in a course, and that a search which was running then needs them.
+- That an instructor is in all their sessions, and an owner in all their dog's, so that a course shows them those dogs.
+- The habits, the advice on how many searches to run in a session or a course, and everything on the page. That includes the page's totals of finds, misses, false alerts and marks, which are compared with a class that was worked out by hand.
+- That the screens of a session and a course fit a phone, however long the names are.
+- Calls that race each other, the finish or the close, arrive late, lose their reply or meet a crash. Also an entry that races a search's start or finish, and two requests to plan the same next session.
 
 The app trusts an instructor's marks, even if they've seen the layout or the dog is their own. The report shows how often each dog was excused. It also trusts the names that people give themselves and their dogs. It can't tell if someone peeks at the boxes, shares a screen or uses a second account, or if the helper sets the wrong box. Whoever runs the server can read its data.
 
@@ -74,7 +85,7 @@ The app trusts an instructor's marks, even if they've seen the layout or the dog
 - site/ is the page, which starts in site/src/app.stet.
 - Instructors can see everyone's email address, and invite members. Admins give roles, disable and enable accounts, and can demote or disable each other.
 
-The page uses Stet's look, data table, dialogs, toasts, avatars and icons. It leaves out the combobox and menus, since a plain select is enough to pick a helper from one class, and tabs, so that a report reads and prints as one page. Stet has no part for charts, so those are drawn by hand.
+The page uses Stet's look, data table, dialogs, toasts, avatars and icons. It leaves out the combobox and menus, since a plain select is enough to pick a helper from one class, and tabs, so that a report reads and prints as one page. A course's report has a card for each dog and no table, since each has its own chart and list of sessions. Stet has no part for charts, so those are drawn by hand.
 
 ## Putting it online
 Stet's pages are experimental, and `stet doc KNOWN.pages` lists their known bugs.
