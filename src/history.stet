@@ -77,6 +77,7 @@ pub fn past_result(db: State, user: User, id: Str, dog_id: Str) -> PastResult {
   // These are what the verdict was given for.
   prove runs == saved.runs(db, id, dog_id, session.search_count)
   prove no_calls == saved.no_calls(db, id, dog_id, session.search_count)
+  proof scores_are_true(runs, no_calls)
   PastResult {
     session_id: id,
     title: session.details.title,
@@ -108,6 +109,15 @@ spec fn are_true_scores(scented: Score, empty: Score, runs: [Run], no_calls: [La
       == runs.count(run => run.layout is :all_empty)
         + no_calls.count(layout => layout is :all_empty)
     and empty.right == runs.count(run => run.layout is :all_empty and run.call is :clear)
+}
+
+proof fn scores_are_true(runs: [Run], no_calls: [Layout]) {
+  claim are_true_scores(
+    scoring.scented_score(runs, no_calls),
+    scoring.empty_score(runs, no_calls),
+    runs,
+    no_calls,
+  )
 }
 
 // ## Courses
@@ -185,6 +195,15 @@ pub fn course_so_far(db: State, user: User, course_id: Str, dog_id: Str) -> Cour
   course = access.course(db, user, course_id)
   judged = courses.result_of(db, user, course, dog_id)
   (runs, no_calls) = (results.runs_over(judged.sessions), results.no_calls_over(judged.sessions))
+
+  // These are what the verdict was given for.
+  prove if invariants.all_hold(db) {
+    saved.is_true_course_verdict(db, course, dog_id, judged.verdict)
+      and runs == saved.course_runs(db, course, dog_id)
+      and no_calls == saved.course_no_calls(db, course, dog_id)
+  }
+
+  proof scores_are_true(runs, no_calls)
   CourseSoFar {
     course_id,
     title: course.title,
