@@ -3,11 +3,13 @@
 ## Open questions
 Each says what the app does today.
 
-- **Should a course's title be editable?** It isn't, since the ticket gives no way to. A slip can only
-  be mended by deleting the second session before its first draw, and planning it again.
+- **May someone who has made a call in a search take over as its helper?** They can't, though the
+  ticket makes no exception. Looking would tell them if their call was right, and put them on record
+  as both seeing and handling, against rules 1 and 6. So if everyone else in the session has called,
+  there's nobody to hand the search to.
 
 ## Rules that always hold
-1. Whoever saw a search's layout never handles a dog in it.
+1. Whoever saw a search's layout never handles a dog in it, either before they look or after.
 2. Until a session is closed, a layout is shown only to a helper of that search who asked to see it.
    That goes for the instructor and for admins too.
 3. The app draws each layout, and nobody can choose it or change it.
@@ -39,18 +41,34 @@ Each says what the app does today.
     can be open.
 23. A course has 2 to 12 sessions, and a session is in one course at most. A session only leaves by
     being deleted, or by being the last one left, which ends the course.
+24. A search has one helper at a time. Only its session's instructor changes them, and only before
+    it's finished.
+25. Changing the helper never changes the layout, or stops a running search.
+26. Only a course's instructor changes its title, and that changes nothing else about it.
 
 ## Who may do what
 - **Anyone with an account** keeps a list of their dogs, and joins a session with its class code.
 - **A handler** is anyone in a session who has entered a dog. They record that dog's calls.
 - **A helper** is whoever the instructor picks for one search. They look at its layout, set out the
-  boxes, and say when those are ready.
+  boxes, say when those are ready, and put the row straight after each dog.
 - **An instructor** invites people and plans sessions. In their own, they draw and finish searches,
   mark dogs, pick helpers, remove people, close the session and plan the next. They may help or
   handle too, under the same rules as anyone else. They may mark dogs after seeing the layout, and
   may mark their own.
 - **An admin** is an instructor who also gives out roles, disables and enables accounts, and can
   delete an invitation that has been disabled. They see no more of a session than others do.
+
+## Changing the helper
+- The instructor can pick another helper until the search is finished, any number of times. If it's
+  running, handlers go on calling, and nobody says again that the boxes are ready.
+- Until the new helper has looked, the class is told who has taken over, and their dogs are still
+  due. Once they have, their dogs sit out, even if they're replaced in turn.
+- Someone who has made a call in the search, for any of their dogs, isn't offered and is refused. A
+  new helper may still call before they look. They then can't look, and the class is told that the
+  search needs another helper.
+- The earlier helper loses the panel, and can leave under the usual rules.
+- "So far" names a search's last helper, even one who never looked. The report lists everyone who saw
+  its layout, once each, in the order that they looked.
 
 ## Marks
 - A finish that leaves a due dog with no call and no mark is refused, and names it. A mark for any
@@ -71,6 +89,8 @@ Each says what the app does today.
 ## Courses
 - Only a closed session can be followed, by its own instructor, who must still have the role. In a
   course, it has to be the latest. The first time, they give the course a title.
+- The course's instructor can change its title from its report at any time, even if they've lost the
+  role. It has 1 to 80 characters, and can't be blank.
 - The next session has its own title, date, place and class code. Its date needn't be after the last
   one's. It takes the boxes, the odds and the standard, which can't be edited even before a draw.
 - Everyone who was in the last session is in the next, in the same order, with no dog entered.
@@ -84,7 +104,8 @@ Each says what the app does today.
 - A dog's record has each course in which it was entered in a closed session, above the sessions.
 - The advice on closing also gives each dog's chance of having had enough of both kinds over the
   course. Closed sessions count as they really were, and the open one by the odds alone. It says 100%
-  only if the closed ones were enough. The warning at the close is about that session alone.
+  only if the closed ones were enough. The Close dialog warns only of the session's dogs whose chance
+  over the course is under half.
 
 ## Other rules
 - The dogs share a search: one layout is drawn, and each runs it in turn.
@@ -96,8 +117,6 @@ Each says what the app does today.
 - A search can't be struck out. If the helper makes a mistake, the instructor finishes it, excusing
   the dogs that haven't run, and draws another. Any calls in it stand.
 - An instructor who has seen a layout may still drop its search. The report shows it, and who saw it.
-- The instructor can pick another helper until the boxes are ready. If the first had looked, their
-  dogs still sit out.
 - A dog favors a box if at least three of its false alerts were there, and the chance that luck would
   put that many on that box, times the number of boxes, is at most one in ten. Finds don't count, so
   following the scent is never taken for a habit. The class as a whole is judged in the same way, if
