@@ -287,6 +287,11 @@ pub fn search_to_set(db: State, user: User, id: Str, number: Int) -> Search {
   found
 }
 
+// Whoever has can't help with the search, since its layout would tell them if they were right.
+pub fn has_called_in(db: State, id: Str, number: Int, person_id: Str) -> Bool {
+  dog_ids_of(db, id, person_id).any(dog_id => db.runs.has((id, dog_id, number)))
+}
+
 // This is the only way to read a layout, as main.stet claims.
 pub fn layout(db: State, user: User, id: Str, number: Int) -> Layout {
   // The user is in the session, and either it's closed or they're on record as having seen this.

@@ -87,8 +87,16 @@ pub fn Class.draw(self, number: Int, helper: Classmate, layout: Layout) {
   @instructor.client.send(Server.searches.draw_next(@id, number, helper.id))
 }
 
-pub fn Class.set_boxes(self, number: Int, helper: Classmate) {
+pub fn Class.hand_over(self, number: Int, helper: Classmate) {
+  @instructor.client.send(Server.searches.change_helper(@id, number, helper.id))
+}
+
+pub fn Class.look(self, number: Int, helper: Classmate) {
   helper.client.send(Server.searches.look(@id, number))
+}
+
+pub fn Class.set_boxes(self, number: Int, helper: Classmate) {
+  @look(number, helper)
   helper.client.send(Server.searches.mark_ready(@id, number))
 }
 

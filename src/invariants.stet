@@ -111,13 +111,18 @@ pub fn calls_are_blind(before: State, after: State) -> Bool {
   })
 }
 
-pub fn looks_end_when_search_starts(before: State, after: State) -> Bool {
-  after.searches.all_changes(before.searches, (_, old_search, new_search) => {
+// This finds a person's calls by their entries, so it rests on `every_call_has_its_dog`.
+pub fn callers_never_look(before: State, after: State) -> Bool {
+  after.searches.all_changes(before.searches, (key, old_search, new_search) => {
+    (id, number) = key
     was = old_search else return true
-    was.stage == :being_set
-      or (new_search is some(search)
-        and search.stage != :being_set
-        and search.seen_by == was.seen_by)
+    if was.stage == :being_set { return true }
+    search = new_search else return false
+    search.stage != :being_set and after.entries.all().under(id).to_list().all(((team, entry)) => {
+      was.seen_by.has(entry.handler_id)
+        or not search.seen_by.has(entry.handler_id)
+        or not after.runs.has((id, team.1, number))
+    })
   })
 }
 

@@ -114,13 +114,13 @@ pub fn searches_go_in_order(before: State, after: State, tx: Tx) -> Bool {
 // An instructor finishes a search, or changes its helper. Neither alters who has seen it.
 fn is_instructors_step(was: Search, search: Search) -> Bool {
   finished = Search { ..was, stage: :finished, is_marked: was.stage == :running }
-  (was.stage != :finished and search == finished)
-    or (was.stage == :being_set and search == Search { ..was, helper_id: search.helper_id })
+  handed_over = Search { ..was, helper_id: search.helper_id }
+  was.stage != :finished and (search == finished or search == handed_over)
 }
 
-// A helper looks at the layout, and then starts the search.
+// A helper looks at the layout, and then starts the search, unless it's already running.
 fn is_helpers_step(was: Search, search: Search) -> Bool {
-  if was.stage != :being_set { return false }
+  if was.stage == :finished { return false }
   if was.seen_by.has(was.helper_id) { return search == Search { ..was, stage: :running } }
   var looked = copy was
   looked.seen_by.push(was.helper_id)

@@ -1,5 +1,5 @@
 // A search, from the draw until it's finished. The instructor draws it and picks a helper, who
-// looks at the layout, sets out the boxes and says that they're ready.
+// looks at the layout, sets out the boxes and says that they're ready. Another can take over.
 import calls
 import server/backend { After, Tx, User }
 import server/private_rows { Private }
@@ -52,8 +52,12 @@ NewSearch is backend.Change {
 export mutation change_helper(user: User, edit db: State, id: Text, number: Int, helper_id: Text) {
   _ = access.session_to_run(db, user, id)
   search = access.search(db, user, id, number)
-  check_is_being_set(search, number)
+  check_is_unfinished(search, number)
   check_can_help(db, id, helper_id)
+  if access.has_called_in(db, id, number, helper_id) {
+    fail calls.invalid("That person has made a call in search {number}. Pick another helper.")
+  }
+
   db.searches.put((id, number), Search { ..search, helper_id })
 }
 
@@ -62,7 +66,11 @@ export mutation change_helper(user: User, edit db: State, id: Text, number: Int,
 export mutation look(user: User, edit db: State, id: Text, number: Int) {
   var search = access.search_to_set(db, user, id, number)
   if search.seen_by.has(user.id) { return }
-  check_is_being_set(search, number)
+  check_is_unfinished(search, number)
+  if access.has_called_in(db, id, number, user.id) {
+    fail calls.forbidden("You've made a call in search {number}, so you can't see its layout.")
+  }
+
   search.seen_by.push(user.id)
   db.searches.put((id, number), search)
 }
@@ -73,7 +81,11 @@ export query layout(user: User, db: State, id: Text, number: Int) -> Layout {
 
 export mutation mark_ready(user: User, edit db: State, id: Text, number: Int) {
   search = access.search_to_set(db, user, id, number)
-  check_is_being_set(search, number)
+  check_is_unfinished(search, number)
+  if search.stage is :running {
+    fail calls.invalid("The boxes for search {number} have already been set.")
+  }
+
   if not search.seen_by.has(user.id) { fail calls.invalid("Look at the layout first.") }
   db.searches.put((id, number), Search { ..search, stage: :running })
 }
@@ -175,12 +187,8 @@ pub fn check_none_is_under_way(db: State, id: Str, session: Session) {
   }
 }
 
-fn check_is_being_set(search: Search, number: Int) {
-  match search.stage {
-    :being_set => {}
-    :running => fail calls.invalid("The boxes for search {number} have already been set.")
-    :finished => fail calls.invalid("Search {number} is already finished.")
-  }
+fn check_is_unfinished(search: Search, number: Int) {
+  if search.stage is :finished { fail calls.invalid("Search {number} is already finished.") }
 }
 
 fn check_can_help(db: State, id: Str, helper_id: Str) {

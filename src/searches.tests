@@ -59,7 +59,7 @@ test "a search's steps can't be skipped, repeated or taken out of turn" with sce
       and e.message == "Look at the layout first."
 
     birch.set_boxes(1, hal)
-    expect ines.send(Server.searches.change_helper(id, 1, birch.instructor.id)) fails e
+    expect hal.client.send(Server.searches.mark_ready(id, 1)) fails e
       and e.message == "The boxes for search 1 have already been set."
     birch.finish(1)
     expect hal.client.send(Server.searches.mark_ready(id, 1)) fails e

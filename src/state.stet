@@ -90,9 +90,8 @@ pub EntryIndexes is store.Indexes<(Text, Text), Entry> {
 pub type Stage = being_set | running | finished
 
 // What the whole class may know about a search. `seen_by` has the ids of those who were shown its
-// layout, who are more than one if the helper was changed. `is_marked` says that it was finished
-// with a call or a mark for every due dog. It's false for one that never ran, or is from before
-// marks.
+// layout, in the order that they looked. `is_marked` says that it was finished with a call or a
+// mark for every due dog. It's false for one that never ran, or is from before marks.
 pub data Search {
   helper_id: Text,
   seen_by: List<Text> = [],
@@ -303,12 +302,15 @@ pub State is saved_state.Stored {
       checks.keeps_rule("whoever saw a layout handles no dog in that search", blind_calls)
     proved require kept_blind
 
-    no_late_looks = invariants.looks_end_when_search_starts(before, after)
-    kept_looks = checks.keeps_rule("nobody is shown a layout once dogs can run", no_late_looks)
+    no_late_looks = invariants.callers_never_look(before, after)
+    kept_looks =
+      checks.keeps_rule("nobody is shown a layout after making a call in it", no_late_looks)
     proved require kept_looks
 
     // Those two are enough for the first to be true of every call that has ever been saved.
-    proved require if invariants.every_call_is_blind(before) and checks.have_passed() {
+    proved require if invariants.every_call_is_blind(before)
+        and invariants.every_call_has_its_dog(before)
+        and checks.have_passed() {
       invariants.every_call_is_blind(after)
     }
 

@@ -165,10 +165,28 @@ test "each step of a search is taken in turn, by the right person" {
   expect may_step(seen, "ines", "hal", :finished, ["hal"])
   expect not may_step(with_search(:running, ["ann"]), "ines", "hal", :finished, ["ann"])
 
-  expect not may_step(with_search(:running, ["hal"]), "ines", "ann", :running, ["hal"])
   expect not may_step(with_search(:finished, ["hal"]), each("ines", "hal"), "hal", :running, [
     "hal",
   ])
+}
+
+test "only the instructor changes the helper, before the finish, and changes nothing else" {
+  running = with_search(:running, ["hal"])
+  expect may_step(running, "ines", "ann", :running, ["hal"])
+  expect not may_step(running, each("hal", "ann"), "ann", :running, ["hal"])
+  expect not may_step(running, "ines", "ann", :being_set, ["hal"])
+  expect not may_step(running, "ines", "ann", :running, [])
+  expect not may_step(running, "ines", "ann", :running, ["hal", "ann"])
+  expect not may_step(with_search(:finished, ["hal"]), "ines", "ann", :finished, ["hal"])
+}
+
+test "a helper who has taken over looks once, before the finish, and is listed last" {
+  running = with_search(:running, ["bo"])
+  expect may_step(running, "hal", "hal", :running, ["bo", "hal"])
+  expect not may_step(running, each("ines", "bo"), "hal", :running, ["bo", "hal"])
+  expect not may_step(running, "hal", "hal", :running, ["hal", "bo"])
+  expect not may_step(with_search(:running, ["hal"]), "hal", "hal", :running, ["hal", "hal"])
+  expect not may_step(with_search(:finished, ["bo"]), "hal", "hal", :finished, ["bo", "hal"])
 }
 
 fn call_for_rex(edit db: State, handler_id: Str, call: Call = :clear) {
@@ -221,10 +239,17 @@ test "whoever saw a layout handles no dog in that search" {
     "ann",
     db => call_for_rex(edit db, "ann"),
   ) == "whoever saw a layout handles no dog in that search"
-  expect not invariants.looks_end_when_search_starts(
-    with_search(:running, ["hal"]),
-    with_search(:running, ["hal", "ann"]),
-  )
+}
+
+test "nobody is shown a layout after making a call in it" {
+  var before = with_search(:running, ["hal"])
+  handed_over = Search { helper_id: "ann", seen_by: ["hal"], stage: :running }
+  before.searches.put(("s", 1), handed_over)
+  looked = Search { ..handed_over, seen_by: ["hal", "ann"] }
+  expect broken_rule(before, "ann", db => db.searches.put(("s", 1), looked)) is none
+  call_for_rex(edit before, "ann")
+  expect broken_rule(before, "ann", db => db.searches.put(("s", 1), looked))
+    == "nobody is shown a layout after making a call in it"
 }
 
 test "a plan is fixed once a search is drawn" {

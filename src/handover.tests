@@ -1,0 +1,153 @@
+// Changing the helper of a search that's running.
+import tasks
+import server/scenarios { kill, start }
+import ../share/results { Report }
+import ../share/trial { Layout }
+import ./account { signed_in }
+import ./class { Class, Classmate, class_of, planned_class }
+import ./main { play }
+import ./progress { Progress }
+import ./reports
+import ./roster
+import ./runs
+import ./searches
+
+// Search 2 is running, with the scent in box 3, and Hal is its helper. Ann has called box 3 for
+// Juniper. Bo's Moss and Cy's Pip ran search 1, and are waiting. Di and Hal have no dogs.
+data Midway {
+  birch: Class,
+  ann: Classmate,
+  bo: Classmate,
+  cy: Classmate,
+  di: Classmate,
+  hal: Classmate,
+}
+
+fn midway() -> Midway {
+  birch = planned_class()
+  (ann, bo) = (birch.with_handler("Ann", "Juniper"), birch.with_handler("Bo", "Moss"))
+  cy = birch.with_handler("Cy", "Pip")
+  (di, hal) = (birch.with_member("Di"), birch.with_member("Hal"))
+  birch.start(1, birch.instructor, :all_empty)
+  for handler in [ann, bo, cy] { birch.call(1, handler, :clear) }
+  birch.finish(1)
+  birch.start(2, hal, :scent_in(3))
+  birch.call(2, ann, :alert(3))
+  Midway { birch, ann, bo, cy, di, hal }
+}
+
+fn Class.layout_for(self, person: Classmate) -> Layout {
+  person.client.send(Server.searches.layout(@id, 2))
+}
+
+fn Class.latest(self) -> Progress { @instructor.client.send(Server.progress.list(@id))[0] }
+
+fn Class.closing_report(self) -> Report {
+  @close()
+  @instructor.client.send(Server.reports.for_session(@id)) else panic("it's closed")
+}
+
+test "a helper who is passed over before looking can't look, and their dog is still due"
+    with scenarios {
+  play(() => {
+    Midway { birch, bo, cy, di, .. } = midway()
+    birch.hand_over(2, cy)
+    birch.hand_over(2, di)
+    expect birch.look(2, cy) fails e and e.message == "You aren't the helper for search 2."
+    expect birch.layout_for(cy) fails e and e.kind is :forbidden
+
+    birch.call(2, bo, :clear)
+    expect birch.finish(2) fails e and e.message == "Choose Excused or No call for Pip."
+    if each(true, false) { birch.call(2, cy, :alert(3)) }
+    birch.finish(2, no_call: [cy])
+    expect birch.look(2, di) fails e and e.message == "Search 2 is already finished."
+    expect birch.latest().helper == "Di"
+    expect birch.closing_report().searches[1].seen_by == ["Hal"]
+  })
+}
+
+test "a helper who looked still sits out once they're replaced" with scenarios {
+  play(() => {
+    Midway { birch, bo, cy, di, .. } = midway()
+    birch.hand_over(2, cy)
+    birch.look(2, cy)
+    birch.hand_over(2, di)
+    expect birch.call(2, cy, :alert(3)) fails e and e.kind is :forbidden
+    birch.finish(2, no_call: [bo, cy])
+    expect birch.closing_report().dogs_with(2, :sat_out) == ["Pip"]
+  })
+}
+
+test "the earlier helper can leave, and the new one can't" with scenarios {
+  play(() => {
+    Midway { birch, di, hal, .. } = midway()
+    birch.hand_over(2, di)
+    hal.client.send(Server.roster.remove(birch.id, hal.id))
+    expect di.client.send(Server.roster.remove(birch.id, di.id)) fails e
+      and e.message == "A helper stays in the session until their search is finished."
+  })
+}
+
+test "only the instructor hands a search over, to someone in the session, before it's finished"
+    with scenarios {
+  play(() => {
+    Midway { birch, ann, bo, cy, di, hal } = midway()
+    admin = signed_in("admin")
+    _ = admin.send(Server.roster.join(birch.code))
+    for other in [copy hal.client, copy ann.client, admin] {
+      expect other.send(Server.searches.change_helper(birch.id, 2, di.id)) fails e
+        and e.message == "Only this session's instructor can do that."
+    }
+
+    stranger = class_of(birch.instructor, "Clove").with_member("Eve")
+    expect birch.hand_over(2, stranger) fails e
+      and e.message == "That person isn't in this session. Pick another helper."
+    birch.finish(2, excused: [bo, cy])
+    expect birch.hand_over(2, di) fails e and e.message == "Search 2 is already finished."
+    expect birch.latest().helper == "Hal"
+  })
+}
+
+test "a change of helper lasts through a restart, with the search still running" with scenarios {
+  play(() => {
+    Midway { birch, di, .. } = midway()
+    birch.hand_over(2, di)
+    kill()
+    start([])
+    expect birch.latest().helper == "Di" and birch.latest().stage is :running
+    birch.look(2, di)
+    expect birch.layout_for(di) == :scent_in(3)
+  })
+}
+
+test "someone who has made a call can't take over, even if their other dog is still to run"
+    with scenarios {
+  play(() => {
+    birch = planned_class()
+    ann = birch.with_handler("Ann", "Juniper")
+    dogs = [copy ann.dog, birch.enter(ann, "Wren")]
+    birch.start(1, birch.instructor, :scent_in(3))
+    birch.call(1, Classmate { ..ann, dog: dogs[each(0, 1)] }, :alert(3))
+    expect birch.hand_over(1, ann) fails e
+      and e.message == "That person has made a call in search 1. Pick another helper."
+  })
+}
+
+test "a new helper who looks just as they call either sees or handles, and never both"
+    with scenarios {
+  play(() => {
+    Midway { birch, cy, .. } = midway()
+    birch.hand_over(2, cy)
+    simulate(only: [], () => {
+      replies = tasks.map_index(2, i => match i {
+        0 => cy.client.post_call(Server.searches.look(birch.id, 2))
+        else => cy.client.post_call(Server.runs.make_call(birch.id, 2, cy.dog, :alert(3)))
+      })
+
+      expect replies.map(reply => reply.status()).sorted() == [200, 403]
+    })
+
+    cannot_see = birch.layout_for(cy) fails _
+    expect birch.latest().turns[2].status == if cannot_see { :called } else { :sitting_out }
+  })
+}
