@@ -1,12 +1,15 @@
 // Changing the helper of a search that's running.
 import tasks
-import server/scenarios { kill, start }
+import test_tabs { BrowserTab, css }
+import server/scenarios { becomes_true, kill, start }
 import ../share/results { Report }
+import ../share/scoring
 import ../share/trial { Layout }
 import ./account { signed_in }
 import ./class { Class, Classmate, class_of, planned_class }
+import ./history
 import ./main { play }
-import ./progress { Progress }
+import ./progress { Progress, soon_shows }
 import ./reports
 import ./roster
 import ./runs
@@ -149,5 +152,122 @@ test "a new helper who looks just as they call either sees or handles, and never
 
     cannot_see = birch.layout_for(cy) fails _
     expect birch.latest().turns[2].status == if cannot_see { :called } else { :sitting_out }
+  })
+}
+
+// ## Through the page
+
+fn hand_to(desk: BrowserTab, choice: Str) {
+  desk.click("Change helper")
+  desk.type("New helper", choice)
+  desk.click("Hand it over")
+}
+
+fn soon_lacks(tab: BrowserTab, target: Str) -> Bool {
+  becomes_true(5s, () => tab.count(target) == 0)
+}
+
+// Closes the session, and returns what the report says of search 2.
+fn Class.revealed_lines(self) -> List<Text> {
+  @close()
+  @tab_for(@instructor).texts(css(".searches li:nth-child(2) :is(small, .absent)"))
+}
+
+test "the dogs go on running while a new helper takes over and looks" with scenarios, test_tabs {
+  play(() => {
+    Midway { birch, ann, bo, cy, di, hal } = midway()
+    (desk, dis) = (birch.tab_for(birch.instructor), birch.tab_for(di))
+    others = [ann, bo, cy, hal].map(person => birch.tab_for(person)) + [desk]
+    hand_to(desk, "Di")
+    for tab in others {
+      expect soon_shows(tab, "Di has taken over as helper, and hasn't looked at the layout yet.")
+    }
+
+    expect soon_shows(dis, "You've taken over as helper")
+    for tab in others + [dis] {
+      expect tab.is_visible("Dogs are running") and tab.is_visible("1 of 3 calls made")
+    }
+
+    birch.call(2, bo, :clear)
+    expect birch.layout_for(di) fails e and e.kind is :forbidden
+    dis.click("Show me the layout")
+    expect dis.is_visible("Scent in box 3") and not dis.is_visible("The boxes are ready")
+    for tab in others {
+      expect soon_lacks(tab, css(".notice")) and not tab.received_text().contains("scent_in")
+    }
+
+    birch.call(2, cy, :alert(3))
+    expect soon_shows(desk, "3 of 3 calls made")
+    desk.click("Finish search 2")
+    expect desk.texts(css(".earlier small")) == ["Di helped", "ines helped"]
+    expect birch.revealed_lines() == ["2 of 3 right · seen by Hal and Di"]
+    report = ann.client.send(Server.reports.for_session(birch.id)) else panic("it's closed")
+    expect report.runs_of_search(2).map(run => scoring.outcome(run)) == [:find, :miss, :find]
+  })
+}
+
+test "a handler who takes over is warned, and their dog sits out once they've looked"
+    with scenarios, test_tabs {
+  play(() => {
+    Midway { birch, bo, cy, .. } = midway()
+    (desk, cys) = (birch.tab_for(birch.instructor), birch.tab_for(cy))
+    hand_to(desk, "Cy (Pip would sit out)")
+    expect soon_shows(cys, "You've taken over as helper")
+    cys.click("Show me the layout")
+    expect cys.is_visible("Once you've seen it, you can't handle Pip in search 2.")
+    cys.click("Show me")
+    expect cys.is_visible("Scent in box 3") and not cys.is_visible("Box 3 for Pip")
+    expect soon_shows(desk, "1 of 2 calls made")
+
+    birch.call(2, bo, :clear)
+    expect soon_shows(desk, "2 of 2 calls made")
+    desk.click("Finish search 2")
+    expect desk.is_visible("Search 2 is finished")
+    expect birch.revealed_lines() == ["1 of 2 right · seen by Hal and Cy", "Sat out: Pip"]
+    expect cy.client.send(Server.history.of_dog(cy.dog))[0].empty.right == 1
+  })
+}
+
+test "the earlier helper loses the panel, and is listed once if it's handed back"
+    with scenarios, test_tabs {
+  play(() => {
+    Midway { birch, bo, cy, di, hal, .. } = midway()
+    (desk, hals) = (birch.tab_for(birch.instructor), birch.tab_for(hal))
+    hals.click("Show me the layout")
+    hand_to(desk, "Di")
+    expect soon_lacks(hals, css(".helper")) and not hals.is_visible("Scent in box 3")
+
+    birch.look(2, di)
+    hand_to(desk, "Hal")
+    expect desk.count(css(".notice")) == 0
+    expect soon_shows(hals, "Now keep out of sight")
+    hals.click("Show me the layout")
+    expect hals.is_visible("Scent in box 3")
+    birch.look(2, hal)
+    birch.finish(2, excused: [bo, cy])
+    expect birch.revealed_lines()[0] == "1 of 1 right · seen by Hal and Di"
+  })
+}
+
+test "nobody who has called is offered, and a new helper who calls has to be replaced"
+    with scenarios, test_tabs {
+  play(() => {
+    Midway { birch, cy, .. } = midway()
+    (desk, cys) = (birch.tab_for(birch.instructor), birch.tab_for(cy))
+    desk.click("Change helper")
+    expect desk.texts(css(".picker option"))
+      == ["ines", "Bo (Moss would sit out)", "Cy (Pip would sit out)", "Di"]
+    desk.click("Cancel")
+    hand_to(desk, "Cy (Pip would sit out)")
+
+    cys.click("Box 3 for Pip")
+    cys.click("Lock in box 3 for Pip")
+    expect soon_shows(cys, "You can't help with this one")
+    expect not cys.is_visible("Show me the layout")
+    expect birch.look(2, cy) fails e
+      and e.message == "You've made a call in search 2, so you can't see its layout."
+    expect soon_shows(desk, "This search needs another helper.")
+    hand_to(desk, "Di")
+    expect soon_shows(cys, "Di has taken over")
   })
 }

@@ -54,6 +54,11 @@ test "every screen fits a phone, with each text that people type as one word of 
     expect too_wide(desk, [copy session]) == []
     birch.set_boxes(1, hal)
     expect soon_shows(desk, "Dogs are running")
+    birch.hand_over(1, ines)
+    expect too_wide(hals, [copy session]) == []
+    desk.click("Change helper")
+    expect not desk.overflows_horizontally(css("html"))
+    desk.click("Hand it over")
     desk.click("Finish search 1")
     desk.click("No call: {profile.name}")
     expect not desk.overflows_horizontally(css("dialog"))

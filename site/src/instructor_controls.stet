@@ -6,6 +6,7 @@ import ../../src/progress { Progress }
 import ../../src/reports
 import ../../src/roster { Attendee }
 import ../../src/searches
+import ./helper_panel { has_called }
 import ./marking { MarkingDialog }
 
 pub view DrawForm(session_id: Text, attendees: List<Attendee>, earlier: List<Progress>) {
@@ -50,7 +51,8 @@ fn describe_choice(person: Attendee) -> Text {
 }
 
 pub view SearchControls(session_id: Text, attendees: List<Attendee>, search: Progress) {
-  live others = attendees.filter(person => person.id != search.helper_id)
+  live choices =
+    attendees.filter(person => person.id != search.helper_id and not has_called(search, person.id))
   live waiting = search.turns.filter(turn => turn.status is :waiting).map(turn => turn.team)
   live is_complete = search.stage is :running and @waiting.is_empty()
   var is_changing = false
@@ -75,7 +77,7 @@ pub view SearchControls(session_id: Text, attendees: List<Attendee>, search: Pro
     await Server.searches.finish(session_id, number, Map())
   }
 
-  if @is_changing and search.stage is :being_set {
+  if @is_changing and not @choices.is_empty() {
     // allow(unchecked-edit): The field lists the other people, and never shows the saved helper.
     <form
       class="row picker"
@@ -84,7 +86,7 @@ pub view SearchControls(session_id: Text, attendees: List<Attendee>, search: Pro
         @is_changing = false
       }
     >
-      <HelperSelect label="New helper" choices={@others}/>
+      <HelperSelect label="New helper" choices={@choices}/>
       <button>"Hand it over"</button>
       <button type="button" class="ghost" on.click={@is_changing = false}>"Cancel"</button>
     </form>
@@ -93,7 +95,7 @@ pub view SearchControls(session_id: Text, attendees: List<Attendee>, search: Pro
       <button class.primary={@is_complete} on.click={finish()}>
         "Finish search {search.number}"
       </button>
-      if search.stage is :being_set and not @others.is_empty() {
+      if not @choices.is_empty() {
         <button class="ghost" on.click={@is_changing = true}>"Change helper"</button>
       }
     </div>

@@ -3,7 +3,7 @@ import ../../src/progress { Progress, Turn, TurnStatus }
 import ../../src/roster { Attendee }
 import ../../src/sessions { Overview }
 import ./handler_panel { HandlerPanel, MyMarks }
-import ./helper_panel { HelperPanel }
+import ./helper_panel { HelperPanel, has_called }
 import ./instructor_controls { CloseButton, DrawForm, SearchControls }
 import ./readiness { CourseReadiness, LengthAdvice, Readiness, likely_short }
 
@@ -27,6 +27,14 @@ pub view SearchCard(session: Overview, attendees: List<Attendee>, search: Progre
           "{search.helper} is setting the boxes. Keep away from the row until they're ready."
         } else {
           "{search.helper} is the helper, and hasn't looked at the layout yet. Keep away from the row."
+        }
+      </p>
+    } else if not search.has_helper_looked {
+      <p role="status" class="notice">
+        if has_called(search, search.helper_id) {
+          "{search.helper} took over as helper, but has made a call and can't look at the layout. This search needs another helper."
+        } else {
+          "{search.helper} has taken over as helper, and hasn't looked at the layout yet."
         }
       </p>
     }
