@@ -87,6 +87,15 @@ pub fn course(db: State, user: User, course_id: Str) -> Course {
   fail calls.not_found("You aren't in that course, or it's no longer a course.")
 }
 
+pub fn course_to_rename(db: State, user: User, course_id: Str) -> Course {
+  found = course(db, user, course_id)
+  if db.sessions.get(found.latest_id())?.instructor_id != user.id {
+    fail calls.forbidden("Only this course's instructor can change its title.")
+  }
+
+  found
+}
+
 // In the order planned.
 pub fn own_session_ids_in(db: State, user: User, found: Course) -> List<Text> {
   found.session_ids.filter(id => db.attendance.has((id, user.id)))

@@ -1,4 +1,5 @@
-// A course's report, which judges each dog as if the closed sessions were one.
+// A course's title, and its report, which judges each dog as if the closed sessions were one.
+import calls { Edit }
 import server/backend { User }
 import ../share/results { CourseResult, SessionResult }
 import ../share/scoring
@@ -8,11 +9,18 @@ import ./invariants
 import ./reports
 import ./saved
 import ./sessions { Overview }
-import ./state { Course, State }
+import ./state { Course, State, Title }
+
+export mutation rename(user: User, edit db: State, id: Text, change: Edit<Title>) -> Title {
+  course = access.course_to_rename(db, user, id)
+  title = change.over(course.title)
+  db.courses.put(id, Course { ..course, title })
+  title
+}
 
 // It has just the sessions that the user is in, and the dogs that they may see.
 pub data CourseReport {
-  title: Text,
+  title: Title,
   plan: Plan,
   sessions: List<Overview>,
   dogs: List<CourseResult>,

@@ -1,8 +1,10 @@
 import test_tabs { BrowserTab, css }
-import server/scenarios { kill, start }
+import server/scenarios { TestClient, kill, start }
 import ./account { signed_in }
 import ./class { Classmate }
+import ./history { CourseSoFar }
 import ./main { play }
+import ./people
 import ./progress { soon_shows }
 import ./roster
 import ./weekend { Weekend, mixed_weekend, play_day, weekend_after, whole_weekend }
@@ -203,5 +205,86 @@ test "a handler's own dog comes first, and a newcomer sees no dogs yet" with sce
       == ["Wren", "Juniper", "Pip"]
     tab = weekend.tab_for(weekend.sunday.with_member("Hal"))
     expect tab.is_visible("There are no dogs to show you.")
+  })
+}
+
+// ## The title
+
+fn Weekend.rename(self, asker: TestClient, from: Title, to: Title) {
+  _ = asker.send(Server.courses.rename(@course_id, Edit.of(from, to)))
+}
+
+test "the instructor mends a closed course's title, which shows everywhere and changes no result"
+    with scenarios, test_tabs {
+  play(() => {
+    weekend = whole_weekend([("Ann", "Juniper")], "11 22 00 33", "44 00 55")
+    (ines, ann) = (weekend.sunday.instructor, weekend.handlers[0])
+    weekend.rename(ines.client, "Spring", "Sprng")
+    (before, record) =
+      (weekend.report_for(ann), ann.client.send(Server.history.courses_of_dog(ann.dog)))
+    (desk, anns) = (weekend.tab_for(ines), weekend.tab_for(ann))
+    expect anns.texts(css("h1")) == ["Sprng"] and not anns.is_visible("Change title")
+
+    desk.click("Change title")
+    expect desk.value("Course title") == "Sprng"
+    for title in ["  ", "W".repeat(81)] {
+      desk.type("Course title", title)
+      desk.click("Save")
+      expect desk.is_visible("Enter a title of up to 80 characters.")
+    }
+
+    desk.type("Course title", "Spring")
+    desk.click("Save")
+    expect desk.texts(css("h1")) == ["Spring"] and not desk.is_visible("Save")
+    expect soon_shows(anns, "Spring")
+    for address in [
+      "/",
+      "/dogs",
+      "/sessions/{weekend.saturday.id}",
+      "/sessions/{weekend.sunday.id}",
+    ] {
+      anns.visit(address)
+      expect anns.is_visible("Spring") and not anns.screen().contains("Sprng")
+    }
+
+    expect weekend.report_for(ann).dogs == before.dogs
+    expect ann.client.send(Server.history.courses_of_dog(ann.dog))
+      == [CourseSoFar { ..record[0], title: "Spring" }]
+  })
+}
+
+test "nobody else can change a course's title, even an admin who is in it" with scenarios {
+  play(() => {
+    weekend = weekend_after([("Ann", "Juniper")], "11")
+    (ann, admin) = (weekend.handlers[0], signed_in("admin"))
+    expect weekend.rename(admin, "Spring", "Mine") fails e and e.kind is :not_found
+    _ = admin.send(Server.roster.join(weekend.sunday.code))
+    for other in [copy ann.client, admin] {
+      expect weekend.rename(other, "Spring", "Mine") fails e
+        and e.message == "Only this course's instructor can change its title."
+    }
+
+    expect weekend.report_for(ann).title == "Spring"
+  })
+}
+
+test "the server takes a title of 1 to 80 characters, during a search and without the role"
+    with scenarios {
+  play(() => {
+    weekend = weekend_after([("Ann", "Juniper")], "11")
+    ines = weekend.sunday.instructor
+    weekend.sunday.start(1, ines, :all_empty)
+    signed_in("admin").send(Server.people.set_role(ines.id, :member))
+
+    // A page can't send a title that doesn't fit, so this writes the request itself.
+    longest = "é".repeat(80)
+    statuses = ["", " ", "{longest}é", copy longest].map(title => {
+      body = `{"id":"ID","change":{"was":"Spring","now":"NEW"}}`
+      filled = body.replace("ID", weekend.course_id).replace("NEW", title)
+      ines.client.post("/_calls/courses/rename", filled).status()
+    })
+
+    expect statuses == [400, 400, 400, 200]
+    expect weekend.report_for(ines).title == longest
   })
 }

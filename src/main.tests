@@ -80,5 +80,8 @@ test "every screen fits a phone, with each text that people type as one word of 
     next_id = ines.client.send(Server.sessions.plan_next(birch.id, next))
     course = "/courses/{birch.course_id() else panic("it has one")}"
     expect too_wide(desk, ["/", "/dogs", course, "/sessions/{next_id}", copy session]) == []
+    desk.visit(course)
+    desk.click("Change title")
+    expect not desk.overflows_horizontally(css("html"))
   })
 }

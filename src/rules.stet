@@ -236,8 +236,17 @@ pub fn entries_wait_for_finish(before: State, after: State) -> Bool {
 // can plan or delete that session, by `sessions_are_own`.
 pub fn courses_change_at_the_end(before: State, after: State) -> Bool {
   after.courses.all_changes(before.courses, (_, old_course, new_course) => {
-    gains_session(before, old_course, after, new_course)
+    old_course?.session_ids == new_course?.session_ids
+      or gains_session(before, old_course, after, new_course)
       or gains_session(after, new_course, before, old_course)
+  })
+}
+
+pub fn course_titles_are_own(before: State, after: State, tx: Tx) -> Bool {
+  after.courses.all_changes(before.courses, (_, old_course, new_course) => {
+    was = old_course else return true
+    course = new_course else return true
+    course.title == was.title or before.sessions.get(was.latest_id())?.instructor_id == tx.user_id
   })
 }
 

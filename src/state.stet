@@ -279,6 +279,10 @@ pub State is saved_state.Stored {
     kept_courses =
       tx.keeps_rule("a session joins a course as it's planned, and leaves as it's deleted", at_end)
     proved require kept_courses
+
+    own_titles = rule.course_titles_are_own(before, after, tx)
+    kept_titles = tx.keeps_rule("only its instructor changes a course's title", own_titles)
+    proved require kept_titles
   }
 
   // These are about all the rows, so a new release also tests them on the data that it starts with.

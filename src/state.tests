@@ -481,6 +481,23 @@ test "a session joins a course as it's planned, and leaves as it's deleted" {
   }) == if is_kept { none } else { some(Text(rule)) }
 }
 
+test "only its instructor changes a course's title, and its sessions stay as they were" {
+  var before = with_closed_sessions()
+  set_course(edit before, ["s", "other"])
+  renamed = Course { title: "Summer", session_ids: ["s", "other"] }
+  expect broken_rule(before, "ines", db => db.courses.put("c", renamed)) is none
+  expect broken_rule(before, "ann", db => db.courses.put("c", renamed))
+    == "only its instructor changes a course's title"
+
+  rule = "a session joins a course as it's planned, and leaves as it's deleted"
+  reordered = Course { ..renamed, session_ids: ["other", "s"] }
+  expect broken_rule(before, "ines", db => db.courses.put("c", reordered)) == rule
+  expect broken_rule(before, "ines", db => {
+    follow(edit db, ["s", "other", "t"])
+    _ = db.courses.update("c", course => { course.title = "Summer" })
+  }) == rule
+}
+
 test "a course has one instructor and plan, and only its latest is open" {
   rule = "a course has one instructor and plan, and only its latest is open"
   expect broken_rule(sample_state(), "ines", db => follow(edit db, ["s", "t"])) == rule

@@ -1,5 +1,8 @@
+header { flex-wrap: nowrap; align-items: start }
+header > button { flex: none }
+
 .course-dogs { display: grid; grid-template-columns: repeat(auto-fill, minmax(min(100%, 21rem), 1fr)); gap: 1rem; align-items: start }
-.course-dog header { flex-wrap: nowrap; align-items: start; justify-content: space-between }
+.course-dog header { justify-content: space-between }
 .course-dog > :global(*) { margin-block: 0 }
 .course-dog h3 { font-size: 1.5rem }
 

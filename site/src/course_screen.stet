@@ -1,18 +1,21 @@
 // A course's report: the sessions that a person is in, and each dog that they may see.
+import editing { Draft }
+import icons { Icon }
 import ../../share/results { CourseResult, DogResult }
 import ../../share/scoring { Outcome }
 import ../../share/trial { Plan }
-import ../../src/courses
+import ../../src/courses { CourseReport }
 import ../../src/sessions { Overview }
 import ./dog_report_screen { describe_team }
 import ./dog_summary { DogSummary, describe_scores }
-import ./frame { Shell }
+import ./frame { Field, Shell }
 import ./home_screen { SessionLink }
 import ./results_table { VerdictBadge }
 import ./session_parts { StandardCard }
 
 view CourseScreen(id: Text) at "/courses/{id}" in Shell {
   live report = await Server.courses.report(id)
+  var is_renaming = false
 
   <title>{@report.title}</title>
   <header>
@@ -22,7 +25,14 @@ view CourseScreen(id: Text) at "/courses/{id}" in Shell {
         "Each dog is judged over this course's closed sessions. You see a dog if you're in all of those that it was entered in."
       </p>
     </hgroup>
+    if @report.sessions.any(session => session.is_mine) and not @is_renaming {
+      <button class="ghost" aria-label="Change title" on.click={@is_renaming = true}>
+        <Icon name={icons.pencil}/>
+        <span class="wide-only">"Change title"</span>
+      </button>
+    }
   </header>
+  if @is_renaming { <TitleEditor id={id} report={@report} on.close={@is_renaming = false}/> }
   if @report.dogs.is_empty() {
     <p class="empty">"There are no dogs to show you."</p>
   } else {
@@ -42,6 +52,26 @@ view CourseScreen(id: Text) at "/courses/{id}" in Shell {
       <StandardCard plan={@report.plan}/>
     </div>
   </section>
+}
+
+view TitleEditor(id: Text, report: CourseReport, on.close) {
+  var draft = Draft.of(report.title)
+
+  <form
+    class="card slim"
+    edits={edit @draft}
+    key={id}
+    on.submit={
+      await Server.courses.rename(id, form)
+      on.close()
+    }
+  >
+    <Field label="Course title" value={edit @draft} required autofocus/>
+    <footer>
+      <button type="button" on.click={on.close()}>"Cancel"</button>
+      <button class="primary">"Save"</button>
+    </footer>
+  </form>
 }
 
 // A handler looks for their own dogs first.
