@@ -1,6 +1,6 @@
 import test_tabs { BrowserTab, css }
 import server/scenarios { becomes_true }
-import ./class { planned_class }
+import ./class { class_of, planned_class }
 import ./main { play }
 import ./saturday { play_saturday }
 import ./weekend { play_day, weekend_after }
@@ -110,5 +110,40 @@ test "in a course, the advice counts closed sessions as they were, and the open 
       "0% likely",
     ]
     expect sunday.tab_for(ann).count(css(".readiness")) == 0
+  })
+}
+
+// Returns what the Close dialog says after "too few searches to judge".
+fn warning_at_close(desk: BrowserTab) -> Text? {
+  desk.click("Close the session")
+  try desk.texts(css("dialog p"))[0].cut_text("too few searches to judge ").1
+}
+
+test "in a course, the Close dialog warns only of dogs whose chance over the course is under half"
+    with scenarios, test_tabs {
+  (sundays, chance, warning) =
+    each(("1111", "33% likely", "Juniper and Wren."), ("1111 2222", "56% likely", "Wren."))
+  play(() => {
+    weekend = weekend_after([("Ann", "Juniper"), ("Bo", "Moss")], "111 222 333 444 000 0-0")
+    sunday = weekend.sunday
+    handlers = weekend.handlers + [sunday.with_handler("Di", "Wren")]
+    play_day(sunday, handlers, sundays)
+    desk = sunday.tab_for(sunday.instructor)
+    expect desk.texts(css(".over-course .number")) == [chance, "100% likely", "0% likely"]
+    expect warning_at_close(desk) == warning
+  })
+}
+
+test "two calls draw a warning in a session on its own, but not on top of five in a course"
+    with scenarios, test_tabs {
+  play(() => {
+    weekend = weekend_after([("Ann", "Juniper")], "11 22 33 44 00")
+    (sunday, alone) = (weekend.sunday, class_of(weekend.sunday.instructor, "Clove"))
+    for day in [sunday, alone] { play_day(day, weekend.handlers, "11 22") }
+    expect warning_at_close(alone.tab_for(alone.instructor)) == "Juniper."
+    desk = sunday.tab_for(sunday.instructor)
+    expect warning_at_close(desk) is none
+    desk.click("Close it")
+    expect desk.is_visible("Search by search")
   })
 }

@@ -32,7 +32,9 @@ view CourseScreen(id: Text) at "/courses/{id}" in Shell {
       </button>
     }
   </header>
-  if @is_renaming { <TitleEditor id={id} report={@report} on.close={@is_renaming = false}/> }
+  if @is_renaming {
+    <TitleEditor id={id} report={@report} on.close={@is_renaming = false}/>
+  }
   if @report.dogs.is_empty() {
     <p class="empty">"There are no dogs to show you."</p>
   } else {

@@ -35,7 +35,9 @@ pub view HelperPanel(session_id: Text, boxes: Int, search: Progress) {
     <p class="eyebrow"><Icon name={icons.lock}/>"For your eyes only"</p>
     if has_called(search, search.helper_id) {
       <h3>"You can't help with this one"</h3>
-      <p>"You've made a call in it, so you can't see the layout. Ask the instructor to pick another helper."</p>
+      <p>
+        "You've made a call in it, so you can't see the layout. Ask the instructor to pick another helper."
+      </p>
     } else if @is_uncovered {
       <SecretLayout session_id={session_id} boxes={boxes} number={search.number}/>
       <div class="row">
@@ -50,13 +52,18 @@ pub view HelperPanel(session_id: Text, boxes: Int, search: Progress) {
         <p>"Wait until the handlers are out of sight, and then see how to set the boxes."</p>
       } else if not search.has_helper_looked {
         <h3>"You've taken over as helper"</h3>
-        <p>"The dogs are running. See the layout where no handler can, and put the row straight after each dog."</p>
+        <p>
+          "The dogs are running. See the layout where no handler can, and put the row straight after each dog."
+        </p>
       } else {
         <h3>"Now keep out of sight"</h3>
         <p>"You know the answer, so the dogs and their handlers shouldn't see or hear you."</p>
       }
       <div>
-        <button class.primary={search.stage is :being_set or not search.has_helper_looked} on.click={uncover()}>
+        <button
+          class.primary={search.stage is :being_set or not search.has_helper_looked}
+          on.click={uncover()}
+        >
           <Icon name={icons.eye}/>
           "Show me the layout"
         </button>

@@ -2,12 +2,15 @@
 import icons { Icon }
 import locale
 import widgets/dialog
+import ../../src/courses
 import ../../src/progress { Progress }
 import ../../src/reports
-import ../../src/roster { Attendee }
+import ../../src/roster { Attendee, EnteredDog }
 import ../../src/searches
+import ../../src/sessions { Overview }
 import ./helper_panel { has_called }
 import ./marking { MarkingDialog }
+import ./readiness
 
 pub view DrawForm(session_id: Text, attendees: List<Attendee>, earlier: List<Progress>) {
   live number = earlier.size + 1
@@ -110,11 +113,17 @@ pub view SearchControls(session_id: Text, attendees: List<Attendee>, search: Pro
   }
 }
 
-// `likely_short` has the names of the dogs that probably can't be judged yet.
-pub view CloseButton(session_id: Text, likely_short: List<Text>) {
+pub view CloseButton(session: Overview, dogs: List<EnteredDog>) {
   action close() {
     skip if running
 
+    // The advice beside the button may not have come yet, so this asks for itself.
+    judged = match session.course {
+      some(course) => (await Server.courses.report(course.id)).dogs
+      none => []
+    }
+
+    likely_short = readiness.likely_short(session.setup.plan, judged, dogs)
     var detail =
       "Everyone in it will see the layouts, the calls and who passed. It can't be reopened."
     if not likely_short.is_empty() {
@@ -122,7 +131,7 @@ pub view CloseButton(session_id: Text, likely_short: List<Text>) {
     }
 
     if await dialog.confirm("Close the session?", detail: detail, accept: "Close it") {
-      await Server.reports.close(session_id)
+      await Server.reports.close(session.id)
     }
   }
 

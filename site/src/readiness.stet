@@ -77,7 +77,11 @@ fn known_searches(judged: [CourseResult], dog_id: Str) -> Tally {
 
 fn percent_over_course(plan: Plan, known: Tally, dog: EnteredDog) -> Int {
   if known.is_enough(plan.standard) { return 100 }
-  as_percent(draw.chance_of_enough_after(plan, known, dog.run_count + dog.no_call_count))
+  as_percent(chance_over_course(plan, known, dog))
+}
+
+fn chance_over_course(plan: Plan, known: Tally, dog: EnteredDog) -> F64 {
+  draw.chance_of_enough_after(plan, known, dog.run_count + dog.no_call_count)
 }
 
 fn chance_ready(plan: Plan, dog: EnteredDog) -> F64 {
@@ -87,6 +91,9 @@ fn chance_ready(plan: Plan, dog: EnteredDog) -> F64 {
 // What's left to the odds is never certain, so this stops short of 100.
 fn as_percent(chance: F64) -> Int { (chance * 100.0).round().to_int_clamped(0, 99) }
 
-pub fn likely_short(plan: Plan, dogs: [EnteredDog]) -> List<Text> {
-  dogs.filter(dog => chance_ready(plan, dog) < 0.5).map(dog => dog.name)
+// The names of the dogs that probably can't be judged yet. `judged` is empty outside a course.
+pub fn likely_short(plan: Plan, judged: [CourseResult], dogs: [EnteredDog]) -> List<Text> {
+  dogs
+    .filter(dog => chance_over_course(plan, known_searches(judged, dog.id), dog) < 0.5)
+    .map(dog => dog.name)
 }

@@ -5,7 +5,7 @@ import ../../src/sessions { Overview }
 import ./handler_panel { HandlerPanel, MyMarks }
 import ./helper_panel { HelperPanel, has_called }
 import ./instructor_controls { CloseButton, DrawForm, SearchControls }
-import ./readiness { CourseReadiness, LengthAdvice, Readiness, likely_short }
+import ./readiness { CourseReadiness, LengthAdvice, Readiness }
 
 pub view SearchCard(session: Overview, attendees: List<Attendee>, search: Progress) {
   live boxes = session.setup.plan.boxes
@@ -100,7 +100,7 @@ pub view PauseCard(session: Overview, attendees: List<Attendee>, earlier: List<P
             }
           }
           <div>
-            <CloseButton session_id={session.id} likely_short={likely_short(@plan, @dogs)}/>
+            <CloseButton session={session} dogs={@dogs}/>
           </div>
         </div>
       }
