@@ -94,3 +94,23 @@ test "a dog's name can be changed until its first call, and its breed after that
     expect tab.texts(css(".dog hgroup > *")) == ["Juniper", "Beagle"]
   })
 }
+
+test "on a phone, Remove stays beside Edit, however long the name and the breed are"
+    with scenarios, test_tabs {
+  (name, breed) = each(
+    (Text("Pip"), Text("")),
+    (Text("Juniper"), Text("Nova Scotia Duck Tolling Retriever")),
+    ("W".repeat(30), "W".repeat(40)),
+  )
+
+  play(() => {
+    ann = joined("ann")
+    _ = ann.send(Server.dogs.add(Profile { name, breed }))
+    tab = ann.open_tab("/dogs")
+    tab.resize(360, 740)
+    (editing, removing) = (tab.bounding_box("Edit {name}"), tab.bounding_box("Remove {name}"))
+    expect removing.y == editing.y
+    expect 0.0 <= removing.x - (editing.x + editing.width) < editing.width
+    expect removing.width == removing.height and not tab.overflows_horizontally(css(".dog"))
+  })
+}
