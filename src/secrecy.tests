@@ -154,6 +154,8 @@ fn Class.try_edits(self, people: [Classmate]) {
     _ = person.client.post_call(Server.sessions.delete(Seen.of(overview)))
     _ = person.client.post_call(Server.sessions.plan_next(@id, next_setup("Clove")))
     _ = person.client.post_call(Server.account.rename(Edit.of(name, name)))
+    course = overview.course else panic("it has one")
+    _ = person.client.post_call(Server.courses.rename(course.id, Edit.of("Spring", "Spring")))
   }
 }
 
@@ -186,7 +188,13 @@ test "a finished search's layout is kept from other helpers, past and present, a
     birch.bring(lee)
     extras = birch.enter_two_more(rae)
     birch.set_boxes(2, sam)
+
+    // Hal takes over while the dogs are running, and makes his call before he asks to look.
+    birch.hand_over(2, hal)
+    birch.ask_about_search_2(outsiders)
     for handler in [ann, hal, lee, rae] { birch.call(2, handler, :alert(2)) }
+    expect birch.look(2, hal) fails e and e.kind is :forbidden
+    expect birch.hand_over(2, ann) fails e and e.kind is :invalid
     birch.ask_about_search_2(outsiders)
 
     birch.finish_2_with_marks(extras)
@@ -216,6 +224,10 @@ test "a call in a finished search is kept from helpers, past and present, and fr
       () => ann.client.post_call(Server.runs.make_call(birch.id, 2, ann.dog, :alert(5))),
     )
 
+    // Ines takes over and looks once the call has been made.
+    expect birch.hand_over(2, ann) fails e and e.kind is :invalid
+    birch.hand_over(2, ines)
+    birch.look(2, ines)
     for handler in [hal, lee, rae] { birch.call(2, handler, :alert(2)) }
     birch.finish_2_with_marks(extras)
     birch.ask_about_search_2(outsiders)
