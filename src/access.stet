@@ -217,6 +217,9 @@ fn team_for(db: State, dog_id: Str, entry: Entry) -> Team {
 
 pub fn dog_ids_of(db: State, id: Str, handler_id: Str) -> List<Text> {
   claim every dog_id in result { db.entries.row((id, dog_id))?.handler_id == handler_id }
+  claim every dog_id: Text {
+    if db.entries.row((id, dog_id))?.handler_id == handler_id { result.has(dog_id) }
+  }
 
   entries = db.entries.all().under(id).to_list()
   entries.filter(((_, entry)) => entry.handler_id == handler_id).map(((key, _)) => key.1)
@@ -298,6 +301,8 @@ pub fn search_to_set(db: State, user: User, id: Str, number: Int) -> Search {
 
 // Whoever has can't help with the search, since its layout would tell them if they were right.
 pub fn has_called_in(db: State, id: Str, number: Int, person_id: Str) -> Bool {
+  claim result == saved.has_called(db, id, number, person_id)
+
   dog_ids_of(db, id, person_id).any(dog_id => db.runs.has((id, dog_id, number)))
 }
 

@@ -12,6 +12,14 @@ import ./sessions { Overview }
 import ./state { Course, State, Title }
 
 export mutation rename(user: User, edit db: State, id: Text, change: Edit<Title>) -> Title {
+  // Nothing changes but this course's title.
+  claim if succeeds {
+    (old db).courses.row(id) is some(was) and db.courses.row(id) == Course { ..was, title: result }
+  }
+
+  claim db.courses.differs_only_at((old db).courses, id)
+  claim identical(db, State { ..old db, courses: db.courses })
+
   course = access.course_to_rename(db, user, id)
   title = change.over(course.title)
   db.courses.put(id, Course { ..course, title })

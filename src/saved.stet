@@ -25,6 +25,14 @@ pub spec fn is_in_session(db: State, user_id: Str, id: Str) -> Bool {
 
 pub spec fn is_closed(db: State, id: Str) -> Bool { db.sessions.row(id)?.is_closed == true }
 
+// Whether the person has a call in the search, for any dog that they've entered.
+pub spec fn has_called(db: State, id: Str, number: Int, person_id: Str) -> Bool {
+  any dog_id: Text {
+    db.entries.row((id, dog_id))?.handler_id == person_id
+      and db.runs.row((id, dog_id, number)) is not none
+  }
+}
+
 // ## What a report has to say
 
 // It has every search's layout, and one true result for each dog that's entered.

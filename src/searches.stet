@@ -50,6 +50,20 @@ NewSearch is backend.Change {
 
 // Whoever has already looked stays in `seen_by`.
 export mutation change_helper(user: User, edit db: State, id: Text, number: Int, helper_id: Text) {
+  claim succeeds
+    == (is_under_way_for(old db, user.id, id, number)
+      and (old db).sessions.row(id)?.instructor_id == user.id
+      and (old db).attendance.row((id, helper_id)) is not none
+      and not saved.has_called(old db, id, number, helper_id))
+
+  // Nothing changes but this search's helper, so it goes on as it was, with the same layout.
+  claim if succeeds and (old db).searches.row((id, number)) is some(was) {
+    db.searches.row((id, number)) == Search { ..was, helper_id }
+  }
+
+  claim db.searches.differs_only_at((old db).searches, (id, number))
+  claim identical(db, State { ..old db, searches: db.searches })
+
   _ = access.session_to_run(db, user, id)
   search = access.search(db, user, id, number)
   check_is_unfinished(search, number)
@@ -64,6 +78,19 @@ export mutation change_helper(user: User, edit db: State, id: Text, number: Int,
 // This doesn't return the layout. The `layout` query shows it only once this has been saved, so
 // nobody can see it without that being on record.
 export mutation look(user: User, edit db: State, id: Text, number: Int) {
+  // Whoever is the helper can look, unless it would tell them about a call of their own.
+  spec was = (old db).searches.row((id, number))
+  claim if was is some(unseen) and not unseen.seen_by.has(user.id) {
+    succeeds
+      == (is_under_way_for(old db, user.id, id, number)
+        and unseen.helper_id == user.id
+        and not saved.has_called(old db, id, number, user.id))
+  }
+
+  claim if succeeds {
+    db.searches.row((id, number)) is some(seen) and seen.seen_by.has(user.id)
+  }
+
   var search = access.search_to_set(db, user, id, number)
   if search.seen_by.has(user.id) { return }
   check_is_unfinished(search, number)
@@ -178,6 +205,14 @@ spec fn needs_mark(db: State, id: Str, number: Int, dog_id: Str) -> Bool {
     and db.entries.row((id, dog_id)) is some(entry)
     and not search.seen_by.has(entry.handler_id)
     and db.runs.row((id, dog_id, number)) is none
+}
+
+// The user is in the open session, and this search of it has been drawn and isn't finished.
+spec fn is_under_way_for(db: State, user_id: Str, id: Str, number: Int) -> Bool {
+  saved.is_in_session(db, user_id, id)
+    and not saved.is_closed(db, id)
+    and db.searches.row((id, number)) is some(search)
+    and search.stage != :finished
 }
 
 // There's only one row of boxes.
