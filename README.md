@@ -3,7 +3,7 @@
 Double blind box searches for a dog class. A handler who knows where the scent is can cue their dog without meaning to, so here the app draws each hiding place, and only a helper sees it.
 
 1. An **instructor** plans a session, sets its standard, and gives the class its code.
-2. For each search they pick a **helper**. The app draws one box, or none, and the helper sets out the row.
+2. For each search they pick a **helper**. The app draws one box, or none, and the helper sets out the row. If they're called away, even while the dogs are running, anyone who hasn't made a call in that search can take over.
 3. Each **handler** runs their dog, and locks in a box or an all clear. The helper's own dogs sit out.
 4. The instructor finishes the search, and marks each dog that was due in it and has no call. **Excused** doesn't count, and **No call** counts as wrong.
 5. The instructor closes the session. Everyone in it then sees the finds, misses, false alerts and marks, who passed, and whether a dog favors a box.
@@ -22,7 +22,8 @@ Open http://127.0.0.1:8081 and sign in as that admin, who can plan sessions and 
 
 ## What's proved
 **The saved data.** These hold for every mutation, including any that's added later. Each change is also checked against them before it's saved.
-- Nobody who is on record as having seen a search's layout has a call in it, and that record is never erased.
+- Nobody who is on record as having seen a search's layout has a call in it, whether made before they looked or after, and that record is never erased.
+- A search has one helper. Only the session's instructor changes them, and only before it's finished. That changes nothing else about the search.
 - A call is made by the dog's handler while the search is running. It's never changed or removed, and its dog stays in the session and keeps its name.
 - When a running search is finished, each dog that's due in it has either a call or a mark, and never both. A handler can't take a due dog out beforehand, though the instructor can remove someone else's.
 - No dog is entered while a search is running.
@@ -32,13 +33,16 @@ Open http://127.0.0.1:8081 and sign in as that admin, who can plan sessions and 
 - A session's searches are numbered from 1 with no gaps. Only the latest can be under way, and none is once the session is closed.
 - Only its instructor plans, draws for or closes a session. Once it's closed, its searches, calls and marks stay as they are.
 - A course's sessions have the same instructor, boxes, odds and standard, and only the latest can be open. It lists 2 to 12, once each, and the store's index keeps a session out of a second course.
-- A course only gains a session at its end, as that's planned, and only loses its latest, as that's deleted. It ends if just one is left.
+- A course only gains a session at its end, as that's planned, and only loses its latest, as that's deleted. It ends if just one is left. Only its instructor changes its title, and its list of sessions stays the same when they do.
 - Nobody is put in a session by someone else, unless it's just being planned and they were in the one that it follows.
 
-**Planning, entering, drawing, calling and marking.**
+**Planning, entering, drawing, helping, calling and marking.**
 - Everyone who was in a session is in the next when that's planned.
+- Changing a course's title changes nothing else that the app has saved.
 - A dog that isn't yet entered can be just when its owner asks, they're in the open session, and no search is running.
 - A draw takes one random number, and saves the layout that this gives under the session's plan. That those layouts have the promised odds is only tested, though over every roll for every plan.
+- A change of helper is taken just when the open session's instructor asks, the search is drawn and isn't finished, and the new helper is in the session and has no call in that search. Nothing else changes, so the layout stays and a running search goes on.
+- Someone who hasn't seen a layout can look just when they're its helper, in the open session, the search isn't finished, and they have no call in it.
 - A call is taken just when the dog's handler is in the open session, the search is running, they haven't seen its layout, the dog has no call in it yet, and any box is in the row. It's saved as they gave it.
 - A finish is taken just when the open session's instructor asks, the search has been drawn, and they give a mark for each due dog that has no call. Those marks are saved as they gave them.
 
@@ -54,7 +58,7 @@ Open http://127.0.0.1:8081 and sign in as that admin, who can plan sessions and 
 The proofs of secrecy cover the exports that src/secrecy.stet lists, and not one that's added later. They don't cover how long a reply takes, or the roll on its way from the die to the store.
 
 **Results.**
-- Everyone in a closed session gets its report. That has each search's saved layout, and each entered dog once, with every one of its saved calls and marks beside that search's layout.
+- Everyone in a closed session gets its report. That has each search's saved layout and who saw it, and each entered dog once, with every one of its saved calls and marks beside that search's layout.
 - In the report, on a dog's own page and in its record, a dog passes just when those calls meet the session's standard on both kinds of search, with every no call counted as wrong. A dog that passes with a no call would have passed with any call in its place. One that always alerts, or never does, can't pass. Whether a dog that doesn't pass is told "Not yet" or "Too few searches" is only tested.
 - A dog's record goes only to its owner. It has every closed session that the dog was entered in and no open one, and its scores are counted from the saved calls and no calls.
 - A course's report goes to just the people in its sessions, and lists just the sessions that they're in, in order. It has a dog, once, just when that was entered in a closed session and the person is in every closed one that it was entered in.
@@ -67,15 +71,15 @@ The proofs stop at what the server's functions return, and say nothing of a call
 - That only an instructor can set someone else's name. A change that breaks this isn't saved.
 
 ## What's only tested
-- That the other mutations, the account queries and the server around them give no layout or call away. src/secrecy.tests plays each of five scenes twice, changing only the secret, and compares what every route sends to those who may not know it. Two stop during the first search. Two go on past a finished one, with earlier helpers, a helper who was replaced before looking, someone who left and came back, and a dog that has a closed session of the same course in its record. The fifth hides a course's closed session from someone who came before it, and someone who came after.
+- That the other mutations, the account queries and the server around them give no layout or call away. src/secrecy.tests plays each of five scenes twice, changing only the secret, and compares what every route sends to those who may not know it. Two stop during the first search. Two go on past a finished one, with earlier helpers, a helper who was replaced before looking, one who takes over while the dogs are running, someone who left and came back, and a dog that has a closed session of the same course in its record. The fifth hides a course's closed session from someone who came before it, and someone who came after.
 - That one class can't change another's sessions in any way that the rules above leave open, or see its dogs.
-- That the mutations other than an entry, a call and a finish accept a valid request.
+- That the mutations other than an entry, a change of helper, a first look, a call and a finish accept a valid request, and that a course's title is saved as it was typed.
 - That a handler who can't take their dog out can't leave either, and that an instructor can't delete a disabled invitation.
 - That data from before there were marks keeps its results and counts in a course, and that a search which was running then needs them.
 - That an instructor is in all their sessions, and an owner in all their dog's, so that a course shows them those dogs.
-- The habits, the advice on how many searches to run in a session or a course, and everything on the page. That includes the page's totals of finds, misses, false alerts and marks, which are compared with a class that was worked out by hand.
+- The habits, the advice on how many searches to run in a session or a course, the warning at the close, and everything on the page. That includes the page's totals of finds, misses, false alerts and marks, which are compared with a class that was worked out by hand.
 - That the screens of a session and a course fit a phone, however long the names are.
-- Calls that race each other, the finish or the close, arrive late, lose their reply or meet a crash. Also an entry that races a search's start or finish, and two requests to plan the same next session.
+- Calls that race each other, the finish or the close, arrive late, lose their reply or meet a crash. Also an entry that races a search's start or finish, a new helper's look that races their own call, and two requests to plan the same next session.
 
 The app trusts an instructor's marks, even if they've seen the layout or the dog is their own. The report shows how often each dog was excused. It also trusts the names that people give themselves and their dogs. It can't tell if someone peeks at the boxes, shares a screen or uses a second account, or if the helper sets the wrong box. Whoever runs the server can read its data.
 
