@@ -299,7 +299,7 @@ pub fn search_to_set(db: State, user: User, id: Str, number: Int) -> Search {
   found
 }
 
-// Whoever has can't help with the search, since its layout would tell them if they were right.
+// Someone who has called can't help, since the layout would tell them whether they were right.
 pub fn has_called_in(db: State, id: Str, number: Int, person_id: Str) -> Bool {
   claim result == saved.has_called(db, id, number, person_id)
 

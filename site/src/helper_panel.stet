@@ -72,7 +72,7 @@ pub view HelperPanel(session_id: Text, boxes: Int, search: Progress) {
   </div>
 }
 
-// Whoever has can't see the layout, so they can't help.
+// Someone who has called in the search can't see its layout, so they can't help with it.
 pub fn has_called(search: Progress, person_id: Str) -> Bool {
   search.turns.any(turn => turn.team.handler_id == person_id and turn.status is :called)
 }
