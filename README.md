@@ -21,6 +21,8 @@ Open http://127.0.0.1:8081 and sign in as that admin, who can plan sessions and 
     stet accept    # after a change to the saved types
 
 ## What's proved
+A dog is *due* in a running search if it's entered and its handler hasn't seen the layout.
+
 **The saved data.** These hold for every mutation, including any that's added later. Each change is also checked against them before it's saved.
 - Nobody who is on record as having seen a search's layout has a call in it, whether made before they looked or after, and that record is never erased.
 - A search has one helper. Only the session's instructor changes them, and only before it's finished. That changes nothing else about the search.
@@ -39,20 +41,20 @@ Open http://127.0.0.1:8081 and sign in as that admin, who can plan sessions and 
 **Planning, entering, drawing, helping, calling and marking.**
 - Everyone who was in a session is in the next when that's planned.
 - Changing a course's title changes nothing else that the app has saved.
-- A dog that isn't yet entered can be just when its owner asks, they're in the open session, and no search is running.
-- A draw takes one random number, and saves the layout that this gives under the session's plan. That those layouts have the promised odds is only tested, though over every roll for every plan.
+- A dog is entered just when its owner asks, they're in the open session, and no search is running.
+- A draw takes one random number, and saves the layout that this gives under the session's plan. The odds are only tested, by trying every possible number with every plan.
 - A change of helper is taken just when the open session's instructor asks, the search is drawn and isn't finished, and the new helper is in the session and has no call in that search. Nothing else changes, so the layout stays and a running search goes on.
 - Someone who hasn't seen a layout can look just when they're its helper, in the open session, the search isn't finished, and they have no call in it.
 - A call is taken just when the dog's handler is in the open session, the search is running, they haven't seen its layout, the dog has no call in it yet, and any box is in the row. It's saved as they gave it.
 - A finish is taken just when the open session's instructor asks, the search has been drawn, and they give a mark for each due dog that has no call. Those marks are saved as they gave them.
 
-**Accounts.** An account is only disabled or enabled for an admin. The compiler checks that just one mutation does either.
+**Accounts.** Only an admin can disable or enable an account. The compiler checks that just one mutation does either.
 
-**Secrets.** Someone in a session may know a layout if they're on record as having seen it, and a call if it's their own. Once it's closed, they may know them all.
-- They can open just those, and get what was saved.
+**Secrets.** Someone in a session may know a layout if they're on record as having seen it, and a call if it's their own. Once it's closed, they may know them all. These proofs don't hide who has made a call, or a session's marks from the people in it.
+- They can open just those. That a helper is then shown the saved layout, and a handler their own saved call, is only tested while the session is open.
 - No reply or refusal from a query about dogs, sessions, searches, courses or reports depends on any other layout or call. Nor does one from changing the helper, looking, saying that the boxes are ready, calling, finishing with any marks, closing or editing a dog.
-- Someone who isn't in a session is refused every query about it, and it isn't in their list.
-- A course's report and a dog's record of its courses don't depend on any layout, call or mark outside the closed sessions that the person is in, or on which calls were made there.
+- Someone who isn't in a session is refused every query about it, and it isn't in their list. That it takes the class code to join is only tested.
+- A course's report, and a dog's record of its courses, use layouts, calls and marks only from closed sessions that the person is in. They don't even tell whether a call was made in any other.
 - The compiler checks that only two functions open a saved layout or call, that they're only reached through seven of those queries, and that no index holds one. It also checks that only the draw, the call and the rules make one, since `==` would confirm a guess. It can't stop code from comparing two saved ones with each other.
 
 The proofs of secrecy cover the exports that src/secrecy.stet lists, and not one that's added later. They don't cover how long a reply takes, or the roll on its way from the die to the store.
@@ -63,9 +65,9 @@ The proofs of secrecy cover the exports that src/secrecy.stet lists, and not one
 - A dog's record goes only to its owner. It has every closed session that the dog was entered in and no open one, and its scores are counted from the saved calls and no calls.
 - A course's report goes to just the people in its sessions, and lists just the sessions that they're in, in order. It has a dog, once, just when that was entered in a closed session and the person is in every closed one that it was entered in.
 - In that report and in its record, a dog passes a course just when all its saved calls and no calls in the course's closed sessions, each counted once, meet the standard on both kinds of search. The report has those calls session by session. The record goes only to the owner, has every course in which the dog was entered in a closed session, and counts its scores from the same calls.
-- The test for a favorite always names a box if a dog made five calls or more, all were alerts there, and two were false. It names no other box with fewer than three false alerts. Spotting any other favorite, and showing one, is only tested.
+- A dog favors a box if it made five calls or more, all were alerts there, and at least two were false. Otherwise, it's never said to favor a box where it had fewer than three false alerts. Spotting any other favorite, and showing one, is only tested.
 
-The proofs stop at what the server's functions return, and say nothing of a call that panics. They take Stet's store, its sign-in and its random numbers on trust. Data that another release saved is tested at the start for what's in src/invariants.stet, which the proofs of secrecy and results rest on, and not for the other rules.
+The proofs stop at what the server's functions return, and say nothing of a request that panics. They take Stet's store, its sign-in and its random numbers on trust. When the server starts, it tests data from another release only for the rules in src/invariants.stet. Those are the ones that the proofs of secrecy and results rest on.
 
 ## What's only checked as it runs
 - That only an instructor can set someone else's name. A change that breaks this isn't saved.
@@ -81,7 +83,7 @@ The proofs stop at what the server's functions return, and say nothing of a call
 - That the screens of a session and a course fit a phone, however long the names are.
 - Calls that race each other, the finish or the close, arrive late, lose their reply or meet a crash. Also an entry that races a search's start or finish, a new helper's look that races their own call, and two requests to plan the same next session.
 
-The app trusts an instructor's marks, even if they've seen the layout or the dog is their own. The report shows how often each dog was excused. It also trusts the names that people give themselves and their dogs. It can't tell if someone peeks at the boxes, shares a screen or uses a second account, or if the helper sets the wrong box. Whoever runs the server can read its data.
+The app trusts an instructor's marks, even if they've seen the layout or the dog is their own. The report shows how often each dog was excused. A helper who takes over is trusted too: if their dog is still due, they can look in place of calling, and it then sits out with no mark. The app also trusts the names that people give themselves and their dogs. It can't tell if someone peeks at the boxes, shares a screen or uses a second account, or if the helper sets the wrong box. Whoever runs the server can read its data.
 
 ## The code
 - share/ has the rules of the sport as plain functions: the draw, the scoring and the habits.
