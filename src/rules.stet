@@ -127,6 +127,16 @@ fn is_helpers_step(was: Search, search: Search) -> Bool {
   search == looked
 }
 
+// A search that never runs counts against nobody, so someone who could drop one that they had seen
+// could choose the layouts that are run.
+pub fn drops_are_blind(before: State, after: State, tx: Tx) -> Bool {
+  after.searches.all_changes(before.searches, (_, old_search, new_search) => {
+    was = old_search else return true
+    is_dropped = was.stage == :being_set and new_search?.stage == :finished
+    not is_dropped or not was.seen_by.has(tx.user_id)
+  })
+}
+
 // Taking a dog out of the session would take its calls and no calls out of the report, so that
 // counts too.
 pub fn calls_are_final(before: State, after: State) -> Bool {

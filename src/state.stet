@@ -239,6 +239,11 @@ pub State is saved_state.Stored {
       tx.keeps_rule("each step of a search is taken in turn, by the right person", in_order)
     proved require kept_order
 
+    blind_drops = rule.drops_are_blind(before, after, tx)
+    kept_drops =
+      tx.keeps_rule("whoever saw a layout doesn't finish its search before it runs", blind_drops)
+    proved require kept_drops
+
     final_calls = rule.calls_are_final(before, after)
     kept_final = tx.keeps_rule("a call or a mark is final", final_calls)
     proved require kept_final

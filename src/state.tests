@@ -189,6 +189,16 @@ test "a helper who has taken over looks once, before the finish, and is listed l
   expect not may_step(with_search(:finished, ["bo"]), "hal", "hal", :finished, ["bo", "hal"])
 }
 
+test "whoever saw a layout doesn't finish its search before it runs" {
+  rule = "whoever saw a layout doesn't finish its search before it runs"
+  seen_by: List<Text> = each(["ines"], ["ines", "hal"], ["hal", "ines"])
+  (seen, unseen) = (with_search(:being_set, seen_by), with_search(:being_set, ["hal"]))
+  expect broken_rule(seen, "ines", db => finish_search(edit db, none)) == rule
+  expect broken_rule(unseen, "ines", db => finish_search(edit db, none)) is none
+  running = with_search(:running, seen_by)
+  expect broken_rule(running, "ines", db => finish_search(edit db, Mark.excused)) is none
+}
+
 fn call_for_rex(edit db: State, handler_id: Str, call: Call = :clear) {
   db.runs.put(("s", "rex", 1), Private(handler_id, call))
 }
