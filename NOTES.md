@@ -45,6 +45,8 @@ Each says what the app does today.
     it's finished.
 25. Changing the helper never changes the layout, or stops a running search.
 26. Only a course's instructor changes its title, and that changes nothing else about it.
+27. An instructor who has seen a layout can't finish its search before the boxes are ready, whoever is
+    the helper. They can always bring that search to an end without anyone else.
 
 ## Who may do what
 - **Anyone with an account** keeps a list of their dogs, and joins a session with its class code.
@@ -116,7 +118,8 @@ Each says what the app does today.
   against the dog on the scented searches.
 - A search can't be struck out. If the helper makes a mistake, the instructor finishes it, excusing
   the dogs that haven't run, and draws another. Any calls in it stand.
-- An instructor who has seen a layout may still drop its search. The report shows it, and who saw it.
+- An instructor who hasn't seen a layout may drop its search, even if the helper has. One who has seen
+  it is told why they can't when they press Finish, and that they can start it and excuse the dogs.
 - A dog favors a box if at least three of its false alerts were there, and the chance that luck would
   put that many on that box, times the number of boxes, is at most one in ten. Finds don't count, so
   following the scent is never taken for a habit. The class as a whole is judged in the same way, if

@@ -25,6 +25,7 @@ A dog is *due* in a running search if it's entered and its handler hasn't seen t
 
 **The saved data.** These hold for every mutation, including any that's added later. Each change is also checked against them before it's saved.
 - Nobody who is on record as having seen a search's layout has a call in it, whether made before they looked or after, and that record is never erased.
+- Nobody who is on record as having seen a layout finishes its search before the boxes are ready.
 - A search has one helper. Only the session's instructor changes them, and only before it's finished. That changes nothing else about the search.
 - A call is made by the dog's handler while the search is running. It's never changed or removed, and its dog stays in the session and keeps its name.
 - When a running search is finished, each dog that's due in it has either a call or a mark, and never both. A handler can't take a due dog out beforehand, though the instructor can remove someone else's.
@@ -46,7 +47,7 @@ A dog is *due* in a running search if it's entered and its handler hasn't seen t
 - A change of helper is taken just when the open session's instructor asks, the search is drawn and isn't finished, and the new helper is in the session and has no call in that search. Nothing else changes, so the layout stays and a running search goes on.
 - Someone who hasn't seen a layout can look just when they're its helper, in the open session, the search isn't finished, and they have no call in it.
 - A call is taken just when the dog's handler is in the open session, the search is running, they haven't seen its layout, the dog has no call in it yet, and any box is in the row. It's saved as they gave it.
-- A finish is taken just when the open session's instructor asks, the search has been drawn, and they give a mark for each due dog that has no call. Those marks are saved as they gave them.
+- A finish is taken just when the open session's instructor asks, the search has been drawn, they give a mark for each due dog that has no call, and either they haven't seen its layout or its boxes are no longer being set. Those marks are saved as they gave them.
 
 **Accounts.** Only an admin can disable or enable an account. The compiler checks that just one mutation does either.
 
@@ -83,7 +84,7 @@ The proofs stop at what the server's functions return, and say nothing of a requ
 - That the screens of a session and a course fit a phone, however long the names are.
 - Calls that race each other, the finish or the close, arrive late, lose their reply or meet a crash. Also an entry that races a search's start or finish, a new helper's look that races their own call, and two requests to plan the same next session.
 
-The app trusts an instructor's marks, even if they've seen the layout or the dog is their own. The report shows how often each dog was excused. A helper who takes over is trusted too: if their dog is still due, they can look in place of calling, and it then sits out with no mark. The app also trusts the names that people give themselves and their dogs. It can't tell if someone peeks at the boxes, shares a screen or uses a second account, or if the helper sets the wrong box. Whoever runs the server can read its data.
+An instructor who has seen a layout can't drop its search, but can start it and excuse the dogs. The app still trusts those excuses, like any mark, even if the dog is their own, and the report shows how often each dog was excused. It also trusts a helper not to tell, since an instructor who was told a layout could drop its search. Until a dog has a call or a no call, the instructor can take it out of a search by removing its handler, which isn't counted. A helper who takes over is trusted too: if their dog is still due, they can look in place of calling, and it then sits out with no mark. The app also trusts the names that people give themselves and their dogs. It can't tell if someone peeks at the boxes, shares a screen or uses a second account, or if the helper sets the wrong box. Whoever runs the server can read its data.
 
 ## The code
 - share/ has the rules of the sport as plain functions: the draw, the scoring and the habits.

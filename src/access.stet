@@ -299,6 +299,13 @@ pub fn search_to_set(db: State, user: User, id: Str, number: Int) -> Search {
   found
 }
 
+// Returns why the user can't finish a search before its boxes are ready, or none if nothing that
+// they've seen stops them. Otherwise, they could choose the layouts that are run.
+pub fn drop_refusal(user: User, found: Search) -> Str? {
+  if found.stage != :being_set or not found.seen_by.has(user.id) { return none }
+  "You've seen the layout, so you can't finish this search before its boxes are ready. Start it, taking over as helper if you need to, and then excuse the dogs. That's counted beside each verdict."
+}
+
 // Someone who has called can't help, since the layout would tell them whether they were right.
 pub fn has_called_in(db: State, id: Str, number: Int, person_id: Str) -> Bool {
   claim result == saved.has_called(db, id, number, person_id)

@@ -1,9 +1,10 @@
 // Dropping a search, which is finishing it before its boxes are ready.
+import tasks
 import test_tabs { css }
 import server/scenarios
 import ./class { Class, Classmate, planned_class }
 import ./main { play }
-import ./progress
+import ./progress { soon_shows }
 import ./state { Stage }
 
 data Morning { birch: Class, ines: Classmate, ann: Classmate, bo: Classmate, hal: Classmate }
@@ -53,5 +54,58 @@ test "an instructor who hasn't looked drops a search, and nothing is excused"
       tab.click("See {dog}'s searches")
       expect tab.texts(css(".revealed .badge")) == ["Didn't run", "Didn't run"]
     }
+  })
+}
+
+test "an instructor who looks just as they drop the search does one or the other" with scenarios {
+  play(() => {
+    birch = planned_class()
+    birch.draw(1, birch.instructor, :scent_in(1))
+    were_taken = simulate(only: [], () => {
+      tasks.map_index(2, i => match i {
+        0 => birch.look(1, birch.instructor) succeeds
+        else => birch.finish(1) succeeds
+      })
+    })
+
+    expect were_taken[0] != were_taken[1]
+    expect birch.stage() == if were_taken[0] { Stage.being_set } else { :finished }
+  })
+}
+
+test "the page says why a drop is refused, and the instructor ends the search by themselves"
+    with scenarios, test_tabs {
+  play(() => {
+    Morning { birch, ines, hal, .. } = morning()
+    birch.draw(1, ines, :scent_in(1))
+    birch.look(1, ines)
+    birch.hand_over(1, hal)
+    desk = birch.tab_for(ines)
+    expect not desk.is_visible(has_seen_it)
+    desk.click("Finish search 1")
+    expect desk.is_visible(has_seen_it) and not desk.is_visible("Finish it")
+
+    desk.click("Change helper")
+    desk.type("New helper", "ines")
+    for step in ["Hand it over", "Show me the layout", "The boxes are ready"] { desk.click(step) }
+    expect not desk.is_visible(has_seen_it)
+    for step in ["Finish search 1", "Excused: Juniper", "Excused: Moss", "Finish it"] {
+      desk.click(step)
+    }
+
+    expect soon_shows(desk, "Search 1 is finished")
+  })
+}
+
+test "a Finish dialog that was opened before the instructor looked is refused too"
+    with scenarios, test_tabs {
+  play(() => {
+    Morning { birch, ines, .. } = morning()
+    birch.draw(1, ines, :scent_in(1))
+    desk = birch.tab_for(ines)
+    desk.click("Finish search 1")
+    birch.look(1, ines)
+    desk.click("Finish it")
+    expect desk.screen().contains(has_seen_it) and birch.stage() is :being_set
   })
 }

@@ -48,6 +48,18 @@ test "a dog that passed on 6 searches of 16 before there were marks still passes
   expect history.of_dog(fake_user("cy"), db, "pip")[0].verdict is :passed
 }
 
+test "a closed session keeps its verdicts, though its instructor dropped searches that she'd seen" {
+  var db = older_state(List.filled(8, Stage.finished), is_closed: true)
+  for i, run in runs_of("2>2 2>2 2>2 2>2 0>0 0>0") {
+    _ = db.searches.update(("s", i + 1), search => { search.is_marked = true })
+    db.layouts.put(("s", i + 1), Private("s", run.layout))
+    db.runs.insert(("s", "pip", i + 1), Private("cy", run.call))
+  }
+
+  pip = reports.for_dog(fake_user("cy"), db, "s", "pip")
+  expect pip.verdict is :passed and pip.turns[6..].all(turn => turn.part is :did_not_run)
+}
+
 test "an older session's calls count in a course, and the searches that a dog didn't run don't" {
   var db = older_state(List.filled(16, Stage.finished), is_closed: true)
   for i, run in runs_of("1>1 2>2 3>3 4>4 0>0 0>0") {

@@ -18,6 +18,7 @@ pub data Progress {
   helper: Text,
   am_helper: Bool,
   has_helper_looked: Bool,
+  drop_refusal: Text?,
   turns: List<Turn>,
 }
 
@@ -42,6 +43,7 @@ pub fn progress(db: State, user: User, id: Str, number: Int, teams: [Team]) -> P
     helper: account.name_of(db, search.helper_id),
     am_helper: search.helper_id == user.id,
     has_helper_looked: search.seen_by.has(search.helper_id),
+    drop_refusal: access.drop_refusal(user, search).map(reason => Text(reason)),
     turns: teams.map(team => Turn {
       team,
       status: status_of(search, team, has_called: db.runs.has((id, team.dog_id, number))),

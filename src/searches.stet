@@ -130,7 +130,8 @@ export mutation finish(user: User, edit db: State, id: Text, number: Int, marks:
       and (old db).sessions.row(id) is some(session)
       and session.instructor_id == user.id
       and not session.is_closed
-      and (old db).searches.row((id, number)) is not none
+      and (old db).searches.row((id, number)) is some(was)
+      and not (was.stage == :being_set and was.seen_by.has(user.id))
       and has_every_mark)
 
   // Each mark that's needed is saved as the instructor gave it.
@@ -146,6 +147,7 @@ export mutation finish(user: User, edit db: State, id: Text, number: Int, marks:
   _ = access.session_to_run(db, user, id)
   search = access.search(db, user, id, number)
   if search.stage is :finished { return }
+  if access.drop_refusal(user, search) is some(reason) { fail calls.forbidden(reason) }
   mark_each(edit db.marks, id, number, teams_to_mark(db, user, id, number), marks)
   is_marked = search.stage is :running
   db.searches.put((id, number), Search { ..search, stage: :finished, is_marked })

@@ -60,10 +60,13 @@ pub view SearchControls(session_id: Text, attendees: List<Attendee>, search: Pro
   live is_complete = search.stage is :running and @waiting.is_empty()
   var is_changing = false
   var is_marking = false
+  var was_refused = false
 
   action finish() {
     skip if running
 
+    @was_refused = search.drop_refusal is not none
+    if @was_refused { return }
     number = search.number
     if not @waiting.is_empty() {
       if search.stage is :running {
@@ -80,6 +83,9 @@ pub view SearchControls(session_id: Text, attendees: List<Attendee>, search: Pro
     await Server.searches.finish(session_id, number, Map())
   }
 
+  if @was_refused and search.drop_refusal is some(reason) {
+    <p class="alert warning" role="alert">{reason}</p>
+  }
   if @is_changing and not @choices.is_empty() {
     // allow(unchecked-edit): The field lists the other people, and never shows the saved helper.
     <form
