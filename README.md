@@ -48,6 +48,7 @@ A dog is *due* in a running search if it's entered and its handler hasn't seen t
 - Someone who hasn't seen a layout can look just when they're its helper, in the open session, the search isn't finished, and they have no call in it.
 - A call is taken just when the dog's handler is in the open session, the search is running, they haven't seen its layout, the dog has no call in it yet, and any box is in the row. It's saved as they gave it.
 - A finish is taken just when the open session's instructor asks, the search has been drawn, they give a mark for each due dog that has no call, and either they haven't seen its layout or its boxes are no longer being set. Those marks are saved as they gave them.
+- An instructor who has seen a layout can always end its search by themselves: by taking over as helper, saying that the boxes are ready and excusing the dogs, or just the last if it's running.
 
 **Accounts.** Only an admin can disable or enable an account. The compiler checks that just one mutation does either.
 

@@ -6,6 +6,7 @@ import server/private_rows { Private }
 import ../share/draw
 import ../share/trial { Layout, Mark, max_searches }
 import ./access { Team }
+import ./invariants
 import ./saved
 import ./state { MarkTable, Search, Session, State }
 
@@ -151,6 +152,32 @@ export mutation finish(user: User, edit db: State, id: Text, number: Int, marks:
   mark_each(edit db.marks, id, number, teams_to_mark(db, user, id, number), marks)
   is_marked = search.stage is :running
   db.searches.put((id, number), Search { ..search, stage: :finished, is_marked })
+}
+
+// Proves that an instructor who can't drop a search is never stuck with it. With nobody else's
+// help, they can take it over, start it and excuse the dogs. Nothing calls this.
+pub fn instructor_can_end_seen_search(
+  user: User,
+  edit db: State,
+  id: Text,
+  number: Int,
+  excuses: Map<Text, Mark>,
+) {
+  proved require invariants.all_hold(db) and is_under_way_for(db, user.id, id, number)
+  proved require db.sessions.row(id)?.instructor_id == user.id
+  proved require db.searches.row((id, number)) is some(search) and search.seen_by.has(user.id)
+  proved require every dog_id: Text {
+    db.entries.row((id, dog_id)) is none or excuses.get(dog_id) == Mark.excused
+  }
+
+  claim succeeds and db.searches.row((id, number))?.stage == :finished
+
+  if access.search(db, user, id, number).stage is :being_set {
+    change_helper(user, edit db, id, number, user.id)
+    mark_ready(user, edit db, id, number)
+  }
+
+  finish(user, edit db, id, number, excuses)
 }
 
 pub fn teams_to_mark(db: State, user: User, id: Str, number: Int) -> List<Team> {
