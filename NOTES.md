@@ -86,7 +86,10 @@ Each says what the app does today.
   come back if it's entered again.
 - The instructor may remove a handler whose dog is due. The dog is then no longer entered, so it gets
   no mark, and if it's entered again later, the report says "Not entered" for that search.
-- A dog's card leaves out a count of marks that's zero.
+- The searches in which a dog sat out are counted wherever its excuses are, and don't affect its
+  verdict. That's each one whose layout its handler saw, even if it was then dropped, or the dog was
+  only entered later.
+- A dog's card leaves out a count that's zero, of no calls, excuses or searches that it sat out.
 
 ## Courses
 - Only a closed session can be followed, by its own instructor, who must still have the role. In a

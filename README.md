@@ -6,7 +6,7 @@ Double blind box searches for a dog class. A handler who knows where the scent i
 2. For each search they pick a **helper**. The app draws one box, or none, and the helper sets out the row. If they're called away, even while the dogs are running, anyone who hasn't made a call in that search can take over.
 3. Each **handler** runs their dog, and locks in a box or an all clear. The helper's own dogs sit out.
 4. The instructor finishes the search, and marks each dog that was due in it and has no call. **Excused** doesn't count, and **No call** counts as wrong.
-5. The instructor closes the session. Everyone in it then sees the finds, misses, false alerts and marks, who passed, and whether a dog favors a box.
+5. The instructor closes the session. Everyone in it then sees the finds, misses, false alerts and marks, how often each dog sat out, who passed, and whether a dog favors a box.
 6. One meeting is seldom enough to judge a dog, so the instructor can plan the next, with the same people and standard. Up to 12 make a **course**, whose report judges each dog as if the closed ones were one session.
 
 Each person uses their own phone, and the pages follow the class as it goes. NOTES.md has the rules, and what was decided where SPEC.md is silent.
@@ -82,10 +82,11 @@ The proofs stop at what the server's functions return, and say nothing of a requ
 - That data from before there were marks keeps its results and counts in a course, and that a search which was running then needs them.
 - That an instructor is in all their sessions, and an owner in all their dog's, so that a course shows them those dogs.
 - The habits, the advice on how many searches to run in a session or a course, the warning at the close, and everything on the page. That includes the page's totals of finds, misses, false alerts and marks, which are compared with a class that was worked out by hand.
+- That a dog's row and its card account for each search that it ran, was marked in or sat out. That's tried on generated sessions.
 - That the screens of a session and a course fit a phone, however long the names are.
 - Calls that race each other, the finish or the close, arrive late, lose their reply or meet a crash. Also an entry that races a search's start or finish, a new helper's look that races their own call, and two requests to plan the same next session.
 
-An instructor who has seen a layout can't drop its search, but can start it and excuse the dogs. The app still trusts those excuses, like any mark, even if the dog is their own, and the report shows how often each dog was excused. It also trusts a helper not to tell, since an instructor who was told a layout could drop its search. Until a dog has a call or a no call, the instructor can take it out of a search by removing its handler, which isn't counted. A helper who takes over is trusted too: if their dog is still due, they can look in place of calling, and it then sits out with no mark. The app also trusts the names that people give themselves and their dogs. It can't tell if someone peeks at the boxes, shares a screen or uses a second account, or if the helper sets the wrong box. Whoever runs the server can read its data.
+An instructor who has seen a layout can't drop its search, but can start it and excuse the dogs. The app still trusts those excuses, like any mark, even if the dog is their own, and the report shows how often each dog was excused. It also trusts a helper not to tell, since an instructor who was told a layout could drop its search. Until a dog has a call or a no call, the instructor can take it out of a search by removing its handler, which isn't counted. A helper who takes over is trusted too: if their dog is still due, they can look in place of calling, and it then sits out with no mark. That's counted beside its verdict, and doesn't change it. The app also trusts the names that people give themselves and their dogs. It can't tell if someone peeks at the boxes, shares a screen or uses a second account, or if the helper sets the wrong box. Whoever runs the server can read its data.
 
 ## The code
 - share/ has the rules of the sport as plain functions: the draw, the scoring and the habits.

@@ -34,9 +34,7 @@ pub data DogResult {
   verdict: Verdict,
 }
 
-pub fn DogResult.count_marked(self, mark: Mark) -> Size {
-  @turns.count(turn => turn.part == :marked(mark))
-}
+pub fn DogResult.count_of(self, part: Part) -> Size { @turns.count(turn => turn.part == part) }
 
 // `seen_by` has the names of those who were shown the layout.
 pub data RevealedSearch { key number: Int, layout: Layout, seen_by: List<Text> }

@@ -316,13 +316,13 @@ test "ten no calls count against a dog, and ten excuses don't" with scenarios, t
   play(() => {
     if each(true, false) {
       expect results_for("Pip", picked_searches) == [
-        "Pip | Ann | Not yet | 10 | 0 | 4 | 2 | 0 | 0 | None seen",
+        "Pip | Ann | Not yet | 10 | 0 | 0 | 4 | 2 | 0 | 0 | None seen",
         "Not yet | 10 no calls | 4 of 11 (36%) | 2 of 5 (40%)",
         "Mar 6, 2027 · found 4 of 11 · cleared 2 of 5 | Not yet",
       ]
     } else {
       expect results_for("Pip", picked_searches.replace("n", "-")) == [
-        "Pip | Ann | Passed | 0 | 10 | 4 | 2 | 0 | 0 | None seen",
+        "Pip | Ann | Passed | 0 | 10 | 0 | 4 | 2 | 0 | 0 | None seen",
         "Passed | 10 excused | 4 of 4 (100%) | 2 of 2 (100%)",
         "Mar 6, 2027 · found 4 of 4 · cleared 2 of 2 | Passed",
       ]
@@ -334,13 +334,13 @@ test "a no call counts on its own layout's kind of search" with scenarios, test_
   play(() => {
     if each(true, false) {
       expect results_for("Juniper", "11 22 33 44 00 00 5n") == [
-        "Juniper | Ann | Passed | 1 | 0 | 4 | 2 | 0 | 0 | None seen",
+        "Juniper | Ann | Passed | 1 | 0 | 0 | 4 | 2 | 0 | 0 | None seen",
         "Passed | 1 no call | 4 of 5 (80%) | 2 of 2 (100%)",
         "Mar 6, 2027 · found 4 of 5 · cleared 2 of 2 | Passed",
       ]
     } else {
       expect results_for("Juniper", "11 22 33 44 00 00 0n") == [
-        "Juniper | Ann | Not yet | 1 | 0 | 4 | 2 | 0 | 0 | None seen",
+        "Juniper | Ann | Not yet | 1 | 0 | 0 | 4 | 2 | 0 | 0 | None seen",
         "Not yet | 1 no call | 4 of 4 (100%) | 2 of 3 (66%)",
         "Mar 6, 2027 · found 4 of 4 · cleared 2 of 3 | Not yet",
       ]

@@ -173,11 +173,11 @@ test "when the instructor closes the session, an open page turns into the report
       == ["Dogs passed", "Searches", "Finds", "Right clears", "Misses", "False alerts"]
     expect tab.texts(css(".stats dd"))
       == ["1 of 4", "10", "7 scented, 3 empty", "14", "4", "2", "7"]
-    expect tab.texts(css("tbody td")).chunks(10).map(cells => cells.join(" | ")) == [
-      "Juniper | Ann | Passed | 0 | 1 | 5 | 2 | 1 | 0 | None seen",
-      "Moss | Bo | Not yet | 0 | 1 | 2 | 1 | 1 | 4 | Favors box 2",
-      "Pip | Cy | Not yet | 0 | 1 | 5 | 0 | 0 | 3 | Alerts every time",
-      "Wren | Di | Too few searches | 0 | 6 | 2 | 1 | 0 | 0 | None seen",
+    expect tab.texts(css("tbody td")).chunks(11).map(cells => cells.join(" | ")) == [
+      "Juniper | Ann | Passed | 0 | 1 | 1 | 5 | 2 | 1 | 0 | None seen",
+      "Moss | Bo | Not yet | 0 | 1 | 1 | 2 | 1 | 1 | 4 | Favors box 2",
+      "Pip | Cy | Not yet | 0 | 1 | 1 | 5 | 0 | 0 | 3 | Alerts every time",
+      "Wren | Di | Too few searches | 0 | 6 | 1 | 2 | 1 | 0 | 0 | None seen",
     ]
 
     tab.visit("/")
@@ -266,7 +266,7 @@ test "going to one box every time is judged on a dog's own calls, and never on t
       "Favors box 1: 2 of 2 false alerts were there.",
       "Fell short of the standard, but no habit stands out.",
     ]
-    expect tab.texts(css("tbody td")).chunks(10).map(cells => copy cells[9])
+    expect tab.texts(css("tbody td")).chunks(11).map(cells => copy cells[10])
       == ["Favors box 1", "None seen"]
     expect tab.texts(css(".whole-class p")) == ["No box stands out across the class."]
     tab.visit("/dogs")

@@ -8,9 +8,9 @@ import ./charts { AlertChart, Meter }
 pub view DogSummary(plan: Plan, result: DogResult) {
   live runs = results.runs_in(result.turns)
   live no_calls = results.no_calls_in(result.turns)
-  live marks = mark_counts(result)
+  live absences = absence_counts(result)
 
-  if not @marks.is_empty() { <p class="muted mark-counts">{@marks.join(" · ")}</p> }
+  if not @absences.is_empty() { <p class="muted mark-counts">{@absences.join(" · ")}</p> }
   <p class="reading">{reading(@runs, plan.boxes, result.verdict)}</p>
   <Meter
     label="Scented searches"
@@ -29,11 +29,13 @@ pub fn describe_scores(scented: Score, empty: Score) -> Text {
   "found {scented.right} of {scented.searches} · cleared {empty.right} of {empty.searches}"
 }
 
-fn mark_counts(result: DogResult) -> List<Text> {
-  (no_calls, excused) = (result.count_marked(:no_call), result.count_marked(:excused))
+fn absence_counts(result: DogResult) -> List<Text> {
+  no_calls = result.count_of(:marked(:no_call))
+  (excused, sat_out) = (result.count_of(:marked(:excused)), result.count_of(:sat_out))
   var counts = List<Text>()
   if no_calls > 0 { counts.push(no_calls.with_noun("no call", "no calls")) }
   if excused > 0 { counts.push("{excused} excused") }
+  if sat_out > 0 { counts.push("{sat_out} sat out") }
   counts
 }
 

@@ -13,6 +13,7 @@ pub data ResultRow {
   verdict: Verdict,
   no_calls: Int,
   excused: Int,
+  sat_out: Int,
   finds: Int,
   right_clears: Int,
   misses: Int,
@@ -30,8 +31,9 @@ fn row_for(result: DogResult, boxes: BoxCount) -> ResultRow {
     dog: result.dog,
     handler: result.handler,
     verdict: result.verdict,
-    no_calls: result.count_marked(:no_call),
-    excused: result.count_marked(:excused),
+    no_calls: result.count_of(:marked(:no_call)),
+    excused: result.count_of(:marked(:excused)),
+    sat_out: result.count_of(:sat_out),
     finds: scoring.count_of(runs, :find),
     right_clears: scoring.count_of(runs, :right_clear),
     misses: scoring.count_of(runs, :miss),
@@ -55,6 +57,7 @@ pub view ResultsTable(session_id: Text, boxes: BoxCount, dogs: List<DogResult>) 
     data_table.column("verdict", "Result", cell_class: "card-top"),
     data_table.column("no_calls", "No calls"),
     data_table.column("excused", "Excused"),
+    data_table.column("sat_out", "Sat out"),
     data_table.column("finds", "Finds"),
     data_table.column("right_clears", "Right clears"),
     data_table.column("misses", "Misses"),
