@@ -271,3 +271,28 @@ test "nobody who has called is offered, and a new helper who calls has to be rep
     expect soon_shows(cys, "Di has taken over")
   })
 }
+
+// ## The words under the layout
+
+fn words_under_layout(tab: BrowserTab) -> Text { tab.texts(css(".helper .box-row + p")).join("") }
+
+test "only a helper who is setting the boxes is told to take scent away" with scenarios, test_tabs {
+  layout = each(Layout.scent_in(4), Layout.all_empty)
+  play(() => {
+    birch = planned_class()
+    (hal, di) = (birch.with_member("Hal"), birch.with_member("Di"))
+    birch.draw(1, hal, layout)
+    hals = birch.tab_for(hal)
+    hals.click("Show me the layout")
+    expect words_under_layout(hals).starts_with("Take away any earlier scent")
+
+    is_set = "The row is already set. Keep it as shown, and put it straight after each dog."
+    hals.click("The boxes are ready")
+    hals.click("Show me the layout")
+    expect words_under_layout(hals) == is_set
+    birch.hand_over(1, di)
+    dis = birch.tab_for(di)
+    dis.click("Show me the layout")
+    expect words_under_layout(dis) == is_set
+  })
+}
