@@ -4,7 +4,7 @@ import test_tabs { BrowserTab, css }
 import server/scenarios { becomes_true, kill, start }
 import ../share/results { Report }
 import ../share/scoring
-import ../share/trial { Layout }
+import ../share/trial { BoxNumber, Layout, Plan, usual_plan }
 import ./account { signed_in }
 import ./class { Class, Classmate, class_of, planned_class }
 import ./history
@@ -295,4 +295,34 @@ test "only a helper who is setting the boxes is told to take scent away" with sc
     dis.click("Show me the layout")
     expect words_under_layout(dis) == is_set
   })
+}
+
+// Hal, Di and Ines pass the search on, in that order. Each says that the boxes are ready from
+// another phone, so their layout is still uncovered when its words have to change.
+test "any helper is told to set the row until the boxes are ready, and to keep it after that"
+    with scenarios, test_tabs {
+  set_time_limit(2m)
+  (box, who_starts) = (BoxNumber.of(each(0..=8)), each(0..3))
+  play(() => {
+    birch = planned_class(Plan { ..usual_plan, boxes: 8 })
+    helpers = [birch.with_member("Hal"), birch.with_member("Di"), birch.instructor]
+    birch.draw(1, helpers[0], box.map(it => Layout.scent_in(it)) else :all_empty)
+    for i, helper in helpers {
+      birch.hand_over(1, helper)
+      tab = birch.tab_for(helper)
+      tab.click("Show me the layout")
+      check_advice(tab, is_running: i > who_starts)
+      if i == who_starts {
+        birch.set_boxes(1, helper)
+        expect soon_shows(tab, "Dogs are running")
+        check_advice(tab, is_running: true)
+      }
+    }
+  })
+}
+
+fn check_advice(tab: BrowserTab, is_running: Bool) {
+  shown = tab.screen().lower_ascii()
+  expect shown.contains("take away") == not is_running
+  expect (shown.contains("already set") and shown.contains("keep it as shown")) == is_running
 }
