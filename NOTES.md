@@ -68,6 +68,8 @@ Each says what the app does today.
 - Someone who has made a call in the search, for any of their dogs, isn't offered and is refused. A
   new helper may still call before they look. They then can't look, and the class is told that the
   search needs another helper.
+- While a search is running, the words under the layout tell any helper that the row is already set,
+  and to keep it as shown. Only before the boxes are ready are they told to take away earlier scent.
 - The earlier helper loses the panel, and can leave under the usual rules.
 - "So far" names a search's last helper, even one who never looked. The report lists everyone who saw
   its layout, once each, in the order that they looked.

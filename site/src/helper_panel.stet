@@ -6,6 +6,7 @@ import widgets/dialog
 import ../../share/trial { Layout }
 import ../../src/progress { Progress }
 import ../../src/searches
+import ../../src/state { Stage }
 import ./boxes { LayoutPicture, describe_layout }
 
 // The layout starts out covered, even after a reload, in case someone is looking over their
@@ -39,7 +40,12 @@ pub view HelperPanel(session_id: Text, boxes: Int, search: Progress) {
         "You've made a call in it, so you can't see the layout. Ask the instructor to pick another helper."
       </p>
     } else if @is_uncovered {
-      <SecretLayout session_id={session_id} boxes={boxes} number={search.number}/>
+      <SecretLayout
+        session_id={session_id}
+        boxes={boxes}
+        number={search.number}
+        stage={search.stage}
+      />
       <div class="row">
         if search.stage is :being_set {
           <button class="primary" on.click={mark_ready()}>"The boxes are ready"</button>
@@ -87,19 +93,20 @@ fn agrees_to_sit_out(search: Progress) -> Bool {
   )
 }
 
-view SecretLayout(session_id: Text, boxes: Int, number: Int) {
+view SecretLayout(session_id: Text, boxes: Int, number: Int, stage: Stage) {
   live layout = Server.searches.layout(session_id, number)
 
   if @layout is some(drawn) {
     <h3>{describe_layout(drawn)}</h3>
     <LayoutPicture boxes={boxes} layout={drawn}/>
-    <p>{advice_for(drawn)}</p>
+    <p>{advice_for(stage, drawn)}</p>
   } else {
     <p role="status">{@layout.failure?.message else "Fetching the layout…"}</p>
   }
 }
 
-table advice_for(layout: Layout) -> Str {
-  :scent_in(_) => "Take away any earlier scent, and handle every box alike, so that this one doesn't stand out."
-  :all_empty   => "Take away any earlier scent. Handle the boxes and take your usual time, so that nobody can tell."
+table advice_for(stage: Stage, layout: Layout) -> Str {
+  :being_set | :scent_in(_) => "Take away any earlier scent, and handle every box alike, so that this one doesn't stand out."
+  :being_set | :all_empty   => "Take away any earlier scent. Handle the boxes and take your usual time, so that nobody can tell."
+  _          | _            => "The row is already set. Keep it as shown, and put it straight after each dog."
 }
