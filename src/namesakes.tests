@@ -1,10 +1,10 @@
 // Dogs in one session that share a name.
-import test_tabs { css }
+import test_tabs { BrowserTab, css }
 import server/scenarios
 import ./class { class_of, planned_class }
 import ./main { play }
 import ./progress { soon_shows }
-import ./weekend { play_day }
+import ./weekend { play_day, weekend_after }
 
 test "dogs that share a name are shown with their handlers, in just that session"
     with scenarios, test_tabs {
@@ -31,5 +31,64 @@ test "dogs that share a name are shown with their handlers, in just that session
     clove = class_of(birch.instructor, "Clove")
     play_day(clove, [ann, cy], "111")
     expect clove.tab_for(clove.instructor).texts(css(".readiness b")) == ["Bella", "Pip"]
+  })
+}
+
+// Those with the same `kind` are one name.
+table Name    | typed: Str     | kind: Int {
+  bella       | "Bella"        | 1
+  loud_bella  | "BELLA"        | 1
+  emile       | "Émile"        | 2
+  small_emile | "émile"        | 2
+  split_emile | "E\u{301}mile" | 2
+  pip         | "Pip"          | 3
+}
+
+const handler_names: List<Text> = ["Ann", "Bo", "Cy"]
+
+// These give the handler beside the dog. Anywhere else, a dog is named by itself.
+const with_handlers = ".attendees li, .picker select, .marking li, tbody tr, .dog-card"
+
+// Each dog is named somewhere else on the screen, and only ever by its label.
+fn check_screen(tab: BrowserTab, names: [Name], labels: [Text]) {
+  var rest = tab.texts(css("body"))[0]
+  for part in tab.texts(css(with_handlers)) { rest = rest.replace(part, "") }
+  for label in labels {
+    expect rest.contains(label) and not rest.contains("{label} (")
+  }
+
+  for label in labels { rest = rest.replace(label, "") }
+  for name in names { expect not rest.contains(name.typed) }
+}
+
+test "no screen or refusal names a dog in a way that fits another" (a: Name, b: Name, c: Name)
+    with scenarios, test_tabs {
+  set_time_limit(2m)
+  names = [a, b, c]
+  labels = List.filled_by(3, i => {
+    is_shared = names.count(other => other.kind == names[i].kind) > 1
+    if is_shared { "{names[i].typed} ({handler_names[i]})" } else { Text(names[i].typed) }
+  })
+
+  play(() => {
+    weekend = weekend_after(List.filled_by(3, i => (handler_names[i][..], names[i].typed)), "1111")
+    (sunday, handlers) = (weekend.sunday, weekend.handlers)
+    for handler in handlers { sunday.bring(handler) }
+
+    // Ann's dog sits out, so it may share its name with one that needs a mark.
+    sunday.start(1, handlers[0], :all_empty)
+    desk = sunday.tab_for(sunday.instructor)
+    check_screen(desk, names, labels)
+    for step in ["Finish search 1", "Finish it"] { desk.click(step) }
+    expect desk.is_visible("Choose Excused or No call for {labels[1]}, {labels[2]}.")
+    for step in ["Excused: {labels[1]}", "No call: {labels[2]}", "Finish it"] { desk.click(step) }
+
+    desk.click("Close the session")
+    expect desk.screen().contains("And over the whole course?")
+    expect desk.screen().contains("too few searches to judge")
+    check_screen(desk, names, labels)
+    desk.click("Close it")
+    expect desk.is_visible("Search by search")
+    check_screen(desk, names, labels)
   })
 }
