@@ -146,6 +146,10 @@ Each says what the app does today.
 - A session can be deleted until its first search is drawn, and a dog until it's entered in a session.
 - A dog can be renamed until its first call or no call, and its breed can be changed at any time.
   One person's dogs need different names.
+- Dogs entered in one session that share a name, whatever its capitals, are each shown as "Bella (Ann)"
+  wherever the class's dogs are named without their handlers. A row, a card or a page that gives the
+  handler keeps the plain name, and so does what a handler is shown of just their own dogs. Nothing
+  more is done if the handlers share a name too.
 - A person can take any name at any time, and old reports show the one that they have now.
 - An instructor who loses the role can still finish the sessions that they planned. Nobody can take
   a session over, so one whose instructor is disabled stays open until they're enabled again.

@@ -83,6 +83,7 @@ The proofs stop at what the server's functions return, and say nothing of a requ
 - That an instructor is in all their sessions, and an owner in all their dog's, so that a course shows them those dogs.
 - The habits, the advice on how many searches to run in a session or a course, the warning at the close, and everything on the page. That includes the page's totals of finds, misses, false alerts and marks, which are compared with a class that was worked out by hand.
 - That a dog's row and its card account for each search that it ran, was marked in or sat out. That's tried on generated sessions.
+- That dogs which share a name are told apart, on the screens of a session and in a refused finish.
 - That the screens of a session and a course fit a phone, however long the names are.
 - Calls that race each other, the finish or the close, arrive late, lose their reply or meet a crash. Also an entry that races a search's start or finish, a new helper's look that races their own call, and two requests to plan the same next session.
 

@@ -39,15 +39,16 @@ pub fn DogResult.count_of(self, part: Part) -> Size { @turns.count(turn => turn.
 // `seen_by` has the names of those who were shown the layout.
 pub data RevealedSearch { key number: Int, layout: Layout, seen_by: List<Text> }
 
-pub data Report { searches: List<RevealedSearch>, dogs: List<DogResult> }
+// `labels` has a name for each dog that tells it from the others, by its id.
+pub data Report { searches: List<RevealedSearch>, dogs: List<DogResult>, labels: Map<Text, Text> }
 
 pub fn Report.runs_of_search(self, number: Int) -> List<Run> {
   @dogs.filter_map(dog => dog.turns[number - 1].run())
 }
 
-// The names of the dogs that had this part in a search.
+// The labels of the dogs that had this part in a search.
 pub fn Report.dogs_with(self, number: Int, part: Part) -> List<Text> {
-  @dogs.filter(dog => dog.turns[number - 1].part == part).map(dog => dog.dog)
+  @dogs.filter(dog => dog.turns[number - 1].part == part).map(dog => @labels[dog.dog_id])
 }
 
 // ## A course

@@ -4,12 +4,21 @@ import server/backend { User }
 import ../share/trial { Call, Mark }
 import ./access { Team }
 import ./account
+import ./namesakes
 import ./state { Search, Stage, State }
 
 pub type TurnStatus = waiting | called | sitting_out
 
-// One dog's part in a search. `my_call` and `my_mark` are only there for its own handler.
-pub data Turn { team: Team, status: TurnStatus, is_mine: Bool, my_call: Call?, my_mark: Mark? }
+// One dog's part in a search. `label` tells it from the others that are listed with it. `my_call`
+// and `my_mark` are only there for its own handler.
+pub data Turn {
+  team: Team,
+  label: Text,
+  status: TurnStatus,
+  is_mine: Bool,
+  my_call: Call?,
+  my_mark: Mark?,
+}
 
 pub data Progress {
   key number: Int,
@@ -36,6 +45,7 @@ export query list(user: User, db: State, id: Text) -> List<Progress> {
 
 pub fn progress(db: State, user: User, id: Str, number: Int, teams: [Team]) -> Progress {
   search = access.search(db, user, id, number)
+  labels = namesakes.labels(teams)
   Progress {
     number,
     stage: search.stage,
@@ -46,6 +56,7 @@ pub fn progress(db: State, user: User, id: Str, number: Int, teams: [Team]) -> P
     drop_refusal: access.drop_refusal(user, search).map(reason => Text(reason)),
     turns: teams.map(team => Turn {
       team,
+      label: labels[team.dog_id],
       status: status_of(search, team, has_called: db.runs.has((id, team.dog_id, number))),
       is_mine: team.handler_id == user.id,
       my_call: access.call(db, user, id, team.dog_id, number),

@@ -6,6 +6,7 @@ import ../share/scoring
 import ./access { Team }
 import ./account
 import ./invariants
+import ./namesakes
 import ./saved
 import ./searches
 import ./state { Session, State }
@@ -58,9 +59,11 @@ export query for_session(user: User, db: State, id: Text) -> Report? {
     every i in 0..session.search_count { db.searches.row((id, i + 1)) is not none }
   }
 
+  teams = access.teams(db, user, id)
   Report {
     searches: List.filled_by(session.search_count, i => revealed_search(db, user, id, i + 1)),
-    dogs: access.teams(db, user, id).map(team => dog_result(db, user, id, team)),
+    dogs: teams.map(team => dog_result(db, user, id, team)),
+    labels: namesakes.labels(teams),
   }
 }
 

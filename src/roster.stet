@@ -4,6 +4,7 @@ import server/backend { After, Tx, User }
 import ./access { Team }
 import ./account
 import ./class_codes
+import ./namesakes
 import ./runs
 import ./saved
 import ./state { Entry, Session, State }
@@ -11,6 +12,7 @@ import ./state { Entry, Session, State }
 pub data EnteredDog {
   key id: Text,
   name: Text,
+  label: Text,  // This tells it from the class's other dogs.
   run_count: Size,
   no_call_count: Size,
   may_withdraw: Bool,
@@ -28,10 +30,19 @@ pub data Attendee {
 // People are in the order that they joined, so the instructor comes first.
 export query list(user: User, db: State, id: Text) -> List<Attendee> {
   teams = access.teams(db, user, id)
-  access.attendee_ids(db, user, id).map(person_id => attendee(db, user, id, person_id, teams))
+  labels = namesakes.labels(teams)
+  access.attendee_ids(db, user, id)
+    .map(person_id => attendee(db, user, id, person_id, teams, labels))
 }
 
-pub fn attendee(db: State, user: User, id: Str, person_id: Str, teams: [Team]) -> Attendee {
+pub fn attendee(
+  db: State,
+  user: User,
+  id: Str,
+  person_id: Str,
+  teams: [Team],
+  labels: Map<Text, Text>,
+) -> Attendee {
   claim succeeds == saved.is_in_session(db, user.id, id)
 
   Attendee {
@@ -43,6 +54,7 @@ pub fn attendee(db: State, user: User, id: Str, person_id: Str, teams: [Team]) -
     dogs: teams.filter(team => team.handler_id == person_id).map(team => EnteredDog {
       id: team.dog_id,
       name: team.dog,
+      label: labels[team.dog_id],
       run_count: runs.count_for(db, id, team.dog_id),
       no_call_count: runs.no_call_count(db, id, team.dog_id),
       may_withdraw: person_id == user.id

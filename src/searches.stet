@@ -7,6 +7,7 @@ import ../share/draw
 import ../share/trial { Layout, Mark, max_searches }
 import ./access { Team }
 import ./invariants
+import ./namesakes
 import ./saved
 import ./state { MarkTable, Search, Session, State }
 
@@ -149,7 +150,8 @@ export mutation finish(user: User, edit db: State, id: Text, number: Int, marks:
   search = access.search(db, user, id, number)
   if search.stage is :finished { return }
   if access.drop_refusal(user, search) is some(reason) { fail calls.forbidden(reason) }
-  mark_each(edit db.marks, id, number, teams_to_mark(db, user, id, number), marks)
+  labels = namesakes.labels(access.teams(db, user, id))
+  mark_each(edit db.marks, id, number, teams_to_mark(db, user, id, number), marks, labels)
   is_marked = search.stage is :running
   db.searches.put((id, number), Search { ..search, stage: :finished, is_marked })
 }
@@ -198,11 +200,18 @@ pub fn teams_to_mark(db: State, user: User, id: Str, number: Int) -> List<Team> 
 }
 
 // This is given just the marks, so what it saves can't depend on a layout or a call.
-fn mark_each(edit table: MarkTable, id: Str, number: Int, teams: [Team], marks: Map<Text, Mark>) {
+fn mark_each(
+  edit table: MarkTable,
+  id: Str,
+  number: Int,
+  teams: [Team],
+  marks: Map<Text, Mark>,
+  labels: Map<Text, Text>,
+) {
   claim succeeds == every team in teams { marks.has(team.dog_id) }
   claim if succeeds { has_marked(table, old table, id, number, teams, marks) }
 
-  unmarked = teams.filter(team => not marks.has(team.dog_id)).map(team => team.dog)
+  unmarked = teams.filter(team => not marks.has(team.dog_id)).map(team => labels[team.dog_id])
   if not unmarked.is_empty() {
     fail calls.invalid("Choose Excused or No call for {unmarked.join(", ")}.")
   }

@@ -12,6 +12,7 @@ import ./courses
 import ./dogs
 import ./history
 import ./invariants
+import ./namesakes
 import ./progress
 import ./reports
 import ./roster

@@ -24,10 +24,18 @@ proof fn same_dogs_are_bound(a: State, b: State, user: User, dog_id: Text) {
   claim every id: Text { runs.is_bound(a, id, dog_id) == runs.is_bound(b, id, dog_id) }
 }
 
-proof fn same_attendee(a: State, b: State, user: User, id: Text, person_id: Text, teams: [Team]) {
+proof fn same_attendee(
+  a: State,
+  b: State,
+  user: User,
+  id: Text,
+  person_id: Text,
+  teams: [Team],
+  labels: Map<Text, Text>,
+) {
   require look_alike(a, b, user)
-  claim if roster.attendee(a, user, id, person_id, teams) returns x
-      and roster.attendee(b, user, id, person_id, teams) returns y {
+  claim if roster.attendee(a, user, id, person_id, teams, labels) returns x
+      and roster.attendee(b, user, id, person_id, teams, labels) returns y {
     identical(x, y)
   }
 }
@@ -42,7 +50,7 @@ proof fn same_class_list(a: State, b: State, user: User, id: Text) {
     teams = access.teams(a, user, id)
     ids = access.attendee_ids(a, user, id)
     prove every i in 0..ids.size { identical(x[i], y[i]) } by {
-      same_attendee(a, b, user, id, ids[i], teams)
+      same_attendee(a, b, user, id, ids[i], teams, namesakes.labels(teams))
     }
   }
 }

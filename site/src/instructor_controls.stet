@@ -56,7 +56,7 @@ fn describe_choice(person: Attendee) -> Text {
 pub view SearchControls(session_id: Text, attendees: List<Attendee>, search: Progress) {
   live choices =
     attendees.filter(person => person.id != search.helper_id and not has_called(search, person.id))
-  live waiting = search.turns.filter(turn => turn.status is :waiting).map(turn => turn.team)
+  live waiting = search.turns.filter(turn => turn.status is :waiting)
   live is_complete = search.stage is :running and @waiting.is_empty()
   var is_changing = false
   var is_marking = false

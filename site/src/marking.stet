@@ -1,12 +1,12 @@
 // Where an instructor marks the dogs that have no call, to finish a running search.
 import widgets/dialog
 import ../../share/trial { Mark }
-import ../../src/access { Team }
+import ../../src/progress { Turn }
 import ../../src/searches
 
 // `waiting` follows the class, so a dog's row goes when its call comes in. No mark is chosen to
 // begin with, since either one could decide a pass.
-pub view MarkingDialog(session_id: Text, number: Int, waiting: List<Team>, on.close) {
+pub view MarkingDialog(session_id: Text, number: Int, waiting: List<Turn>, on.close) {
   var marks = Map<Text, Mark>()
 
   <dialog.AlertDialog aria-label="Finish search {number}?" on.close={on.close()}>
@@ -19,14 +19,15 @@ pub view MarkingDialog(session_id: Text, number: Int, waiting: List<Team>, on.cl
           "Mark each dog that has no call. An excused search doesn't count, and a no call counts as wrong. Marks are final."
         </p>
         <ul class="list marking">
-          for team in waiting {
+          for turn in waiting key turn.team.dog_id {
+            team = turn.team
             <li>
               <div><b>{team.dog}</b><small>"With {team.handler}"</small></div>
               <span class="choices">
                 for mark in Mark.all {
                   <button
                     type="button"
-                    aria-label="{mark.label}: {team.dog}"
+                    aria-label="{mark.label}: {turn.label}"
                     aria-pressed={@marks.get(team.dog_id) == mark}
                     on.click={@marks[team.dog_id] = mark}
                   >

@@ -26,7 +26,7 @@ pub view Readiness(plan: Plan, dogs: List<EnteredDog>) {
       for dog in dogs {
         <li>
           <span>
-            <b>{dog.name}</b>
+            <b>{dog.label}</b>
             " ran {dog.run_count}"
             if dog.no_call_count > 0 {
               ", and had {dog.no_call_count.with_noun("no call", "no calls")}"
@@ -51,7 +51,7 @@ pub view CourseReadiness(course_id: Text, plan: Plan, dogs: List<EnteredDog>) {
         known = known_searches(judged, dog.id)
         <li>
           <span>
-            <b>{dog.name}</b>" had {known.scented} scented and {known.empty} empty before"
+            <b>{dog.label}</b>" had {known.scented} scented and {known.empty} empty before"
           </span>
           <Likelihood percent={percent_over_course(plan, known, dog)}/>
         </li>
@@ -91,9 +91,9 @@ fn chance_ready(plan: Plan, dog: EnteredDog) -> F64 {
 // What's left to the odds is never certain, so this stops short of 100.
 fn as_percent(chance: F64) -> Int { (chance * 100.0).round().to_int_clamped(0, 99) }
 
-// The names of the dogs that probably can't be judged yet. `judged` is empty outside a course.
+// The labels of the dogs that probably can't be judged yet. `judged` is empty outside a course.
 pub fn likely_short(plan: Plan, judged: [CourseResult], dogs: [EnteredDog]) -> List<Text> {
   dogs
     .filter(dog => chance_over_course(plan, known_searches(judged, dog.id), dog) < 0.5)
-    .map(dog => dog.name)
+    .map(dog => dog.label)
 }

@@ -59,7 +59,7 @@ view TurnList(turns: List<Turn>) {
     <ul>
       for turn in turns key turn.team.dog_id {
         <li class={turn.status.name}>
-          <b>{turn.team.dog}</b>
+          <b>{turn.label}</b>
           <small>{describe_status(turn.status)}</small>
         </li>
       }
