@@ -282,6 +282,22 @@ test "a handler sees their own dog's mark at once" with scenarios, test_tabs {
   })
 }
 
+test "a latecomer is told which searches ran without their dog, as the report will say"
+    with scenarios, test_tabs {
+  play(() => {
+    birch = planned_class()
+    play_searches(birch, [birch.with_handler("Ann", "Juniper")], ["11"])
+    birch.draw(2, birch.instructor, :all_empty)
+    birch.finish(2)
+    tab = birch.tab_for(birch.with_handler("Bo", "Moss"))
+    expect tab.texts(css(".earlier .badge")) == ["Moss: Didn't run", "Moss: Not entered"]
+    birch.close()
+    expect soon_shows(tab, "Search by search")
+    tab.click("See Moss's searches")
+    expect tab.texts(css(".revealed .badge")) == ["Not entered", "Didn't run"]
+  })
+}
+
 test "a no call counts toward having had enough searches, and an excuse doesn't"
     with scenarios, test_tabs {
   play(() => {
