@@ -4,6 +4,7 @@ import test_tabs { css }
 import server/scenarios
 import ./class { Class, Classmate, planned_class }
 import ./main { play }
+import ./progress { soon_shows }
 
 // `runs` says that the boxes get ready, and `looks` that Bo sees the layout.
 table Way           | runs: Bool | looks: Bool {
@@ -79,4 +80,33 @@ test "a dog's row and its card account for each search that it ran or was kept o
 
 test "they do so with a search of every kind" with scenarios, test_tabs {
   play(() => check_counts_add_up(Way.all, Way.all))
+}
+
+fn check_so_far_matches_report(earlier: [Way], later: [Way]) {
+  birch = planned_class()
+  tab = birch.tab_for(birch.play_around_entry(earlier, later))
+  so_far = tab.texts(css(".earlier .badge")).reversed().map(text => text.lower_ascii())
+  expect so_far.size == earlier.size + later.size
+  birch.close()
+  expect soon_shows(tab, "Search by search")
+  tab.click("See Moss's searches")
+
+  // Where there's a call, the report's badge says what came of it, so the call is read from its
+  // note.
+  (notes, badges) = (tab.texts(css(".revealed small")), tab.texts(css(".revealed .badge")))
+  reported = List.filled_by(notes.size, i => Text(notes[i].strip_prefix("Called ") else badges[i]))
+  expect so_far == reported.map(part => "moss: {part.lower_ascii()}")
+}
+
+test "So far and the report say the same of a dog's part in each finished search" (
+  earlier: Ways,
+  first: Way,
+  later: Ways,
+) with scenarios, test_tabs {
+  set_time_limit(2m)
+  play(() => check_so_far_matches_report([first] + earlier, later))
+}
+
+test "they agree about a search of every kind" with scenarios, test_tabs {
+  play(() => check_so_far_matches_report(Way.all, Way.all))
 }
