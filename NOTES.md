@@ -47,6 +47,7 @@ Each says what the app does today.
 26. Only a course's instructor changes its title, and that changes nothing else about it.
 27. An instructor who has seen a layout can't finish its search before the boxes are ready, whoever is
     the helper. They can always bring that search to an end without anyone else.
+28. "So far" and the report say the same of a dog's part in each finished search.
 
 ## Who may do what
 - **Anyone with an account** keeps a list of their dogs, and joins a session with its class code.

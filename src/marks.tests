@@ -277,8 +277,8 @@ test "a handler sees their own dog's mark at once" with scenarios, test_tabs {
     expect anns.texts(css(".my-mark")) == ["Juniper was marked No call, which counts as wrong."]
     expect bos.texts(css(".my-mark")) == ["Moss was excused, so this search doesn't count."]
     expect anns.texts(css(".earlier .badge")) == ["Juniper: No call", "Juniper: Didn't run"]
-    expect bo.client.send(Server.progress.list(birch.id))[0].turns.map(turn => turn.my_mark)
-      == [none, some(:excused)]
+    expect bo.client.send(Server.progress.list(birch.id))[0].turns.map(turn => turn.my_part)
+      == [none, some(:marked(:excused))]
   })
 }
 

@@ -1,23 +1,26 @@
 // How far a session's searches have got. Nothing here depends on a layout or on someone else's
 // call.
 import server/backend { User }
-import ../share/trial { Call, Mark }
+import ../share/results { Part }
+import ../share/trial { Call }
 import ./access { Team }
 import ./account
 import ./namesakes
+import ./reports
 import ./state { Search, Stage, State }
 
 pub type TurnStatus = waiting | called | sitting_out
 
 // One dog's part in a search. `label` tells it from the others that are listed with it. `my_call`
-// and `my_mark` are only there for its own handler.
+// and `my_part` are only there for its own handler, who gets the second once the search is
+// finished.
 pub data Turn {
   team: Team,
   label: Text,
   status: TurnStatus,
   is_mine: Bool,
   my_call: Call?,
-  my_mark: Mark?,
+  my_part: Part?,
 }
 
 pub data Progress {
@@ -60,8 +63,8 @@ pub fn progress(db: State, user: User, id: Str, number: Int, teams: [Team]) -> P
       status: status_of(search, team, has_called: db.runs.has((id, team.dog_id, number))),
       is_mine: team.handler_id == user.id,
       my_call: access.call(db, user, id, team.dog_id, number),
-      my_mark: if team.handler_id == user.id {
-        db.marks.get((id, team.dog_id, number))
+      my_part: if team.handler_id == user.id and search.stage is :finished {
+        reports.part_in(db, user, id, team, number)
       } else {
         none
       },

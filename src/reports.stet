@@ -143,7 +143,8 @@ pub fn dog_result(db: State, user: User, id: Str, team: Team) -> DogResult {
   }
 }
 
-fn part_in(db: State, user: User, id: Str, team: Team, number: Int) -> Part {
+// A handler is shown this of their own dog before the close, too.
+pub fn part_in(db: State, user: User, id: Str, team: Team, number: Int) -> Part {
   if access.call(db, user, id, team.dog_id, number) is some(call) { return :ran(call) }
   if db.marks.get((id, team.dog_id, number)) is some(mark) { return :marked(mark) }
   search = access.search(db, user, id, number)

@@ -4,6 +4,7 @@ import ../../share/trial { Call }
 import ../../src/progress { Progress, Turn }
 import ../../src/runs
 import ./boxes { BoxRow, Carton, describe_call }
+import ./dog_report_screen { name_of_part }
 
 pub view HandlerPanel(session_id: Text, boxes: Int, number: Int, turn: Turn) {
   <div class="turn stack" role="group" aria-label="{turn.team.dog}'s call">
@@ -66,7 +67,7 @@ view CallPicker(session_id: Text, boxes: Int, number: Int, turn: Turn) {
 
 pub view MyMarks(turns: List<Turn>) {
   for turn in turns key turn.team.dog_id {
-    mark = turn.my_mark else continue
+    some(:marked(mark)) = turn.my_part else continue
     <p class="alert my-mark" class.warning={mark is :no_call} role="status">
       match mark {
         :excused => "{turn.team.dog} was excused, so this search doesn't count."
@@ -86,19 +87,14 @@ pub view EarlierSearches(searches: List<Progress>) {
         <li>
           <b>"Search {search.number}"</b>
           <small>"{search.helper} helped"</small>
-          for turn in search.turns if turn.is_mine key turn.team.dog_id {
-            <span class="badge" class.warning={turn.my_mark is some(:no_call)}>
-              "{turn.team.dog}: {describe_past_turn(turn)}"
+          for turn in search.turns key turn.team.dog_id {
+            part = turn.my_part else continue
+            <span class="badge" class.warning={part is :marked(:no_call)}>
+              "{turn.team.dog}: {name_of_part(part)}"
             </span>
           }
         </li>
       }
     </ul>
   </div>
-}
-
-fn describe_past_turn(turn: Turn) -> Text {
-  if turn.my_call is some(call) { return describe_call(call) }
-  if turn.my_mark is some(mark) { return mark.label }
-  if turn.status is :sitting_out { "Sat out" } else { "Didn't run" }
 }
