@@ -63,6 +63,7 @@ The proofs of secrecy cover the exports that src/secrecy.stet lists, and not one
 
 **Results.**
 - Everyone in a closed session gets its report. That has each search's saved layout and who saw it, and each entered dog once, with every one of its saved calls and marks beside that search's layout.
+- For "So far", a handler is sent each of their entered dogs' parts in every finished search, by the same rule as the report: its call, its mark, "Sat out", "Not entered" or "Didn't run". That the two pages then say the same is only tested, on generated sessions.
 - In the report, on a dog's own page and in its record, a dog passes just when those calls meet the session's standard on both kinds of search, with every no call counted as wrong. A dog that passes with a no call would have passed with any call in its place. One that always alerts, or never does, can't pass. Whether a dog that doesn't pass is told "Not yet" or "Too few searches" is only tested.
 - A dog's record goes only to its owner. It has every closed session that the dog was entered in and no open one, and its scores are counted from the saved calls and no calls.
 - A course's report goes to just the people in its sessions, and lists just the sessions that they're in, in order. It has a dog, once, just when that was entered in a closed session and the person is in every closed one that it was entered in.

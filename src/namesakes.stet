@@ -5,10 +5,16 @@ import ./access { Team }
 // What each dog is called where its handler isn't shown, by its id. A dog that shares its name with
 // another of these is "Bella (Ann)".
 pub fn labels(teams: [Team]) -> Map<Text, Text> {
-  var counts = Map<Text, Int>()
-  for team in teams { counts.get_or_insert(unicode.name_key(team.dog), 0) += 1 }
+  claim every team in teams { result.has(team.dog_id) }
+
+  var seen = Set<Text>(), shared = Set<Text>()
+  for team in teams {
+    key = unicode.name_key(team.dog)
+    if not seen.add(key) { shared.add(key) }
+  }
+
   Map.of(teams, team => {
-    is_shared = counts[unicode.name_key(team.dog)] > 1
+    is_shared = shared.has(unicode.name_key(team.dog))
     (team.dog_id, if is_shared { "{team.dog} ({team.handler})" } else { team.dog })
   })
 }

@@ -5,15 +5,16 @@ import ../share/results { Part }
 import ../share/trial { Call }
 import ./access { Team }
 import ./account
+import ./invariants
 import ./namesakes
 import ./reports
+import ./saved
 import ./state { Search, Stage, State }
 
 pub type TurnStatus = waiting | called | sitting_out
 
-// One dog's part in a search. `label` tells it from the others that are listed with it. `my_call`
-// and `my_part` are only there for its own handler, who gets the second once the search is
-// finished.
+// One dog's part in a search. `label` tells it from the class's other dogs. `my_call` and `my_part`
+// are only there for its own handler, and `my_part` only once the search is finished.
 pub data Turn {
   team: Team,
   label: Text,
@@ -37,18 +38,65 @@ pub data Progress {
 // The newest search comes first. The whole class's turns are only listed for that one, and the
 // earlier ones have just the user's own.
 export query list(user: User, db: State, id: Text) -> List<Progress> {
+  // Everyone in the session gets each of its searches.
+  claim if invariants.all_hold(db) { succeeds == saved.is_in_session(db, user.id, id) }
+  claim if succeeds {
+    db.sessions.row(id)?.search_count == result.size and every age, shown in result {
+      shown.number == result.size - age
+        and db.searches.row((id, shown.number))?.stage == shown.stage
+    }
+  }
+
+  // Each finished one has the true part of every dog that the user has entered.
+  claim if succeeds and invariants.all_hold(db) {
+    every shown in result {
+      every dog_id: Text {
+        if db.entries.row((id, dog_id))?.handler_id == user.id {
+          any turn in shown.turns { turn.team.dog_id == dog_id }
+        }
+      }
+    }
+  }
+
+  claim if succeeds and invariants.all_hold(db) {
+    every shown in result { has_true_parts(db, user.id, id, shown) }
+  }
+
   count = access.session(db, user, id).search_count
   teams = access.teams(db, user, id)
   my_teams = teams.filter(team => team.handler_id == user.id)
+  labels = namesakes.labels(teams)
   numbers = List.filled_by(count, age => count - age)
+
+  // So nothing below is refused.
+  prove if invariants.all_hold(db) {
+    every number in numbers { db.searches.row((id, number)) is not none }
+  }
+
   numbers.map(
-    number => progress(db, user, id, number, if number == count { teams } else { my_teams })
+    number => progress(db, user, id, number, if number == count { teams } else { my_teams }, labels)
   )
 }
 
-pub fn progress(db: State, user: User, id: Str, number: Int, teams: [Team]) -> Progress {
+pub fn progress(
+  db: State,
+  user: User,
+  id: Str,
+  number: Int,
+  teams: [Team],
+  labels: Map<Text, Text>,
+) -> Progress {
+  claim if succeeds {
+    result.turns.size == teams.size and every i, team in teams { result.turns[i].team == team }
+  }
+
+  claim if succeeds
+      and invariants.all_hold(db)
+      and every team in teams { access.is_entered(db, id, team) } {
+    has_true_parts(db, user.id, id, result)
+  }
+
   search = access.search(db, user, id, number)
-  labels = namesakes.labels(teams)
   Progress {
     number,
     stage: search.stage,
@@ -69,6 +117,20 @@ pub fn progress(db: State, user: User, id: Str, number: Int, teams: [Team]) -> P
         none
       },
     }),
+  }
+}
+
+// A turn has a part just if it's the user's own dog's, in a finished search.
+spec fn has_true_parts(db: State, user_id: Str, id: Str, shown: Progress) -> Bool {
+  is_finished = db.searches.row((id, shown.number))?.stage == :finished
+  every turn in shown.turns {
+    is_own = db.entries.row((id, turn.team.dog_id))?.handler_id == user_id
+    match turn.my_part {
+      some(part) => is_finished
+        and is_own
+        and saved.is_true_part(db, id, turn.team.dog_id, user_id, shown.number, part)
+      none => not (is_finished and is_own)
+    }
   }
 }
 

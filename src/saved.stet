@@ -2,7 +2,7 @@
 // any row. They share no code with access.stet or reports.stet, which they judge.
 import server/private_rows
 import ../share/results {
-  CourseResult, DogResult, Report, RevealedSearch, RevealedTurn, SessionResult,
+  CourseResult, DogResult, Part, Report, RevealedSearch, RevealedTurn, SessionResult,
 }
 import ../share/scoring { Verdict }
 import ../share/trial { Call, Layout, Mark, Run }
@@ -88,10 +88,23 @@ pub spec fn is_true_turn(
   handler_id: Str,
   turn: RevealedTurn,
 ) -> Bool {
-  has_seen = db.searches.row((id, turn.number)) is some(search) and search.seen_by.has(handler_id)
-  is_marked = db.searches.row((id, turn.number))?.is_marked == true
-  (made, mark) = (call(db, id, dog_id, turn.number), db.marks.row((id, dog_id, turn.number)))
-  layout(db, id, turn.number) == turn.layout and match turn.part {
+  layout(db, id, turn.number) == turn.layout
+    and is_true_part(db, id, dog_id, handler_id, turn.number, turn.part)
+}
+
+// Just one part fits, so the report and "So far", which both claim this, can't disagree.
+pub spec fn is_true_part(
+  db: State,
+  id: Str,
+  dog_id: Str,
+  handler_id: Str,
+  number: Int,
+  part: Part,
+) -> Bool {
+  has_seen = db.searches.row((id, number)) is some(search) and search.seen_by.has(handler_id)
+  is_marked = db.searches.row((id, number))?.is_marked == true
+  (made, mark) = (call(db, id, dog_id, number), db.marks.row((id, dog_id, number)))
+  match part {
     :ran(shown) => made == shown
     :marked(shown) => made is none and mark == shown
     :sat_out => made is none and mark is none and has_seen

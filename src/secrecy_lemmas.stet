@@ -55,10 +55,18 @@ proof fn same_class_list(a: State, b: State, user: User, id: Text) {
   }
 }
 
-proof fn same_progress(a: State, b: State, user: User, id: Text, number: Int, teams: [Team]) {
+proof fn same_progress(
+  a: State,
+  b: State,
+  user: User,
+  id: Text,
+  number: Int,
+  teams: [Team],
+  labels: Map<Text, Text>,
+) {
   require look_alike(a, b, user)
-  claim if progress.progress(a, user, id, number, teams) returns x
-      and progress.progress(b, user, id, number, teams) returns y {
+  claim if progress.progress(a, user, id, number, teams, labels) returns x
+      and progress.progress(b, user, id, number, teams, labels) returns y {
     identical(x, y)
   }
 }
@@ -72,8 +80,9 @@ proof fn same_progress_list(a: State, b: State, user: User, id: Text) {
   if progress.list(user, a, id) returns x and progress.list(user, b, id) returns y {
     teams = access.teams(a, user, id)
     mine = teams.filter(team => team.handler_id == user.id)
+    labels = namesakes.labels(teams)
     prove every i in 0..x.size { identical(x[i], y[i]) } by {
-      same_progress(a, b, user, id, x.size - i, if i == 0 { teams } else { mine })
+      same_progress(a, b, user, id, x.size - i, if i == 0 { teams } else { mine }, labels)
     }
   }
 }
