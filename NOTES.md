@@ -1,12 +1,7 @@
 # Notes
 
 ## Open questions
-Each says what the app does today.
-
-- **May someone who has made a call in a search take over as its helper?** They can't, though the
-  ticket makes no exception. Looking would tell them if their call was right, and put them on record
-  as both seeing and handling, against rules 1 and 6. So if everyone else in the session has called,
-  there's nobody to hand the search to.
+None.
 
 ## Rules that always hold
 1. Whoever saw a search's layout never handles a dog in it, either before they look or after.
@@ -48,6 +43,7 @@ Each says what the app does today.
 27. An instructor who has seen a layout can't finish its search before the boxes are ready, whoever is
     the helper. They can always bring that search to an end without anyone else.
 28. "So far" and the report say the same of a dog's part in each finished search.
+29. Someone who has made a call in a search can't take over as its helper.
 
 ## Who may do what
 - **Anyone with an account** keeps a list of their dogs, and joins a session with its class code.
@@ -57,7 +53,7 @@ Each says what the app does today.
 - **An instructor** invites people and plans sessions. In their own, they draw and finish searches,
   mark dogs, pick helpers, remove people, close the session and plan the next. They may help or
   handle too, under the same rules as anyone else. They may mark dogs after seeing the layout, and
-  may mark their own.
+  may mark their own, but can't drop a search whose layout they've seen.
 - **An admin** is an instructor who also gives out roles, disables and enables accounts, and can
   delete an invitation that has been disabled. They see no more of a session than others do.
 
@@ -66,8 +62,9 @@ Each says what the app does today.
   running, handlers go on calling, and nobody says again that the boxes are ready.
 - Until the new helper has looked, the class is told who has taken over, and their dogs are still
   due. Once they have, their dogs sit out, even if they're replaced in turn.
-- Someone who has made a call in the search, for any of their dogs, isn't offered and is refused. A
-  new helper may still call before they look. They then can't look, and the class is told that the
+- Someone who has made a call in the search, for any of their dogs, isn't offered and is refused. So
+  if everyone else has called, there's nobody to hand it to.
+- A new helper may still call before they look. They then can't look, and the class is told that the
   search needs another helper.
 - While a search is running, the words under the layout tell any helper that the row is already set,
   and to keep it as shown. Only before the boxes are ready are they told to take away earlier scent.
