@@ -44,6 +44,10 @@ test "every screen fits a phone, with each text that people type as one word of 
     profile = Profile { name: "W".repeat(30), breed: "W".repeat(40) }
     dog = ines.client.send(Server.dogs.add(profile))
     ines.client.send(Server.roster.enter_dog(birch.id, dog))
+
+    // These two share a name, so each is shown with its handler's.
+    _ = birch.enter(hal, profile.name)
+    label = "{profile.name} ({"W".repeat(100)})"
     (desk, hals) = (birch.tab_for(ines), birch.tab_for(hal))
     desk.resize(360, 740)
     hals.resize(360, 740)
@@ -60,7 +64,8 @@ test "every screen fits a phone, with each text that people type as one word of 
     expect not desk.overflows_horizontally(css("html"))
     desk.click("Hand it over")
     desk.click("Finish search 1")
-    desk.click("No call: {profile.name}")
+    desk.click("Finish it")
+    desk.click("No call: {label}")
     expect not desk.overflows_horizontally(css("dialog"))
     desk.click("Cancel")
     desk.click("All clear for {profile.name}")
