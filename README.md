@@ -48,7 +48,7 @@ A dog is *due* in a running search if it's entered and its handler hasn't seen t
 - Someone who hasn't seen a layout can look just when they're its helper, in the open session, the search isn't finished, and they have no call in it.
 - A call is taken just when the dog's handler is in the open session, the search is running, they haven't seen its layout, the dog has no call in it yet, and any box is in the row. It's saved as they gave it.
 - A finish is taken just when the open session's instructor asks, the search has been drawn, they give a mark for each due dog that has no call, and either they haven't seen its layout or its boxes are no longer being set. Those marks are saved as they gave them.
-- An instructor who has seen a layout can always end its search by themselves: by taking over as helper, saying that the boxes are ready and excusing the dogs, or just the last if it's running.
+- An instructor who is in their open session and has seen a layout can always end its search by themselves: by taking over as helper, saying that the boxes are ready and excusing the dogs, or just the last if it's running.
 
 **Accounts.** Only an admin can disable or enable an account. The compiler checks that just one mutation does either.
 
@@ -81,12 +81,13 @@ The proofs stop at what the server's functions return, and say nothing of a requ
 - That the mutations other than an entry, a change of helper, a first look, a call and a finish accept a valid request, and that a course's title is saved as it was typed.
 - That a handler who can't take their dog out can't leave either, and that an instructor can't delete a disabled invitation.
 - That data from before there were marks keeps its results and counts in a course, and that a search which was running then needs them.
+- That a closed session keeps its verdicts, though it has searches that its instructor looked at and dropped.
 - That an instructor is in all their sessions, and an owner in all their dog's, so that a course shows them those dogs.
 - The habits, the advice on how many searches to run in a session or a course, the warning at the close, and everything on the page. That includes the page's totals of finds, misses, false alerts and marks, which are compared with a class that was worked out by hand.
 - That a dog's row and its card account for each search that it ran, was marked in or sat out. That's tried on generated sessions.
 - That dogs which share a name are told apart, on the screens of a session and in a refused finish.
 - That the screens of a session and a course fit a phone, however long the names are.
-- Calls that race each other, the finish or the close, arrive late, lose their reply or meet a crash. Also an entry that races a search's start or finish, a new helper's look that races their own call, and two requests to plan the same next session.
+- Calls that race each other, the finish or the close, arrive late, lose their reply or meet a crash. Also an entry that races a search's start or finish, a new helper's look that races their own call, an instructor's look that races their own finish, and two requests to plan the same next session.
 
 An instructor who has seen a layout can't drop its search, but can start it and excuse the dogs. The app still trusts those excuses, like any mark, even if the dog is their own, and the report shows how often each dog was excused. It also trusts a helper not to tell, since an instructor who was told a layout could drop its search. Until a dog has a call or a no call, the instructor can take it out of a search by removing its handler, which isn't counted. A helper who takes over is trusted too: if their dog is still due, they can look in place of calling, and it then sits out with no mark. That's counted beside its verdict, and doesn't change it. The app also trusts the names that people give themselves and their dogs. It can't tell if someone peeks at the boxes, shares a screen or uses a second account, or if the helper sets the wrong box. Whoever runs the server can read its data.
 
