@@ -52,9 +52,8 @@ fn Class.have_look(self, number: Int, person: Classmate) {
   @look(number, person)
 }
 
-fn sum_of_numbers(texts: [Text]) -> Int {
-  texts.sum(text => text.split(' ').list().sum(word => word.to_int() else 0))
-}
+// Adds up the texts that are just a number.
+fn sum_of_numbers(texts: [Text]) -> Int { texts.filter_map(text => text.to_int()).sum() }
 
 fn check_counts_add_up(earlier: [Way], later: [Way]) {
   birch = planned_class()
@@ -66,7 +65,8 @@ fn check_counts_add_up(earlier: [Way], later: [Way]) {
   searches = earlier.count(way => way.looks) + later.count(way => way.runs or way.looks)
   expect sum_of_numbers(tab.texts(css("tbody td"))) == searches
   calls = later.count(way => way is :right_call | :wrong_call)
-  expect sum_of_numbers(tab.texts(css(".mark-counts"))) == searches - calls
+  words = tab.texts(css(".mark-counts")).join(" ").split(' ').list().map(word => Text(word))
+  expect sum_of_numbers(words) == searches - calls
 }
 
 test "a dog's row and its card account for each search that it ran or was kept out of" (
@@ -80,6 +80,11 @@ test "a dog's row and its card account for each search that it ran or was kept o
 
 test "they do so with a search of every kind" with scenarios, test_tabs {
   play(() => check_counts_add_up(Way.all, Way.all))
+}
+
+test "they do so for a dog whose habit names a box" with scenarios, test_tabs {
+  later: List<Way> = [:right_call, :wrong_call, :excused, :wrong_call, :wrong_call, :wrong_call]
+  play(() => check_counts_add_up([], later))
 }
 
 fn check_so_far_matches_report(earlier: [Way], later: [Way]) {
