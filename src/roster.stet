@@ -29,6 +29,8 @@ pub data Attendee {
 
 // People are in the order that they joined, so the instructor comes first.
 export query list(user: User, db: State, id: Text) -> List<Attendee> {
+  claim succeeds == saved.is_in_session(db, user.id, id)
+
   teams = access.teams(db, user, id)
   labels = namesakes.labels(teams)
   access.attendee_ids(db, user, id)
