@@ -3,13 +3,12 @@ import server/access_test { Customer }
 import server/scenarios { anonymous }
 import server/two_worlds
 import ./account { joined, signed_in }
-import ./class { Classmate, class_of, planned_class }
-import ./dogs { add_dog }
 import ./main { play }
 import ./people { invited }
-import ./sessions { setup_for }
-import ./searches
 import ./roster
+import ./searches
+import ./sessions
+import ./testing/class { Classmate, add_dog, class_of, planned_class, setup_for }
 
 // This fails if one class can see or change what's another's, or a role can use what it shouldn't.
 // It finds each export by itself.

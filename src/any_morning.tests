@@ -2,9 +2,9 @@
 // the screens account for them all.
 import test_tabs { css }
 import server/scenarios
-import ./class { Class, Classmate, planned_class }
 import ./main { play }
-import ./progress { soon_shows }
+import ./testing/class { Class, Classmate, planned_class }
+import ./testing/screens { soon_shows }
 
 // `runs` says that the boxes get ready, and `looks` that Bo sees the layout.
 table Way           | runs: Bool | looks: Bool {

@@ -1,13 +1,14 @@
 import test_tabs { BrowserTab, css }
 import server/scenarios { TestClient, kill, start }
 import ./account { signed_in }
-import ./class { Classmate }
 import ./history { CourseSoFar }
 import ./main { play }
 import ./people
-import ./progress { soon_shows }
 import ./roster
-import ./weekend { Weekend, mixed_weekend, play_day, weekend_after, whole_weekend }
+import ./testing/class { Classmate }
+import ./testing/screens { soon_shows, summary_in }
+import ./testing/scripts { play_day }
+import ./testing/weekend { Weekend, mixed_weekend, weekend_after, whole_weekend }
 
 fn Weekend.report_for(self, person: Classmate) -> CourseReport {
   person.client.send(Server.courses.report(@course_id))
@@ -120,10 +121,6 @@ test "the excuses of a dog that was withdrawn from a session stay out of the cou
 
 fn Weekend.tab_for(self, person: Classmate) -> BrowserTab {
   person.client.open_tab("/courses/{@course_id}")
-}
-
-fn summary_in(tab: BrowserTab) -> Text {
-  tab.texts(css(".course-dog header .verdict, .mark-counts, .meter b")).join(" | ")
 }
 
 test "the report opens from a session or the home screen, and follows the close"

@@ -1,19 +1,10 @@
 import test_tabs { css }
 import server/scenarios { TestClient }
 import ./account { joined }
-import ./class { planned_class }
 import ./main { play }
 import ./reports
-import ./saturday { play_saturday }
-
-pub fn add_dog(owner: TestClient, name: Str) -> Text {
-  owner.send(Server.dogs.add(Profile { name, breed: "" }))
-}
-
-pub fn rename_dog(owner: TestClient, id: Str, name: Str) {
-  dog = owner.send(Server.dogs.mine()).first_where(it => it.id == id) else panic("it's theirs")
-  _ = owner.send(Server.dogs.update(id, Edit.of(dog.profile, Profile { ..dog.profile, name })))
-}
+import ./testing/class { add_dog, planned_class, rename_dog }
+import ./testing/samples { play_saturday }
 
 test "someone adds, renames and removes a dog" with scenarios, test_tabs {
   play(() => {

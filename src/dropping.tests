@@ -2,10 +2,11 @@
 import tasks
 import test_tabs { css }
 import server/scenarios
-import ./class { Class, Classmate, planned_class }
 import ./main { play }
-import ./progress { soon_shows }
+import ./progress
 import ./state { Stage }
+import ./testing/class { Class, Classmate, planned_class }
+import ./testing/screens { soon_shows }
 
 data Morning { birch: Class, ines: Classmate, ann: Classmate, bo: Classmate, hal: Classmate }
 

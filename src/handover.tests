@@ -6,14 +6,15 @@ import ../share/results { Report }
 import ../share/scoring
 import ../share/trial { BoxNumber, Layout, Plan, usual_plan }
 import ./account { signed_in }
-import ./class { Class, Classmate, class_of, planned_class }
 import ./history
 import ./main { play }
-import ./progress { Progress, soon_shows }
+import ./progress { Progress }
 import ./reports
 import ./roster
 import ./runs
 import ./searches
+import ./testing/class { Class, Classmate, class_of, planned_class }
+import ./testing/screens { soon_lacks, soon_shows }
 
 // Search 2 is running, with the scent in box 3, and Hal is its helper. Ann has called box 3 for
 // Juniper. Bo's Moss and Cy's Pip ran search 1, and are waiting. Di and Hal have no dogs.
@@ -161,10 +162,6 @@ fn hand_to(desk: BrowserTab, choice: Str) {
   desk.click("Change helper")
   desk.type("New helper", choice)
   desk.click("Hand it over")
-}
-
-fn soon_lacks(tab: BrowserTab, target: Str) -> Bool {
-  becomes_true(5s, () => tab.count(target) == 0)
 }
 
 // Closes the session, and returns what the report says of search 2.

@@ -1,12 +1,13 @@
 import test_tabs { css }
 import server/scenarios
-import ./class { Class, class_of }
 import ./main { play }
-import ./progress { soon_shows }
 import ./roster
-import ./saturday { play_saturday }
-import ./sessions { setup_for }
-import ./weekend { play_day, weekend_after, whole_weekend }
+import ./sessions
+import ./testing/class { Class, class_of, setup_for }
+import ./testing/samples { play_saturday }
+import ./testing/screens { soon_shows }
+import ./testing/scripts { play_day }
+import ./testing/weekend { weekend_after, whole_weekend }
 
 test "a dog's record has its closed sessions, latest first, and only its owner sees it"
     with scenarios, test_tabs {

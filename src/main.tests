@@ -3,11 +3,11 @@ import calls { Edit }
 import test_tabs { BrowserTab, css }
 import server/scenarios
 import ./account { joined }  // so that stet eval has it
-import ./class { Classmate, next_setup, planned_class }
 import ./dogs { Profile }
-import ./progress { soon_shows }
 import ./roster
-import ./sessions { setup_for }
+import ./sessions
+import ./testing/class { Classmate, next_setup, planned_class, setup_for }
+import ./testing/screens { soon_shows }
 
 // Starts the server and runs a scene. Put any settings that the server needs here, as in "LIMIT=5".
 pub fn play(scene: fn()) {

@@ -3,15 +3,15 @@ import tasks
 import test_tabs { BrowserTab, css }
 import server/scenarios { becomes_true }
 import ../share/results { Part }
-import ./class { Class, Classmate, planned_class }
-import ./dogs { rename_dog }
 import ./history
 import ./main { play }
-import ./progress { soon_shows }
+import ./progress
 import ./reports
 import ./roster
-import ./saturday { play_searches }
 import ./searches
+import ./testing/class { Class, Classmate, planned_class, rename_dog }
+import ./testing/screens { soon_shows, summary_in, table_rows }
+import ./testing/scripts { play_searches }
 
 // Pip has four finds and two right clears, out of eleven scented searches and five empty ones.
 const picked_searches = "11 2n 00 3n 44 0n 5n 66 1n 0n 2n 00 33 4n 0n 5n"
@@ -20,7 +20,7 @@ test "a dog doesn't pass on just the searches that its handler picked" with scen
   play(() => {
     birch = planned_class()
     cy = birch.with_handler("Cy", "Pip")
-    play_searches(birch, [copy cy], picked_searches.split(' ').list())
+    play_searches(birch, [copy cy], picked_searches)
     birch.close()
     expect cy.client.send(Server.reports.for_dog(birch.id, cy.dog)).verdict == :not_yet
   })
@@ -286,7 +286,7 @@ test "a latecomer is told which searches ran without their dog, as the report wi
     with scenarios, test_tabs {
   play(() => {
     birch = planned_class()
-    play_searches(birch, [birch.with_handler("Ann", "Juniper")], ["11"])
+    play_searches(birch, [birch.with_handler("Ann", "Juniper")], "11")
     birch.draw(2, birch.instructor, :all_empty)
     birch.finish(2)
     tab = birch.tab_for(birch.with_handler("Bo", "Moss"))
@@ -303,7 +303,7 @@ test "a no call counts toward having had enough searches, and an excuse doesn't"
   play(() => {
     birch = planned_class()
     handlers = [birch.with_handler("Ann", "Juniper"), birch.with_handler("Bo", "Moss")]
-    play_searches(birch, handlers, "111 222 333 444 000 000 1n- 0n-".split(' ').list())
+    play_searches(birch, handlers, "111 222 333 444 000 000 1n- 0n-")
     expect birch.tab_for(birch.instructor).texts(css(".readiness span"))
       == ["Juniper ran 6, and had 2 no calls", "72% likely", "Moss ran 6", "33% likely"]
   })
@@ -314,18 +314,14 @@ test "a no call counts toward having had enough searches, and an excuse doesn't"
 fn results_for(dog: Str, searches: Str) -> List<Text> {
   birch = planned_class()
   ann = birch.with_handler("Ann", dog)
-  play_searches(birch, [copy ann], searches.split(' ').list())
+  play_searches(birch, [copy ann], searches)
   birch.close()
   tab = birch.tab_for(ann)
-  (row, card) = (tab.texts(css("tbody td")).join(" | "), summary_in(tab))
+  (row, card) = (table_rows(tab).join("\n"), summary_in(tab))
   tab.click("See {dog}'s searches")
   expect summary_in(tab) == card
   tab.visit("/dogs")
   [row, card, tab.texts(css(".history small, .history .badge")).join(" | ")]
-}
-
-fn summary_in(tab: BrowserTab) -> Text {
-  tab.texts(css(".card .verdict, .mark-counts, .meter b")).join(" | ")
 }
 
 test "ten no calls count against a dog, and ten excuses don't" with scenarios, test_tabs {
@@ -368,7 +364,7 @@ test "a dog's card counts just the kinds of mark that it has" with scenarios, te
   play(() => {
     birch = planned_class()
     handlers = [birch.with_handler("Ann", "Juniper"), birch.with_handler("Bo", "Moss")]
-    play_searches(birch, handlers, ["11n", "22-", "00-"])
+    play_searches(birch, handlers, "11n 22- 00-")
     birch.close()
     tab = birch.tab_for(handlers[0])
     expect tab.texts(css(".mark-counts")) == ["1 no call · 2 excused"]

@@ -1,10 +1,11 @@
 // Dogs in one session that share a name.
 import test_tabs { BrowserTab, css }
 import server/scenarios
-import ./class { class_of, planned_class }
 import ./main { play }
-import ./progress { soon_shows }
-import ./weekend { play_day, weekend_after }
+import ./testing/class { class_of, planned_class }
+import ./testing/screens { soon_shows }
+import ./testing/scripts { play_day }
+import ./testing/weekend { weekend_after }
 
 test "dogs that share a name are shown with their handlers, in just that session"
     with scenarios, test_tabs {

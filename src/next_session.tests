@@ -5,12 +5,12 @@ import test_tabs { css }
 import server/scenarios { wait }
 import ../share/trial { Plan, usual_plan }
 import ./account { signed_in }
-import ./class { Class, Classmate, next_setup, planned_class }
 import ./main { play }
 import ./people { invited }
-import ./progress { soon_shows }
 import ./roster
 import ./sessions { Overview }
+import ./testing/class { Class, next_setup, planned_class }
+import ./testing/screens { soon_shows }
 
 fn Class.overview(self) -> Overview { @instructor.client.send(Server.sessions.one(@id)) }
 

@@ -3,15 +3,15 @@
 import calls
 import server/backend { fake_user }
 import server/private_rows { Private }
+import ../share/results
 import ../share/scoring { Score, runs_of }
 import ../share/trial { Call, Layout, Mark, usual_plan }
 import ./courses
 import ./history
 import ./reports
 import ./searches
-import ./sessions { setup_for }
 import ./state { Course, Dog, Entry, Search, Session, Stage, State }
-import ../share/results
+import ./testing/class { setup_for }
 
 // Ines's session has a search for each stage. Cy has entered Pip, who has no calls yet.
 fn older_state(stages: [Stage], is_closed: Bool) -> State {

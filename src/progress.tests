@@ -1,14 +1,11 @@
 import test_tabs { BrowserTab, css }
 import server/scenarios { becomes_true }
-import ./class { class_of, planned_class }
 import ./main { play }
-import ./saturday { play_saturday }
-import ./weekend { play_day, weekend_after }
-
-// Waits for a page to follow what someone else has done.
-pub fn soon_shows(tab: BrowserTab, text: Str) -> Bool {
-  becomes_true(5s, () => tab.has_text(css("main"), text))
-}
+import ./testing/class { class_of, planned_class }
+import ./testing/samples { play_saturday }
+import ./testing/screens { soon_shows }
+import ./testing/scripts { play_day }
+import ./testing/weekend { weekend_after }
 
 test "the instructor draws a search, and the helper sets its boxes" with scenarios, test_tabs {
   play(() => {

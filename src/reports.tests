@@ -3,14 +3,14 @@ import test_tabs { css }
 import server/scenarios { kill, start, wait }
 import ../share/trial { Plan, Requirement, Standard, usual_plan }
 import ./account { joined, signed_in }
-import ./class { planned_class }
-import ./dogs { add_dog }
 import ./main { play }
-import ./progress { soon_shows }
-import ./saturday { play_saturday, play_searches }
+import ./people
 import ./roster
 import ./sessions
-import ./people
+import ./testing/class { add_dog, planned_class }
+import ./testing/samples { play_saturday }
+import ./testing/screens { soon_shows, table_column, table_rows }
+import ./testing/scripts { play_searches }
 
 test "closing reveals the layouts and calls to the class, and to nobody else" with scenarios {
   play(() => {
@@ -159,7 +159,7 @@ test "a session stops at 60 searches, and its report has them all" with scenario
 }
 
 // ## Through the page
-// The answers are worked out by hand from the searches in saturday.tests.
+// The answers are worked out by hand from the searches in testing/samples.tests.
 
 test "when the instructor closes the session, an open page turns into the report"
     with scenarios, test_tabs {
@@ -173,7 +173,7 @@ test "when the instructor closes the session, an open page turns into the report
       == ["Dogs passed", "Searches", "Finds", "Right clears", "Misses", "False alerts"]
     expect tab.texts(css(".stats dd"))
       == ["1 of 4", "10", "7 scented, 3 empty", "14", "4", "2", "7"]
-    expect tab.texts(css("tbody td")).chunks(11).map(cells => cells.join(" | ")) == [
+    expect table_rows(tab) == [
       "Juniper | Ann | Passed | 0 | 1 | 1 | 5 | 2 | 1 | 0 | None seen",
       "Moss | Bo | Not yet | 0 | 1 | 1 | 2 | 1 | 1 | 4 | Favors box 2",
       "Pip | Cy | Not yet | 0 | 1 | 1 | 5 | 0 | 0 | 3 | Alerts every time",
@@ -259,15 +259,14 @@ test "going to one box every time is judged on a dog's own calls, and never on t
   play(() => {
     birch = planned_class(Plan { ..usual_plan, boxes: 3 })
     handlers = [birch.with_handler("Ann", "Juniper"), birch.with_handler("Bo", "Moss")]
-    play_searches(birch, handlers, "111 111 211 111 01n 3nn".split(' ').list())
+    play_searches(birch, handlers, "111 111 211 111 01n 3nn")
     birch.close()
     tab = birch.tab_for(handlers[0])
     expect tab.texts(css(".reading")) == [
       "Favors box 1: 2 of 2 false alerts were there.",
       "Fell short of the standard, but no habit stands out.",
     ]
-    expect tab.texts(css("tbody td")).chunks(11).map(cells => copy cells[10])
-      == ["Favors box 1", "None seen"]
+    expect table_column(tab, "Habit") == ["Favors box 1", "None seen"]
     expect tab.texts(css(".whole-class p")) == ["No box stands out across the class."]
     tab.visit("/dogs")
     expect tab.texts(css(".history .badge")) == ["Favors box 1", "Not yet"]

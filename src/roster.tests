@@ -1,12 +1,12 @@
 import test_tabs { css, open_tab }
 import server/scenarios { becomes_true }
 import ./account { join_by_form, joined }
-import ./class { planned_class }
-import ./dogs { add_dog }
+import ./dogs
 import ./main { play }
-import ./progress { soon_shows }
-import ./saturday { play_searches }
 import ./searches
+import ./testing/class { add_dog, planned_class }
+import ./testing/screens { soon_shows }
+import ./testing/scripts { play_searches }
 
 test "a handler joins by the code and enters a dog, as the instructor watches"
     with scenarios, test_tabs {
@@ -66,7 +66,7 @@ test "a dog is entered between searches or while the boxes are set, and not whil
   play(() => {
     birch = planned_class()
     ann = birch.with_handler("Ann", "Juniper")
-    play_searches(birch, [copy ann], ["11", "00"])
+    play_searches(birch, [copy ann], "11 00")
     birch.start(3, birch.instructor, :scent_in(2))
     di = birch.with_member("Di")
     expect birch.enter(di, "Wren") fails e

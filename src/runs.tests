@@ -2,11 +2,12 @@ import tasks
 import test_tabs { css }
 import server/scenarios { kill, start, wait }
 import ./account { joined }
-import ./class { planned_class }
 import ./main { play }
-import ./progress { soon_shows }
+import ./progress
 import ./roster
 import ./searches
+import ./testing/class { planned_class }
+import ./testing/screens { soon_shows }
 
 const saw_it = "You saw the layout of search 1, so you can't handle a dog in it."
 const is_final = "This dog's call in search 1 has already been made, and a call is final."

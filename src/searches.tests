@@ -1,10 +1,10 @@
 import server/scenarios { kill, start }
 import ../share/trial { Plan, usual_plan }
 import ./account { signed_in }
-import ./class { planned_class }
 import ./main { play }
 import ./roster
 import ./sessions
+import ./testing/class { planned_class }
 
 test "only the helper sees a layout, and only after asking to" with scenarios {
   play(() => {

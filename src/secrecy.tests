@@ -5,7 +5,6 @@ import server/scenarios { anonymous }
 import server/two_worlds
 import ../share/trial { Layout, Mark }
 import ./account { signed_in }
-import ./class { Class, Classmate, class_of, next_setup, planned_class }
 import ./courses
 import ./history
 import ./main { play }
@@ -15,7 +14,8 @@ import ./roster
 import ./runs
 import ./searches
 import ./sessions
-import ./weekend { play_day }
+import ./testing/class { Class, Classmate, class_of, next_setup, planned_class }
+import ./testing/scripts { play_day }
 
 test "no handler, instructor or admin can tell a layout, even after making a call" with scenarios {
   set_time_limit(10m)

@@ -1,16 +1,9 @@
 import test_tabs { css }
 import server/scenarios { TestClient, wait }
-import ../share/trial { usual_plan }
 import ./account { joined, signed_in }
-import ./class { planned_class }
-import ./main { play }
 import ./dogs
-
-// A scene starts on Monday 2027-03-01.
-pub fn setup_for(title: Str, date: Str = "2027-03-06", plan: Plan = usual_plan) -> Setup {
-  day = time.Date.parse(date) else panic("that isn't a date")
-  Setup { details: Details { title, date: day, place: "The barn" }, plan }
-}
+import ./main { play }
+import ./testing/class { planned_class, setup_for }
 
 test "an instructor plans a session, and reads back its standard" with scenarios, test_tabs {
   play(() => {

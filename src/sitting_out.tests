@@ -1,9 +1,10 @@
 // The searches in which a dog sat out are counted beside its verdict.
 import test_tabs { css }
 import server/scenarios
-import ./class { Classmate, planned_class }
 import ./main { play }
-import ./weekend { whole_weekend }
+import ./testing/class { Classmate, planned_class }
+import ./testing/screens { table_rows }
+import ./testing/weekend { whole_weekend }
 
 test "a dog sits out whether its handler helped from the start or looked in place of calling"
     with scenarios, test_tabs {
@@ -27,7 +28,7 @@ test "a dog sits out whether its handler helped from the start or looked in plac
     tab = birch.tab_for(ann)
     expect tab.texts(css(".mark-counts")) == ["1 excused · 2 sat out"]
     expect tab.texts(css("thead th"))[3..7] == ["No calls", "Excused", "Sat out", "Finds"]
-    expect tab.texts(css("tbody td")).chunks(11).map(cells => cells.join(" | ")) == [
+    expect table_rows(tab) == [
       "Juniper | Ann | Too few searches | 0 | 0 | 0 | 4 | 0 | 0 | 0 | None seen",
       "Rex | ines | Too few searches | 0 | 1 | 2 | 1 | 0 | 0 | 0 | None seen",
     ]

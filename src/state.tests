@@ -1,7 +1,7 @@
 // These tests break each rule in `State.rules` on purpose. The mutations never do, so nothing else
 // would notice if a rule were weakened or removed.
 import ../share/trial { BoxNumber, usual_plan }
-import ./sessions { setup_for }
+import ./testing/class { setup_for }
 
 fn dog_of(owner_id: Str) -> Dog { Dog { owner_id, name: "Rex", breed: "" } }
 

@@ -1,22 +1,30 @@
 // Helpers for scenes that need a whole class.
+import calls { Edit }
 import test_tabs { BrowserTab }
+import time
 import server/scenarios { TestClient }
-import ../share/draw
-import ../share/trial { Call, Layout, Mark, Plan, usual_plan }
-import ./account { joined }
-import ./dogs { add_dog }
-import ./people { invited }
-import ./reports
-import ./roster
-import ./runs
-import ./searches
-import ./sessions { NextSetup, setup_for }
-import ./state { Title }
+import ../../share/draw
+import ../../share/trial { Call, Layout, Mark, Plan, usual_plan }
+import ../account { joined }
+import ../dogs { Profile }
+import ../people { invited }
+import ../reports
+import ../roster
+import ../runs
+import ../searches
+import ../sessions { NextSetup, Setup }
+import ../state { Details, Title }
 
 // Someone who is in a session. `dog` is the id of the dog that they've entered, or "" for none.
 pub data Classmate { client: TestClient, id: Text, dog: Text }
 
 pub data Class { id: Text, code: Text, plan: Plan, instructor: Classmate }
+
+// A scene starts on Monday 2027-03-01.
+pub fn setup_for(title: Str, date: Str = "2027-03-06", plan: Plan = usual_plan) -> Setup {
+  day = time.Date.parse(date) else panic("that isn't a date")
+  Setup { details: Details { title, date: day, place: "The barn" }, plan }
+}
 
 // The instructor is Ines.
 pub fn planned_class(plan: Plan = usual_plan) -> Class {
@@ -56,6 +64,15 @@ pub fn Class.with_member(self, name: Str) -> Classmate {
 pub fn Class.with_handler(self, name: Str, dog_name: Str) -> Classmate {
   member = @with_member(name)
   Classmate { ..member, dog: @enter(member, dog_name) }
+}
+
+pub fn add_dog(owner: TestClient, name: Str) -> Text {
+  owner.send(Server.dogs.add(Profile { name, breed: "" }))
+}
+
+pub fn rename_dog(owner: TestClient, id: Str, name: Str) {
+  dog = owner.send(Server.dogs.mine()).first_where(it => it.id == id) else panic("it's theirs")
+  _ = owner.send(Server.dogs.update(id, Edit.of(dog.profile, Profile { ..dog.profile, name })))
 }
 
 pub fn Class.enter(self, handler: Classmate, dog_name: Str) -> Text {

@@ -1,16 +1,9 @@
 // Helpers for the tests that read a course's report.
+import ../roster
 import ./class { Class, Classmate, planned_class }
-import ./saturday { play_searches }
-import ./roster
+import ./scripts { play_day }
 
 pub data Weekend { saturday: Class, sunday: Class, course_id: Text, handlers: List<Classmate> }
-
-// Enters these dogs, plays searches that are written as in saturday.tests but with a space between
-// searches, and leaves the session open.
-pub fn play_day(day: Class, handlers: [Classmate], searches: Str) {
-  for handler in handlers { day.bring(handler) }
-  play_searches(day, handlers, searches.split(' ').list())
-}
 
 // Each team is a handler's name and their dog's. Saturday is played and closed, and Sunday planned.
 pub fn weekend_after(teams: [(Str, Str)], saturdays_searches: Str) -> Weekend {
