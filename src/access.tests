@@ -5,8 +5,6 @@ import server/two_worlds
 import ./account { joined, signed_in }
 import ./main { play }
 import ./people { invited }
-import ./roster
-import ./searches
 import ./sessions
 import ./testing/class { Classmate, add_dog, class_of, planned_class, setup_for }
 
@@ -80,15 +78,14 @@ fn play_a_session(instructor: Classmate, name: Str) -> Classmate {
   handler = closed.with_handler("handler-{name}", "{name}'s dog")
   _ = closed.enter(instructor, "{name}'s entered dog")
   closed.draw(1, handler, :all_empty)
-  instructor.client.send(Server.searches.change_helper(closed.id, 1, instructor.id))
+  closed.hand_over(1, instructor)
   closed.set_boxes(1, instructor)
   closed.call(1, handler, :clear)
   closed.finish(1)
   closed.close()
 
   open = class_of(instructor, "{name}'s second")
-  _ = handler.client.send(Server.roster.join(open.code))
-  handler.client.send(Server.roster.enter_dog(open.id, handler.dog))
+  open.bring(handler)
   _ = closed.plan_next("{name}'s next")
   handler
 }

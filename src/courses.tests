@@ -108,7 +108,7 @@ test "the excuses of a dog that was withdrawn from a session stay out of the cou
     weekend = weekend_after([("Cy", "Pip")], "11")
     (sunday, cy) = (weekend.sunday, weekend.handlers[0])
     play_day(sunday, [cy], "2-")
-    cy.client.send(Server.roster.remove(sunday.id, cy.id))
+    sunday.leave(cy)
     sunday.close()
     for asker in [copy cy, copy sunday.instructor] {
       [pip] = weekend.report_for(asker).dogs else panic("there's one")

@@ -3,7 +3,6 @@ import tasks
 import test_tabs { css }
 import server/scenarios
 import ./main { play }
-import ./progress
 import ./state { Stage }
 import ./testing/class { Class, Classmate, planned_class }
 import ./testing/screens { soon_shows }
@@ -16,8 +15,6 @@ fn morning() -> Morning {
   Morning { ines: birch.instructor, hal: birch.with_member("Hal"), birch, ann, bo }
 }
 
-fn Class.stage(self) -> Stage { @instructor.client.send(Server.progress.list(@id))[0].stage }
-
 const has_seen_it = "You've seen the layout, so you can't finish this search before its boxes are ready. Start it, taking over as helper if you need to, and then excuse the dogs. That's counted beside each verdict."
 
 test "an instructor who has looked can't drop the search, whoever helps, but can excuse the dogs"
@@ -27,7 +24,7 @@ test "an instructor who has looked can't drop the search, whoever helps, but can
     birch.draw(1, ines, :scent_in(1))
     birch.look(1, ines)
     expect birch.finish(1) fails e and e.message == has_seen_it
-    expect birch.stage() is :being_set
+    expect birch.latest().stage is :being_set
     birch.hand_over(1, hal)
     expect birch.finish(1, excused: [ann, bo]) fails e and e.message == has_seen_it
 
@@ -70,7 +67,7 @@ test "an instructor who looks just as they drop the search does one or the other
     })
 
     expect were_taken[0] != were_taken[1]
-    expect birch.stage() == if were_taken[0] { Stage.being_set } else { :finished }
+    expect birch.latest().stage == if were_taken[0] { Stage.being_set } else { :finished }
   })
 }
 
@@ -107,6 +104,6 @@ test "a Finish dialog that was opened before the instructor looked is refused to
     desk.click("Finish search 1")
     birch.look(1, ines)
     desk.click("Finish it")
-    expect desk.screen().contains(has_seen_it) and birch.stage() is :being_set
+    expect desk.screen().contains(has_seen_it) and birch.latest().stage is :being_set
   })
 }

@@ -2,13 +2,11 @@
 import tasks
 import test_tabs { BrowserTab, css }
 import server/scenarios { becomes_true, kill, start }
-import ../share/results { Report }
 import ../share/scoring
 import ../share/trial { BoxNumber, Layout, Plan, usual_plan }
 import ./account { signed_in }
 import ./history
 import ./main { play }
-import ./progress { Progress }
 import ./reports
 import ./roster
 import ./runs
@@ -40,17 +38,6 @@ fn midway() -> Midway {
   Midway { birch, ann, bo, cy, di, hal }
 }
 
-fn Class.layout_for(self, person: Classmate) -> Layout {
-  person.client.send(Server.searches.layout(@id, 2))
-}
-
-fn Class.latest(self) -> Progress { @instructor.client.send(Server.progress.list(@id))[0] }
-
-fn Class.closing_report(self) -> Report {
-  @close()
-  @instructor.client.send(Server.reports.for_session(@id)) else panic("it's closed")
-}
-
 test "a helper who is passed over before looking can't look, and their dog is still due"
     with scenarios {
   play(() => {
@@ -58,7 +45,7 @@ test "a helper who is passed over before looking can't look, and their dog is st
     birch.hand_over(2, cy)
     birch.hand_over(2, di)
     expect birch.look(2, cy) fails e and e.message == "You aren't the helper for search 2."
-    expect birch.layout_for(cy) fails e and e.kind is :forbidden
+    expect birch.layout_for(2, cy) fails e and e.kind is :forbidden
 
     birch.call(2, bo, :clear)
     expect birch.finish(2) fails e and e.message == "Choose Excused or No call for Pip."
@@ -86,8 +73,8 @@ test "the earlier helper can leave, and the new one can't" with scenarios {
   play(() => {
     Midway { birch, di, hal, .. } = midway()
     birch.hand_over(2, di)
-    hal.client.send(Server.roster.remove(birch.id, hal.id))
-    expect di.client.send(Server.roster.remove(birch.id, di.id)) fails e
+    birch.leave(hal)
+    expect birch.leave(di) fails e
       and e.message == "A helper stays in the session until their search is finished."
   })
 }
@@ -120,7 +107,7 @@ test "a change of helper lasts through a restart, with the search still running"
     start([])
     expect birch.latest().helper == "Di" and birch.latest().stage is :running
     birch.look(2, di)
-    expect birch.layout_for(di) == :scent_in(3)
+    expect birch.layout_for(2, di) == :scent_in(3)
   })
 }
 
@@ -151,7 +138,7 @@ test "a new helper who looks just as they call either sees or handles, and never
       expect replies.map(reply => reply.status()).sorted() == [200, 403]
     })
 
-    cannot_see = birch.layout_for(cy) fails _
+    cannot_see = birch.layout_for(2, cy) fails _
     expect birch.latest().turns[2].status == if cannot_see { :called } else { :sitting_out }
   })
 }
@@ -186,7 +173,7 @@ test "the dogs go on running while a new helper takes over and looks" with scena
     }
 
     birch.call(2, bo, :clear)
-    expect birch.layout_for(di) fails e and e.kind is :forbidden
+    expect birch.layout_for(2, di) fails e and e.kind is :forbidden
     dis.click("Show me the layout")
     expect dis.is_visible("Scent in box 3") and not dis.is_visible("The boxes are ready")
     for tab in others {

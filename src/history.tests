@@ -1,7 +1,6 @@
 import test_tabs { css }
 import server/scenarios
 import ./main { play }
-import ./roster
 import ./sessions
 import ./testing/class { Class, class_of, setup_for }
 import ./testing/samples { play_saturday }
@@ -21,8 +20,7 @@ test "a dog's record has its closed sessions, latest first, and only its owner s
     id = ines.client.send(Server.sessions.create(setup_for("Anise", "2027-03-13")))
     code = ines.client.send(Server.sessions.one(id)).class_code else panic("it's open")
     anise = Class { ..day.birch, id, code }
-    _ = bo.client.send(Server.roster.join(code))
-    bo.client.send(Server.roster.enter_dog(id, bo.dog))
+    anise.bring(bo)
     anise.start(1, ines, :scent_in(1))
     anise.call(1, bo, :alert(1))
     anise.finish(1)

@@ -2,14 +2,13 @@
 import tasks
 import test_tabs { BrowserTab, css }
 import server/scenarios { becomes_true }
-import ../share/results { Part }
+import ../share/results { Part, Report }
 import ./history
 import ./main { play }
 import ./progress
 import ./reports
 import ./roster
-import ./searches
-import ./testing/class { Class, Classmate, planned_class, rename_dog }
+import ./testing/class { Classmate, planned_class, rename_dog }
 import ./testing/screens { soon_shows, summary_in, table_rows }
 import ./testing/scripts { play_searches }
 
@@ -26,10 +25,8 @@ test "a dog doesn't pass on just the searches that its handler picked" with scen
   })
 }
 
-// Closes the session, and returns each dog's part in each search.
-fn Class.revealed_parts(self) -> List<List<Part>> {
-  @close()
-  report = @instructor.client.send(Server.reports.for_session(@id)) else panic("it's closed")
+// Each dog's part in each search.
+fn parts_in(report: Report) -> List<List<Part>> {
   report.dogs.map(dog => dog.turns.map(turn => turn.part))
 }
 
@@ -52,7 +49,7 @@ test "a finish marks only the dogs that are due and have no call" with scenarios
     birch.finish(2)
     birch.draw(3, birch.instructor, :all_empty)
     birch.finish(3, no_call: everyone)
-    expect birch.revealed_parts() == [
+    expect parts_in(birch.closing_report()) == [
       [:marked(:no_call), :did_not_run, :did_not_run],
       [:sat_out, :did_not_run, :did_not_run],
       [:ran(:alert(2)), :did_not_run, :did_not_run],
@@ -81,7 +78,7 @@ test "of a call and a no call, the one that's saved first stands" with scenarios
     expect birch.call(2, ann, :alert(3)) fails e
       and e.message == "Search 2 is finished, so that call wasn't recorded."
     birch.finish(2, excused: [ann])
-    expect birch.revealed_parts() == [[:ran(:alert(3)), :marked(:no_call)]]
+    expect parts_in(birch.closing_report()) == [[:ran(:alert(3)), :marked(:no_call)]]
   })
 }
 
@@ -101,16 +98,6 @@ test "a finish is refused while a due dog has neither a call nor a mark, and nam
   })
 }
 
-fn Class.withdraw(self, handler: Classmate) {
-  handler.client.send(Server.roster.withdraw_dog(@id, handler.dog))
-}
-
-fn Class.leave(self, person: Classmate) { person.client.send(Server.roster.remove(@id, person.id)) }
-
-fn Class.remove(self, person: Classmate) {
-  @instructor.client.send(Server.roster.remove(@id, person.id))
-}
-
 test "a dog stays while it's due, and can go once it's excused, which stays on record"
     with scenarios {
   play(() => {
@@ -126,7 +113,7 @@ test "a dog stays while it's due, and can go once it's excused, which stays on r
     rename_dog(ann.client, ann.dog, "June")
     if each(true, false) { birch.withdraw(ann) } else { birch.leave(ann) }
     birch.bring(ann)
-    expect birch.revealed_parts() == [[:marked(:excused)]]
+    expect parts_in(birch.closing_report()) == [[:marked(:excused)]]
   })
 }
 
@@ -179,7 +166,7 @@ test "no dog slips out of a search by being withdrawn or entered just as it's fi
 
     // Moss only gets in after the finish.
     expect were_taken[..2] == [true, false]
-    expect birch.revealed_parts()
+    expect parts_in(birch.closing_report())
       == if were_taken[2] { [[:marked(:no_call)], [:not_entered]] } else { [[:marked(:no_call)]] }
   })
 }
@@ -190,10 +177,10 @@ test "a dog that's entered just as the boxes are ready is either due or refused"
     ann = birch.with_handler("Ann", "Juniper")
     birch.withdraw(ann)
     birch.draw(1, birch.instructor, :all_empty)
-    birch.instructor.client.send(Server.searches.look(birch.id, 1))
+    birch.look(1, birch.instructor)
     were_taken = simulate(only: [], () => {
       tasks.map_index(2, i => match i {
-        0 => birch.instructor.client.send(Server.searches.mark_ready(birch.id, 1)) succeeds
+        0 => birch.mark_ready(1, birch.instructor) succeeds
         else => ann.client.send(Server.roster.enter_dog(birch.id, ann.dog)) succeeds
       })
     })

@@ -9,14 +9,8 @@ import ./main { play }
 import ./people { invited }
 import ./roster
 import ./sessions { Overview }
-import ./testing/class { Class, next_setup, planned_class }
+import ./testing/class { next_setup, planned_class }
 import ./testing/screens { soon_shows }
-
-fn Class.overview(self) -> Overview { @instructor.client.send(Server.sessions.one(@id)) }
-
-fn Class.delete(self) {
-  @instructor.client.send(Server.sessions.delete(Seen.of(@overview())))
-}
 
 test "the next session has the last one's plan and people, its own code, and no dogs"
     with scenarios {
@@ -26,9 +20,7 @@ test "the next session has the last one's plan and people, its own code, and no 
     _ = saturday.with_handler("Cy", "Pip")
 
     // Ann was the first to have an account, and is now the last to have joined. Bo has left.
-    for person in [copy ann, bo] {
-      person.client.send(Server.roster.remove(saturday.id, person.id))
-    }
+    for person in [copy ann, bo] { saturday.leave(person) }
 
     wait(1m)
     _ = ann.client.send(Server.roster.join(saturday.code))

@@ -6,8 +6,7 @@ import ./account { joined, signed_in }
 import ./main { play }
 import ./people
 import ./roster
-import ./sessions
-import ./testing/class { add_dog, planned_class }
+import ./testing/class { planned_class }
 import ./testing/samples { play_saturday }
 import ./testing/screens { soon_shows, table_column, table_rows }
 import ./testing/scripts { play_searches }
@@ -62,9 +61,8 @@ test "nothing more happens in a closed session" with scenarios {
     birch.close()
     closed = "That session has been closed."
     expect birch.call(1, ann, :clear) fails e and e.message == closed
-    expect ann.client.send(Server.roster.withdraw_dog(id, ann.dog)) fails e and e.message == closed
-    expect ann.client.send(Server.roster.enter_dog(id, add_dog(ann.client, "Pip"))) fails e
-      and e.message == closed
+    expect birch.withdraw(ann) fails e and e.message == closed
+    expect birch.enter(ann, "Pip") fails e and e.message == closed
     expect ines.client.send(Server.searches.draw_next(id, 2, ines.id)) fails e
       and e.message == closed
     expect joined("bo").send(Server.roster.join(birch.code)) fails e and e.message == closed
@@ -83,7 +81,7 @@ test "of a close and a draw at the same time, just one happens" with scenarios {
       expect replies.count(reply => reply.status() == 200) == 1
     })
 
-    session = ines.client.send(Server.sessions.one(birch.id))
+    session = birch.overview()
     expect session.search_count == if session.is_closed { 1 } else { 2 }
   })
 }

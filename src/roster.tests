@@ -3,7 +3,6 @@ import server/scenarios { becomes_true }
 import ./account { join_by_form, joined }
 import ./dogs
 import ./main { play }
-import ./searches
 import ./testing/class { add_dog, planned_class }
 import ./testing/screens { soon_shows }
 import ./testing/scripts { play_searches }
@@ -151,9 +150,9 @@ test "leaving and coming back doesn't undo having seen a layout" with scenarios 
     birch = planned_class()
     (ann, ines) = (birch.with_handler("ann", "Juniper"), birch.instructor)
     birch.draw(1, ann, :scent_in(3))
-    ann.client.send(Server.searches.look(birch.id, 1))
-    ines.client.send(Server.searches.change_helper(birch.id, 1, ines.id))
-    ann.client.send(Server.roster.remove(birch.id, ann.id))
+    birch.look(1, ann)
+    birch.hand_over(1, ines)
+    birch.leave(ann)
     birch.bring(ann)
     birch.set_boxes(1, ines)
     expect birch.call(1, ann, :alert(3)) fails e and e.message.starts_with("You saw the layout")

@@ -4,7 +4,6 @@ import server/scenarios { kill, start, wait }
 import ./account { joined }
 import ./main { play }
 import ./progress
-import ./roster
 import ./searches
 import ./testing/class { planned_class }
 import ./testing/screens { soon_shows }
@@ -18,9 +17,9 @@ test "a helper's dogs sit out that search, even one entered later, and run the n
     birch = planned_class()
     (ann, bo) = (birch.with_handler("ann", "Juniper"), birch.with_handler("bo", "Moss"))
     birch.draw(1, ann, :scent_in(2))
-    ann.client.send(Server.searches.look(birch.id, 1))
+    birch.look(1, ann)
     pip = birch.enter(ann, "Pip")
-    ann.client.send(Server.searches.mark_ready(birch.id, 1))
+    birch.mark_ready(1, ann)
     for dog in [copy ann.dog, pip] {
       expect ann.client.send(Server.runs.make_call(birch.id, 1, dog, :alert(2))) fails e
         and e.message == saw_it
@@ -39,9 +38,9 @@ test "a helper who was replaced can handle only if they hadn't looked" with scen
     (ann, bo) = (birch.with_handler("ann", "Juniper"), birch.with_handler("bo", "Moss"))
     ines = birch.instructor
     birch.draw(1, ann, :scent_in(2))
-    ann.client.send(Server.searches.look(birch.id, 1))
-    ines.client.send(Server.searches.change_helper(birch.id, 1, bo.id))
-    ines.client.send(Server.searches.change_helper(birch.id, 1, ines.id))
+    birch.look(1, ann)
+    birch.hand_over(1, bo)
+    birch.hand_over(1, ines)
     birch.set_boxes(1, ines)
     expect birch.call(1, ann, :alert(2)) fails e and e.message == saw_it
     birch.call(1, bo, :alert(2))
@@ -63,7 +62,7 @@ test "a helper who looks just as they're replaced either sees or handles, and ne
 
     birch.set_boxes(1, ines)
     cannot_handle = birch.call(1, ann, :clear) fails _
-    cannot_see = ann.client.send(Server.searches.layout(birch.id, 1)) fails _
+    cannot_see = birch.layout_for(1, ann) fails _
     expect cannot_handle != cannot_see
   })
 }
@@ -78,7 +77,7 @@ test "a call can't be made again, or erased by withdrawing the dog, even after a
     kill()
     start([])
     expect birch.call(1, ann, :alert(2)) fails e and e.message == is_final
-    expect ann.client.send(Server.roster.withdraw_dog(birch.id, ann.dog)) fails e
+    expect birch.withdraw(ann) fails e
       and e.message == "That dog has a call in this session, and a call is final."
   })
 }

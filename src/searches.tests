@@ -55,15 +55,13 @@ test "a search's steps can't be skipped, repeated or taken out of turn" with sce
       and e.message.starts_with("The session has moved on")
     expect ines.send(Server.searches.draw_next(id, 2, hal.id)) fails e
       and e.message == "Finish search 1 first."
-    expect hal.client.send(Server.searches.mark_ready(id, 1)) fails e
-      and e.message == "Look at the layout first."
+    expect birch.mark_ready(1, hal) fails e and e.message == "Look at the layout first."
 
     birch.set_boxes(1, hal)
-    expect hal.client.send(Server.searches.mark_ready(id, 1)) fails e
+    expect birch.mark_ready(1, hal) fails e
       and e.message == "The boxes for search 1 have already been set."
     birch.finish(1)
-    expect hal.client.send(Server.searches.mark_ready(id, 1)) fails e
-      and e.message == "Search 1 is already finished."
+    expect birch.mark_ready(1, hal) fails e and e.message == "Search 1 is already finished."
   })
 }
 
@@ -76,7 +74,7 @@ test "the app's own draws fill every box and leave some searches empty" with sce
     for number in 1..=60 {
       ines.client.send(Server.searches.draw_next(birch.id, number, ines.id))
       birch.set_boxes(number, ines)
-      drawn.add(ines.client.send(Server.searches.layout(birch.id, number)))
+      drawn.add(birch.layout_for(number, ines))
       birch.finish(number)
     }
 
@@ -91,11 +89,11 @@ test "a draw that's sent again after a restart keeps its layout" with scenarios 
       (birch.with_member("hal"), birch.instructor.client.with_header("idempotency-key", "k1"))
     same_call.send(Server.searches.draw_next(birch.id, 1, hal.id))
     birch.set_boxes(1, hal)
-    drawn = hal.client.send(Server.searches.layout(birch.id, 1))
+    drawn = birch.layout_for(1, hal)
     kill()
     start([])
     same_call.send(Server.searches.draw_next(birch.id, 1, hal.id))
-    expect hal.client.send(Server.searches.layout(birch.id, 1)) == drawn
+    expect birch.layout_for(1, hal) == drawn
     expect hal.client.send(Server.sessions.one(birch.id)).search_count == 1
   })
 }

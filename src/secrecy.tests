@@ -25,7 +25,7 @@ test "no handler, instructor or admin can tell a layout, even after making a cal
     (ann, hal, ines) =
       (birch.with_handler("ann", "Juniper"), birch.with_member("hal"), birch.instructor)
     outsiders = [copy ann.client, copy ines.client, signed_in("admin"), anonymous()]
-    ann.client.send(Server.roster.withdraw_dog(birch.id, birch.enter(ann, "Pip")))
+    birch.withdraw(Classmate { ..ann, dog: birch.enter(ann, "Pip") })
     drawing = Server.searches.draw_next(birch.id, 1, hal.id)
     _ = worlds.secretly_either(
       owner: hal.client,
@@ -101,9 +101,9 @@ fn play_morning() -> Morning {
   (hal, lee) = (birch.with_handler("hal", "Moss"), birch.with_handler("lee", "Pip"))
   (rae, sam) = (birch.with_handler("rae", "Wren"), birch.with_member("sam"))
   birch.draw(1, lee, :scent_in(2))
-  lee.client.send(Server.searches.look(birch.id, 1))
-  ines.client.send(Server.searches.change_helper(birch.id, 1, hal.id))
-  lee.client.send(Server.roster.remove(birch.id, lee.id))
+  birch.look(1, lee)
+  birch.hand_over(1, hal)
+  birch.leave(lee)
   birch.set_boxes(1, hal)
   birch.call(1, ann, :alert(2))
   birch.finish(1, no_call: [rae])
@@ -113,9 +113,8 @@ fn play_morning() -> Morning {
 
 // two_worlds learns from these how to make such calls.
 fn Class.withdraw_and_delete_spares(self, handler: Classmate) {
-  handler.client.send(Server.roster.withdraw_dog(@id, @enter(handler, "Spare")))
-  spare = @instructor.client.send(Server.sessions.one(class_of(@instructor, "Spare").id))
-  @instructor.client.send(Server.sessions.delete(Seen.of(spare)))
+  @withdraw(Classmate { ..handler, dog: @enter(handler, "Spare") })
+  class_of(@instructor, "Spare").delete()
 }
 
 // two_worlds only tries every route when the scene is over, so this asks along the way.
@@ -183,8 +182,8 @@ test "a finished search's layout is kept from other helpers, past and present, a
     )
 
     birch.ask_about_search_2(outsiders)
-    ines.client.send(Server.searches.change_helper(birch.id, 2, sam.id))
-    expect rae.client.send(Server.searches.look(birch.id, 2)) fails e and e.kind is :forbidden
+    birch.hand_over(2, sam)
+    expect birch.look(2, rae) fails e and e.kind is :forbidden
     birch.bring(lee)
     extras = birch.enter_two_more(rae)
     birch.set_boxes(2, sam)
@@ -213,7 +212,7 @@ test "a call in a finished search is kept from helpers, past and present, and fr
     ines = birch.instructor
     outsiders = [hal, lee, rae, sam, ines]
     birch.draw(2, rae, :scent_in(2))
-    ines.client.send(Server.searches.change_helper(birch.id, 2, sam.id))
+    birch.hand_over(2, sam)
     birch.bring(lee)
     extras = birch.enter_two_more(rae)
     birch.set_boxes(2, sam)
@@ -249,7 +248,7 @@ test "a course tells nothing of a closed session to those who are only in its ot
     play_day(saturday, [ann, cy], "222")
     saturday.close()
     sunday = saturday.plan_next("Sunday")
-    cy.client.send(Server.roster.remove(sunday.id, cy.id))
+    sunday.leave(cy)
 
     // Di only comes on Monday, from another class.
     di = class_of(saturday.instructor, "Another").with_handler("di", "Wren")
@@ -276,7 +275,7 @@ test "a course tells nothing of a closed session to those who are only in its ot
     monday = sunday.plan_next("Monday")
     play_day(monday, [ann, di], "222")
     monday.draw(2, di, :all_empty)
-    ines.client.send(Server.searches.change_helper(monday.id, 2, ines.id))
+    monday.hand_over(2, ines)
     monday.finish(2)
     monday.close()
     monday.ask_about_search_2([cy, di])

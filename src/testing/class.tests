@@ -1,24 +1,28 @@
-// Helpers for scenes that need a whole class.
-import calls { Edit }
+// A class for scenes to act on, with a helper for each request that its people make.
+import calls { Edit, Seen }
 import test_tabs { BrowserTab }
 import time
 import server/scenarios { TestClient }
 import ../../share/draw
+import ../../share/results { Report }
 import ../../share/trial { Call, Layout, Mark, Plan, usual_plan }
 import ../account { joined }
 import ../dogs { Profile }
 import ../people { invited }
+import ../progress { Progress }
 import ../reports
 import ../roster
 import ../runs
 import ../searches
-import ../sessions { NextSetup, Setup }
+import ../sessions { NextSetup, Overview, Setup }
 import ../state { Details, Title }
 
 // Someone who is in a session. `dog` is the id of the dog that they've entered, or "" for none.
 pub data Classmate { client: TestClient, id: Text, dog: Text }
 
 pub data Class { id: Text, code: Text, plan: Plan, instructor: Classmate }
+
+// ## Planning
 
 // A scene starts on Monday 2027-03-01.
 pub fn setup_for(title: Str, date: Str = "2027-03-06", plan: Plan = usual_plan) -> Setup {
@@ -49,9 +53,11 @@ pub fn Class.plan_next(self, title: Str) -> Class {
   Class { ..self, id, code }
 }
 
-pub fn Class.course_id(self) -> Text? {
-  @instructor.client.send(Server.sessions.one(@id)).course?.id
+pub fn Class.delete(self) {
+  @instructor.client.send(Server.sessions.delete(Seen.of(@overview())))
 }
+
+// ## People and dogs
 
 pub fn Class.with_member(self, name: Str) -> Classmate {
   client = joined(name)
@@ -87,9 +93,19 @@ pub fn Class.bring(self, handler: Classmate) {
   handler.client.send(Server.roster.enter_dog(@id, handler.dog))
 }
 
-pub fn Class.tab_for(self, person: Classmate) -> BrowserTab {
-  person.client.open_tab("/sessions/{@id}")
+pub fn Class.withdraw(self, handler: Classmate) {
+  handler.client.send(Server.roster.withdraw_dog(@id, handler.dog))
 }
+
+pub fn Class.leave(self, person: Classmate) {
+  person.client.send(Server.roster.remove(@id, person.id))
+}
+
+pub fn Class.remove(self, person: Classmate) {
+  @instructor.client.send(Server.roster.remove(@id, person.id))
+}
+
+// ## Searches
 
 // Makes the server's next draw come out as `layout`, so that a test can work out its answers by
 // hand.
@@ -112,9 +128,13 @@ pub fn Class.look(self, number: Int, helper: Classmate) {
   helper.client.send(Server.searches.look(@id, number))
 }
 
+pub fn Class.mark_ready(self, number: Int, helper: Classmate) {
+  helper.client.send(Server.searches.mark_ready(@id, number))
+}
+
 pub fn Class.set_boxes(self, number: Int, helper: Classmate) {
   @look(number, helper)
-  helper.client.send(Server.searches.mark_ready(@id, number))
+  @mark_ready(number, helper)
 }
 
 // Draws a search, and has its helper get it ready for the dogs.
@@ -141,4 +161,27 @@ pub fn Class.close_unused(self) {
   @draw(1, @instructor, :all_empty)
   @finish(1)
   @close()
+}
+
+// ## What the class is shown
+// These ask as the instructor, unless they're given someone.
+
+pub fn Class.tab_for(self, person: Classmate) -> BrowserTab {
+  person.client.open_tab("/sessions/{@id}")
+}
+
+pub fn Class.overview(self) -> Overview { @instructor.client.send(Server.sessions.one(@id)) }
+
+pub fn Class.course_id(self) -> Text? { @overview().course?.id }
+
+pub fn Class.latest(self) -> Progress { @instructor.client.send(Server.progress.list(@id))[0] }
+
+pub fn Class.layout_for(self, number: Int, person: Classmate) -> Layout {
+  person.client.send(Server.searches.layout(@id, number))
+}
+
+// Closes the session, and returns its report.
+pub fn Class.closing_report(self) -> Report {
+  @close()
+  @instructor.client.send(Server.reports.for_session(@id)) else panic("it's closed")
 }

@@ -1,5 +1,4 @@
 // Helpers for the tests that read a course's report.
-import ../roster
 import ./class { Class, Classmate, planned_class }
 import ./scripts { play_day }
 
@@ -28,7 +27,7 @@ pub fn whole_weekend(teams: [(Str, Str)], saturdays: Str, sundays: Str) -> Weeke
 pub fn mixed_weekend() -> Weekend {
   var weekend = weekend_after([("Ann", "Juniper"), ("Cy", "Pip")], "111 220 003")
   (sunday, ann, cy) = (weekend.sunday, weekend.handlers[0], weekend.handlers[1])
-  cy.client.send(Server.roster.remove(sunday.id, cy.id))
+  sunday.leave(cy)
   di = sunday.with_handler("Di", "Wren")
   play_day(sunday, [ann, di], "444 000 55n")
   sunday.close()
