@@ -4,49 +4,42 @@ import test_tabs { css }
 import server/scenarios
 import ./main { play }
 import ./state { Stage }
-import ./testing/class { Class, Classmate, planned_class }
+import ./testing/class { planned_class }
+import ./testing/samples { Cast, full_class }
 import ./testing/screens { soon_shows }
-
-data Morning { birch: Class, ines: Classmate, ann: Classmate, bo: Classmate, hal: Classmate }
-
-fn morning() -> Morning {
-  birch = planned_class()
-  (ann, bo) = (birch.with_handler("Ann", "Juniper"), birch.with_handler("Bo", "Moss"))
-  Morning { ines: birch.instructor, hal: birch.with_member("Hal"), birch, ann, bo }
-}
 
 const has_seen_it = "You've seen the layout, so you can't finish this search before its boxes are ready. Start it, taking over as helper if you need to, and then excuse the dogs. That's counted beside each verdict."
 
 test "an instructor who has looked can't drop the search, whoever helps, but can excuse the dogs"
     with scenarios, test_tabs {
   play(() => {
-    Morning { birch, ines, ann, bo, hal } = morning()
+    Cast { birch, ines, ann, bo, cy, hal, .. } = full_class()
     birch.draw(1, ines, :scent_in(1))
     birch.look(1, ines)
     expect birch.finish(1) fails e and e.message == has_seen_it
     expect birch.latest().stage is :being_set
     birch.hand_over(1, hal)
-    expect birch.finish(1, excused: [ann, bo]) fails e and e.message == has_seen_it
+    expect birch.finish(1, excused: [ann, bo, cy]) fails e and e.message == has_seen_it
 
     birch.hand_over(1, ines)
     birch.set_boxes(1, ines)
-    birch.finish(1, excused: [ann, bo])
+    birch.finish(1, excused: [ann, bo, cy])
     birch.close()
-    expect birch.tab_for(ann).texts(css(".mark-counts")) == ["1 excused", "1 excused"]
+    expect birch.tab_for(ann).texts(css(".mark-counts")) == ["1 excused", "1 excused", "1 excused"]
   })
 }
 
 test "an instructor who hasn't looked drops a search, and nothing is excused"
     with scenarios, test_tabs {
   play(() => {
-    Morning { birch, ines, ann, hal, .. } = morning()
+    Cast { birch, ines, ann, hal, .. } = full_class()
     birch.draw(1, hal, :scent_in(1))
     birch.look(1, hal)
     birch.finish(1)
     birch.draw(2, ines, :scent_in(3))
     birch.finish(2)
     birch.close()
-    for dog in ["Juniper", "Moss"] {
+    for dog in ["Juniper", "Moss", "Pip"] {
       tab = birch.tab_for(ann)
       expect tab.count(css(".mark-counts")) == 0
       tab.click("See {dog}'s searches")
@@ -74,7 +67,7 @@ test "an instructor who looks just as they drop the search does one or the other
 test "the page says why a drop is refused, and the instructor ends the search by themselves"
     with scenarios, test_tabs {
   play(() => {
-    Morning { birch, ines, hal, .. } = morning()
+    Cast { birch, ines, hal, .. } = full_class()
     birch.draw(1, ines, :scent_in(1))
     birch.look(1, ines)
     birch.hand_over(1, hal)
@@ -87,7 +80,9 @@ test "the page says why a drop is refused, and the instructor ends the search by
     desk.type("New helper", "ines")
     for step in ["Hand it over", "Show me the layout", "The boxes are ready"] { desk.click(step) }
     expect not desk.is_visible(has_seen_it)
-    for step in ["Finish search 1", "Excused: Juniper", "Excused: Moss", "Finish it"] {
+    for step in [
+      "Finish search 1", "Excused: Juniper", "Excused: Moss", "Excused: Pip", "Finish it",
+    ] {
       desk.click(step)
     }
 
@@ -98,7 +93,7 @@ test "the page says why a drop is refused, and the instructor ends the search by
 test "a Finish dialog that was opened before the instructor looked is refused too"
     with scenarios, test_tabs {
   play(() => {
-    Morning { birch, ines, .. } = morning()
+    Cast { birch, ines, .. } = full_class()
     birch.draw(1, ines, :scent_in(1))
     desk = birch.tab_for(ines)
     desk.click("Finish search 1")

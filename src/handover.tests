@@ -12,36 +12,25 @@ import ./roster
 import ./runs
 import ./searches
 import ./testing/class { Class, Classmate, class_of, planned_class }
+import ./testing/samples { Cast, full_class }
 import ./testing/screens { soon_lacks, soon_shows }
+import ./testing/scripts { play_searches }
 
 // Search 2 is running, with the scent in box 3, and Hal is its helper. Ann has called box 3 for
-// Juniper. Bo's Moss and Cy's Pip ran search 1, and are waiting. Di and Hal have no dogs.
-data Midway {
-  birch: Class,
-  ann: Classmate,
-  bo: Classmate,
-  cy: Classmate,
-  di: Classmate,
-  hal: Classmate,
-}
-
-fn midway() -> Midway {
-  birch = planned_class()
-  (ann, bo) = (birch.with_handler("Ann", "Juniper"), birch.with_handler("Bo", "Moss"))
-  cy = birch.with_handler("Cy", "Pip")
-  (di, hal) = (birch.with_member("Di"), birch.with_member("Hal"))
-  birch.start(1, birch.instructor, :all_empty)
-  for handler in [ann, bo, cy] { birch.call(1, handler, :clear) }
-  birch.finish(1)
+// Juniper. Moss and Pip ran search 1, and are waiting.
+fn midway() -> Cast {
+  cast = full_class()
+  Cast { birch, ann, bo, cy, hal, .. } = cast
+  play_searches(birch, [ann, bo, cy], "0000")
   birch.start(2, hal, :scent_in(3))
   birch.call(2, ann, :alert(3))
-  Midway { birch, ann, bo, cy, di, hal }
+  cast
 }
 
 test "a helper who is passed over before looking can't look, and their dog is still due"
     with scenarios {
   play(() => {
-    Midway { birch, bo, cy, di, .. } = midway()
+    Cast { birch, bo, cy, di, .. } = midway()
     birch.hand_over(2, cy)
     birch.hand_over(2, di)
     expect birch.look(2, cy) fails e and e.message == "You aren't the helper for search 2."
@@ -59,7 +48,7 @@ test "a helper who is passed over before looking can't look, and their dog is st
 
 test "a helper who looked still sits out once they're replaced" with scenarios {
   play(() => {
-    Midway { birch, bo, cy, di, .. } = midway()
+    Cast { birch, bo, cy, di, .. } = midway()
     birch.hand_over(2, cy)
     birch.look(2, cy)
     birch.hand_over(2, di)
@@ -71,7 +60,7 @@ test "a helper who looked still sits out once they're replaced" with scenarios {
 
 test "the earlier helper can leave, and the new one can't" with scenarios {
   play(() => {
-    Midway { birch, di, hal, .. } = midway()
+    Cast { birch, di, hal, .. } = midway()
     birch.hand_over(2, di)
     birch.leave(hal)
     expect birch.leave(di) fails e
@@ -82,7 +71,7 @@ test "the earlier helper can leave, and the new one can't" with scenarios {
 test "only the instructor hands a search over, to someone in the session, before it's finished"
     with scenarios {
   play(() => {
-    Midway { birch, ann, bo, cy, di, hal } = midway()
+    Cast { birch, ann, bo, cy, di, hal, .. } = midway()
     admin = signed_in("admin")
     _ = admin.send(Server.roster.join(birch.code))
     for other in [copy hal.client, copy ann.client, admin] {
@@ -101,7 +90,7 @@ test "only the instructor hands a search over, to someone in the session, before
 
 test "a change of helper lasts through a restart, with the search still running" with scenarios {
   play(() => {
-    Midway { birch, di, .. } = midway()
+    Cast { birch, di, .. } = midway()
     birch.hand_over(2, di)
     kill()
     start([])
@@ -127,7 +116,7 @@ test "someone who has made a call can't take over, even if their other dog is st
 test "a new helper who looks just as they call either sees or handles, and never both"
     with scenarios {
   play(() => {
-    Midway { birch, cy, .. } = midway()
+    Cast { birch, cy, .. } = midway()
     birch.hand_over(2, cy)
     simulate(only: [], () => {
       replies = tasks.map_index(2, i => match i {
@@ -159,7 +148,7 @@ fn Class.revealed_lines(self) -> List<Text> {
 
 test "the dogs go on running while a new helper takes over and looks" with scenarios, test_tabs {
   play(() => {
-    Midway { birch, ann, bo, cy, di, hal } = midway()
+    Cast { birch, ann, bo, cy, di, hal, .. } = midway()
     (desk, dis) = (birch.tab_for(birch.instructor), birch.tab_for(di))
     others = [ann, bo, cy, hal].map(person => birch.tab_for(person)) + [desk]
     hand_to(desk, "Di")
@@ -193,7 +182,7 @@ test "the dogs go on running while a new helper takes over and looks" with scena
 test "a handler who takes over is warned, and their dog sits out once they've looked"
     with scenarios, test_tabs {
   play(() => {
-    Midway { birch, bo, cy, .. } = midway()
+    Cast { birch, bo, cy, .. } = midway()
     (desk, cys) = (birch.tab_for(birch.instructor), birch.tab_for(cy))
     hand_to(desk, "Cy (Pip would sit out)")
     expect soon_shows(cys, "You've taken over as helper")
@@ -215,7 +204,7 @@ test "a handler who takes over is warned, and their dog sits out once they've lo
 test "the earlier helper loses the panel, and is listed once if it's handed back"
     with scenarios, test_tabs {
   play(() => {
-    Midway { birch, bo, cy, di, hal, .. } = midway()
+    Cast { birch, bo, cy, di, hal, .. } = midway()
     (desk, hals) = (birch.tab_for(birch.instructor), birch.tab_for(hal))
     hals.click("Show me the layout")
     hand_to(desk, "Di")
@@ -236,7 +225,7 @@ test "the earlier helper loses the panel, and is listed once if it's handed back
 test "nobody who has called is offered, and a new helper who calls has to be replaced"
     with scenarios, test_tabs {
   play(() => {
-    Midway { birch, cy, .. } = midway()
+    Cast { birch, cy, .. } = midway()
     (desk, cys) = (birch.tab_for(birch.instructor), birch.tab_for(cy))
     desk.click("Change helper")
     expect desk.texts(css(".picker option"))

@@ -15,7 +15,8 @@ import ./runs
 import ./searches
 import ./sessions
 import ./testing/class { Class, Classmate, class_of, next_setup, planned_class }
-import ./testing/scripts { play_day }
+import ./testing/samples { Cast, cast_around }
+import ./testing/scripts { play_day, play_searches }
 
 test "no handler, instructor or admin can tell a layout, even after making a call" with scenarios {
   set_time_limit(10m)
@@ -76,39 +77,28 @@ test "nobody else can tell what a handler called, even the helper" with scenario
 // Any code can compare two saved layouts, or two of a handler's calls, with `==`. So that a reply
 // that did would be caught, the secret is box 2 in one world, and so are all the others.
 
-// Birch's first search is finished. Ann's dog has the course's closed session in its record, Hal
-// helped with that search, and Lee looked at its layout and then left. Rae's dog had a no call, and
-// Sam hasn't done anything yet.
-data Morning {
-  birch: Class,
-  ann: Classmate,
-  hal: Classmate,
-  lee: Classmate,
-  rae: Classmate,
-  sam: Classmate,
-}
-
-fn play_morning() -> Morning {
+// Birch's first search is finished. Ann's dog has the course's closed session in its record, Bo
+// helped with that search, and Cy looked at its layout and then left. Di's dog had a no call, and
+// Hal hasn't done anything yet.
+fn after_first_search() -> Cast {
   anise = planned_class()
-  (ann, ines) = (anise.with_handler("ann", "Juniper"), anise.instructor)
-  anise.start(1, ines, :scent_in(2))
-  anise.call(1, ann, :alert(2))
-  anise.finish(1)
+  ann = anise.with_handler("Ann", "Juniper")
+  play_searches(anise, [ann], "22")
   anise.close()
 
   birch = anise.plan_next("Birch again")
   birch.bring(ann)
-  (hal, lee) = (birch.with_handler("hal", "Moss"), birch.with_handler("lee", "Pip"))
-  (rae, sam) = (birch.with_handler("rae", "Wren"), birch.with_member("sam"))
-  birch.draw(1, lee, :scent_in(2))
-  birch.look(1, lee)
-  birch.hand_over(1, hal)
-  birch.leave(lee)
-  birch.set_boxes(1, hal)
+  var cast = cast_around(birch, ann)
+  cast.di.dog = birch.enter(cast.di, "Wren")
+  birch.draw(1, cast.cy, :scent_in(2))
+  birch.look(1, cast.cy)
+  birch.hand_over(1, cast.bo)
+  birch.leave(cast.cy)
+  birch.set_boxes(1, cast.bo)
   birch.call(1, ann, :alert(2))
-  birch.finish(1, no_call: [rae])
+  birch.finish(1, no_call: [cast.di])
   birch.withdraw_and_delete_spares(ann)
-  Morning { birch, ann, hal, lee, rae, sam }
+  cast
 }
 
 // two_worlds learns from these how to make such calls.
@@ -162,14 +152,13 @@ test "a finished search's layout is kept from other helpers, past and present, a
     with scenarios {
   set_time_limit(10m)
   two_worlds.run(play, worlds => {
-    Morning { birch, ann, hal, lee, rae, sam } = play_morning()
-    ines = birch.instructor
-    outsiders = [ann, hal, lee, rae, ines]
+    Cast { birch, ines, ann, bo, cy, di, hal } = after_first_search()
+    outsiders = [ann, bo, cy, di, ines]
 
-    // Rae is picked to help, and is replaced before looking.
-    drawing = Server.searches.draw_next(birch.id, 2, rae.id)
+    // Di is picked to help, and is replaced before looking.
+    drawing = Server.searches.draw_next(birch.id, 2, di.id)
     _ = worlds.secretly_either(
-      owner: sam.client,
+      owner: hal.client,
       outsiders: outsiders.map(person => copy person.client),
       () => {
         birch.load_die(:scent_in(2))
@@ -182,24 +171,24 @@ test "a finished search's layout is kept from other helpers, past and present, a
     )
 
     birch.ask_about_search_2(outsiders)
-    birch.hand_over(2, sam)
-    expect birch.look(2, rae) fails e and e.kind is :forbidden
-    birch.bring(lee)
-    extras = birch.enter_two_more(rae)
-    birch.set_boxes(2, sam)
-
-    // Hal takes over while the dogs are running, and makes his call before he asks to look.
     birch.hand_over(2, hal)
+    expect birch.look(2, di) fails e and e.kind is :forbidden
+    birch.bring(cy)
+    extras = birch.enter_two_more(di)
+    birch.set_boxes(2, hal)
+
+    // Bo takes over while the dogs are running, and makes his call before he asks to look.
+    birch.hand_over(2, bo)
     birch.ask_about_search_2(outsiders)
-    for handler in [ann, hal, lee, rae] { birch.call(2, handler, :alert(2)) }
-    expect birch.look(2, hal) fails e and e.kind is :forbidden
+    for handler in [ann, bo, cy, di] { birch.call(2, handler, :alert(2)) }
+    expect birch.look(2, bo) fails e and e.kind is :forbidden
     expect birch.hand_over(2, ann) fails e and e.kind is :invalid
     birch.ask_about_search_2(outsiders)
 
     birch.finish_2_with_marks(extras)
     birch.ask_about_search_2(outsiders)
-    birch.start(3, rae, :scent_in(2))
-    birch.ask_about_search_2(outsiders + [copy sam])
+    birch.start(3, di, :scent_in(2))
+    birch.ask_about_search_2(outsiders + [copy hal])
     birch.try_edits(outsiders)
   })
 }
@@ -208,14 +197,13 @@ test "a call in a finished search is kept from helpers, past and present, and fr
     with scenarios {
   set_time_limit(10m)
   two_worlds.run(play, worlds => {
-    Morning { birch, ann, hal, lee, rae, sam } = play_morning()
-    ines = birch.instructor
-    outsiders = [hal, lee, rae, sam, ines]
-    birch.draw(2, rae, :scent_in(2))
-    birch.hand_over(2, sam)
-    birch.bring(lee)
-    extras = birch.enter_two_more(rae)
-    birch.set_boxes(2, sam)
+    Cast { birch, ines, ann, bo, cy, di, hal } = after_first_search()
+    outsiders = [bo, cy, di, hal, ines]
+    birch.draw(2, di, :scent_in(2))
+    birch.hand_over(2, hal)
+    birch.bring(cy)
+    extras = birch.enter_two_more(di)
+    birch.set_boxes(2, hal)
     _ = worlds.secretly_either(
       owner: ann.client,
       outsiders: outsiders.map(person => copy person.client),
@@ -227,10 +215,10 @@ test "a call in a finished search is kept from helpers, past and present, and fr
     expect birch.hand_over(2, ann) fails e and e.kind is :invalid
     birch.hand_over(2, ines)
     birch.look(2, ines)
-    for handler in [hal, lee, rae] { birch.call(2, handler, :alert(2)) }
+    for handler in [bo, cy, di] { birch.call(2, handler, :alert(2)) }
     birch.finish_2_with_marks(extras)
     birch.ask_about_search_2(outsiders)
-    birch.start(3, rae, :scent_in(2))
+    birch.start(3, di, :scent_in(2))
     birch.ask_about_search_2(outsiders)
     birch.try_edits(outsiders)
   })

@@ -1,12 +1,35 @@
-// A whole class, played out, for the tests that read a report.
+// Classes that are ready to use, all with the same people.
 import ./class { Class, Classmate, planned_class }
 import ./scripts { play_searches }
 
-pub data Saturday { birch: Class, ann: Classmate, bo: Classmate, cy: Classmate, di: Classmate }
+// Ines is the instructor. Ann enters Juniper, Bo enters Moss and Cy enters Pip. Di and Hal begin
+// with no dogs.
+pub data Cast {
+  birch: Class,
+  ines: Classmate,
+  ann: Classmate,
+  bo: Classmate,
+  cy: Classmate,
+  di: Classmate,
+  hal: Classmate,
+}
+
+// Everyone is in the session, and no search has been drawn.
+pub fn full_class() -> Cast {
+  birch = planned_class()
+  cast_around(birch, birch.with_handler("Ann", "Juniper"))
+}
+
+// The others join a session that Ann is already in.
+pub fn cast_around(birch: Class, ann: Classmate) -> Cast {
+  (bo, cy) = (birch.with_handler("Bo", "Moss"), birch.with_handler("Cy", "Pip"))
+  (di, hal) = (birch.with_member("Di"), birch.with_member("Hal"))
+  Cast { ines: birch.instructor, birch, ann, bo, cy, di, hal }
+}
 
 // Each line is one word of a script, for Juniper, Moss, Pip and Wren. Juniper follows the scent,
 // Moss favors box 2, Pip never comes away clear, and Wren arrives late.
-const searches = """
+const saturdays_searches = """
   4 4 4 4 -
   0 0 2 5 -
   1 1 2 1 -
@@ -19,15 +42,11 @@ const searches = """
   3 3 h 3 3
   """
 
-// Runs every search, and leaves the session open.
-pub fn play_saturday() -> Saturday {
-  birch = planned_class()
-  (ann, bo) = (birch.with_handler("Ann", "Juniper"), birch.with_handler("Bo", "Moss"))
-  (cy, di) = (birch.with_handler("Cy", "Pip"), birch.with_handler("Di", "Wren"))
-  play_searches(
-    birch,
-    [copy ann, copy bo, copy cy, copy di],
-    searches.replace(" ", "").lines().join(" "),
-  )
-  Saturday { birch, ann, bo, cy, di }
+// Runs every search, with Wren as Di's dog, and leaves the session open.
+pub fn play_saturday() -> Cast {
+  var cast = full_class()
+  cast.di.dog = cast.birch.enter(cast.di, "Wren")
+  script = saturdays_searches.replace(" ", "").lines().join(" ")
+  play_searches(cast.birch, [cast.ann, cast.bo, cast.cy, cast.di], script)
+  cast
 }
