@@ -1,7 +1,7 @@
 // Changing the helper of a search that's running.
 import tasks
 import test_tabs { BrowserTab, css }
-import server/scenarios { becomes_true, kill, start }
+import server/scenarios { kill, start }
 import ../share/scoring
 import ../share/trial { BoxNumber, Layout, Plan, usual_plan }
 import ./account { signed_in }

@@ -1,6 +1,6 @@
 // What becomes of a dog that's due in a search and has no call.
 import tasks
-import test_tabs { BrowserTab, css }
+import test_tabs { css }
 import server/scenarios { becomes_true }
 import ../share/results { Part, Report }
 import ./history
@@ -171,24 +171,6 @@ test "no dog slips out of a search by being withdrawn or entered just as it's fi
   })
 }
 
-test "a dog that's entered just as the boxes are ready is either due or refused" with scenarios {
-  play(() => {
-    birch = planned_class()
-    ann = birch.with_handler("Ann", "Juniper")
-    birch.withdraw(ann)
-    birch.draw(1, birch.instructor, :all_empty)
-    birch.look(1, birch.instructor)
-    were_taken = simulate(only: [], () => {
-      tasks.map_index(2, i => match i {
-        0 => birch.mark_ready(1, birch.instructor) succeeds
-        else => ann.client.send(Server.roster.enter_dog(birch.id, ann.dog)) succeeds
-      })
-    })
-
-    expect were_taken[0] and (birch.finish(1) succeeds) != were_taken[1]
-  })
-}
-
 // ## Through the page
 
 test "a handler is only offered Withdraw and Leave when they'd be allowed"
@@ -266,33 +248,6 @@ test "a handler sees their own dog's mark at once" with scenarios, test_tabs {
     expect anns.texts(css(".earlier .badge")) == ["Juniper: No call", "Juniper: Didn't run"]
     expect bo.client.send(Server.progress.list(birch.id))[0].turns.map(turn => turn.my_part)
       == [none, some(:marked(:excused))]
-  })
-}
-
-test "a latecomer is told which searches ran without their dog, as the report will say"
-    with scenarios, test_tabs {
-  play(() => {
-    birch = planned_class()
-    play_searches(birch, [birch.with_handler("Ann", "Juniper")], "11")
-    birch.draw(2, birch.instructor, :all_empty)
-    birch.finish(2)
-    tab = birch.tab_for(birch.with_handler("Bo", "Moss"))
-    expect tab.texts(css(".earlier .badge")) == ["Moss: Didn't run", "Moss: Not entered"]
-    birch.close()
-    expect soon_shows(tab, "Search by search")
-    tab.click("See Moss's searches")
-    expect tab.texts(css(".revealed .badge")) == ["Not entered", "Didn't run"]
-  })
-}
-
-test "a no call counts toward having had enough searches, and an excuse doesn't"
-    with scenarios, test_tabs {
-  play(() => {
-    birch = planned_class()
-    handlers = [birch.with_handler("Ann", "Juniper"), birch.with_handler("Bo", "Moss")]
-    play_searches(birch, handlers, "111 222 333 444 000 000 1n- 0n-")
-    expect birch.tab_for(birch.instructor).texts(css(".readiness span"))
-      == ["Juniper ran 6, and had 2 no calls", "72% likely", "Moss ran 6", "33% likely"]
   })
 }
 

@@ -1,5 +1,5 @@
 // Planning the session that follows another, which makes a course of them.
-import calls { Edit, Seen }
+import calls { Edit }
 import tasks
 import test_tabs { css }
 import server/scenarios { wait }
@@ -8,7 +8,7 @@ import ./account { signed_in }
 import ./main { play }
 import ./people { invited }
 import ./roster
-import ./sessions { Overview }
+import ./sessions
 import ./testing/class { next_setup, planned_class }
 import ./testing/screens { soon_shows }
 

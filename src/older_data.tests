@@ -5,7 +5,7 @@ import server/backend { fake_user }
 import server/private_rows { Private }
 import ../share/results
 import ../share/scoring { Score, runs_of }
-import ../share/trial { Call, Layout, Mark, usual_plan }
+import ../share/trial { Layout, Mark, usual_plan }
 import ./courses
 import ./history
 import ./reports
