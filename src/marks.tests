@@ -9,7 +9,7 @@ import ./progress
 import ./reports
 import ./roster
 import ./testing/class { Classmate, planned_class, rename_dog }
-import ./testing/screens { soon_shows, summary_in, table_rows }
+import ./testing/screens { soon_shows, summary_in, table_column, table_rows }
 import ./testing/scripts { play_searches }
 
 // Pip has four finds and two right clears, out of eleven scented searches and five empty ones.
@@ -213,6 +213,25 @@ test "the instructor is asked about each due dog until it has a call" with scena
     desk.click("Finish it")
     expect soon_shows(desk, "Search 1 is finished") and not desk.is_visible("Finish it")
     expect birch.call(1, ann, :clear) fails e and e.message.starts_with("Search 1 is finished")
+  })
+}
+
+test "if the last dog's call comes in while it's being marked, the finish keeps the call"
+    with scenarios, test_tabs {
+  play(() => {
+    birch = planned_class()
+    ann = birch.with_handler("Ann", "Juniper")
+    birch.start(1, birch.instructor, :scent_in(4))
+    desk = birch.tab_for(birch.instructor)
+    desk.click("Finish search 1")
+    desk.click("No call: Juniper")
+    birch.call(1, ann, :alert(4))
+    expect soon_shows(desk, "No dog is left to mark.")
+    desk.click("Finish it")
+    expect soon_shows(desk, "Search 1 is finished")
+    birch.close()
+    tab = birch.tab_for(ann)
+    expect table_column(tab, "Finds") == ["1"] and table_column(tab, "No calls") == ["0"]
   })
 }
 

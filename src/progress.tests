@@ -56,6 +56,25 @@ test "a helper who backs out hasn't seen the layout, and someone else takes over
   })
 }
 
+test "a helper can cover the layout while the dogs run, and a reload covers it too"
+    with scenarios, test_tabs {
+  play(() => {
+    birch = planned_class()
+    bo = birch.with_handler("Bo", "Moss")
+    birch.start(1, bo, :scent_in(4))
+    tab = birch.tab_for(bo)
+    expect tab.is_visible("Now keep out of sight")
+    expect tab.is_visible("Moss sits this one out, since you've seen the layout.")
+    for is_reloaded in [false, true] {
+      tab.click("Show me the layout")
+      expect tab.is_visible("Scent in box 4") and tab.texts(css(".carton.scented")) == ["4"]
+      if is_reloaded { tab.reload() } else { tab.click("Cover it") }
+      expect tab.is_visible("Now keep out of sight")
+      expect not tab.is_visible("Scent in box 4") and tab.count(css(".carton")) == 0
+    }
+  })
+}
+
 test "those with no dog are offered first as helper, and take turns" with scenarios, test_tabs {
   play(() => {
     birch = planned_class()

@@ -6,9 +6,9 @@ import ./account { joined, signed_in }
 import ./main { play }
 import ./people
 import ./roster
-import ./testing/class { planned_class }
+import ./testing/class { Classmate, planned_class }
 import ./testing/samples { play_saturday }
-import ./testing/screens { soon_shows, table_column, table_rows }
+import ./testing/screens { soon_shows, summary_in, table_column, table_rows }
 import ./testing/scripts { play_searches }
 
 test "closing reveals the layouts and calls to the class, and to nobody else" with scenarios {
@@ -271,6 +271,35 @@ test "going to one box every time is judged on a dog's own calls, and never on t
   })
 }
 
+test "a dog that never alerts is said not to, in its row, on its card and in its record"
+    with scenarios, test_tabs {
+  play(() => {
+    birch = planned_class()
+    ann = birch.with_handler("Ann", "Juniper")
+    play_searches(birch, [ann], "10 20 30 40 00 00")
+    birch.close()
+    tab = birch.tab_for(ann)
+    expect table_rows(tab) == ["Juniper | Ann | Not yet | 0 | 0 | 0 | 0 | 2 | 4 | 0 | Never alerts"]
+    expect tab.texts(css(".reading")) == ["Never alerted, even when the scent was there."]
+    expect summary_in(tab) == "Not yet | 0 of 4 (0%) | 2 of 2 (100%)"
+    tab.visit("/dogs")
+    expect tab.texts(css(".history .badge")) == ["Never alerts", "Not yet"]
+  })
+}
+
+test "the class is warned of a box that is no one dog's favorite" with scenarios, test_tabs {
+  play(() => {
+    birch = planned_class()
+    handlers = [birch.with_handler("Ann", "Juniper"), birch.with_handler("Bo", "Moss")]
+    play_searches(birch, handlers, "022 020 100")
+    birch.close()
+    tab = birch.tab_for(handlers[0])
+    expect table_column(tab, "Habit") == ["None seen", "None seen"]
+    expect tab.texts(css(".whole-class p"))
+      == ["Box 2 drew 3 false alerts, from 2 dogs. Check it for lingering odor."]
+  })
+}
+
 test "a dog's own page has each search, with its call and what came of it"
     with scenarios, test_tabs {
   play(() => {
@@ -322,5 +351,28 @@ test "a report with no dogs says so" with scenarios, test_tabs {
     birch.finish(1)
     birch.close()
     expect birch.tab_for(birch.instructor).is_visible("No dog was entered in this session.")
+  })
+}
+
+test "a class of 26 dogs has two pages of table, and a card for each with a handler's own first"
+    with scenarios, test_tabs {
+  play(() => {
+    birch = planned_class()
+    (ann, bo) = (birch.with_member("Ann"), birch.with_member("Bo"))
+    names = List.filled_by(26, i => "Dog {"ABCDEFGHIJKLMNOPQRSTUVWXYZ"[i..i + 1]}")
+    handlers = List.filled_by(26, i => {
+      owner = if i < 13 { ann } else { bo }
+      Classmate { ..owner, dog: birch.enter(owner, names[i]) }
+    })
+
+    birch.start(1, birch.instructor, :all_empty)
+    birch.finish(1, excused: handlers)
+    birch.close()
+    tab = birch.tab_for(bo)
+    expect tab.texts(css(".stats dd"))[0] == "0 of 26"
+    expect tab.texts(css(".dog-card h3")) == names[13..] + names[..13]
+    expect table_column(tab, "Dog") == names[..25]
+    tab.click("Next page")
+    expect table_column(tab, "Dog") == ["Dog Z"]
   })
 }

@@ -93,6 +93,21 @@ test "someone leaves a session" with scenarios, test_tabs {
   })
 }
 
+test "an instructor who has entered a dog can't leave, even before the first search"
+    with scenarios, test_tabs {
+  play(() => {
+    birch = planned_class()
+    ines = birch.instructor
+    _ = birch.enter(ines, "Rex")
+    desk = birch.tab_for(ines)
+    expect desk.texts(css(".attendees small")) == ["Instructor, with Rex"]
+    expect not desk.is_visible("Leave")
+    expect birch.leave(ines) fails e and e.message == "An instructor can't leave their own session."
+    desk.visit("/")
+    expect desk.texts(css(".session .badge")) == ["Not started"]
+  })
+}
+
 test "leaving and coming back doesn't undo having seen a layout" with scenarios {
   play(() => {
     birch = planned_class()

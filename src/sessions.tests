@@ -62,6 +62,22 @@ test "a member can't plan a session, or see one that they aren't in" with scenar
   })
 }
 
+test "a member is shown no form for planning, editing or following a session"
+    with scenarios, test_tabs {
+  play(() => {
+    birch = planned_class()
+    tab = birch.tab_for(birch.with_handler("Ann", "Juniper"))
+    for (address, reason) in [
+      (Text("/plan"), "Only an instructor can plan a session."),
+      ("/sessions/{birch.id}/edit", "Only its instructor can edit a session"),
+      ("/sessions/{birch.id}/next", "Only its instructor can follow a session"),
+    ] {
+      tab.visit(address)
+      expect tab.count(css("form")) == 0 and tab.texts(css("main p"))[0].starts_with(reason)
+    }
+  })
+}
+
 test "the form says how many searches a standard will take" with scenarios, test_tabs {
   play(() => {
     tab = signed_in("admin").open_tab("/plan")

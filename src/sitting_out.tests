@@ -3,7 +3,8 @@ import test_tabs { css }
 import server/scenarios
 import ./main { play }
 import ./testing/class { Classmate, planned_class }
-import ./testing/screens { table_rows }
+import ./testing/screens { summary_in, table_rows }
+import ./testing/scripts { play_searches }
 import ./testing/weekend { whole_weekend }
 
 test "a dog sits out whether its handler helped from the start or looked in place of calling"
@@ -34,6 +35,23 @@ test "a dog sits out whether its handler helped from the start or looked in plac
     ]
     tab.click("See Rex's searches")
     expect tab.texts(css(".mark-counts")) == ["1 excused · 2 sat out"]
+  })
+}
+
+test "a dog that was only excused or sat out is said to have run no searches"
+    with scenarios, test_tabs {
+  play(() => {
+    birch = planned_class()
+    var bo = birch.with_member("Bo")
+    bo.dog = birch.enter(bo, "Moss", breed: "Beagle")
+    play_searches(birch, [bo], "1- 2- 0- 3- 4- 5h")
+    birch.close()
+    tab = birch.tab_for(bo)
+    expect tab.texts(css(".dog-card hgroup p, .reading"))
+      == ["Beagle, with Bo", "Didn't run any searches."]
+    expect summary_in(tab) == "Too few searches | 5 excused · 1 sat out | None run | None run"
+    tab.click("See Moss's searches")
+    expect tab.texts(css(".revealed small"))[5] == "The handler saw the layout"
   })
 }
 

@@ -72,8 +72,8 @@ pub fn Class.with_handler(self, name: Str, dog_name: Str) -> Classmate {
   Classmate { ..member, dog: @enter(member, dog_name) }
 }
 
-pub fn add_dog(owner: TestClient, name: Str) -> Text {
-  owner.send(Server.dogs.add(Profile { name, breed: "" }))
+pub fn add_dog(owner: TestClient, name: Str, breed: Str = "") -> Text {
+  owner.send(Server.dogs.add(Profile { name, breed }))
 }
 
 pub fn rename_dog(owner: TestClient, id: Str, name: Str) {
@@ -81,8 +81,8 @@ pub fn rename_dog(owner: TestClient, id: Str, name: Str) {
   _ = owner.send(Server.dogs.update(id, Edit.of(dog.profile, Profile { ..dog.profile, name })))
 }
 
-pub fn Class.enter(self, handler: Classmate, dog_name: Str) -> Text {
-  dog_id = add_dog(handler.client, dog_name)
+pub fn Class.enter(self, handler: Classmate, dog_name: Str, breed: Str = "") -> Text {
+  dog_id = add_dog(handler.client, dog_name, breed: breed)
   handler.client.send(Server.roster.enter_dog(@id, dog_id))
   dog_id
 }
