@@ -14,11 +14,10 @@ const most_luck = 0.1
 pub fn habits_in(runs: [Run], boxes: BoxCount) -> List<Habit> {
   var habits: List<Habit> = favored_boxes(runs, boxes).map(box => Habit.favors(box))
   clears = runs.count(run => run.call == :clear)
-  if clears == 0 and scoring.empty_score(runs, []).searches >= 2 { habits.push(:always_alerts) }
-  if clears == runs.size and scoring.scented_score(runs, []).searches >= 3 {
-    habits.push(:never_alerts)
-  }
-
+  empty = runs.count(run => run.layout is :all_empty)
+  scented = runs.size - empty
+  if clears == 0 and empty >= 2 { habits.push(:always_alerts) }
+  if clears == runs.size and scented >= 3 { habits.push(:never_alerts) }
   habits
 }
 

@@ -1,6 +1,6 @@
 // What everyone in a session sees once it's closed.
-import ./scoring { Verdict }
-import ./trial { Call, Layout, Mark, Run }
+import ./scoring { Scores, Verdict }
+import ./trial { Call, Layout, Mark, Run, Standard }
 
 // A dog sits out if its handler saw the layout. `did_not_run` is for a search in which no dog was
 // marked, since it was finished before its boxes were ready, or before the app had marks.
@@ -23,6 +23,19 @@ pub fn no_calls_in(turns: [RevealedTurn]) -> List<Layout> {
   turns.filter_map(turn => turn.no_call())
 }
 
+pub fn count_of(turns: [RevealedTurn], part: Part) -> Size {
+  turns.count(turn => turn.part == part)
+}
+
+// A dog is scored and judged on its turns, whether they're from one session or a whole course.
+pub fn scores_in(turns: [RevealedTurn]) -> Scores {
+  scoring.scores(runs_in(turns), no_calls_in(turns))
+}
+
+pub fn verdict_on(turns: [RevealedTurn], standard: Standard) -> Verdict {
+  scoring.verdict(runs_in(turns), no_calls_in(turns), standard)
+}
+
 // `turns` has one for each of the session's searches, in order.
 pub data DogResult {
   key dog_id: Text,
@@ -33,8 +46,6 @@ pub data DogResult {
   turns: List<RevealedTurn>,
   verdict: Verdict,
 }
-
-pub fn DogResult.count_of(self, part: Part) -> Size { @turns.count(turn => turn.part == part) }
 
 // `seen_by` has the names of those who were shown the layout.
 pub data RevealedSearch { key number: Int, layout: Layout, seen_by: List<Text> }
@@ -58,16 +69,7 @@ pub data SessionResult { key session_id: Text, result: DogResult }
 // `sessions` has each closed one that the dog was entered in, in the order planned.
 pub data CourseResult { key dog_id: Text, sessions: List<SessionResult>, verdict: Verdict }
 
-pub fn runs_over(sessions: [SessionResult]) -> List<Run> {
-  sessions.flat_map(session => runs_in(session.result.turns))
-}
-
-pub fn no_calls_over(sessions: [SessionResult]) -> List<Layout> {
-  sessions.flat_map(session => no_calls_in(session.result.turns))
-}
-
-// The dog's result as if its sessions were one, in which the searches' numbers start over.
-pub fn CourseResult.pooled(self) -> DogResult {
-  turns = @sessions.flat_map(session => session.result.turns)
-  DogResult { ..@sessions[0].result, turns, verdict: @verdict }
+// A course is judged as if its sessions were one, in which the searches' numbers start over.
+pub fn pooled_turns(sessions: [SessionResult]) -> List<RevealedTurn> {
+  sessions.flat_map(session => session.result.turns)
 }

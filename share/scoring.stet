@@ -23,19 +23,14 @@ pub fn count_of(runs: [Run], wanted: Outcome) -> Size { runs.count(run => outcom
 // How many searches of one kind count for a dog, and how many of those it got right.
 pub data Score { right: Size, searches: Size }
 
-pub fn scented_score(runs: [Run], no_calls: [Layout]) -> Score {
-  Score {
-    right: count_of(runs, :find),
-    searches: runs.count(run => run.layout != :all_empty)
-      + no_calls.count(layout => layout != :all_empty),
-  }
-}
+pub data Scores { scented: Score, empty: Score }
 
-pub fn empty_score(runs: [Run], no_calls: [Layout]) -> Score {
-  Score {
-    right: count_of(runs, :right_clear),
-    searches: runs.count(run => run.layout == :all_empty)
-      + no_calls.count(layout => layout == :all_empty),
+pub fn scores(runs: [Run], no_calls: [Layout]) -> Scores {
+  empty = runs.count(run => run.layout == :all_empty) + no_calls.count(it => it == :all_empty)
+  scented = runs.count(run => run.layout != :all_empty) + no_calls.count(it => it != :all_empty)
+  Scores {
+    scented: Score { right: count_of(runs, :find), searches: scented },
+    empty: Score { right: count_of(runs, :right_clear), searches: empty },
   }
 }
 
@@ -86,9 +81,8 @@ pub fn verdict(runs: [Run], no_calls: [Layout], standard: Standard) -> Verdict {
 
   claim if is_faultless and no_calls.is_empty() { result != :not_yet }
 
-  on_scented = scented_score(runs, no_calls).standing(standard.scented)
-  on_empty = empty_score(runs, no_calls).standing(standard.empty)
-  overall(on_scented, on_empty)
+  Scores { scented, empty } = scores(runs, no_calls)
+  overall(scented.standing(standard.scented), empty.standing(standard.empty))
 }
 
 // A handler gains nothing by keeping quiet. If a dog passes with a no call, it would have passed

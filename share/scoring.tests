@@ -24,7 +24,7 @@ test "a dog passes on exactly the standard, and not just under it" {
   expect verdict(runs_of("1>1 2>2 3>3 4>0 0>0 0>0"), [], standard) == :passed
   expect verdict(runs_of("1>1 2>2 4>0 0>0 0>0"), [], standard) == :not_yet
   expect verdict(runs_of("1>1 2>2 3>3 0>0 0>0 0>1"), [], standard) == :not_yet
-  expect empty_score(runs_of("0>0 0>0 0>1"), []).percent() == 66
+  expect scores(runs_of("0>0 0>0 0>1"), []).empty.percent() == 66
 }
 
 test "a perfect score on one kind doesn't make up for the other" {
@@ -37,14 +37,14 @@ test "too few searches of a kind is no pass, and doesn't hide falling short on t
   expect verdict(runs_of("1>1 2>2 3>3 0>0"), [], standard) == :too_few
   expect verdict(runs_of("1>1 2>2 0>0 0>0"), [], standard) == :too_few
   expect verdict(runs_of("1>0 2>0 3>3"), [], standard) == :not_yet
-  expect scented_score([], []).percent() is none
+  expect scores([], []).scented.percent() is none
 }
 
 test "a no call is a search of its layout's kind that the dog got wrong" {
   runs = runs_of("1>1 2>2 3>3 0>0 0>0")
-  expect scented_score(runs, [:scent_in(1), :all_empty, :scent_in(4)])
+  expect scores(runs, [:scent_in(1), :all_empty, :scent_in(4)]).scented
     == Score { right: 3, searches: 5 }
-  expect empty_score(runs, [:scent_in(1), :all_empty, :scent_in(4)])
+  expect scores(runs, [:scent_in(1), :all_empty, :scent_in(4)]).empty
     == Score { right: 2, searches: 3 }
   expect verdict(runs, [:scent_in(1)], standard) == :passed
   expect verdict(runs, [:all_empty], standard) == :not_yet

@@ -85,14 +85,12 @@ pub fn result_of(db: State, user: User, course: Course, dog_id: Str) -> CourseRe
   counted = access.counted_session_ids(db, course, dog_id)
     .map(id => SessionResult { session_id: id, result: reports.result_of(db, user, id, dog_id) })
 
-  (runs, no_calls) = (results.runs_over(counted), results.no_calls_over(counted))
-
   // The sessions that were left out have nothing to add.
   proof if invariants.all_hold(db) {
     saved.true_parts_have_saved_runs(db, course, dog_id, counted)
   }
 
-  verdict = scoring.verdict(runs, no_calls, plan_of(db, course).standard)
+  verdict = results.verdict_on(results.pooled_turns(counted), plan_of(db, course).standard)
   CourseResult { dog_id, sessions: counted, verdict }
 }
 

@@ -5,7 +5,7 @@ import ./history { CourseSoFar }
 import ./main { play }
 import ./people
 import ./roster
-import ./testing/class { Classmate }
+import ./testing/class { Classmate, scores_as_text }
 import ./testing/screens { soon_shows, summary_in }
 import ./testing/scripts { play_day }
 import ./testing/weekend { Weekend, mixed_weekend, weekend_after, whole_weekend }
@@ -17,9 +17,7 @@ fn Weekend.report_for(self, person: Classmate) -> CourseReport {
 // A line for each dog, with its scores on the scented searches and the empty ones.
 fn CourseReport.lines(self) -> List<Text> {
   @dogs.map(dog => {
-    (runs, no_calls) = (results.runs_over(dog.sessions), results.no_calls_over(dog.sessions))
-    (scented, empty) = (scoring.scented_score(runs, no_calls), scoring.empty_score(runs, no_calls))
-    scores = "{scented.right} of {scented.searches}, {empty.right} of {empty.searches}"
+    scores = scores_as_text(results.scores_in(results.pooled_turns(dog.sessions)))
     "{dog.sessions[0].result.dog}: {scores}, {dog.verdict.label}"
   })
 }

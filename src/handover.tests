@@ -197,7 +197,7 @@ test "a handler who takes over is warned, and their dog sits out once they've lo
     desk.click("Finish search 2")
     expect desk.is_visible("Search 2 is finished")
     expect birch.revealed_lines() == ["1 of 2 right · seen by Hal and Cy", "Sat out: Pip"]
-    expect cy.client.send(Server.history.of_dog(cy.dog))[0].empty.right == 1
+    expect cy.client.send(Server.history.of_dog(cy.dog))[0].summary.scores.empty.right == 1
   })
 }
 

@@ -2,9 +2,9 @@
 import time
 import server/backend { User }
 import ../share/habits { Habit }
-import ../share/results
-import ../share/scoring { Score, Verdict }
-import ../share/trial { Layout, Run }
+import ../share/results { RevealedTurn }
+import ../share/scoring { Scores, Verdict }
+import ../share/trial { BoxCount, Layout, Run }
 import ./access
 import ./courses
 import ./invariants
@@ -12,15 +12,35 @@ import ./reports
 import ./saved
 import ./state { State }
 
-pub data PastResult {
-  key session_id: Text,
-  title: Text,
-  date: time.Date,
-  verdict: Verdict,
-  scented: Score,
-  empty: Score,
-  habits: List<Habit>,
+// How a dog did, in a session or a course.
+pub data Summary { verdict: Verdict, scores: Scores, habits: List<Habit> }
+
+fn summarize(turns: [RevealedTurn], verdict: Verdict, boxes: BoxCount) -> Summary {
+  claim result.verdict == verdict
+  claim are_true_scores(result.scores, results.runs_in(turns), results.no_calls_in(turns))
+
+  Summary {
+    verdict,
+    scores: results.scores_in(turns),
+    habits: habits.habits_in(results.runs_in(turns), boxes),
+  }
 }
+
+spec fn are_true_scores(scores: Scores, runs: [Run], no_calls: [Layout]) -> Bool {
+  scores.scented.searches
+      == runs.count(run => run.layout is :scent_in(_))
+        + no_calls.count(layout => layout is :scent_in(_))
+    and scores.scented.right
+      == runs.count(run => run.layout is :scent_in(hide) and run.call == :alert(hide))
+    and scores.empty.searches
+      == runs.count(run => run.layout is :all_empty)
+        + no_calls.count(layout => layout is :all_empty)
+    and scores.empty.right == runs.count(run => run.layout is :all_empty and run.call is :clear)
+}
+
+// ## Sessions
+
+pub data PastResult { key session_id: Text, title: Text, date: time.Date, summary: Summary }
 
 // The latest session comes first, and those that are still open are left out.
 export query of_dog(user: User, db: State, dog_id: Text) -> List<PastResult> {
@@ -72,20 +92,15 @@ pub fn past_result(db: State, user: User, id: Str, dog_id: Str) -> PastResult {
 
   session = access.session(db, user, id)
   judged = reports.result_of(db, user, id, dog_id)
-  (runs, no_calls) = (results.runs_in(judged.turns), results.no_calls_in(judged.turns))
 
   // These are what the verdict was given for.
-  prove runs == saved.runs(db, id, dog_id, session.search_count)
-  prove no_calls == saved.no_calls(db, id, dog_id, session.search_count)
-  proof scores_are_true(runs, no_calls)
+  prove results.runs_in(judged.turns) == saved.runs(db, id, dog_id, session.search_count)
+  prove results.no_calls_in(judged.turns) == saved.no_calls(db, id, dog_id, session.search_count)
   PastResult {
     session_id: id,
     title: session.details.title,
     date: session.details.date,
-    verdict: judged.verdict,
-    scented: scoring.scented_score(runs, no_calls),
-    empty: scoring.empty_score(runs, no_calls),
-    habits: habits.habits_in(runs, session.plan.boxes),
+    summary: summarize(judged.turns, judged.verdict, session.plan.boxes),
   }
 }
 
@@ -95,41 +110,14 @@ spec fn is_true_to_record(db: State, dog_id: Str, past: PastResult) -> Bool {
   runs = saved.runs(db, past.session_id, dog_id, session.search_count)
   no_calls = saved.no_calls(db, past.session_id, dog_id, session.search_count)
   session.is_closed
-    and (past.verdict == :passed) == scoring.meets_standard(runs, no_calls, session.plan.standard)
-    and are_true_scores(past.scented, past.empty, runs, no_calls)
-}
-
-spec fn are_true_scores(scented: Score, empty: Score, runs: [Run], no_calls: [Layout]) -> Bool {
-  scented.searches
-      == runs.count(run => run.layout is :scent_in(_))
-        + no_calls.count(layout => layout is :scent_in(_))
-    and scented.right
-      == runs.count(run => run.layout is :scent_in(hide) and run.call == :alert(hide))
-    and empty.searches
-      == runs.count(run => run.layout is :all_empty)
-        + no_calls.count(layout => layout is :all_empty)
-    and empty.right == runs.count(run => run.layout is :all_empty and run.call is :clear)
-}
-
-proof fn scores_are_true(runs: [Run], no_calls: [Layout]) {
-  claim are_true_scores(
-    scoring.scented_score(runs, no_calls),
-    scoring.empty_score(runs, no_calls),
-    runs,
-    no_calls,
-  )
+    and (past.summary.verdict == :passed)
+      == scoring.meets_standard(runs, no_calls, session.plan.standard)
+    and are_true_scores(past.summary.scores, runs, no_calls)
 }
 
 // ## Courses
 
-pub data CourseSoFar {
-  key course_id: Text,
-  title: Text,
-  verdict: Verdict,
-  scented: Score,
-  empty: Score,
-  habits: List<Habit>,
-}
+pub data CourseSoFar { key course_id: Text, title: Text, summary: Summary }
 
 // Each course in which the dog was entered in a closed session, with the latest first.
 export query courses_of_dog(user: User, db: State, dog_id: Text) -> List<CourseSoFar> {
@@ -194,23 +182,19 @@ pub fn course_so_far(db: State, user: User, course_id: Str, dog_id: Str) -> Cour
 
   course = access.course(db, user, course_id)
   judged = courses.result_of(db, user, course, dog_id)
-  (runs, no_calls) = (results.runs_over(judged.sessions), results.no_calls_over(judged.sessions))
+  turns = results.pooled_turns(judged.sessions)
 
   // These are what the verdict was given for.
   prove if invariants.all_hold(db) {
     saved.is_true_course_verdict(db, course, dog_id, judged.verdict)
-      and runs == saved.course_runs(db, course, dog_id)
-      and no_calls == saved.course_no_calls(db, course, dog_id)
+      and results.runs_in(turns) == saved.course_runs(db, course, dog_id)
+      and results.no_calls_in(turns) == saved.course_no_calls(db, course, dog_id)
   }
 
-  proof scores_are_true(runs, no_calls)
   CourseSoFar {
     course_id,
     title: course.title,
-    verdict: judged.verdict,
-    scented: scoring.scented_score(runs, no_calls),
-    empty: scoring.empty_score(runs, no_calls),
-    habits: habits.habits_in(runs, courses.plan_of(db, course).boxes),
+    summary: summarize(turns, judged.verdict, courses.plan_of(db, course).boxes),
   }
 }
 
@@ -218,6 +202,6 @@ spec fn is_true_to_course(db: State, dog_id: Str, so_far: CourseSoFar) -> Bool {
   course = db.courses.row(so_far.course_id) else return false
   runs = saved.course_runs(db, course, dog_id)
   no_calls = saved.course_no_calls(db, course, dog_id)
-  saved.is_true_course_verdict(db, course, dog_id, so_far.verdict)
-    and are_true_scores(so_far.scented, so_far.empty, runs, no_calls)
+  saved.is_true_course_verdict(db, course, dog_id, so_far.summary.verdict)
+    and are_true_scores(so_far.summary.scores, runs, no_calls)
 }

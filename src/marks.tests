@@ -8,7 +8,7 @@ import ./main { play }
 import ./progress
 import ./reports
 import ./roster
-import ./testing/class { Classmate, planned_class, rename_dog }
+import ./testing/class { Classmate, planned_class, rename_dog, scores_as_text }
 import ./testing/screens { soon_shows, summary_in, table_column, table_rows }
 import ./testing/scripts { play_searches }
 
@@ -61,8 +61,7 @@ test "a finish marks only the dogs that are due and have no call" with scenarios
 }
 
 fn scores_on_record(handler: Classmate) -> Text {
-  past = handler.client.send(Server.history.of_dog(handler.dog))[0]
-  "{past.scented.right} of {past.scented.searches}, {past.empty.right} of {past.empty.searches}"
+  scores_as_text(handler.client.send(Server.history.of_dog(handler.dog))[0].summary.scores)
 }
 
 test "of a call and a no call, the one that's saved first stands" with scenarios {

@@ -45,7 +45,7 @@ test "a dog that passed on 6 searches of 16 before there were marks still passes
 
   pip = reports.for_dog(fake_user("cy"), db, "s", "pip")
   expect pip.verdict is :passed and pip.turns[6..].all(turn => turn.part is :did_not_run)
-  expect history.of_dog(fake_user("cy"), db, "pip")[0].verdict is :passed
+  expect history.of_dog(fake_user("cy"), db, "pip")[0].summary.verdict is :passed
 }
 
 test "a closed session keeps its verdicts, though its instructor dropped searches that she'd seen" {
@@ -72,7 +72,8 @@ test "an older session's calls count in a course, and the searches that a dog di
   db.courses.insert("c", Course { title: "Spring", session_ids: ["s", "t"] })
   [pip] = courses.report(fake_user("cy"), db, "c").dogs else panic("there's one")
   expect pip.verdict is :passed
-  expect results.runs_over(pip.sessions).size == 6 and results.no_calls_over(pip.sessions) == []
+  turns = results.pooled_turns(pip.sessions)
+  expect results.runs_in(turns).size == 6 and results.no_calls_in(turns) == []
 }
 
 test "an older search counts against nobody, and one that's still running needs its marks" {
@@ -86,5 +87,5 @@ test "an older search counts against nobody, and one that's still running needs 
   reports.close(ines, edit db, "s")
   expect reports.for_dog(cy, db, "s", "pip").turns.map(turn => turn.part)
     == [:did_not_run, :marked(:no_call)]
-  expect history.of_dog(cy, db, "pip")[0].scented == Score { right: 0, searches: 1 }
+  expect history.of_dog(cy, db, "pip")[0].summary.scores.scented == Score { right: 0, searches: 1 }
 }

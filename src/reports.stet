@@ -134,11 +134,7 @@ pub fn dog_result(db: State, user: User, id: Str, team: Team) -> DogResult {
     breed: team.breed,
     handler: team.handler,
     is_mine: team.handler_id == user.id,
-    verdict: scoring.verdict(
-      results.runs_in(turns),
-      results.no_calls_in(turns),
-      session.plan.standard,
-    ),
+    verdict: results.verdict_on(turns, session.plan.standard),
     turns,
   }
 }

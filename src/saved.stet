@@ -212,8 +212,10 @@ pub spec fn is_true_course_result(db: State, course: Course, shown: CourseResult
     and (every part in shown.sessions {
       part.result.dog_id == shown.dog_id and is_true_result(db, part.session_id, part.result)
     })
-    and results.runs_over(shown.sessions) == course_runs(db, course, shown.dog_id)
-    and results.no_calls_over(shown.sessions) == course_no_calls(db, course, shown.dog_id)
+    and results.runs_in(results.pooled_turns(shown.sessions))
+      == course_runs(db, course, shown.dog_id)
+    and results.no_calls_in(results.pooled_turns(shown.sessions))
+      == course_no_calls(db, course, shown.dog_id)
     and is_true_course_verdict(db, course, shown.dog_id, shown.verdict)
 }
 
@@ -239,8 +241,8 @@ pub proof fn true_parts_have_saved_runs(
     part.result.dog_id == dog_id and is_true_result(db, ids[i], part.result)
   }
 
-  claim results.runs_over(parts) == course_runs(db, course, dog_id)
-  claim results.no_calls_over(parts) == course_no_calls(db, course, dog_id)
+  claim results.runs_in(results.pooled_turns(parts)) == course_runs(db, course, dog_id)
+  claim results.no_calls_in(results.pooled_turns(parts)) == course_no_calls(db, course, dog_id)
 
   prove every id in course.session_ids {
     counts_for(db, id, dog_id)

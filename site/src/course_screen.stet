@@ -82,7 +82,7 @@ fn in_reading_order(dogs: [CourseResult]) -> List<CourseResult> {
 }
 
 view Totals(dogs: List<CourseResult>) {
-  live runs = dogs.flat_map(dog => results.runs_over(dog.sessions))
+  live runs = dogs.flat_map(dog => results.runs_in(results.pooled_turns(dog.sessions)))
 
   <dl class="stats">
     <div>
@@ -96,12 +96,13 @@ view Totals(dogs: List<CourseResult>) {
 }
 
 view DogCard(plan: Plan, sessions: List<Overview>, dog: CourseResult) {
-  live pooled = dog.pooled()
-  live runs = results.runs_over(dog.sessions)
+  live first = dog.sessions[0].result
+  live turns = results.pooled_turns(dog.sessions)
+  live runs = results.runs_in(@turns)
 
   <article class="card stack course-dog">
     <header class="row">
-      <hgroup><h3>{@pooled.dog}</h3><p class="muted">{describe_team(@pooled)}</p></hgroup>
+      <hgroup><h3>{@first.dog}</h3><p class="muted">{describe_team(@first)}</p></hgroup>
       <VerdictBadge verdict={dog.verdict}/>
     </header>
     <dl class="outcomes">
@@ -109,7 +110,7 @@ view DogCard(plan: Plan, sessions: List<Overview>, dog: CourseResult) {
         <div><dt>{outcome.plural}</dt><dd>{scoring.count_of(@runs, outcome)}</dd></div>
       }
     </dl>
-    <DogSummary plan={plan} result={@pooled}/>
+    <DogSummary plan={plan} turns={@turns} verdict={dog.verdict}/>
     <ul class="list by-session">
       for part in dog.sessions {
         session = sessions.first_where(it => it.id == part.session_id)
@@ -122,8 +123,6 @@ view DogCard(plan: Plan, sessions: List<Overview>, dog: CourseResult) {
 
 view SessionRow(session: Overview, result: DogResult) {
   live title = session.setup.details.title
-  live runs = results.runs_in(result.turns)
-  live no_calls = results.no_calls_in(result.turns)
 
   <li>
     <div>
@@ -133,12 +132,7 @@ view SessionRow(session: Overview, result: DogResult) {
       >
         {@title}
       </a>
-      <small>
-        {describe_scores(
-          scoring.scented_score(@runs, @no_calls),
-          scoring.empty_score(@runs, @no_calls),
-        )}
-      </small>
+      <small>{describe_scores(results.scores_in(result.turns))}</small>
     </div>
     <VerdictBadge verdict={result.verdict}/>
   </li>

@@ -28,7 +28,7 @@ view DogReportScreen(id: Text, dog_id: Text) at "/sessions/{id}/dogs/{dog_id}" i
     </ol>
     <aside class="card stack">
       <header class="row"><h2>"Result"</h2><VerdictBadge verdict={@result.verdict}/></header>
-      <DogSummary plan={@plan} result={@result}/>
+      <DogSummary plan={@plan} turns={@result.turns} verdict={@result.verdict}/>
     </aside>
   </div>
 }

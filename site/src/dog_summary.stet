@@ -1,37 +1,31 @@
 // How one dog did: its scores against the standard, and whether it followed the scent or a habit.
 import ../../share/habits { Habit }
-import ../../share/results { DogResult }
-import ../../share/scoring { Score, Verdict }
+import ../../share/results { RevealedTurn }
+import ../../share/scoring { Scores, Verdict }
 import ../../share/trial { BoxCount, Plan, Run }
 import ./charts { AlertChart, Meter }
 
-pub view DogSummary(plan: Plan, result: DogResult) {
-  live runs = results.runs_in(result.turns)
-  live no_calls = results.no_calls_in(result.turns)
-  live absences = absence_counts(result)
+pub view DogSummary(plan: Plan, turns: List<RevealedTurn>, verdict: Verdict) {
+  live runs = results.runs_in(turns)
+  live scores = results.scores_in(turns)
+  live absences = absence_counts(turns)
 
   if not @absences.is_empty() { <p class="muted mark-counts">{@absences.join(" · ")}</p> }
-  <p class="reading">{reading(@runs, plan.boxes, result.verdict)}</p>
-  <Meter
-    label="Scented searches"
-    score={scoring.scented_score(@runs, @no_calls)}
-    required={plan.standard.scented}
-  />
-  <Meter
-    label="Empty searches"
-    score={scoring.empty_score(@runs, @no_calls)}
-    required={plan.standard.empty}
-  />
+  <p class="reading">{reading(@runs, plan.boxes, verdict)}</p>
+  <Meter label="Scented searches" score={@scores.scented} required={plan.standard.scented}/>
+  <Meter label="Empty searches" score={@scores.empty} required={plan.standard.empty}/>
   <AlertChart boxes={plan.boxes} runs={@runs} favored={habits.favored_boxes(@runs, plan.boxes)}/>
 }
 
-pub fn describe_scores(scented: Score, empty: Score) -> Text {
+pub fn describe_scores(scores: Scores) -> Text {
+  Scores { scented, empty } = scores
   "found {scented.right} of {scented.searches} · cleared {empty.right} of {empty.searches}"
 }
 
-fn absence_counts(result: DogResult) -> List<Text> {
-  no_calls = result.count_of(:marked(:no_call))
-  (excused, sat_out) = (result.count_of(:marked(:excused)), result.count_of(:sat_out))
+fn absence_counts(turns: [RevealedTurn]) -> List<Text> {
+  no_calls = results.count_of(turns, :marked(:no_call))
+  excused = results.count_of(turns, :marked(:excused))
+  sat_out = results.count_of(turns, :sat_out)
   var counts = List<Text>()
   if no_calls > 0 { counts.push(no_calls.with_noun("no call", "no calls")) }
   if excused > 0 { counts.push("{excused} excused") }

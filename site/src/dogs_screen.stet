@@ -4,10 +4,8 @@ import editing { Draft }
 import icons { Icon }
 import locale
 import widgets/dialog
-import ../../share/habits { Habit }
-import ../../share/scoring { Verdict }
 import ../../src/dogs { OwnDog }
-import ../../src/history { CourseSoFar, PastResult }
+import ../../src/history { CourseSoFar, PastResult, Summary }
 import ./dog_summary { describe_scores }
 import ./frame { Field, Shell }
 import ./results_table { VerdictBadge, name_of_habit }
@@ -88,28 +86,26 @@ view History(dog_id: Text, past: List<PastResult>, courses: List<CourseSoFar>) {
       <li>
         <div>
           <a href="/courses/{course.course_id}">{course.title}</a>
-          <small>"Whole course · {describe_scores(course.scented, course.empty)}"</small>
+          <small>"Whole course · {describe_scores(course.summary.scores)}"</small>
         </div>
-        <Badges habits={course.habits} verdict={course.verdict}/>
+        <Badges summary={course.summary}/>
       </li>
     }
     for result in past {
       <li>
         <div>
           <a href="/sessions/{result.session_id}/dogs/{dog_id}">{result.title}</a>
-          <small>
-            "{locale.date(result.date)} · {describe_scores(result.scented, result.empty)}"
-          </small>
+          <small>"{locale.date(result.date)} · {describe_scores(result.summary.scores)}"</small>
         </div>
-        <Badges habits={result.habits} verdict={result.verdict}/>
+        <Badges summary={result.summary}/>
       </li>
     }
   </ul>
 }
 
-view Badges(habits: List<Habit>, verdict: Verdict) {
-  for i, habit in habits key i { <span class="badge danger">{name_of_habit(habit)}</span> }
-  <VerdictBadge verdict={verdict}/>
+view Badges(summary: Summary) {
+  for i, habit in summary.habits key i { <span class="badge danger">{name_of_habit(habit)}</span> }
+  <VerdictBadge verdict={summary.verdict}/>
 }
 
 view DogEditor(dog: OwnDog, on.close) {

@@ -68,11 +68,8 @@ view Likelihood(percent: Int) {
 // The searches that count for a dog in the course's closed sessions.
 fn known_searches(judged: [CourseResult], dog_id: Str) -> Tally {
   sessions = judged.first_where(it => it.dog_id == dog_id)?.sessions else []
-  (runs, no_calls) = (results.runs_over(sessions), results.no_calls_over(sessions))
-  Tally {
-    scented: scoring.scented_score(runs, no_calls).searches,
-    empty: scoring.empty_score(runs, no_calls).searches,
-  }
+  scores = results.scores_in(results.pooled_turns(sessions))
+  Tally { scented: scores.scented.searches, empty: scores.empty.searches }
 }
 
 fn percent_over_course(plan: Plan, known: Tally, dog: EnteredDog) -> Int {

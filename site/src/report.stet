@@ -66,7 +66,7 @@ view DogCard(session_id: Text, plan: Plan, result: DogResult) {
       <hgroup><h3>{result.dog}</h3><p class="muted">{describe_team(result)}</p></hgroup>
       <VerdictBadge verdict={result.verdict}/>
     </header>
-    <DogSummary plan={plan} result={result}/>
+    <DogSummary plan={plan} turns={result.turns} verdict={result.verdict}/>
     <a href="/sessions/{session_id}/dogs/{result.dog_id}">"See {result.dog}'s searches"</a>
   </article>
 }

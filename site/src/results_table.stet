@@ -31,9 +31,9 @@ fn row_for(result: DogResult, boxes: BoxCount) -> ResultRow {
     dog: result.dog,
     handler: result.handler,
     verdict: result.verdict,
-    no_calls: result.count_of(:marked(:no_call)),
-    excused: result.count_of(:marked(:excused)),
-    sat_out: result.count_of(:sat_out),
+    no_calls: results.count_of(result.turns, :marked(:no_call)),
+    excused: results.count_of(result.turns, :marked(:excused)),
+    sat_out: results.count_of(result.turns, :sat_out),
     finds: scoring.count_of(runs, :find),
     right_clears: scoring.count_of(runs, :right_clear),
     misses: scoring.count_of(runs, :miss),

@@ -5,6 +5,7 @@ import time
 import server/scenarios { TestClient }
 import ../../share/draw
 import ../../share/results { Report }
+import ../../share/scoring { Scores }
 import ../../share/trial { Call, Layout, Mark, Plan, usual_plan }
 import ../account { joined }
 import ../dogs { Profile }
@@ -184,4 +185,10 @@ pub fn Class.layout_for(self, number: Int, person: Classmate) -> Layout {
 pub fn Class.closing_report(self) -> Report {
   @close()
   @instructor.client.send(Server.reports.for_session(@id)) else panic("it's closed")
+}
+
+// The score on the scented searches, and then the one on the empty ones.
+pub fn scores_as_text(scores: Scores) -> Text {
+  Scores { scented, empty } = scores
+  "{scented.right} of {scented.searches}, {empty.right} of {empty.searches}"
 }
