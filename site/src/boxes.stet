@@ -1,6 +1,7 @@
 // Draws the row of boxes, as it stands on the floor.
 import icons { Icon }
 import ../../share/trial { Call, Layout }
+import ./wording { describe_layout }
 
 pub view BoxRow(children: view(), ...div) {<div class="box-row" ...>children()</div>}
 
@@ -28,18 +29,4 @@ pub view LayoutPicture(boxes: Int, layout: Layout, call: Call = :clear, is_small
       />
     }
   </BoxRow>
-}
-
-pub fn describe_layout(layout: Layout) -> Text {
-  match layout {
-    :scent_in(box) => "Scent in box {box}"
-    :all_empty => "All boxes empty"
-  }
-}
-
-pub fn describe_call(call: Call) -> Text {
-  match call {
-    :alert(box) => "Box {box}"
-    :clear => "All clear"
-  }
 }

@@ -2,19 +2,19 @@
 import editing { Draft }
 import icons { Icon }
 import ../../share/results { CourseResult, DogResult }
-import ../../share/scoring { Outcome }
 import ../../share/trial { Plan }
 import ../../src/courses { CourseReport }
 import ../../src/sessions { Overview }
-import ./dog_report_screen { describe_team }
-import ./dog_summary { DogSummary, describe_scores }
+import ./dog_summary { DogSummary }
 import ./frame { Field, Shell }
 import ./home_screen { SessionLink }
-import ./results_table { VerdictBadge }
+import ./result_parts { DogCardHeader, OutcomeCounts, Totals, VerdictBadge, own_dogs_first }
 import ./session_parts { StandardCard }
+import ./wording { describe_scores }
 
 view CourseScreen(id: Text) at "/courses/{id}" in Shell {
   live report = await Server.courses.report(id)
+  live runs = @report.dogs.flat_map(dog => results.runs_in(results.pooled_turns(dog.sessions)))
   var is_renaming = false
 
   <title>{@report.title}</title>
@@ -38,9 +38,9 @@ view CourseScreen(id: Text) at "/courses/{id}" in Shell {
   if @report.dogs.is_empty() {
     <p class="empty">"There are no dogs to show you."</p>
   } else {
-    <Totals dogs={@report.dogs}/>
+    <Totals verdicts={@report.dogs.map(dog => dog.verdict)} runs={@runs}/>
     <div class="course-dogs">
-      for dog in in_reading_order(@report.dogs) {
+      for dog in @report.dogs.sorted_by(it => own_dogs_first(it.sessions[0].result)) {
         <DogCard plan={@report.plan} sessions={@report.sessions} dog={dog}/>
       }
     </div>
@@ -76,40 +76,12 @@ view TitleEditor(id: Text, report: CourseReport, on.close) {
   </form>
 }
 
-// A handler looks for their own dogs first.
-fn in_reading_order(dogs: [CourseResult]) -> List<CourseResult> {
-  dogs.sorted_by(dog => (not dog.sessions[0].result.is_mine, dog.sessions[0].result.dog[..]))
-}
-
-view Totals(dogs: List<CourseResult>) {
-  live runs = dogs.flat_map(dog => results.runs_in(results.pooled_turns(dog.sessions)))
-
-  <dl class="stats">
-    <div>
-      <dt>"Dogs passed"</dt>
-      <dd>"{dogs.count(dog => dog.verdict is :passed)} of {dogs.size}"</dd>
-    </div>
-    for outcome in Outcome.all {
-      <div><dt>{outcome.plural}</dt><dd>{scoring.count_of(@runs, outcome)}</dd></div>
-    }
-  </dl>
-}
-
 view DogCard(plan: Plan, sessions: List<Overview>, dog: CourseResult) {
-  live first = dog.sessions[0].result
   live turns = results.pooled_turns(dog.sessions)
-  live runs = results.runs_in(@turns)
 
   <article class="card stack course-dog">
-    <header class="row">
-      <hgroup><h3>{@first.dog}</h3><p class="muted">{describe_team(@first)}</p></hgroup>
-      <VerdictBadge verdict={dog.verdict}/>
-    </header>
-    <dl class="outcomes">
-      for outcome in Outcome.all {
-        <div><dt>{outcome.plural}</dt><dd>{scoring.count_of(@runs, outcome)}</dd></div>
-      }
-    </dl>
+    <DogCardHeader result={dog.sessions[0].result} verdict={dog.verdict}/>
+    <dl class="outcomes"><OutcomeCounts runs={results.runs_in(@turns)}/></dl>
     <DogSummary plan={plan} turns={@turns} verdict={dog.verdict}/>
     <ul class="list by-session">
       for part in dog.sessions {

@@ -1,14 +1,15 @@
 // One dog's searches in a closed session, each with its layout and the call.
 import icons { Icon }
-import ../../share/results { DogResult, Part, RevealedTurn }
+import ../../share/results { RevealedTurn }
 import ../../share/scoring
 import ../../share/trial { Plan }
 import ../../src/reports
 import ../../src/sessions
-import ./boxes { LayoutPicture, describe_call, describe_layout }
+import ./boxes { LayoutPicture }
 import ./dog_summary { DogSummary }
+import ./result_parts { VerdictBadge }
+import ./wording { describe_call, describe_layout, describe_team, name_of_part }
 import ./frame { Shell }
-import ./results_table { VerdictBadge }
 
 view DogReportScreen(id: Text, dog_id: Text) at "/sessions/{id}/dogs/{dog_id}" in Shell {
   live session = await Server.sessions.one(id)
@@ -31,24 +32,6 @@ view DogReportScreen(id: Text, dog_id: Text) at "/sessions/{id}/dogs/{dog_id}" i
       <DogSummary plan={@plan} turns={@result.turns} verdict={@result.verdict}/>
     </aside>
   </div>
-}
-
-pub fn describe_team(result: DogResult) -> Text {
-  if result.breed.is_blank() {
-    "With {result.handler}"
-  } else {
-    "{result.breed}, with {result.handler}"
-  }
-}
-
-pub fn name_of_part(part: Part) -> Text {
-  match part {
-    :ran(call) => describe_call(call)
-    :marked(mark) => mark.label
-    :sat_out => "Sat out"
-    :not_entered => "Not entered"
-    :did_not_run => "Didn't run"
-  }
 }
 
 view TurnRow(plan: Plan, turn: RevealedTurn) {

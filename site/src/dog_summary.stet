@@ -1,7 +1,7 @@
 // How one dog did: its scores against the standard, and whether it followed the scent or a habit.
 import ../../share/habits { Habit }
 import ../../share/results { RevealedTurn }
-import ../../share/scoring { Scores, Verdict }
+import ../../share/scoring { Verdict }
 import ../../share/trial { BoxCount, Plan, Run }
 import ./charts { AlertChart, Meter }
 
@@ -15,11 +15,6 @@ pub view DogSummary(plan: Plan, turns: List<RevealedTurn>, verdict: Verdict) {
   <Meter label="Scented searches" score={@scores.scented} required={plan.standard.scented}/>
   <Meter label="Empty searches" score={@scores.empty} required={plan.standard.empty}/>
   <AlertChart boxes={plan.boxes} runs={@runs} favored={habits.favored_boxes(@runs, plan.boxes)}/>
-}
-
-pub fn describe_scores(scores: Scores) -> Text {
-  Scores { scented, empty } = scores
-  "found {scented.right} of {scented.searches} · cleared {empty.right} of {empty.searches}"
 }
 
 fn absence_counts(turns: [RevealedTurn]) -> List<Text> {

@@ -6,9 +6,9 @@ import locale
 import widgets/dialog
 import ../../src/dogs { OwnDog }
 import ../../src/history { CourseSoFar, PastResult, Summary }
-import ./dog_summary { describe_scores }
 import ./frame { Field, Shell }
-import ./results_table { VerdictBadge, name_of_habit }
+import ./result_parts { VerdictBadge }
+import ./wording { describe_scores, name_of_habit }
 
 view DogsScreen() at "/dogs" in Shell {
   live my_dogs = await Server.dogs.mine()

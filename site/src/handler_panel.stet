@@ -3,8 +3,8 @@ import icons { Icon }
 import ../../share/trial { Call }
 import ../../src/progress { Progress, Turn }
 import ../../src/runs
-import ./boxes { BoxRow, Carton, describe_call }
-import ./dog_report_screen { name_of_part }
+import ./boxes { BoxRow, Carton }
+import ./wording { describe_call, name_of_part }
 
 pub view HandlerPanel(session_id: Text, boxes: Int, number: Int, turn: Turn) {
   <div class="turn stack" role="group" aria-label="{turn.team.dog}'s call">

@@ -7,7 +7,8 @@ import ../../share/trial { Layout }
 import ../../src/progress { Progress }
 import ../../src/searches
 import ../../src/state { Stage }
-import ./boxes { LayoutPicture, describe_layout }
+import ./boxes { LayoutPicture }
+import ./wording { describe_layout }
 
 // The layout starts out covered, even after a reload, in case someone is looking over their
 // shoulder.

@@ -4,12 +4,8 @@
 .absent { margin: 0; font-size: .875em }
 
 .dog-cards { display: grid; grid-template-columns: repeat(auto-fill, minmax(min(100%, 19rem), 1fr)); gap: 1rem }
-.dog-card header { flex-wrap: nowrap; align-items: start; justify-content: space-between }
-.dog-card h3 { font-size: 1.5rem }
 
 /* The readings differ in length, and this keeps the charts of neighboring cards level. */
 .dog-card { display: flex; flex-direction: column }
 .dog-card > :global(*) { margin-block: 0 }
 .dog-card > :global(.reading) { flex: 1 }
-
-@media (max-width: 40rem) { .stats { grid-template-columns: repeat(3, 1fr) } }

@@ -2,26 +2,33 @@
 import locale
 import ../../share/habits
 import ../../share/results { DogResult, Part, Report, RevealedSearch }
-import ../../share/scoring { Outcome }
+import ../../share/scoring
 import ../../share/trial { BoxCount, BoxNumber, Plan, Run }
-import ./boxes { LayoutPicture, describe_layout }
+import ./boxes { LayoutPicture }
 import ./charts { AlertChart }
-import ./dog_report_screen { describe_team, name_of_part }
 import ./dog_summary { DogSummary }
-import ./results_table { ResultsTable, VerdictBadge }
+import ./result_parts { DogCardHeader, Totals, own_dogs_first }
+import ./results_table { ResultsTable }
 import ./session_parts { StandardCard }
+import ./wording { describe_layout, name_of_part }
 
 pub view ClassReport(session_id: Text, plan: Plan, report: Report) {
   live runs = report.dogs.flat_map(dog => results.runs_in(dog.turns))
+  live empty = report.searches.count(search => search.layout is :all_empty)
 
-  <Totals report={report} runs={@runs}/>
+  <Totals verdicts={report.dogs.map(dog => dog.verdict)} runs={@runs}>
+    <div>
+      <dt>"Searches"</dt>
+      <dd>{report.searches.size}</dd>
+      <dd>"{report.searches.size - @empty} scented, {@empty} empty"</dd>
+    </div>
+  </Totals>
   <ResultsTable session_id={session_id} boxes={plan.boxes} dogs={report.dogs}/>
   if not report.dogs.is_empty() {
     <section>
       <h2>"Scent or habit?"</h2>
       <div class="dog-cards">
-        // A handler looks for their own dogs first.
-        for result in report.dogs.sorted_by(dog => (not dog.is_mine, dog.dog[..])) {
+        for result in report.dogs.sorted_by(dog => own_dogs_first(dog)) {
           <DogCard session_id={session_id} plan={plan} result={result}/>
         }
       </div>
@@ -43,29 +50,9 @@ pub view ClassReport(session_id: Text, plan: Plan, report: Report) {
   </section>
 }
 
-view Totals(report: Report, runs: List<Run>) {
-  live passed = report.dogs.count(dog => dog.verdict is :passed)
-  live empty = report.searches.count(search => search.layout is :all_empty)
-
-  <dl class="stats">
-    <div><dt>"Dogs passed"</dt><dd>"{@passed} of {report.dogs.size}"</dd></div>
-    <div>
-      <dt>"Searches"</dt>
-      <dd>{report.searches.size}</dd>
-      <dd>"{report.searches.size - @empty} scented, {@empty} empty"</dd>
-    </div>
-    for outcome in Outcome.all {
-      <div><dt>{outcome.plural}</dt><dd>{scoring.count_of(runs, outcome)}</dd></div>
-    }
-  </dl>
-}
-
 view DogCard(session_id: Text, plan: Plan, result: DogResult) {
   <article class="card stack dog-card">
-    <header class="row">
-      <hgroup><h3>{result.dog}</h3><p class="muted">{describe_team(result)}</p></hgroup>
-      <VerdictBadge verdict={result.verdict}/>
-    </header>
+    <DogCardHeader result={result} verdict={result.verdict}/>
     <DogSummary plan={plan} turns={result.turns} verdict={result.verdict}/>
     <a href="/sessions/{session_id}/dogs/{result.dog_id}">"See {result.dog}'s searches"</a>
   </article>

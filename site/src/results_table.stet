@@ -5,6 +5,8 @@ import ../../share/habits { Habit }
 import ../../share/results { DogResult }
 import ../../share/scoring { Verdict }
 import ../../share/trial { BoxCount }
+import ./result_parts { VerdictBadge }
+import ./wording { name_of_habit }
 
 pub data ResultRow {
   dog_id: Text,
@@ -42,14 +44,6 @@ fn row_for(result: DogResult, boxes: BoxCount) -> ResultRow {
   }
 }
 
-pub fn name_of_habit(habit: Habit) -> Text {
-  match habit {
-    :favors(box) => "Favors box {box}"
-    :always_alerts => "Alerts every time"
-    :never_alerts => "Never alerts"
-  }
-}
-
 pub view ResultsTable(session_id: Text, boxes: BoxCount, dogs: List<DogResult>) {
   live columns = [
     data_table.column("dog", "Dog"),
@@ -77,14 +71,4 @@ pub view ResultsTable(session_id: Text, boxes: BoxCount, dogs: List<DogResult>) 
     }
   </data_table.Table>
   if @table.page_count > 1 { <data_table.Footer table={@table}/> }
-}
-
-pub view VerdictBadge(verdict: Verdict) {
-  <span
-    class="badge verdict"
-    class.success={verdict is :passed}
-    class.warning={verdict is :not_yet}
-  >
-    {verdict.label}
-  </span>
 }
