@@ -41,6 +41,11 @@ table { overflow-wrap: normal }
 .with-aside { display: grid; grid-template-columns: minmax(0, 1fr); gap: 1.5rem; align-items: start }
 @media (min-width: 56rem) { .with-aside { grid-template-columns: minmax(0, 1fr) 21rem } }
 
+/* A card that's a link to a session or a course. */
+.link-card { display: flex; align-items: center; gap: 1rem; padding: 1rem; color: inherit; text-decoration: none }
+.link-card:hover { border-color: var(--primary) }
+.link-card h3 { font-size: 1.2rem }
+
 .fields { display: grid; grid-template-columns: repeat(auto-fit, minmax(12rem, 1fr)); gap: 1rem }
 .slim { max-width: 30rem }
 .account { display: flex; align-items: center; gap: .5rem; color: inherit; text-decoration: none }

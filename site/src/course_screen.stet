@@ -7,9 +7,8 @@ import ../../src/courses { CourseReport }
 import ../../src/sessions { Overview }
 import ./dog_summary { DogSummary }
 import ./frame { Field, Shell }
-import ./home_screen { SessionLink }
 import ./result_parts { DogCardHeader, OutcomeCounts, Totals, VerdictBadge, own_dogs_first }
-import ./session_parts { StandardCard }
+import ./session_parts { SessionLink, StandardCard }
 import ./wording { describe_scores }
 
 view CourseScreen(id: Text) at "/courses/{id}" in Shell {

@@ -6,6 +6,7 @@ import locale
 import widgets/dialog
 import ../../src/dogs { OwnDog }
 import ../../src/history { CourseSoFar, PastResult, Summary }
+import ./dog_fields { NewDogFields }
 import ./frame { Field, Shell }
 import ./result_parts { VerdictBadge }
 import ./wording { describe_scores, name_of_habit }
@@ -34,11 +35,6 @@ view DogsScreen() at "/dogs" in Shell {
       <button class="primary">"Add dog"</button>
     </form>
   </div>
-}
-
-pub view NewDogFields() {
-  <Field label="Dog's name" name="name" required autocomplete="off"/>
-  <Field label="Breed (optional)" name="breed" autocomplete="off"/>
 }
 
 view DogCard(dog: OwnDog) {

@@ -8,6 +8,7 @@ import ../../src/progress { Progress }
 import ../../src/searches
 import ../../src/state { Stage }
 import ./boxes { LayoutPicture }
+import ./turns { has_called }
 import ./wording { describe_layout }
 
 // The layout starts out covered, even after a reload, in case someone is looking over their
@@ -77,11 +78,6 @@ pub view HelperPanel(session_id: Text, boxes: Int, search: Progress) {
       </div>
     }
   </div>
-}
-
-// Someone who has called in the search can't see its layout, so they can't help with it.
-pub fn has_called(search: Progress, person_id: Str) -> Bool {
-  search.turns.any(turn => turn.team.handler_id == person_id and turn.status is :called)
 }
 
 fn agrees_to_sit_out(search: Progress) -> Bool {

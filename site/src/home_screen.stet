@@ -1,11 +1,10 @@
 // The first screen lists the sessions that a person is in.
 import icons { Icon }
-import locale
 import ../../src/account
 import ../../src/sessions { CourseName, Overview }
 import ./frame { Shell }
 import ./joining { JoinCard }
-import ./session_parts { SessionStatus }
+import ./session_parts { SessionLink }
 
 view Home() at "/" in Shell {
   live my_sessions = await Server.sessions.mine()
@@ -41,7 +40,7 @@ view Home() at "/" in Shell {
       <h2>"Courses"</h2>
       <div class="results">
         for course in @courses {
-          <a class="card course" href="/courses/{course.id}">
+          <a class="card link-card course" href="/courses/{course.id}">
             <Icon name={icons.graduation_cap}/><h3>{course.title}</h3>
           </a>
         }
@@ -61,24 +60,4 @@ view Home() at "/" in Shell {
 // The one with the latest session comes first.
 fn courses_of(sessions: [Overview]) -> List<CourseName> {
   Set.of(sessions.reversed().filter_map(session => session.course)).into_list()
-}
-
-pub view SessionLink(session: Overview) {
-  live details = session.setup.details
-
-  <a class="card session" href="/sessions/{session.id}" aria-label={@details.title}>
-    <span class="date">
-      <small>{locale.month_name(@details.date.month, short: true)}</small>
-      <b>{@details.date.day}</b>
-      <small>{@details.date.year}</small>
-    </span>
-    <div>
-      <h3>{@details.title}</h3>
-      <p class="muted">
-        if session.is_mine { "Your class" } else { "With {session.instructor}" }
-        if not @details.place.is_blank() { " · {@details.place}" }
-      </p>
-      <SessionStatus session={session}/>
-    </div>
-  </a>
 }

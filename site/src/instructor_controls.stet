@@ -8,9 +8,9 @@ import ../../src/reports
 import ../../src/roster { Attendee, EnteredDog }
 import ../../src/searches
 import ../../src/sessions { Overview }
-import ./helper_panel { has_called }
 import ./marking { MarkingDialog }
 import ./readiness
+import ./turns { has_called }
 
 pub view DrawForm(session_id: Text, attendees: List<Attendee>, earlier: List<Progress>) {
   live number = earlier.size + 1

@@ -6,7 +6,7 @@ import router
 import widgets/dialog
 import ../../src/dogs { OwnDog, Profile }
 import ../../src/roster { Attendee, EnteredDog }
-import ./dogs_screen { NewDogFields }
+import ./dog_fields { NewDogFields }
 
 pub view ClassCard(session_id: Text, attendees: List<Attendee>) {
   <div class="card stack">

@@ -3,9 +3,10 @@ import ../../src/progress { Progress, Turn, TurnStatus }
 import ../../src/roster { Attendee }
 import ../../src/sessions { Overview }
 import ./handler_panel { HandlerPanel, MyMarks }
-import ./helper_panel { HelperPanel, has_called }
+import ./helper_panel { HelperPanel }
 import ./instructor_controls { CloseButton, DrawForm, SearchControls }
 import ./readiness { CourseReadiness, LengthAdvice, Readiness }
+import ./turns { has_called }
 
 pub view SearchCard(session: Overview, attendees: List<Attendee>, search: Progress) {
   live boxes = session.setup.plan.boxes

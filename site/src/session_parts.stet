@@ -3,7 +3,7 @@ import locale
 import ../../share/trial { Plan, Requirement }
 import ../../src/sessions { Overview }
 
-pub view SessionStatus(session: Overview) {
+view SessionStatus(session: Overview) {
   if session.is_closed {
     <span class="badge">"Closed"</span>
   } else if session.search_count == 0 {
@@ -44,4 +44,24 @@ pub view StandardCard(plan: Plan) {
 view Demand(verb: Str, kind: Str, required: Requirement) {
   <b>"{verb} {required.percent}%"</b>
   " of its {kind} searches, and run at least {required.searches}."
+}
+
+pub view SessionLink(session: Overview) {
+  live details = session.setup.details
+
+  <a class="card link-card session" href="/sessions/{session.id}" aria-label={@details.title}>
+    <span class="date">
+      <small>{locale.month_name(@details.date.month, short: true)}</small>
+      <b>{@details.date.day}</b>
+      <small>{@details.date.year}</small>
+    </span>
+    <div>
+      <h3>{@details.title}</h3>
+      <p class="muted">
+        if session.is_mine { "Your class" } else { "With {session.instructor}" }
+        if not @details.place.is_blank() { " · {@details.place}" }
+      </p>
+      <SessionStatus session={session}/>
+    </div>
+  </a>
 }
