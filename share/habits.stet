@@ -49,8 +49,18 @@ pub fn favored_boxes(runs: [Run], boxes: BoxCount) -> List<BoxNumber> {
   boxes_with_piles(runs, boxes)
 }
 
+// A box that may smell of an earlier search, and how many dogs had a false alert there.
+pub data Odor { key box: BoxNumber, dogs: Size }
+
+// The class's favorites. One dog's habit isn't the class's, however strong it is.
+pub fn lingering_odors(runs_by_dog: [List<Run>], boxes: BoxCount) -> List<Odor> {
+  boxes_with_piles(runs_by_dog.flat_map(runs => runs), boxes)
+    .map(box => Odor { box, dogs: runs_by_dog.count(runs => false_alerts_at(runs, box) > 0) })
+    .filter(odor => odor.dogs >= 2)
+}
+
 // The boxes that drew more false alerts than luck would explain, from one dog or a whole class.
-pub fn boxes_with_piles(runs: [Run], boxes: BoxCount) -> List<BoxNumber> {
+fn boxes_with_piles(runs: [Run], boxes: BoxCount) -> List<BoxNumber> {
   claim every box in result {
     runs.count(run => run.call == :alert(box) and run.layout != :scent_in(box)) >= 3
   }

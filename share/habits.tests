@@ -63,3 +63,11 @@ test "a dog that alerts on one box every time favors it, after five calls with t
   expect habits_in(runs_of("1>1 2>1 1>1 0>1 1>1 0>0"), 3) == []
   expect habits_in(runs_of("1>1 2>1 1>1 0>1 1>1 2>2"), 3) == []
 }
+
+test "a pile is put down to lingering odor only if two or more dogs had a false alert there" {
+  expect lingering_odors([runs_of("0>2 0>2"), runs_of("0>2"), runs_of("0>0")], 6)
+    == [Odor { box: 2, dogs: 2 }]
+  expect lingering_odors([runs_of("0>2 0>2 0>2"), runs_of("2>2 0>0")], 6) == []
+  expect lingering_odors([runs_of("0>2"), runs_of("0>2")], 6) == []
+  expect lingering_odors([], 6) == []
+}

@@ -1,9 +1,9 @@
 // A closed session's results, for the whole class.
 import locale
-import ../../share/habits
+import ../../share/habits { Odor }
 import ../../share/results { DogResult, Part, Report, RevealedSearch }
 import ../../share/scoring
-import ../../share/trial { BoxCount, BoxNumber, Plan, Run }
+import ../../share/trial { BoxCount, Plan, Run }
 import ./boxes { LayoutPicture }
 import ./charts { AlertChart }
 import ./dog_summary { DogSummary }
@@ -13,7 +13,9 @@ import ./session_parts { StandardCard }
 import ./wording { describe_layout, name_of_part }
 
 pub view ClassReport(session_id: Text, plan: Plan, report: Report) {
-  live runs = report.dogs.flat_map(dog => results.runs_in(dog.turns))
+  live runs_by_dog = report.dogs.map(dog => results.runs_in(dog.turns))
+  live runs = @runs_by_dog.flat_map(of_dog => of_dog)
+  live odors = habits.lingering_odors(@runs_by_dog, plan.boxes)
   live empty = report.searches.count(search => search.layout is :all_empty)
 
   <Totals verdicts={report.dogs.map(dog => dog.verdict)} runs={@runs}>
@@ -43,7 +45,7 @@ pub view ClassReport(session_id: Text, plan: Plan, report: Report) {
         }
       </ul>
       <aside class="stack">
-        <WholeClassCard boxes={plan.boxes} report={report} runs={@runs}/>
+        <WholeClassCard boxes={plan.boxes} runs={@runs} odors={@odors}/>
         <StandardCard plan={plan}/>
       </aside>
     </div>
@@ -58,24 +60,17 @@ view DogCard(session_id: Text, plan: Plan, result: DogResult) {
   </article>
 }
 
-view WholeClassCard(boxes: BoxCount, report: Report, runs: List<Run>) {
-  // One dog's habit isn't the class's, however strong it is.
-  live favored = habits.boxes_with_piles(runs, boxes).filter(box => dogs_drawn_to(report, box) >= 2)
-
+view WholeClassCard(boxes: BoxCount, runs: List<Run>, odors: List<Odor>) {
   <div class="card stack whole-class">
     <h2>"The whole class"</h2>
-    for box in @favored {
+    for odor in odors {
       <p>
-        "Box {box} drew {habits.false_alerts_at(runs, box)} false alerts, from {dogs_drawn_to(report, box)} dogs. Check it for lingering odor."
+        "Box {odor.box} drew {habits.false_alerts_at(runs, odor.box)} false alerts, from {odor.dogs} dogs. Check it for lingering odor."
       </p>
     }
-    if @favored.is_empty() { <p>"No box stands out across the class."</p> }
-    <AlertChart boxes={boxes} runs={runs} favored={@favored}/>
+    if odors.is_empty() { <p>"No box stands out across the class."</p> }
+    <AlertChart boxes={boxes} runs={runs} favored={odors.map(odor => odor.box)}/>
   </div>
-}
-
-fn dogs_drawn_to(report: Report, box: BoxNumber) -> Size {
-  report.dogs.count(dog => habits.false_alerts_at(results.runs_in(dog.turns), box) > 0)
 }
 
 // The reasons why a dog can lack a call in a search that others ran.
