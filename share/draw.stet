@@ -17,7 +17,7 @@ pub fn layout_for(plan: Plan, roll: Roll) -> Layout {
 }
 
 // The chance that this many searches include as many of each kind as the standard asks for.
-pub fn chance_of_enough(plan: Plan, searches: Size) -> F64 {
+fn chance_of_enough(plan: Plan, searches: Size) -> F64 {
   chance_of_enough_after(plan, Tally { scented: 0, empty: 0 }, searches)
 }
 

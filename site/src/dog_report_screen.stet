@@ -7,9 +7,9 @@ import ../../src/reports
 import ../../src/sessions
 import ./boxes { LayoutPicture }
 import ./dog_summary { DogSummary }
+import ./frame { Shell }
 import ./result_parts { VerdictBadge }
 import ./wording { describe_call, describe_layout, describe_team, name_of_part }
-import ./frame { Shell }
 
 view DogReportScreen(id: Text, dog_id: Text) at "/sessions/{id}/dogs/{dog_id}" in Shell {
   live session = await Server.sessions.one(id)

@@ -19,50 +19,67 @@ pub view LengthAdvice(plan: Plan) {
   </p>
 }
 
-pub view Readiness(plan: Plan, dogs: List<EnteredDog>) {
-  <div class="stack readiness">
-    <h3>"Has each dog had enough of both kinds?"</h3>
-    <ul>
-      for dog in dogs {
-        <li>
-          <span>
-            <b>{dog.label}</b>
-            " ran {dog.run_count}"
-            if dog.no_call_count > 0 {
-              ", and had {dog.no_call_count.with_noun("no call", "no calls")}"
-            }
-          </span>
-          <Likelihood percent={as_percent(chance_ready(plan, dog))}/>
-        </li>
+// `course_id` is none for a session that's on its own.
+pub view Readiness(plan: Plan, dogs: List<EnteredDog>, course_id: Text?) {
+  <Chances heading="Has each dog had enough of both kinds?" plan={plan} judged={[]} dogs={dogs}>
+    view note(dog, _) {
+      " ran {dog.run_count}"
+      if dog.no_call_count > 0 {
+        ", and had {dog.no_call_count.with_noun("no call", "no calls")}"
       }
-    </ul>
-  </div>
+    }
+  </Chances>
+  if course_id is some(id) { <OverCourse course_id={id} plan={plan} dogs={dogs}/> }
 }
 
-pub view CourseReadiness(course_id: Text, plan: Plan, dogs: List<EnteredDog>) {
+view OverCourse(course_id: Text, plan: Plan, dogs: List<EnteredDog>) {
   live report = Server.courses.report(course_id)
 
   judged = @report?.dogs else return
 
-  <div class="stack readiness over-course">
-    <h3>"And over the whole course?"</h3>
+  <Chances
+    class="over-course"
+    heading="And over the whole course?"
+    plan={plan}
+    judged={judged}
+    dogs={dogs}
+  >
+    view note(_, known) {
+      " had {known.scented} scented and {known.empty} empty before"
+    }
+  </Chances>
+}
+
+// Each dog's chance, on top of its searches in `judged`. That's empty for a session by itself.
+view Chances(
+  heading: Str,
+  plan: Plan,
+  judged: List<CourseResult>,
+  dogs: List<EnteredDog>,
+  note: view(EnteredDog, Tally),
+  ...div,
+) {
+  <div class="stack readiness" ...>
+    <h3>{heading}</h3>
     <ul>
       for dog in dogs {
         known = known_searches(judged, dog.id)
+        percent = percent_ready(plan, known, dog)
         <li>
-          <span>
-            <b>{dog.label}</b>" had {known.scented} scented and {known.empty} empty before"
-          </span>
-          <Likelihood percent={percent_over_course(plan, known, dog)}/>
+          <span><b>{dog.label}</b>note(dog, known)</span>
+          <progress max="100" value={percent} aria-hidden="true"></progress>
+          <span class="number">"{percent}% likely"</span>
         </li>
       }
     </ul>
   </div>
 }
 
-view Likelihood(percent: Int) {
-  <progress max="100" value={percent} aria-hidden="true"></progress>
-  <span class="number">"{percent}% likely"</span>
+// The labels of the dogs that probably can't be judged yet. `judged` is empty outside a course.
+pub fn likely_short(plan: Plan, judged: [CourseResult], dogs: [EnteredDog]) -> List<Text> {
+  dogs
+    .filter(dog => chance_ready(plan, known_searches(judged, dog.id), dog) < 0.5)
+    .map(dog => dog.label)
 }
 
 // The searches that count for a dog in the course's closed sessions.
@@ -72,25 +89,12 @@ fn known_searches(judged: [CourseResult], dog_id: Str) -> Tally {
   Tally { scented: scores.scented.searches, empty: scores.empty.searches }
 }
 
-fn percent_over_course(plan: Plan, known: Tally, dog: EnteredDog) -> Int {
-  if known.is_enough(plan.standard) { return 100 }
-  as_percent(chance_over_course(plan, known, dog))
-}
-
-fn chance_over_course(plan: Plan, known: Tally, dog: EnteredDog) -> F64 {
+fn chance_ready(plan: Plan, known: Tally, dog: EnteredDog) -> F64 {
   draw.chance_of_enough_after(plan, known, dog.run_count + dog.no_call_count)
 }
 
-fn chance_ready(plan: Plan, dog: EnteredDog) -> F64 {
-  draw.chance_of_enough(plan, dog.run_count + dog.no_call_count)
-}
-
-// What's left to the odds is never certain, so this stops short of 100.
-fn as_percent(chance: F64) -> Int { (chance * 100.0).round().to_int_clamped(0, 99) }
-
-// The labels of the dogs that probably can't be judged yet. `judged` is empty outside a course.
-pub fn likely_short(plan: Plan, judged: [CourseResult], dogs: [EnteredDog]) -> List<Text> {
-  dogs
-    .filter(dog => chance_over_course(plan, known_searches(judged, dog.id), dog) < 0.5)
-    .map(dog => dog.label)
+// What's left to the odds is never certain, so only the known searches can make this 100.
+fn percent_ready(plan: Plan, known: Tally, dog: EnteredDog) -> Int {
+  if known.is_enough(plan.standard) { return 100 }
+  (chance_ready(plan, known, dog) * 100.0).round().to_int_clamped(0, 99)
 }

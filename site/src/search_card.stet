@@ -5,7 +5,7 @@ import ../../src/sessions { Overview }
 import ./handler_panel { HandlerPanel, MyMarks }
 import ./helper_panel { HelperPanel }
 import ./instructor_controls { CloseButton, DrawForm, SearchControls }
-import ./readiness { CourseReadiness, LengthAdvice, Readiness }
+import ./readiness { LengthAdvice, Readiness }
 import ./turns { has_called }
 
 pub view SearchCard(session: Overview, attendees: List<Attendee>, search: Progress) {
@@ -95,10 +95,7 @@ pub view PauseCard(session: Overview, attendees: List<Attendee>, earlier: List<P
       } else {
         <div class="stack closing">
           if not @dogs.is_empty() {
-            <Readiness plan={@plan} dogs={@dogs}/>
-            if session.course is some(course) {
-              <CourseReadiness course_id={course.id} plan={@plan} dogs={@dogs}/>
-            }
+            <Readiness plan={@plan} dogs={@dogs} course_id={session.course?.id}/>
           }
           <div>
             <CloseButton session={session} dogs={@dogs}/>
