@@ -1,14 +1,15 @@
-// Who may see and do what. Queries and mutations get their rows from these functions, and don't
-// test the user themselves.
+// Who may see and do what. Queries and mutations ask these functions, and don't test the user
+// themselves.
 import calls
 import server/backend { User }
 import server/private_rows
 import ../share/trial { Call, Layout, max_sessions_in_course }
-import ./account
+import ./courses
+import ./lineup
 import ./roles { Role }
 import ./runs
 import ./saved
-import ./state { Course, Dog, Entry, Search, Session, State }
+import ./state { Course, Dog, Search, Session, State }
 
 // ## Dogs
 
@@ -101,15 +102,6 @@ pub fn own_session_ids_in(db: State, user: User, found: Course) -> List<Text> {
   found.session_ids.filter(id => db.attendance.has((id, user.id)))
 }
 
-// The sessions that count for a dog, which are the closed ones that it was entered in.
-pub fn counted_session_ids(db: State, found: Course, dog_id: Str) -> List<Text> {
-  claim result == found.session_ids.filter(id => saved.counts_for(db, id, dog_id))
-
-  found.session_ids.filter(
-    id => db.sessions.get(id)?.is_closed == true and db.entries.has((id, dog_id))
-  )
-}
-
 // A dog's course result would tell of every session that counts for it, so it's only shown to
 // someone who was in them all.
 pub fn dog_ids_shown(db: State, user: User, found: Course) -> List<Text> {
@@ -121,23 +113,15 @@ pub fn dog_ids_shown(db: State, user: User, found: Course) -> List<Text> {
     every j in 0..i { result[i] != result[j] }
   }
 
-  entered = found.session_ids.flat_map(id => entered_dog_ids(db, id))
+  entered = found.session_ids.flat_map(id => lineup.entered_dog_ids(db, id))
   Set.of(entered).into_list().filter(dog_id => is_shown(db, user, found, dog_id))
 }
 
 fn is_shown(db: State, user: User, found: Course, dog_id: Str) -> Bool {
   claim result == saved.is_shown(db, user.id, found, dog_id)
 
-  counted = counted_session_ids(db, found, dog_id)
+  counted = courses.counted_session_ids(db, found, dog_id)
   not counted.is_empty() and counted.all(id => db.attendance.has((id, user.id)))
-}
-
-fn entered_dog_ids(db: State, id: Str) -> List<Text> {
-  claim every dog_id: Text {
-    result.has(dog_id) == (db.entries.row((id, dog_id)) is not none)
-  }
-
-  db.entries.all().under(id).keys().map(key => key.1)
 }
 
 // Returns why the user can't plan the session that follows this one, or none if they can.
@@ -159,72 +143,6 @@ pub fn following_refusal(db: State, user: User, id: Str) -> Text? {
 
 // ## The class
 
-// In the order that they joined.
-pub fn attendee_ids(db: State, user: User, id: Str) -> List<Text> {
-  claim succeeds == saved.is_in_session(db, user.id, id)
-
-  _ = session(db, user, id)
-  attendance = db.attendance.all().under(id).to_list()
-  attendance.sorted_by(((_, joined_at)) => joined_at).map(((key, _)) => key.1)
-}
-
-// A dog that's entered in a session, and its handler.
-pub data Team { key dog_id: Text, dog: Text, breed: Text, handler_id: Text, handler: Text }
-
-pub spec fn is_entered(db: State, id: Str, team: Team) -> Bool {
-  db.entries.row((id, team.dog_id))?.handler_id == team.handler_id
-    and db.dogs.row(team.dog_id)?.name == team.dog
-}
-
-pub fn teams(db: State, user: User, id: Str) -> List<Team> {
-  claim succeeds == saved.is_in_session(db, user.id, id)
-
-  // These are all of the dogs that are entered, once each, and no others.
-  claim if succeeds {
-    every team in result { is_entered(db, id, team) }
-  }
-
-  claim if succeeds {
-    every i in 0..result.size {
-      every j in 0..i { result[i].dog_id != result[j].dog_id }
-    }
-  }
-
-  claim if succeeds {
-    every dog_id: Text {
-      if db.entries.row((id, dog_id)) is not none {
-        any team in result { team.dog_id == dog_id }
-      }
-    }
-  }
-
-  _ = session(db, user, id)
-  entries = db.entries.all().under(id).to_list()
-  entries.map(((key, entry)) => team_for(db, key.1, entry))
-}
-
-pub fn team(db: State, user: User, id: Str, dog_id: Str) -> Team {
-  _ = session(db, user, id)
-  entry = db.entries.get((id, dog_id)) else fail calls.not_found("That dog wasn't in this session.")
-  team_for(db, dog_id, entry)
-}
-
-fn team_for(db: State, dog_id: Str, entry: Entry) -> Team {
-  dog = db.dogs.get(dog_id) else panic("a dog that's entered is never removed")
-  handler = account.name_of(db, entry.handler_id)
-  Team { dog_id, dog: dog.name, breed: dog.breed, handler_id: entry.handler_id, handler }
-}
-
-pub fn dog_ids_of(db: State, id: Str, handler_id: Str) -> List<Text> {
-  claim every dog_id in result { db.entries.row((id, dog_id))?.handler_id == handler_id }
-  claim every dog_id: Text {
-    if db.entries.row((id, dog_id))?.handler_id == handler_id { result.has(dog_id) }
-  }
-
-  entries = db.entries.all().under(id).to_list()
-  entries.filter(((_, entry)) => entry.handler_id == handler_id).map(((key, _)) => key.1)
-}
-
 // Returns why the user can't take someone out of a session, or none if they can. The class list
 // asks this too, so the page offers only what the server would allow.
 pub fn removal_refusal(db: State, user: User, id: Str, person_id: Str) -> Str? {
@@ -234,7 +152,7 @@ pub fn removal_refusal(db: State, user: User, id: Str, person_id: Str) -> Str? {
   }
 
   if person_id == found.instructor_id { return "An instructor can't leave their own session." }
-  dog_ids = dog_ids_of(db, id, person_id)
+  dog_ids = lineup.dog_ids_of(db, id, person_id)
   if dog_ids.any(dog_id => runs.is_bound(db, id, dog_id)) {
     return "A handler whose dog has a call or a no call stays in the session, since those are final."
   }
@@ -310,7 +228,7 @@ pub fn drop_refusal(user: User, found: Search) -> Str? {
 pub fn has_called_in(db: State, id: Str, number: Int, person_id: Str) -> Bool {
   claim result == saved.has_called(db, id, number, person_id)
 
-  dog_ids_of(db, id, person_id).any(dog_id => db.runs.has((id, dog_id, number)))
+  lineup.dog_ids_of(db, id, person_id).any(dog_id => db.runs.has((id, dog_id, number)))
 }
 
 // This is the only way to read a layout, as main.stet claims.

@@ -2,7 +2,6 @@
 import calls { Edit }
 import server/backend { User }
 import ../share/results { CourseResult, SessionResult }
-import ../share/scoring
 import ../share/trial { Plan }
 import ./access
 import ./invariants
@@ -82,7 +81,7 @@ pub fn result_of(db: State, user: User, course: Course, dog_id: Str) -> CourseRe
     saved.is_true_course_result(db, course, result)
   }
 
-  counted = access.counted_session_ids(db, course, dog_id)
+  counted = counted_session_ids(db, course, dog_id)
     .map(id => SessionResult { session_id: id, result: reports.result_of(db, user, id, dog_id) })
 
   // The sessions that were left out have nothing to add.
@@ -92,6 +91,15 @@ pub fn result_of(db: State, user: User, course: Course, dog_id: Str) -> CourseRe
 
   verdict = results.verdict_on(results.pooled_turns(counted), plan_of(db, course).standard)
   CourseResult { dog_id, sessions: counted, verdict }
+}
+
+// The sessions that count for a dog, which are the closed ones that it was entered in.
+pub fn counted_session_ids(db: State, course: Course, dog_id: Str) -> List<Text> {
+  claim result == course.session_ids.filter(id => saved.counts_for(db, id, dog_id))
+
+  course.session_ids.filter(
+    id => db.sessions.get(id)?.is_closed == true and db.entries.has((id, dog_id))
+  )
 }
 
 pub fn plan_of(db: State, course: Course) -> Plan {

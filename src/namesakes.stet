@@ -1,6 +1,6 @@
 // Tells apart the dogs in a session that share a name.
 import unicode
-import ./access { Team }
+import ./lineup { Team }
 
 // What each dog is called where its handler isn't shown, by its id. A dog that shares its name with
 // another of these is "Bella (Ann)".

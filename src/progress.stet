@@ -3,9 +3,10 @@
 import server/backend { User }
 import ../share/results { Part }
 import ../share/trial { Call }
-import ./access { Team }
+import ./access
 import ./account
 import ./invariants
+import ./lineup { Team }
 import ./namesakes
 import ./reports
 import ./saved
@@ -63,7 +64,7 @@ export query list(user: User, db: State, id: Text) -> List<Progress> {
   }
 
   count = access.session(db, user, id).search_count
-  teams = access.teams(db, user, id)
+  teams = lineup.teams(db, user, id)
   my_teams = teams.filter(team => team.handler_id == user.id)
   labels = namesakes.labels(teams)
   numbers = List.filled_by(count, age => count - age)
@@ -92,7 +93,7 @@ pub fn progress(
 
   claim if succeeds
       and invariants.all_hold(db)
-      and every team in teams { access.is_entered(db, id, team) } {
+      and every team in teams { lineup.is_entered(db, id, team) } {
     has_true_parts(db, user.id, id, result)
   }
 

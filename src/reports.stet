@@ -2,10 +2,10 @@
 import calls
 import server/backend { User }
 import ../share/results { DogResult, Part, Report, RevealedSearch, RevealedTurn }
-import ../share/scoring
-import ./access { Team }
+import ./access
 import ./account
 import ./invariants
+import ./lineup { Team }
 import ./namesakes
 import ./saved
 import ./searches
@@ -59,7 +59,7 @@ export query for_session(user: User, db: State, id: Text) -> Report? {
     every i in 0..session.search_count { db.searches.row((id, i + 1)) is not none }
   }
 
-  teams = access.teams(db, user, id)
+  teams = lineup.teams(db, user, id)
   Report {
     searches: List.filled_by(session.search_count, i => revealed_search(db, user, id, i + 1)),
     dogs: teams.map(team => dog_result(db, user, id, team)),
@@ -95,7 +95,7 @@ pub fn result_of(db: State, user: User, id: Str, dog_id: Str) -> DogResult {
     fail calls.forbidden("The results stay hidden until the instructor closes the session.")
   }
 
-  dog_result(db, user, id, access.team(db, user, id, dog_id))
+  dog_result(db, user, id, lineup.team(db, user, id, dog_id))
 }
 
 fn revealed_search(db: State, user: User, id: Str, number: Int) -> RevealedSearch {
@@ -108,7 +108,7 @@ fn revealed_search(db: State, user: User, id: Str, number: Int) -> RevealedSearc
 }
 
 pub fn dog_result(db: State, user: User, id: Str, team: Team) -> DogResult {
-  spec is_judged = saved.is_closed(db, id) and access.is_entered(db, id, team)
+  spec is_judged = saved.is_closed(db, id) and lineup.is_entered(db, id, team)
   claim if is_judged and invariants.all_hold(db) {
     succeeds == saved.is_in_session(db, user.id, id)
   }

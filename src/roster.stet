@@ -1,9 +1,10 @@
 // Who is in a session, and which dogs they've entered.
 import calls
 import server/backend { After, Tx, User }
-import ./access { Team }
+import ./access
 import ./account
 import ./class_codes
+import ./lineup { Team }
 import ./namesakes
 import ./runs
 import ./saved
@@ -27,14 +28,22 @@ pub data Attendee {
   dogs: List<EnteredDog>,
 }
 
-// People are in the order that they joined, so the instructor comes first.
+// The instructor comes first, as the first to have joined.
 export query list(user: User, db: State, id: Text) -> List<Attendee> {
   claim succeeds == saved.is_in_session(db, user.id, id)
 
-  teams = access.teams(db, user, id)
+  teams = lineup.teams(db, user, id)
   labels = namesakes.labels(teams)
-  access.attendee_ids(db, user, id)
-    .map(person_id => attendee(db, user, id, person_id, teams, labels))
+  attendee_ids(db, user, id).map(person_id => attendee(db, user, id, person_id, teams, labels))
+}
+
+// In the order that they joined.
+pub fn attendee_ids(db: State, user: User, id: Str) -> List<Text> {
+  claim succeeds == saved.is_in_session(db, user.id, id)
+
+  _ = access.session(db, user, id)
+  attendance = db.attendance.all().under(id).to_list()
+  attendance.sorted_by(((_, joined_at)) => joined_at).map(((key, _)) => key.1)
 }
 
 pub fn attendee(
@@ -84,7 +93,7 @@ export mutation remove(user: User, edit db: State, id: Text, person_id: Text) {
     fail calls.forbidden(reason)
   }
 
-  withdraw(edit db, id, access.dog_ids_of(db, id, person_id))
+  withdraw(edit db, id, lineup.dog_ids_of(db, id, person_id))
   db.attendance.remove((id, person_id))
 }
 

@@ -5,8 +5,9 @@ import server/backend { After, Tx, User }
 import server/private_rows { Private }
 import ../share/draw
 import ../share/trial { Layout, Mark, max_searches }
-import ./access { Team }
+import ./access
 import ./invariants
+import ./lineup { Team }
 import ./namesakes
 import ./saved
 import ./state { MarkTable, Search, Session, State }
@@ -150,7 +151,7 @@ export mutation finish(user: User, edit db: State, id: Text, number: Int, marks:
   search = access.search(db, user, id, number)
   if search.stage is :finished { return }
   if access.drop_refusal(user, search) is some(reason) { fail calls.forbidden(reason) }
-  labels = namesakes.labels(access.teams(db, user, id))
+  labels = namesakes.labels(lineup.teams(db, user, id))
   mark_each(edit db.marks, id, number, teams_to_mark(db, user, id, number), marks, labels)
   is_marked = search.stage is :running
   db.searches.put((id, number), Search { ..search, stage: :finished, is_marked })
@@ -192,7 +193,7 @@ pub fn teams_to_mark(db: State, user: User, id: Str, number: Int) -> List<Team> 
   }
 
   search = access.search(db, user, id, number)
-  due = access.teams(db, user, id).filter(team => search.is_due_for(team.handler_id))
+  due = lineup.teams(db, user, id).filter(team => search.is_due_for(team.handler_id))
 
   // The proof of secrecy can follow a read of the calls in a `map`, but not in a `filter`.
   turns = due.map(team => (team, db.runs.has((id, team.dog_id, number))))

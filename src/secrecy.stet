@@ -6,12 +6,13 @@ import calls { Edit }
 import server/backend { User }
 import server/private_rows { Private }
 import ../share/trial { Call, Layout, Mark }
-import ./access { Team }
+import ./access
 import ./account
 import ./courses
 import ./dogs
 import ./history
 import ./invariants
+import ./lineup { Team }
 import ./namesakes
 import ./progress
 import ./reports

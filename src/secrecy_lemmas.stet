@@ -4,7 +4,7 @@ part of secrecy
 
 proof fn same_teams(a: State, b: State, user: User, id: Text) {
   require look_alike(a, b, user)
-  claim if access.teams(a, user, id) returns x and access.teams(b, user, id) returns y {
+  claim if lineup.teams(a, user, id) returns x and lineup.teams(b, user, id) returns y {
     identical(x, y)
   }
 }
@@ -47,8 +47,8 @@ proof fn same_class_list(a: State, b: State, user: User, id: Text) {
   }
 
   if roster.list(user, a, id) returns x and roster.list(user, b, id) returns y {
-    teams = access.teams(a, user, id)
-    ids = access.attendee_ids(a, user, id)
+    teams = lineup.teams(a, user, id)
+    ids = roster.attendee_ids(a, user, id)
     prove every i in 0..ids.size { identical(x[i], y[i]) } by {
       same_attendee(a, b, user, id, ids[i], teams, namesakes.labels(teams))
     }
@@ -78,7 +78,7 @@ proof fn same_progress_list(a: State, b: State, user: User, id: Text) {
   }
 
   if progress.list(user, a, id) returns x and progress.list(user, b, id) returns y {
-    teams = access.teams(a, user, id)
+    teams = lineup.teams(a, user, id)
     mine = teams.filter(team => team.handler_id == user.id)
     labels = namesakes.labels(teams)
     prove every i in 0..x.size { identical(x[i], y[i]) } by {
@@ -90,7 +90,7 @@ proof fn same_progress_list(a: State, b: State, user: User, id: Text) {
 proof fn same_dog_result(a: State, b: State, user: User, id: Text, team: Team) {
   require share_closed_sessions(a, b, user)
     and saved.is_closed(a, id)
-    and access.is_entered(a, id, team)
+    and lineup.is_entered(a, id, team)
   claim if reports.dog_result(a, user, id, team) returns x
       and reports.dog_result(b, user, id, team) returns y {
     identical(x, y)
@@ -114,7 +114,7 @@ proof fn same_report(a: State, b: State, user: User, id: Text) {
       and reports.for_session(user, b, id) returns some(y) {
     prove saved.is_closed(a, id) and saved.is_in_session(a, user.id, id)
     prove every i in 0..x.searches.size { identical(x.searches[i].seen_by, y.searches[i].seen_by) }
-    teams = access.teams(a, user, id)
+    teams = lineup.teams(a, user, id)
     prove x.dogs.size == y.dogs.size
     prove every i in 0..teams.size { identical(x.dogs[i], y.dogs[i]) } by {
       same_dog_result(a, b, user, id, teams[i])
@@ -132,7 +132,7 @@ proof fn same_dog_report(a: State, b: State, user: User, id: Text, dog_id: Text)
   if reports.result_of(a, user, id, dog_id) returns _
       and reports.result_of(b, user, id, dog_id) returns _ {
     prove saved.is_closed(a, id) and saved.is_in_session(a, user.id, id)
-    same_dog_result(a, b, user, id, access.team(a, user, id, dog_id))
+    same_dog_result(a, b, user, id, lineup.team(a, user, id, dog_id))
   }
 }
 
@@ -177,8 +177,8 @@ proof fn same_course_result(a: State, b: State, user: User, course: Course, dog_
 
   if courses.result_of(a, user, course, dog_id) returns x
       and courses.result_of(b, user, course, dog_id) returns y {
-    ids = access.counted_session_ids(a, course, dog_id)
-    prove identical(ids, access.counted_session_ids(b, course, dog_id))
+    ids = courses.counted_session_ids(a, course, dog_id)
+    prove identical(ids, courses.counted_session_ids(b, course, dog_id))
     prove every i in 0..ids.size { identical(x.sessions[i], y.sessions[i]) } by {
       same_dog_report(a, b, user, ids[i], dog_id)
     }
