@@ -40,6 +40,7 @@ pub fn verdict_on(turns: [RevealedTurn], standard: Standard) -> Verdict {
 pub data DogResult {
   key dog_id: Text,
   dog: Text,
+  label: Text,  // This is its Team's, as in src/lineup.stet.
   breed: Text,
   handler: Text,
   is_mine: Bool,
@@ -50,8 +51,7 @@ pub data DogResult {
 // `seen_by` has the names of those who were shown the layout.
 pub data RevealedSearch { key number: Int, layout: Layout, seen_by: List<Text> }
 
-// `labels` has a name for each dog that tells it from the others, by its id.
-pub data Report { searches: List<RevealedSearch>, dogs: List<DogResult>, labels: Map<Text, Text> }
+pub data Report { searches: List<RevealedSearch>, dogs: List<DogResult> }
 
 pub fn Report.runs_of_search(self, number: Int) -> List<Run> {
   @dogs.filter_map(dog => dog.turns[number - 1].run())
@@ -59,7 +59,7 @@ pub fn Report.runs_of_search(self, number: Int) -> List<Run> {
 
 // The labels of the dogs that had this part in a search.
 pub fn Report.dogs_with(self, number: Int, part: Part) -> List<Text> {
-  @dogs.filter(dog => dog.turns[number - 1].part == part).map(dog => @labels[dog.dog_id])
+  @dogs.filter(dog => dog.turns[number - 1].part == part).map(dog => dog.label)
 }
 
 // ## A course

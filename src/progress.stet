@@ -7,23 +7,15 @@ import ./access
 import ./account
 import ./invariants
 import ./lineup { Team }
-import ./namesakes
 import ./reports
 import ./saved
 import ./state { Search, Stage, State }
 
 pub type TurnStatus = waiting | called | sitting_out
 
-// One dog's part in a search. `label` tells it from the class's other dogs. `my_call` and `my_part`
-// are only there for its own handler, and `my_part` only once the search is finished.
-pub data Turn {
-  team: Team,
-  label: Text,
-  status: TurnStatus,
-  is_mine: Bool,
-  my_call: Call?,
-  my_part: Part?,
-}
+// One dog's part in a search. `my_call` and `my_part` are only there for its own handler, and
+// `my_part` only once the search is finished.
+pub data Turn { team: Team, status: TurnStatus, is_mine: Bool, my_call: Call?, my_part: Part? }
 
 pub data Progress {
   key number: Int,
@@ -66,7 +58,6 @@ export query list(user: User, db: State, id: Text) -> List<Progress> {
   count = access.session(db, user, id).search_count
   teams = lineup.teams(db, user, id)
   my_teams = teams.filter(team => team.handler_id == user.id)
-  labels = namesakes.labels(teams)
   numbers = List.filled_by(count, age => count - age)
 
   // So nothing below is refused.
@@ -75,18 +66,11 @@ export query list(user: User, db: State, id: Text) -> List<Progress> {
   }
 
   numbers.map(
-    number => progress(db, user, id, number, if number == count { teams } else { my_teams }, labels)
+    number => progress(db, user, id, number, if number == count { teams } else { my_teams })
   )
 }
 
-pub fn progress(
-  db: State,
-  user: User,
-  id: Str,
-  number: Int,
-  teams: [Team],
-  labels: Map<Text, Text>,
-) -> Progress {
+pub fn progress(db: State, user: User, id: Str, number: Int, teams: [Team]) -> Progress {
   claim if succeeds {
     result.turns.size == teams.size and every i, team in teams { result.turns[i].team == team }
   }
@@ -108,7 +92,6 @@ pub fn progress(
     drop_refusal: access.drop_refusal(user, search).map(reason => Text(reason)),
     turns: teams.map(team => Turn {
       team,
-      label: labels[team.dog_id],
       status: status_of(search, team, has_called: db.runs.has((id, team.dog_id, number))),
       is_mine: team.handler_id == user.id,
       my_call: access.call(db, user, id, team.dog_id, number),

@@ -6,7 +6,6 @@ import ./access
 import ./account
 import ./invariants
 import ./lineup { Team }
-import ./namesakes
 import ./saved
 import ./searches
 import ./state { Session, State }
@@ -59,11 +58,9 @@ export query for_session(user: User, db: State, id: Text) -> Report? {
     every i in 0..session.search_count { db.searches.row((id, i + 1)) is not none }
   }
 
-  teams = lineup.teams(db, user, id)
   Report {
     searches: List.filled_by(session.search_count, i => revealed_search(db, user, id, i + 1)),
-    dogs: teams.map(team => dog_result(db, user, id, team)),
-    labels: namesakes.labels(teams),
+    dogs: lineup.teams(db, user, id).map(team => dog_result(db, user, id, team)),
   }
 }
 
@@ -131,6 +128,7 @@ pub fn dog_result(db: State, user: User, id: Str, team: Team) -> DogResult {
   DogResult {
     dog_id: team.dog_id,
     dog: team.dog,
+    label: team.label,
     breed: team.breed,
     handler: team.handler,
     is_mine: team.handler_id == user.id,

@@ -5,7 +5,6 @@ import ./access
 import ./account
 import ./class_codes
 import ./lineup { Team }
-import ./namesakes
 import ./runs
 import ./saved
 import ./state { Entry, Session, State }
@@ -13,7 +12,7 @@ import ./state { Entry, Session, State }
 pub data EnteredDog {
   key id: Text,
   name: Text,
-  label: Text,  // This tells it from the class's other dogs.
+  label: Text,  // This is its Team's.
   run_count: Size,
   no_call_count: Size,
   may_withdraw: Bool,
@@ -33,8 +32,7 @@ export query list(user: User, db: State, id: Text) -> List<Attendee> {
   claim succeeds == saved.is_in_session(db, user.id, id)
 
   teams = lineup.teams(db, user, id)
-  labels = namesakes.labels(teams)
-  attendee_ids(db, user, id).map(person_id => attendee(db, user, id, person_id, teams, labels))
+  attendee_ids(db, user, id).map(person_id => attendee(db, user, id, person_id, teams))
 }
 
 // In the order that they joined.
@@ -46,14 +44,7 @@ pub fn attendee_ids(db: State, user: User, id: Str) -> List<Text> {
   attendance.sorted_by(((_, joined_at)) => joined_at).map(((key, _)) => key.1)
 }
 
-pub fn attendee(
-  db: State,
-  user: User,
-  id: Str,
-  person_id: Str,
-  teams: [Team],
-  labels: Map<Text, Text>,
-) -> Attendee {
+pub fn attendee(db: State, user: User, id: Str, person_id: Str, teams: [Team]) -> Attendee {
   claim succeeds == saved.is_in_session(db, user.id, id)
 
   Attendee {
@@ -65,7 +56,7 @@ pub fn attendee(
     dogs: teams.filter(team => team.handler_id == person_id).map(team => EnteredDog {
       id: team.dog_id,
       name: team.dog,
-      label: labels[team.dog_id],
+      label: team.label,
       run_count: runs.count_for(db, id, team.dog_id),
       no_call_count: runs.no_call_count(db, id, team.dog_id),
       may_withdraw: person_id == user.id

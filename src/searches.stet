@@ -8,7 +8,6 @@ import ../share/trial { Layout, Mark, max_searches }
 import ./access
 import ./invariants
 import ./lineup { Team }
-import ./namesakes
 import ./saved
 import ./state { MarkTable, Search, Session, State }
 
@@ -151,8 +150,7 @@ export mutation finish(user: User, edit db: State, id: Text, number: Int, marks:
   search = access.search(db, user, id, number)
   if search.stage is :finished { return }
   if access.drop_refusal(user, search) is some(reason) { fail calls.forbidden(reason) }
-  labels = namesakes.labels(lineup.teams(db, user, id))
-  mark_each(edit db.marks, id, number, teams_to_mark(db, user, id, number), marks, labels)
+  mark_each(edit db.marks, id, number, teams_to_mark(db, user, id, number), marks)
   is_marked = search.stage is :running
   db.searches.put((id, number), Search { ..search, stage: :finished, is_marked })
 }
@@ -201,18 +199,11 @@ pub fn teams_to_mark(db: State, user: User, id: Str, number: Int) -> List<Team> 
 }
 
 // This is given just the marks, so what it saves can't depend on a layout or a call.
-fn mark_each(
-  edit table: MarkTable,
-  id: Str,
-  number: Int,
-  teams: [Team],
-  marks: Map<Text, Mark>,
-  labels: Map<Text, Text>,
-) {
+fn mark_each(edit table: MarkTable, id: Str, number: Int, teams: [Team], marks: Map<Text, Mark>) {
   claim succeeds == every team in teams { marks.has(team.dog_id) }
   claim if succeeds { has_marked(table, old table, id, number, teams, marks) }
 
-  unmarked = teams.filter(team => not marks.has(team.dog_id)).map(team => labels[team.dog_id])
+  unmarked = teams.filter(team => not marks.has(team.dog_id)).map(team => team.label)
   if not unmarked.is_empty() {
     fail calls.invalid("Choose Excused or No call for {unmarked.join(", ")}.")
   }

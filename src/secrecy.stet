@@ -13,7 +13,6 @@ import ./dogs
 import ./history
 import ./invariants
 import ./lineup { Team }
-import ./namesakes
 import ./progress
 import ./reports
 import ./roster

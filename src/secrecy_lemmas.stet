@@ -24,18 +24,10 @@ proof fn same_dogs_are_bound(a: State, b: State, user: User, dog_id: Text) {
   claim every id: Text { runs.is_bound(a, id, dog_id) == runs.is_bound(b, id, dog_id) }
 }
 
-proof fn same_attendee(
-  a: State,
-  b: State,
-  user: User,
-  id: Text,
-  person_id: Text,
-  teams: [Team],
-  labels: Map<Text, Text>,
-) {
+proof fn same_attendee(a: State, b: State, user: User, id: Text, person_id: Text, teams: [Team]) {
   require look_alike(a, b, user)
-  claim if roster.attendee(a, user, id, person_id, teams, labels) returns x
-      and roster.attendee(b, user, id, person_id, teams, labels) returns y {
+  claim if roster.attendee(a, user, id, person_id, teams) returns x
+      and roster.attendee(b, user, id, person_id, teams) returns y {
     identical(x, y)
   }
 }
@@ -50,23 +42,15 @@ proof fn same_class_list(a: State, b: State, user: User, id: Text) {
     teams = lineup.teams(a, user, id)
     ids = roster.attendee_ids(a, user, id)
     prove every i in 0..ids.size { identical(x[i], y[i]) } by {
-      same_attendee(a, b, user, id, ids[i], teams, namesakes.labels(teams))
+      same_attendee(a, b, user, id, ids[i], teams)
     }
   }
 }
 
-proof fn same_progress(
-  a: State,
-  b: State,
-  user: User,
-  id: Text,
-  number: Int,
-  teams: [Team],
-  labels: Map<Text, Text>,
-) {
+proof fn same_progress(a: State, b: State, user: User, id: Text, number: Int, teams: [Team]) {
   require look_alike(a, b, user)
-  claim if progress.progress(a, user, id, number, teams, labels) returns x
-      and progress.progress(b, user, id, number, teams, labels) returns y {
+  claim if progress.progress(a, user, id, number, teams) returns x
+      and progress.progress(b, user, id, number, teams) returns y {
     identical(x, y)
   }
 }
@@ -80,9 +64,8 @@ proof fn same_progress_list(a: State, b: State, user: User, id: Text) {
   if progress.list(user, a, id) returns x and progress.list(user, b, id) returns y {
     teams = lineup.teams(a, user, id)
     mine = teams.filter(team => team.handler_id == user.id)
-    labels = namesakes.labels(teams)
     prove every i in 0..x.size { identical(x[i], y[i]) } by {
-      same_progress(a, b, user, id, x.size - i, if i == 0 { teams } else { mine }, labels)
+      same_progress(a, b, user, id, x.size - i, if i == 0 { teams } else { mine })
     }
   }
 }

@@ -27,7 +27,7 @@ pub view MarkingDialog(session_id: Text, number: Int, waiting: List<Turn>, on.cl
                 for mark in Mark.all {
                   <button
                     type="button"
-                    aria-label="{mark.label}: {turn.label}"
+                    aria-label="{mark.label}: {team.label}"
                     aria-pressed={@marks.get(team.dog_id) == mark}
                     on.click={@marks[team.dog_id] = mark}
                   >

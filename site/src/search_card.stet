@@ -60,7 +60,7 @@ view TurnList(turns: List<Turn>) {
     <ul>
       for turn in turns key turn.team.dog_id {
         <li class={turn.status.name}>
-          <b>{turn.label}</b>
+          <b>{turn.team.label}</b>
           <small>{describe_status(turn.status)}</small>
         </li>
       }
