@@ -172,7 +172,7 @@ pub fn removal_refusal(db: State, user: User, id: Str, person_id: Str) -> Str? {
 
 // Returns why the user can't withdraw a dog that they've entered, or none if they can.
 pub fn withdrawal_refusal(db: State, user: User, id: Str, dog_id: Str) -> Str? {
-  if runs.count_for(db, id, dog_id) > 0 {
+  if runs.call_count(db, id, dog_id) > 0 {
     return "That dog has a call in this session, and a call is final."
   }
 
@@ -207,7 +207,8 @@ pub fn search(db: State, user: User, id: Str, number: Int) -> Search {
   db.searches.get((id, number)) else fail calls.not_found("That search hasn't been drawn.")
 }
 
-pub fn search_to_set(db: State, user: User, id: Str, number: Int) -> Search {
+// The user has to be its helper now, whether it's being set or already running.
+pub fn search_to_help(db: State, user: User, id: Str, number: Int) -> Search {
   _ = open_session(db, user, id)
   found = search(db, user, id, number)
   if found.helper_id != user.id {

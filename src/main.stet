@@ -16,6 +16,7 @@ import server/saved_state
 import ./access
 import ./courses
 import ./history
+import ./never_stuck  // This and secrecy are imported so that they're proved.
 import ./people
 import ./progress
 import ./reports

@@ -1,5 +1,5 @@
-// How far a session's searches have got. Nothing here depends on a layout or on someone else's
-// call.
+// How far a session's searches have got. Nothing here depends on a layout, and until the session is
+// closed, nothing depends on what someone else called.
 import server/backend { User }
 import ../share/results { Part }
 import ../share/trial { Call }
@@ -13,9 +13,9 @@ import ./state { Search, Stage, State }
 
 pub type TurnStatus = waiting | called | sitting_out
 
-// One dog's part in a search. `my_call` and `my_part` are only there for its own handler, and
-// `my_part` only once the search is finished.
-pub data Turn { team: Team, status: TurnStatus, is_mine: Bool, my_call: Call?, my_part: Part? }
+// One dog's part in a search. Its `call` is there for its own handler, and for everyone once the
+// session is closed. `my_part` is only for its handler, once the search is finished.
+pub data Turn { team: Team, status: TurnStatus, is_mine: Bool, call: Call?, my_part: Part? }
 
 pub data Progress {
   key number: Int,
@@ -94,7 +94,7 @@ pub fn progress(db: State, user: User, id: Str, number: Int, teams: [Team]) -> P
       team,
       status: status_of(search, team, has_called: db.runs.has((id, team.dog_id, number))),
       is_mine: team.handler_id == user.id,
-      my_call: access.call(db, user, id, team.dog_id, number),
+      call: access.call(db, user, id, team.dog_id, number),
       my_part: if team.handler_id == user.id and search.stage is :finished {
         reports.part_in(db, user, id, team, number)
       } else {

@@ -13,7 +13,7 @@ pub data EnteredDog {
   key id: Text,
   name: Text,
   label: Text,  // This is its Team's.
-  run_count: Size,
+  call_count: Size,
   no_call_count: Size,
   may_withdraw: Bool,
 }
@@ -57,7 +57,7 @@ pub fn attendee(db: State, user: User, id: Str, person_id: Str, teams: [Team]) -
       id: team.dog_id,
       name: team.dog,
       label: team.label,
-      run_count: runs.count_for(db, id, team.dog_id),
+      call_count: runs.call_count(db, id, team.dog_id),
       no_call_count: runs.no_call_count(db, id, team.dog_id),
       may_withdraw: person_id == user.id
         and access.withdrawal_refusal(db, user, id, team.dog_id) is none,
@@ -84,7 +84,7 @@ export mutation remove(user: User, edit db: State, id: Text, person_id: Text) {
     fail calls.forbidden(reason)
   }
 
-  withdraw(edit db, id, lineup.dog_ids_of(db, id, person_id))
+  remove_entries(edit db, id, lineup.dog_ids_of(db, id, person_id))
   db.attendance.remove((id, person_id))
 }
 
@@ -128,10 +128,11 @@ export mutation withdraw_dog(user: User, edit db: State, id: Text, dog_id: Text)
   _ = access.open_session(db, user, id)
   access.check_handles(db, user, id, dog_id)
   if access.withdrawal_refusal(db, user, id, dog_id) is some(reason) { fail calls.invalid(reason) }
-  db.entries.remove((id, dog_id))
+  remove_entries(edit db, id, [dog_id])
 }
 
-pub fn withdraw(edit db: State, id: Str, dog_ids: [Text]) {
+// Every dog that's taken out of a session goes by this.
+pub fn remove_entries(edit db: State, id: Str, dog_ids: [Text]) {
   spec entries_before = db.entries
   for dog_id in dog_ids {
     // The only entries to have changed are those that have gone, which weren't bound.
@@ -145,10 +146,9 @@ pub fn withdraw(edit db: State, id: Str, dog_ids: [Text]) {
       }
     }
 
-    if runs.is_bound(db, id, dog_id) {
-      fail calls.invalid("That dog has a call or a no call in this session, and those are final.")
-    }
-
+    // No caller lets such a dog get this far. But a delete knows only that no search was drawn, and
+    // the proof of `rules.calls_are_final` starts from any rows at all, so it needs this test.
+    if runs.is_bound(db, id, dog_id) { panic("a dog with a call or a no call stays entered") }
     db.entries.remove((id, dog_id))
   }
 }

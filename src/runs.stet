@@ -32,7 +32,7 @@ export mutation make_call(
   db.runs.insert((id, dog_id, number), Private(user.id, call))
 }
 
-pub fn count_for(db: State, id: Str, dog_id: Str) -> Size { db.runs.count_under((id, dog_id)) }
+pub fn call_count(db: State, id: Str, dog_id: Str) -> Size { db.runs.count_under((id, dog_id)) }
 
 pub fn no_call_count(db: State, id: Str, dog_id: Str) -> Size {
   db.marks.count_by(it => it.no_calls, (id, dog_id))
@@ -45,5 +45,5 @@ pub fn is_bound(db: State, id: Str, dog_id: Str) -> Bool {
       and db.marks.row((id, dog_id, number)) is not some(:no_call)
   }
 
-  count_for(db, id, dog_id) > 0 or no_call_count(db, id, dog_id) > 0
+  call_count(db, id, dog_id) > 0 or no_call_count(db, id, dog_id) > 0
 }

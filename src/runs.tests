@@ -107,7 +107,7 @@ test "a call is saved once, even if the server crashes or its disk fails" with s
     calling = Server.runs.make_call(birch.id, 1, ann.dog, :alert(5))
     _ = simulate(() => same_call.post_call(calling))
     same_call.send(calling)
-    expect ann.client.send(Server.progress.list(birch.id))[0].turns[0].my_call == Call.alert(5)
+    expect ann.client.send(Server.progress.list(birch.id))[0].turns[0].call == Call.alert(5)
   })
 }
 

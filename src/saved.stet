@@ -1,5 +1,5 @@
-// The saved layouts and calls, as claims read them. These are never built, so they can look inside
-// any row. They share no code with access.stet or reports.stet, which they judge.
+// The saved rows, as claims read them. These are never built, so they can look inside any layout or
+// call. They share no code with access.stet, searches.stet or reports.stet, which they judge.
 import server/private_rows
 import ../share/results {
   CourseResult, DogResult, Part, Report, RevealedSearch, RevealedTurn, SessionResult,
@@ -24,6 +24,14 @@ pub spec fn is_in_session(db: State, user_id: Str, id: Str) -> Bool {
 }
 
 pub spec fn is_closed(db: State, id: Str) -> Bool { db.sessions.row(id)?.is_closed == true }
+
+// The user is in the open session, and this search of it has been drawn and isn't finished.
+pub spec fn is_under_way_for(db: State, user_id: Str, id: Str, number: Int) -> Bool {
+  is_in_session(db, user_id, id)
+    and not is_closed(db, id)
+    and db.searches.row((id, number)) is some(search)
+    and search.stage != :finished
+}
 
 // Whether the person has a call in the search, for any dog that they've entered.
 pub spec fn has_called(db: State, id: Str, number: Int, person_id: Str) -> Bool {

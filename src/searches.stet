@@ -6,7 +6,6 @@ import server/private_rows { Private }
 import ../share/draw
 import ../share/trial { Layout, Mark, max_searches }
 import ./access
-import ./invariants
 import ./lineup { Team }
 import ./saved
 import ./state { MarkTable, Search, Session, State }
@@ -53,7 +52,7 @@ NewSearch is backend.Change {
 // Whoever has already looked stays in `seen_by`.
 export mutation change_helper(user: User, edit db: State, id: Text, number: Int, helper_id: Text) {
   claim succeeds
-    == (is_under_way_for(old db, user.id, id, number)
+    == (saved.is_under_way_for(old db, user.id, id, number)
       and (old db).sessions.row(id)?.instructor_id == user.id
       and (old db).attendance.row((id, helper_id)) is not none
       and not saved.has_called(old db, id, number, helper_id))
@@ -84,7 +83,7 @@ export mutation look(user: User, edit db: State, id: Text, number: Int) {
   spec was = (old db).searches.row((id, number))
   claim if was is some(unseen) and not unseen.seen_by.has(user.id) {
     succeeds
-      == (is_under_way_for(old db, user.id, id, number)
+      == (saved.is_under_way_for(old db, user.id, id, number)
         and unseen.helper_id == user.id
         and not saved.has_called(old db, id, number, user.id))
   }
@@ -93,7 +92,7 @@ export mutation look(user: User, edit db: State, id: Text, number: Int) {
     db.searches.row((id, number)) is some(seen) and seen.seen_by.has(user.id)
   }
 
-  var search = access.search_to_set(db, user, id, number)
+  var search = access.search_to_help(db, user, id, number)
   if search.seen_by.has(user.id) { return }
   check_is_unfinished(search, number)
   if access.has_called_in(db, id, number, user.id) {
@@ -109,7 +108,7 @@ export query layout(user: User, db: State, id: Text, number: Int) -> Layout {
 }
 
 export mutation mark_ready(user: User, edit db: State, id: Text, number: Int) {
-  search = access.search_to_set(db, user, id, number)
+  search = access.search_to_help(db, user, id, number)
   check_is_unfinished(search, number)
   if search.stage is :running {
     fail calls.invalid("The boxes for search {number} have already been set.")
@@ -153,32 +152,6 @@ export mutation finish(user: User, edit db: State, id: Text, number: Int, marks:
   mark_each(edit db.marks, id, number, teams_to_mark(db, user, id, number), marks)
   is_marked = search.stage is :running
   db.searches.put((id, number), Search { ..search, stage: :finished, is_marked })
-}
-
-// Proves that an instructor who can't drop a search is never stuck with it. With nobody else's
-// help, they can take it over, start it and excuse the dogs. Nothing calls this.
-pub fn instructor_can_end_seen_search(
-  user: User,
-  edit db: State,
-  id: Text,
-  number: Int,
-  excuses: Map<Text, Mark>,
-) {
-  proved require invariants.all_hold(db) and is_under_way_for(db, user.id, id, number)
-  proved require db.sessions.row(id)?.instructor_id == user.id
-  proved require db.searches.row((id, number)) is some(search) and search.seen_by.has(user.id)
-  proved require every dog_id: Text {
-    db.entries.row((id, dog_id)) is none or excuses.get(dog_id) == Mark.excused
-  }
-
-  claim succeeds and db.searches.row((id, number))?.stage == :finished
-
-  if access.search(db, user, id, number).stage is :being_set {
-    change_helper(user, edit db, id, number, user.id)
-    mark_ready(user, edit db, id, number)
-  }
-
-  finish(user, edit db, id, number, excuses)
 }
 
 pub fn teams_to_mark(db: State, user: User, id: Str, number: Int) -> List<Team> {
@@ -235,14 +208,6 @@ spec fn needs_mark(db: State, id: Str, number: Int, dog_id: Str) -> Bool {
     and db.entries.row((id, dog_id)) is some(entry)
     and not search.seen_by.has(entry.handler_id)
     and db.runs.row((id, dog_id, number)) is none
-}
-
-// The user is in the open session, and this search of it has been drawn and isn't finished.
-spec fn is_under_way_for(db: State, user_id: Str, id: Str, number: Int) -> Bool {
-  saved.is_in_session(db, user_id, id)
-    and not saved.is_closed(db, id)
-    and db.searches.row((id, number)) is some(search)
-    and search.stage != :finished
 }
 
 // There's only one row of boxes.

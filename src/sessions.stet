@@ -181,7 +181,7 @@ export mutation delete(user: User, edit db: State, seen: Seen<Overview>) {
   }
 
   seen.check_unchanged(overview(db, user, id))
-  roster.withdraw(edit db, id, lineup.entered_dog_ids(db, id))
+  roster.remove_entries(edit db, id, lineup.entered_dog_ids(db, id))
   _ = db.attendance.remove_range(:under(id))
   take_out_of_course(edit db, id)
   db.sessions.remove(id)

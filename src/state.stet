@@ -133,7 +133,8 @@ pub type State {
   pub searches: store.Table<(Text, Int), Search> = store.Table(),
   pub layouts: store.Table<(Text, Int), Private<Layout>> = store.Table(),
 
-  // Each call, by session, dog and the search's number. Its owner is the handler who made it.
+  // Each call, by session, dog and the search's number. Its owner is the handler who made it. These
+  // aren't `Run`s, which have the layout too, but the table keeps the name that it was saved under.
   pub runs: store.Table<(Text, Text, Int), Private<Call>> = store.Table(),
 
   // These have the same keys as the calls. An excuse stays even if its dog is withdrawn.

@@ -8,7 +8,7 @@ import ./wording { describe_call, name_of_part }
 
 pub view HandlerPanel(session_id: Text, boxes: Int, number: Int, turn: Turn) {
   <div class="turn stack" role="group" aria-label="{turn.team.dog}'s call">
-    if turn.my_call is some(call) {
+    if turn.call is some(call) {
       <p class="locked" role="status">
         <Icon name={icons.lock}/>
         <span>

@@ -23,7 +23,7 @@ pub view LengthAdvice(plan: Plan) {
 pub view Readiness(plan: Plan, dogs: List<EnteredDog>, course_id: Text?) {
   <Chances heading="Has each dog had enough of both kinds?" plan={plan} judged={[]} dogs={dogs}>
     view note(dog, _) {
-      " ran {dog.run_count}"
+      " ran {dog.call_count}"
       if dog.no_call_count > 0 {
         ", and had {dog.no_call_count.with_noun("no call", "no calls")}"
       }
@@ -90,7 +90,7 @@ fn known_searches(judged: [CourseResult], dog_id: Str) -> Tally {
 }
 
 fn chance_ready(plan: Plan, known: Tally, dog: EnteredDog) -> F64 {
-  draw.chance_of_enough_after(plan, known, dog.run_count + dog.no_call_count)
+  draw.chance_of_enough_after(plan, known, dog.call_count + dog.no_call_count)
 }
 
 // What's left to the odds is never certain, so only the known searches can make this 100.
