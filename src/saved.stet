@@ -236,6 +236,17 @@ pub proof fn absent_dogs_have_no_score(db: State, id: Str, dog_id: Str, count: S
   if count > 0 { absent_dogs_have_no_score(db, id, dog_id, count - 1) }
 }
 
+// The pooled turns have just the sessions' own calls and no calls, in order.
+proof fn pooling_keeps_each_score(parts: [SessionResult]) {
+  spec pooled = parts.flat_map(part => part.result.turns)
+  claim pooled.filter_map(turn => turn.run())
+    == parts.flat_map(part => part.result.turns.filter_map(turn => turn.run()))
+  claim pooled.filter_map(turn => turn.no_call())
+    == parts.flat_map(part => part.result.turns.filter_map(turn => turn.no_call()))
+
+  if parts.size > 0 { pooling_keeps_each_score(parts[..parts.size - 1]) }
+}
+
 pub proof fn true_parts_have_saved_runs(
   db: State,
   course: Course,
@@ -260,6 +271,7 @@ pub proof fn true_parts_have_saved_runs(
     absent_dogs_have_no_score(db, id, dog_id, revealed_count(db, id))
   }
 
+  pooling_keeps_each_score(parts)
   filter_flat_map(
     course.session_ids,
     id => counts_for(db, id, dog_id),
@@ -272,13 +284,13 @@ pub proof fn true_parts_have_saved_runs(
   )
   flat_map_same(
     parts,
-    part => results.runs_in(part.result.turns),
+    part => part.result.turns.filter_map(turn => turn.run()),
     ids,
     id => runs(db, id, dog_id, revealed_count(db, id)),
   )
   flat_map_same(
     parts,
-    part => results.no_calls_in(part.result.turns),
+    part => part.result.turns.filter_map(turn => turn.no_call()),
     ids,
     id => no_calls(db, id, dog_id, revealed_count(db, id)),
   )
