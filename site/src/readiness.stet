@@ -2,7 +2,6 @@
 // layouts, so an open session goes by the odds alone.
 import ../../share/draw { Tally }
 import ../../share/results { CourseResult }
-import ../../share/scoring
 import ../../share/trial { Plan }
 import ../../src/courses
 import ../../src/roster { EnteredDog }
