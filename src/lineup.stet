@@ -45,6 +45,13 @@ pub fn teams(db: State, user: User, id: Str) -> List<Team> {
     }
   }
 
+  // Each has a label of its own.
+  claim if succeeds {
+    every team in result {
+      team.label == team.dog or team.label == "{team.dog} ({team.handler})"
+    }
+  }
+
   _ = access.session(db, user, id)
   entries = db.entries.all().under(id).to_list()
   listed = entries.map(((key, entry)) => team_for(db, key.1, entry))
